@@ -1,0 +1,58 @@
+fn own(job: JobId, bytes: Space) -> Scratch { Scratch { bytes, holders: [job] } }
+
+test "the job that fits goes first, and its scratch lets the next one finish" {
+  jobs: List<Job> = [Job { need: 50 }, Job { need: 10 }, Job { need: 30 }]
+  expect decide(Outlook { room: 10, jobs, scratch: [own(1, 20), own(2, 20)] })
+    == Plan { order: [1, 2, 0], is_workable: true, runners: [1] }
+}
+
+test "a running job isn't paused for one that needs less" {
+  jobs: List<Job> = [Job { need: 5, is_paused: true }, Job { need: 8 }]
+  expect decide(Outlook { room: 10, jobs, scratch: [] }).runners == [1]
+  expect decide(Outlook { room: 13, jobs, scratch: [] }).runners == [1, 0]
+}
+
+test "a shared file isn't free until both of its holders have finished" {
+  jobs: List<Job> = [Job { need: 5 }, Job { need: 20 }]
+  expect decide(Outlook { room: 10, jobs, scratch: [Scratch { bytes: 90, holders: [0, 1] }] })
+    == Plan { order: [0], is_workable: false, runners: [0] }
+}
+
+test "with no order, a paused job stays paused though it would fit" {
+  jobs: List<Job> = [Job { need: 5, is_paused: true }, Job { need: 20 }]
+  expect decide(Outlook { room: 10, jobs, scratch: [] }).runners == []
+}
+
+test "an overdraft is paid off before the next job gets any room" {
+  jobs: List<Job> = [Job { need: 0 }, Job { need: 6 }]
+  expect decide(Outlook { room: -4, jobs, scratch: [own(0, 10)] })
+    == Plan { order: [0, 1], is_workable: true, runners: [0] }
+  expect not decide(Outlook { room: -5, jobs, scratch: [own(0, 10)] }).is_workable
+}
+
+type Small = Int where 0 <= it <= 12
+data Sample { held: Small, need: Small, is_paused: Bool }
+type Samples = List<Sample> where it.size <= 6
+
+// Tries every order, letting each job grow to its maximum and then remove all that it has.
+fn some_order_works(free: Int, jobs: [Sample]) -> Bool {
+  for at, job in jobs {
+    at_peak = free - job.need
+    if at_peak >= 0
+        and some_order_works(at_peak + job.held + job.need, jobs[..at] + jobs[at + 1..]) {
+      return true
+    }
+  }
+
+  jobs.is_empty()
+}
+
+test "agrees with trying every order" (room: Small, samples: Samples) {
+  var outlook = Outlook { room, jobs: [], scratch: [] }
+  for id, sample in samples {
+    outlook.jobs.push(Job { need: sample.need, is_paused: sample.is_paused })
+    outlook.scratch.push(own(id, sample.held))
+  }
+
+  expect decide(outlook).is_workable == some_order_works(room, samples)
+}
