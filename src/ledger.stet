@@ -1,0 +1,122 @@
+// Turns sightings of files into accounts. A file may be seen under many names and descriptors, and
+// is charged once, to one job.
+import ./planner { JobId, Scratch, Space }
+
+// Only one file system is watched, so this identifies a file.
+pub type Inode = Int
+
+// How a job is tied to a file. The strongest tie decides who is charged.
+pub table Tie | strength: Int {
+  in_folder   | 3
+  writes      | 2
+  reads       | 1
+}
+
+pub data Sighting {
+  job: JobId,
+  tie: Tie,
+  inode: Inode,
+  bytes: Space,  // allocated, which isn't the file's length
+  links: Int,    // how many names it has, so 0 once it's deleted
+  path: Text,
+  is_in_scratch: Bool,  // whether `path` is in the scratch folder
+}
+
+// A named file that a job only reads is an input, and isn't the job's own.
+fn Sighting.is_chargeable(self) -> Bool { @tie != :reads or @links == 0 }
+
+fn Sighting.outranks(self, other: Sighting) -> Bool {
+  if @tie == other.tie { @job < other.job } else { @tie.strength > other.tie.strength }
+}
+
+// Picks the one sighting by which each file is charged.
+fn charges(sightings: [Sighting]) -> Map<Inode, Sighting> {
+  claim every seen in sightings { not seen.is_chargeable() or result.has(seen.inode) }
+  claim every inode, seen in result {
+    seen.inode == inode and seen.is_chargeable() and sightings.has(seen)
+  }
+
+  var chosen = Map<Inode, Sighting>()
+  for seen in sightings {
+    if not seen.is_chargeable() { continue }
+    if chosen.get(seen.inode) is some(rival) and rival.outranks(seen) { continue }
+    chosen[seen.inode] = seen
+  }
+
+  chosen
+}
+
+// What becomes of a file's space when the jobs that hold it finish.
+pub type Fate = freed | named_elsewhere | held_by_outsider
+
+pub data File { charge: Sighting, holders: List<JobId>, fate: Fate }
+
+data Holds { jobs: List<JobId> = [], scratch_names: List<Text> = [] }
+
+fn holds_by_inode(sightings: [Sighting]) -> Map<Inode, Holds> {
+  var all = Map<Inode, Holds>()
+  for seen in sightings {
+    edit holds = all.get_or_insert(seen.inode, Holds {})
+    holds.jobs.push_unique(seen.job)
+    if seen.is_in_scratch { holds.scratch_names.push(seen.path) }
+  }
+
+  all
+}
+
+fn File.of(charge: Sighting, holds: Holds, has_outsider: Bool) -> File {
+  claim result.charge == charge
+
+  fate: Fate = if Set.of(holds.scratch_names).size < charge.links {
+    :named_elsewhere
+  } else if has_outsider {
+    :held_by_outsider
+  } else {
+    :freed
+  }
+
+  File { charge, holders: holds.jobs.sorted(), fate }
+}
+
+// `held_by_outsiders` has the files that processes outside the jobs have open.
+pub fn attribute(sightings: [Sighting], held_by_outsiders: Set<Inode>) -> List<File> {
+  // No file is counted twice, none is left out, and none is made up.
+  claim every i, one in result {
+    every j, other in result { i == j or one.charge.inode != other.charge.inode }
+  }
+
+  claim every seen in sightings {
+    if seen.tie != :reads or seen.links == 0 {
+      any file in result { file.charge.inode == seen.inode }
+    }
+  }
+
+  claim every file in result { sightings.has(file.charge) }
+
+  all_holds = holds_by_inode(sightings)
+  charges(sightings).values().map(charge => {
+    holds = all_holds.get(charge.inode) else panic("every sighting has its holds")
+    File.of(charge, holds, held_by_outsiders.has(charge.inode))
+  })
+}
+
+pub fn total(files: [File]) -> Space { files.sum(file => file.charge.bytes) }
+
+pub fn held_by(files: [File], job: JobId) -> Space {
+  files.sum(file => if file.charge.job == job { file.charge.bytes } else { 0 })
+}
+
+// Adds up the space that's still to come free, for each set of jobs that it waits for. What a
+// finished job has left behind is there to stay.
+pub fn scratch_to_come(files: [File], has_finished: fn(JobId) -> Bool) -> List<Scratch> {
+  var by_holders = Map<List<JobId>, Space>()
+  for file in files {
+    if file.fate != :freed or has_finished(file.charge.job) { continue }
+    by_holders.get_or_insert(
+      file.holders.filter(job => not has_finished(job)),
+      0,
+    ) += file.charge.bytes
+  }
+
+  by_holders.map((holders, bytes) => Scratch { bytes, holders })
+}
