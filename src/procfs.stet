@@ -1,0 +1,78 @@
+// Reads processes from /proc. Any of them may exit between one read and the next.
+import io
+
+// With its start time, a pid names one process even after the number is reused.
+pub data ProcessId { pid: Int, start_time: Int }
+
+// A `blocked` thread is waiting in the kernel or for a tracer, where a stop can't take effect yet.
+pub type State = active | stopped | blocked | dead
+
+pub data Entry {
+  id: ProcessId,
+  parent: Int,
+  group: Int,
+  session: Int,
+  state: State = :active,  // that of its first thread
+  threads: Int = 1,
+}
+
+table state_of(letter: Str) -> State {
+  "T"        => :stopped
+  "D" or "t" => :blocked
+  "Z" or "X" => :dead
+  else       => :active
+}
+
+// Parses "PID (NAME) STATE PARENT GROUP SESSION …". A process can put any bytes in its name.
+fn parse_stat(line: [u8]) -> Entry? {
+  (front, back) = line.cut_last(')')
+  fields = (try (try back).utf8()).words().list()
+  if fields.size < 20 { return none }
+  Entry {
+    id: ProcessId { pid: try front.cut(' ').0.to_int(), start_time: try fields[19].to_int() },
+    parent: try fields[1].to_int(),
+    group: try fields[2].to_int(),
+    session: try fields[3].to_int(),
+    state: state_of(fields[0]),
+    threads: try fields[17].to_int(),
+  }
+}
+
+// Returns none if the process or thread has gone, or if the system hides it from this user.
+fn read_stat(folder: Path) -> Entry? {
+  path: Path = "{folder}/stat"
+  line = io.read(path) catch e {
+    if e.reason is :missing | :denied or has_gone(folder) { return none }
+    fail e
+  }
+
+  parse_stat(line) else fail io.error(path, :invalid)
+}
+
+// A read that races with an exit may fail in other ways than `missing`.
+fn has_gone(folder: Path) -> Bool { not io.exists(folder) }
+
+// Lists the pids, thread ids or descriptors in a folder. It has none if its process has gone.
+pub fn numbers_in(folder: Path) -> List<Int> {
+  names = io.list_names(folder) catch e {
+    if e.reason is :missing or has_gone(folder) { return [] }
+    fail e
+  }
+
+  names.filter_map(name => name.to_int())
+}
+
+// Leaves out zombies, but not a process that lives on in other threads after its first has exited.
+pub fn living() -> List<Entry> {
+  entries = numbers_in("/proc").filter_map(pid => read_stat("/proc/{pid}"))
+  entries.filter(entry => entry.state != :dead or entry.threads > 1)
+}
+
+pub data Thread { id: Int, state: State }
+
+pub fn living_threads(pid: Int) -> List<Thread> {
+  numbers_in("/proc/{pid}/task").filter_map(id => {
+    state = (try read_stat("/proc/{pid}/task/{id}")).state
+    if state is :dead { none } else { Thread { id, state } }
+  })
+}

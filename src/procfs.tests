@@ -1,0 +1,16 @@
+const after_name =
+  "T 2173 2170 1420 0 -1 4194304 2924 6604 1 0 4 0 3 1 20 0 3 0 7154 17272832 3388\n"
+
+test "a process can't disguise itself by its name" (name: List<u8>) {
+  expect parse_stat(concat(["2188 (", name, ") Z 1 1 (x) ", after_name])) == Entry {
+    id: ProcessId { pid: 2188, start_time: 7154 },
+    parent: 2173,
+    group: 2170,
+    session: 1420,
+    state: :stopped,
+    threads: 3,
+  }
+}
+
+expect parse_stat("") is none
+expect parse_stat("2188 (solver) S 1 1") is none
