@@ -1,0 +1,48 @@
+import ./samples { SampleJob, snapshot_of, terms_of }
+
+fn actions(free: Space, jobs: [SampleJob]) -> List<Action> {
+  assess(terms_of(jobs), snapshot_of(free, jobs)).actions
+}
+
+const near = SampleJob { held: 30, maximum: 40 }
+const far = SampleJob { held: 10, maximum: 40 }
+
+test "jobs run together exactly when all that they may write fits" {
+  expect actions(40, [far, near]) == [:keep_running, :keep_running]
+  expect actions(39, [far, near]) == [:pause, :keep_running]
+  expect actions(10, [far, near]) == [:pause, :keep_running]
+  expect actions(9, [far, near]) == [:pause, :pause]
+}
+
+test "the room is the lesser of what the disk and the allowance have left" {
+  snapshot = snapshot_of(50, [far, near])
+  terms = Terms { ..terms_of([far, near]), reserve: 5 }
+  expect assess(terms, snapshot).outlook.room == 45
+  expect assess(Terms { ..terms, allowance: 1000 }, snapshot).outlook.room == 45
+  expect assess(Terms { ..terms, allowance: 60 }, snapshot).outlook.room == 20
+  expect assess(Terms { ..terms, allowance: 30 }, snapshot).outlook.room == -10
+}
+
+test "a job resumes once the space is really free, and not just because another finished" {
+  jobs = [SampleJob { ..far, stage: :paused }, SampleJob { ..near, stage: :gone }]
+  expect actions(29, jobs) == [:keep_paused, :finished]
+  expect actions(30, jobs) == [:resume, :finished]
+}
+
+test "one job stops before another takes its room" {
+  expect actions(10, [far, SampleJob { ..near, stage: :paused }]) == [:pause, :resume_soon]
+}
+
+test "a job past its maximum is paused, and no order counts on its scratch" {
+  over = SampleJob { held: 41, maximum: 40 }
+  expect actions(1000, [over, far]) == [:pause, :keep_running]
+  expect not assess(terms_of([over, far]), snapshot_of(29, [over, far])).plan.is_workable
+  expect actions(0, [SampleJob { held: 40, maximum: 40 }]) == [:keep_running]
+}
+
+test "a process that escaped its job's pause is caught" {
+  jobs = [SampleJob { ..far, stage: :paused }, near]
+  var snapshot = snapshot_of(10, jobs)
+  snapshot.members.push(host.Member { ..snapshot.members[0], is_paused: false })
+  expect assess(terms_of(jobs), snapshot).actions == [:pause, :keep_running]
+}

@@ -1,0 +1,14 @@
+// What the watcher can learn about the machine.
+import ./ledger { Inode, Sighting }
+import ./planner { JobId, Space }
+import ./procfs { ProcessId }
+
+pub data Member { job: JobId, id: ProcessId, is_paused: Bool }
+
+pub data Snapshot {
+  free: Space,
+  members: List<Member> = [],  // the jobs' living processes, parents first
+  sightings: List<Sighting> = [],
+  held_by_outsiders: Set<Inode> = Set(),
+  blind_spots: List<Text> = [],  // what couldn't be measured, and why
+}
