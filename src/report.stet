@@ -1,0 +1,110 @@
+// Explains an assessment in words.
+import printf
+import ./assessment { Action, Assessment, Terms }
+import ./host { Snapshot }
+import ./ledger
+import ./planner { JobId }
+
+const files_listed = 10
+
+fn size(bytes: Int) -> Text { printf.format_size(bytes, :binary) }
+
+fn names(terms: Terms, jobs: [JobId]) -> Text { jobs.map(job => terms.jobs[job].name).join(", ") }
+
+// The jobs choose their files' names, which mustn't be able to forge a line of the report.
+fn joined(lines: [Text]) -> Text {
+  lines.map(line => "{printf.replace_control_chars(line)}\n").join("")
+}
+
+table verb(action: Action) -> Str {
+  :keep_running => "keep running"
+  :pause        => "pause"
+  :keep_paused  => "keep paused"
+  :resume_soon  => "resume once the others have stopped"
+  :resume       => "resume"
+  :finished     => "finished"
+}
+
+fn room_line(terms: Terms, snapshot: Snapshot, found: Assessment) -> Text {
+  room = found.outlook.room
+  var line = if room < 0 {
+    "Room: none, and {size(-room)} overdrawn."
+  } else {
+    "Room: {size(room)}."
+  }
+
+  line += " The disk has {size(snapshot.free)} free, less a reserve of {size(terms.reserve)}."
+  if terms.allowance is some(allowance) {
+    line += " The jobs hold {size(ledger.total(found.files))} of their {size(allowance)} allowance."
+  }
+
+  line
+}
+
+fn order_line(terms: Terms, plan: planner.Plan) -> Text {
+  if not plan.is_workable {
+    "NO FINISHING ORDER: no paused job resumes until there's more room or the maximums are lower."
+  } else if plan.order.is_empty() {
+    "No job is waiting for room."
+  } else {
+    "Finishing order: {names(terms, plan.order)}."
+  }
+}
+
+// Says why a job that's within its maximum may or may not write the rest of it.
+fn prospects(terms: Terms, found: Assessment, job: JobId) -> Text {
+  plan = found.plan
+  if plan.runners.has(job) { return "which is set aside for it." }
+
+  turn = plan.order.find(job)
+    else return "but the most room in sight is {size(found.outlook.room_after(plan.order))}."
+
+  if not plan.is_workable {
+    return "but there's no order in which all the jobs can finish."
+  }
+
+  spare = found.outlook.room_after([]) - plan.runners.sum(id => found.outlook.jobs[id].need)
+  ahead = plan.order[..turn]
+  "but only {size(spare)} is spare."
+    + " After {names(terms, ahead)} there will be {size(found.outlook.room_after(ahead))}."
+}
+
+fn reason(terms: Terms, found: Assessment, job: JobId) -> Text {
+  held = ledger.held_by(found.files, job)
+  maximum = terms.jobs[job].maximum
+  if found.actions[job] is :finished { return "It left {size(held)} behind." }
+  if held > maximum {
+    return "It is {size(held - maximum)} OVER ITS MAXIMUM of {size(maximum)}, and needs a new one."
+  }
+
+  "It holds {size(held)} and may write {size(maximum - held)} more, {prospects(terms, found, job)}"
+}
+
+pub fn explanation(terms: Terms, snapshot: Snapshot, found: Assessment) -> Text {
+  var lines: List<Text> = [room_line(terms, snapshot, found), order_line(terms, found.plan)]
+  for job, action in found.actions {
+    lines.push("  {terms.jobs[job].name}: {verb(action)}. {reason(terms, found, job)}")
+  }
+
+  for spot in snapshot.blind_spots { lines.push("Not counted: {spot}") }
+  joined(lines)
+}
+
+fn file_line(terms: Terms, found: Assessment, file: ledger.File) -> Text {
+  charge = file.charge
+  fate: Text = match file.fate {
+    :named_elsewhere => "stays, as it has a name outside the scratch folder"
+    :held_by_outsider => "stays, as a process outside the jobs has it open"
+    :freed if found.actions[charge.job] is :finished => "left behind"
+    :freed => "freed after {names(terms, file.holders)}"
+  }
+
+  place = if charge.links == 0 { "{charge.path} (deleted)" } else { charge.path }
+  "{size(charge.bytes).pad_start(12)}  {terms.jobs[charge.job].name}  {place}: {fate}"
+}
+
+pub fn largest_files(terms: Terms, found: Assessment) -> Text {
+  by_size = found.files.sorted_by(file => -file.charge.bytes)
+  lines = by_size.first_items(files_listed).map(file => file_line(terms, found, file))
+  "Largest files ({lines.size} of {found.files.size}):\n{joined(lines)}"
+}
