@@ -1,6 +1,8 @@
 // Reads processes from /proc. Any of them may exit between one read and the next.
 import io
 
+const exiting_flag = 0x4  // the kernel's PF_EXITING
+
 // With its start time, a pid names one process even after the number is reused.
 pub data ProcessId { pid: Int, start_time: Int }
 
@@ -28,12 +30,13 @@ fn parse_stat(line: [u8]) -> Entry? {
   (front, back) = line.cut_last(')')
   fields = (try (try back).utf8()).words().list()
   if fields.size < 20 { return none }
+  is_exiting = ((try fields[6].to_int()) & exiting_flag) != 0
   Entry {
     id: ProcessId { pid: try front.cut(' ').0.to_int(), start_time: try fields[19].to_int() },
     parent: try fields[1].to_int(),
     group: try fields[2].to_int(),
     session: try fields[3].to_int(),
-    state: state_of(fields[0]),
+    state: if is_exiting { :dead } else { state_of(fields[0]) },
     threads: try fields[17].to_int(),
   }
 }
@@ -75,4 +78,8 @@ pub fn living_threads(pid: Int) -> List<Thread> {
     state = (try read_stat("/proc/{pid}/task/{id}")).state
     if state is :dead { none } else { Thread { id, state } }
   })
+}
+
+pub fn is_living(thread: Int) -> Bool {
+  read_stat("/proc/{thread}") is some(entry) and entry.state != :dead
 }

@@ -14,3 +14,7 @@ test "a process can't disguise itself by its name" (name: List<u8>) {
 
 expect parse_stat("") is none
 expect parse_stat("2188 (solver) S 1 1") is none
+
+test "a thread that has begun to exit counts as dead" {
+  expect parse_stat("7 (solver) {after_name.replace("4194304", "4194308")}")?.state == :dead
+}

@@ -1,0 +1,55 @@
+// The command line.
+import cli
+import settings
+import ./assessment { JobTerms, Terms }
+import ./planner { Space }
+
+// Shares out the last of a disk among running jobs, so that they can all finish.
+pub type Command =
+  | plan(Options)  // look once, and say what would be paused or resumed
+
+pub Command is cli.Cli
+
+pub data Options {
+  scratch: cli.File,  // the folder whose files the jobs remove as they finish
+  jobs: List<(Text, Pid, Amount)>,  // a job, its top process, and the most that its files will take
+  allowance: Amount?,  // the most that all the jobs' files may take, as under a quota
+  reserve: Amount = Amount { bytes: 100 << 20 },  // how much of the disk to keep free
+} where not jobs.is_empty(), "give at least one --job"
+
+pub Options is cli.Cli {
+  scratch as "SCRATCH",
+  jobs as "--job NAME PID MAXIMUM",
+  allowance as "--allowance SIZE",
+  reserve as "--reserve SIZE"
+}
+
+pub type Pid = Int where it > 1, "a job's pid has to be above 1"
+
+pub data Amount { bytes: Space }
+
+pub Amount is Shown {
+  fn text(self) -> Text { "{@bytes}" }
+}
+
+pub Amount is FromText {
+  misfit = "must be a size, such as 500M or 1.5G"
+
+  fn read(text: Str) -> Amount? {
+    Amount { bytes: try settings.SizeBase.binary.parse_size(text) }
+  }
+}
+
+// Why the jobs can't be watched as they were described.
+pub data Refusal { message: Text }
+
+pub fn Options.terms(self) -> Terms {
+  for (name, _, _) in @jobs {
+    if @jobs.count(job => job.0 == name) > 1 {
+      fail Refusal { message: "two jobs are named {name}" }
+    }
+  }
+
+  jobs = @jobs.map(((name, _, maximum)) => JobTerms { name, maximum: maximum.bytes })
+  Terms { jobs, allowance: @allowance?.bytes, reserve: @reserve.bytes }
+}

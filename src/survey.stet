@@ -1,0 +1,86 @@
+// Finds the files that the jobs have on the watched file system. It never opens one of them.
+import file_details
+import io
+import unix { Metadata }
+import ./ledger { Inode, Sighting, Tie }
+import ./planner { JobId }
+import ./procfs
+
+const block_bytes = 512  // the unit of st_blocks, whatever the file system's own block size
+const owner_may_write = 0o200
+
+// `scratch` is the scratch folder's real path.
+pub data Volume { scratch: Text, device: Int }
+
+pub fn Volume.of(scratch: Path) -> Volume {
+  details = file_details.metadata(scratch, true) else fail io.error(scratch, :missing)
+  if details.kind != :folder { fail io.error(scratch, :not_folder) }
+  Volume { scratch: io.real_path(scratch), device: details.device }
+}
+
+fn Volume.is_scratch(self, path: Str) -> Bool { path.starts_with("{@scratch.trim_suffix("/")}/") }
+
+// Returns none unless the path leads to a regular file on this volume.
+fn Volume.file_at(self, path: Path) -> Metadata? {
+  details = try file_details.metadata(path, true)
+  if details.kind is :file and details.device == @device { details } else { none }
+}
+
+pub data Survey {
+  volume: Volume,
+  sightings: List<Sighting> = [],
+  held_by_outsiders: Set<Inode> = Set(),
+  blind_spots: List<Text> = [],
+}
+
+fn Survey.record(edit self, job: JobId, tie: Tie, path: Str, file: Metadata) {
+  @sightings.push(Sighting {
+    job,
+    tie,
+    inode: file.inode,
+    bytes: file.blocks * block_bytes,
+    links: file.links,
+    path,
+    is_in_scratch: @volume.is_scratch(path),
+  })
+}
+
+// `link` is one of /proc's, which lead to a file even after it has been deleted.
+fn Survey.add_held_file(edit self, job: JobId, link: Path) {
+  first = @volume.file_at(link) else return
+
+  // The link's own mode says how the file was opened.
+  access = file_details.metadata(link, false) else return
+  tie: Tie = if (access.mode & owner_may_write) != 0 { :writes } else { :reads }
+  path = io.real_path(link) catch io.Error { reason: :missing, .. } { link.display() }
+
+  // The descriptor may have been reused for another file meanwhile.
+  if @volume.file_at(link) is some(file) and file.is_same_file(first) {
+    @record(job, tie, path, file)
+  }
+}
+
+// `thread` is any living thread of the process. Its first shows no files once it has exited.
+pub fn Survey.add_member(edit self, job: JobId, thread: Int) {
+  descriptors = procfs.numbers_in("/proc/{thread}/fd") catch e { return @add_failure(thread, e) }
+  for descriptor in descriptors {
+    link: Path = "/proc/{thread}/fd/{descriptor}"
+    @add_held_file(job, link.any_links()) catch e { @add_failure(thread, e) }
+  }
+}
+
+// A thread that's exiting denies access to its files, but is about to have none.
+fn Survey.add_failure(edit self, thread: Int, failure: io.Error) {
+  if procfs.is_living(thread) catch _ { true } { @blind_spots.push(failure.unquoted()) }
+}
+
+// Other users' processes can't be examined, as a rule. Missing one only makes an order too hopeful,
+// since no job runs on space that hasn't been freed yet.
+pub fn Survey.add_outsider(edit self, pid: Int) {
+  descriptors = procfs.numbers_in("/proc/{pid}/fd") catch _ { return }
+  for descriptor in descriptors {
+    link: Path = "/proc/{pid}/fd/{descriptor}"
+    found = @volume.file_at(link.any_links()) catch _ { continue }
+    if found is some(file) { @held_by_outsiders.add(file.inode) }
+  }
+}

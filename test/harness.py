@@ -1,0 +1,70 @@
+"""Starts real jobs for the scripts beside this file. They run in an empty folder."""
+import atexit
+import contextlib
+import os
+import signal
+import subprocess
+import sys
+
+PROGRAM = os.environ["PROGRAM"]
+
+PRELUDE = """
+import ctypes, mmap, os, sys, threading, time
+def write(path, megabytes):
+    file = open(path, "a+b")
+    file.write(os.urandom(megabytes << 20))
+    file.flush()
+    os.fsync(file.fileno())
+    return file
+def checkpoint():
+    print(flush=True)
+    sys.stdin.readline()
+"""
+
+os.mkdir("scratch")
+
+
+def expect(condition, evidence):
+    if not condition:
+        raise AssertionError(evidence)
+
+
+class Job:
+    """Runs Python code in a session of its own, as far as its first checkpoint()."""
+
+    def __init__(self, name, maximum, code):
+        self.process = subprocess.Popen(
+            [sys.executable, "-c", PRELUDE + code],
+            stdin=subprocess.PIPE,
+            stdout=subprocess.PIPE,
+            stderr=subprocess.STDOUT,
+            bufsize=0,
+            start_new_session=True,
+        )
+        self.pid = self.process.pid
+        self.option = ["--job", name, str(self.pid), maximum]
+        atexit.register(self.kill)
+        self.await_checkpoint()
+
+    def await_checkpoint(self):
+        line = self.process.stdout.readline()
+        expect(line == b"\n", line)
+
+    def go_on(self):
+        self.process.stdin.write(b"\n")
+
+    def kill(self):
+        with contextlib.suppress(ProcessLookupError):
+            os.killpg(self.pid, signal.SIGKILL)
+
+
+def plan(*options, code=0):
+    command = [PROGRAM, "plan", "scratch", "--reserve", "0", *options]
+    done = subprocess.run(command, capture_output=True, text=True, timeout=60)
+    expect(done.returncode == code, done)
+    return done.stdout + done.stderr
+
+
+def expect_in(text, *parts):
+    for part in parts:
+        expect(part in text, f"expected {part!r} in:\n{text}")

@@ -1,0 +1,61 @@
+#!/usr/bin/env python3
+"""Checks what the built program finds in real processes."""
+import os
+from harness import Job, expect_in, plan
+
+# A deleted file that two processes each hold twice counts once, and a hole doesn't count.
+tower = Job("tower", "5M", """
+file = write("scratch/gone", 3)
+os.unlink("scratch/gone")
+os.dup(file.fileno())
+sparse = write("scratch/sparse", 1)
+sparse.truncate(1 << 30)
+if os.fork() == 0:
+    time.sleep(60)
+checkpoint()
+""")
+expect_in(
+    plan(*tower.option, "--allowance", "6M"),
+    "Room: 2.0 MiB.",
+    "tower: keep running. It holds 4.0 MiB and may write 1.0 MiB more",
+    "(deleted): freed after tower",
+    "Largest files (2 of 2)",
+)
+expect_in(plan(*tower.option, "--allowance", "4M", code=1), "NO FINISHING ORDER")
+
+# An input is nobody's. A result is the job's, but stays, as does what an outsider holds.
+bridge = Job("bridge", "9M", """
+write("scratch/mesh", 4).close()
+files = [open("scratch/mesh"), write("result", 1), write("scratch/tailed", 2)]
+checkpoint()
+""")
+with open("scratch/tailed"):
+    expect_in(
+        plan(*bridge.option),
+        "It holds 3.0 MiB",
+        "result: stays, as it has a name outside",
+        "tailed: stays, as a process outside",
+    )
+
+# A process lives on after its first thread has exited.
+threaded = Job("threaded", "9M", """
+file = write("scratch/threaded", 2)
+def work():
+    while ") Z " not in open(f"/proc/{os.getpid()}/stat").read():
+        time.sleep(0.01)
+    checkpoint()
+threading.Thread(target=work).start()
+ctypes.CDLL(None).pthread_exit(None)
+""")
+expect_in(plan(*threaded.option), "threaded: keep running. It holds 2.0 MiB")
+
+# With no allowance, the disk is the limit.
+expect_in(plan("--job", "huge", str(tower.pid), str(2**63 - 1), code=1), "NO FINISHING ORDER")
+
+expect_in(plan("--job", "a", "99999999", "1M", code=2), "a: no process 99999999 is running")
+expect_in(plan("--job", "a", str(os.getpid()), "1M", code=2), "would pause this watcher")
+expect_in(plan(*tower.option, "--job", "b", str(tower.pid), "1M", code=2), "a process in common")
+expect_in(plan(*tower.option, *tower.option, code=2), "two jobs are named tower")
+expect_in(plan("--job", "a", "1", "1M", code=2), "above 1")
+expect_in(plan("--job", "a", "7", "lots", code=2), "must be a size")
+expect_in(plan(code=2), "at least one --job")
