@@ -1,5 +1,6 @@
 // Reads processes from /proc. Any of them may exit between one read and the next.
 import io
+import system
 
 const exiting_flag = 0x4  // the kernel's PF_EXITING
 
@@ -82,4 +83,42 @@ pub fn living_threads(pid: Int) -> List<Thread> {
 
 pub fn is_living(thread: Int) -> Bool {
   read_stat("/proc/{thread}") is some(entry) and entry.state != :dead
+}
+
+// A file that a process has mapped, and may since have closed.
+pub data Mapping {
+  range: Text,  // its name in /proc/PID/map_files
+  is_writable: Bool,
+  device: Int,
+  inode: Int,
+  path: Text,
+}
+
+// Encodes a device's numbers as stat does.
+fn device_number(major: u16, minor: u32) -> Int {
+  (Int(minor) & 0xff) | (Int(major) << 8) | ((Int(minor) >> 8) << 20)
+}
+
+// Parses "START-END rw-s OFFSET MAJOR:MINOR INODE PATH". Returns none for a private mapping, such
+// as a library, which can't write to its file.
+fn parse_shared_mapping(line: Str) -> Mapping? {
+  [addresses, access, _, device, inode, ..] = line.words().list() else return none
+  if not access.ends_with("s") { return none }
+  (start, end) = addresses.cut('-')
+  (major, minor) = device.cut(':')
+  Mapping {
+    range: "{(try start.parse_digits(16)).hex(1)}-{(try (try end).parse_digits(16)).hex(1)}",
+    is_writable: access.has('w'),
+    device: device_number(
+      try u16.of(try major.parse_digits(16)),
+      try u32.of(try (try minor).parse_digits(16)),
+    ),
+    inode: try inode.to_int(),
+    path: "/{try line.cut('/').1}",
+  }
+}
+
+pub fn shared_mappings(thread: Int) -> List<Mapping> {
+  maps = system.decode_file_name(io.read("/proc/{thread}/maps"))
+  maps.split('\n').filter_map(parse_shared_mapping)
 }

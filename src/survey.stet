@@ -1,6 +1,7 @@
 // Finds the files that the jobs have on the watched file system. It never opens one of them.
 import file_details
 import io
+import system
 import unix { Metadata }
 import ./ledger { Inode, Sighting, Tie }
 import ./planner { JobId }
@@ -62,10 +63,28 @@ fn Survey.add_held_file(edit self, job: JobId, link: Path) {
 
 // `thread` is any living thread of the process. Its first shows no files once it has exited.
 pub fn Survey.add_member(edit self, job: JobId, thread: Int) {
+  first_new = @sightings.size
   descriptors = procfs.numbers_in("/proc/{thread}/fd") catch e { return @add_failure(thread, e) }
   for descriptor in descriptors {
     link: Path = "/proc/{thread}/fd/{descriptor}"
     @add_held_file(job, link.any_links()) catch e { @add_failure(thread, e) }
+  }
+
+  open = Set.of(@sightings[first_new..].map(seen => seen.inode))
+  mappings = procfs.shared_mappings(thread) catch e { return @add_failure(thread, e) }
+  for mapping in mappings {
+    if mapping.device != @volume.device or open.has(mapping.inode) { continue }
+    @add_mapped_file(job, thread, mapping) catch e { @add_failure(thread, e) }
+  }
+}
+
+// Only root may follow the links in map_files, so the file's own name is tried first.
+fn Survey.add_mapped_file(edit self, job: JobId, thread: Int, mapping: procfs.Mapping) {
+  if @volume.file_at(system.any_path(mapping.path)) is some(file) and file.inode == mapping.inode {
+    @record(job, if mapping.is_writable { :writes } else { :reads }, mapping.path, file)
+  } else {
+    link: Path = "/proc/{thread}/map_files/{mapping.range}"
+    @add_held_file(job, link.any_links())
   }
 }
 

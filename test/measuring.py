@@ -37,6 +37,21 @@ with open("scratch/tailed"):
         "tailed: stays, as a process outside",
     )
 
+# A mapping holds a file after its descriptor is closed.
+mapped = Job("mapped", "9M", """
+for path, megabytes in [("scratch/mapped", 1), ("scratch/mapped-and-gone", 2)]:
+    with write(path, megabytes) as file:
+        length, offset = ctypes.c_size_t(4096), ctypes.c_long(0)
+        ctypes.CDLL(None).mmap(None, length, mmap.PROT_WRITE, mmap.MAP_SHARED, file.fileno(), offset)
+os.unlink("scratch/mapped-and-gone")
+checkpoint()
+""")
+may_follow_mappings = os.path.exists(next(os.scandir("/proc/self/map_files")))
+if may_follow_mappings:
+    expect_in(plan(*mapped.option), "It holds 3.0 MiB")
+else:
+    expect_in(plan(*mapped.option), "It holds 1.0 MiB", "Not counted: ")
+
 # A process lives on after its first thread has exited.
 threaded = Job("threaded", "9M", """
 file = write("scratch/threaded", 2)
