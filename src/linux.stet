@@ -4,15 +4,37 @@ import unix { FileInfo, Process }
 import ./family { Family }
 import ./host { Member, Snapshot }
 import ./options { Options, Refusal }
-import ./planner { Space }
+import ./planner { JobId, Space }
 import ./procfs
 import ./survey { Survey, Volume }
 
-pub type Linux { scratch: Path, volume: Volume, families: List<Family> }
+data JobFolder { job: JobId, real_path: Text }
+
+pub type Linux { scratch: Path, volume: Volume, folders: List<JobFolder>, families: List<Family> }
 
 pub fn Linux.attach(given: Options) -> Linux {
   scratch = given.scratch.path()
-  Linux { scratch, volume: Volume.of(scratch), families: find_families(given) }
+  volume = Volume.of(scratch)
+  Linux { scratch, volume, folders: find_folders(given, volume), families: find_families(given) }
+}
+
+fn find_folders(given: Options, volume: Volume) -> List<JobFolder> {
+  given.folders.map(((name, folder)) => {
+    job = given.jobs.find_where(each => each.0 == name)
+      else fail Refusal { message: "--folder: there's no job named {name}" }
+
+    if Volume.of(folder.path()).device != volume.device {
+      fail Refusal { message: "{folder.text()} isn't on the scratch folder's file system" }
+    }
+
+    for (other_name, other) in given.folders {
+      if other_name != name and io.is_within(folder.path(), other.path()) {
+        fail Refusal { message: "the folders of {name} and {other_name} overlap" }
+      }
+    }
+
+    JobFolder { job, real_path: io.real_path(folder.path()) }
+  })
 }
 
 fn find_families(given: Options) -> List<Family> {
@@ -47,8 +69,10 @@ fn Linux.free_space(self) -> Space {
 
 pub fn Linux.snapshot(edit self) -> Snapshot {
   free_before = @free_space()
-  living = procfs.living()
   var found = Survey { volume: copy @volume }, members = List<Member>()
+  for folder in @folders { found.add_folder(folder.job, folder.real_path) }
+
+  living = procfs.living()
   for edit each in @families { each = each.refreshed(living) }
 
   for job, each in @families {

@@ -13,6 +13,7 @@ pub Command is cli.Cli
 pub data Options {
   scratch: cli.File,  // the folder whose files the jobs remove as they finish
   jobs: List<(Text, Pid, Amount)>,  // a job, its top process, and the most that its files will take
+  folders: List<(Text, cli.File)>,  // a folder in which every file is that job's
   allowance: Amount?,  // the most that all the jobs' files may take, as under a quota
   reserve: Amount = Amount { bytes: 100 << 20 },  // how much of the disk to keep free
 } where not jobs.is_empty(), "give at least one --job"
@@ -20,6 +21,7 @@ pub data Options {
 pub Options is cli.Cli {
   scratch as "SCRATCH",
   jobs as "--job NAME PID MAXIMUM",
+  folders as "--folder NAME FOLDER",
   allowance as "--allowance SIZE",
   reserve as "--reserve SIZE"
 }

@@ -1,5 +1,6 @@
 // Finds the files that the jobs have on the watched file system. It never opens one of them.
 import file_details
+import file_trees
 import io
 import system
 import unix { Metadata }
@@ -21,10 +22,14 @@ pub fn Volume.of(scratch: Path) -> Volume {
 
 fn Volume.is_scratch(self, path: Str) -> Bool { path.starts_with("{@scratch.trim_suffix("/")}/") }
 
+fn Volume.holds(self, details: Metadata) -> Bool {
+  details.kind is :file and details.device == @device
+}
+
 // Returns none unless the path leads to a regular file on this volume.
 fn Volume.file_at(self, path: Path) -> Metadata? {
   details = try file_details.metadata(path, true)
-  if details.kind is :file and details.device == @device { details } else { none }
+  if @holds(details) { details } else { none }
 }
 
 pub data Survey {
@@ -44,6 +49,37 @@ fn Survey.record(edit self, job: JobId, tie: Tie, path: Str, file: Metadata) {
     path,
     is_in_scratch: @volume.is_scratch(path),
   })
+}
+
+// A job may have removed its folder, which then has no files.
+pub fn Survey.add_folder(edit self, job: JobId, real_path: Str) {
+  file_trees.walk(system.any_path(real_path), entry => {
+    @visit(job, real_path, entry) catch e {
+      @add_blind_spot(e)
+      :skip
+    }
+  }) catch e {
+    @add_blind_spot(e)
+  }
+}
+
+fn Survey.visit(
+  edit self,
+  job: JobId,
+  top: Str,
+  entry: file_trees.WalkEntry,
+) -> file_trees.WalkAction {
+  if entry.event is :failed(reason) { fail file_trees.error_at(entry, reason) }
+  details = file_trees.metadata_of(entry) else return :skip
+  if @volume.holds(details) {
+    @record(job, :in_folder, "{top}/{system.decode_file_name(entry.relative_path)}", details)
+  }
+
+  if details.device == @volume.device { :enter } else { :skip }
+}
+
+fn Survey.add_blind_spot(edit self, failure: io.Error) {
+  if failure.reason != :missing { @blind_spots.push(failure.unquoted()) }
 }
 
 // `link` is one of /proc's, which lead to a file even after it has been deleted.
@@ -90,7 +126,7 @@ fn Survey.add_mapped_file(edit self, job: JobId, thread: Int, mapping: procfs.Ma
 
 // A thread that's exiting denies access to its files, but is about to have none.
 fn Survey.add_failure(edit self, thread: Int, failure: io.Error) {
-  if procfs.is_living(thread) catch _ { true } { @blind_spots.push(failure.unquoted()) }
+  if procfs.is_living(thread) catch _ { true } { @add_blind_spot(failure) }
 }
 
 // Other users' processes can't be examined, as a rule. Missing one only makes an order too hopeful,

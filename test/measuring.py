@@ -37,6 +37,25 @@ with open("scratch/tailed"):
         "tailed: stays, as a process outside",
     )
 
+# A job's folder gives it the files that it has closed. Links add nothing.
+school = Job("school", "9M", r"""
+os.makedirs("scratch/school/deep")
+write(b"scratch/school/deep/odd\xff\nname", 1).close()
+write("scratch/school/a", 2).close()
+os.link("scratch/school/a", "scratch/school/b")
+os.symlink("../mesh", "scratch/school/mesh")
+os.mkfifo("scratch/school/pipe")
+file = open("scratch/school/a", "ab")
+checkpoint()
+""")
+os.symlink("scratch/school", "shortcut")
+in_folder = [*school.option, "--folder", "school", "shortcut"]
+expect_in(plan(*in_folder), "It holds 3.0 MiB", "(2 of 2)", "school/b: freed after school")
+expect_in(plan(*in_folder, *tower.option, "--folder", "tower", "scratch", code=2), "overlap")
+expect_in(plan(*school.option, "--folder", "typo", "scratch", code=2), "no job named typo")
+expect_in(plan(*school.option, "--folder", "school", "/proc", code=2), "isn't on the scratch")
+expect_in(plan(*school.option, "--folder", "school", "typo", code=2), "no such file")
+
 # A mapping holds a file after its descriptor is closed.
 mapped = Job("mapped", "9M", """
 for path, megabytes in [("scratch/mapped", 1), ("scratch/mapped-and-gone", 2)]:
