@@ -1,4 +1,6 @@
-// What the watcher can learn about the machine.
+// What the watcher can learn about the machine, and do to it.
+import io
+import system { FsError }
 import ./ledger { Inode, Sighting }
 import ./planner { JobId, Space }
 import ./procfs { ProcessId }
@@ -11,4 +13,11 @@ pub data Snapshot {
   sightings: List<Sighting> = [],
   held_by_outsiders: Set<Inode> = Set(),
   blind_spots: List<Text> = [],  // what couldn't be measured, and why
+}
+
+// Pausing or resuming a process that has exited succeeds.
+pub port Host {
+  look() within forever -> ok(Snapshot) | failed(io.Error)
+  pause(process: ProcessId) fails FsError
+  resume(process: ProcessId) fails FsError
 }

@@ -108,3 +108,15 @@ pub fn largest_files(terms: Terms, found: Assessment) -> Text {
   lines = by_size.first_items(files_listed).map(file => file_line(terms, found, file))
   "Largest files ({lines.size} of {found.files.size}):\n{joined(lines)}"
 }
+
+// Says how to take up the jobs that a watcher leaves paused when it stops.
+pub fn farewell(terms: Terms, paused: [host.Member]) -> Text {
+  var lines: List<Text> = ["No longer watching."]
+  for job, each in terms.jobs {
+    pids = paused.filter(member => member.job == job).map(member => "{member.id.pid}")
+    if pids.is_empty() { continue }
+    lines.push("  {each.name} stays paused. Watch it again, or run: kill -CONT {pids.join(" ")}")
+  }
+
+  joined(lines)
+}

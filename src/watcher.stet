@@ -1,0 +1,124 @@
+// The loop that looks, decides, signals and explains. Each round decides afresh from what it sees,
+// so a new watcher takes up the jobs that an earlier one left paused.
+import io
+import tasks
+import ./assessment { Action, Terms }
+import ./host { Host, Member, Snapshot }
+import ./report
+
+// The wait after a pause, which catches a child that was forked just as its parent was stopped.
+const settling_time = 50ms
+const output_patience = 2s
+
+// What a round did. It's explained if that isn't what the round before led one to expect.
+data Round {
+  actions: List<Action> = [],
+  is_workable: Bool = false,
+  blind_spots: Int = 0,
+  failures: List<Text> = [],
+}
+
+table settled(action: Action) -> Action {
+  :pause  => :keep_paused
+  :resume => :keep_running
+  else    => action
+}
+
+// Returns a line for each signal that couldn't be sent.
+fn carry_out(members: [Member], actions: [Action]) -> List<Text> {
+  claim before Host.pause(id) {
+    any member in members { member.id == id and actions.get(member.job) == :pause }
+  }
+
+  claim before Host.resume(id) {
+    any member in members { member.id == id and actions.get(member.job) == :resume }
+  }
+
+  // Parents stop first and continue last, so that a shell never sees its child stopped.
+  var failures = List<Text>()
+  for member in members {
+    if actions[member.job] != :pause or member.is_paused { continue }
+    Host.pause(member.id) catch e {
+      failures.push("COULDN'T PAUSE process {member.id.pid}: {e}\n")
+    }
+  }
+
+  for _, member in reverse members {
+    if actions[member.job] != :resume { continue }
+    Host.resume(member.id) catch e {
+      failures.push("COULDN'T RESUME process {member.id.pid}: {e}\n")
+    }
+  }
+
+  failures
+}
+
+pub type Watcher {
+  terms: Terms,
+  latest: Round = Round {},
+  paused: List<Member> = [],
+  pub readonly has_lost_output: Bool = false,
+}
+
+pub fn Watcher.new(take terms: Terms) -> Watcher { Watcher { terms } }
+
+// The log may be on the very disk that's filling up, and the jobs matter more than it does.
+fn Watcher.say(edit self, text: Str) {
+  entry = "{Clock.now()}\n{text}\n"
+  tasks.uncanceled(output_patience, () => io.write_stdout(entry)) catch _ {
+    @has_lost_output = true
+  }
+}
+
+fn Watcher.act_on(edit self, snapshot: Snapshot) {
+  claim before Host.resume(_) {
+    last assessment.assess(_, _) returned found and found.plan.is_workable
+  }
+
+  found = assessment.assess(@terms, snapshot)
+  round = Round {
+    actions: found.actions,
+    is_workable: found.plan.is_workable,
+    blind_spots: snapshot.blind_spots.size,
+    failures: carry_out(snapshot.members, found.actions),
+  }
+
+  if round != @latest and round != (Round { ..@latest, actions: @latest.actions.map(settled) }) {
+    @say(report.explanation(@terms, snapshot, found) + round.failures.join(""))
+  }
+
+  @paused = snapshot.members.filter(
+    member => found.actions[member.job] is :pause | :keep_paused | :resume_soon
+  )
+  @latest = round
+}
+
+fn Watcher.keep_watching(edit self, interval: Duration) -> Bool {
+  loop {
+    match Host.look() {
+      :ok(snapshot) if not tasks.is_canceled() => @act_on(snapshot)
+      :failed(failure) if not tasks.is_canceled() => fail failure
+      :malformed => panic("the host is part of this program")
+      else => return false  // A look that was interrupted may have missed some files.
+    }
+
+    if @latest.actions.all(action => action is :finished) { return true }
+
+    is_settling = @latest.actions.has(:pause) and @latest.failures.is_empty()
+    if tasks.sleep(if is_settling { min(interval, settling_time) } else { interval }) != :woke {
+      return false
+    }
+  }
+}
+
+// Returns when every job has finished, or when the task is canceled.
+pub fn Watcher.watch(edit self, interval: Duration) {
+  have_all_finished = @keep_watching(interval) catch e {
+    @say(report.farewell(@terms, @paused))
+    fail e
+  }
+
+  @say(
+    if have_all_finished { "Every job has finished.\n" } else { report.farewell(@terms, @paused) }
+  )
+}

@@ -1,0 +1,131 @@
+// Runs whole nights on a made-up machine, whose jobs write between one look and the next.
+import system { FakeStdout }
+import ./procfs { ProcessId }
+import ./samples { SampleJob, snapshot_of, terms_of }
+
+shared type Night { free: Int, jobs: List<SampleJob>, speeds: List<Int>, may_signal: Bool = true }
+
+Night is Host {
+  fn look(edit self) -> Host.look {
+    for id, edit job in @jobs {
+      if job.stage != :running { continue }
+      written = min(@speeds[id], job.maximum - job.held)
+      job.held += written
+      @free -= written
+      if @free < 0 { panic("the disk filled up") }
+      if written == 0 { job.stage = :gone }
+    }
+
+    // Space comes free only after everyone has written, which is the worst case.
+    for edit job in @jobs {
+      if job.stage is :gone { @free += replace(edit job.held, 0) }
+    }
+
+    :ok(snapshot_of(@free, @jobs))
+  }
+
+  fn pause(edit self, process: ProcessId) fails system.FsError {
+    if not @may_signal { fail system.FsError.denied }
+    @jobs[process.pid - 100].stage = :paused
+  }
+
+  fn resume(edit self, process: ProcessId) { @jobs[process.pid - 100].stage = :running }
+}
+
+const two_jobs: List<SampleJob> = [
+  SampleJob { name: "bridge", held: 10, maximum: 45 },
+  SampleJob { name: "tower", held: 30, maximum: 40 },
+]
+
+with Host = Night { free: 15, jobs: two_jobs, speeds: [1, 1] }, Stdout = FakeStdout.new()
+
+fn watch_for(time: Duration) -> Watcher {
+  var watcher = Watcher(terms_of(Host.jobs))
+  tasks.limit_waits(time, () => watcher.watch(1s))
+  watcher
+}
+
+fn log() -> Text { Stdout.out.utf8_lossy() }
+
+fn have_all_finished() -> Bool { Host.jobs.all(job => job.stage is :gone) }
+
+test "each choice is explained once" {
+  _ = watch_for(1h)
+  expect have_all_finished()
+  expect log().count("bridge: pause.") == 1 and log().count("bridge: resume.") == 1
+  expect log().count("Room: ") == 3
+  expect log().ends_with("Every job has finished.\n\n")
+}
+
+test "a watcher that's stopped resumes nothing, and the next one carries on" {
+  _ = watch_for(3s)
+  expect Host.resume never called
+  expect log().contains("bridge stays paused. Watch it again, or run: kill -CONT 100\n")
+  _ = watch_for(1h)
+  expect have_all_finished()
+}
+
+test "if something else takes the room, all wait until it's given back" {
+  _ = tasks.all(
+    () => watch_for(1h),
+    () => {
+      _ = tasks.sleep(2.5s)
+      Host.free -= 8
+      _ = tasks.sleep(1m)
+      expect Host.jobs.all(job => job.stage is :paused)
+      expect log().count("NO FINISHING ORDER") == 1
+      Host.free += 8
+    },
+  )
+
+  expect have_all_finished()
+}
+
+test "nobody resumes beside a job that can't be paused" {
+  Host.may_signal = false
+  Host.jobs = [two_jobs[0], SampleJob { ..two_jobs[1], stage: :paused }]
+  _ = watch_for(3s)
+  expect Host.resume never called
+  expect log().count("COULDN'T PAUSE process 100") == 1
+}
+
+test "a full log doesn't strand the jobs" {
+  Stdout.write_unbuffered.answer_next(:failed(:full))
+  expect watch_for(1h).has_lost_output
+  expect have_all_finished()
+}
+
+test "a look that fails ends the watch" {
+  Host.look.answer_next(:failed(io.error("scratch", :missing)))
+  expect watch_for(1h) fails io.Error { reason: :missing, .. }
+  expect log().contains("No longer watching.")
+}
+
+type Small = Int where 0 <= it <= 20
+type Speed = Int where 1 <= it <= 20
+data Writer { held: Small, need: Small, speed: Speed }
+type Writers = List<Writer> where it.size <= 6
+
+// The jobs start paused, as nothing could keep them from filling the disk before the first look.
+test "the disk never fills, and all finish unless there was no order at the start" (
+  free: Small,
+  writers: Writers,
+  restart_after: Speed,
+) {
+  Host.free = free
+  Host.speeds = writers.map(each => Int(each.speed))
+  Host.jobs = writers.map(each => SampleJob {
+    held: each.held,
+    maximum: each.held + each.need,
+    stage: :paused,
+  })
+
+  had_order = assessment.assess(terms_of(Host.jobs), snapshot_of(free, Host.jobs)).plan.is_workable
+
+  _ = watch_for(1s * restart_after)
+  _ = watch_for(3m)
+  expect have_all_finished() == had_order
+  expect log().contains("NO FINISHING ORDER") == not had_order
+  expect Host.pause never called
+  if not had_order { expect Host.resume never called }
+}
