@@ -1,16 +1,23 @@
 // The real machine, as /proc and the file system show it.
 import io
-import unix { FileInfo, Process }
+import system { FsError }
+import unix { FileInfo, Process, ProcessControl, SignalKind }
 import ./family { Family }
-import ./host { Member, Snapshot }
+import ./host { Host, Member, Snapshot }
 import ./options { Options, Refusal }
 import ./planner { JobId, Space }
-import ./procfs
+import ./procfs { ProcessId }
 import ./survey { Survey, Volume }
 
 data JobFolder { job: JobId, real_path: Text }
 
-pub type Linux { scratch: Path, volume: Volume, folders: List<JobFolder>, families: List<Family> }
+pub type Linux {
+  scratch: Path,
+  volume: Volume,
+  folders: List<JobFolder>,
+  families: List<Family>,
+  told_to_stop: Set<ProcessId> = Set(),
+}
 
 pub fn Linux.attach(given: Options) -> Linux {
   scratch = given.scratch.path()
@@ -67,6 +74,14 @@ fn Linux.free_space(self) -> Space {
   }
 }
 
+// A blocked thread stops as soon as it leaves the kernel. It may not leave before its job is
+// resumed, as when it's in vfork and its child has stopped.
+table is_paused(state: procfs.State, was_told_to_stop: Bool) -> Bool {
+  :stopped | _    => true
+  :blocked | true => true
+  _        | _    => false
+}
+
 pub fn Linux.snapshot(edit self) -> Snapshot {
   free_before = @free_space()
   var found = Survey { volume: copy @volume }, members = List<Member>()
@@ -79,12 +94,20 @@ pub fn Linux.snapshot(edit self) -> Snapshot {
     for id in each.members {
       threads = procfs.living_threads(id.pid)
       thread = threads.first() else continue
-      members.push(Member { job, id, is_paused: threads.all(one => one.state is :stopped) })
+      members.push(Member {
+        job,
+        id,
+        is_paused: threads.all(one => is_paused(one.state, @told_to_stop.has(id))),
+      })
+
       found.add_member(job, thread.id)
     }
   }
 
   insiders = Set.of(members.map(member => member.id))
+  @told_to_stop = @told_to_stop.intersection(
+    Set.of(members.filter(member => member.is_paused).map(member => member.id))
+  )
   for entry in living {
     if not insiders.has(entry.id) { found.add_outsider(entry.id.pid) }
   }
@@ -96,5 +119,35 @@ pub fn Linux.snapshot(edit self) -> Snapshot {
     sightings: take found.sightings,
     held_by_outsiders: take found.held_by_outsiders,
     blind_spots: take found.blind_spots,
+  }
+}
+
+fn send(process: ProcessId, signal: SignalKind) {
+  outcome = ProcessControl.signal_exact(process.pid, process.start_time, signal)
+  if outcome is :failed(reason) and reason != :missing { fail reason }
+}
+
+pub Linux is Host {
+  fn look(edit self) -> Host.look {
+    snapshot = @snapshot() catch e { return :failed(e) }
+    :ok(snapshot)
+  }
+
+  fn pause(edit self, process: ProcessId) fails FsError {
+    claim before ProcessControl.signal_exact(pid, start_time, signal) {
+      ProcessId { pid, start_time } == process and signal == :stop
+    }
+
+    send(process, :stop)
+    @told_to_stop.add(process)
+  }
+
+  fn resume(edit self, process: ProcessId) fails FsError {
+    claim before ProcessControl.signal_exact(pid, start_time, signal) {
+      ProcessId { pid, start_time } == process and signal == :cont
+    }
+
+    send(process, :cont)
+    _ = @told_to_stop.swap_remove(process)
   }
 }

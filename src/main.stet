@@ -1,14 +1,21 @@
 // lastgig: pauses some of the jobs that share a disk, so that the others can finish and free room.
 import cli
 import io
+import sockets
 import system
 import ./assessment
+import ./host { Host }
 import ./linux { Linux }
 import ./options { Command, Options, Refusal }
 import ./report
+import ./watcher { Watcher }
 
 // No file is ever deleted or changed, by this program or by one that it starts.
 claim never uses files except [files.read]
+
+// No process is ever killed.
+claim never uses programs except [ProcessControl.signal_exact]
+claim before ProcessControl.signal_exact(_, _, signal) { signal is :stop | :cont }
 
 table Ending         | exit_code: u8 {
   success            | 0
@@ -26,9 +33,23 @@ fn plan(given: Options) -> Ending {
   if found.plan.order.size == unfinished { :success } else { :not_all_can_finish }
 }
 
+fn watch(given: Options) -> Ending {
+  var watching = Watcher(given.terms())
+  with Host = Linux.attach(given) {
+    (_, received) =
+      sockets.until_signal([:int, :term, :hup], 5s, () => watching.watch(given.interval))
+    if received is some(signal) { Signals.exit_with_signal(signal) }
+  }
+
+  if not watching.has_lost_output { return :success }
+  Log.line("lastgig: some of the explanations couldn't be written")
+  :trouble
+}
+
 fn run(command: Command) -> Ending {
   match command {
     :plan(given) => plan(given)
+    :watch(given) => watch(given)
   }
 }
 

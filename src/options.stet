@@ -6,7 +6,8 @@ import ./planner { Space }
 
 // Shares out the last of a disk among running jobs, so that they can all finish.
 pub type Command =
-  | plan(Options)  // look once, and say what would be paused or resumed
+  | plan(Options)   // look once, and say what would be paused or resumed
+  | watch(Options)  // pause and resume the jobs until they have all finished
 
 pub Command is cli.Cli
 
@@ -16,7 +17,10 @@ pub data Options {
   folders: List<(Text, cli.File)>,  // a folder in which every file is that job's
   allowance: Amount?,  // the most that all the jobs' files may take, as under a quota
   reserve: Amount = Amount { bytes: 100 << 20 },  // how much of the disk to keep free
-} where not jobs.is_empty(), "give at least one --job"
+  interval: Duration = 1s,  // how long a watch waits between looks
+}
+  where not jobs.is_empty(), "give at least one --job",
+    interval > 0s, "--interval has to be more than 0s"
 
 pub Options is cli.Cli {
   scratch as "SCRATCH",

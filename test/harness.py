@@ -5,6 +5,7 @@ import os
 import signal
 import subprocess
 import sys
+import time
 
 PROGRAM = os.environ["PROGRAM"]
 
@@ -68,3 +69,28 @@ def plan(*options, code=0):
 def expect_in(text, *parts):
     for part in parts:
         expect(part in text, f"expected {part!r} in:\n{text}")
+
+
+def watch(*options, stdout=subprocess.PIPE):
+    command = [PROGRAM, "watch", "scratch", "--reserve", "0", "--interval", "50ms", *options]
+    watcher = subprocess.Popen(command, stdout=stdout, stderr=subprocess.PIPE, text=True)
+    atexit.register(watcher.kill)
+    return watcher
+
+
+def log_of(watcher, code):
+    log, errors = watcher.communicate(timeout=30)
+    expect(watcher.returncode == code, (watcher.returncode, log, errors))
+    return log
+
+
+def is_stopped(pid):
+    with open(f"/proc/{pid}/stat") as stat:
+        return ") T " in stat.read()
+
+
+def wait_until(what, condition):
+    deadline = time.monotonic() + 30
+    while not condition():
+        expect(time.monotonic() < deadline, f"timed out waiting until {what}")
+        time.sleep(0.01)

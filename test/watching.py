@@ -1,0 +1,83 @@
+#!/usr/bin/env python3
+"""Has the built program pause and resume real processes."""
+import os
+import signal
+import time
+from harness import Job, expect, expect_in, is_stopped, log_of, plan, wait_until, watch
+
+
+def simulation(name, held, more):
+    """A job with a deleted scratch file and a helper process. It writes the rest after go_on()."""
+    job = Job(name, f"{held + more + 1}M", f"""
+file = write("scratch/{name}", {held})
+os.unlink("scratch/{name}")
+helper = os.fork()
+if helper == 0:
+    time.sleep(120)
+    os._exit(0)
+with open("{name}.helper", "w") as note:
+    note.write(str(helper))
+checkpoint()
+file.write(os.urandom({more} << 20))
+os.kill(helper, 9)
+""")
+    with open(f"{name}.helper") as note:
+        job.pids = [job.pid, int(note.read())]
+    return job
+
+
+def contenders():
+    """There's room for either job to finish, but not for both at once."""
+    tower, bridge = simulation("tower", 6, 2), simulation("bridge", 2, 6)
+    return tower, bridge, [*bridge.option, *tower.option, "--allowance", "16M"]
+
+
+def wait_until_paused(job):
+    wait_until("the job is paused", lambda: all(map(is_stopped, job.pids)))
+
+
+def test_a_night_with_restarts():
+    bystander = simulation("bystander", 1, 1)
+    tower, bridge, options = contenders()
+    expect_in(plan(*options), "bridge: pause.")
+    expect(not is_stopped(bridge.pid), "plan paused a job")
+
+    watcher = watch(*options)
+    wait_until_paused(bridge)
+    os.kill(bridge.pid, signal.SIGCONT)
+    wait_until_paused(bridge)
+    expect(not any(map(is_stopped, tower.pids + bystander.pids)), "the wrong process was paused")
+
+    watcher.terminate()
+    command = "kill -CONT {} {}".format(*bridge.pids)
+    expect_in(log_of(watcher, -signal.SIGTERM), "Finishing order: tower, bridge.", command)
+
+    watcher = watch(*options)
+    watcher.stdout.readline()
+    time.sleep(0.3)
+    expect(is_stopped(bridge.pid), "bridge resumed before there was room")
+    bridge.go_on()
+    tower.go_on()
+    expect_in(log_of(watcher, 0), "bridge: resume.", "Every job has finished.")
+    expect(tower.process.wait() == 0 and bridge.process.wait() == 0, "a job failed")
+
+
+def test_a_lost_log(log):
+    tower, bridge, options = contenders()
+    watcher = watch(*options, stdout=log)
+    wait_until_paused(bridge)
+    bridge.go_on()
+    tower.go_on()
+    log_of(watcher, 2)
+    expect(bridge.process.wait() == 0, "bridge failed")
+
+
+def closed_pipe():
+    reader, writer = os.pipe()
+    os.close(reader)
+    return writer
+
+
+test_a_night_with_restarts()
+test_a_lost_log(os.open("/dev/full", os.O_WRONLY))
+test_a_lost_log(closed_pipe())
