@@ -17,6 +17,7 @@ pub type Linux {
   folders: List<JobFolder>,
   families: List<Family>,
   told_to_stop: Set<ProcessId> = Set(),
+  written: Set<survey.WrittenFile> = Set(),
 }
 
 pub fn Linux.attach(given: Options) -> Linux {
@@ -85,6 +86,7 @@ table is_paused(state: procfs.State, was_told_to_stop: Bool) -> Bool {
 pub fn Linux.snapshot(edit self) -> Snapshot {
   free_before = @free_space()
   var found = Survey { volume: copy @volume }, members = List<Member>()
+  for file in @written { found.add_written_file(file) }
   for folder in @folders { found.add_folder(folder.job, folder.real_path) }
 
   living = procfs.living()
@@ -105,12 +107,13 @@ pub fn Linux.snapshot(edit self) -> Snapshot {
   }
 
   insiders = Set.of(members.map(member => member.id))
-  @told_to_stop = @told_to_stop.intersection(
-    Set.of(members.filter(member => member.is_paused).map(member => member.id))
-  )
   for entry in living {
     if not insiders.has(entry.id) { found.add_outsider(entry.id.pid) }
   }
+
+  still_paused = members.filter(member => member.is_paused).map(member => member.id)
+  @told_to_stop = @told_to_stop.intersection(Set.of(still_paused))
+  @written = found.written_files()
 
   Snapshot {
     // The jobs write and delete while they're measured, and the lower reading is the safe one.

@@ -82,6 +82,21 @@ fn Survey.add_blind_spot(edit self, failure: io.Error) {
   if failure.reason != :missing { @blind_spots.push(failure.unquoted()) }
 }
 
+// A file that a job was seen writing. It stays that job's for as long as it keeps this name.
+pub data WrittenFile { job: JobId, inode: Inode, path: Text }
+
+pub fn Survey.written_files(self) -> Set<WrittenFile> {
+  written = @sightings.filter(seen => seen.tie is :writes and seen.links > 0)
+  Set.of(written.map(seen => WrittenFile { job: seen.job, inode: seen.inode, path: seen.path }))
+}
+
+pub fn Survey.add_written_file(edit self, written: WrittenFile) {
+  found = @volume.file_at(system.any_path(written.path)) catch e { return @add_blind_spot(e) }
+  if found is some(file) and file.inode == written.inode {
+    @record(written.job, :writes, written.path, file)
+  }
+}
+
 // `link` is one of /proc's, which lead to a file even after it has been deleted.
 fn Survey.add_held_file(edit self, job: JobId, link: Path) {
   first = @volume.file_at(link) else return

@@ -84,9 +84,13 @@ def log_of(watcher, code):
     return log
 
 
-def is_stopped(pid):
+def state_of(pid):
     with open(f"/proc/{pid}/stat") as stat:
-        return ") T " in stat.read()
+        return stat.read().rpartition(") ")[2][0]
+
+
+def is_stopped(pid):
+    return state_of(pid) == "T"
 
 
 def wait_until(what, condition):

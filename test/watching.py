@@ -3,7 +3,7 @@
 import os
 import signal
 import time
-from harness import Job, expect, expect_in, is_stopped, log_of, plan, wait_until, watch
+from harness import Job, expect, expect_in, is_stopped, log_of, plan, state_of, wait_until, watch
 
 
 def simulation(name, held, more):
@@ -62,6 +62,40 @@ def test_a_night_with_restarts():
     expect(tower.process.wait() == 0 and bridge.process.wait() == 0, "a job failed")
 
 
+def test_closed_files_count_towards_the_maximum():
+    job = Job("school", "3M", """
+with write("scratch/first", 2):
+    checkpoint()
+with write("scratch/second", 2):
+    time.sleep(120)
+""")
+    watcher = watch(*job.option)
+    watcher.stdout.readline()
+    job.go_on()
+    wait_until("the job is paused", lambda: is_stopped(job.pid))
+    job.kill()
+    expect_in(log_of(watcher, 0), "OVER ITS MAXIMUM of 3.0 MiB", "It left 4.0 MiB behind.")
+    expect(os.path.getsize("scratch/first") == 2 << 20, "a leftover was touched")
+
+
+def test_a_job_paused_in_vfork_holds_nobody_up():
+    spawner = Job("spawner", "4M", """
+os.mkfifo("never-written")
+print(flush=True)
+blocks = (os.POSIX_SPAWN_OPEN, 0, "never-written", os.O_RDONLY, 0)
+os.posix_spawn(sys.executable, ["child"], {}, file_actions=[blocks])
+""")
+    wait_until("the job is in vfork", lambda: state_of(spawner.pid) == "D")
+    tower = simulation("tower", 6, 2)
+    os.killpg(tower.pid, signal.SIGSTOP)
+    wait_until_paused(tower)
+    tower.go_on()
+    watcher = watch(*spawner.option, *tower.option, "--allowance", "9.5M")
+    expect(tower.process.wait(30) == 0, "tower failed")
+    spawner.kill()
+    expect_in(log_of(watcher, 0), "tower: resume once the others have stopped.", "tower: resume.")
+
+
 def test_a_lost_log(log):
     tower, bridge, options = contenders()
     watcher = watch(*options, stdout=log)
@@ -79,5 +113,7 @@ def closed_pipe():
 
 
 test_a_night_with_restarts()
+test_closed_files_count_towards_the_maximum()
+test_a_job_paused_in_vfork_holds_nobody_up()
 test_a_lost_log(os.open("/dev/full", os.O_WRONLY))
 test_a_lost_log(closed_pipe())
