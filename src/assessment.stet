@@ -52,6 +52,12 @@ fn outlook_of(terms: Terms, snapshot: Snapshot, files: [ledger.File]) -> Outlook
       and not (job.wants_turn and has_finished(snapshot, id))
   }
 
+  claim every id, job in result.jobs {
+    if job.wants_turn {
+      job.need + ledger.held_by(files, id) == terms.jobs[id].maximum
+    }
+  }
+
   var jobs = List<planner.Job>()
   for id, job in terms.jobs {
     need = job.maximum - ledger.held_by(files, id)
@@ -91,6 +97,11 @@ pub fn assess(terms: Terms, snapshot: Snapshot) -> Assessment {
   claim result.outlook.room + terms.reserve <= snapshot.free
   claim if terms.allowance is some(allowance) {
     result.outlook.room + ledger.total(result.files) <= allowance
+  }
+
+  // What's set aside for a runner takes it all the way to its stated maximum.
+  claim every job in result.plan.runners {
+    result.outlook.jobs[job].need + ledger.held_by(result.files, job) == terms.jobs[job].maximum
   }
 
   // Every running process is paused unless room has been set aside for its job.

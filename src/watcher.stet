@@ -2,13 +2,18 @@
 // so a new watcher takes up the jobs that an earlier one left paused.
 import io
 import tasks
-import ./assessment { Action, Terms }
+import ./assessment { Action, Assessment, Terms }
 import ./host { Host, Member, Snapshot }
+import ./ledger
+import ./planner { Space }
 import ./report
 
 // The wait after a pause, which catches a child that was forked just as its parent was stopped.
 const settling_time = 50ms
 const output_patience = 2s
+
+// How long the file system gets to free the blocks of a file that has gone.
+const freeing_time = 10s
 
 // What a round did. It's explained if that isn't what the round before led one to expect.
 data Round {
@@ -53,10 +58,15 @@ fn carry_out(members: [Member], actions: [Action]) -> List<Text> {
   failures
 }
 
+// A wait for deleted files' blocks, with what each job held at the latest look.
+data Freeing { since: MonotonicTime, held: List<Space> }
+
 pub type Watcher {
   terms: Terms,
   latest: Round = Round {},
   paused: List<Member> = [],
+  held: List<Space> = [],  // by each job, in the latest round
+  freeing: Freeing? = none,
   pub readonly has_lost_output: Bool = false,
 }
 
@@ -70,12 +80,46 @@ fn Watcher.say(edit self, text: Str) {
   }
 }
 
+// A large file goes some seconds before its blocks are free. Meanwhile its job seems to need all
+// that room again, and the disk seems not to have it.
+fn Watcher.may_be_false_alarm(self, found: Assessment, held: [Space]) -> Bool {
+  var has_any_shrunk = false
+  for job, earlier in @held {
+    if held[job] < earlier {
+      has_any_shrunk = true
+    } else if found.actions[job] is :pause {
+      return false
+    }
+  }
+
+  has_any_shrunk
+    and (found.actions.has(:pause) or (@latest.is_workable and not found.plan.is_workable))
+}
+
+// The wait ends as soon as a job that's due to be paused writes again, since its room isn't there
+// yet.
+fn Watcher.waits_for_freeing(edit self, found: Assessment, held: [Space]) -> Bool {
+  now = Clock.monotonic()
+  wait = @freeing.take() else Freeing { since: now, held }
+  if now - wait.since >= freeing_time or not @may_be_false_alarm(found, held) { return false }
+
+  for job, action in found.actions {
+    if action is :pause and held[job] > wait.held[job] { return false }
+  }
+
+  @freeing = Freeing { since: wait.since, held }
+  true
+}
+
 fn Watcher.act_on(edit self, snapshot: Snapshot) {
   claim before Host.resume(_) {
     last assessment.assess(_, _) returned found and found.plan.is_workable
   }
 
   found = assessment.assess(@terms, snapshot)
+  held = List.filled_by(@terms.jobs.size, job => ledger.held_by(found.files, job))
+  if @waits_for_freeing(found, held) { return }
+
   round = Round {
     actions: found.actions,
     is_workable: found.plan.is_workable,
@@ -91,6 +135,7 @@ fn Watcher.act_on(edit self, snapshot: Snapshot) {
     member => found.actions[member.job] is :pause | :keep_paused | :resume_soon
   )
   @latest = round
+  @held = held
 }
 
 fn Watcher.keep_watching(edit self, interval: Duration) -> Bool {

@@ -9,11 +9,11 @@ Night is Host {
   fn look(edit self) -> Host.look {
     for id, edit job in @jobs {
       if job.stage != :running { continue }
+      if job.held == job.maximum { job.stage = :gone }
       written = min(@speeds[id], job.maximum - job.held)
       job.held += written
       @free -= written
       if @free < 0 { panic("the disk filled up") }
-      if written == 0 { job.stage = :gone }
     }
 
     // Space comes free only after everyone has written, which is the worst case.
@@ -79,6 +79,38 @@ test "if something else takes the room, all wait until it's given back" {
   )
 
   expect have_all_finished()
+}
+
+// Has tower remove most of its scratch, which the disk gives back after a delay. Returns how many
+// times tower was paused.
+fn pauses_while_freeing(delay: Duration, speed_meanwhile: Int) -> Int {
+  _ = tasks.all(
+    () => watch_for(1h),
+    () => {
+      _ = tasks.sleep(2.5s)
+      Host.jobs[1].held -= 30
+      Host.speeds[1] = speed_meanwhile
+      _ = tasks.sleep(delay)
+      Host.free += 30
+      Host.speeds[1] = 1
+    },
+  )
+
+  expect have_all_finished()
+  expect log().count("NO FINISHING ORDER") == log().count("tower: pause.")
+  log().count("tower: pause.")
+}
+
+test "scratch that takes a few seconds to come free raises no alarm" {
+  expect pauses_while_freeing(4s, 0) == 0
+}
+
+test "scratch that doesn't come free isn't awaited for long" {
+  expect pauses_while_freeing(1m, 0) == 1
+}
+
+test "a job that writes on before its scratch has come free is paused" {
+  expect pauses_while_freeing(each(4s, 1m), 1) == 1
 }
 
 test "nobody resumes beside a job that can't be paused" {
