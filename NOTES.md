@@ -20,3 +20,27 @@
 5. Each file is counted once, by allocated space, however many processes hold it.
 6. The watcher never deletes or changes a file, and does nothing to a process but pause and resume it.
 7. No process outside the listed jobs is paused or resumed.
+
+## Other rules
+- A job is the named process, its descendants, and any process group or session that one of them
+  started. It has finished when they have all exited. A process that leaves its parent, group and
+  session between two looks is missed.
+- The watcher refuses to start if a job isn't running, can't be examined or includes the watcher, or if
+  two jobs share a name, a process or a folder.
+- A job owns the regular files in its folders, those that it has open for writing, and the deleted ones
+  that it holds. A shared mapping counts as open. A named file that it only reads is nobody's.
+- A file that a job wrote stays its own after it's closed, until it's renamed or the watcher restarts.
+- A file that several jobs own is charged to its folder's job, or else a writer, or else the first listed.
+- A file is expected to come free when every job that holds it has finished, unless it has a name
+  outside the scratch folder, or a process outside the jobs is seen to have it open.
+- What a finished job leaves behind counts against the allowance for the rest of that watch.
+- Running jobs go first in the order, then those with the least left to write, then the first listed.
+- No job resumes until those that have to pause are seen to have stopped. A process that has been told to
+  stop and is waiting in the kernel counts as stopped.
+- The watcher has charge of the listed jobs, and undoes a pause or a resume that's made by hand.
+- When a job's files have just shrunk, their blocks get up to 10 seconds to come free before that job is
+  paused or the order is declared lost. The job is paused sooner if it grows again.
+- What can't be examined is reported as "Not counted", and is missing from the allowance's total. Unless
+  the watcher is root, that includes a deleted file that's held only by a mapping.
+- With no order, the watcher keeps looking, and goes on if room appears.
+- If its output can't be written, it keeps watching, and exits with 2 at the end.
