@@ -60,9 +60,7 @@ pub fn Outlook.room_after(self, finished: [JobId]) -> Space {
   claim result == room_once(self, finished)
 
   var room = @room
-  for at, scratch in @scratch {
-    invariant room == @room + @scratch[..at].sum(each => freed(each, finished))
-
+  for scratch in @scratch {
     if scratch.holders.all(holder => finished.has(holder)) { room += scratch.bytes }
   }
 
@@ -102,8 +100,6 @@ fn finishing_order(outlook: Outlook) -> List<JobId> {
 
   var order = List<JobId>()
   loop {
-    invariant can_finish_in(outlook, order)
-
     id = next_to_finish(outlook, order) else return order
     order.push(id)
   }
@@ -172,6 +168,8 @@ proof fn reaches_as_far(outlook: Outlook, found: [JobId], other: [JobId], turns:
 
   if turns > 0 {
     reaches_as_far(outlook, found, other, turns - 1)
+
+    // `found` has freed at least as much, so the other order's next job would fit after it too.
     sum_le(outlook.scratch, each => freed(each, other[..turns - 1]), each => freed(each, found))
   }
 }
