@@ -60,7 +60,7 @@ And the program never deletes or changes a file, and sends no signal but stop an
 
 ## What's only tested
 - Finding a job's processes and files, and their allocated space, against real processes.
-- Which job a file is charged to, when its space comes free, and which jobs need a place in the order.
+- Which job a file is charged to, each job's total, and when a file's space comes free.
 - Sending the pauses, leaving other processes alone, restarts and a lost log, against real processes and
   over simulated nights. Waiting for deleted files' blocks is tested only in simulation.
 - The wording of the explanations.

@@ -99,6 +99,13 @@ pub fn assess(terms: Terms, snapshot: Snapshot) -> Assessment {
     result.outlook.room + ledger.total(result.files) <= allowance
   }
 
+  // An order has to include every living job that's within its maximum, and no other.
+  claim every id, job in result.outlook.jobs {
+    job.wants_turn
+      == (snapshot.members.any(member => member.job == id)
+        and ledger.held_by(result.files, id) <= terms.jobs[id].maximum)
+  }
+
   // What's set aside for a runner takes it all the way to its stated maximum.
   claim every job in result.plan.runners {
     result.outlook.jobs[job].need + ledger.held_by(result.files, job) == terms.jobs[job].maximum
