@@ -36,6 +36,10 @@ fn charges(sightings: [Sighting]) -> Map<Inode, Sighting> {
     seen.inode == inode and seen.is_chargeable() and sightings.has(seen)
   }
 
+  claim every seen in sightings {
+    if seen.is_chargeable() and result.get(seen.inode) is some(charge) { not seen.outranks(charge) }
+  }
+
   var chosen = Map<Inode, Sighting>()
   for seen in sightings {
     if not seen.is_chargeable() { continue }
@@ -53,9 +57,34 @@ pub data File { charge: Sighting, holders: List<JobId>, fate: Fate }
 
 data Holds { jobs: List<JobId> = [], scratch_names: List<Text> = [] }
 
+// The names in the scratch folder under which a file was seen. One may be there several times.
+spec fn scratch_names_of(inode: Inode, sightings: [Sighting]) -> [Text] {
+  sightings.filter(seen => seen.inode == inode and seen.is_in_scratch).map(seen => seen.path)
+}
+
+spec fn was_seen_with(job: JobId, inode: Inode, sightings: [Sighting]) -> Bool {
+  any seen in sightings { seen.inode == inode and seen.job == job }
+}
+
 fn holds_by_inode(sightings: [Sighting]) -> Map<Inode, Holds> {
+  claim every inode, holds in result {
+    holds.scratch_names == scratch_names_of(inode, sightings)
+      and every job: JobId { holds.jobs.has(job) == was_seen_with(job, inode, sightings) }
+  }
+
   var all = Map<Inode, Holds>()
-  for seen in sightings {
+  for at, seen in sightings {
+    invariant every earlier in sightings[..at] { all.has(earlier.inode) }
+    invariant every inode, kept in all {
+      kept.scratch_names == scratch_names_of(inode, sightings[..at])
+    }
+
+    invariant every inode, kept in all {
+      every job: JobId {
+        kept.jobs.has(job) == was_seen_with(job, inode, sightings[..at])
+      }
+    }
+
     edit holds = all.get_or_insert(seen.inode, Holds {})
     holds.jobs.push_unique(seen.job)
     if seen.is_in_scratch { holds.scratch_names.push(seen.path) }
@@ -91,7 +120,34 @@ pub fn attribute(sightings: [Sighting], held_by_outsiders: Set<Inode>) -> List<F
     }
   }
 
-  claim every file in result { sightings.has(file.charge) }
+  claim every file in result {
+    sightings.has(file.charge) and (file.charge.tie != :reads or file.charge.links == 0)
+  }
+
+  // A file is charged to its folder's job, or else a writer, or else the first listed.
+  claim every file in result {
+    every seen in sightings {
+      if seen.inode == file.charge.inode and (seen.tie != :reads or seen.links == 0) {
+        (seen.tie != :in_folder or file.charge.tie == :in_folder)
+          and (seen.tie != :writes or file.charge.tie != :reads)
+          and (seen.tie != file.charge.tie or file.charge.job <= seen.job)
+      }
+    }
+  }
+
+  // Its holders are the jobs that it was seen with, even if they only read it.
+  claim every file in result {
+    every job: JobId {
+      file.holders.has(job) == was_seen_with(job, file.charge.inode, sightings)
+    }
+  }
+
+  // It comes free exactly if all its names were seen in the scratch folder and no outsider has it.
+  claim every file in result {
+    (file.fate == :freed)
+      == (Set.of(scratch_names_of(file.charge.inode, sightings)).size >= file.charge.links
+        and not held_by_outsiders.has(file.charge.inode))
+  }
 
   all_holds = holds_by_inode(sightings)
   charges(sightings).values().map(charge => {
