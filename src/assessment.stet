@@ -44,18 +44,62 @@ fn Terms.room(self, free: Space, used: Space) -> Int {
   if @allowance is some(allowance) { min(on_disk, allowance - used) } else { on_disk }
 }
 
+// The spec functions below put the rules in terms of what was stated and measured, so that they
+// don't rest on the outlook that the planner is given.
+pub spec fn room_now(terms: Terms, snapshot: Snapshot, files: [ledger.File]) -> Int {
+  on_disk = snapshot.free - terms.reserve
+  allowance = terms.allowance else return on_disk
+  min(on_disk, allowance - files.sum(file => file.charge.bytes))
+}
+
+spec fn room_after(done: [JobId], terms: Terms, snapshot: Snapshot, files: [ledger.File]) -> Int {
+  living = snapshot.members.map(member => member.job)
+  max(
+    room_now(terms, snapshot, files) + files.sum(file => ledger.given_back(file, living, done)),
+    0,
+  )
+}
+
+pub spec fn left_to_write(job: JobId, terms: Terms, files: [ledger.File]) -> Int {
+  (terms.jobs.get(job)?.maximum else 0) - ledger.charged_to(job, files)
+}
+
+spec fn is_owed_a_turn(job: JobId, terms: Terms, snapshot: Snapshot, files: [ledger.File]) -> Bool {
+  0 <= job < terms.jobs.size
+    and snapshot.members.any(member => member.job == job)
+    and left_to_write(job, terms, files) >= 0
+}
+
+// The order has each living job that's within its maximum, once, and each of them can reach its
+// maximum in the room that there is now, together with what the files of those before it give back.
+pub spec fn is_workable(
+  order: [JobId],
+  terms: Terms,
+  snapshot: Snapshot,
+  files: [ledger.File],
+) -> Bool {
+  has_everyone = every job in 0..terms.jobs.size {
+    order.has(job) or not is_owed_a_turn(job, terms, snapshot, files)
+  }
+
+  has_everyone and every turn, job in order {
+    is_owed_a_turn(job, terms, snapshot, files)
+      and not order[..turn].has(job)
+      and left_to_write(job, terms, files) <= room_after(order[..turn], terms, snapshot, files)
+  }
+}
+
 fn outlook_of(terms: Terms, snapshot: Snapshot, files: [ledger.File]) -> Outlook {
-  claim result.room == terms.room(snapshot.free, ledger.total(files))
+  claim result.room == room_now(terms, snapshot, files)
+  claim every done: [JobId] {
+    planner.room_once(result, done) == room_after(done, terms, snapshot, files)
+  }
+
   claim result.jobs.size == terms.jobs.size
   claim every id, job in result.jobs {
     job.is_paused == has_paused_process(snapshot, id)
-      and not (job.wants_turn and has_finished(snapshot, id))
-  }
-
-  claim every id, job in result.jobs {
-    if job.wants_turn {
-      job.need + ledger.held_by(files, id) == terms.jobs[id].maximum
-    }
+      and job.wants_turn == is_owed_a_turn(id, terms, snapshot, files)
+      and (not job.wants_turn or job.need == left_to_write(id, terms, files))
   }
 
   var jobs = List<planner.Job>()
@@ -69,7 +113,7 @@ fn outlook_of(terms: Terms, snapshot: Snapshot, files: [ledger.File]) -> Outlook
   Outlook {
     room: terms.room(snapshot.free, ledger.total(files)),
     jobs,
-    scratch: ledger.scratch_to_come(files, job => has_finished(snapshot, job)),
+    scratch: ledger.scratch_to_come(files, snapshot.members.map(member => member.job)),
   }
 }
 
@@ -91,7 +135,21 @@ fn action_for(job: JobId, snapshot: Snapshot, runners: [JobId]) -> Action {
 
 pub fn assess(terms: Terms, snapshot: Snapshot) -> Assessment {
   claim result.actions.size == terms.jobs.size
+  claim result.files == ledger.attribute(snapshot.sightings, snapshot.held_by_outsiders)
   claim result.plan == planner.decide(result.outlook)
+
+  // An order is found exactly when the measured files and the stated maximums leave one.
+  claim if result.plan.is_workable {
+    is_workable(result.plan.order, terms, snapshot, result.files)
+  }
+
+  claim every order: [JobId] {
+    if is_workable(order, terms, snapshot, result.files) { result.plan.is_workable }
+  }
+
+  // The runners can all reach their stated maximums at once.
+  claim result.plan.runners.sum(job => left_to_write(job, terms, result.files))
+    <= max(room_now(terms, snapshot, result.files), 0)
 
   // The room is never more than the disk or the allowance has left.
   claim result.outlook.room + terms.reserve <= snapshot.free
@@ -103,12 +161,12 @@ pub fn assess(terms: Terms, snapshot: Snapshot) -> Assessment {
   claim every id, job in result.outlook.jobs {
     job.wants_turn
       == (snapshot.members.any(member => member.job == id)
-        and ledger.held_by(result.files, id) <= terms.jobs[id].maximum)
+        and ledger.charged_to(id, result.files) <= terms.jobs[id].maximum)
   }
 
   // What's set aside for a runner takes it all the way to its stated maximum.
   claim every job in result.plan.runners {
-    result.outlook.jobs[job].need + ledger.held_by(result.files, job) == terms.jobs[job].maximum
+    result.outlook.jobs[job].need + ledger.charged_to(job, result.files) == terms.jobs[job].maximum
   }
 
   // Every running process is paused unless room has been set aside for its job.
@@ -128,6 +186,12 @@ pub fn assess(terms: Terms, snapshot: Snapshot) -> Assessment {
   files = ledger.attribute(snapshot.sightings, snapshot.held_by_outsiders)
   outlook = outlook_of(terms, snapshot, files)
   plan = planner.decide(outlook)
+  prove every order: [JobId] {
+    if is_workable(order, terms, snapshot, files) { plan.is_workable }
+  } by {
+    if is_workable(order, terms, snapshot, files) { planner.no_order_is_missed(outlook, order) }
+  }
+
   actions = List.filled_by(terms.jobs.size, job => action_for(job, snapshot, plan.runners))
   Assessment { files, outlook, plan, actions }
 }

@@ -156,22 +156,49 @@ pub fn attribute(sightings: [Sighting], held_by_outsiders: Set<Inode>) -> List<F
   })
 }
 
+pub spec fn charged_to(job: JobId, files: [File]) -> Int {
+  files.filter(file => file.charge.job == job).sum(file => file.charge.bytes)
+}
+
 pub fn total(files: [File]) -> Space { files.sum(file => file.charge.bytes) }
 
 pub fn held_by(files: [File], job: JobId) -> Space {
+  claim result == charged_to(job, files)
+
   files.sum(file => if file.charge.job == job { file.charge.bytes } else { 0 })
 }
 
-// Adds up the space that's still to come free, for each set of jobs that it waits for. What a
-// finished job has left behind is there to stay.
-pub fn scratch_to_come(files: [File], has_finished: fn(JobId) -> Bool) -> List<Scratch> {
+// The space that a file gives back once the jobs in `done` have finished. What a job that's no
+// longer `living` has left behind is there to stay.
+pub spec fn given_back(file: File, living: [JobId], done: [JobId]) -> Int {
+  comes_free = file.fate == :freed
+    and living.has(file.charge.job)
+    and every holder in file.holders { not living.has(holder) or done.has(holder) }
+
+  if comes_free { file.charge.bytes } else { 0 }
+}
+
+spec fn promised(entry: MapEntry<List<JobId>, Space>, done: [JobId]) -> Int {
+  if every holder in entry.key { done.has(holder) } { entry.value } else { 0 }
+}
+
+// Adds up the space that's still to come free, for each set of jobs that it waits for.
+pub fn scratch_to_come(files: [File], living: [JobId]) -> List<Scratch> {
+  // Whichever jobs finish, it promises just what their files give back, and each file's only once.
+  claim every done: [JobId] {
+    result.sum(scratch => planner.freed(scratch, done))
+      == files.sum(file => given_back(file, living, done))
+  }
+
   var by_holders = Map<List<JobId>, Space>()
-  for file in files {
-    if file.fate != :freed or has_finished(file.charge.job) { continue }
-    by_holders.get_or_insert(
-      file.holders.filter(job => not has_finished(job)),
-      0,
-    ) += file.charge.bytes
+  for at, file in files {
+    invariant every done: [JobId] {
+      by_holders.entry_list().sum(entry => promised(entry, done))
+        == files[..at].sum(each => given_back(each, living, done))
+    }
+
+    if file.fate != :freed or not living.has(file.charge.job) { continue }
+    by_holders.get_or_insert(file.holders.filter(job => living.has(job)), 0) += file.charge.bytes
   }
 
   by_holders.map((holders, bytes) => Scratch { bytes, holders })

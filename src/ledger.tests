@@ -11,7 +11,7 @@ fn accounts(sightings: [Sighting]) -> (Int, Int) {
 }
 
 fn to_come(sightings: [Sighting], finished: [JobId] = []) -> List<Scratch> {
-  scratch_to_come(attribute(sightings, Set()), job => finished.has(job))
+  scratch_to_come(attribute(sightings, Set()), [0, 1, 2, 3].filter(job => not finished.has(job)))
 }
 
 test "a file is charged to its folder's job, or else a writer, or else the first listed" {

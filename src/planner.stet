@@ -27,16 +27,16 @@ pub data Plan {
   runners: List<JobId>,  // the jobs that may run now
 }
 
-spec fn freed(scratch: Scratch, finished: [JobId]) -> Int {
+pub spec fn freed(scratch: Scratch, finished: [JobId]) -> Int {
   if every holder in scratch.holders { finished.has(holder) } { scratch.bytes } else { 0 }
 }
 
-spec fn room_once(outlook: Outlook, finished: [JobId]) -> Int {
+pub spec fn room_once(outlook: Outlook, finished: [JobId]) -> Int {
   max(outlook.room + outlook.scratch.sum(scratch => freed(scratch, finished)), 0)
 }
 
 // Each job can reach its maximum in the room that there is once those before it have finished.
-spec fn can_finish_in(outlook: Outlook, order: [JobId]) -> Bool {
+pub spec fn can_finish_in(outlook: Outlook, order: [JobId]) -> Bool {
   every turn, id in order {
     0 <= id < outlook.jobs.size
       and outlook.jobs[id].wants_turn
@@ -45,7 +45,7 @@ spec fn can_finish_in(outlook: Outlook, order: [JobId]) -> Bool {
   }
 }
 
-spec fn has_everyone(outlook: Outlook, order: [JobId]) -> Bool {
+pub spec fn has_everyone(outlook: Outlook, order: [JobId]) -> Bool {
   every id, job in outlook.jobs { not job.wants_turn or order.has(id) }
 }
 
