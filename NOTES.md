@@ -31,6 +31,7 @@
   that it holds. A shared mapping counts as open. A named file that it only reads is nobody's.
 - A file that a job wrote stays its own after it's closed, until it's renamed or the watcher restarts.
 - A file that several jobs own is charged to its folder's job, or else a writer, or else the first listed.
+  The charge can pass to another of them when that job lets go, so each one's maximum has to cover it.
 - A file is expected to come free when every job that holds it has finished, unless it has a name
   outside the scratch folder, or a process outside the jobs is seen to have it open.
 - What a finished job leaves behind counts against the allowance for the rest of that watch.
@@ -39,7 +40,8 @@
   stop and is waiting in the kernel counts as stopped.
 - The watcher has charge of the listed jobs, and undoes a pause or a resume that's made by hand.
 - When a job's files have just shrunk, their blocks get up to 10 seconds to come free before that job is
-  paused or the order is declared lost. The job is paused sooner if it grows again.
+  paused or the order is declared lost, whatever the interval. There's no wait unless the running jobs
+  would all fit with those blocks. The job is paused sooner if it grows again.
 - What can't be examined is reported as "Not counted", and is missing from the allowance's total. Unless
   the watcher is root, that includes a deleted file that's held only by a mapping.
 - With no order, the watcher keeps looking, and goes on if room appears.

@@ -195,3 +195,21 @@ pub fn assess(terms: Terms, snapshot: Snapshot) -> Assessment {
   actions = List.filled_by(terms.jobs.size, job => action_for(job, snapshot, plan.runners))
   Assessment { files, outlook, plan, actions }
 }
+
+// Whether the jobs that are running could all reach their maximums, if `coming` bytes came free.
+pub fn would_running_jobs_fit(
+  terms: Terms,
+  snapshot: Snapshot,
+  files: [ledger.File],
+  coming: Space,
+) -> Bool {
+  var spare = max(terms.room(snapshot.free + coming, ledger.total(files)), 0)
+  for id, job in terms.jobs {
+    if not has_running_process(snapshot, id) { continue }
+    need = job.maximum - ledger.held_by(files, id)
+    if not 0 <= need <= spare { return false }
+    spare -= need
+  }
+
+  true
+}

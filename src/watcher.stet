@@ -81,27 +81,36 @@ fn Watcher.say(edit self, text: Str) {
 }
 
 // A large file goes some seconds before its blocks are free. Meanwhile its job seems to need all
-// that room again, and the disk seems not to have it.
-fn Watcher.may_be_false_alarm(self, found: Assessment, held: [Space]) -> Bool {
-  var has_any_shrunk = false
+// that room again, and the disk seems not to have it. A shortage that those blocks can't make up is
+// real.
+fn Watcher.may_be_false_alarm(self, snapshot: Snapshot, found: Assessment, held: [Space]) -> Bool {
+  var gone: Space = 0
   for job, earlier in @held {
     if held[job] < earlier {
-      has_any_shrunk = true
+      gone += earlier - held[job]
     } else if found.actions[job] is :pause {
       return false
     }
   }
 
-  has_any_shrunk
+  gone > 0
     and (found.actions.has(:pause) or (@latest.is_workable and not found.plan.is_workable))
+    and assessment.would_running_jobs_fit(@terms, snapshot, found.files, coming: gone)
 }
 
 // The wait ends as soon as a job that's due to be paused writes again, since its room isn't there
 // yet.
-fn Watcher.waits_for_freeing(edit self, found: Assessment, held: [Space]) -> Bool {
+fn Watcher.waits_for_freeing(
+  edit self,
+  snapshot: Snapshot,
+  found: Assessment,
+  held: [Space],
+) -> Bool {
   now = Clock.monotonic()
   wait = @freeing.take() else Freeing { since: now, held }
-  if now - wait.since >= freeing_time or not @may_be_false_alarm(found, held) { return false }
+  if now - wait.since >= freeing_time or not @may_be_false_alarm(snapshot, found, held) {
+    return false
+  }
 
   for job, action in found.actions {
     if action is :pause and held[job] > wait.held[job] { return false }
@@ -118,7 +127,7 @@ fn Watcher.act_on(edit self, snapshot: Snapshot) {
 
   found = assessment.assess(@terms, snapshot)
   held = List.filled_by(@terms.jobs.size, job => ledger.held_by(found.files, job))
-  if @waits_for_freeing(found, held) { return }
+  if @waits_for_freeing(snapshot, found, held) { return }
 
   round = Round {
     actions: found.actions,
@@ -138,6 +147,13 @@ fn Watcher.act_on(edit self, snapshot: Snapshot) {
   @held = held
 }
 
+fn Watcher.time_to_next_look(self, interval: Duration, now: MonotonicTime) -> Duration {
+  is_settling = @latest.actions.has(:pause) and @latest.failures.is_empty()
+  usual = if is_settling { min(interval, settling_time) } else { interval }
+  wait = @freeing else return usual
+  min(usual, max(freeing_time - (now - wait.since), 0s))
+}
+
 fn Watcher.keep_watching(edit self, interval: Duration) -> Bool {
   loop {
     match Host.look() {
@@ -149,10 +165,7 @@ fn Watcher.keep_watching(edit self, interval: Duration) -> Bool {
 
     if @latest.actions.all(action => action is :finished) { return true }
 
-    is_settling = @latest.actions.has(:pause) and @latest.failures.is_empty()
-    if tasks.sleep(if is_settling { min(interval, settling_time) } else { interval }) != :woke {
-      return false
-    }
+    if tasks.sleep(@time_to_next_look(interval, Clock.monotonic())) != :woke { return false }
   }
 }
 

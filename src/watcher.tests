@@ -39,9 +39,9 @@ const two_jobs: List<SampleJob> = [
 
 with Host = Night { free: 15, jobs: two_jobs, speeds: [1, 1] }, Stdout = FakeStdout.new()
 
-fn watch_for(time: Duration) -> Watcher {
+fn watch_for(time: Duration, interval: Duration = 1s) -> Watcher {
   var watcher = Watcher(terms_of(Host.jobs))
-  tasks.limit_waits(time, () => watcher.watch(1s))
+  tasks.limit_waits(time, () => watcher.watch(interval))
   watcher
 }
 
@@ -111,6 +111,34 @@ test "scratch that doesn't come free isn't awaited for long" {
 
 test "a job that writes on before its scratch has come free is paused" {
   expect pauses_while_freeing(each(4s, 1m), 1) == 1
+}
+
+test "a shortage that the removed scratch can't make up isn't waited out" {
+  _ = tasks.all(
+    () => watch_for(3.5s),
+    () => {
+      _ = tasks.sleep(2.5s)
+      Host.jobs[1].held -= 2  // One byte net, as it writes another before the next look.
+      Host.free -= 8
+    },
+  )
+
+  expect Host.jobs[1].stage == :paused
+}
+
+test "the wait for scratch ends after 10 seconds, however long the interval is" {
+  _ = tasks.all(
+    () => watch_for(71s, interval: 1m),
+    () => {
+      _ = tasks.sleep(1s)
+      Host.jobs[1].held -= 30
+      Host.speeds[1] = 0
+      _ = tasks.sleep(68s)
+      expect Host.jobs[1].stage == :running
+    },
+  )
+
+  expect Host.jobs[1].stage == :paused
 }
 
 test "nobody resumes beside a job that can't be paused" {

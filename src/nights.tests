@@ -1,0 +1,340 @@
+// Runs drawn nights on a made-up machine, which checks rules 1 to 4 against its own books after
+// every round. It shares no code with the ledger or the planner, and finds an order by trying all.
+import sim
+import system { FakeStdout }
+import tasks
+import ./assessment { JobTerms, Terms }
+import ./host { Host, Member, Snapshot }
+import ./ledger { Sighting }
+import ./procfs { ProcessId }
+import ./watcher { Watcher }
+
+type Small = Int where 0 <= it <= 20
+
+// A running job takes one step before each look, and finishes when it has none left.
+type Step =
+  | write(Small)         // but no further than its maximum
+  | write_result(Small)  // the same, to a file that it leaves behind
+  | overshoot            // to one byte past its maximum
+  | remove(Small)
+  | think
+
+type Steps = List<Step> where it.size <= 8
+
+data DrawnJob {
+  held: Small,
+  need: Small,
+  steps: Steps,
+  starts_paused: Bool = false,
+  has_helper: Bool = false,   // a second process
+  shares_mesh: Bool = false,  // whether it holds the one deleted file that jobs may share
+}
+
+type DrawnJobs = List<DrawnJob> where it.size <= 4
+
+// What the rest of the machine does before a look.
+type Event = calm | outsider_writes(Small) | outsider_cleans_up | signal_by_hand(Small)
+type Events = List<Event> where it.size <= 12
+
+table Lag | time: Duration {  // how long removed blocks take to come free
+  at_once | 0s
+  short   | 3s
+  long    | 15s
+}
+
+table Pace | interval: Duration {
+  usual    | 1s
+  slow     | 7s
+  rare     | 1m
+}
+
+data Night {
+  jobs: DrawnJobs,
+  room_on_disk: Small,
+  reserve: Small = 0,
+  room_in_allowance: Small? = none,
+  mesh: Small = 0,
+  lag: Lag = :at_once,
+  pace: Pace = :usual,
+  restart_after: Small = 20,  // intervals
+}
+
+data Job {
+  maximum: Int,
+  scratch: Int,
+  results: Int = 0,
+  shares_mesh: Bool,
+  steps: List<Step>,
+  are_paused: List<Bool>,  // one for each living process
+}
+
+fn Job.is_living(self) -> Bool { not @are_paused.is_empty() }
+
+fn Job.is_running(self) -> Bool { @are_paused.has(false) }
+
+// The truth about the disk.
+data Books { jobs: List<Job> = [], mesh: Int = 0, free: Int = 0, terms: Terms = Terms { jobs: [] } }
+
+fn Books.ids(self) -> List<Int> { List.filled_by(@jobs.size, id => id) }
+
+fn Books.held(self, id: Int) -> Int {
+  first_sharer = @jobs.find_where(job => job.is_living() and job.shares_mesh)
+  @jobs[id].scratch + @jobs[id].results + if first_sharer == id { @mesh } else { 0 }
+}
+
+fn Books.need(self, id: Int) -> Int { @jobs[id].maximum - @held(id) }
+
+// What a job may add and keep to its maximum, which covers the mesh even while another is charged.
+fn Books.may_write(self, id: Int) -> Int {
+  job = @jobs[id]
+  job.maximum - job.scratch - job.results - if job.shares_mesh { @mesh } else { 0 }
+}
+
+fn Books.used(self) -> Int { @ids().sum(id => @held(id)) }
+
+// `coming` is space that's counted as though the disk already had it back.
+fn Books.room(self, coming: Int = 0) -> Int {
+  on_disk = @free + coming - @terms.reserve
+  max(if @terms.allowance is some(limit) { min(on_disk, limit - @used()) } else { on_disk }, 0)
+}
+
+fn Books.waiting(self) -> List<Int> {
+  @ids().filter(id => @jobs[id].is_living() and @need(id) >= 0)
+}
+
+// Ends a job, and returns the space that goes with it.
+fn Books.finish(edit self, id: Int) -> Int {
+  before = @used()
+  @jobs[id].scratch = 0
+  @jobs[id].are_paused.clear()
+  before - @used()
+}
+
+// Whether these (job, need) pairs can finish in some order.
+fn Books.can_finish(self, left: [(Int, Int)]) -> Bool {
+  for at, (id, need) in left {
+    if need > @room() { continue }
+    var after = copy self
+    freed = after.finish(id)
+    after.free += freed
+    if after.can_finish(left[..at] + left[at + 1..]) { return true }
+  }
+
+  left.is_empty()
+}
+
+fn Books.has_order(self) -> Bool { @can_finish(@waiting().map(id => (id, @need(id)))) }
+
+fn Books.do_runners_fit(self, coming: Int) -> Bool {
+  running = @ids().filter(id => @jobs[id].is_running())
+  running.all(id => @need(id) >= 0) and running.sum(id => @need(id)) <= @room(coming)
+}
+
+fn sighting(job: Int, inode: Int, bytes: Int, links: Int) -> Sighting {
+  Sighting { job, tie: :writes, inode, bytes, links, path: "/{inode}", is_in_scratch: false }
+}
+
+fn Books.snapshot(self) -> Snapshot {
+  var snapshot = Snapshot { free: max(@free, 0) }
+  for id, job in @jobs {
+    for process, is_paused in job.are_paused {
+      pid = id * 2 + process
+      snapshot.members.push(Member { job: id, id: ProcessId { pid, start_time: 0 }, is_paused })
+      snapshot.sightings.push(sighting(id, 10 + id, job.scratch, links: 0))
+      if job.shares_mesh { snapshot.sightings.push(sighting(id, 1, @mesh, links: 0)) }
+    }
+
+    snapshot.sightings.push(sighting(id, 20 + id, job.results, links: 1))
+  }
+
+  snapshot
+}
+
+data Removal { at: MonotonicTime, bytes: Int }
+
+shared type Machine {
+  books: Books = Books {},
+  lag: Duration = 0s,
+  events: List<Event> = [],
+  outsider_holds: Int = 0,
+  unfreed: List<Removal> = [],
+  shrinkages: List<Removal> = [],  // each fall in what a job holds
+  has_started: Bool = false,       // Nothing moves before the first look.
+  // Each is true for a pause. It's none before a watch's first look.
+  round_signals: List<Bool>? = none,
+  says_no_order: Bool = false,
+  overdraft: Int = 0,  // what the jobs have written without room for it
+  broken_rules: List<Text> = [],
+}
+
+fn Machine.check(edit self, rule: Str, holds: Bool) {
+  if not holds { @broken_rules.push_unique(rule) }
+}
+
+// Nothing but the watcher's signals has changed the books since the look that it acted on.
+fn Machine.audit(edit self, signals: [Bool]) {
+  said = Stdout.out.utf8_lossy()
+  Stdout.out.clear()
+  if said.contains("Room: ") { @says_no_order = said.contains("NO FINISHING ORDER") }
+
+  // Only a round that does nothing may be waiting for blocks, and only for recent ones.
+  now = Clock.monotonic()
+  recent = @shrinkages.filter(each => signals.is_empty() and now - each.at <= 10s)
+  has_order = @books.has_order()
+  @check("1: the running jobs fit", @books.do_runners_fit(recent.sum(each => each.bytes)))
+  @check("2: a resume needs an order", has_order or not signals.has(false))
+  @check("3: no order is denied", not (has_order and @says_no_order))
+  @check("3: a lost order is reported", has_order or @says_no_order or not recent.is_empty())
+
+  is_owed_a_runner = has_order and not @books.waiting().is_empty() and not signals.has(true)
+  @check("4: some job runs", not is_owed_a_runner or @books.jobs.any(job => job.is_running()))
+}
+
+fn Machine.grow(edit self, id: Int, wanted: Int, is_result: Bool = false) {
+  // A write that finds the disk full waits for the blocks that are being freed.
+  bytes = max(wanted, 0)
+  @overdraft += max(bytes - @books.room(@unfreed.sum(each => each.bytes)), 0)
+  if bytes > @books.free { @free_blocks(older_than: 0s) }
+  written = min(bytes, @books.free)
+  @books.free -= written
+  if is_result { @books.jobs[id].results += written } else { @books.jobs[id].scratch += written }
+}
+
+fn Machine.free_blocks(edit self, older_than: Duration) {
+  now = Clock.monotonic()
+  @books.free += @unfreed.filter(each => now - each.at >= older_than).sum(each => each.bytes)
+  @unfreed.retain(each => now - each.at < older_than)
+}
+
+fn Machine.advance(edit self, id: Int) {
+  (at, held) = (Clock.monotonic(), @books.held(id))
+  if @books.jobs[id].steps.is_empty() {
+    bytes = @books.finish(id)
+    @unfreed.push(Removal { at, bytes })
+  } else {
+    match @books.jobs[id].steps.remove(0) {
+      :write(bytes) => @grow(id, min(bytes, @books.may_write(id)))
+      :write_result(bytes) => @grow(id, min(bytes, @books.may_write(id)), is_result: true)
+      :overshoot => @grow(id, @books.need(id) + 1)
+      :remove(most) => {
+        bytes = min(most, @books.jobs[id].scratch)
+        @books.jobs[id].scratch -= bytes
+        @unfreed.push(Removal { at, bytes })
+      }
+      :think => {}
+    }
+  }
+
+  if @books.held(id) < held {
+    @shrinkages.push(Removal { at, bytes: held - @books.held(id) })
+  }
+}
+
+fn Machine.undergo(edit self, event: Event) {
+  match event {
+    :calm => {}
+    :outsider_writes(most) => {
+      bytes = min(most, @books.free)
+      @books.free -= bytes
+      @outsider_holds += bytes
+    }
+    :outsider_cleans_up => @books.free += replace(edit @outsider_holds, 0)
+    :signal_by_hand(pid) => {
+      edit job = @books.jobs.get(pid % 8 / 2) else return
+      edit is_paused = job.are_paused.get(pid % 2) else return
+      is_paused = not is_paused
+    }
+  }
+}
+
+fn Machine.signal(edit self, process: ProcessId, is_pause: Bool) {
+  @books.jobs[process.pid / 2].are_paused[process.pid % 2] = is_pause
+  if edit @round_signals is some(signals) { signals.push(is_pause) }
+}
+
+Machine is Host {
+  fn look(edit self) -> Host.look {
+    if @round_signals.take() is some(signals) { @audit(signals) }
+    if replace(edit @has_started, true) {
+      for id in @books.ids() {
+        if @books.jobs[id].is_running() { @advance(id) }
+      }
+
+      if not @events.is_empty() { @undergo(@events.remove(0)) }
+      @free_blocks(older_than: @lag)
+    }
+
+    @round_signals = []
+    :ok(@books.snapshot())
+  }
+
+  fn pause(edit self, process: ProcessId) { @signal(process, is_pause: true) }
+
+  fn resume(edit self, process: ProcessId) { @signal(process, is_pause: false) }
+}
+
+with Stdout = FakeStdout.new(), Host = Machine {}
+
+fn books_of(night: Night) -> Books {
+  jobs = night.jobs.map(job => Job {
+    maximum: job.held + job.need + if job.shares_mesh { night.mesh } else { 0 },
+    scratch: job.held,
+    shares_mesh: job.shares_mesh,
+    steps: job.steps,
+    are_paused: List.filled(if job.has_helper { 2 } else { 1 }, job.starts_paused),
+  })
+
+  var books = Books { jobs, mesh: night.mesh, free: night.room_on_disk + night.reserve }
+  books.terms = Terms {
+    jobs: jobs.map(job => JobTerms { name: "job", maximum: job.maximum }),
+    allowance: night.room_in_allowance.map(room => room + books.used()),
+    reserve: night.reserve,
+  }
+
+  books
+}
+
+fn run(night: Night, events: [Event]) {
+  sim.set_max_delay(0ms)  // The 10 seconds are checked exactly.
+  Host.books = books_of(night)
+  Host.lag = night.lag.time
+  Host.events = events
+  interval = night.pace.interval
+  for time in [interval * night.restart_after + 10ms, interval * 50 + 1m] {
+    Host.round_signals = none
+    Stdout.out.clear()
+    var watching = Watcher(Host.books.terms)
+    tasks.limit_waits(time, () => watching.watch(interval))
+  }
+
+  expect Host.broken_rules == []
+
+  // Whoever could finish has done so.
+  expect Host.books.waiting().is_empty() or not Host.books.has_order()
+}
+
+test "the rules hold, whatever the jobs and the rest of the machine do" (
+  night: Night,
+  events: Events,
+) {
+  run(night, events)
+}
+
+// Leaves out some kinds of step, which the test above keeps.
+fn Night.without(self, is_left_out: fn(Step) -> Bool) -> Night {
+  jobs =
+    @jobs.map(job => DrawnJob { ..job, steps: job.steps.filter(step => not is_left_out(step)) })
+  Night { ..self, jobs }
+}
+
+test "jobs that keep to their maximums never take the reserve or pass the allowance" (
+  night: Night,
+) {
+  run(night.without(step => step is :overshoot), [])
+  expect Host.overdraft == 0
+}
+
+test "jobs that write only scratch all finish, if there was an order at the start" (night: Night) {
+  run(night.without(step => step is :overshoot | :write_result(_)), [])
+  if books_of(night).has_order() { expect Host.books.jobs.all(job => not job.is_living()) }
+}
