@@ -183,6 +183,24 @@ pub fn assess(terms: Terms, snapshot: Snapshot) -> Assessment {
     }
   }
 
+  // No runner is paused. One that has a paused process resumes, unless another job is to stop
+  // first.
+  claim every member in snapshot.members {
+    if result.plan.runners.has(member.job) {
+      action = result.actions[member.job]
+      action == :resume
+        or (action == :keep_running and not member.is_paused)
+        or (action == :resume_soon and any other in snapshot.members {
+          not other.is_paused and not result.plan.runners.has(other.job)
+        })
+    }
+  }
+
+  // While there's an order with a job in it, some living process belongs to a runner.
+  claim if result.plan.is_workable and not result.plan.order.is_empty() {
+    any member in snapshot.members { result.plan.runners.has(member.job) }
+  }
+
   files = ledger.attribute(snapshot.sightings, snapshot.held_by_outsiders)
   outlook = outlook_of(terms, snapshot, files)
   plan = planner.decide(outlook)

@@ -125,6 +125,12 @@ pub fn Linux.snapshot(edit self) -> Snapshot {
   }
 }
 
+// The kernel took the signal, or else the process has gone.
+spec fn was_delivered() -> Bool {
+  ProcessControl.signal_exact returned :done
+    or ProcessControl.signal_exact returned :failed(:missing)
+}
+
 fn send(process: ProcessId, signal: SignalKind) {
   outcome = ProcessControl.signal_exact(process.pid, process.start_time, signal)
   if outcome is :failed(reason) and reason != :missing { fail reason }
@@ -141,6 +147,8 @@ pub Linux is Host {
       ProcessId { pid, start_time } == process and signal == :stop
     }
 
+    claim succeeds == was_delivered()
+
     send(process, :stop)
     @told_to_stop.add(process)
   }
@@ -149,6 +157,8 @@ pub Linux is Host {
     claim before ProcessControl.signal_exact(pid, start_time, signal) {
       ProcessId { pid, start_time } == process and signal == :cont
     }
+
+    claim succeeds == was_delivered()
 
     send(process, :cont)
     _ = @told_to_stop.swap_remove(process)

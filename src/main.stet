@@ -17,6 +17,10 @@ claim never uses files except [files.read]
 claim never uses programs except [ProcessControl.signal_exact]
 claim before ProcessControl.signal_exact(_, _, signal) { signal is :stop | :cont }
 
+// Only a watch sends those, and only by way of the port that the watcher's claims are about.
+claim never uses ProcessControl.signal_exact except [Host.pause, Host.resume]
+claim never uses Host except [Watcher.watch]
+
 table Ending         | exit_code: u8 {
   success            | 0
   not_all_can_finish | 1
@@ -24,6 +28,8 @@ table Ending         | exit_code: u8 {
 }
 
 fn plan(given: Options) -> Ending {
+  claim never uses programs
+
   terms = given.terms()
   var machine = Linux.attach(given)
   snapshot = machine.snapshot()

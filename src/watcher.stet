@@ -39,6 +39,17 @@ fn carry_out(members: [Member], actions: [Action]) -> List<Text> {
     any member in members { member.id == id and actions.get(member.job) == :resume }
   }
 
+  // None is left out, even after one has failed, and every failure is reported.
+  claim every member in members {
+    member.is_paused or actions.get(member.job) != :pause or Host.pause(member.id) called
+  }
+
+  claim every member in members {
+    actions.get(member.job) != :resume or Host.resume(member.id) called
+  }
+
+  claim result.is_empty() == (Host.pause never failed _ and Host.resume never failed _)
+
   // Parents stop first and continue last, so that a shell never sees its child stopped.
   var failures = List<Text>()
   for member in members {
@@ -121,8 +132,31 @@ fn Watcher.waits_for_freeing(
 }
 
 fn Watcher.act_on(edit self, snapshot: Snapshot) {
-  claim before Host.resume(_) {
-    last assessment.assess(_, _) returned found and found.plan.is_workable
+  spec chosen = assessment.assess(old @terms, snapshot)
+  spec runners = chosen.plan.runners
+
+  // Only the jobs' own processes are signaled. A runner is never paused, and only a runner is
+  // resumed, in a workable order.
+  claim before Host.pause(id) {
+    any member in snapshot.members { member.id == id and not runners.has(member.job) }
+  }
+
+  claim before Host.resume(id) {
+    chosen.plan.is_workable
+      and any member in snapshot.members { member.id == id and runners.has(member.job) }
+  }
+
+  // Unless the round waits for blocks, each process that's running out of turn is sent its pause.
+  claim @freeing is not none or every member in snapshot.members {
+    member.is_paused or runners.has(member.job) or Host.pause(member.id) called
+  }
+
+  // And once there's none of those, each paused process of a runner is sent its resume.
+  claim if @freeing is none
+      and snapshot.members.all(each => each.is_paused or runners.has(each.job)) {
+    every member in snapshot.members {
+      not member.is_paused or not runners.has(member.job) or Host.resume(member.id) called
+    }
   }
 
   found = assessment.assess(@terms, snapshot)
@@ -155,6 +189,13 @@ fn Watcher.time_to_next_look(self, interval: Duration, now: MonotonicTime) -> Du
 }
 
 fn Watcher.keep_watching(edit self, interval: Duration) -> Bool {
+  // Each round acts on the look that was just taken, and none is passed over for the next.
+  claim before Watcher.act_on(_, snapshot) {
+    last Host.look returned :ok(seen) and identical(seen, snapshot)
+  }
+
+  claim before Host.look { Watcher.act_on.calls.size == Host.look.calls.size }
+
   loop {
     match Host.look() {
       :ok(snapshot) if not tasks.is_canceled() => @act_on(snapshot)
@@ -171,6 +212,10 @@ fn Watcher.keep_watching(edit self, interval: Duration) -> Bool {
 
 // Returns when every job has finished, or when the task is canceled.
 pub fn Watcher.watch(edit self, interval: Duration) {
+  claim never uses Host.pause except [Watcher.act_on]
+  claim never uses Host.resume except [Watcher.act_on]
+  claim never uses Watcher.act_on except [Watcher.keep_watching]
+
   have_all_finished = @keep_watching(interval) catch e {
     @say(report.farewell(@terms, @paused))
     fail e
