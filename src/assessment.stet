@@ -46,8 +46,8 @@ fn Terms.room(self, free: Space, used: Space) -> Int {
 
 // The spec functions below put the rules in terms of what was stated and measured, so that they
 // don't rest on the outlook that the planner is given.
-pub spec fn room_now(terms: Terms, snapshot: Snapshot, files: [ledger.File]) -> Int {
-  on_disk = snapshot.free - terms.reserve
+spec fn room_with(free: Int, terms: Terms, files: [ledger.File]) -> Int {
+  on_disk = free - terms.reserve
   allowance = terms.allowance else return on_disk
   min(on_disk, allowance - files.sum(file => file.charge.bytes))
 }
@@ -55,12 +55,13 @@ pub spec fn room_now(terms: Terms, snapshot: Snapshot, files: [ledger.File]) -> 
 spec fn room_after(done: [JobId], terms: Terms, snapshot: Snapshot, files: [ledger.File]) -> Int {
   living = snapshot.members.map(member => member.job)
   max(
-    room_now(terms, snapshot, files) + files.sum(file => ledger.given_back(file, living, done)),
+    room_with(snapshot.free, terms, files)
+      + files.sum(file => ledger.given_back(file, living, done)),
     0,
   )
 }
 
-pub spec fn left_to_write(job: JobId, terms: Terms, files: [ledger.File]) -> Int {
+spec fn left_to_write(job: JobId, terms: Terms, files: [ledger.File]) -> Int {
   (terms.jobs.get(job)?.maximum else 0) - ledger.charged_to(job, files)
 }
 
@@ -72,7 +73,7 @@ spec fn is_owed_a_turn(job: JobId, terms: Terms, snapshot: Snapshot, files: [led
 
 // The order has each living job that's within its maximum, once, and each of them can reach its
 // maximum in the room that there is now, together with what the files of those before it give back.
-pub spec fn is_workable(
+spec fn is_workable(
   order: [JobId],
   terms: Terms,
   snapshot: Snapshot,
@@ -90,7 +91,7 @@ pub spec fn is_workable(
 }
 
 fn outlook_of(terms: Terms, snapshot: Snapshot, files: [ledger.File]) -> Outlook {
-  claim result.room == room_now(terms, snapshot, files)
+  claim result.room == room_with(snapshot.free, terms, files)
   claim every done: [JobId] {
     planner.room_once(result, done) == room_after(done, terms, snapshot, files)
   }
@@ -149,7 +150,7 @@ pub fn assess(terms: Terms, snapshot: Snapshot) -> Assessment {
 
   // The runners can all reach their stated maximums at once.
   claim result.plan.runners.sum(job => left_to_write(job, terms, result.files))
-    <= max(room_now(terms, snapshot, result.files), 0)
+    <= max(room_with(snapshot.free, terms, result.files), 0)
 
   // The room is never more than the disk or the allowance has left.
   claim result.outlook.room + terms.reserve <= snapshot.free
@@ -214,6 +215,24 @@ pub fn assess(terms: Terms, snapshot: Snapshot) -> Assessment {
   Assessment { files, outlook, plan, actions }
 }
 
+spec fn running_need(job: JobId, terms: Terms, snapshot: Snapshot, files: [ledger.File]) -> Int {
+  is_running = any member in snapshot.members { member.job == job and not member.is_paused }
+  if is_running { left_to_write(job, terms, files) } else { 0 }
+}
+
+// No running job is past its maximum, and they can all reach theirs once `coming` bytes are free.
+pub spec fn do_running_jobs_fit(
+  terms: Terms,
+  snapshot: Snapshot,
+  files: [ledger.File],
+  coming: Int,
+) -> Bool {
+  jobs = range_list(0, terms.jobs.size)
+  jobs.all(job => running_need(job, terms, snapshot, files) >= 0)
+    and jobs.sum(job => running_need(job, terms, snapshot, files))
+      <= max(room_with(snapshot.free + coming, terms, files), 0)
+}
+
 // Whether the jobs that are running could all reach their maximums, if `coming` bytes came free.
 pub fn would_running_jobs_fit(
   terms: Terms,
@@ -221,8 +240,14 @@ pub fn would_running_jobs_fit(
   files: [ledger.File],
   coming: Space,
 ) -> Bool {
+  claim if result { do_running_jobs_fit(terms, snapshot, files, coming) }
+
   var spare = max(terms.room(snapshot.free + coming, ledger.total(files)), 0)
   for id, job in terms.jobs {
+    invariant spare >= 0
+      and spare + range_list(0, id).sum(each => running_need(each, terms, snapshot, files))
+        == max(room_with(snapshot.free + coming, terms, files), 0)
+
     if not has_running_process(snapshot, id) { continue }
     need = job.maximum - ledger.held_by(files, id)
     if not 0 <= need <= spare { return false }

@@ -80,6 +80,7 @@ pub type Watcher {
   freeing: Freeing? = none,
   pub readonly has_lost_output: Bool = false,
 }
+  claim @held.is_empty() or @held.size == @terms.jobs.size
 
 pub fn Watcher.new(take terms: Terms) -> Watcher { Watcher { terms } }
 
@@ -91,12 +92,30 @@ fn Watcher.say(edit self, text: Str) {
   }
 }
 
+spec fn are_holdings(held: [Space], terms: Terms, files: [ledger.File]) -> Bool {
+  held.size == terms.jobs.size
+    and every job, holds in held { holds == ledger.charged_to(job, files) }
+}
+
+// How much less the jobs hold than they did, leaving out those that have grown.
+spec fn shrinkage(earlier: [Space], files: [ledger.File]) -> Int {
+  range_list(0, earlier.size).sum(job => max(earlier[job] - ledger.charged_to(job, files), 0))
+}
+
 // A large file goes some seconds before its blocks are free. Meanwhile its job seems to need all
 // that room again, and the disk seems not to have it. A shortage that those blocks can't make up is
 // real.
 fn Watcher.may_be_false_alarm(self, snapshot: Snapshot, found: Assessment, held: [Space]) -> Bool {
+  proved require are_holdings(held, @terms, found.files)
+  claim if result {
+    @held.size == held.size
+      and every job, earlier in @held { found.actions.get(job) != :pause or held[job] < earlier }
+  }
+
   var gone: Space = 0
   for job, earlier in @held {
+    invariant gone == shrinkage(@held[..job], found.files)
+
     if held[job] < earlier {
       gone += earlier - held[job]
     } else if found.actions[job] is :pause {
@@ -116,8 +135,13 @@ fn Watcher.waits_for_freeing(
   snapshot: Snapshot,
   found: Assessment,
   held: [Space],
+  now: MonotonicTime,
 ) -> Bool {
-  now = Clock.monotonic()
+  proved require are_holdings(held, @terms, found.files)
+  claim if result and old @freeing is some(earlier) {
+    every job, action in found.actions { action != :pause or held[job] <= earlier.held[job] }
+  }
+
   wait = @freeing.take() else Freeing { since: now, held }
   if now - wait.since >= freeing_time or not @may_be_false_alarm(snapshot, found, held) {
     return false
@@ -131,7 +155,7 @@ fn Watcher.waits_for_freeing(
   true
 }
 
-fn Watcher.act_on(edit self, snapshot: Snapshot) {
+fn Watcher.act_on(edit self, snapshot: Snapshot, now: MonotonicTime) {
   spec chosen = assessment.assess(old @terms, snapshot)
   spec runners = chosen.plan.runners
 
@@ -159,9 +183,38 @@ fn Watcher.act_on(edit self, snapshot: Snapshot) {
     }
   }
 
+  // No round waits once 10 seconds have passed since the first of them did.
+  claim if @freeing is some(wait) {
+    wait.since == ((old @freeing)?.since else now) and now - wait.since < 10s
+  }
+
+  // A round only waits if the running jobs would all fit, given the blocks that they've let go of.
+  claim if @freeing is not none {
+    assessment.do_running_jobs_fit(
+      old @terms,
+      snapshot,
+      chosen.files,
+      shrinkage(old @held, chosen.files),
+    )
+  }
+
+  // Each job whose pause is held back has shrunk, and hasn't grown again since the round before.
+  claim if @freeing is not none {
+    every job, action in chosen.actions {
+      holds = ledger.charged_to(job, chosen.files)
+      action != :pause
+        or (holds < (old @held)[job] and holds <= ((old @freeing)?.held[job] else holds))
+    }
+  }
+
+  // The next round measures shrinking from the last one that acted, and growth from this one.
+  claim if @freeing is not none { @held == old @held }
+  claim are_holdings(@freeing?.held else @held, @terms, chosen.files)
+  claim @terms == old @terms
+
   found = assessment.assess(@terms, snapshot)
   held = List.filled_by(@terms.jobs.size, job => ledger.held_by(found.files, job))
-  if @waits_for_freeing(snapshot, found, held) { return }
+  if @waits_for_freeing(snapshot, found, held, now) { return }
 
   round = Round {
     actions: found.actions,
@@ -182,6 +235,9 @@ fn Watcher.act_on(edit self, snapshot: Snapshot) {
 }
 
 fn Watcher.time_to_next_look(self, interval: Duration, now: MonotonicTime) -> Duration {
+  claim result <= interval
+  claim if @freeing is some(wait) { result <= 0s or now - wait.since + result <= 10s }
+
   is_settling = @latest.actions.has(:pause) and @latest.failures.is_empty()
   usual = if is_settling { min(interval, settling_time) } else { interval }
   wait = @freeing else return usual
@@ -190,7 +246,7 @@ fn Watcher.time_to_next_look(self, interval: Duration, now: MonotonicTime) -> Du
 
 fn Watcher.keep_watching(edit self, interval: Duration) -> Bool {
   // Each round acts on the look that was just taken, and none is passed over for the next.
-  claim before Watcher.act_on(_, snapshot) {
+  claim before Watcher.act_on(_, snapshot, _) {
     last Host.look returned :ok(seen) and identical(seen, snapshot)
   }
 
@@ -198,7 +254,7 @@ fn Watcher.keep_watching(edit self, interval: Duration) -> Bool {
 
   loop {
     match Host.look() {
-      :ok(snapshot) if not tasks.is_canceled() => @act_on(snapshot)
+      :ok(snapshot) if not tasks.is_canceled() => @act_on(snapshot, Clock.monotonic())
       :failed(failure) if not tasks.is_canceled() => fail failure
       :malformed => panic("the host is part of this program")
       else => return false  // A look that was interrupted may have missed some files.
