@@ -23,7 +23,7 @@ pub data Sighting {
 }
 
 // A named file that a job only reads is an input, and isn't the job's own.
-fn Sighting.is_chargeable(self) -> Bool { @tie != :reads or @links == 0 }
+pub fn Sighting.is_chargeable(self) -> Bool { @tie != :reads or @links == 0 }
 
 fn Sighting.outranks(self, other: Sighting) -> Bool {
   if @tie == other.tie { @job < other.job } else { @tie.strength > other.tie.strength }

@@ -8,6 +8,7 @@ import ./options { Options, Refusal }
 import ./planner { JobId, Space }
 import ./procfs { ProcessId }
 import ./survey { Survey, Volume }
+import ./trail { Trail }
 
 data JobFolder { job: JobId, real_path: Text }
 
@@ -17,7 +18,7 @@ pub type Linux {
   folders: List<JobFolder>,
   families: List<Family>,
   told_to_stop: Set<ProcessId> = Set(),
-  written: Set<survey.WrittenFile> = Set(),
+  trail: Trail? = none,  // which only a watch keeps
 }
 
 pub fn Linux.attach(given: Options) -> Linux {
@@ -86,7 +87,7 @@ table is_paused(state: procfs.State, was_told_to_stop: Bool) -> Bool {
 pub fn Linux.snapshot(edit self) -> Snapshot {
   free_before = @free_space()
   var found = Survey { volume: copy @volume }, members = List<Member>()
-  for file in @written { found.add_written_file(file) }
+  if @trail is some(trail) { trail.recall(edit found) }
   for folder in @folders { found.add_folder(folder.job, folder.real_path) }
 
   living = procfs.living()
@@ -113,7 +114,7 @@ pub fn Linux.snapshot(edit self) -> Snapshot {
 
   still_paused = members.filter(member => member.is_paused).map(member => member.id)
   @told_to_stop = @told_to_stop.intersection(Set.of(still_paused))
-  @written = found.written_files()
+  if edit @trail is some(trail) { trail.follow(edit found) }
 
   Snapshot {
     // The jobs write and delete while they're measured, and the lower reading is the safe one.
@@ -138,6 +139,7 @@ fn send(process: ProcessId, signal: SignalKind) {
 
 pub Linux is Host {
   fn look(edit self) -> Host.look {
+    if @trail is none { @trail = Trail.new() }
     snapshot = @snapshot() catch e { return :failed(e) }
     :ok(snapshot)
   }

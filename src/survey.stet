@@ -82,15 +82,21 @@ fn Survey.add_blind_spot(edit self, failure: io.Error) {
   if failure.reason != :missing { @blind_spots.push(failure.unquoted()) }
 }
 
-// A file that a job was seen writing. It stays that job's for as long as it keeps this name.
-pub data WrittenFile { job: JobId, inode: Inode, path: Text }
+// A job's file, as it was at some look.
+pub data OwnedFile { job: JobId, inode: Inode, links: Int, path: Text }
 
-pub fn Survey.written_files(self) -> Set<WrittenFile> {
-  written = @sightings.filter(seen => seen.tie is :writes and seen.links > 0)
-  Set.of(written.map(seen => WrittenFile { job: seen.job, inode: seen.inode, path: seen.path }))
+pub fn Survey.named_files(self, tie: Tie) -> List<OwnedFile> {
+  @sightings.filter_map(seen => {
+    if seen.tie != tie or seen.links == 0 { return none }
+    OwnedFile { job: seen.job, inode: seen.inode, links: seen.links, path: seen.path }
+  })
 }
 
-pub fn Survey.add_written_file(edit self, written: WrittenFile) {
+pub fn Survey.owned_inodes(self) -> Set<Inode> {
+  Set.of(@sightings.filter_map(seen => if seen.is_chargeable() { seen.inode } else { none }))
+}
+
+pub fn Survey.add_written_file(edit self, written: OwnedFile) {
   found = @volume.file_at(system.any_path(written.path)) catch e { return @add_blind_spot(e) }
   if found is some(file) and file.inode == written.inode {
     @record(written.job, :writes, written.path, file)

@@ -98,3 +98,33 @@ def wait_until(what, condition):
     while not condition():
         expect(time.monotonic() < deadline, f"timed out waiting until {what}")
         time.sleep(0.01)
+
+
+def reads_of(process):
+    with open(f"/proc/{process.pid}/io") as counts:
+        return next(line for line in counts if line.startswith("syscr"))
+
+
+def is_resting(watcher):
+    reads = reads_of(watcher)
+    time.sleep(0.01)
+    threads = os.listdir(f"/proc/{watcher.pid}/task")
+    return all(state_of(thread) == "S" for thread in threads) and reads_of(watcher) == reads
+
+
+def await_looks(watcher):
+    """Waits for two rounds. One that changes nothing prints nothing, so this goes by its reads."""
+    for _ in range(2):
+        reads = reads_of(watcher)
+        wait_until("a look begins", lambda: reads_of(watcher) != reads)
+        wait_until("the look ends", lambda: is_resting(watcher))
+
+
+@contextlib.contextmanager
+def between_looks(watcher):
+    """Holds the watcher still, so that it sees only the outcome of what's done meanwhile."""
+    wait_until("the look ends", lambda: is_resting(watcher))
+    watcher.send_signal(signal.SIGSTOP)
+    wait_until("the watcher is still", lambda: is_stopped(watcher.pid))
+    yield
+    watcher.send_signal(signal.SIGCONT)

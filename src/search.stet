@@ -1,0 +1,88 @@
+// Looks for files that have lost their names. Linux can't be asked where an inode is, and holding a
+// file open to follow it would keep its blocks from coming free once it's deleted.
+import file_trees { WalkAction, WalkEntry }
+import system
+import unix { FileInfo }
+import ./ledger { Inode }
+import ./places { child_of, parent_of }
+import ./survey { OwnedFile, Volume }
+
+// How many names a search reads besides those that it's after, which takes a fraction of a second.
+const most_names = 50_000
+
+// `seen_by` is a time by which the file was known to exist.
+pub data Missing { file: OwnedFile, seen_by: Moment }
+
+type Search {
+  volume: Volume,
+  missing: Map<Inode, Missing>,
+  names_left: Int,
+  queue: Deque<Text> = Deque(),
+  queued: Set<Text> = Set(),
+  found: List<OwnedFile> = [],
+}
+
+fn Search.enqueue(edit self, folder: Str) {
+  if @queued.add(folder) { @queue.push_back(folder) }
+}
+
+fn Search.is_over(self) -> Bool { @missing.is_empty() or @names_left <= 0 }
+
+// A deleted file's inode is soon given to another. Not every file system says when a file was made.
+fn is_known_to_be_newer(entry: WalkEntry, time: Moment) -> Bool {
+  file = (file_trees.open_entry(entry) catch _ { none }) else return false
+  :ok(identity) = FileInfo.id_of(file.handle) else return false
+  identity.created is some(nanos) and nanos / 1000 > time.micros()
+}
+
+fn Search.visit(edit self, folder: Str, entry: WalkEntry) -> WalkAction {
+  if @is_over() { return :stop }
+  if entry.event is not :found(_) { return :skip }
+  details = (file_trees.metadata_of(entry) catch _ { none }) else return :skip
+  if details.device != @volume.device { return :skip }
+  if entry.name.is_empty() {
+    if parent_of(folder) is some(parent) { @enqueue(parent) }
+    return :enter
+  }
+
+  @names_left -= 1
+  path = child_of(folder, system.decode_file_name(entry.name))
+  if details.kind is :folder { @enqueue(path) }
+  if details.kind is not :file { return :skip }
+  Missing { file, seen_by } = @missing.get(details.inode) else return :skip
+
+  // A file that has fewer names than before wasn't renamed. The job removed its link to it.
+  if details.links >= file.links and not is_known_to_be_newer(entry, seen_by) {
+    @found.push(OwnedFile { ..file, path })
+  }
+
+  _ = @missing.swap_remove(details.inode)
+  :skip
+}
+
+// Searches outward from where the files were, nearest folders first, and returns those that it
+// finds under their new names. It passes over a folder that it can't read.
+pub fn find_nearby(
+  volume: Volume,
+  missing: [Missing],
+  name_limit: Int = most_names,
+) -> List<OwnedFile> {
+  var search = Search {
+    volume,
+    missing: Map.of(missing, each => (each.file.inode, each)),
+    names_left: name_limit + missing.size,
+  }
+
+  for each in missing {
+    if parent_of(each.file.path) is some(folder) { search.enqueue(folder) }
+  }
+
+  while not search.is_over() {
+    folder = search.queue.pop_front() else break
+    file_trees.walk(system.any_path(folder), entry => search.visit(folder, entry)) catch _ {
+      if parent_of(folder) is some(parent) { search.enqueue(parent) }
+    }
+  }
+
+  search.found
+}

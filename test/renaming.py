@@ -1,0 +1,119 @@
+#!/usr/bin/env python3
+"""Checks that a watch keeps counting a job's files when they're renamed."""
+import os
+from harness import Job, await_looks, between_looks, expect, expect_in
+from harness import is_stopped, log_of, wait_until, watch
+
+
+def publisher(name, written, published):
+    """Writes five 6 MiB files under a temporary name, and renames each when it's done."""
+    return Job(name, "12M", f"""
+for part in range(5):
+    with write("{written}/{name}.tmp", 6):
+        checkpoint()
+    os.rename("{written}/{name}.tmp", f"{published}/{name}.{{part}}")
+""")
+
+
+def test_renamed_files_count(written, published, has_folders):
+    os.makedirs(published, exist_ok=True)
+    jobs, options = [], []
+    for name in ["tower", "bridge"]:
+        os.makedirs(f"{written}/{name}", exist_ok=True)
+        jobs.append(publisher(name, f"{written}/{name}", published))
+        options += jobs[-1].option + (["--folder", name, f"{written}/{name}"] if has_folders else [])
+
+    watcher = watch(*options, "--allowance", "30M")
+    for job in jobs:
+        await_looks(watcher)
+        job.go_on()
+        job.await_checkpoint()
+
+    # Both are now at their maximums, so a third file is too many.
+    for job in jobs:
+        await_looks(watcher)
+        expect(not is_stopped(job.pid), "a job was paused within its maximum")
+        job.go_on()
+        wait_until("the job is paused", lambda: is_stopped(job.pid))
+
+    for job in jobs:
+        job.kill()
+    expect_in(log_of(watcher, 0), "tower: pause. It is", "bridge: pause. It is", "OVER ITS MAXIMUM")
+
+
+def left_behind(code, *options):
+    """Watches a job from its first checkpoint to its end, and returns the log."""
+    job = Job("job", "20M", code)
+    watcher = watch(*job.option, *options)
+    await_looks(watcher)
+    job.go_on()
+    return log_of(watcher, 0)
+
+
+def test_a_file_that_grows_and_is_renamed_as_its_job_ends():
+    log = left_behind(r"""
+file = write(b"scratch/odd\xff.tmp", 1)
+checkpoint()
+write(b"scratch/odd\xff.tmp", 2)
+os.rename(b"scratch/odd\xff.tmp", b"scratch/odd\xfe")
+""")
+    expect_in(log, "It left 3.0 MiB behind.")
+
+
+def test_a_folder_that_is_renamed():
+    log = left_behind("""
+os.makedirs("scratch/run/deep")
+write("scratch/run/a", 1).close()
+write("scratch/run/deep/b", 2).close()
+checkpoint()
+os.rename("scratch/run", "finished-run")
+""", "--folder", "job", "scratch/run")
+    expect_in(log, "It left 3.0 MiB behind.")
+
+
+def test_a_file_that_is_replaced_stops_counting():
+    log = left_behind("""
+files = [write("scratch/state", 4), write("scratch/state.tmp", 1)]
+checkpoint()
+os.rename("scratch/state.tmp", "scratch/state")
+""")
+    expect_in(log, "It left 1.0 MiB behind.")
+
+
+def test_an_input_that_was_only_linked_is_not_left_behind():
+    log = left_behind("""
+os.mkdir("scratch/linked")
+write("scratch/mesh", 2).close()
+os.link("scratch/mesh", "scratch/linked/mesh")
+checkpoint()
+os.unlink("scratch/linked/mesh")
+os.rename("scratch/linked", "scratch/unlinked")
+""", "--folder", "job", "scratch/linked")
+    expect_in(log, "It left 0 B behind.")
+
+
+def test_a_stranger_that_reuses_an_inode_is_not_the_jobs():
+    job = Job("job", "20M", """
+os.mkdir("scratch/reused")
+write("scratch/reused/mine", 1).close()
+checkpoint()
+""")
+    watcher = watch(*job.option, "--folder", "job", "scratch/reused")
+    await_looks(watcher)
+    with between_looks(watcher):
+        os.unlink("scratch/reused/mine")
+        with open("scratch/reused/theirs", "wb") as file:
+            file.write(os.urandom(1 << 20))
+        os.rename("scratch/reused", "scratch/not-the-jobs")
+    job.go_on()
+    expect_in(log_of(watcher, 0), "It left 0 B behind.")
+
+
+test_renamed_files_count("scratch/one", "scratch/one/tower", has_folders=False)
+test_renamed_files_count("scratch/two", "scratch/done", has_folders=True)
+test_renamed_files_count("scratch/three", "results/of/tonight", has_folders=True)
+test_a_file_that_grows_and_is_renamed_as_its_job_ends()
+test_a_folder_that_is_renamed()
+test_a_file_that_is_replaced_stops_counting()
+test_an_input_that_was_only_linked_is_not_left_behind()
+test_a_stranger_that_reuses_an_inode_is_not_the_jobs()
