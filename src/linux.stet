@@ -5,12 +5,10 @@ import unix { FileInfo, Process, ProcessControl, SignalKind }
 import ./family { Family }
 import ./host { Host, Member, Snapshot }
 import ./options { Options, Refusal }
-import ./planner { JobId, Space }
+import ./planner { Space }
 import ./procfs { ProcessId }
-import ./survey { Survey, Volume }
+import ./survey { JobFolder, Survey, Volume }
 import ./trail { Trail }
-
-data JobFolder { job: JobId, real_path: Text }
 
 pub type Linux {
   scratch: Path,

@@ -5,6 +5,7 @@ import io
 import system
 import unix { Metadata }
 import ./ledger { Inode, Sighting, Tie }
+import ./places
 import ./planner { JobId }
 import ./procfs
 
@@ -32,8 +33,12 @@ fn Volume.file_at(self, path: Path) -> Metadata? {
   if @holds(details) { details } else { none }
 }
 
+pub data JobFolder { job: JobId, real_path: Text }
+
 pub data Survey {
   volume: Volume,
+  job_folders: List<JobFolder> = [],
+  folders_walked: List<Text> = [],  // those, and the ones below them
   sightings: List<Sighting> = [],
   held_by_outsiders: Set<Inode> = Set(),
   blind_spots: List<Text> = [],
@@ -53,6 +58,7 @@ fn Survey.record(edit self, job: JobId, tie: Tie, path: Str, file: Metadata) {
 
 // A job may have removed its folder, which then has no files.
 pub fn Survey.add_folder(edit self, job: JobId, real_path: Str) {
+  @job_folders.push(JobFolder { job, real_path })
   file_trees.walk(system.any_path(real_path), entry => {
     @visit(job, real_path, entry) catch e {
       @add_blind_spot(e)
@@ -75,7 +81,17 @@ fn Survey.visit(
     @record(job, :in_folder, "{top}/{system.decode_file_name(entry.relative_path)}", details)
   }
 
-  if details.device == @volume.device { :enter } else { :skip }
+  if details.device != @volume.device { return :skip }
+  if entry.event is :found(:folder) {
+    below = system.decode_file_name(entry.relative_path)
+    @folders_walked.push(if entry.name.is_empty() { top } else { places.child_of(top, below) })
+  }
+
+  :enter
+}
+
+pub fn Survey.job_with_folder(self, path: Str) -> JobId? {
+  @job_folders.first_where(folder => places.is_within(path, folder.real_path))?.job
 }
 
 fn Survey.add_blind_spot(edit self, failure: io.Error) {
@@ -85,15 +101,27 @@ fn Survey.add_blind_spot(edit self, failure: io.Error) {
 // A job's file, as it was at some look.
 pub data OwnedFile { job: JobId, inode: Inode, links: Int, path: Text }
 
+pub fn OwnedFile.of(seen: Sighting) -> OwnedFile {
+  OwnedFile { job: seen.job, inode: seen.inode, links: seen.links, path: seen.path }
+}
+
 pub fn Survey.named_files(self, tie: Tie) -> List<OwnedFile> {
-  @sightings.filter_map(seen => {
-    if seen.tie != tie or seen.links == 0 { return none }
-    OwnedFile { job: seen.job, inode: seen.inode, links: seen.links, path: seen.path }
+  @sightings.filter_map(seen => if seen.tie == tie and seen.links > 0 {
+    OwnedFile.of(seen)
+  } else {
+    none
   })
 }
 
-pub fn Survey.owned_inodes(self) -> Set<Inode> {
-  Set.of(@sightings.filter_map(seen => if seen.is_chargeable() { seen.inode } else { none }))
+pub fn Survey.has_lost_name(self, owned: OwnedFile) -> Bool {
+  found = @volume.file_at(system.any_path(owned.path)) catch _ { return false }
+  found?.inode != owned.inode
+}
+
+pub fn Survey.add_named_file(edit self, job: JobId, path: Str) {
+  // The name is new, so it may be a link to somebody else's file.
+  found = file_details.metadata(system.any_path(path), false) catch e { return @add_blind_spot(e) }
+  if found is some(file) and @volume.holds(file) { @record(job, :writes, path, file) }
 }
 
 pub fn Survey.add_written_file(edit self, written: OwnedFile) {

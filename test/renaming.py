@@ -42,11 +42,13 @@ def test_renamed_files_count(written, published, has_folders):
 
 
 def left_behind(code, *options):
-    """Watches a job from its first checkpoint to its end, and returns the log."""
+    """Has the watcher see a job at its checkpoint and then after its end. Returns the log."""
     job = Job("job", "20M", code)
     watcher = watch(*job.option, *options)
     await_looks(watcher)
-    job.go_on()
+    with between_looks(watcher):
+        job.go_on()
+        expect(job.process.wait(30) == 0, job.process.stdout.read())
     return log_of(watcher, 0)
 
 
@@ -69,6 +71,35 @@ checkpoint()
 os.rename("scratch/run", "finished-run")
 """, "--folder", "job", "scratch/run")
     expect_in(log, "It left 3.0 MiB behind.")
+
+
+def test_files_that_no_look_saw_under_their_first_names():
+    log = left_behind("""
+os.makedirs("scratch/quick/job")
+checkpoint()
+for part in range(3):
+    write("scratch/quick/job/tmp", 1).close()
+    os.rename("scratch/quick/job/tmp", f"scratch/quick/{part}")
+os.symlink(os.path.abspath("scratch/quick/input"), "scratch/quick/job/link")
+write("scratch/quick/input", 4).close()
+os.rename("scratch/quick/job/link", "scratch/quick/link")
+""", "--folder", "job", "scratch/quick/job")
+    expect_in(log, "It left 3.0 MiB behind.")
+
+
+def test_a_rename_among_more_changes_than_the_kernel_will_queue():
+    with open("/proc/sys/fs/inotify/max_queued_events") as limit:
+        writes = min(int(limit.read()), 100_000)
+    log = left_behind(f"""
+os.mkdir("scratch/busy")
+files = [write("scratch/busy/a", 1), write("scratch/busy/b", 0), write("scratch/busy/c", 0)]
+checkpoint()
+for _ in range({writes}):
+    files[1].truncate(0)
+    files[2].truncate(0)
+os.rename("scratch/busy/a", "scratch/busy/done")
+""")
+    expect_in(log, "It left 1.0 MiB behind.")
 
 
 def test_a_file_that_is_replaced_stops_counting():
@@ -114,6 +145,8 @@ test_renamed_files_count("scratch/two", "scratch/done", has_folders=True)
 test_renamed_files_count("scratch/three", "results/of/tonight", has_folders=True)
 test_a_file_that_grows_and_is_renamed_as_its_job_ends()
 test_a_folder_that_is_renamed()
+test_files_that_no_look_saw_under_their_first_names()
+test_a_rename_among_more_changes_than_the_kernel_will_queue()
 test_a_file_that_is_replaced_stops_counting()
 test_an_input_that_was_only_linked_is_not_left_behind()
 test_a_stranger_that_reuses_an_inode_is_not_the_jobs()

@@ -1,0 +1,96 @@
+// Has the kernel report renames in some folders, which is how to tell one from a deletion.
+import system
+import tasks
+import unix { Change, Watch }
+import ./moves { Move }
+import ./places { child_of, is_within, parent_of }
+
+// Watches are shared with the user's other programs, and some systems allow only 8,192.
+const most_folders = 4096
+
+// Enough to empty the kernel's queue, which a busy job may fill as fast as it's read.
+const most_reads = 200
+
+pub type Lookout {
+  handle: unix.Watcher?,  // none if the system has none to give
+  ids: Map<Text, Int> = Map(),
+  folders: Map<Int, Text> = Map(),  // the same, by id
+  covered: Set<Text> = Set(),       // those that were watched when news was last taken
+}
+
+pub fn Lookout.new() -> Lookout {
+  match take Watch.open() {
+    :ok(handle) => Lookout { handle }
+    :failed(_) => Lookout { handle: none }
+  }
+}
+
+// Watches those above the folder too, since that's where its own renaming is reported.
+pub fn Lookout.add(edit self, folder: Str) {
+  var next: Str? = folder
+  while next is some(path) and not @ids.has(path) and @ids.size < most_folders {
+    if @handle is some(handle) and Watch.add(handle, system.any_path(path)) is :ok(id) {
+      if @folders.get(id) is some(former) { _ = @ids.swap_remove(former) }
+      @ids[path] = id
+      @folders[id] = path
+    }
+
+    next = parent_of(path)
+  }
+}
+
+fn Lookout.drop_within(edit self, top: Str) {
+  for folder in @ids.keys() {
+    if is_within(folder, top) { @drop(folder) }
+  }
+}
+
+fn Lookout.drop(edit self, folder: Str) {
+  id = @ids.swap_remove(folder) else return
+  _ = @folders.swap_remove(id)
+  if @handle is some(handle) { _ = Watch.remove(handle, id) }
+}
+
+fn Lookout.changes(self) -> List<Change> {
+  var changes = List<Change>()
+  handle = @handle else return changes
+  for _ in 0..most_reads {
+    match tasks.limit_waits(1ms, () => Watch.read(handle)) {
+      :ok(batch) => changes.extend(batch)
+      :timed_out => break
+      :canceled => {}  // The millisecond may have passed before the read began.
+      else => changes.push(Change { id: -1, kind: :events_lost })
+    }
+  }
+
+  changes
+}
+
+// `covered` has the folders that no file has left since the last news, except as `moves` says.
+pub data News { moves: List<Move> = [], covered: Set<Text> }
+
+pub fn Lookout.take_news(edit self) -> News {
+  var news = News { covered: replace(edit @covered, Set()) }, begun = Map<Int, Int>()
+  for change in @changes() {
+    if change.kind is :events_lost {
+      news.covered.clear()
+      @drop_within("/")  // Any of them may have been renamed.
+    }
+
+    folder = copy (@folders.get(change.id) else continue)
+    path = child_of(folder, system.decode_file_name(change.name))
+    match change.kind {
+      :moved_away => {
+        begun[change.move_id] = news.moves.size
+        news.moves.push(Move { from: path, to: none, is_folder: change.is_folder })
+        if change.is_folder { @drop_within(path) }
+      }
+      :moved_here => if begun.get(change.move_id) is some(at) { news.moves[at].to = path }
+      :watch_ended => @drop(folder)
+      else => {}
+    }
+  }
+
+  @covered = Set.of(@ids.keys())
+  news
+}
