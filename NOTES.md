@@ -32,7 +32,10 @@
 - A file that a job wrote stays its own after it's closed, until the watcher restarts. So does one that's
   renamed or moved out of the job's folder, if it goes to a folder that the watcher has the kernel report
   on (those with the jobs' files, and those above them, up to 4,096), or else turns up among the 50,000
-  names nearest to where it was last seen.
+  names nearest to where it was last seen. That search doesn't pass through `/`, unless the scratch folder
+  is directly in it.
+- A file that's known to have been renamed and isn't found again is reported as "Not counted", for the
+  rest of that watch. So is one that was deleted after the rename, before the next look.
 - A file that several jobs own is charged to its folder's job, or else a writer, or else the first listed.
   The charge can pass to another of them when that job lets go, so each one's maximum has to cover it.
 - A file is expected to come free when every job that holds it has finished, unless it has a name

@@ -26,6 +26,13 @@ fn Search.enqueue(edit self, folder: Str) {
   if @queued.add(folder) { @queue.push_back(folder) }
 }
 
+// The root mostly leads to the system's own files, so it's only searched if the scratch folder is
+// right there.
+fn Search.climb_from(edit self, folder: Str) {
+  parent = parent_of(folder) else return
+  if parent != "/" or (parent_of(@volume.scratch) else "/") == "/" { @enqueue(parent) }
+}
+
 fn Search.is_over(self) -> Bool { @missing.is_empty() or @names_left <= 0 }
 
 // A deleted file's inode is soon given to another. Not every file system says when a file was made.
@@ -41,7 +48,7 @@ fn Search.visit(edit self, folder: Str, entry: WalkEntry) -> WalkAction {
   details = (file_trees.metadata_of(entry) catch _ { none }) else return :skip
   if details.device != @volume.device { return :skip }
   if entry.name.is_empty() {
-    if parent_of(folder) is some(parent) { @enqueue(parent) }
+    @climb_from(folder)
     return :enter
   }
 
@@ -80,7 +87,7 @@ pub fn find_nearby(
   while not search.is_over() {
     folder = search.queue.pop_front() else break
     file_trees.walk(system.any_path(folder), entry => search.visit(folder, entry)) catch _ {
-      if parent_of(folder) is some(parent) { search.enqueue(parent) }
+      search.climb_from(folder)
     }
   }
 

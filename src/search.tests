@@ -10,11 +10,11 @@ fn disk_with(paths: [Str]) -> FakeDisk {
 with Fs, Disk, FileInfo = disk_with(["/s/job/a", "/s/job/b", "/s/done/c", "/far/off/and/away/d"])
 
 // Says where a search finds the file at `path`, if it was last seen in /s/job.
-fn found_at(path: Str, name_limit: Int, links: Int = 1) -> List<Text> {
+fn found_at(path: Str, name_limit: Int, links: Int = 1, scratch: Str = "/s") -> List<Text> {
   details = file_details.metadata(system.any_path(path), true) else panic("it's on the disk")
   file = OwnedFile { job: 0, inode: details.inode, links, path: "/s/job/tmp" }
   missing = Missing { file, seen_by: Clock.now() }
-  find_nearby(Volume { scratch: "/s", device: details.device }, [missing], name_limit)
+  find_nearby(Volume { scratch, device: details.device }, [missing], name_limit)
     .map(each => each.path)
 }
 
@@ -28,6 +28,11 @@ test "looks in the nearest folders first, and gives up at its limit" {
   expect found_at("/s/done/c", 7) == []
   expect found_at("/s/done/c", 8) == ["/s/done/c"]
   expect found_at("/far/off/and/away/d", 8) == []
+}
+
+test "stays out of the root unless the scratch folder is in it" {
+  expect found_at("/s/done/c", 100, scratch: "/s/job") == ["/s/done/c"]
+  expect found_at("/far/off/and/away/d", 100, scratch: "/s/job") == []
 }
 
 test "a file that has only lost one of its names isn't found by another" {

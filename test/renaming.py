@@ -87,6 +87,38 @@ os.rename("scratch/quick/job/link", "scratch/quick/link")
     expect_in(log, "It left 3.0 MiB behind.")
 
 
+def test_files_that_cannot_be_followed_are_reported():
+    log = left_behind("""
+os.makedirs("scratch/hasty")
+os.makedirs("elsewhere")
+seen = write("scratch/hasty/seen", 1)
+checkpoint()
+os.rename("scratch/hasty/seen", "elsewhere/seen")
+os.unlink("elsewhere/seen")
+write("scratch/hasty/unseen", 1).close()
+os.rename("scratch/hasty/unseen", "elsewhere/unseen")
+""", "--folder", "job", "scratch/hasty")
+    expect_in(log, "Not counted: ", "hasty/seen and 1 more: lost from sight in a rename")
+
+
+def test_deleting_and_tidying_lose_nothing():
+    log = left_behind("""
+os.makedirs("scratch/tidy/old")
+write("scratch/tidy/old/a", 1).close()
+write("scratch/tidy/b", 1).close()
+checkpoint()
+os.unlink("scratch/tidy/old/a")
+os.rmdir("scratch/tidy/old")
+os.rename("scratch/tidy/b", "scratch/tidy/c")
+os.unlink("scratch/tidy/c")
+os.mkdir("scratch/tidy/new")
+write("scratch/tidy/tmp", 2).close()
+os.rename("scratch/tidy/tmp", "scratch/tidy/new/d")
+""", "--folder", "job", "scratch/tidy")
+    expect_in(log, "It left 2.0 MiB behind.")
+    expect("Not counted" not in log, log)
+
+
 def test_a_rename_among_more_changes_than_the_kernel_will_queue():
     with open("/proc/sys/fs/inotify/max_queued_events") as limit:
         writes = min(int(limit.read()), 100_000)
@@ -140,13 +172,52 @@ checkpoint()
     expect_in(log_of(watcher, 0), "It left 0 B behind.")
 
 
+def test_drawn_renames(seed):
+    """Files and folders that the watcher has seen are moved about, several times between looks."""
+    top = f"drawn{seed}"
+    job = Job("job", "50M", f"""
+import glob, random
+draw = random.Random({seed})
+for folder in ["job/a/b", "job/c", "near", "far/off/and/away"]:
+    os.makedirs("{top}/" + folder)
+for number in range(12):
+    write("{top}/job/" + draw.choice(["", "a/", "a/b/", "c/"]) + str(number), 1).close()
+checkpoint()
+for number in range(12, 60):
+    source = draw.choice(sorted(glob.glob("{top}/*/**/*", recursive=True)))
+    folder = draw.choice(sorted(glob.glob("{top}/**/", recursive=True)))
+    if os.path.isfile(source) and draw.random() < 0.1:
+        os.unlink(source)
+    elif not folder.startswith(source + "/"):
+        os.rename(source, folder + str(number))
+    if draw.random() < 0.25:
+        checkpoint()
+os.close(1)
+""")
+    watcher = watch(*job.option, "--folder", "job", f"{top}/job")
+    await_looks(watcher)
+    while job.process.poll() is None:
+        with between_looks(watcher):
+            job.go_on()
+            if job.process.stdout.readline() == b"":
+                expect(job.process.wait(30) == 0, "the job failed")
+        if job.process.poll() is None:
+            await_looks(watcher)
+    files = sum(len(names) for _, _, names in os.walk(top))
+    expect_in(log_of(watcher, 0), f"It left {files}.0 MiB behind.")
+
+
 test_renamed_files_count("scratch/one", "scratch/one/tower", has_folders=False)
 test_renamed_files_count("scratch/two", "scratch/done", has_folders=True)
 test_renamed_files_count("scratch/three", "results/of/tonight", has_folders=True)
 test_a_file_that_grows_and_is_renamed_as_its_job_ends()
 test_a_folder_that_is_renamed()
 test_files_that_no_look_saw_under_their_first_names()
+test_files_that_cannot_be_followed_are_reported()
+test_deleting_and_tidying_lose_nothing()
 test_a_rename_among_more_changes_than_the_kernel_will_queue()
 test_a_file_that_is_replaced_stops_counting()
 test_an_input_that_was_only_linked_is_not_left_behind()
 test_a_stranger_that_reuses_an_inode_is_not_the_jobs()
+for seed in range(4):
+    test_drawn_renames(seed)
