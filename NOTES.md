@@ -49,6 +49,7 @@
   paused or the order is declared lost, whatever the interval. There's no wait unless the running jobs
   would all fit with those blocks. The job is paused sooner if it grows again.
 - What can't be examined is reported as "Not counted", and is missing from the allowance's total. Unless
-  the watcher is root, that includes a deleted file that's held only by a mapping.
+  the watcher is root, that includes a deleted file that's held only by a mapping. It counts again once
+  it can be examined.
 - With no order, the watcher keeps looking, and goes on if room appears.
 - If its output can't be written, it keeps watching, and exits with 2 at the end.

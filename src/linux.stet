@@ -60,7 +60,12 @@ fn find_families(given: Options) -> List<Family> {
       fail Refusal { message: "{given.jobs[at].0} and {name} have a process in common" }
     }
 
-    _ = procfs.numbers_in("/proc/{first.pid}/fd")  // This fails for another user's job.
+    // These fail for another user's job, or a protected one. A thread that has exited is root's.
+    if procfs.living_threads(first.pid).first() is some(thread) {
+      _ = procfs.numbers_in("/proc/{thread.id}/fd")
+      _ = procfs.shared_mappings(thread.id)
+    }
+
     families.push(found)
   }
 

@@ -42,6 +42,7 @@ pub data Survey {
   sightings: List<Sighting> = [],
   held_by_outsiders: Set<Inode> = Set(),
   blind_spots: List<Text> = [],
+  unreachable: List<OwnedFile> = [],  // written files that couldn't be looked up this time
 }
 
 fn Survey.record(edit self, job: JobId, tie: Tie, path: Str, file: Metadata) {
@@ -125,7 +126,11 @@ pub fn Survey.add_named_file(edit self, job: JobId, path: Str) {
 }
 
 pub fn Survey.add_written_file(edit self, written: OwnedFile) {
-  found = @volume.file_at(system.any_path(written.path)) catch e { return @add_blind_spot(e) }
+  found = @volume.file_at(system.any_path(written.path)) catch e {
+    @unreachable.push(written)
+    return @add_blind_spot(e)
+  }
+
   if found is some(file) and file.inode == written.inode {
     @record(written.job, :writes, written.path, file)
   }

@@ -155,6 +155,6 @@ pub fn Trail.follow(edit self, edit found: Survey) {
   for _, losses in @losses { found.blind_spots.push(losses.describe()) }
 
   @in_folders = found.named_files(:in_folder)
-  @written = Set.of(found.named_files(:writes)).keys()
+  @written = Set.of(found.named_files(:writes) + found.unreachable).keys()
   @last_look = Clock.now()
 }

@@ -1,0 +1,97 @@
+#!/usr/bin/env python3
+"""Runs the watcher and its jobs with no more rights than an ordinary user has.
+
+Under root, this script gives up every capability and stays the same user. Files' modes and
+other processes' protection then bind it as they do anyone.
+"""
+import ctypes
+import os
+import subprocess
+import sys
+
+PR_SET_DUMPABLE, PR_SET_SECUREBITS, SECBIT_NOROOT = 4, 28, 1
+
+
+def has_capabilities():
+    with open("/proc/self/status") as status:
+        return any(line.startswith("CapEff") and int(line.split()[1], 16) for line in status)
+
+
+if has_capabilities():
+    if sys.argv[1:] or ctypes.CDLL(None).prctl(PR_SET_SECUREBITS, SECBIT_NOROOT, 0, 0, 0) != 0:
+        with open(os.environ["SKIP_FILE"], "w") as reason:
+            reason.write("this machine doesn't let a process give up its capabilities")
+        sys.exit()
+    os.execv(sys.executable, [sys.executable, __file__, "again"])
+
+from harness import Job, await_looks, expect, expect_in, is_stopped, log_of, plan, wait_until, watch
+
+
+def test_the_other_scripts():
+    for script in ["measuring.py", "watching.py"]:
+        os.mkdir(script)
+        path = os.path.join(os.path.dirname(os.path.abspath(__file__)), script)
+        subprocess.run([sys.executable, path], cwd=script, check=True)
+
+
+def test_a_folder_that_cannot_be_read_is_reported():
+    job = Job("job", "9M", """
+os.makedirs("scratch/job/locked")
+write("scratch/job/open", 1).close()
+write("scratch/job/locked/hidden", 2).close()
+os.chmod("scratch/job/locked", 0)
+checkpoint()
+""")
+    report = plan(*job.option, "--folder", "job", "scratch/job")
+    os.chmod("scratch/job/locked", 0o700)
+    expect_in(report, "It holds 1.0 MiB", "Not counted: ", "job/locked")
+
+
+def test_a_closed_file_counts_again_once_it_can_be_reached():
+    job = Job("job", "9M", """
+os.mkdir("scratch/private")
+with write("scratch/private/a", 2):
+    checkpoint()
+os.chmod("scratch/private", 0)
+checkpoint()
+os.chmod("scratch/private", 0o700)
+""")
+    watcher = watch(*job.option)
+    await_looks(watcher)
+    job.go_on()
+    job.await_checkpoint()
+    await_looks(watcher)
+    job.go_on()
+    expect_in(log_of(watcher, 0), "Not counted: ", "private/a", "It left 2.0 MiB behind.")
+
+
+def test_a_process_that_cannot_be_examined_is_reported_and_paused():
+    job = Job("job", "9M", f"""
+file = write("scratch/secret", 2)
+checkpoint()
+ctypes.CDLL(None).prctl({PR_SET_DUMPABLE}, 0, 0, 0, 0)
+checkpoint()
+write("scratch/secret", 8)
+time.sleep(120)
+""")
+    watcher = watch(*job.option)
+    await_looks(watcher)
+    job.go_on()
+    job.await_checkpoint()
+    await_looks(watcher)
+    job.go_on()
+    wait_until("the job is paused", lambda: is_stopped(job.pid))
+    job.kill()
+    expect_in(log_of(watcher, 0), f"Not counted: /proc/{job.pid}/", "OVER ITS MAXIMUM")
+
+
+def test_a_job_that_cannot_be_examined_is_refused():
+    job = Job("job", "9M", f"ctypes.CDLL(None).prctl({PR_SET_DUMPABLE}, 0, 0, 0, 0); checkpoint()")
+    expect_in(plan(*job.option, code=2), f"/proc/{job.pid}/", "access is denied")
+
+
+test_the_other_scripts()
+test_a_folder_that_cannot_be_read_is_reported()
+test_a_process_that_cannot_be_examined_is_reported_and_paused()
+test_a_closed_file_counts_again_once_it_can_be_reached()
+test_a_job_that_cannot_be_examined_is_refused()
