@@ -34,8 +34,9 @@
   on (those with the jobs' files, and those above them, up to 4,096), or else turns up among the 50,000
   names nearest to where it was last seen. That search doesn't pass through `/`, unless the scratch folder
   is directly in it.
-- A file that's known to have been renamed and isn't found again is reported as "Not counted", for the
-  rest of that watch. So is one that was deleted after the rename, before the next look.
+- A file that's known to have been renamed and isn't found again is reported as "Not counted". After
+  three looks the watcher stops searching, and the report stays. It may be a false alarm, as when the file
+  was deleted after the rename.
 - A file that several jobs own is charged to its folder's job, or else a writer, or else the first listed.
   The charge can pass to another of them when that job lets go, so each one's maximum has to cover it.
 - A file is expected to come free when every job that holds it has finished, unless it has a name

@@ -6,6 +6,11 @@ import ./planner { JobId }
 import ./search { Missing }
 import ./survey { OwnedFile, Survey }
 
+// A file can be moved again while it's being searched for.
+const most_searches = 3
+
+data Stray { missing: Missing, searches: Int }
+
 data Losses { first: Text, count: Int = 0 }
 
 fn Losses.describe(self) -> Text {
@@ -15,11 +20,10 @@ fn Losses.describe(self) -> Text {
 
 pub type Trail {
   lookout: Lookout,
-  // The named files that the jobs owned at the last look. Those in their folders are found afresh
-  // each time, and the rest are looked up by name.
-  in_folders: List<OwnedFile> = [],
-  written: List<OwnedFile> = [],
+  owned: List<OwnedFile> = [],    // the named files that the jobs had at the last look
+  written: List<OwnedFile> = [],  // those of them that have to be looked up by name
   last_look: Moment = Moment.epoch(),
+  strays: List<Stray> = [],  // files that left, and that the next look searches for again
   losses: Map<JobId, Losses> = Map(),
 }
 
@@ -36,14 +40,21 @@ fn Trail.watch_folders_of(edit self, files: [OwnedFile]) {
   }
 }
 
-// This needs no search, and even counts a file that came and went between two looks.
-fn Trail.add_renamed(self, edit found: Survey, outcome: Outcome) {
-  if outcome.first_names.is_empty() { return }
-  writers = Map.of(@written + found.named_files(:writes), file => (file.path, file.job))
+// This needs no search, and even counts a file that came and went between two looks. Returns the
+// known files under their new names, which they may have left again by now.
+fn Trail.add_renamed(self, edit found: Survey, outcome: Outcome) -> List<OwnedFile> {
+  var renamed = List<OwnedFile>()
+  if outcome.first_names.is_empty() { return renamed }
+  firsts = Set.of(outcome.first_names.values())
+  candidates = @owned.filter(file => firsts.has(file.path)) + found.named_files(:writes)
+  known = Map.of(candidates, file => (file.path, file))
   for name, first in outcome.first_names {
-    job = found.job_with_folder(first) else writers.get(first) else continue
+    job = found.job_with_folder(first) else known.get(first)?.job else continue
     if found.job_with_folder(name) is none { found.add_named_file(job, name) }
+    if known.get(first) is some(file) { renamed.push(OwnedFile { ..file, path: name }) }
   }
+
+  renamed
 }
 
 // Where a file may have gone from unseen. Anywhere else, one that's gone was deleted or followed.
@@ -65,12 +76,12 @@ fn Trail.gone_files(self, found: Survey, doubts: Doubts) -> Map<OwnedFile, Momen
     if found.has_lost_name(file) { gone[file] = now }
   }
 
-  for file in @in_folders {
+  for file in @owned {
     if doubts.include(file.path) and found.has_lost_name(file) { gone[file] = @last_look }
   }
 
-  for file in @written {
-    if doubts.include(file.path) and found.has_lost_name(file) { gone[file] = @last_look }
+  for stray in @strays {
+    if found.has_lost_name(stray.missing.file) { gone[stray.missing.file] = stray.missing.seen_by }
   }
 
   gone
@@ -90,12 +101,16 @@ fn still_missing(gone: Map<OwnedFile, Moment>, found: Survey) -> List<Missing> {
   })
 }
 
-// Notes each file that left, as far as the kernel said, and that wasn't found again.
-fn Trail.note_losses(edit self, missing: [Missing], recovered: [OwnedFile], doubts: Doubts) {
-  inodes = Set.of(recovered.map(file => file.inode))
-  for Missing { file, .. } in missing {
-    if not inodes.has(file.inode) and doubts.departure_of(file.path) is not none {
-      @note_loss(file.job, file.path)
+// Keeps each file that left, as far as the kernel said, and that the search didn't find.
+fn Trail.note_strays(edit self, unfound: [Missing], doubts: Doubts) {
+  earlier = Map.of(replace(edit @strays, []), stray => (stray.missing.file, stray.searches))
+  for missing in unfound {
+    if not earlier.has(missing.file) and doubts.departure_of(missing.file.path) is none { continue }
+    searches = (earlier.get(missing.file) else 0) + 1
+    if searches < most_searches {
+      @strays.push(Stray { missing, searches })
+    } else {
+      note_loss(edit @losses, missing.file.job, missing.file.path)
     }
   }
 }
@@ -123,12 +138,22 @@ fn Trail.note_unseen_losses(
       not with_new_folders.has(job)
     }
 
-    if has_left { @note_loss(job, move.from) }
+    if has_left { note_loss(edit @losses, job, move.from) }
   }
 }
 
-fn Trail.note_loss(edit self, job: JobId, path: Str) {
-  @losses.get_or_insert(job, Losses { first: path }).count += 1
+fn note_loss(edit losses: Map<JobId, Losses>, job: JobId, path: Str) {
+  losses.get_or_insert(job, Losses { first: path }).count += 1
+}
+
+// The strays are included, since this look may be the last.
+fn Trail.describe_losses(self) -> List<Text> {
+  var losses = copy @losses
+  for stray in @strays {
+    note_loss(edit losses, stray.missing.file.job, stray.missing.file.path)
+  }
+
+  losses.values().map(each => each.describe())
 }
 
 // This comes last, and adds the files that have been renamed.
@@ -137,7 +162,7 @@ pub fn Trail.follow(edit self, edit found: Survey) {
   @watch_folders_of(found.named_files(:writes))
   news = @lookout.take_news()
   outcome = moves.outcome_of(news.moves)
-  @add_renamed(edit found, outcome)
+  renamed = @add_renamed(edit found, outcome)
 
   doubts = Doubts {
     departed: Set.of(outcome.departures.map(move => move.from)),
@@ -145,16 +170,15 @@ pub fn Trail.follow(edit self, edit found: Survey) {
   }
 
   gone = @gone_files(found, doubts)
-  missing = still_missing(gone, found)
-  recovered = search.find_nearby(found.volume, missing)
+  recovered = search.find_nearby(found.volume, still_missing(gone, found))
   for file in recovered { found.add_written_file(file) }
   @watch_folders_of(recovered)
 
-  @note_losses(missing, recovered, doubts)
+  @note_strays(still_missing(gone, found), doubts)
   @note_unseen_losses(found, outcome.departures, gone.keys(), doubts)
-  for _, losses in @losses { found.blind_spots.push(losses.describe()) }
+  found.blind_spots.append(@describe_losses())
 
-  @in_folders = found.named_files(:in_folder)
   @written = Set.of(found.named_files(:writes) + found.unreachable).keys()
+  @owned = found.named_files(:in_folder) + renamed + @written
   @last_look = Clock.now()
 }

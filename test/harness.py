@@ -71,8 +71,9 @@ def expect_in(text, *parts):
         expect(part in text, f"expected {part!r} in:\n{text}")
 
 
-def watch(*options, stdout=subprocess.PIPE, reserve=0):
-    command = [PROGRAM, "watch", "scratch", "--reserve", str(reserve), "--interval", "50ms", *options]
+def watch(*options, stdout=subprocess.PIPE, reserve=0, interval="50ms"):
+    command = [PROGRAM, "watch", "scratch", "--reserve", str(reserve), "--interval", interval]
+    command += options
     watcher = subprocess.Popen(command, stdout=stdout, stderr=subprocess.PIPE, text=True)
     atexit.register(watcher.kill)
     return watcher

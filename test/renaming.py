@@ -98,7 +98,7 @@ os.unlink("elsewhere/seen")
 write("scratch/hasty/unseen", 1).close()
 os.rename("scratch/hasty/unseen", "elsewhere/unseen")
 """, "--folder", "job", "scratch/hasty")
-    expect_in(log, "Not counted: ", "hasty/seen and 1 more: lost from sight in a rename")
+    expect_in(log, "Not counted: ", "hasty/unseen and 1 more: lost from sight in a rename")
 
 
 def test_deleting_and_tidying_lose_nothing():

@@ -65,6 +65,29 @@ os.chmod("scratch/private", 0o700)
     expect_in(log_of(watcher, 0), "Not counted: ", "private/a", "It left 2.0 MiB behind.")
 
 
+def test_a_file_that_one_search_misses_is_found_by_the_next():
+    job = Job("job", "9M", """
+os.mkdir("scratch/shut")
+file = write("scratch/moved", 2)
+os.chmod("scratch/shut", 0o300)
+checkpoint()
+os.rename("scratch/moved", "scratch/shut/moved")
+file.close()
+checkpoint()
+os.chmod("scratch/shut", 0o700)
+""")
+    watcher = watch(*job.option, interval="2s")
+    watcher.stdout.readline()
+    job.go_on()
+    job.await_checkpoint()
+    while "lost from sight" not in (line := watcher.stdout.readline()):
+        expect(line, "the watcher ended early")
+    job.go_on()
+    expect(watcher.wait(30) == 0, "the watcher failed")
+    log = watcher.stdout.read()
+    expect("It left 2.0 MiB behind." in log and "Not counted" not in log, log)
+
+
 def test_a_process_that_cannot_be_examined_is_reported_and_paused():
     job = Job("job", "9M", f"""
 file = write("scratch/secret", 2)
@@ -94,4 +117,5 @@ test_the_other_scripts()
 test_a_folder_that_cannot_be_read_is_reported()
 test_a_process_that_cannot_be_examined_is_reported_and_paused()
 test_a_closed_file_counts_again_once_it_can_be_reached()
+test_a_file_that_one_search_misses_is_found_by_the_next()
 test_a_job_that_cannot_be_examined_is_refused()
