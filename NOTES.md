@@ -11,6 +11,11 @@
   paused one stays paused even if it would fit, as the spec says.
 - **Is all that a job has yet to write scratch?** The order assumes so. If a job leaves large results
   behind, an order can vanish later. The watcher then says so, and the disk still doesn't fill.
+- **May rule 1 count blocks that were just deleted?** For up to 10 seconds it does, or each job would be
+  paused as it cleans up. If those blocks never come free, as when a snapshot keeps them, a job that writes
+  again at once can overdraw the room before the next look.
+- **Should a file that's lost from sight still count?** It's reported and left out. Counting it at its last
+  size would pause a job that keeps replacing one checkpoint in a distant folder.
 
 ## Rules that must always hold
 1. The jobs that are left running can all reach their maximums at once without using up the room.

@@ -3,7 +3,8 @@
 `lastgig` watches running jobs that share a disk, on Linux. It measures their files, including deleted
 ones that are still open, finds an order in which they can all finish, and pauses and resumes them to
 follow it. A job runs only while all that it may still write is set aside for it, so it doesn't matter
-how fast it writes. Nothing is ever deleted.
+how fast it writes. For up to 10 seconds, that room may include blocks that the jobs have just deleted.
+The watcher never deletes anything.
 
 ## Running it
 Build it with `stet release -o out/lastgig`, and run it as the jobs' user or as root. Here two stand-in
@@ -44,23 +45,64 @@ It exits with 0 if all went well, 1 if `plan` finds that not every job can finis
 start it again, with new maximums if you like. Start the jobs with `setsid`, as above. Otherwise Linux
 may hang up a paused job when you log out.
 
+**A file that's renamed or moved stays its job's, if the watcher can follow it.** It follows renames
+between the folders that hold the jobs' files, and otherwise searches the 50,000 nearest names. A file that
+it doesn't find is missing from its job's total and from the allowance, though the disk's free space still
+shows it. To be sure of a job's results, give the folder that they go to as a second `--folder`. Otherwise:
+- A file is listed as "Not counted" if it's moved beyond the search, or if it leaves its job's folder for
+  an unfamiliar one before any look has seen it.
+- A file is missed without a word if it's outside the job's folders and no look finds it open, or if it's
+  moved by a hard link and a removal. So may one be that moves while the kernel's reports are overflowing,
+  or from a folder that isn't reported on yet.
+
 Run one watcher for each disk. It can't hold back a job's processes on other machines. It goes by the
 blocks and the device that `stat` reports, which mislead with snapshots, clones and Btrfs subvolumes.
 
 ## What's proved
-For any measurements:
-- The jobs that are chosen to run can all reach their maximums at once, in what the disk and the
-  allowance have left. Every other job that's running is marked to be paused.
-- A paused job is resumed only when there's a workable finishing order for all the jobs that are within
-  their maximums. The order assumes that what a job has yet to write is scratch.
-- An order is found exactly when one exists, and its first job is chosen to run.
-- Each file that a job was seen to own is counted exactly once.
+The proofs start from what a look reports: the processes, the files and the free space. They end at the
+signals that the kernel is asked to send. For any such report:
 
-And the program never deletes or changes a file, and sends no signal but stop and continue.
+**Counting.**
+- Each file that a job was seen to own is counted exactly once. It's charged to its folder's job, or else a
+  writer, or else the first listed.
+- An order counts on a file's space exactly if it has no more names than were seen in the scratch folder, no
+  outsider was seen holding it, and its job is still alive. It does so once, and only after every living job
+  that was seen with the file.
+
+**Choosing.**
+- The jobs that are chosen to run can all reach their maximums at once, in what the disk and the allowance
+  have left.
+- An order is found exactly when those files and the stated maximums leave one, for all the living jobs that
+  are within their maximums. Its first job is chosen to run. The order assumes that what a job has yet to
+  write is scratch.
+
+**Acting.**
+- Each look is acted on before the next. Every running process of a job that wasn't chosen is sent a pause,
+  even if another's fails. Once none of those is running, every paused process of a chosen job is sent a
+  resume. A signal that the kernel refuses counts as a failure, unless its process has gone.
+- Only a listed job that wasn't chosen is paused. Only a chosen one is resumed, and only when there's an order.
+- The one exception is the wait for deleted blocks, which holds those signals back. A round only waits if
+  all the running jobs would fit once the space that the jobs have let go of is free, if each job that's due
+  a pause has shrunk and hasn't grown again, and if the wait began under 10 seconds ago.
+- Given the list of living processes, a job gains only those that are tied to it by a parent, a group or a
+  session, and loses none that's on the list.
+
+And the program never deletes or changes a file, and sends no signal but stop and continue. `plan` sends none.
 
 ## What's only tested
-- Finding a job's processes and files, and their allocated space, against real processes.
-- Which job a file is charged to, each job's total, and when a file's space comes free.
-- Sending the pauses, leaving other processes alone, restarts and a lost log, against real processes and
-  over simulated nights. Waiting for deleted files' blocks is tested only in simulation.
+- **Against real processes:** reading the command line, finding a job's processes and files and their allocated
+  space, following renames, that a signal stops or resumes its process, restarts, and a lost log.
+- **Against real free space:** a watch as an outside writer takes the room and gives it back. That's on
+  `/dev/shm`, with a reserve that leaves 30 MiB. A disk that really fills is only simulated.
+- **Without root's rights:** measuring and watching, and what can't be examined. Under root the test gives up
+  its capabilities and stays the same user, so it doesn't try another user's job. A refused signal is only
+  simulated.
+- **Over drawn nights,** against separate books that try every order: that the running jobs fit after each
+  round, that jobs which keep to their maximums don't overdraw the room, that all finish if they can, that the
+  log says so when there's no order, and that the watcher wakes in time to end a wait. The nights have jobs
+  that shrink and grow again, pass their maximums, share a file or leave results, and an allowance, an outside
+  writer, signals by hand and slow freeing. Slow freeing is tested only in simulation.
 - The wording of the explanations.
+
+Sums and indexes are checked as the program runs. If one failed, the watcher would exit and leave the jobs
+as they were.
