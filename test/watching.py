@@ -1,6 +1,7 @@
 #!/usr/bin/env python3
 """Has the built program pause and resume real processes."""
 import os
+import shutil
 import signal
 import time
 from harness import Job, expect, expect_in, is_stopped, log_of, plan, state_of, wait_until, watch
@@ -106,6 +107,17 @@ def test_a_lost_log(log):
     expect(bridge.process.wait() == 0, "bridge failed")
 
 
+def test_a_job_that_removes_the_scratch_folder():
+    tower, bridge, options = contenders()
+    watcher = watch(*options)
+    wait_until_paused(bridge)
+    shutil.rmtree("scratch")
+    bridge.go_on()
+    tower.go_on()
+    expect_in(log_of(watcher, 0), "bridge: resume.", "Every job has finished.")
+    os.mkdir("scratch")
+
+
 def closed_pipe():
     reader, writer = os.pipe()
     os.close(reader)
@@ -117,3 +129,4 @@ test_closed_files_count_towards_the_maximum()
 test_a_job_paused_in_vfork_holds_nobody_up()
 test_a_lost_log(os.open("/dev/full", os.O_WRONLY))
 test_a_lost_log(closed_pipe())
+test_a_job_that_removes_the_scratch_folder()
