@@ -71,8 +71,8 @@ def expect_in(text, *parts):
         expect(part in text, f"expected {part!r} in:\n{text}")
 
 
-def watch(*options, stdout=subprocess.PIPE, reserve=0, interval="50ms"):
-    command = [PROGRAM, "watch", "scratch", "--reserve", str(reserve), "--interval", interval]
+def watch(*options, stdout=subprocess.PIPE, reserve=0, interval="50ms", scratch="scratch"):
+    command = [PROGRAM, "watch", scratch, "--reserve", str(reserve), "--interval", interval]
     command += options
     watcher = subprocess.Popen(command, stdout=stdout, stderr=subprocess.PIPE, text=True)
     atexit.register(watcher.kill)
@@ -107,6 +107,7 @@ def reads_of(process):
 
 
 def is_resting(watcher):
+    expect(watcher.poll() is None, "the watcher has exited")
     reads = reads_of(watcher)
     time.sleep(0.01)
     threads = os.listdir(f"/proc/{watcher.pid}/task")

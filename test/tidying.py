@@ -1,0 +1,44 @@
+#!/usr/bin/env python3
+"""Whatever becomes of the folders that a watch was given, it sees the jobs through."""
+import os
+import shutil
+from harness import Job, await_looks, expect, expect_in, is_stopped, log_of, wait_until, watch
+
+
+def leave_it_gone(_path):
+    pass
+
+
+def put_a_file(path):
+    open(path, "w").close()
+
+
+def put_a_link_to_a_full_file_system(path):
+    os.symlink("/proc", path)
+
+
+def put_a_link_to_itself(path):
+    os.symlink(os.path.abspath(path), path)
+
+
+def test_a_folder_is_replaced(top, folder, replace):
+    os.makedirs(f"{top}/night/scratch/tower")
+    tower, bridge = Job("tower", "8M", "checkpoint()"), Job("bridge", "9M", "checkpoint()")
+    options = [*tower.option, *bridge.option, "--folder", "tower", f"{top}/night/scratch/tower"]
+    watcher = watch(*options, "--allowance", "10M", scratch=f"{top}/night/scratch")
+    wait_until("bridge is paused", lambda: is_stopped(bridge.pid))
+    await_looks(watcher)
+
+    shutil.rmtree(f"{top}/{folder}")
+    replace(f"{top}/{folder}")
+    await_looks(watcher)
+    expect(is_stopped(bridge.pid) and not is_stopped(tower.pid), (folder, replace))
+    bridge.go_on()
+    tower.go_on()
+    expect_in(log_of(watcher, 0), "bridge: resume.", "Every job has finished.")
+
+
+replacements = [leave_it_gone, os.mkdir, put_a_file, put_a_link_to_a_full_file_system, put_a_link_to_itself]
+for depth, folder in enumerate(["night/scratch/tower", "night/scratch", "night"]):
+    for replace in replacements:
+        test_a_folder_is_replaced(f"{replace.__name__}{depth}", folder, replace)
