@@ -1,17 +1,15 @@
 // The real machine, as /proc and the file system show it.
 import io
 import system { FsError }
-import unix { FileInfo, Process, ProcessControl, SignalKind }
+import unix { Process, ProcessControl, SignalKind }
 import ./family { Family }
 import ./host { Host, Member, Snapshot }
 import ./options { Options, Refusal }
-import ./planner { Space }
 import ./procfs { ProcessId }
 import ./survey { JobFolder, Survey, Volume }
 import ./trail { Trail }
 
 pub type Linux {
-  scratch: Path,
   volume: Volume,
   folders: List<JobFolder>,
   families: List<Family>,
@@ -20,9 +18,8 @@ pub type Linux {
 }
 
 pub fn Linux.attach(given: Options) -> Linux {
-  scratch = given.scratch.path()
-  volume = Volume.of(scratch)
-  Linux { scratch, volume, folders: find_folders(given, volume), families: find_families(given) }
+  volume = Volume.of(given.scratch.path())
+  Linux { volume, folders: find_folders(given, volume), families: find_families(given) }
 }
 
 fn find_folders(given: Options, volume: Volume) -> List<JobFolder> {
@@ -72,13 +69,6 @@ fn find_families(given: Options) -> List<Family> {
   families
 }
 
-fn Linux.free_space(self) -> Space {
-  match FileInfo.disk_space(@scratch) {
-    :ok(space) => space.available
-    :failed(reason) => fail io.error(@scratch, reason)
-  }
-}
-
 // A blocked thread stops as soon as it leaves the kernel. It may not leave before its job is
 // resumed, as when it's in vfork and its child has stopped.
 table is_paused(state: procfs.State, was_told_to_stop: Bool) -> Bool {
@@ -88,7 +78,7 @@ table is_paused(state: procfs.State, was_told_to_stop: Bool) -> Bool {
 }
 
 pub fn Linux.snapshot(edit self) -> Snapshot {
-  free_before = @free_space()
+  free_before = @volume.free_space()
   var found = Survey { volume: copy @volume }, members = List<Member>()
   if @trail is some(trail) { trail.recall(edit found) }
   for folder in @folders { found.add_folder(folder.job, folder.real_path) }
@@ -121,7 +111,7 @@ pub fn Linux.snapshot(edit self) -> Snapshot {
 
   Snapshot {
     // The jobs write and delete while they're measured, and the lower reading is the safe one.
-    free: min(free_before, @free_space()),
+    free: min(free_before, @volume.free_space()),
     members,
     sightings: take found.sightings,
     held_by_outsiders: take found.held_by_outsiders,

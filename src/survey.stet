@@ -3,10 +3,10 @@ import file_details
 import file_trees
 import io
 import system
-import unix { Metadata }
+import unix { FileInfo, Metadata }
 import ./ledger { Inode, Sighting, Tie }
 import ./places
-import ./planner { JobId }
+import ./planner { JobId, Space }
 import ./procfs
 
 const block_bytes = 512  // the unit of st_blocks, whatever the file system's own block size
@@ -19,6 +19,25 @@ pub fn Volume.of(scratch: Path) -> Volume {
   details = file_details.metadata(scratch, true) else fail io.error(scratch, :missing)
   if details.kind != :folder { fail io.error(scratch, :not_folder) }
   Volume { scratch: io.real_path(scratch), device: details.device }
+}
+
+// A job may remove the scratch folder as it tidies up. Any folder above it will do instead, as long
+// as it's on the same file system.
+pub fn Volume.free_space(self) -> Space {
+  var place = @scratch[..]
+  loop {
+    path = system.any_path(place)
+    found = file_details.metadata(path, true) catch _ { none }
+    if found?.device == @device {
+      match FileInfo.disk_space(path) {
+        :ok(space) => return space.available
+        :failed(:missing) => {}  // It went just now.
+        :failed(reason) => fail io.error(path, reason)
+      }
+    }
+
+    place = places.parent_of(place) else fail io.error(system.any_path(@scratch), :missing)
+  }
 }
 
 fn Volume.is_scratch(self, path: Str) -> Bool { path.starts_with("{@scratch.trim_suffix("/")}/") }
