@@ -17,6 +17,10 @@ def write(path, megabytes):
     file.flush()
     os.fsync(file.fileno())
     return file
+def map_file(file, access, sharing):
+    # Unlike mmap.mmap, this keeps no descriptor.
+    length, offset = ctypes.c_size_t(4096), ctypes.c_long(0)
+    assert ctypes.CDLL(None).mmap(None, length, access, sharing, file.fileno(), offset) != -1
 def checkpoint():
     print(flush=True)
     sys.stdin.readline()

@@ -60,8 +60,7 @@ expect_in(plan(*school.option, "--folder", "school", "typo", code=2), "no such f
 mapped = Job("mapped", "9M", """
 for path, megabytes in [("scratch/mapped", 1), ("scratch/mapped-and-gone", 2)]:
     with write(path, megabytes) as file:
-        length, offset = ctypes.c_size_t(4096), ctypes.c_long(0)
-        ctypes.CDLL(None).mmap(None, length, mmap.PROT_WRITE, mmap.MAP_SHARED, file.fileno(), offset)
+        map_file(file, mmap.PROT_WRITE, mmap.MAP_SHARED)
 os.unlink("scratch/mapped-and-gone")
 checkpoint()
 """)
@@ -70,6 +69,35 @@ if may_follow_mappings:
     expect_in(plan(*mapped.option), "It holds 3.0 MiB")
 else:
     expect_in(plan(*mapped.option), "It holds 1.0 MiB", "Not counted: ")
+
+# A private mapping holds a deleted file too.
+private = Job("private", "9M", """
+with write("scratch/private", 2) as file:
+    map_file(file, mmap.PROT_READ, mmap.MAP_PRIVATE)
+os.unlink("scratch/private")
+checkpoint()
+""")
+expect_in(plan(*private.option), "It holds 2.0 MiB" if may_follow_mappings else "Not counted: ")
+
+# A file that's written through a mapping is no input, even if it's open for reading as well.
+both = Job("both", "9M", """
+with write("scratch/both", 2) as file:
+    map_file(file, mmap.PROT_WRITE, mmap.MAP_SHARED)
+reader = open("scratch/both")
+checkpoint()
+""")
+expect_in(plan(*both.option), "It holds 2.0 MiB")
+
+# An open file counts even if its path is too long to look up.
+deep = Job("deep", "9M", """
+os.chdir("scratch")
+for _ in range(21):
+    os.mkdir("d" * 200)
+    os.chdir("d" * 200)
+file = write("deep", 2)
+checkpoint()
+""")
+expect_in(plan(*deep.option), "It holds 2.0 MiB")
 
 # A process lives on after its first thread has exited.
 threaded = Job("threaded", "9M", """
