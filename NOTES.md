@@ -33,7 +33,8 @@
 - The watcher refuses to start if a job isn't running, can't be examined or includes the watcher, or if
   two jobs share a name, a process or a folder.
 - A job owns the regular files in its folders, those that it has open for writing, and the deleted ones
-  that it holds. A shared mapping counts as open. A named file that it only reads is nobody's.
+  that it holds. A shared mapping counts as open, and so does a private one in the scratch folder or a job's
+  folder. A named file that it only reads is nobody's.
 - A file that a job wrote stays its own after it's closed, until the watcher restarts. So does one that's
   renamed or moved out of the job's folder, if it goes to a folder that the watcher has the kernel report
   on (those with the jobs' files, and those above them, up to 4,096), or else turns up among the 50,000

@@ -60,7 +60,7 @@ fn find_families(given: Options) -> List<Family> {
     // These fail for another user's job, or a protected one. A thread that has exited is root's.
     if procfs.living_threads(first.pid).first() is some(thread) {
       _ = procfs.numbers_in("/proc/{thread.id}/fd")
-      _ = procfs.shared_mappings(thread.id)
+      _ = procfs.mappings(thread.id)
     }
 
     families.push(found)

@@ -88,7 +88,8 @@ pub fn is_living(thread: Int) -> Bool {
 // A file that a process has mapped, and may since have closed.
 pub data Mapping {
   range: Text,  // its name in /proc/PID/map_files
-  is_writable: Bool,
+  is_shared: Bool,
+  is_writable: Bool,  // A private mapping never is, since its writes don't reach the file.
   device: Int,
   inode: Int,
   path: Text,
@@ -99,16 +100,16 @@ fn device_number(major: u16, minor: u32) -> Int {
   (Int(minor) & 0xff) | (Int(major) << 8) | ((Int(minor) >> 8) << 20)
 }
 
-// Parses "START-END rw-s OFFSET MAJOR:MINOR INODE PATH". Returns none for a private mapping, such
-// as a library, which can't write to its file.
-fn parse_shared_mapping(line: Str) -> Mapping? {
+// Parses "START-END rw-s OFFSET MAJOR:MINOR INODE PATH". Returns none if there's no file.
+fn parse_mapping(line: Str) -> Mapping? {
   [addresses, access, _, device, inode, ..] = line.words().list() else return none
-  if not access.ends_with("s") { return none }
+  is_shared = access.ends_with("s")
   (start, end) = addresses.cut('-')
   (major, minor) = device.cut(':')
   Mapping {
     range: "{(try start.parse_digits(16)).hex(1)}-{(try (try end).parse_digits(16)).hex(1)}",
-    is_writable: access.has('w'),
+    is_shared,
+    is_writable: is_shared and access.has('w'),
     device: device_number(
       try u16.of(try major.parse_digits(16)),
       try u32.of(try (try minor).parse_digits(16)),
@@ -118,7 +119,7 @@ fn parse_shared_mapping(line: Str) -> Mapping? {
   }
 }
 
-pub fn shared_mappings(thread: Int) -> List<Mapping> {
+pub fn mappings(thread: Int) -> List<Mapping> {
   maps = system.decode_file_name(io.read("/proc/{thread}/maps"))
-  maps.split('\n').filter_map(parse_shared_mapping)
+  maps.split('\n').filter_map(parse_mapping)
 }

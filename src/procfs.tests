@@ -19,15 +19,16 @@ test "a thread that has begun to exit counts as dead" {
   expect parse_stat("7 (solver) {after_name.replace("4194304", "4194308")}")?.state == :dead
 }
 
-test "reads a shared mapping, and skips a private one" {
-  expect parse_shared_mapping("00400000-7fc74a71e000 rw-s 00000000 fe:101 99    /s/a b")
-    == Mapping {
-      range: "400000-7fc74a71e000",
-      is_writable: true,
-      device: 0x10fe01,
-      inode: 99,
-      path: "/s/a b",
-    }
+test "reads a mapping, and a private one can't write" {
+  expect parse_mapping("00400000-7fc74a71e000 rw-s 00000000 fe:101 99    /s/a b") == Mapping {
+    range: "400000-7fc74a71e000",
+    is_shared: true,
+    is_writable: true,
+    device: 0x10fe01,
+    inode: 99,
+    path: "/s/a b",
+  }
 
-  expect parse_shared_mapping("00400000-00401000 r-xp 00000000 fe:00 99    /bin/solver") is none
+  expect parse_mapping("00400000-00401000 rw-p 00000000 fe:00 99    /s/a")?.is_writable == false
+  expect parse_mapping("00400000-00401000 rw-p 00000000 00:00 0    [heap]") is none
 }

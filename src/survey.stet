@@ -162,7 +162,9 @@ fn Survey.add_held_file(edit self, job: JobId, link: Path) {
   // The link's own mode says how the file was opened.
   access = file_details.metadata(link, false) else return
   tie: Tie = if (access.mode & owner_may_write) != 0 { :writes } else { :reads }
-  path = io.real_path(link) catch io.Error { reason: :missing, .. } { link.display() }
+
+  // Its space counts even if it has no name that can be looked up.
+  path = io.real_path(link) catch _ { link.display() }
 
   // The descriptor may have been reused for another file meanwhile.
   if @volume.file_at(link) is some(file) and file.is_same_file(first) {
@@ -179,17 +181,30 @@ pub fn Survey.add_member(edit self, job: JobId, thread: Int) {
     @add_held_file(job, link.any_links()) catch e { @add_failure(thread, e) }
   }
 
-  open = Set.of(@sightings[first_new..].map(seen => seen.inode))
-  mappings = procfs.shared_mappings(thread) catch e { return @add_failure(thread, e) }
+  owned = Set.of(@sightings[first_new..].filter_map(seen => {
+    if seen.is_chargeable() { seen.inode } else { none }
+  }))
+
+  mappings = procfs.mappings(thread) catch e { return @add_failure(thread, e) }
   for mapping in mappings {
-    if mapping.device != @volume.device or open.has(mapping.inode) { continue }
+    if not @may_be_data(mapping) or owned.has(mapping.inode) { continue }
     @add_mapped_file(job, thread, mapping) catch e { @add_failure(thread, e) }
   }
 }
 
+// The private mappings elsewhere are libraries and the like, which an upgrade may delete at any
+// time.
+fn Survey.may_be_data(self, mapping: procfs.Mapping) -> Bool {
+  mapping.device == @volume.device
+    and (mapping.is_shared
+      or @volume.is_scratch(mapping.path)
+      or @job_with_folder(mapping.path) is not none)
+}
+
 // Only root may follow the links in map_files, so the file's own name is tried first.
 fn Survey.add_mapped_file(edit self, job: JobId, thread: Int, mapping: procfs.Mapping) {
-  if @volume.file_at(system.any_path(mapping.path)) is some(file) and file.inode == mapping.inode {
+  named = @volume.file_at(system.any_path(mapping.path)) catch _ { none }
+  if named is some(file) and file.inode == mapping.inode {
     @record(job, if mapping.is_writable { :writes } else { :reads }, mapping.path, file)
   } else {
     link: Path = "/proc/{thread}/map_files/{mapping.range}"

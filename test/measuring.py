@@ -79,6 +79,15 @@ checkpoint()
 """)
 expect_in(plan(*private.option), "It holds 2.0 MiB" if may_follow_mappings else "Not counted: ")
 
+# But a job isn't charged for a library that an upgrade has deleted.
+linked = Job("linked", "9M", """
+with write("library", 2) as file:
+    map_file(file, mmap.PROT_READ, mmap.MAP_PRIVATE)
+os.unlink("library")
+checkpoint()
+""")
+expect_in(plan(*linked.option), "It holds 0 B")
+
 # A file that's written through a mapping is no input, even if it's open for reading as well.
 both = Job("both", "9M", """
 with write("scratch/both", 2) as file:

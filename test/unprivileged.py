@@ -28,7 +28,7 @@ from harness import Job, await_looks, expect, expect_in, is_stopped, log_of, pla
 
 
 def test_the_other_scripts():
-    for script in ["measuring.py", "watching.py"]:
+    for script in ["measuring.py", "holding.py", "watching.py"]:
         os.mkdir(script)
         path = os.path.join(os.path.dirname(os.path.abspath(__file__)), script)
         subprocess.run([sys.executable, path], cwd=script, check=True)
