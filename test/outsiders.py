@@ -1,6 +1,10 @@
 #!/usr/bin/env python3
 """Checks that a job's deleted file counts for as long as a process outside the jobs keeps it."""
-from harness import Job, await_looks, expect, expect_in, is_stopped, log_of, wait_until, watch
+import os
+import random
+import tempfile
+from harness import Job, await_looks, between_looks, expect, expect_in
+from harness import is_stopped, log_of, plan, wait_until, watch
 
 
 def test_nobody_resumes_into_the_space_of_a_file_that_is_being_tailed():
@@ -22,4 +26,61 @@ os.unlink("scratch/wave")
     expect_in(log_of(watcher, 0), "It left 8.0 MiB behind.", "bridge: resume.")
 
 
+def test_a_new_look_knows_a_deleted_file_by_its_folder():
+    job = Job("job", "9M", 'os.mkdir("scratch/job"); write("scratch/job/a", 2).close(); checkpoint()')
+    with open("scratch/job/a"):
+        os.unlink("scratch/job/a")
+        report = plan(*job.option, "--folder", "job", "scratch/job")
+    expect_in(report, "It holds 2.0 MiB", "stays, as a process outside the jobs has it open")
+
+
+def test_drawn_holds(seed, has_folder):
+    """What a job leaves behind is all that it wrote and that the disk hasn't got back."""
+    draw, top = random.Random(seed), f"scratch/drawn{seed}"
+    os.mkdir(top)
+    job = Job("job", "99M", f"""
+files = [write(f"{top}/{{number}}", 1) for number in range(5)]
+print(flush=True)
+for line in sys.stdin:
+    exec(line)
+    print(flush=True)
+""")
+    watcher = watch(*job.option, *(["--folder", "job", top] if has_folder else []))
+    names, ours, strangers = {number: f"{top}/{number}" for number in range(5)}, {}, []
+
+    def job_does(code):
+        job.process.stdin.write(f"{code}\n".encode())
+        job.await_checkpoint()
+
+    for step in range(12):
+        await_looks(watcher)
+        with between_looks(watcher):
+            number = draw.randrange(5)
+            if draw.random() < 0.3 and number in ours:
+                ours.pop(number).close()
+            if draw.random() < 0.6 and number in names and number not in ours:
+                ours[number] = open(names[number])
+            if draw.random() < 0.5:
+                job_does(f"files[{number}].close()")
+            if draw.random() < 0.5 and number in names:
+                job_does(f"os.unlink({names.pop(number)!r})")
+            elif draw.random() < 0.3 and number in names:
+                job_does(f"os.rename({names[number]!r}, '{top}/renamed{step}')")
+                names[number] = f"{top}/renamed{step}"
+
+            # This deleted file is nobody's, even if it gets an inode that was just the job's.
+            strangers.append(tempfile.TemporaryFile(dir="scratch", buffering=0))
+            strangers[-1].write(os.urandom(1 << 18))
+
+    await_looks(watcher)
+    job.process.stdin.close()
+    left = len(names.keys() | ours.keys())
+    expect_in(log_of(watcher, 0), f"It left {left}.0 MiB behind." if left else "It left 0 B behind.")
+    for file in [*ours.values(), *strangers]:
+        file.close()
+
+
 test_nobody_resumes_into_the_space_of_a_file_that_is_being_tailed()
+test_a_new_look_knows_a_deleted_file_by_its_folder()
+for seed in range(6):
+    test_drawn_holds(seed, has_folder=seed < 3)
