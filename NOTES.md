@@ -40,6 +40,9 @@
   on (those with the jobs' files, and those above them, up to 4,096), or else turns up among the 50,000
   names nearest to where it was last seen. That search doesn't pass through `/`, unless the scratch folder
   is directly in it.
+- A job's deleted file stays its own while a process outside the jobs is seen to have it open, even after the
+  job has finished, provided that this watch saw it with the job. Another user's process can't be seen,
+  unless the watcher is root, and an outsider's mappings aren't examined.
 - A file that's known to have been renamed and isn't found again is reported as "Not counted". After
   three looks the watcher stops searching, and the report stays. It may be a false alarm, as when the file
   was deleted after the rename.

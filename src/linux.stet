@@ -79,7 +79,7 @@ table is_paused(state: procfs.State, was_told_to_stop: Bool) -> Bool {
 
 pub fn Linux.snapshot(edit self) -> Snapshot {
   free_before = @volume.free_space()
-  var found = Survey { volume: copy @volume }, members = List<Member>()
+  var found = Survey { volume: copy @volume, began: Clock.now() }, members = List<Member>()
   if @trail is some(trail) { trail.recall(edit found) }
   for folder in @folders { found.add_folder(folder.job, folder.real_path) }
 

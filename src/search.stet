@@ -2,7 +2,6 @@
 // file open to follow it would keep its blocks from coming free once it's deleted.
 import file_trees { WalkAction, WalkEntry }
 import system
-import unix { FileInfo }
 import ./ledger { Inode }
 import ./places { child_of, parent_of }
 import ./survey { OwnedFile, Volume }
@@ -35,11 +34,9 @@ fn Search.climb_from(edit self, folder: Str) {
 
 fn Search.is_over(self) -> Bool { @missing.is_empty() or @names_left <= 0 }
 
-// A deleted file's inode is soon given to another. Not every file system says when a file was made.
 fn is_known_to_be_newer(entry: WalkEntry, time: Moment) -> Bool {
   file = (file_trees.open_entry(entry) catch _ { none }) else return false
-  :ok(identity) = FileInfo.id_of(file.handle) else return false
-  identity.created is some(nanos) and nanos / 1000 > time.micros()
+  survey.is_known_to_be_newer(file, time)
 }
 
 fn Search.visit(edit self, folder: Str, entry: WalkEntry) -> WalkAction {

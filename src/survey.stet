@@ -1,4 +1,4 @@
-// Finds the files that the jobs have on the watched file system. It never opens one of them.
+// Finds the files that the jobs have on the watched file system. It never keeps one of them open.
 import file_details
 import file_trees
 import io
@@ -54,12 +54,17 @@ fn Volume.file_at(self, path: Path) -> Metadata? {
 
 pub data JobFolder { job: JobId, real_path: Text }
 
+// A deleted file that a process outside the jobs has open.
+data KeptFile { link: Path, details: Metadata }
+
 pub data Survey {
   volume: Volume,
+  began: Moment,
   job_folders: List<JobFolder> = [],
   folders_walked: List<Text> = [],  // those, and the ones below them
   sightings: List<Sighting> = [],
   held_by_outsiders: Set<Inode> = Set(),
+  kept_by_outsiders: Map<Inode, KeptFile> = Map(),
   blind_spots: List<Text> = [],
   unreachable: List<OwnedFile> = [],  // written files that couldn't be looked up this time
 }
@@ -131,6 +136,10 @@ pub fn Survey.named_files(self, tie: Tie) -> List<OwnedFile> {
   } else {
     none
   })
+}
+
+pub fn Survey.deleted_files(self) -> List<OwnedFile> {
+  @sightings.filter(seen => seen.tie == :writes and seen.links == 0).map(OwnedFile.of)
 }
 
 pub fn Survey.has_lost_name(self, owned: OwnedFile) -> Bool {
@@ -217,13 +226,32 @@ fn Survey.add_failure(edit self, thread: Int, failure: io.Error) {
   if procfs.is_living(thread) catch _ { true } { @add_blind_spot(failure) }
 }
 
-// Other users' processes can't be examined, as a rule. Missing one only makes an order too hopeful,
-// since no job runs on space that hasn't been freed yet.
+// Other users' processes can't be examined, as a rule, and are passed over.
 pub fn Survey.add_outsider(edit self, pid: Int) {
   descriptors = procfs.numbers_in("/proc/{pid}/fd") catch _ { return }
   for descriptor in descriptors {
     link: Path = "/proc/{pid}/fd/{descriptor}"
     found = @volume.file_at(link.any_links()) catch _ { continue }
-    if found is some(file) { @held_by_outsiders.add(file.inode) }
+    file = found else continue
+    @held_by_outsiders.add(file.inode)
+    if file.links == 0 {
+      @kept_by_outsiders[file.inode] = KeptFile { link, details: file }
+    }
+  }
+}
+
+// A deleted file's inode is soon given to another. Not every file system says when a file was made.
+pub fn is_known_to_be_newer(file: io.File, time: Moment) -> Bool {
+  :ok(identity) = FileInfo.id_of(file.handle) else return false
+  identity.created is some(nanos) and nanos / 1000 > time.micros()
+}
+
+// Counts those of the jobs' files, as they were at the look that began at `time`, that have been
+// deleted and that an outsider keeps from coming free.
+pub fn Survey.add_kept_files(edit self, earlier: [OwnedFile], time: Moment) {
+  for owned in earlier {
+    kept = @kept_by_outsiders.get(owned.inode) else continue
+    is_another = is_known_to_be_newer(io.open(kept.link.any_links()), time) catch _ { false }
+    if not is_another { @record(owned.job, :writes, owned.path, kept.details) }
   }
 }

@@ -1,4 +1,4 @@
-// Keeps a job's files its own from one look to the next, when they're closed or renamed.
+// Keeps a job's files its own from one look to the next, when they're closed, renamed or deleted.
 import ./lookout { Lookout }
 import ./moves { Move, Outcome }
 import ./places { parent_of }
@@ -22,7 +22,9 @@ pub type Trail {
   lookout: Lookout,
   owned: List<OwnedFile> = [],    // the named files that the jobs had at the last look
   written: List<OwnedFile> = [],  // those of them that have to be looked up by name
-  last_look: Moment = Moment.epoch(),
+  deleted: List<OwnedFile> = [],  // the deleted files that they had written
+  last_look_began: Moment = Moment.epoch(),
+  last_look_ended: Moment = Moment.epoch(),
   strays: List<Stray> = [],  // files that left, and that the next look searches for again
   losses: Map<JobId, Losses> = Map(),
 }
@@ -77,7 +79,7 @@ fn Trail.gone_files(self, found: Survey, doubts: Doubts) -> Map<OwnedFile, Momen
   }
 
   for file in @owned {
-    if doubts.include(file.path) and found.has_lost_name(file) { gone[file] = @last_look }
+    if doubts.include(file.path) and found.has_lost_name(file) { gone[file] = @last_look_ended }
   }
 
   for stray in @strays {
@@ -156,8 +158,10 @@ fn Trail.describe_losses(self) -> List<Text> {
   losses.values().map(each => each.describe())
 }
 
-// This comes last, and adds the files that have been renamed.
+// This comes last, and adds the files that have been renamed, or that an outsider has kept.
 pub fn Trail.follow(edit self, edit found: Survey) {
+  found.add_kept_files(@owned, @last_look_began)
+  found.add_kept_files(@deleted, @last_look_began)
   for folder in found.folders_walked { @lookout.add(folder) }
   @watch_folders_of(found.named_files(:writes))
   news = @lookout.take_news()
@@ -180,5 +184,7 @@ pub fn Trail.follow(edit self, edit found: Survey) {
 
   @written = Set.of(found.named_files(:writes) + found.unreachable).keys()
   @owned = found.named_files(:in_folder) + renamed + @written
-  @last_look = Clock.now()
+  @deleted = Set.of(found.deleted_files()).keys()
+  @last_look_began = found.began
+  @last_look_ended = Clock.now()
 }

@@ -4,7 +4,7 @@ import os
 import random
 import tempfile
 from harness import Job, await_looks, between_looks, expect, expect_in
-from harness import is_stopped, log_of, plan, wait_until, watch
+from harness import is_stopped, log_of, wait_until, watch
 
 
 def test_nobody_resumes_into_the_space_of_a_file_that_is_being_tailed():
@@ -26,12 +26,16 @@ os.unlink("scratch/wave")
     expect_in(log_of(watcher, 0), "It left 8.0 MiB behind.", "bridge: resume.")
 
 
-def test_a_new_look_knows_a_deleted_file_by_its_folder():
-    job = Job("job", "9M", 'os.mkdir("scratch/job"); write("scratch/job/a", 2).close(); checkpoint()')
-    with open("scratch/job/a"):
+def test_a_strangers_deleted_file_that_reuses_an_inode_is_not_the_jobs():
+    job = Job("job", "9M", 'os.mkdir("scratch/job"); write("scratch/job/a", 1).close(); checkpoint()')
+    watcher = watch(*job.option, "--folder", "job", "scratch/job")
+    await_looks(watcher)
+    with between_looks(watcher):
         os.unlink("scratch/job/a")
-        report = plan(*job.option, "--folder", "job", "scratch/job")
-    expect_in(report, "It holds 2.0 MiB", "stays, as a process outside the jobs has it open")
+        theirs = tempfile.TemporaryFile(dir="scratch/job", buffering=0)
+        theirs.write(os.urandom(1 << 20))
+    job.go_on()
+    expect_in(log_of(watcher, 0), "It left 0 B behind.")
 
 
 def test_drawn_holds(seed, has_folder):
@@ -81,6 +85,6 @@ for line in sys.stdin:
 
 
 test_nobody_resumes_into_the_space_of_a_file_that_is_being_tailed()
-test_a_new_look_knows_a_deleted_file_by_its_folder()
+test_a_strangers_deleted_file_that_reuses_an_inode_is_not_the_jobs()
 for seed in range(6):
     test_drawn_holds(seed, has_folder=seed < 3)
