@@ -1,0 +1,48 @@
+#!/usr/bin/env python3
+"""Has jobs change while the watcher is in the middle of a look."""
+import contextlib
+import glob
+import os
+import signal
+from harness import Job, await_looks, expect, expect_in, is_stopped, log_of, wait_until, watch
+
+
+def is_inside(watcher, folder):
+    with contextlib.suppress(FileNotFoundError):
+        return os.path.realpath(folder) in map(os.readlink, glob.glob(f"/proc/{watcher.pid}/fd/*"))
+
+
+def hold_inside(watcher, folder):
+    """Tries to stop the watcher as it's walking a folder."""
+    if not is_inside(watcher, folder):
+        return False
+    watcher.send_signal(signal.SIGSTOP)
+    wait_until("the watcher is still", lambda: is_stopped(watcher.pid))
+    if is_inside(watcher, folder):
+        return True
+    watcher.send_signal(signal.SIGCONT)
+
+
+def test_a_job_that_writes_its_results_and_ends_during_a_look():
+    os.mkdir("scratch/tower")
+    os.mkdir("scratch/bridge")
+    for number in range(10_000):
+        open(f"scratch/bridge/{number}", "w").close()
+    tower = Job("tower", "8.5M", 'checkpoint(); write("scratch/tower/results", 8)')
+    bridge = Job("bridge", "9M", "checkpoint()")
+    folders = ["--folder", "tower", "scratch/tower", "--folder", "bridge", "scratch/bridge"]
+    watcher = watch(*tower.option, *bridge.option, *folders, "--allowance", "10M")
+    wait_until("bridge is paused", lambda: is_stopped(bridge.pid))
+
+    wait_until("the look has passed tower's folder", lambda: hold_inside(watcher, "scratch/bridge"))
+    tower.go_on()
+    tower.process.wait(30)
+    watcher.send_signal(signal.SIGCONT)
+    await_looks(watcher)
+    bridge.kill()
+    log = log_of(watcher, 0)
+    expect("bridge: resume" not in log and "tower: finished. It left 0 B" not in log, log)
+    expect_in(log, "tower: finished. It left 8.0 MiB behind.")
+
+
+test_a_job_that_writes_its_results_and_ends_during_a_look()
