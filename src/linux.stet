@@ -78,6 +78,11 @@ table is_paused(state: procfs.State, was_told_to_stop: Bool) -> Bool {
 }
 
 pub fn Linux.snapshot(edit self) -> Snapshot {
+  // No file is measured until it's settled who has finished and who has stopped, so those jobs' sizes
+  // are final. Their room is what the others are given.
+  claim before procfs.living() { Survey.record never called }
+  claim before procfs.living_threads(_) { Survey.record never called }
+
   free_before = @volume.free_space()
   var found = Survey { volume: copy @volume, began: Clock.now() }, members = List<Member>()
   if @trail is some(trail) { trail.recall(edit found) }
