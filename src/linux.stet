@@ -5,6 +5,7 @@ import unix { Process, ProcessControl, SignalKind }
 import ./family { Family }
 import ./host { Host, Member, Snapshot }
 import ./options { Options, Refusal }
+import ./planner { JobId }
 import ./procfs { ProcessId }
 import ./survey { JobFolder, Survey, Volume }
 import ./trail { Trail }
@@ -77,47 +78,58 @@ table is_paused(state: procfs.State, was_told_to_stop: Bool) -> Bool {
   _        | _    => false
 }
 
-pub fn Linux.snapshot(edit self) -> Snapshot {
-  // No file is measured until it's settled who has finished and who has stopped, so those jobs' sizes
-  // are final. Their room is what the others are given.
-  claim before procfs.living() { Survey.record never called }
-  claim before procfs.living_threads(_) { Survey.record never called }
+data Roll {
+  members: List<Member> = [],
+  threads: List<(JobId, Int)> = [],  // a living one of each member's, by which to find its files
+  outsiders: List<Int> = [],
+}
 
-  free_before = @volume.free_space()
-  var found = Survey { volume: copy @volume, began: Clock.now() }, members = List<Member>()
-  if @trail is some(trail) { trail.recall(edit found) }
-  for folder in @folders { found.add_folder(folder.job, folder.real_path) }
-
+fn Linux.call_roll(edit self) -> Roll {
   living = procfs.living()
   for edit each in @families { each = each.refreshed(living) }
 
+  var roll = Roll {}
   for job, each in @families {
     for id in each.members {
       threads = procfs.living_threads(id.pid)
       thread = threads.first() else continue
-      members.push(Member {
+      roll.members.push(Member {
         job,
         id,
         is_paused: threads.all(one => is_paused(one.state, @told_to_stop.has(id))),
       })
 
-      found.add_member(job, thread.id)
+      roll.threads.push((job, thread.id))
     }
   }
 
-  insiders = Set.of(members.map(member => member.id))
-  for entry in living {
-    if not insiders.has(entry.id) { found.add_outsider(entry.id.pid) }
-  }
+  insiders = Set.of(roll.members.map(member => member.id))
+  roll.outsiders = living.filter(entry => not insiders.has(entry.id)).map(entry => entry.id.pid)
 
-  still_paused = members.filter(member => member.is_paused).map(member => member.id)
+  still_paused = roll.members.filter(member => member.is_paused).map(member => member.id)
   @told_to_stop = @told_to_stop.intersection(Set.of(still_paused))
+  roll
+}
+
+pub fn Linux.snapshot(edit self) -> Snapshot {
+  // No file is measured until it's settled who has finished and who has stopped, so those jobs'
+  // sizes are final. Their room is what the others are given.
+  claim before procfs.living() { Survey.record never called }
+  claim before procfs.living_threads(_) { Survey.record never called }
+
+  free_before = @volume.free_space()
+  roll = @call_roll()
+  var found = Survey { volume: copy @volume, began: Clock.now() }
+  if @trail is some(trail) { trail.recall(edit found) }
+  for folder in @folders { found.add_folder(folder.job, folder.real_path) }
+  for (job, thread) in roll.threads { found.add_member(job, thread) }
+  for pid in roll.outsiders { found.add_outsider(pid) }
   if edit @trail is some(trail) { trail.follow(edit found) }
 
   Snapshot {
     // The jobs write and delete while they're measured, and the lower reading is the safe one.
     free: min(free_before, @volume.free_space()),
-    members,
+    members: roll.members,
     sightings: take found.sightings,
     held_by_outsiders: take found.held_by_outsiders,
     blind_spots: take found.blind_spots,

@@ -31,7 +31,7 @@ pub type Trail {
 
 pub fn Trail.new() -> Trail { Trail { lookout: Lookout.new() } }
 
-// This comes first in a look.
+// This comes before any other file is measured.
 pub fn Trail.recall(self, edit found: Survey) {
   for file in @written { found.add_written_file(file) }
 }
