@@ -45,4 +45,21 @@ def test_a_job_that_writes_its_results_and_ends_during_a_look():
     expect_in(log, "tower: finished. It left 8.0 MiB behind.")
 
 
+def test_a_job_whose_steps_each_start_the_next_and_exit():
+    job = Job("job", "9M", """
+checkpoint()
+for _ in range(200):
+    time.sleep(0.01)
+    if os.fork():
+        os._exit(0)
+write("scratch/last-step", 1)
+""")
+    watcher = watch(*job.option, interval="1ms")
+    watcher.stdout.readline()
+    job.go_on()
+    log = log_of(watcher, 0)
+    expect(os.path.exists("scratch/last-step"), f"the watch ended before its job:\n{log}")
+
+
 test_a_job_that_writes_its_results_and_ends_during_a_look()
+test_a_job_whose_steps_each_start_the_next_and_exit()
