@@ -45,21 +45,34 @@ def test_a_job_that_writes_its_results_and_ends_during_a_look():
     expect_in(log, "tower: finished. It left 8.0 MiB behind.")
 
 
-def test_a_job_whose_steps_each_start_the_next_and_exit():
-    job = Job("job", "9M", """
-checkpoint()
-for _ in range(200):
+# Each of these ends the thread or the process that runs it, and has another go on with step(left).
+HANDOVERS = {
+    "child": "os._exit(0) if os.fork() else step(left)",
+    "new_group": "os._exit(0) if os.fork() else (os.setpgid(0, 0), step(left))",
+    "grandchild": "os._exit(0) if os.fork() or os.fork() else step(left)",
+    "thread": "threading.Thread(target=step, args=[left]).start(); ctypes.CDLL(None).pthread_exit(None)",
+}
+
+
+def test_a_job_is_watched_until_its_last_step(name, handover):
+    job = Job("job", "9M", f"""
+def step(left):
     time.sleep(0.01)
-    if os.fork():
+    if left == 0:
+        write("scratch/{name}", 1)
         os._exit(0)
-write("scratch/last-step", 1)
+    left -= 1
+    {handover}
+checkpoint()
+step(200)
 """)
     watcher = watch(*job.option, interval="1ms")
     watcher.stdout.readline()
     job.go_on()
     log = log_of(watcher, 0)
-    expect(os.path.exists("scratch/last-step"), f"the watch ended before its job:\n{log}")
+    expect(os.path.exists(f"scratch/{name}"), f"{name}: the watch ended before its job:\n{log}")
 
 
 test_a_job_that_writes_its_results_and_ends_during_a_look()
-test_a_job_whose_steps_each_start_the_next_and_exit()
+for name, handover in HANDOVERS.items():
+    test_a_job_is_watched_until_its_last_step(name, handover)
