@@ -91,15 +91,16 @@ fn Linux.call_roll(edit self) -> Roll {
   var roll = Roll {}
   for job, each in @families {
     for id in each.members {
+      // One that has exited just now counts as running, since it may have handed over to another.
       threads = procfs.living_threads(id.pid)
-      thread = threads.first() else continue
       roll.members.push(Member {
         job,
         id,
-        is_paused: threads.all(one => is_paused(one.state, @told_to_stop.has(id))),
+        is_paused: not threads.is_empty()
+          and threads.all(one => is_paused(one.state, @told_to_stop.has(id))),
       })
 
-      roll.threads.push((job, thread.id))
+      if threads.first() is some(thread) { roll.threads.push((job, thread.id)) }
     }
   }
 

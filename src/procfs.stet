@@ -4,6 +4,9 @@ import system
 
 const exiting_flag = 0x4  // the kernel's PF_EXITING
 
+// On a busy machine, every listing of /proc may have a process that exits before it's read.
+const most_listings = 20
+
 // With its start time, a pid names one process even after the number is reused.
 pub data ProcessId { pid: Int, start_time: Int }
 
@@ -68,8 +71,19 @@ pub fn numbers_in(folder: Path) -> List<Int> {
 
 // Leaves out zombies, but not a process that lives on in other threads after its first has exited.
 pub fn living() -> List<Entry> {
-  entries = numbers_in("/proc").filter_map(pid => read_stat("/proc/{pid}"))
-  entries.filter(entry => entry.state != :dead or entry.threads > 1)
+  var listed = Set<Int>(), entries = List<Entry>()
+  for _ in 0..most_listings {
+    pids = numbers_in("/proc").filter(pid => not listed.has(pid))
+    listed.extend(pids)
+    found = pids.filter_map(pid => read_stat("/proc/{pid}"))
+    alive = found.filter(entry => entry.state != :dead or entry.threads > 1)
+    entries.extend(alive)
+
+    // One that has exited may have left a child that's too new to have been listed.
+    if alive.size == pids.size { break }
+  }
+
+  entries
 }
 
 pub data Thread { id: Int, state: State }
