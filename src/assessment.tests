@@ -46,3 +46,11 @@ test "a process that escaped its job's pause is caught" {
   snapshot.members.push(host.Member { ..snapshot.members[0], is_paused: false })
   expect assess(terms_of(jobs), snapshot).actions == [:pause, :keep_running]
 }
+
+test "a job that writes to a finished job's file is charged for it" {
+  jobs = [SampleJob { ..near, stage: :gone }, far]
+  var snapshot = snapshot_of(30, jobs)
+  taken_over = ledger.Sighting { ..snapshot.sightings[0], links: 1, path: "/s/wave" }
+  snapshot.sightings = [ledger.Sighting { ..taken_over, job: 0 }, taken_over]
+  expect assess(terms_of(jobs), snapshot).actions == [:finished, :keep_running]
+}
