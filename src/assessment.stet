@@ -148,6 +148,18 @@ pub fn assess(terms: Terms, snapshot: Snapshot) -> Assessment {
     if is_workable(order, terms, snapshot, result.files) { result.plan.is_workable }
   }
 
+  // What a living job writes comes out of a living job's maximum, unless it's in another's folder.
+  claim every file in result.files {
+    every seen in snapshot.sightings {
+      if seen.inode == file.charge.inode
+          and seen.tie == :writes
+          and snapshot.members.any(member => member.job == seen.job) {
+        file.charge.tie == :in_folder
+          or snapshot.members.any(member => member.job == file.charge.job)
+      }
+    }
+  }
+
   // The runners can all reach their stated maximums at once.
   claim result.plan.runners.sum(job => left_to_write(job, terms, result.files))
     <= max(room_with(snapshot.free, terms, result.files), 0)
