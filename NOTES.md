@@ -46,8 +46,9 @@
 - A file that's known to have been renamed and isn't found again is reported as "Not counted". After
   three looks the watcher stops searching, and the report stays. It may be a false alarm, as when the file
   was deleted after the rename.
-- A file that several jobs own is charged to its folder's job, or else a writer, or else the first listed.
-  The charge can pass to another of them when that job lets go, so each one's maximum has to cover it.
+- A file that several jobs own is charged to its folder's job, or else a writer. Among equals it's the first
+  listed that's living, if any is. The charge can pass to another of them when that job finishes or lets go,
+  so each one's maximum has to cover it.
 - A file is expected to come free when every job that holds it has finished, unless it has a name
   outside the scratch folder, or a process outside the jobs is seen to have it open.
 - What a finished job leaves behind counts against the allowance for the rest of that watch.

@@ -64,7 +64,7 @@ signals that the kernel is asked to send. For any such report:
 
 **Counting.**
 - Each file that a job was seen to own is counted exactly once. It's charged to its folder's job, or else a
-  writer, or else the first listed.
+  writer. What a living job writes is charged to a living job, unless it's in a finished job's folder.
 - An order counts on a file's space exactly if it has no more names than were seen in the scratch folder, no
   outsider was seen holding it, and its job is still alive. It does so once, and only after every living job
   that was seen with the file.

@@ -136,7 +136,11 @@ fn action_for(job: JobId, snapshot: Snapshot, runners: [JobId]) -> Action {
 
 pub fn assess(terms: Terms, snapshot: Snapshot) -> Assessment {
   claim result.actions.size == terms.jobs.size
-  claim result.files == ledger.attribute(snapshot.sightings, snapshot.held_by_outsiders)
+  claim result.files == ledger.attribute(
+    snapshot.sightings,
+    snapshot.held_by_outsiders,
+    snapshot.members.map(member => member.job),
+  )
   claim result.plan == planner.decide(result.outlook)
 
   // An order is found exactly when the measured files and the stated maximums leave one.
@@ -214,7 +218,8 @@ pub fn assess(terms: Terms, snapshot: Snapshot) -> Assessment {
     any member in snapshot.members { result.plan.runners.has(member.job) }
   }
 
-  files = ledger.attribute(snapshot.sightings, snapshot.held_by_outsiders)
+  living = snapshot.members.map(member => member.job)
+  files = ledger.attribute(snapshot.sightings, snapshot.held_by_outsiders, living)
   outlook = outlook_of(terms, snapshot, files)
   plan = planner.decide(outlook)
   prove every order: [JobId] {

@@ -25,25 +25,28 @@ pub data Sighting {
 // A named file that a job only reads is an input, and isn't the job's own.
 pub fn Sighting.is_chargeable(self) -> Bool { @tie != :reads or @links == 0 }
 
-fn Sighting.outranks(self, other: Sighting) -> Bool {
-  if @tie == other.tie { @job < other.job } else { @tie.strength > other.tie.strength }
+fn Sighting.outranks(self, other: Sighting, living: [JobId]) -> Bool {
+  if @tie != other.tie { return @tie.strength > other.tie.strength }
+  if living.has(@job) == living.has(other.job) { @job < other.job } else { living.has(@job) }
 }
 
 // Picks the one sighting by which each file is charged.
-fn charges(sightings: [Sighting]) -> Map<Inode, Sighting> {
+fn charges(sightings: [Sighting], living: [JobId]) -> Map<Inode, Sighting> {
   claim every seen in sightings { not seen.is_chargeable() or result.has(seen.inode) }
   claim every inode, seen in result {
     seen.inode == inode and seen.is_chargeable() and sightings.has(seen)
   }
 
   claim every seen in sightings {
-    if seen.is_chargeable() and result.get(seen.inode) is some(charge) { not seen.outranks(charge) }
+    if seen.is_chargeable() and result.get(seen.inode) is some(charge) {
+      not seen.outranks(charge, living)
+    }
   }
 
   var chosen = Map<Inode, Sighting>()
   for seen in sightings {
     if not seen.is_chargeable() { continue }
-    if chosen.get(seen.inode) is some(rival) and rival.outranks(seen) { continue }
+    if chosen.get(seen.inode) is some(rival) and rival.outranks(seen, living) { continue }
     chosen[seen.inode] = seen
   }
 
@@ -108,7 +111,11 @@ fn File.of(charge: Sighting, holds: Holds, has_outsider: Bool) -> File {
 }
 
 // `held_by_outsiders` has the files that processes outside the jobs have open.
-pub fn attribute(sightings: [Sighting], held_by_outsiders: Set<Inode>) -> List<File> {
+pub fn attribute(
+  sightings: [Sighting],
+  held_by_outsiders: Set<Inode>,
+  living: [JobId],
+) -> List<File> {
   // No file is counted twice, none is left out, and none is made up.
   claim every i, one in result {
     every j, other in result { i == j or one.charge.inode != other.charge.inode }
@@ -124,13 +131,19 @@ pub fn attribute(sightings: [Sighting], held_by_outsiders: Set<Inode>) -> List<F
     sightings.has(file.charge) and (file.charge.tie != :reads or file.charge.links == 0)
   }
 
-  // A file is charged to its folder's job, or else a writer, or else the first listed.
+  // A file is charged to its folder's job, or else a writer. Among equals it's the first listed
+  // that's living, if any is.
   claim every file in result {
     every seen in sightings {
       if seen.inode == file.charge.inode and (seen.tie != :reads or seen.links == 0) {
         (seen.tie != :in_folder or file.charge.tie == :in_folder)
           and (seen.tie != :writes or file.charge.tie != :reads)
-          and (seen.tie != file.charge.tie or file.charge.job <= seen.job)
+          and (seen.tie != file.charge.tie
+            or not living.has(seen.job)
+            or living.has(file.charge.job))
+          and (seen.tie != file.charge.tie
+            or living.has(seen.job) != living.has(file.charge.job)
+            or file.charge.job <= seen.job)
       }
     }
   }
@@ -150,7 +163,7 @@ pub fn attribute(sightings: [Sighting], held_by_outsiders: Set<Inode>) -> List<F
   }
 
   all_holds = holds_by_inode(sightings)
-  charges(sightings).values().map(charge => {
+  charges(sightings, living).values().map(charge => {
     holds = all_holds.get(charge.inode) else panic("every sighting has its holds")
     File.of(charge, holds, held_by_outsiders.has(charge.inode))
   })

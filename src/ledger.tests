@@ -5,19 +5,29 @@ fn named(job: JobId, tie: Tie, path: Str, links: Int = 1) -> Sighting {
 
 fn deleted(job: JobId, tie: Tie) -> Sighting { named(job, tie, "/proc/9/fd/3", links: 0) }
 
-fn accounts(sightings: [Sighting]) -> (Int, Int) {
-  files = attribute(sightings, Set())
+const everyone: List<JobId> = [0, 1, 2, 3]
+
+fn accounts(sightings: [Sighting], living: [JobId] = everyone) -> (Int, Int) {
+  files = attribute(sightings, Set(), living)
   (held_by(files, 0), held_by(files, 1))
 }
 
 fn to_come(sightings: [Sighting], finished: [JobId] = []) -> List<Scratch> {
-  scratch_to_come(attribute(sightings, Set()), [0, 1, 2, 3].filter(job => not finished.has(job)))
+  living = everyone.filter(job => not finished.has(job))
+  scratch_to_come(attribute(sightings, Set(), living), living)
 }
 
 test "a file is charged to its folder's job, or else a writer, or else the first listed" {
   expect accounts([named(0, :writes, "/s/a"), named(1, :in_folder, "/s/a")]) == (0, 100)
   expect accounts([deleted(1, :writes), deleted(0, :reads)]) == (0, 100)
   expect accounts([deleted(1, :reads), deleted(0, :reads), deleted(1, :reads)]) == (100, 0)
+}
+
+test "a finished job passes a file on to a living writer, unless it's in its folder" {
+  expect accounts([named(0, :writes, "/s/a"), named(1, :writes, "/s/a")], living: [1]) == (0, 100)
+  expect accounts([named(0, :writes, "/s/a"), named(1, :reads, "/s/a")], living: [1]) == (100, 0)
+  expect accounts([named(0, :in_folder, "/s/a"), named(1, :writes, "/s/a")], living: [1])
+    == (100, 0)
 }
 
 test "an input is nobody's" { expect accounts([named(0, :reads, "/s/mesh")]) == (0, 0) }
@@ -41,7 +51,7 @@ test "a hard-linked file comes free only if all its names are scratch" {
 }
 
 test "a file that an outsider holds doesn't come free" {
-  expect attribute([deleted(0, :writes)], Set.of([7]))[0].fate == :held_by_outsider
+  expect attribute([deleted(0, :writes)], Set.of([7]), everyone)[0].fate == :held_by_outsider
 }
 
 type Few = Int where 0 <= it <= 3
@@ -52,8 +62,8 @@ test "the jobs' accounts add up to the space of the distinct files" (holds: List
   var expected = 0
   for (_, inode, _) in holds { expected |= 1 << inode }
 
-  files = attribute(sightings, Set())
+  files = attribute(sightings, Set(), everyone)
   expect total(files) == expected
-  expect [0, 1, 2, 3].sum(job => held_by(files, job)) == expected
+  expect everyone.sum(job => held_by(files, job)) == expected
   expect to_come(sightings).sum(scratch => scratch.bytes) == expected
 }
