@@ -1,0 +1,62 @@
+#!/usr/bin/env python3
+"""Checks when a job counts as stopped, if the kernel doesn't show it as plainly stopped."""
+import os
+import platform
+import signal
+import sys
+from harness import Job, expect, expect_in, is_stopped, log_of, state_of, wait_until, watch
+
+SYSTEM_CALLS = {"x86_64": (206, 209), "aarch64": (0, 2)}  # io_setup and io_submit
+if platform.machine() not in SYSTEM_CALLS:
+    with open(os.environ["SKIP_FILE"], "w") as reason:
+        reason.write("this processor's system calls aren't known")
+    sys.exit()
+IO_SETUP, IO_SUBMIT = SYSTEM_CALLS[platform.machine()]
+
+# One system call that writes for a second or two, and mostly waits for the disk. No stop cuts it short.
+LONG_WRITE = f"""
+import struct
+file, block = os.open(f"scratch/{{os.getpid()}}", os.O_CREAT | os.O_WRONLY | os.O_SYNC), os.urandom(4096)
+began = time.monotonic()
+for _ in range(20):
+    os.write(file, block)
+count = min(int(1.5 * 20 / (time.monotonic() - began)) + 1, 5000)
+data = ctypes.create_string_buffer(block)
+requests = [
+    ctypes.create_string_buffer(struct.pack("16xHhIQQq16x", 1, 0, file, ctypes.addressof(data), 4096, 4096 * at))
+    for at in range(20, 20 + count)
+]
+addresses = (ctypes.c_void_p * count)(*map(ctypes.addressof, requests))
+libc, context = ctypes.CDLL(None), ctypes.c_ulong()
+assert libc.syscall({IO_SETUP}, count, ctypes.byref(context)) == 0
+print(flush=True)
+libc.syscall({IO_SUBMIT}, context, ctypes.c_long(count), addresses)
+"""
+
+
+def paused_tower():
+    """It holds 20 MiB, so under an allowance of 70M it goes before a job that may take 60M."""
+    tower = Job("tower", "21M", """
+file = write("scratch/tower", 20)
+os.unlink("scratch/tower")
+checkpoint()
+""")
+    os.kill(tower.pid, signal.SIGSTOP)
+    wait_until("tower is paused", lambda: is_stopped(tower.pid))
+    return tower
+
+
+def test_nobody_resumes_beside_a_write_that_is_under_way():
+    tower = paused_tower()
+    bridge = Job("bridge", "60M", LONG_WRITE + "checkpoint()")
+    watcher = watch(*bridge.option, *tower.option, "--allowance", "70M")
+    wait_until("tower resumes", lambda: not is_stopped(tower.pid))
+    size = os.path.getsize(f"scratch/{bridge.pid}")
+    wait_until("bridge is paused", lambda: is_stopped(bridge.pid))
+    expect(os.path.getsize(f"scratch/{bridge.pid}") == size, "bridge wrote on after tower resumed")
+    tower.go_on()
+    bridge.go_on()
+    expect_in(log_of(watcher, 0), "bridge: resume.")
+
+
+test_nobody_resumes_beside_a_write_that_is_under_way()
