@@ -1,5 +1,6 @@
 #!/usr/bin/env python3
 """Checks when a job counts as stopped, if the kernel doesn't show it as plainly stopped."""
+import contextlib
 import os
 import platform
 import signal
@@ -33,6 +34,31 @@ print(flush=True)
 libc.syscall({IO_SUBMIT}, context, ctypes.c_long(count), addresses)
 """
 
+# The first process becomes a tracer like `strace -p`, and its child is the job.
+TRACED = """
+import signal
+CONT, SEIZE, LISTEN, EVENT_STOP = 7, 0x4206, 0x4208, 128
+if job := os.fork():
+    ptrace = ctypes.CDLL(None).ptrace
+    assert ptrace(SEIZE, job, None, None) == 0
+    print(flush=True)
+    while os.WIFSTOPPED(status := os.waitpid(job, 0)[1]):
+        if status >> 16 != EVENT_STOP:
+            ptrace(CONT, job, None, ctypes.c_long(os.WSTOPSIG(status)))
+        else:
+            ptrace(LISTEN if os.WSTOPSIG(status) == signal.SIGSTOP else CONT, job, None, None)
+    os._exit(0)
+"""
+
+
+def child_of(pid):
+    return next(int(name) for name in os.listdir("/proc") if name.isdigit() and parent_of(name) == pid)
+
+
+def parent_of(pid):
+    with contextlib.suppress(OSError), open(f"/proc/{pid}/stat", "rb") as stat:
+        return int(stat.read().rpartition(b") ")[2].split()[1])
+
 
 def paused_tower():
     """It holds 20 MiB, so under an allowance of 70M it goes before a job that may take 60M."""
@@ -59,4 +85,14 @@ def test_nobody_resumes_beside_a_write_that_is_under_way():
     expect_in(log_of(watcher, 0), "bridge: resume.")
 
 
+def test_a_new_watcher_resumes_a_job_that_was_paused_under_a_tracer():
+    tracer = Job("tracer", "1M", TRACED + "sys.stdin.readline()")
+    pid = child_of(tracer.pid)
+    os.kill(pid, signal.SIGSTOP)
+    wait_until("the job is paused", lambda: state_of(pid) == "t")
+    tracer.go_on()
+    expect_in(log_of(watch("--job", "bridge", str(pid), "1M"), 0), "bridge: resume.")
+
+
+test_a_new_watcher_resumes_a_job_that_was_paused_under_a_tracer()
 test_nobody_resumes_beside_a_write_that_is_under_way()
