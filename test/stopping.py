@@ -5,7 +5,8 @@ import os
 import platform
 import signal
 import sys
-from harness import Job, expect, expect_in, is_stopped, log_of, state_of, wait_until, watch
+import time
+from harness import Job, expect, expect_in, is_stopped, log_of, wait_until, watch
 
 SYSTEM_CALLS = {"x86_64": (206, 209), "aarch64": (0, 2)}  # io_setup and io_submit
 if platform.machine() not in SYSTEM_CALLS:
@@ -50,6 +51,18 @@ if job := os.fork():
     os._exit(0)
 """
 
+# It waits in the kernel for as long as its child is paused.
+IN_VFORK = """
+print(flush=True)
+os.posix_spawn("/bin/true", ["true"], {}, file_actions=[(os.POSIX_SPAWN_OPEN, 0, "gate", os.O_RDONLY, 0)])
+"""
+
+ASLEEP = "print(flush=True)\n"
+
+
+def size_of(path):
+    return os.path.getsize(path) if os.path.exists(path) else 0
+
 
 def child_of(pid):
     return next(int(name) for name in os.listdir("/proc") if name.isdigit() and parent_of(name) == pid)
@@ -72,27 +85,32 @@ checkpoint()
     return tower
 
 
-def test_nobody_resumes_beside_a_write_that_is_under_way():
+def test_a_job_is_paused_and_resumed(name, code, is_restarted):
+    """Bridge writes nothing once tower has its room, and neither of them is left waiting."""
     tower = paused_tower()
-    bridge = Job("bridge", "60M", LONG_WRITE + "checkpoint()")
-    watcher = watch(*bridge.option, *tower.option, "--allowance", "70M")
-    wait_until("tower resumes", lambda: not is_stopped(tower.pid))
-    size = os.path.getsize(f"scratch/{bridge.pid}")
-    wait_until("bridge is paused", lambda: is_stopped(bridge.pid))
-    expect(os.path.getsize(f"scratch/{bridge.pid}") == size, "bridge wrote on after tower resumed")
-    tower.go_on()
-    bridge.go_on()
-    expect_in(log_of(watcher, 0), "bridge: resume.")
+    bridge = Job("bridge", "60M", code + "sys.stdin.readline()")
+    pid = child_of(bridge.pid) if code is TRACED else bridge.pid
+    options = ["--job", "bridge", str(pid), "60M", "--allowance", "70M"]
+    watcher = watch(*options, *tower.option)
+    wait_until(f"{name}: tower resumes", lambda: not is_stopped(tower.pid))
+    size = size_of(f"scratch/{pid}")
+    time.sleep(0.2)
+    expect(size_of(f"scratch/{pid}") == size, f"{name}: bridge wrote on after tower resumed")
+
+    if is_restarted:
+        watcher.terminate()
+        log_of(watcher, -signal.SIGTERM)
+        tower.kill()
+        watcher = watch(*options)
+    else:
+        tower.go_on()
+
+    with open("gate", "r+b", buffering=0):
+        bridge.go_on()
+        expect_in(log_of(watcher, 0), "bridge: resume.", "Every job has finished.")
 
 
-def test_a_new_watcher_resumes_a_job_that_was_paused_under_a_tracer():
-    tracer = Job("tracer", "1M", TRACED + "sys.stdin.readline()")
-    pid = child_of(tracer.pid)
-    os.kill(pid, signal.SIGSTOP)
-    wait_until("the job is paused", lambda: state_of(pid) == "t")
-    tracer.go_on()
-    expect_in(log_of(watch("--job", "bridge", str(pid), "1M"), 0), "bridge: resume.")
-
-
-test_a_new_watcher_resumes_a_job_that_was_paused_under_a_tracer()
-test_nobody_resumes_beside_a_write_that_is_under_way()
+os.mkfifo("gate")
+for name, code in [("asleep", ASLEEP), ("in vfork", IN_VFORK), ("traced", TRACED), ("writing", LONG_WRITE)]:
+    for is_restarted in False, True:
+        test_a_job_is_paused_and_resumed(name, code, is_restarted)
