@@ -54,7 +54,8 @@
 - What a finished job leaves behind counts against the allowance for the rest of that watch.
 - Running jobs go first in the order, then those with the least left to write, then the first listed.
 - No job resumes until those that have to pause are seen to have stopped. A process that has been told to
-  stop and is waiting in the kernel counts as stopped.
+  stop and is waiting in the kernel counts as stopped once it hasn't woken for 2 seconds. So does any that has
+  waited that long for a tracer, though `plan` looks only once and takes it for running.
 - The watcher has charge of the listed jobs, and undoes a pause or a resume that's made by hand.
 - When a job's files have just shrunk, their blocks get up to 10 seconds to come free before that job is
   paused or the order is declared lost, whatever the interval. There's no wait unless the running jobs

@@ -7,6 +7,7 @@ import ./host { Host, Member, Snapshot }
 import ./options { Options, Refusal }
 import ./planner { JobId }
 import ./procfs { ProcessId }
+import ./stalls { Stalls }
 import ./survey { JobFolder, Survey, Volume }
 import ./trail { Trail }
 
@@ -15,6 +16,7 @@ pub type Linux {
   folders: List<JobFolder>,
   families: List<Family>,
   told_to_stop: Set<ProcessId> = Set(),
+  stalls: Stalls = Stalls.new(),
   trail: Trail? = none,  // which only a watch keeps
 }
 
@@ -70,12 +72,14 @@ fn find_families(given: Options) -> List<Family> {
   families
 }
 
-// A blocked thread stops as soon as it leaves the kernel. It may not leave before its job is
-// resumed, as when it's in vfork and its child has stopped.
-table is_paused(state: procfs.State, was_told_to_stop: Bool) -> Bool {
-  :stopped | _    => true
-  :blocked | true => true
-  _        | _    => false
+// A blocked thread stops as soon as it leaves the kernel, but until then it may be in a long write.
+// One that has stalled may not leave before its job is resumed, as when it's in vfork and its child
+// has stopped.
+table is_paused(state: procfs.State, has_stalled: Bool, was_told_to_stop: Bool) -> Bool {
+  :stopped | _    | _    => true
+  :blocked | true | true => true
+  :traced  | true | _    => true
+  _        | _    | _    => false
 }
 
 data Roll {
@@ -89,15 +93,17 @@ fn Linux.call_roll(edit self) -> Roll {
   for edit each in @families { each = each.refreshed(living) }
 
   var roll = Roll {}
+  @stalls.begin_look()
   for job, each in @families {
     for id in each.members {
       // One that has exited just now counts as running, since it may have handed over to another.
       threads = procfs.living_threads(id.pid)
+      are_paused =
+        threads.map(one => is_paused(one.state, @stalls.observe(one), @told_to_stop.has(id)))
       roll.members.push(Member {
         job,
         id,
-        is_paused: not threads.is_empty()
-          and threads.all(one => is_paused(one.state, @told_to_stop.has(id))),
+        is_paused: are_paused.has(true) and not are_paused.has(false),
       })
 
       if threads.first() is some(thread) { roll.threads.push((job, thread.id)) }

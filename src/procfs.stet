@@ -10,8 +10,9 @@ const most_listings = 20
 // With its start time, a pid names one process even after the number is reused.
 pub data ProcessId { pid: Int, start_time: Int }
 
-// A `blocked` thread is waiting in the kernel or for a tracer, where a stop can't take effect yet.
-pub type State = active | stopped | blocked | dead
+// A `blocked` thread is waiting in the kernel, where a stop can't take effect yet. A `traced` one
+// is waiting for its tracer, which is also how it shows once it has been stopped.
+pub type State = active | stopped | blocked | traced | dead
 
 pub data Entry {
   id: ProcessId,
@@ -24,7 +25,8 @@ pub data Entry {
 
 table state_of(letter: Str) -> State {
   "T"        => :stopped
-  "D" or "t" => :blocked
+  "D"        => :blocked
+  "t"        => :traced
   "Z" or "X" => :dead
   else       => :active
 }
@@ -93,6 +95,13 @@ pub fn living_threads(pid: Int) -> List<Thread> {
     state = (try read_stat("/proc/{pid}/task/{id}")).state
     if state is :dead { none } else { Thread { id, state } }
   })
+}
+
+// How many times a thread has gone to sleep. Returns none if it can't be read, as when it has gone.
+pub fn sleeps_of(thread: Int) -> Int? {
+  status = io.read("/proc/{thread}/status") catch _ { return none }
+  rest = try status.cut_bytes("\nvoluntary_ctxt_switches:").1
+  rest.cut('\n').0.trim().to_int()
 }
 
 pub fn is_living(thread: Int) -> Bool {
