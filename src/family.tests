@@ -12,6 +12,25 @@ test "a job has its descendants, parents first, and not its shell or its sibling
   expect Family.of(99, living).pids() == []
 }
 
+type Few = Int where 0 <= it <= 20
+type Births = List<(Few, Few)> where it.size <= 8
+
+// Each birth has its parent's place among the earlier ones, and its own place in the listing.
+test "parents come before their children, however /proc lists them" (births: Births) {
+  var placed: List<(Int, Entry)> = [(10, process(100, 5, group: 100, session: 100))]
+  for at, (parent, place) in births {
+    born = process(99 - at, placed[parent % placed.size].1.id.pid, 100, 100, start_time: at + 1)
+    placed.push((place, born))
+  }
+
+  living = placed.sorted_by(each => each.0).map(each => each.1)
+  pids = Family.of(100, living).pids()
+  for entry in living {
+    at = pids.find(entry.id.pid) else panic("they're all in the job")
+    expect not pids[at..].has(entry.parent)
+  }
+}
+
 test "an orphan stays in its job" {
   family = Family.of(10, [process(10, 5), process(11, 10)])
   expect family.refreshed([process(11, 1), process(12, 11)]).pids() == [11, 12]

@@ -141,6 +141,14 @@ test "the wait for scratch ends after 10 seconds, however long the interval is" 
   expect Host.jobs[1].stage == :paused
 }
 
+test "parents are paused first, and resumed last" {
+  members = snapshot_of(0, two_jobs).members
+  _ = carry_out(members, [:pause, :pause])
+  _ = carry_out(members, [:resume, :resume])
+  expect Host.pause.calls.map(call => call.args.process.pid) == [100, 101]
+  expect Host.resume.calls.map(call => call.args.process.pid) == [101, 100]
+}
+
 test "nobody resumes beside a job that can't be paused" {
   Host.may_signal = false
   Host.jobs = [two_jobs[0], SampleJob { ..two_jobs[1], stage: :paused }]

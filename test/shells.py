@@ -4,6 +4,7 @@ import atexit
 import contextlib
 import os
 import re
+import shlex
 import signal
 import subprocess
 from harness import await_looks, expect, is_stopped, log_of, wait_until, watch
@@ -12,19 +13,23 @@ from harness import await_looks, expect, is_stopped, log_of, wait_until, watch
 SOLVER = "sh -c 'echo $$; read line'"
 
 
-def kill(pid):
-    with contextlib.suppress(ProcessLookupError):
-        os.kill(pid, signal.SIGKILL)
+def kill_session(session):
+    for pid in map(int, filter(str.isdigit, os.listdir("/proc"))):
+        with contextlib.suppress(ProcessLookupError):
+            if os.getsid(pid) == session:
+                os.kill(pid, signal.SIGKILL)
 
 
-def test_a_shell_waits_for_its_paused_command():
+def test_shells_wait_for_their_paused_command(depth, is_resumed_by_hand):
+    command = SOLVER
+    for _ in range(depth):
+        command = "bash -c " + shlex.quote(f"set -m; {command}; exit $?")
     shell = subprocess.Popen(
-        ["bash", "-c", f"set -m; {SOLVER}; exit $?"],
+        shlex.split(command),
         stdin=subprocess.PIPE, stdout=subprocess.PIPE, bufsize=0, start_new_session=True,
     )
     solver = int(shell.stdout.readline())
-    for pid in shell.pid, solver:
-        atexit.register(kill, pid)
+    atexit.register(kill_session, shell.pid)
     job = ["--job", "job", str(shell.pid), "9M"]
     watcher = watch(*job, "--allowance", "1M")
     wait_until("the job is paused", lambda: is_stopped(solver))
@@ -32,11 +37,14 @@ def test_a_shell_waits_for_its_paused_command():
     watcher.terminate()
     log = log_of(watcher, -signal.SIGTERM)
 
-    subprocess.run(re.search("kill -CONT.*", log)[0], shell=True, check=True)
     shell.stdin.write(b"\n")
-    expect(shell.wait(30) == 0, "the shell gave up on its command and went on to the next")
-    atexit.unregister(kill)
+    if is_resumed_by_hand:
+        subprocess.run(re.search("kill -CONT.*", log)[0], shell=True, check=True)
+    else:
+        log_of(watch(*job), 0)
+    expect(shell.wait(30) == 0, "a shell gave up on its command and went on to the next")
+    atexit.unregister(kill_session)
 
 
-for _ in range(30):
-    test_a_shell_waits_for_its_paused_command()
+for attempt in range(30):
+    test_shells_wait_for_their_paused_command(depth=1 + attempt % 3, is_resumed_by_hand=attempt % 2 == 0)
