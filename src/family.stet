@@ -4,7 +4,7 @@
 import ./procfs { Entry, ProcessId }
 
 pub type Family {
-  pub readonly members: Set<ProcessId>,  // in the order that they were found
+  pub readonly members: Set<ProcessId>,  // parents first
   // The pids of members, and of former members whose group or session is still in use. Linux
   // doesn't reuse those until it's empty.
   leaders: Set<Int>,
@@ -67,7 +67,10 @@ pub fn Family.refreshed(self, living: [Entry]) -> Family {
     invariant every member in survivors { next.members.has(member) }
     invariant every member in next.members { next.leaders.has(member.pid) }
 
-    newcomers = living.filter(entry => not next.members.has(entry.id) and next.leads(entry))
+    // The oldest go first, so that parents come before their children.
+    newcomers = living
+      .filter(entry => not next.members.has(entry.id) and next.leads(entry))
+      .sorted_by(entry => (entry.id.start_time, entry.id.pid))
     if newcomers.is_empty() { return next }
     prove every pids: [Int] {
       if @is_among(pids) and is_closed(pids, living) {

@@ -16,6 +16,7 @@ pub type Linux {
   folders: List<JobFolder>,
   families: List<Family>,
   told_to_stop: Set<ProcessId> = Set(),
+  shells: Set<Int> = Set(),  // the pids of the processes that have a child in another group
   stalls: Stalls = Stalls.new(),
   trail: Trail? = none,  // which only a watch keeps
 }
@@ -92,6 +93,10 @@ fn Linux.call_roll(edit self) -> Roll {
   living = procfs.living()
   for edit each in @families { each = each.refreshed(living) }
 
+  groups = Map.of(living, entry => (entry.id.pid, entry.group))
+  apart = living.filter(entry => groups.get(entry.parent) != entry.group)
+  @shells = Set.of(apart.map(entry => entry.parent))
+
   var roll = Roll {}
   @stalls.begin_look()
   for job, each in @families {
@@ -154,6 +159,17 @@ fn send(process: ProcessId, signal: SignalKind) {
   if outcome is :failed(reason) and reason != :missing { fail reason }
 }
 
+const shell_patience = 200ms
+
+// A signal takes a moment to arrive. If a shell with job control sees its child stop meanwhile, it
+// goes on to its next command.
+fn await_stop(pid: Int) {
+  began = Clock.monotonic()
+  while Clock.monotonic() - began < shell_patience {
+    if procfs.state_now(pid) != :active { return }
+  }
+}
+
 pub Linux is Host {
   fn look(edit self) -> Host.look {
     if @trail is none { @trail = Trail.new() }
@@ -170,6 +186,7 @@ pub Linux is Host {
 
     send(process, :stop)
     @told_to_stop.add(process)
+    if @shells.has(process.pid) { await_stop(process.pid) }
   }
 
   fn resume(edit self, process: ProcessId) fails FsError {

@@ -7,6 +7,9 @@ const exiting_flag = 0x4  // the kernel's PF_EXITING
 // On a busy machine, every listing of /proc may have a process that exits before it's read.
 const most_listings = 20
 
+// This much of a stat line has the longest pid and name, and the state after them.
+const bytes_to_state = 40
+
 // With its start time, a pid names one process even after the number is reused.
 pub data ProcessId { pid: Int, start_time: Int }
 
@@ -106,6 +109,13 @@ pub fn sleeps_of(thread: Int) -> Int? {
 
 pub fn is_living(thread: Int) -> Bool {
   read_stat("/proc/{thread}") is some(entry) and entry.state != :dead
+}
+
+// Unlike read_stat, this doesn't let other tasks run. It returns none if the state can't be read.
+pub fn state_now(thread: Int) -> State? {
+  start = try (io.open("/proc/{thread}/stat").read_exact(0, bytes_to_state) catch _ { none })
+  after_name = try (try start.cut_last(')').1).utf8()
+  state_of(try after_name.words().first())
 }
 
 // A file that a process has mapped, and may since have closed.

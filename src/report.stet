@@ -113,7 +113,8 @@ pub fn largest_files(terms: Terms, found: Assessment) -> Text {
 pub fn farewell(terms: Terms, paused: [host.Member]) -> Text {
   var lines: List<Text> = ["No longer watching."]
   for job, each in terms.jobs {
-    pids = paused.filter(member => member.job == job).map(member => "{member.id.pid}")
+    // Parents continue last, so that a shell never sees its child stopped.
+    pids = paused.reversed().filter(member => member.job == job).map(member => "{member.id.pid}")
     if pids.is_empty() { continue }
     lines.push("  {each.name} stays paused. Watch it again, or run: kill -CONT {pids.join(" ")}")
   }

@@ -50,7 +50,7 @@ def test_a_night_with_restarts():
     expect(not any(map(is_stopped, tower.pids + bystander.pids)), "the wrong process was paused")
 
     watcher.terminate()
-    command = "kill -CONT {} {}".format(*bridge.pids)
+    command = "kill -CONT {} {}".format(*reversed(bridge.pids))
     expect_in(log_of(watcher, -signal.SIGTERM), "Finishing order: tower, bridge.", command)
 
     watcher = watch(*options)
