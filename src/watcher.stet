@@ -183,6 +183,14 @@ fn Watcher.act_on(edit self, snapshot: Snapshot, now: MonotonicTime) {
     }
   }
 
+  // An order that has been lost or found since the last round that acted is explained.
+  claim if @freeing is none {
+    @latest.is_workable == chosen.plan.is_workable
+      and (chosen.plan.is_workable == (old @latest).is_workable or Watcher.say called)
+  }
+
+  claim if @freeing is not none { @latest == old @latest }
+
   // No round waits once 10 seconds have passed since the first of them did.
   claim if @freeing is some(wait) {
     wait.since == ((old @freeing)?.since else now) and now - wait.since < 10s

@@ -81,6 +81,21 @@ test "if something else takes the room, all wait until it's given back" {
   expect have_all_finished()
 }
 
+test "a lost order is reported, even if no job's turn changes" {
+  Host.jobs[0].maximum = 53  // Bridge will need nearly all that tower gives back.
+  _ = tasks.all(
+    () => watch_for(4s),
+    () => {
+      _ = tasks.sleep(2.5s)
+      expect not log().contains("NO FINISHING ORDER")
+      Host.free -= 3
+    },
+  )
+
+  expect Host.jobs[1].stage == :running
+  expect log().count("NO FINISHING ORDER") == 1
+}
+
 // Has tower remove most of its scratch, which the disk gives back after a delay. Returns how many
 // times tower was paused.
 fn pauses_while_freeing(delay: Duration, speed_meanwhile: Int) -> Int {
