@@ -14,6 +14,18 @@
 - **May rule 1 count blocks that were just deleted?** For up to 10 seconds it does, or each job would be
   paused as it cleans up. If those blocks never come free, as when a snapshot keeps them, a job that writes
   again at once can overdraw the room before the next look.
+- **Should room be set aside twice for a file that something else holds too?** It isn't. If a running job
+  deletes such a file and writes a new one between two looks, it overdraws the room while keeping to its
+  maximum. Setting the file's size aside again would prevent that, but fewer jobs would get to run.
+- **Does a shared file count towards each holder's maximum?** Only the charged job's need is lessened by it,
+  which is the safe reading. So the watcher may say that there's no order, and leave the jobs paused, though
+  one would work once the charge had passed to the next holder.
+- **Should a file in the scratch folder that's nobody's count against the allowance?** It doesn't, since it
+  may be an input. So a job with no `--folder` can pass the allowance unnoticed, with files that it closes
+  between looks or moves by a link and a removal. Counting them would stop that, but they wouldn't lessen
+  any job's need, so jobs that fit could be paused for good. Requiring a `--folder` would stop most of it.
+- **What if a job can't be paused,** as when one of its processes has become another user's? The failure is
+  reported, and no other job resumes while that process runs out of turn, even if that takes all night.
 - **Should a file that's lost from sight still count?** It's reported and left out. Counting it at its last
   size would pause a job that keeps replacing one checkpoint in a distant folder.
 
@@ -40,6 +52,8 @@
   on (those with the jobs' files, and those above them, up to 4,096), or else turns up among the 50,000
   names nearest to where it was last seen. That search doesn't pass through `/`, unless the scratch folder
   is directly in it.
+- A file outside the job's folders whose path can't be looked up, as when it's over 4,096 bytes long, counts
+  only while it's open, and isn't expected to come free until it's deleted.
 - A job's deleted file stays its own while a process outside the jobs is seen to have it open, even after the
   job has finished, provided that this watch saw it with the job. Another user's process can't be seen,
   unless the watcher is root, and an outsider's mappings aren't examined.
@@ -56,6 +70,9 @@
 - No job resumes until those that have to pause are seen to have stopped. A process that has been told to
   stop and is waiting in the kernel counts as stopped once it hasn't woken for 2 seconds. So does any that has
   waited that long for a tracer, though `plan` looks only once and takes it for running.
+- Parents are paused first and resumed last. A shell with job control gets up to 200 ms to stop before its
+  children are paused, so that it doesn't take their stop for a failure.
+- The watch goes on if the scratch folder or a job's folder is removed.
 - The watcher has charge of the listed jobs, and undoes a pause or a resume that's made by hand.
 - When a job's files have just shrunk, their blocks get up to 10 seconds to come free before that job is
   paused or the order is declared lost, whatever the interval. There's no wait unless the running jobs

@@ -3,8 +3,9 @@
 `lastgig` watches running jobs that share a disk, on Linux. It measures their files, including deleted
 ones that are still open, finds an order in which they can all finish, and pauses and resumes them to
 follow it. A job runs only while all that it may still write is set aside for it, so it doesn't matter
-how fast it writes. For up to 10 seconds, that room may include blocks that the jobs have just deleted.
-The watcher never deletes anything.
+how fast it writes. That assumes that what it deletes comes free: if a snapshot or another process keeps a
+deleted file, a job that writes it all again before the next look can overdraw the room. And for up to 10
+seconds, the room may include blocks that the jobs have just deleted. The watcher never deletes anything.
 
 ## Running it
 Build it with `stet release -o out/lastgig`, and run it as the jobs' user or as root. Here two stand-in
@@ -33,7 +34,7 @@ Finishing order: tower, bridge.
 | Argument | Meaning |
 |-|-|
 | `SCRATCH` | The folder whose files the jobs remove as they finish. Its file system is the one that's watched. Files elsewhere on it count, but aren't expected to come free. |
-| `--job NAME PID MAXIMUM` | A job, its top process, and the most that its files take at once, logs and results included. Leave some slack: a job that passes it is paused. `1G` is 1024 `M`. |
+| `--job NAME PID MAXIMUM` | A job, its top process, and the most that its files take at once, including logs, results and files that it shares with another job. Leave some slack: a job that passes it is paused. `1G` is 1024 `M`. |
 | `--folder NAME FOLDER` | Every file in it is that job's. Give one if you can. Without it, a file is only found if the job has it open at some look. |
 | `--allowance SIZE` | The most that the jobs may take together, as under a quota. The disk's free space is always a limit too. |
 | `--reserve SIZE` | How much of the disk to keep free. The default is `100M`. |
@@ -42,7 +43,9 @@ Finishing order: tower, bridge.
 It exits with 0 if all went well, 1 if `plan` finds that not every job can finish, and 2 for trouble.
 
 **If you stop the watcher, paused jobs stay paused.** It prints the commands that resume them, or you can
-start it again, with new maximums if you like. Start the jobs with `setsid`, as above. Otherwise Linux
+start it again, with new maximums if you like. The new watch doesn't know of closed files outside the
+`--folder`s, or of what finished jobs left, so take those off the allowance and the maximums.
+Start the jobs with `setsid`, as above. Otherwise Linux
 may hang up a paused job when you log out.
 
 **A file that's renamed or moved stays its job's, if the watcher can follow it.** It follows renames
@@ -60,7 +63,8 @@ blocks and the device that `stat` reports, which mislead with snapshots, clones 
 
 ## What's proved
 The proofs start from what a look reports: the processes, the files and the free space. They end at the
-signals that the kernel is asked to send. For any such report:
+signals that the kernel is asked to send. Of the look itself, it's only proved that it reads the processes
+before it measures any file. For any such report:
 
 **Counting.**
 - Each file that a job was seen to own is counted exactly once. It's charged to its folder's job, or else a
@@ -74,7 +78,8 @@ signals that the kernel is asked to send. For any such report:
   have left.
 - An order is found exactly when those files and the stated maximums leave one, for all the living jobs that
   are within their maximums. Its first job is chosen to run. The order assumes that what a job has yet to
-  write is scratch.
+  write is scratch, and that a shared file stays charged to the job that it's charged to now. So it can miss
+  an order that only works once that charge has passed on.
 
 **Acting.**
 - Each look is acted on before the next. Every running process of a job that wasn't chosen is sent a pause,
@@ -84,6 +89,7 @@ signals that the kernel is asked to send. For any such report:
 - The one exception is the wait for deleted blocks, which holds those signals back. A round only waits if
   all the running jobs would fit once the space that the jobs have let go of is free, if each job that's due
   a pause has shrunk and hasn't grown again, and if the wait began under 10 seconds ago.
+- When an order is lost or found, the next round that acts tries to print an explanation.
 - Given the list of living processes, a job gains only those that are tied to it by a parent, a group or a
   session, and loses none that's on the list.
 
@@ -91,7 +97,9 @@ And the program never deletes or changes a file, and sends no signal but stop an
 
 ## What's only tested
 - **Against real processes:** reading the command line, finding a job's processes and files and their allocated
-  space, following renames, that a signal stops or resumes its process, restarts, and a lost log.
+  space, following renames, that a signal stops or resumes its process, restarts, and a lost log. That covers
+  each way of opening or mapping a file, deleted files that an outsider keeps, folders that are removed, jobs
+  that fork or end during a look, and pausing a long write, a traced job or a shell with job control.
 - **Against real free space:** a watch as an outside writer takes the room and gives it back. That's on
   `/dev/shm`, with a reserve that leaves 30 MiB. A disk that really fills is only simulated.
 - **Without root's rights:** measuring and watching, and what can't be examined. Under root the test gives up
