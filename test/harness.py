@@ -2,6 +2,7 @@
 import atexit
 import contextlib
 import os
+import shutil
 import signal
 import subprocess
 import sys
@@ -27,6 +28,12 @@ def checkpoint():
 """
 
 os.mkdir("scratch")
+
+
+def empty_scratch():
+    """What an earlier case left there would count against the next one's allowance."""
+    shutil.rmtree("scratch")
+    os.mkdir("scratch")
 
 
 def expect(condition, evidence):
@@ -126,11 +133,21 @@ def await_looks(watcher):
         wait_until("the look ends", lambda: is_resting(watcher))
 
 
+def hold_at_rest(watcher):
+    """Tries to stop the watcher before its next look has read anything."""
+    reads = reads_of(watcher)
+    if not is_resting(watcher):
+        return False
+    watcher.send_signal(signal.SIGSTOP)
+    wait_until("the watcher is still", lambda: is_stopped(watcher.pid))
+    if reads_of(watcher) == reads:
+        return True
+    watcher.send_signal(signal.SIGCONT)
+
+
 @contextlib.contextmanager
 def between_looks(watcher):
     """Holds the watcher still, so that it sees only the outcome of what's done meanwhile."""
-    wait_until("the look ends", lambda: is_resting(watcher))
-    watcher.send_signal(signal.SIGSTOP)
-    wait_until("the watcher is still", lambda: is_stopped(watcher.pid))
+    wait_until("the look ends", lambda: hold_at_rest(watcher))
     yield
     watcher.send_signal(signal.SIGCONT)
