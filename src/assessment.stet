@@ -174,6 +174,15 @@ pub fn assess(terms: Terms, snapshot: Snapshot) -> Assessment {
     result.outlook.room + ledger.total(result.files) <= allowance
   }
 
+  // No job is given allowance that a file in the scratch folder has taken, whoever wrote it.
+  claim if terms.allowance is some(allowance) {
+    every name in snapshot.listed {
+      result.files.any(file => file.charge.inode == name.inode)
+        or result.plan.runners.sum(job => left_to_write(job, terms, result.files))
+          <= max(allowance - ledger.total(result.files) - name.bytes, 0)
+    }
+  }
+
   // An order has to include every living job that's within its maximum, and no other.
   claim every id, job in result.outlook.jobs {
     job.wants_turn

@@ -1,7 +1,7 @@
 // What the watcher can learn about the machine, and do to it.
 import io
 import system { FsError }
-import ./ledger { Inode, Sighting }
+import ./ledger { Inode, Listed, Sighting }
 import ./planner { JobId, Space }
 import ./procfs { ProcessId }
 
@@ -11,6 +11,7 @@ pub data Snapshot {
   free: Space,
   members: List<Member> = [],  // the jobs' living processes, parents first
   sightings: List<Sighting> = [],
+  listed: List<Listed> = [],  // the scratch folder's files, apart from those in the jobs' folders
   held_by_outsiders: Set<Inode> = Set(),
   blind_spots: List<Text> = [],  // what couldn't be measured, and why
 }

@@ -22,6 +22,9 @@ pub data Sighting {
   is_in_scratch: Bool,  // whether `path` is in the scratch folder
 }
 
+// One name of a file in the scratch folder, whoever wrote it.
+pub data Listed { inode: Inode, bytes: Space, path: Text }
+
 // A named file that a job only reads is an input, and isn't the job's own.
 pub fn Sighting.is_chargeable(self) -> Bool { @tie != :reads or @links == 0 }
 

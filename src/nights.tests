@@ -5,7 +5,7 @@ import system { FakeStdout }
 import tasks
 import ./assessment { JobTerms, Terms }
 import ./host { Host, Member, Snapshot }
-import ./ledger { Sighting }
+import ./ledger { Listed, Sighting }
 import ./procfs { ProcessId }
 import ./watcher { Watcher }
 
@@ -15,6 +15,7 @@ type Small = Int where 0 <= it <= 20
 type Step =
   | write(Small)         // but no further than its maximum
   | write_result(Small)  // the same, to a file that it leaves behind
+  | write_unseen(Small)  // the same, to one in the scratch folder that no look finds with it
   | overshoot            // to one byte past its maximum
   | remove(Small)
   | think
@@ -33,7 +34,14 @@ data DrawnJob {
 type DrawnJobs = List<DrawnJob> where it.size <= 4
 
 // What the rest of the machine does before a look.
-type Event = calm | outsider_writes(Small) | outsider_cleans_up | signal_by_hand(Small)
+type Event =
+  | calm
+  | outsider_writes(Small)
+  | outsider_cleans_up
+  | input_arrives(Small)  // in the scratch folder
+  | nobodys_files_go
+  | signal_by_hand(Small)
+
 type Events = List<Event> where it.size <= 12
 
 table Lag | time: Duration {  // how long removed blocks take to come free
@@ -54,6 +62,7 @@ data Night {
   reserve: Small = 0,
   room_in_allowance: Small? = none,
   mesh: Small = 0,
+  input: Small = 0,  // a file that's in the scratch folder from the start
   lag: Lag = :at_once,
   pace: Pace = :usual,
   restart_after: Small = 20,  // intervals
@@ -63,6 +72,7 @@ data Job {
   maximum: Int,
   scratch: Int,
   results: Int = 0,
+  unseen: Int = 0,
   shares_mesh: Bool,
   steps: List<Step>,
   are_paused: List<Bool>,  // one for each living process
@@ -73,7 +83,13 @@ fn Job.is_living(self) -> Bool { not @are_paused.is_empty() }
 fn Job.is_running(self) -> Bool { @are_paused.has(false) }
 
 // The truth about the disk.
-data Books { jobs: List<Job> = [], mesh: Int = 0, free: Int = 0, terms: Terms = Terms { jobs: [] } }
+data Books {
+  jobs: List<Job> = [],
+  mesh: Int = 0,
+  nobodys: List<Int> = [],  // each file's size
+  free: Int = 0,
+  terms: Terms = Terms { jobs: [] },
+}
 
 fn Books.ids(self) -> List<Int> { List.filled_by(@jobs.size, id => id) }
 
@@ -87,10 +103,10 @@ fn Books.need(self, id: Int) -> Int { @jobs[id].maximum - @held(id) }
 // What a job may add and keep to its maximum, which covers the mesh even while another is charged.
 fn Books.may_write(self, id: Int) -> Int {
   job = @jobs[id]
-  job.maximum - job.scratch - job.results - if job.shares_mesh { @mesh } else { 0 }
+  job.maximum - job.scratch - job.results - job.unseen - if job.shares_mesh { @mesh } else { 0 }
 }
 
-fn Books.used(self) -> Int { @ids().sum(id => @held(id)) }
+fn Books.used(self) -> Int { @ids().sum(id => @held(id)) + @nobodys.sum() }
 
 // `coming` is space that's counted as though the disk already had it back.
 fn Books.room(self, coming: Int = 0) -> Int {
@@ -145,6 +161,13 @@ fn Books.snapshot(self) -> Snapshot {
     }
 
     snapshot.sightings.push(sighting(id, 20 + id, job.results, links: 1))
+    snapshot.listed.push(Listed { inode: 20 + id, bytes: job.results, path: "/s/result{id}" })
+  }
+
+  for at, bytes in @nobodys {
+    for name in ["first", "second"] {
+      snapshot.listed.push(Listed { inode: 30 + at, bytes, path: "/s/{name}{at}" })
+    }
   }
 
   snapshot
@@ -190,14 +213,23 @@ fn Machine.audit(edit self, signals: [Bool]) {
   @check("4: some job runs", not is_owed_a_runner or @books.jobs.any(job => job.is_running()))
 }
 
-fn Machine.grow(edit self, id: Int, wanted: Int, is_result: Bool = false) {
+type Target = scratch | results | unseen
+
+fn Machine.grow(edit self, id: Int, wanted: Int, target: Target = :scratch) {
   // A write that finds the disk full waits for the blocks that are being freed.
   bytes = max(wanted, 0)
   @overdraft += max(bytes - @books.room(@unfreed.sum(each => each.bytes)), 0)
   if bytes > @books.free { @free_blocks(older_than: 0s) }
   written = min(bytes, @books.free)
   @books.free -= written
-  if is_result { @books.jobs[id].results += written } else { @books.jobs[id].scratch += written }
+  match target {
+    :scratch => @books.jobs[id].scratch += written
+    :results => @books.jobs[id].results += written
+    :unseen => {
+      @books.jobs[id].unseen += written
+      @books.nobodys.push(written)
+    }
+  }
 }
 
 fn Machine.free_blocks(edit self, older_than: Duration) {
@@ -214,7 +246,8 @@ fn Machine.advance(edit self, id: Int) {
   } else {
     match @books.jobs[id].steps.remove(0) {
       :write(bytes) => @grow(id, min(bytes, @books.may_write(id)))
-      :write_result(bytes) => @grow(id, min(bytes, @books.may_write(id)), is_result: true)
+      :write_result(bytes) => @grow(id, min(bytes, @books.may_write(id)), :results)
+      :write_unseen(bytes) => @grow(id, min(bytes, @books.may_write(id)), :unseen)
       :overshoot => @grow(id, @books.need(id) + 1)
       :remove(most) => {
         bytes = min(most, @books.jobs[id].scratch)
@@ -239,6 +272,12 @@ fn Machine.undergo(edit self, event: Event) {
       @outsider_holds += bytes
     }
     :outsider_cleans_up => @books.free += replace(edit @outsider_holds, 0)
+    :input_arrives(most) => {
+      bytes = min(most, @books.free)
+      @books.free -= bytes
+      @books.nobodys.push(bytes)
+    }
+    :nobodys_files_go => @books.free += replace(edit @books.nobodys, []).sum()
     :signal_by_hand(pid) => {
       edit job = @books.jobs.get(pid % 8 / 2) else return
       edit is_paused = job.are_paused.get(pid % 2) else return
@@ -284,7 +323,8 @@ fn books_of(night: Night) -> Books {
     are_paused: List.filled(if job.has_helper { 2 } else { 1 }, job.starts_paused),
   })
 
-  var books = Books { jobs, mesh: night.mesh, free: night.room_on_disk + night.reserve }
+  free = night.room_on_disk + night.reserve
+  var books = Books { jobs, mesh: night.mesh, nobodys: [night.input], free }
   books.terms = Terms {
     jobs: jobs.map(job => JobTerms { name: "job", maximum: job.maximum }),
     allowance: night.room_in_allowance.map(room => room + books.used()),
@@ -335,6 +375,6 @@ test "jobs that keep to their maximums never take the reserve or pass the allowa
 }
 
 test "jobs that write only scratch all finish, if there was an order at the start" (night: Night) {
-  run(night.without(step => step is :overshoot | :write_result(_)), [])
+  run(night.without(step => step is :overshoot | :write_result(_) | :write_unseen(_)), [])
   if books_of(night).has_order() { expect Host.books.jobs.all(job => not job.is_living()) }
 }

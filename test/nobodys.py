@@ -1,8 +1,9 @@
 #!/usr/bin/env python3
 """Checks that the files in the scratch folder count, even those that are charged to no job."""
 import os
+import random
 from harness import Job, await_looks, between_looks, empty_scratch, expect, expect_in
-from harness import is_stopped, log_of, wait_until, watch
+from harness import is_stopped, log_of, plan, wait_until, watch
 
 CLOSED = 'write(f"scratch/{name}.{part}", 1).close()'
 MOVED = """
@@ -41,5 +42,67 @@ def test_a_night_of_files_that_no_look_finds_with_their_job(step, has_folders):
     expect_in(after_deleting, "Room: 40.0 MiB.", "b: resume.")
 
 
+def draw_tree(draw, job_folders):
+    """Fills the scratch folder and one outside it, and returns the regular files' names."""
+    folders, names = ["scratch", "scratch/ab", "outside", *job_folders], []
+    for folder in folders:
+        os.makedirs(folder, exist_ok=True)
+    for number in range(draw.randrange(25)):
+        path = f"{draw.choice(folders)}/{draw.choice(['', '.', 'Z', 'é '])}{number}"
+        kind = draw.choice(["file", "file", "sparse", "link", "symlink", "pipe", "folder"])
+        if kind in ["file", "sparse"]:
+            with open(path, "wb") as file:
+                file.write(os.urandom(draw.choice([0, 1, 8192, 8192, 30_000])))
+                file.truncate(1 << 30 if kind == "sparse" else file.tell())
+                os.fsync(file.fileno())
+            names.append(path)
+        elif kind == "link" and names:
+            os.link(draw.choice(names), path)
+            names.append(path)
+        elif kind == "symlink":
+            os.symlink(os.path.abspath(draw.choice(names + folders)), path)
+        elif kind == "pipe":
+            os.mkfifo(path)
+        else:
+            os.mkdir(path)
+            folders.append(path)
+    return names
+
+
+def space_of(names):
+    return sum({details.st_ino: details.st_blocks * 512 for details in map(os.stat, names)}.values())
+
+
+def size(space):
+    return f"{space / 1024:.1f} KiB" if space else "0 B"
+
+
+def test_a_drawn_tree(seed):
+    """The room is what's left by the jobs' files and the scratch folder's, each counted once."""
+    os.mkdir(f"drawn{seed}")
+    os.chdir(f"drawn{seed}")
+    draw = random.Random(seed)
+    folders = draw.choice([[], ["scratch/a"], ["scratch/a", "outside/a"], ["scratch"], ["."]])
+    names = draw_tree(draw, folders)
+    read, written = [[name for name in names if draw.random() < 0.2] for _ in range(2)]
+    job = Job("a", "500K", f"""
+files = [open(name) for name in {read}] + [open(name, "a") for name in {written}]
+checkpoint()
+""")
+    options = [word for folder in folders for word in ["--folder", "a", folder]]
+    report = plan(*job.option, *options, "--allowance", "1000K")
+    job.kill()
+
+    def names_in(folder):
+        return [name for name in names if folder == "." or name.startswith(f"{folder}/")]
+
+    owned = written + [name for folder in folders for name in names_in(folder)]
+    taken = space_of(owned + names_in("scratch"))
+    expect_in(report, f"Room: {size((1000 << 10) - taken)}.", f"The jobs hold {size(space_of(owned))}")
+    os.chdir("..")
+
+
 test_a_night_of_files_that_no_look_finds_with_their_job(CLOSED, has_folders=False)
 test_a_night_of_files_that_no_look_finds_with_their_job(MOVED, has_folders=True)
+for seed in range(60):
+    test_a_drawn_tree(seed)
