@@ -7,7 +7,7 @@ pub data JobTerms { name: Text, maximum: Space }
 
 pub data Terms {
   jobs: List<JobTerms>,
-  allowance: Space? = none,  // the most that the jobs' files may take together
+  allowance: Space? = none,  // the most that the jobs' files and nobody's may take together
   reserve: Space = 0,        // how much of the disk to keep free
 }
 
@@ -21,6 +21,7 @@ pub type Action =
 
 pub data Assessment {
   files: List<ledger.File>,
+  nobodys: List<ledger.Listed>,
   outlook: Outlook,
   plan: Plan,
   actions: List<Action>,  // one for each job
@@ -39,23 +40,31 @@ fn has_running_process(snapshot: Snapshot, job: JobId) -> Bool {
   snapshot.members.any(member => member.job == job and not member.is_paused)
 }
 
-fn Terms.room(self, free: Space, used: Space) -> Int {
+// The free space already shows all these files, so they're only taken off the allowance.
+fn Terms.room(self, free: Space, files: [ledger.File], nobodys: [ledger.Listed]) -> Int {
   on_disk = free - @reserve
-  if @allowance is some(allowance) { min(on_disk, allowance - used) } else { on_disk }
+  allowance = @allowance else return on_disk
+  min(on_disk, allowance - ledger.total(files) - ledger.total_listed(nobodys))
 }
 
 // The spec functions below put the rules in terms of what was stated and measured, so that they
 // don't rest on the outlook that the planner is given.
-spec fn room_with(free: Int, terms: Terms, files: [ledger.File]) -> Int {
+spec fn room_with(free: Int, terms: Terms, files: [ledger.File], nobodys: [ledger.Listed]) -> Int {
   on_disk = free - terms.reserve
   allowance = terms.allowance else return on_disk
-  min(on_disk, allowance - files.sum(file => file.charge.bytes))
+  min(on_disk, allowance - files.sum(file => file.charge.bytes) - nobodys.sum(file => file.bytes))
 }
 
-spec fn room_after(done: [JobId], terms: Terms, snapshot: Snapshot, files: [ledger.File]) -> Int {
+spec fn room_after(
+  done: [JobId],
+  terms: Terms,
+  snapshot: Snapshot,
+  files: [ledger.File],
+  nobodys: [ledger.Listed],
+) -> Int {
   living = snapshot.members.map(member => member.job)
   max(
-    room_with(snapshot.free, terms, files)
+    room_with(snapshot.free, terms, files, nobodys)
       + files.sum(file => ledger.given_back(file, living, done)),
     0,
   )
@@ -78,6 +87,7 @@ spec fn is_workable(
   terms: Terms,
   snapshot: Snapshot,
   files: [ledger.File],
+  nobodys: [ledger.Listed],
 ) -> Bool {
   has_everyone = every job in 0..terms.jobs.size {
     order.has(job) or not is_owed_a_turn(job, terms, snapshot, files)
@@ -86,14 +96,20 @@ spec fn is_workable(
   has_everyone and every turn, job in order {
     is_owed_a_turn(job, terms, snapshot, files)
       and not order[..turn].has(job)
-      and left_to_write(job, terms, files) <= room_after(order[..turn], terms, snapshot, files)
+      and left_to_write(job, terms, files)
+        <= room_after(order[..turn], terms, snapshot, files, nobodys)
   }
 }
 
-fn outlook_of(terms: Terms, snapshot: Snapshot, files: [ledger.File]) -> Outlook {
-  claim result.room == room_with(snapshot.free, terms, files)
+fn outlook_of(
+  terms: Terms,
+  snapshot: Snapshot,
+  files: [ledger.File],
+  nobodys: [ledger.Listed],
+) -> Outlook {
+  claim result.room == room_with(snapshot.free, terms, files, nobodys)
   claim every done: [JobId] {
-    planner.room_once(result, done) == room_after(done, terms, snapshot, files)
+    planner.room_once(result, done) == room_after(done, terms, snapshot, files, nobodys)
   }
 
   claim result.jobs.size == terms.jobs.size
@@ -112,7 +128,7 @@ fn outlook_of(terms: Terms, snapshot: Snapshot, files: [ledger.File]) -> Outlook
   }
 
   Outlook {
-    room: terms.room(snapshot.free, ledger.total(files)),
+    room: terms.room(snapshot.free, files, nobodys),
     jobs,
     scratch: ledger.scratch_to_come(files, snapshot.members.map(member => member.job)),
   }
@@ -141,15 +157,16 @@ pub fn assess(terms: Terms, snapshot: Snapshot) -> Assessment {
     snapshot.held_by_outsiders,
     snapshot.members.map(member => member.job),
   )
+  claim result.nobodys == ledger.nobodys(snapshot.listed, result.files)
   claim result.plan == planner.decide(result.outlook)
 
   // An order is found exactly when the measured files and the stated maximums leave one.
   claim if result.plan.is_workable {
-    is_workable(result.plan.order, terms, snapshot, result.files)
+    is_workable(result.plan.order, terms, snapshot, result.files, result.nobodys)
   }
 
   claim every order: [JobId] {
-    if is_workable(order, terms, snapshot, result.files) { result.plan.is_workable }
+    if is_workable(order, terms, snapshot, result.files, result.nobodys) { result.plan.is_workable }
   }
 
   // What a living job writes comes out of a living job's maximum, unless it's in another's folder.
@@ -166,12 +183,13 @@ pub fn assess(terms: Terms, snapshot: Snapshot) -> Assessment {
 
   // The runners can all reach their stated maximums at once.
   claim result.plan.runners.sum(job => left_to_write(job, terms, result.files))
-    <= max(room_with(snapshot.free, terms, result.files), 0)
+    <= max(room_with(snapshot.free, terms, result.files, result.nobodys), 0)
 
   // The room is never more than the disk or the allowance has left.
   claim result.outlook.room + terms.reserve <= snapshot.free
   claim if terms.allowance is some(allowance) {
-    result.outlook.room + ledger.total(result.files) <= allowance
+    result.outlook.room + ledger.total(result.files) + ledger.total_listed(result.nobodys)
+      <= allowance
   }
 
   // No job is given allowance that a file in the scratch folder has taken, whoever wrote it.
@@ -229,16 +247,19 @@ pub fn assess(terms: Terms, snapshot: Snapshot) -> Assessment {
 
   living = snapshot.members.map(member => member.job)
   files = ledger.attribute(snapshot.sightings, snapshot.held_by_outsiders, living)
-  outlook = outlook_of(terms, snapshot, files)
+  nobodys = ledger.nobodys(snapshot.listed, files)
+  outlook = outlook_of(terms, snapshot, files, nobodys)
   plan = planner.decide(outlook)
   prove every order: [JobId] {
-    if is_workable(order, terms, snapshot, files) { plan.is_workable }
+    if is_workable(order, terms, snapshot, files, nobodys) { plan.is_workable }
   } by {
-    if is_workable(order, terms, snapshot, files) { planner.no_order_is_missed(outlook, order) }
+    if is_workable(order, terms, snapshot, files, nobodys) {
+      planner.no_order_is_missed(outlook, order)
+    }
   }
 
   actions = List.filled_by(terms.jobs.size, job => action_for(job, snapshot, plan.runners))
-  Assessment { files, outlook, plan, actions }
+  Assessment { files, nobodys, outlook, plan, actions }
 }
 
 spec fn running_need(job: JobId, terms: Terms, snapshot: Snapshot, files: [ledger.File]) -> Int {
@@ -251,12 +272,13 @@ pub spec fn do_running_jobs_fit(
   terms: Terms,
   snapshot: Snapshot,
   files: [ledger.File],
+  nobodys: [ledger.Listed],
   coming: Int,
 ) -> Bool {
   jobs = range_list(0, terms.jobs.size)
   jobs.all(job => running_need(job, terms, snapshot, files) >= 0)
     and jobs.sum(job => running_need(job, terms, snapshot, files))
-      <= max(room_with(snapshot.free + coming, terms, files), 0)
+      <= max(room_with(snapshot.free + coming, terms, files, nobodys), 0)
 }
 
 // Whether the jobs that are running could all reach their maximums, if `coming` bytes came free.
@@ -264,15 +286,16 @@ pub fn would_running_jobs_fit(
   terms: Terms,
   snapshot: Snapshot,
   files: [ledger.File],
+  nobodys: [ledger.Listed],
   coming: Space,
 ) -> Bool {
-  claim if result { do_running_jobs_fit(terms, snapshot, files, coming) }
+  claim if result { do_running_jobs_fit(terms, snapshot, files, nobodys, coming) }
 
-  var spare = max(terms.room(snapshot.free + coming, ledger.total(files)), 0)
+  var spare = max(terms.room(snapshot.free + coming, files, nobodys), 0)
   for id, job in terms.jobs {
     invariant spare >= 0
       and spare + range_list(0, id).sum(each => running_need(each, terms, snapshot, files))
-        == max(room_with(snapshot.free + coming, terms, files), 0)
+        == max(room_with(snapshot.free + coming, terms, files, nobodys), 0)
 
     if not has_running_process(snapshot, id) { continue }
     need = job.maximum - ledger.held_by(files, id)

@@ -23,6 +23,17 @@ test "the room is the lesser of what the disk and the allowance have left" {
   expect assess(Terms { ..terms, allowance: 30 }, snapshot).outlook.room == -10
 }
 
+test "nobody's files come off the allowance alone, lessen no need and don't come free" {
+  input = ledger.Listed { inode: 9, bytes: 7, path: "/s/mesh" }
+  snapshot = Snapshot { ..snapshot_of(50, [far, near]), listed: [input] }
+  terms = terms_of([far, near])
+  expect assess(terms, snapshot).outlook.room == 50
+
+  outlook = assess(Terms { ..terms, allowance: 60 }, snapshot).outlook
+  expect outlook.room == 13 and outlook.room_after([0, 1]) == 53
+  expect outlook.jobs.map(job => job.need) == [30, 10]
+}
+
 test "a job resumes once the space is really free, and not just because another finished" {
   jobs = [SampleJob { ..far, stage: :paused }, SampleJob { ..near, stage: :gone }]
   expect actions(29, jobs) == [:keep_paused, :finished]

@@ -1,5 +1,5 @@
 // Turns sightings of files into accounts. A file may be seen under many names and descriptors, and
-// is charged once, to one job.
+// is counted once, as one job's or as nobody's.
 import ./planner { JobId, Scratch, Space }
 
 // Only one file system is watched, so this identifies a file.
@@ -171,6 +171,41 @@ pub fn attribute(
     File.of(charge, holds, held_by_outsiders.has(charge.inode))
   })
 }
+
+// The larger comes first, and then the first by path.
+pub fn Listed.comes_before(self, other: Listed) -> Bool {
+  if @bytes == other.bytes { @path < other.path } else { @bytes > other.bytes }
+}
+
+// Picks one name of each listed file that's charged to no job.
+pub fn nobodys(listed: [Listed], files: [File]) -> List<Listed> {
+  // No file is counted twice, none is also a job's, and none is made up.
+  claim every i, one in result {
+    every j, other in result { i == j or one.inode != other.inode }
+  }
+
+  claim every one in result {
+    listed.has(one) and every file in files { file.charge.inode != one.inode }
+  }
+
+  // None is left out. One that grew between two of its names counts at the larger size.
+  claim every name in listed {
+    files.any(file => file.charge.inode == name.inode)
+      or result.any(one => one.inode == name.inode and one.bytes >= name.bytes)
+  }
+
+  charged = Set.of(files.map(file => file.charge.inode))
+  var chosen = Map<Inode, Listed>()
+  for name in listed {
+    if charged.has(name.inode) { continue }
+    if chosen.get(name.inode) is some(rival) and rival.comes_before(name) { continue }
+    chosen[name.inode] = name
+  }
+
+  chosen.values()
+}
+
+pub fn total_listed(listed: [Listed]) -> Space { listed.sum(name => name.bytes) }
 
 pub spec fn charged_to(job: JobId, files: [File]) -> Int {
   files.filter(file => file.charge.job == job).sum(file => file.charge.bytes)

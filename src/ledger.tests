@@ -54,6 +54,18 @@ test "a file that an outsider holds doesn't come free" {
   expect attribute([deleted(0, :writes)], Set.of([7]), everyone)[0].fate == :held_by_outsider
 }
 
+test "a listed file is nobody's unless it's charged to a job" {
+  listed = [Listed { inode: 7, bytes: 100, path: "/s/a" }]
+  expect nobodys(listed, attribute([named(0, :reads, "/s/a")], Set(), everyone)) == listed
+  expect nobodys(listed, attribute([named(0, :writes, "/results/a")], Set(), everyone)) == []
+}
+
+test "a file that's nobody's counts once, under its first name" {
+  mesh = Listed { inode: 7, bytes: 100, path: "/s/mesh" }
+  mesh2 = Listed { ..mesh, path: "/s/mesh2" }
+  expect nobodys([mesh, mesh2], []) == [mesh] and nobodys([mesh2, mesh], []) == [mesh]
+}
+
 type Few = Int where 0 <= it <= 3
 
 test "the jobs' accounts add up to the space of the distinct files" (holds: List<(Few, Few, Tie)>) {

@@ -125,7 +125,13 @@ fn Watcher.may_be_false_alarm(self, snapshot: Snapshot, found: Assessment, held:
 
   gone > 0
     and (found.actions.has(:pause) or (@latest.is_workable and not found.plan.is_workable))
-    and assessment.would_running_jobs_fit(@terms, snapshot, found.files, coming: gone)
+    and assessment.would_running_jobs_fit(
+      @terms,
+      snapshot,
+      found.files,
+      found.nobodys,
+      coming: gone,
+    )
 }
 
 // The wait ends as soon as a job that's due to be paused writes again, since its room isn't there
@@ -202,6 +208,7 @@ fn Watcher.act_on(edit self, snapshot: Snapshot, now: MonotonicTime) {
       old @terms,
       snapshot,
       chosen.files,
+      chosen.nobodys,
       shrinkage(old @held, chosen.files),
     )
   }
