@@ -4,6 +4,7 @@ import system { FsError }
 import unix { Process, ProcessControl, SignalKind }
 import ./family { Family }
 import ./host { Host, Member, Snapshot }
+import ./listing
 import ./options { Options, Refusal }
 import ./planner { JobId }
 import ./procfs { ProcessId }
@@ -126,14 +127,22 @@ fn Linux.call_roll(edit self) -> Roll {
 pub fn Linux.snapshot(edit self) -> Snapshot {
   // No file is measured until it's settled who has finished and who has stopped, so those jobs'
   // sizes are final. Their room is what the others are given.
-  claim before procfs.living() { Survey.record never called }
-  claim before procfs.living_threads(_) { Survey.record never called }
+  claim before procfs.living() {
+    Survey.record never called and listing.list_scratch never called
+  }
+
+  claim before procfs.living_threads(_) {
+    Survey.record never called and listing.list_scratch never called
+  }
 
   free_before = @volume.free_space()
   roll = @call_roll()
   var found = Survey { volume: copy @volume, began: Clock.now() }
   if @trail is some(trail) { trail.recall(edit found) }
   for folder in @folders { found.add_folder(folder.job, folder.real_path) }
+
+  // This comes before the open files, so that one which a job has just opened isn't nobody's.
+  scratch = listing.list_scratch(@volume, @folders)
   for (job, thread) in roll.threads { found.add_member(job, thread) }
   for pid in roll.outsiders { found.add_outsider(pid) }
   if edit @trail is some(trail) { trail.follow(edit found) }
@@ -143,8 +152,9 @@ pub fn Linux.snapshot(edit self) -> Snapshot {
     free: min(free_before, @volume.free_space()),
     members: roll.members,
     sightings: take found.sightings,
+    listed: take scratch.files,
     held_by_outsiders: take found.held_by_outsiders,
-    blind_spots: take found.blind_spots,
+    blind_spots: found.blind_spots + scratch.blind_spots,
   }
 }
 

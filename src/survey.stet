@@ -1,6 +1,6 @@
 // Finds the files that the jobs have on the watched file system. It never keeps one of them open.
 import file_details
-import file_trees
+import file_trees { WalkAction, WalkEntry }
 import io
 import system
 import unix { FileInfo, Metadata }
@@ -11,6 +11,8 @@ import ./procfs
 
 const block_bytes = 512  // the unit of st_blocks, whatever the file system's own block size
 const owner_may_write = 0o200
+
+pub fn allocated(file: Metadata) -> Space { file.blocks * block_bytes }
 
 // `scratch` is the scratch folder's real path.
 pub data Volume { scratch: Text, device: Int }
@@ -52,6 +54,36 @@ fn Volume.file_at(self, path: Path) -> Metadata? {
   if @holds(details) { details } else { none }
 }
 
+// Visits `top` and all that's below it on this volume, and returns what couldn't be examined. A job
+// may have removed the folder, which then has no files.
+pub fn Volume.walk(self, top: Str, visit: fn(Str, Metadata) -> WalkAction) -> List<Text> {
+  var failures = List<io.Error>()
+  file_trees.walk(system.any_path(top), entry => {
+    found = details_of(entry) catch e {
+      failures.push(e)
+      none
+    }
+
+    details = found else return :skip
+    if details.device != @device { return :skip }
+    below = system.decode_file_name(entry.relative_path)
+    visit(if entry.name.is_empty() { top } else { places.child_of(top, below) }, details)
+  }) catch e {
+    failures.push(e)
+  }
+
+  failures.filter(failure => failure.reason != :missing).map(failure => failure.unquoted())
+}
+
+// Returns none if the entry has gone, or is a folder that the walk is done with.
+fn details_of(entry: WalkEntry) -> Metadata? {
+  match entry.event {
+    :found(_) => file_trees.metadata_of(entry)
+    :leaving(..) => none
+    :failed(reason) => fail file_trees.error_at(entry, reason)
+  }
+}
+
 pub data JobFolder { job: JobId, real_path: Text }
 
 // A deleted file that a process outside the jobs has open.
@@ -74,45 +106,23 @@ fn Survey.record(edit self, job: JobId, tie: Tie, path: Str, file: Metadata) {
     job,
     tie,
     inode: file.inode,
-    bytes: file.blocks * block_bytes,
+    bytes: allocated(file),
     links: file.links,
     path,
     is_in_scratch: @volume.is_scratch(path),
   })
 }
 
-// A job may have removed its folder, which then has no files.
 pub fn Survey.add_folder(edit self, job: JobId, real_path: Str) {
   @job_folders.push(JobFolder { job, real_path })
-  file_trees.walk(system.any_path(real_path), entry => {
-    @visit(job, real_path, entry) catch e {
-      @add_blind_spot(e)
-      :skip
-    }
-  }) catch e {
-    @add_blind_spot(e)
-  }
-}
+  volume = copy @volume
+  blind_spots = volume.walk(real_path, (path, details) => {
+    if details.kind is :file { @record(job, :in_folder, path, details) }
+    if details.kind is :folder { @folders_walked.push(path) }
+    :enter
+  })
 
-fn Survey.visit(
-  edit self,
-  job: JobId,
-  top: Str,
-  entry: file_trees.WalkEntry,
-) -> file_trees.WalkAction {
-  if entry.event is :failed(reason) { fail file_trees.error_at(entry, reason) }
-  details = file_trees.metadata_of(entry) else return :skip
-  if @volume.holds(details) {
-    @record(job, :in_folder, "{top}/{system.decode_file_name(entry.relative_path)}", details)
-  }
-
-  if details.device != @volume.device { return :skip }
-  if entry.event is :found(:folder) {
-    below = system.decode_file_name(entry.relative_path)
-    @folders_walked.push(if entry.name.is_empty() { top } else { places.child_of(top, below) })
-  }
-
-  :enter
+  @blind_spots.append(blind_spots)
 }
 
 pub fn Survey.job_with_folder(self, path: Str) -> JobId? {

@@ -1,7 +1,7 @@
 #!/usr/bin/env python3
 """Checks that a watch keeps counting a job's files when they're renamed."""
 import os
-from harness import Job, await_looks, between_looks, expect, expect_in
+from harness import Job, await_looks, between_looks, empty_scratch, expect, expect_in
 from harness import is_stopped, log_of, wait_until, watch
 
 
@@ -16,6 +16,7 @@ for part in range(5):
 
 
 def test_renamed_files_count(written, published, has_folders):
+    empty_scratch()
     os.makedirs(published, exist_ok=True)
     jobs, options = [], []
     for name in ["tower", "bridge"]:

@@ -24,7 +24,8 @@ if has_capabilities():
         sys.exit()
     os.execv(sys.executable, [sys.executable, __file__, "again"])
 
-from harness import Job, await_looks, expect, expect_in, is_stopped, log_of, plan, wait_until, watch
+from harness import Job, await_looks, empty_scratch, expect, expect_in
+from harness import is_stopped, log_of, plan, wait_until, watch
 
 
 def test_the_other_scripts():
@@ -45,6 +46,21 @@ checkpoint()
     report = plan(*job.option, "--folder", "job", "scratch/job")
     os.chmod("scratch/job/locked", 0o700)
     expect_in(report, "It holds 1.0 MiB", "Not counted: ", "job/locked")
+    expect(report.count("Not counted: ") == 1, report)
+
+
+def test_a_part_of_the_scratch_folder_that_cannot_be_read_is_reported():
+    empty_scratch()
+    job = Job("job", "9M", """
+os.mkdir("scratch/locked")
+write("scratch/locked/hidden", 2).close()
+write("scratch/mesh", 1).close()
+os.chmod("scratch/locked", 0)
+checkpoint()
+""")
+    report = plan(*job.option, "--allowance", "20M")
+    os.chmod("scratch/locked", 0o700)
+    expect_in(report, "Room: 19.0 MiB.", f"Not counted: {os.path.realpath('scratch/locked')}: ")
 
 
 def test_a_closed_file_counts_again_once_it_can_be_reached():
@@ -82,6 +98,7 @@ os.chmod("scratch/shut", 0o700)
     job.await_checkpoint()
     while "lost from sight" not in (line := watcher.stdout.readline()):
         expect(line, "the watcher ended early")
+    expect_in(watcher.stdout.readline(), "Not counted: ", "scratch/shut: access is denied")
     job.go_on()
     expect(watcher.wait(30) == 0, "the watcher failed")
     log = watcher.stdout.read()
@@ -115,6 +132,7 @@ def test_a_job_that_cannot_be_examined_is_refused():
 
 test_the_other_scripts()
 test_a_folder_that_cannot_be_read_is_reported()
+test_a_part_of_the_scratch_folder_that_cannot_be_read_is_reported()
 test_a_process_that_cannot_be_examined_is_reported_and_paused()
 test_a_closed_file_counts_again_once_it_can_be_reached()
 test_a_file_that_one_search_misses_is_found_by_the_next()

@@ -4,7 +4,8 @@ import os
 import shutil
 import signal
 import time
-from harness import Job, expect, expect_in, is_stopped, log_of, plan, state_of, wait_until, watch
+from harness import Job, empty_scratch, expect, expect_in
+from harness import is_stopped, log_of, plan, state_of, wait_until, watch
 
 
 def simulation(name, held, more):
@@ -29,6 +30,7 @@ os.kill(helper, 9)
 
 def contenders():
     """There's room for either job to finish, but not for both at once."""
+    empty_scratch()
     tower, bridge = simulation("tower", 6, 2), simulation("bridge", 2, 6)
     return tower, bridge, [*bridge.option, *tower.option, "--allowance", "16M"]
 
@@ -80,6 +82,7 @@ with write("scratch/second", 2):
 
 
 def test_a_job_paused_in_vfork_holds_nobody_up():
+    empty_scratch()
     spawner = Job("spawner", "4M", """
 os.mkfifo("never-written")
 print(flush=True)
