@@ -173,7 +173,7 @@ pub fn attribute(
 }
 
 // The larger comes first, and then the first by path.
-pub fn Listed.comes_before(self, other: Listed) -> Bool {
+fn Listed.comes_before(self, other: Listed) -> Bool {
   if @bytes == other.bytes { @path < other.path } else { @bytes > other.bytes }
 }
 

@@ -41,6 +41,14 @@ fn room_line(terms: Terms, snapshot: Snapshot, found: Assessment) -> Text {
   line
 }
 
+// Returns none unless those files take some space.
+fn nobodys_line(nobodys: [ledger.Listed]) -> Text? {
+  largest = try nobodys.min_by(file => (-file.bytes, file.path[..]))
+  if largest.bytes == 0 { return none }
+  "Nobody's: {size(ledger.total_listed(nobodys))} in the scratch folder,"
+    + " which isn't expected to come free. The largest file is {largest.path}."
+}
+
 fn order_line(terms: Terms, plan: planner.Plan) -> Text {
   if not plan.is_workable {
     "NO FINISHING ORDER: no paused job resumes until there's more room or the maximums are lower."
@@ -81,7 +89,9 @@ fn reason(terms: Terms, found: Assessment, job: JobId) -> Text {
 }
 
 pub fn explanation(terms: Terms, snapshot: Snapshot, found: Assessment) -> Text {
-  var lines: List<Text> = [room_line(terms, snapshot, found), order_line(terms, found.plan)]
+  var lines: List<Text> = [room_line(terms, snapshot, found)]
+  if nobodys_line(found.nobodys) is some(line) { lines.push(line) }
+  lines.push(order_line(terms, found.plan))
   for job, action in found.actions {
     lines.push("  {terms.jobs[job].name}: {verb(action)}. {reason(terms, found, job)}")
   }

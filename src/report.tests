@@ -3,8 +3,8 @@ import ./samples { SampleJob, snapshot_of, terms_of }
 const tower = SampleJob { name: "tower", held: 30, maximum: 40 }
 const bridge = SampleJob { name: "bridge", held: 10, maximum: 45 }
 
-fn explained(free: planner.Space, jobs: [SampleJob]) -> List<Text> {
-  (terms, snapshot) = (terms_of(jobs), snapshot_of(free, jobs))
+fn explained(free: planner.Space, jobs: [SampleJob], listed: [ledger.Listed] = []) -> List<Text> {
+  (terms, snapshot) = (terms_of(jobs), Snapshot { ..snapshot_of(free, jobs), listed })
   explanation(terms, snapshot, assessment.assess(terms, snapshot)).lines().map(line => "{line}")
 }
 
@@ -33,6 +33,28 @@ test "explains the jobs that have no place in the order" {
       "  bridge: pause. It is 2 B OVER ITS MAXIMUM of 45 B, and needs a new one.",
       "  tower: finished. It left 0 B behind.",
     ]
+}
+
+fn listed(inode: Int, bytes: planner.Space, path: Str) -> ledger.Listed {
+  ledger.Listed { inode, bytes, path }
+}
+
+test "says how much is nobody's, and names the first of the largest files" {
+  files = [listed(5, 4, "/s/z"), listed(6, 1, "/s/a"), listed(7, 4, "/s/n"), listed(5, 4, "/s/m")]
+  expect explained(15, [tower], each(files, files.reversed()))[..3] == [
+    "Room: 15 B. The disk has 15 B free, less a reserve of 0 B.",
+    "Nobody's: 9 B in the scratch folder, which isn't expected to come free. The largest file is /s/m.",
+    "Finishing order: tower.",
+  ]
+}
+
+test "says nothing of files that take no space, or that are a job's" {
+  expect explained(15, [tower], [listed(5, 0, "/s/empty"), listed(0, 30, "/s/towers")])
+    == explained(15, [tower])
+}
+
+test "the name of a file that's nobody's can't start a line" {
+  expect explained(15, [tower], [listed(5, 1, "/s/a\nb")])[2] == "Finishing order: tower."
 }
 
 test "lists the largest files first, and a name can't start a line" {

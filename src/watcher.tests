@@ -3,7 +3,13 @@ import system { FakeStdout }
 import ./procfs { ProcessId }
 import ./samples { SampleJob, snapshot_of, terms_of }
 
-shared type Night { free: Int, jobs: List<SampleJob>, speeds: List<Int>, may_signal: Bool = true }
+shared type Night {
+  free: Int,
+  jobs: List<SampleJob>,
+  speeds: List<Int>,
+  may_signal: Bool = true,
+  listed: List<ledger.Listed> = [],
+}
 
 Night is Host {
   fn look(edit self) -> Host.look {
@@ -21,7 +27,7 @@ Night is Host {
       if job.stage is :gone { @free += replace(edit job.held, 0) }
     }
 
-    :ok(snapshot_of(@free, @jobs))
+    :ok(Snapshot { ..snapshot_of(@free, @jobs), listed: @listed })
   }
 
   fn pause(edit self, process: ProcessId) fails system.FsError {
@@ -55,6 +61,21 @@ test "each choice is explained once" {
   expect log().count("bridge: pause.") == 1 and log().count("bridge: resume.") == 1
   expect log().count("Room: ") == 3
   expect log().ends_with("Every job has finished.\n\n")
+}
+
+test "a change in nobody's files alone isn't explained" {
+  _ = tasks.all(
+    () => watch_for(1h),
+    () => {
+      _ = tasks.sleep(2.5s)
+      Host.listed = [ledger.Listed { inode: 9, bytes: 3, path: "/s/mesh" }]
+      _ = tasks.sleep(2s)
+      Host.listed = [ledger.Listed { inode: 8, bytes: 4, path: "/s/soil" }]
+    },
+  )
+
+  expect log().count("Room: ") == 3
+  expect log().count("Nobody's: ") == 2 and log().count("Nobody's: 4 B") == 2
 }
 
 test "a watcher that's stopped resumes nothing, and the next one carries on" {

@@ -13,6 +13,13 @@ MOVED = """
 """
 
 
+def nobodys_line(total, largest):
+    return (
+        f"\nNobody's: {total} in the scratch folder, which isn't expected to come free."
+        f" The largest file is {os.path.realpath(largest)}.\n"
+    )
+
+
 def test_a_night_of_files_that_no_look_finds_with_their_job(step, has_folders):
     empty_scratch()
     code = f"checkpoint()\nfor part in range(30): {step}"
@@ -39,7 +46,38 @@ def test_a_night_of_files_that_no_look_finds_with_their_job(step, has_folders):
     first, after_a, after_deleting, *_ = log_of(watcher, 0).split("\n\n")
     expect_in(first, "Room: 40.0 MiB.", "b: pause.")
     expect_in(after_a, "Room: 10.0 MiB.", "NO FINISHING ORDER", "a: finished.", "b: keep paused.")
+    expect_in(after_a, "The jobs hold 0 B", nobodys_line("30.0 MiB", "scratch/a.0"))
     expect_in(after_deleting, "Room: 40.0 MiB.", "b: resume.")
+    expect("Nobody's" not in first + after_deleting, first + after_deleting)
+
+
+def test_an_input():
+    empty_scratch()
+    os.mkdir("scratch/a")
+    a = Job("a", "32M", """
+write("scratch/mesh", 8).close()
+os.link("scratch/mesh", "scratch/mesh2")
+write("scratch/sparse", 0).truncate(1 << 30)
+file = open("scratch/mesh")
+checkpoint()
+file = open("scratch/mesh", "a")
+checkpoint()
+""")
+
+    def plan_with(maximum, code):
+        folder = ["--folder", "a", "scratch/a"]
+        return plan("--job", "a", str(a.pid), maximum, *folder, "--allowance", "40M", code=code)
+
+    line = nobodys_line("8.0 MiB", "scratch/mesh")
+    expect_in(plan_with("32M", 0), "Room: 32.0 MiB.", "The jobs hold 0 B", line, "a: keep running.")
+    expect_in(plan_with("33M", 1), "NO FINISHING ORDER")
+    expect_in(plan(*a.option), line)
+
+    a.go_on()
+    a.await_checkpoint()
+    report = plan_with("33M", 0)
+    expect_in(report, "Room: 32.0 MiB.", "It holds 8.0 MiB and may write 25.0 MiB more")
+    expect("Nobody's" not in report, report)
 
 
 def draw_tree(draw, job_folders):
@@ -99,10 +137,17 @@ checkpoint()
     owned = written + [name for folder in folders for name in names_in(folder)]
     taken = space_of(owned + names_in("scratch"))
     expect_in(report, f"Room: {size((1000 << 10) - taken)}.", f"The jobs hold {size(space_of(owned))}")
+    nobodys = [name for name in names_in("scratch") if space_of(owned + [name]) > space_of(owned)]
+    if nobodys:
+        largest = min(nobodys, key=lambda name: (-space_of([name]), name))
+        expect_in(report, nobodys_line(size(space_of(nobodys)), largest))
+    else:
+        expect("Nobody's" not in report, report)
     os.chdir("..")
 
 
 test_a_night_of_files_that_no_look_finds_with_their_job(CLOSED, has_folders=False)
 test_a_night_of_files_that_no_look_finds_with_their_job(MOVED, has_folders=True)
+test_an_input()
 for seed in range(60):
     test_a_drawn_tree(seed)
