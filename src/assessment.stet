@@ -3,7 +3,7 @@ import ./host { Snapshot }
 import ./ledger
 import ./planner { JobId, Outlook, Plan, Space }
 
-pub data JobTerms { name: Text, maximum: Space }
+pub data JobTerms { name: Text, maximum: Space, has_folder: Bool = false }
 
 pub data Terms {
   jobs: List<JobTerms>,

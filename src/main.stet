@@ -34,7 +34,8 @@ fn plan(given: Options) -> Ending {
   var machine = Linux.attach(given)
   snapshot = machine.snapshot()
   found = assessment.assess(terms, snapshot)
-  io.write_stdout(report.explanation(terms, snapshot, found) + report.largest_files(terms, found))
+  explanation = report.explanation(terms, snapshot, found) + report.folder_warning(terms)
+  io.write_stdout(explanation + report.largest_files(terms, found))
   unfinished = found.actions.count(action => action != :finished)
   if found.plan.order.size == unfinished { :success } else { :not_all_can_finish }
 }

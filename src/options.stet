@@ -15,7 +15,7 @@ pub data Options {
   scratch: cli.File,  // the folder whose files the jobs remove as they finish
   jobs: List<(Text, Pid, Amount)>,  // a job, its top process, and the most that its files will take
   folders: List<(Text, cli.File)>,  // a folder in which every file is that job's
-  allowance: Amount?,  // the most that all the jobs' files may take, as under a quota
+  allowance: Amount?,  // the most that the jobs' files and the scratch folder's may take
   reserve: Amount = Amount { bytes: 100 << 20 },  // how much of the disk to keep free
   interval: Duration = 1s,  // how long a watch waits between looks
 }
@@ -56,6 +56,11 @@ pub fn Options.terms(self) -> Terms {
     }
   }
 
-  jobs = @jobs.map(((name, _, maximum)) => JobTerms { name, maximum: maximum.bytes })
+  jobs = @jobs.map(((name, _, maximum)) => JobTerms {
+    name,
+    maximum: maximum.bytes,
+    has_folder: @folders.any(folder => folder.0 == name),
+  })
+
   Terms { jobs, allowance: @allowance?.bytes, reserve: @reserve.bytes }
 }

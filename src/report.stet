@@ -100,6 +100,16 @@ pub fn explanation(terms: Terms, snapshot: Snapshot, found: Assessment) -> Text 
   joined(lines)
 }
 
+// Is empty if every job has a folder.
+pub fn folder_warning(terms: Terms) -> Text {
+  without = terms.jobs.filter(job => not job.has_folder).map(job => job.name)
+  if without.is_empty() { return "" }
+  joined([
+    "No --folder for {without.join(", ")}:"
+      + " a file that's closed between looks can't be charged to its job.",
+  ])
+}
+
 fn file_line(terms: Terms, found: Assessment, file: ledger.File) -> Text {
   charge = file.charge
   fate: Text = match file.fate {

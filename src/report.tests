@@ -57,6 +57,16 @@ test "the name of a file that's nobody's can't start a line" {
   expect explained(15, [tower], [listed(5, 1, "/s/a\nb")])[2] == "Finishing order: tower."
 }
 
+test "names the jobs that have no folder, as they were listed" {
+  var terms = terms_of([tower, SampleJob { ..tower, name: "school" }, bridge])
+  terms.jobs[1].has_folder = true
+  expect folder_warning(terms)
+    == "No --folder for tower, bridge: a file that's closed between looks can't be charged to its job.\n"
+
+  for edit job in terms.jobs { job.has_folder = true }
+  expect folder_warning(terms) == ""
+}
+
 test "lists the largest files first, and a name can't start a line" {
   terms = terms_of([bridge, tower])
   var snapshot = snapshot_of(15, [bridge, tower])

@@ -239,7 +239,9 @@ fn Watcher.act_on(edit self, snapshot: Snapshot, now: MonotonicTime) {
   }
 
   if round != @latest and round != (Round { ..@latest, actions: @latest.actions.map(settled) }) {
-    @say(report.explanation(@terms, snapshot, found) + round.failures.join(""))
+    is_first = @latest.actions.is_empty()
+    warning: Text = if is_first { report.folder_warning(@terms) } else { "" }
+    @say(report.explanation(@terms, snapshot, found) + warning + round.failures.join(""))
   }
 
   @paused = snapshot.members.filter(

@@ -63,6 +63,12 @@ test "each choice is explained once" {
   expect log().ends_with("Every job has finished.\n\n")
 }
 
+test "only the first explanation names the jobs that have no folder" {
+  _ = watch_for(1h)
+  expect log().cut_text("\n\n").0.contains("\nNo --folder for bridge, tower: ")
+  expect log().count("No --folder") == 1
+}
+
 test "a change in nobody's files alone isn't explained" {
   _ = tasks.all(
     () => watch_for(1h),

@@ -51,6 +51,7 @@ checkpoint()
 os.symlink("scratch/school", "shortcut")
 in_folder = [*school.option, "--folder", "school", "shortcut"]
 expect_in(plan(*in_folder), "It holds 3.0 MiB", "(2 of 2)", "school/b: freed after school")
+expect_in(plan(*tower.option, *in_folder, *bridge.option), "No --folder for tower, bridge: ")
 expect_in(plan(*in_folder, *tower.option, "--folder", "tower", "scratch", code=2), "overlap")
 expect_in(plan(*school.option, "--folder", "typo", "scratch", code=2), "no job named typo")
 expect_in(plan(*school.option, "--folder", "school", "/proc", code=2), "isn't on the scratch")

@@ -43,12 +43,15 @@ def test_a_night_of_files_that_no_look_finds_with_their_job(step, has_folders):
             os.unlink(f"scratch/a.{part}")
     wait_until("b resumes", lambda: not is_stopped(b.pid))
     b.kill()
-    first, after_a, after_deleting, *_ = log_of(watcher, 0).split("\n\n")
+    log = log_of(watcher, 0)
+    first, after_a, after_deleting, *_ = log.split("\n\n")
     expect_in(first, "Room: 40.0 MiB.", "b: pause.")
     expect_in(after_a, "Room: 10.0 MiB.", "NO FINISHING ORDER", "a: finished.", "b: keep paused.")
     expect_in(after_a, "The jobs hold 0 B", nobodys_line("30.0 MiB", "scratch/a.0"))
     expect_in(after_deleting, "Room: 40.0 MiB.", "b: resume.")
     expect("Nobody's" not in first + after_deleting, first + after_deleting)
+    expect(("No --folder for a, b:" in first) != has_folders, log)
+    expect(log.count("No --folder") == (0 if has_folders else 1), log)
 
 
 def test_an_input():
@@ -71,13 +74,13 @@ checkpoint()
     line = nobodys_line("8.0 MiB", "scratch/mesh")
     expect_in(plan_with("32M", 0), "Room: 32.0 MiB.", "The jobs hold 0 B", line, "a: keep running.")
     expect_in(plan_with("33M", 1), "NO FINISHING ORDER")
-    expect_in(plan(*a.option), line)
+    expect_in(plan(*a.option), line, "\nNo --folder for a: ")
 
     a.go_on()
     a.await_checkpoint()
     report = plan_with("33M", 0)
     expect_in(report, "Room: 32.0 MiB.", "It holds 8.0 MiB and may write 25.0 MiB more")
-    expect("Nobody's" not in report, report)
+    expect("Nobody's" not in report and "No --folder" not in report, report)
 
 
 def draw_tree(draw, job_folders):
