@@ -2,9 +2,11 @@
 """Has jobs change while the watcher is in the middle of a look."""
 import contextlib
 import glob
+import itertools
 import os
 import signal
-from harness import Job, await_looks, expect, expect_in, is_stopped, log_of, wait_until, watch
+from harness import Job, await_looks, empty_scratch, expect, expect_in
+from harness import is_stopped, log_of, wait_until, watch
 
 
 def is_inside(watcher, folder):
@@ -45,6 +47,47 @@ def test_a_job_that_writes_its_results_and_ends_during_a_look():
     expect_in(log, "tower: finished. It left 8.0 MiB behind.")
 
 
+def rename_file(source, target):
+    os.rename(f"{source}/run/mesh", f"{target}/run/mesh")
+
+
+def rename_folder(source, target):
+    os.rename(f"{source}/run", f"{target}/run")
+    os.mkdir(f"{source}/run")
+
+
+def link_and_remove(source, target):
+    os.link(f"{source}/run/mesh", f"{target}/run/mesh")
+    os.unlink(f"{source}/run/mesh")
+
+
+def test_a_file_that_is_moved_during_a_look(move):
+    """It goes each way between a folder that the look has passed, one that it hasn't, and a job's."""
+    empty_scratch()
+    places = ["scratch/early", "scratch/tower", "scratch/very-late"]
+    for place in places:
+        os.makedirs(f"{place}/run")
+    os.mkdir("scratch/middle")
+    for number in range(5_000):
+        open(f"scratch/middle/{number}", "w").close()
+    tower = Job("tower", "0", 'write("scratch/early/run/mesh", 8).close(); checkpoint()')
+    bridge = Job("bridge", "9M", "checkpoint()")
+    options = [*tower.option, *bridge.option, "--folder", "tower", "scratch/tower"]
+    watcher = watch(*options, "--allowance", "10M")
+    wait_until("bridge is paused", lambda: is_stopped(bridge.pid))
+
+    for source, target in itertools.pairwise(places[at] for at in [0, 2, 0, 1, 2, 1, 0]):
+        await_looks(watcher)
+        wait_until("the look is halfway", lambda: hold_inside(watcher, "scratch/middle"))
+        move(source, target)
+        watcher.send_signal(signal.SIGCONT)
+    await_looks(watcher)
+    bridge.kill()
+    tower.kill()
+    log = log_of(watcher, 0)
+    expect("bridge: resume" not in log, f"{move.__name__}: 8 of the 10 MiB were taken:\n{log}")
+
+
 # Each of these ends the thread or the process that runs it, and has another go on with step(left).
 HANDOVERS = {
     "child": "os._exit(0) if os.fork() else step(left)",
@@ -74,5 +117,8 @@ step(200)
 
 
 test_a_job_that_writes_its_results_and_ends_during_a_look()
+for move in rename_file, rename_folder, link_and_remove:
+    test_a_file_that_is_moved_during_a_look(move)
+empty_scratch()
 for name, handover in HANDOVERS.items():
     test_a_job_is_watched_until_its_last_step(name, handover)
