@@ -139,10 +139,12 @@ pub fn Linux.snapshot(edit self) -> Snapshot {
   roll = @call_roll()
   var found = Survey { volume: copy @volume, began: Clock.now() }
   if @trail is some(trail) { trail.recall(edit found) }
-  for folder in @folders { found.add_folder(folder.job, folder.real_path) }
 
-  // This comes before the open files, so that one which a job has just opened isn't nobody's.
-  scratch = listing.list_scratch(@volume, @folders)
+  // The listing spans the jobs' folders, since a file may be moving into one or out of it. The open
+  // files come after it, so that one which a job has just opened isn't taken for nobody's.
+  begun = listing.list_scratch(@volume, @folders)
+  for folder in @folders { found.add_folder(folder.job, folder.real_path) }
+  scratch = begun.rechecked(@volume, @folders)
   for (job, thread) in roll.threads { found.add_member(job, thread) }
   for pid in roll.outsiders { found.add_outsider(pid) }
   if edit @trail is some(trail) { trail.follow(edit found) }
