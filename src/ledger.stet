@@ -197,6 +197,8 @@ pub fn nobodys(listed: [Listed], files: [File]) -> List<Listed> {
   charged = Set.of(files.map(file => file.charge.inode))
   var chosen = Map<Inode, Listed>()
   for name in listed {
+    invariant every inode, one in chosen { one.inode == inode }
+
     if charged.has(name.inode) { continue }
     if chosen.get(name.inode) is some(rival) and rival.comes_before(name) { continue }
     chosen[name.inode] = name
