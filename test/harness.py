@@ -70,8 +70,8 @@ class Job:
             os.killpg(self.pid, signal.SIGKILL)
 
 
-def plan(*options, code=0):
-    command = [PROGRAM, "plan", "scratch", "--reserve", "0", *options]
+def plan(*options, code=0, reserve=("--reserve", "0")):
+    command = [PROGRAM, "plan", "scratch", *reserve, *options]
     done = subprocess.run(command, capture_output=True, text=True, timeout=60)
     expect(done.returncode == code, done)
     return done.stdout + done.stderr

@@ -124,6 +124,11 @@ expect_in(plan(*threaded.option), "threaded: keep running. It holds 2.0 MiB")
 # With no allowance, the disk is the limit.
 expect_in(plan("--job", "huge", str(tower.pid), str(2**63 - 1), code=1), "NO FINISHING ORDER")
 
+# The reserve is 100M unless it's given. This job has no more to write, so it fits on any disk.
+idle = Job("idle", "0", "checkpoint()")
+expect_in(plan(*idle.option, reserve=()), "less a reserve of 100.0 MiB")
+expect_in(plan(*idle.option, reserve=("--reserve", "7M")), "less a reserve of 7.0 MiB")
+
 expect_in(plan("--job", "a", "99999999", "1M", code=2), "a: no process 99999999 is running")
 expect_in(plan("--job", "a", str(os.getpid()), "1M", code=2), "would pause this watcher")
 expect_in(plan(*tower.option, "--job", "b", str(tower.pid), "1M", code=2), "a process in common")
