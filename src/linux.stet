@@ -135,6 +135,14 @@ pub fn Linux.snapshot(edit self) -> Snapshot {
     Survey.record never called and listing.list_scratch never called
   }
 
+  // The free space is read before the look and after it, and neither reading is overstated.
+  claim before procfs.living() { Volume.free_space.calls.size == 1 }
+  claim before Survey.record { Volume.free_space.calls.size == 1 }
+  claim if succeeds {
+    Volume.free_space.calls.size == 2
+      and every Volume.free_space(_) returned reading { result.free <= reading }
+  }
+
   free_before = @volume.free_space()
   roll = @call_roll()
   var found = Survey { volume: copy @volume, began: Clock.now() }
