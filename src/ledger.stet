@@ -194,16 +194,15 @@ pub fn nobodys(listed: [Listed], files: [File]) -> List<Listed> {
       or result.any(one => one.inode == name.inode and one.bytes >= name.bytes)
   }
 
-  charged = Set.of(files.map(file => file.charge.inode))
   var chosen = Map<Inode, Listed>()
   for name in listed {
     invariant every inode, one in chosen { one.inode == inode }
 
-    if charged.has(name.inode) { continue }
     if chosen.get(name.inode) is some(rival) and rival.comes_before(name) { continue }
     chosen[name.inode] = name
   }
 
+  for file in files { _ = chosen.swap_remove(file.charge.inode) }
   chosen.values()
 }
 

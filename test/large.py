@@ -12,3 +12,13 @@ for number in range(50):
     options += [*Job(name, "1M", "checkpoint()").option, "--folder", name, folder]
 
 expect_in(plan(*options, "--allowance", "2M"), "job1: keep running", "job2: pause", "(10 of 50000)")
+
+# As many again are nobody's, and one of those takes half the allowance.
+for number in range(50):
+    os.mkdir(f"scratch/old{number}")
+    for file in range(1000):
+        open(f"scratch/old{number}/{file}", "w").close()
+with open("scratch/old49/999", "wb") as file:
+    file.write(os.urandom(1 << 20))
+
+expect_in(plan(*options, "--allowance", "2M"), "job1: pause", "Nobody's: 1.0 MiB", "(10 of 50000)")
