@@ -35,28 +35,44 @@ Finishing order: tower, bridge.
 |-|-|
 | `SCRATCH` | The folder whose files the jobs remove as they finish. Its file system is the one that's watched. Files elsewhere on it count, but aren't expected to come free. |
 | `--job NAME PID MAXIMUM` | A job, its top process, and the most that its files take at once, including logs, results and files that it shares with another job. Leave some slack: a job that passes it is paused. `1G` is 1024 `M`. |
-| `--folder NAME FOLDER` | Every file in it is that job's. Give one if you can. Without it, a file is only found if the job has it open at some look. |
-| `--allowance SIZE` | The most that the jobs may take together, as under a quota. The disk's free space is always a limit too. |
+| `--folder NAME FOLDER` | Every file in it is that job's. Give one if you can. Without it, a file is only charged to the job if it has it open at some look. |
+| `--allowance SIZE` | The most that the jobs' files and the rest of the scratch folder's may take together, as under a quota. The disk's free space is always a limit too. |
 | `--reserve SIZE` | How much of the disk to keep free. The default is `100M`. |
 | `--interval TIME` | The wait between looks. The default is `1s`. |
 
 It exits with 0 if all went well, 1 if `plan` finds that not every job can finish, and 2 for trouble.
 
+**A file in the scratch folder that's charged to no job is nobody's.** That includes inputs, and files from
+before the watch. Nobody's files count against the allowance, lessen no job's need, and aren't expected to come
+free:
+
+```text
+Nobody's: 30.0 MiB in the scratch folder, which isn't expected to come free. The largest file is /scratch/a.0.
+```
+
+So a job with no `--folder` may be paused though it would have fitted. What it closes between looks takes room as
+nobody's, while its whole maximum is still set aside. The cure is to give it a `--folder` that has all its files.
+Removing files that aren't needed also makes room, at the next look. **A file that's missed outside the scratch
+folder still isn't counted** against the allowance, though the disk's free space shows it.
+
 **If you stop the watcher, paused jobs stay paused.** It prints the commands that resume them, or you can
-start it again, with new maximums if you like. The new watch doesn't know of closed files outside the
-`--folder`s, or of what finished jobs left, so take those off the allowance and the maximums.
-Start the jobs with `setsid`, as above. Otherwise Linux
-may hang up a paused job when you log out.
+start it again, with new maximums if you like. The new watch doesn't know whose the closed files outside the
+`--folder`s are, so take those off the maximums. In the scratch folder they count as nobody's, as does what
+finished jobs left. Take any that are elsewhere off the allowance.
+Start the jobs with `setsid`, as above. Otherwise Linux may hang up a paused job when you log out.
 
 **A file that's renamed or moved stays its job's, if the watcher can follow it.** It follows renames
 between the folders that hold the jobs' files, and otherwise searches the 50,000 nearest names. A file that
-it doesn't find is missing from its job's total and from the allowance, though the disk's free space still
-shows it. To be sure of a job's results, give the folder that they go to as a second `--folder`. Otherwise:
+it doesn't find is missing from its job's total. It's nobody's if it's in the scratch folder, and elsewhere only
+the disk's free space shows it. To be sure of a job's results, give the folder that they go to as a second
+`--folder`. Otherwise:
 - A file is listed as "Not counted" if it's moved beyond the search, or if it leaves its job's folder for
   an unfamiliar one before any look has seen it.
-- A file is missed without a word if it's outside the job's folders and no look finds it open, or if it's
-  moved by a hard link and a removal. So may one be that moves while the kernel's reports are overflowing,
-  or from a folder that isn't reported on yet.
+- A file is left out of its job's total without a word if it's outside the job's folders and no look finds it
+  open, or if it's moved by a hard link and a removal. So may one be that moves while the kernel's reports are
+  overflowing, or from a folder that isn't reported on yet.
+
+A look can also miss a file in the scratch folder that's moved more than once while it's looking.
 
 Run one watcher for each disk. It can't hold back a job's processes on other machines. It goes by the
 blocks and the device that `stat` reports, which mislead with snapshots, clones and Btrfs subvolumes.
@@ -64,11 +80,15 @@ blocks and the device that `stat` reports, which mislead with snapshots, clones 
 ## What's proved
 The proofs start from what a look reports: the processes, the files and the free space. They end at the
 signals that the kernel is asked to send. Of the look itself, it's only proved that it reads the processes
-before it measures any file. For any such report:
+before it measures any file, and that it reports no more free space than it read before them or after.
+For any such report:
 
 **Counting.**
 - Each file that a job was seen to own is counted exactly once. It's charged to its folder's job, or else a
   writer. What a living job writes is charged to a living job, unless it's in a finished job's folder.
+- Each other file that was listed in the scratch folder is counted exactly once, as nobody's, and no file is
+  counted as both. Nobody's files come off the allowance alone, and no order counts on their space. Listing them
+  is only tested.
 - An order counts on a file's space exactly if it has no more names than were seen in the scratch folder, no
   outsider was seen holding it, and its job is still alive. It does so once, and only after every living job
   that was seen with the file.
@@ -97,9 +117,10 @@ And the program never deletes or changes a file, and sends no signal but stop an
 
 ## What's only tested
 - **Against real processes:** reading the command line, finding a job's processes and files and their allocated
-  space, following renames, that a signal stops or resumes its process, restarts, and a lost log. That covers
-  each way of opening or mapping a file, deleted files that an outsider keeps, folders that are removed, jobs
-  that fork or end during a look, and pausing a long write, a traced job or a shell with job control.
+  space, listing the scratch folder, following renames, that a signal stops or resumes its process, restarts,
+  and a lost log. That covers each way of opening or mapping a file, deleted files that an outsider keeps,
+  folders that are removed, jobs that fork or end during a look, files that are moved during one, drawn trees of
+  files and links, the default reserve, and pausing a long write, a traced job or a shell with job control.
 - **Against real free space:** a watch as an outside writer takes the room and gives it back. That's on
   `/dev/shm`, with a reserve that leaves 30 MiB. A disk that really fills is only simulated.
 - **Without root's rights:** measuring and watching, and what can't be examined. Under root the test gives up
@@ -108,8 +129,9 @@ And the program never deletes or changes a file, and sends no signal but stop an
 - **Over drawn nights,** against separate books that try every order: that the running jobs fit after each
   round, that jobs which keep to their maximums don't overdraw the room, that all finish if they can, that the
   log says so when there's no order, and that the watcher wakes in time to end a wait. The nights have jobs
-  that shrink and grow again, pass their maximums, share a file or leave results, and an allowance, an outside
-  writer, signals by hand and slow freeing. Slow freeing is tested only in simulation.
+  that shrink and grow again, pass their maximums, share a file or leave results or unseen files, and an
+  allowance, inputs, an outside writer, signals by hand and slow freeing. Slow freeing is tested only in
+  simulation.
 - The wording of the explanations.
 
 Sums and indexes are checked as the program runs. If one failed, the watcher would exit and leave the jobs
