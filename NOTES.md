@@ -1,11 +1,7 @@
 # Notes
 
 ## Open questions
-- **Should a deleted file that's nobody's count while an outsider holds it?** It doesn't, since it's no longer
-  under the scratch folder. A quota would still count it, and the disk's free space does.
-- **Should a file that keeps moving hold the jobs back?** Linux can't list a tree at one instant. A file that's
-  moved once during a look is found, but one that's moved again in the same look can be missed, and a job may
-  then resume until the next. Waiting for a look in which no folder changes could pause the jobs all night.
+None.
 
 ## Rules that must always hold
 1. The jobs that are left running can all reach their maximums at once without using up the room. There are
@@ -14,16 +10,24 @@
      when a snapshot keeps them.
    - Room isn't set aside twice for a file that something else holds too. A job may delete that file, which
      frees nothing, and write a new one.
-2. A paused job resumes only when the stated maximums leave a workable finishing order.
-3. The watcher says that there's no order exactly when there is none. The exception is a shared file whose
-   charge hasn't yet passed on. It lessens only the charged job's need, so the watcher may say that there's no
-   order, and leave the jobs paused, though one would work once the next holder was charged.
+2. A paused job resumes only when the stated maximums, and what the jobs keep, leave a workable finishing order.
+3. The watcher says that there's no order exactly when there is none. It never makes one up, but there are two
+   exceptions in which it may miss one, and leave the jobs paused:
+   - A shared file whose charge hasn't yet passed on lessens only the charged job's need, though an order might
+     work once the next holder was charged.
+   - Over 10 living jobs have `--keeps`, and jobs share a scratch file.
 4. While there's an order, some job is running.
 5. Each file is counted once, by allocated space, however many processes hold it. It's a job's or nobody's,
    and never both.
 6. The watcher never deletes or changes a file, and does nothing to a process but pause and resume it.
 7. No process outside the listed jobs is paused or resumed.
 8. No paused job resumes into allowance that a file in the scratch folder has already taken, whoever wrote it.
+   The exception is a file that's moved more than once in a look, which that look can miss.
+9. While there's an order, no job runs if what it's expected to leave would cost the others theirs. As in rule 1,
+   for up to 10 seconds the room may include blocks that were just deleted.
+10. Once there's an order, every job finishes, whichever of the running ones ends first, provided that each keeps
+    to what was stated, its files are its own and are seen, and nothing else takes room.
+11. With as much more room as "Short by" asks for, there's an order.
 
 ## Other rules
 - A job is the named process, its descendants, and any process group or session that one of them
@@ -37,6 +41,9 @@
 - Every regular file under the scratch folder, on its file system, that's charged to no job is nobody's, until
   it becomes a job's. Nobody's files count against the allowance at every look, lessen no job's need and aren't
   expected to come free. They aren't taken off the disk's free space, which already shows them.
+- A deleted file that was nobody's doesn't count against the allowance, even while an outsider holds it. The
+  disk's free space still shows it.
+- A file that keeps moving doesn't hold the jobs back. If a look misses it, a job may resume until the next.
 - While nobody's files take any space, each explanation gives their total and the largest, or of equals the first
   by path. A change in that line alone prints no new explanation. "The jobs hold" leaves them out.
 - `plan` and a watch's first explanation name the jobs that have no `--folder`, as they were listed.
@@ -60,11 +67,26 @@
 - A file is expected to come free when every job that holds it has finished, unless it has a name
   outside the scratch folder, or a process outside the jobs is seen to have it open.
 - What a finished job leaves behind counts against the allowance for the rest of that watch.
-- The order assumes that all that a job has yet to write is scratch. If a job leaves large results behind, an
-  order can vanish later, and the watcher then says so.
+- `--keeps` is refused, with exit code 2 and before any signal, for an unknown job, for a job that already has
+  one, or above the job's maximum.
+- An order expects a job to leave its `--keeps`, which is 0 if it has none, or its files with a name outside the
+  scratch folder if those take more. To that it adds the job's other files that aren't expected to come free by
+  that turn, up to its maximum in all. A file with a name that wasn't seen with any job is taken to have one outside.
+- Once a job has finished, only what it left counts. If that's more than was expected, an order can vanish, and
+  the watcher then says so. If it's more than its `--keeps`, its line says by how much. Passing `--keeps` is no
+  reason in itself for a pause, and doesn't change the exit code.
 - A job that passes its maximum is paused, and left out of the order until the watcher is restarted with a larger
   one. Its files still take room, and the other jobs go on if they have an order without it.
-- Running jobs go first in the order, then those with the least left to write, then the first listed.
+- Each place in the order is filled from the jobs that fit there and after which all the rest can still finish.
+  Running jobs go first, then those with the least left to write, then the first listed.
+- Going down the order, a job runs if what it may still write is spare, and the rest would still have an order
+  once it and those already chosen had finished. One that's held back is told that it's for what it keeps if it
+  would fit in what all the chosen jobs leave spare.
+- The line of a living job with `--keeps` ends with it, even if it's 0 or the job is over its maximum.
+- "Short by" is the least extra room that gives an order, including any overdraft, rounded up in its last printed
+  digit. Under rule 3's exceptions it may be more. A change in that line alone prints no new explanation.
+- With no order, a waiting job is told "the most room in sight" only if it needs more than that, which is never
+  less than the present room. That figure allows for what the jobs keep.
 - No job resumes until those that have to pause are seen to have stopped. A process that has been told to
   stop and is waiting in the kernel counts as stopped once it hasn't woken for 2 seconds. So does any that has
   waited that long for a tracer, though `plan` looks only once and takes it for running.
