@@ -3,7 +3,12 @@ import ./host { Snapshot }
 import ./ledger
 import ./planner { JobId, Outlook, Plan, Space }
 
-pub data JobTerms { name: Text, maximum: Space, has_folder: Bool = false }
+pub data JobTerms {
+  name: Text,
+  maximum: Space,
+  keeps: Space? = none,  // the most that its files take once it has finished
+  has_folder: Bool = false,
+}
 
 pub data Terms {
   jobs: List<JobTerms>,

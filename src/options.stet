@@ -15,6 +15,7 @@ pub data Options {
   scratch: cli.File,  // the folder whose files the jobs remove as they finish
   jobs: List<(Text, Pid, Amount)>,  // a job, its top process, and the most that its files will take
   folders: List<(Text, cli.File)>,  // a folder in which every file is that job's
+  keeps: List<(Text, Amount)>,  // the most that a job's files still take once it has finished
   allowance: Amount?,  // the most that the jobs' files and the scratch folder's may take
   reserve: Amount = Amount { bytes: 100 << 20 },  // how much of the disk to keep free
   interval: Duration = 1s,  // how long a watch waits between looks
@@ -26,6 +27,7 @@ pub Options is cli.Cli {
   scratch as "SCRATCH",
   jobs as "--job NAME PID MAXIMUM",
   folders as "--folder NAME FOLDER",
+  keeps as "--keeps NAME SIZE",
   allowance as "--allowance SIZE",
   reserve as "--reserve SIZE"
 }
@@ -56,9 +58,23 @@ pub fn Options.terms(self) -> Terms {
     }
   }
 
+  for (name, size) in @keeps {
+    (_, _, maximum) = @jobs.first_where(job => job.0 == name)
+      else fail Refusal { message: "--keeps: there's no job named {name}" }
+
+    if @keeps.count(each => each.0 == name) > 1 {
+      fail Refusal { message: "{name} has more than one --keeps" }
+    }
+
+    if size.bytes > maximum.bytes {
+      fail Refusal { message: "--keeps: {name} can't keep more than its maximum" }
+    }
+  }
+
   jobs = @jobs.map(((name, _, maximum)) => JobTerms {
     name,
     maximum: maximum.bytes,
+    keeps: @keeps.first_where(each => each.0 == name)?.1.bytes,
     has_folder: @folders.any(folder => folder.0 == name),
   })
 

@@ -1,9 +1,9 @@
 // Explains an assessment in words.
 import printf
-import ./assessment { Action, Assessment, Terms }
+import ./assessment { Action, Assessment, JobTerms, Terms }
 import ./host { Snapshot }
 import ./ledger
-import ./planner { JobId }
+import ./planner { JobId, Space }
 
 const files_listed = 10
 
@@ -77,15 +77,27 @@ fn prospects(terms: Terms, found: Assessment, job: JobId) -> Text {
     + " After {names(terms, ahead)} there will be {size(found.outlook.room_after(ahead))}."
 }
 
+fn leavings(left: Space, keeps: Space?) -> Text {
+  if keeps is some(stated) and left > stated {
+    "It left {size(left)} behind, {size(left - stated)} MORE THAN STATED."
+  } else {
+    "It left {size(left)} behind."
+  }
+}
+
 fn reason(terms: Terms, found: Assessment, job: JobId) -> Text {
   held = ledger.held_by(found.files, job)
-  maximum = terms.jobs[job].maximum
-  if found.actions[job] is :finished { return "It left {size(held)} behind." }
-  if held > maximum {
-    return "It is {size(held - maximum)} OVER ITS MAXIMUM of {size(maximum)}, and needs a new one."
+  JobTerms { maximum, keeps, .. } = terms.jobs[job]
+  if found.actions[job] is :finished { return leavings(held, keeps) }
+
+  standing = if held > maximum {
+    "It is {size(held - maximum)} OVER ITS MAXIMUM of {size(maximum)}, and needs a new one."
+  } else {
+    "It holds {size(held)} and may write {size(maximum - held)} more, "
+      + prospects(terms, found, job)
   }
 
-  "It holds {size(held)} and may write {size(maximum - held)} more, {prospects(terms, found, job)}"
+  if keeps is some(stated) { "{standing} It keeps up to {size(stated)}." } else { standing }
 }
 
 pub fn explanation(terms: Terms, snapshot: Snapshot, found: Assessment) -> Text {

@@ -35,6 +35,23 @@ test "explains the jobs that have no place in the order" {
     ]
 }
 
+test "a living job's line ends with what it keeps" {
+  jobs = [SampleJob { ..bridge, held: 47, keeps: 5 }, SampleJob { ..tower, keeps: 0 }]
+  expect explained(15, jobs)[2..] == [
+    "  bridge: pause. It is 2 B OVER ITS MAXIMUM of 45 B, and needs a new one. It keeps up to 5 B.",
+    "  tower: keep running. It holds 30 B and may write 10 B more, which is set aside for it. It keeps up to 0 B.",
+  ]
+}
+
+test "a finished job's line says if it left more than was stated" {
+  expect explained(15, [SampleJob { ..tower, keeps: 12, stage: :gone }])[2]
+    == "  tower: finished. It left 0 B behind."
+  expect leavings(14, 12) == "It left 14 B behind, 2 B MORE THAN STATED."
+  expect leavings(14, 0) == "It left 14 B behind, 14 B MORE THAN STATED."
+  expect leavings(14, 14) == "It left 14 B behind."
+  expect leavings(14, none) == "It left 14 B behind."
+}
+
 fn listed(inode: Int, bytes: planner.Space, path: Str) -> ledger.Listed {
   ledger.Listed { inode, bytes, path }
 }

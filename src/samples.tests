@@ -7,10 +7,18 @@ import ./procfs { ProcessId }
 
 pub type Stage = running | paused | gone
 
-pub data SampleJob { name: Text = "job", held: Space, maximum: Space, stage: Stage = :running }
+pub data SampleJob {
+  name: Text = "job",
+  held: Space,
+  maximum: Space,
+  keeps: Space? = none,
+  stage: Stage = :running,
+}
 
 pub fn terms_of(jobs: [SampleJob]) -> Terms {
-  Terms { jobs: jobs.map(job => JobTerms { name: job.name, maximum: job.maximum }) }
+  Terms {
+    jobs: jobs.map(job => JobTerms { name: job.name, maximum: job.maximum, keeps: job.keeps }),
+  }
 }
 
 pub fn snapshot_of(free: Space, jobs: [SampleJob]) -> Snapshot {
