@@ -60,19 +60,40 @@ spec fn room_with(free: Int, terms: Terms, files: [ledger.File], nobodys: [ledge
   min(on_disk, allowance - files.sum(file => file.charge.bytes) - nobodys.sum(file => file.bytes))
 }
 
+// What a job is expected to leave, once it has finished along with those that `done` marks.
+spec fn left_behind(
+  job: JobId,
+  done: [Bool],
+  terms: Terms,
+  snapshot: Snapshot,
+  files: [ledger.File],
+) -> Int {
+  stated = terms.jobs.get(job) else return 0
+  living = snapshot.members.map(member => member.job)
+  results = ledger.named_elsewhere_by(job, files)
+  others = ledger.charged_to(job, files)
+    - results
+    - files.sum(file => ledger.given_back(file, job, living, done))
+
+  min(max(stated.keeps else 0, results) + others, stated.maximum)
+}
+
 spec fn room_after(
-  done: [JobId],
+  finished: [JobId],
   terms: Terms,
   snapshot: Snapshot,
   files: [ledger.File],
   nobodys: [ledger.Listed],
 ) -> Int {
-  living = snapshot.members.map(member => member.job)
-  max(
-    room_with(snapshot.free, terms, files, nobodys)
-      + files.sum(file => ledger.given_back(file, living, done)),
-    0,
-  )
+  jobs = range_list(0, terms.jobs.size)
+  done = jobs.map(job => finished.has(job))
+  change = jobs.sum(job => if finished.has(job) {
+    ledger.charged_to(job, files) - left_behind(job, done, terms, snapshot, files)
+  } else {
+    0
+  })
+
+  max(room_with(snapshot.free, terms, files, nobodys) + change, 0)
 }
 
 spec fn left_to_write(job: JobId, terms: Terms, files: [ledger.File]) -> Int {
@@ -114,7 +135,9 @@ fn outlook_of(
 ) -> Outlook {
   claim result.room == room_with(snapshot.free, terms, files, nobodys)
   claim every done: [JobId] {
-    planner.room_once(result, done) == room_after(done, terms, snapshot, files, nobodys)
+    if done.all(job => is_owed_a_turn(job, terms, snapshot, files)) {
+      planner.room_once(result, done) == room_after(done, terms, snapshot, files, nobodys)
+    }
   }
 
   claim result.jobs.size == terms.jobs.size
@@ -124,19 +147,25 @@ fn outlook_of(
       and (not job.wants_turn or job.need == left_to_write(id, terms, files))
   }
 
+  to_come = ledger.scratch_to_come(files, snapshot.members.map(member => member.job))
   var jobs = List<planner.Job>()
   for id, job in terms.jobs {
     need = job.maximum - ledger.held_by(files, id)
     wants_turn = need >= 0 and not has_finished(snapshot, id)
-    is_paused = has_paused_process(snapshot, id)
-    jobs.push(planner.Job { wants_turn, need: if wants_turn { need } else { 0 }, is_paused })
+    jobs.push(planner.Job {
+      wants_turn,
+      need: if wants_turn { need } else { 0 },
+      is_paused: has_paused_process(snapshot, id),
+      scratch: to_come.filter(each => each.job == id).map(each => each.scratch),
+      results_to_come: if job.keeps is some(keeps) {
+        max(keeps - ledger.results_of(files, id), 0)
+      } else {
+        0
+      },
+    })
   }
 
-  Outlook {
-    room: terms.room(snapshot.free, files, nobodys),
-    jobs,
-    scratch: ledger.scratch_to_come(files, snapshot.members.map(member => member.job)),
-  }
+  Outlook { room: terms.room(snapshot.free, files, nobodys), jobs }
 }
 
 fn action_for(job: JobId, snapshot: Snapshot, runners: [JobId]) -> Action {

@@ -65,3 +65,38 @@ test "a job that writes to a finished job's file is charged for it" {
   snapshot.sightings = [ledger.Sighting { ..taken_over, job: 0 }, taken_over]
   expect assess(terms_of(jobs), snapshot).actions == [:finished, :keep_running]
 }
+
+// Job 0 has one file, and 60 bytes of room without it.
+fn room_after_leaving(job: SampleJob, fate: ledger.Fate) -> Int {
+  var snapshot = snapshot_of(60 - job.held, [job])
+  if fate is :named_elsewhere { snapshot.sightings[0].links = 1 }
+  if fate is :held_by_outsider { snapshot.held_by_outsiders.add(0) }
+  assess(terms_of([job]), snapshot).outlook.room_after([0])
+}
+
+test "a job leaves what it keeps, or its files outside the scratch folder if those take more" {
+  school = SampleJob { held: 12, maximum: 22 }
+  expect room_after_leaving(school, :freed) == 60
+  expect room_after_leaving(SampleJob { ..school, keeps: 4 }, :freed) == 56
+  expect room_after_leaving(SampleJob { ..school, keeps: 4 }, :named_elsewhere) == 48
+  expect room_after_leaving(SampleJob { ..school, keeps: 15 }, each(:freed, :named_elsewhere)) == 45
+}
+
+test "its other files that don't come free are added, up to its maximum" {
+  expect room_after_leaving(SampleJob { held: 10, maximum: 20, keeps: 4 }, :held_by_outsider) == 46
+  expect room_after_leaving(SampleJob { held: 10, maximum: 12, keeps: 12 }, :held_by_outsider) == 48
+}
+
+test "a shared file is added until its last holder's turn" {
+  jobs = [SampleJob { held: 10, maximum: 12, keeps: 5 }, SampleJob { held: 0, maximum: 10 }]
+  var snapshot = snapshot_of(50, jobs)
+  snapshot.sightings.push(ledger.Sighting { ..snapshot.sightings[0], job: 1 })
+  outlook = assess(terms_of(jobs), snapshot).outlook
+  expect outlook.room_after([0]) == 48 and outlook.room_after([1]) == 50
+  expect outlook.room_after([0, 1]) == 55
+}
+
+test "once a job has finished, what it was to keep no longer counts" {
+  expect actions(30, [SampleJob { ..near, keeps: 40, stage: :gone }, far])
+    == [:finished, :keep_running]
+}

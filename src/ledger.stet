@@ -220,38 +220,74 @@ pub fn held_by(files: [File], job: JobId) -> Space {
   files.sum(file => if file.charge.job == job { file.charge.bytes } else { 0 })
 }
 
-// The space that a file gives back once the jobs in `done` have finished. What a job that's no
-// longer `living` has left behind is there to stay.
-pub spec fn given_back(file: File, living: [JobId], done: [JobId]) -> Int {
-  comes_free = file.fate == :freed
-    and living.has(file.charge.job)
-    and every holder in file.holders { not living.has(holder) or done.has(holder) }
+pub spec fn named_elsewhere_by(job: JobId, files: [File]) -> Int {
+  files.sum(file => if file.charge.job == job and file.fate == :named_elsewhere {
+    file.charge.bytes
+  } else {
+    0
+  })
+}
+
+// The space of the job's files that have a name outside the scratch folder.
+pub fn results_of(files: [File], job: JobId) -> Space {
+  claim result == named_elsewhere_by(job, files)
+
+  var bytes: Space = 0
+  for file in files {
+    if file.charge.job == job and file.fate is :named_elsewhere { bytes += file.charge.bytes }
+  }
+
+  bytes
+}
+
+// The space that a file of `job`'s gives back once that job has finished, along with those that
+// `done` marks. What a job that's no longer `living` has left behind is there to stay.
+pub spec fn given_back(file: File, job: JobId, living: [JobId], done: [Bool]) -> Int {
+  comes_free = file.charge.job == job
+    and file.fate == :freed
+    and living.has(job)
+    and every holder in file.holders {
+      holder == job or not living.has(holder) or done.get(holder) == true
+    }
 
   if comes_free { file.charge.bytes } else { 0 }
 }
 
-spec fn promised(entry: MapEntry<List<JobId>, Space>, done: [JobId]) -> Int {
-  if every holder in entry.key { done.has(holder) } { entry.value } else { 0 }
+pub data JobScratch { job: JobId, scratch: Scratch }
+
+spec fn promised(entry: MapEntry<(JobId, List<JobId>), Space>, job: JobId, done: [Bool]) -> Int {
+  (owner, sharers) = entry.key
+  if owner == job and every sharer in sharers { done.get(sharer) == true } {
+    entry.value
+  } else {
+    0
+  }
 }
 
-// Adds up the space that's still to come free, for each set of jobs that it waits for.
-pub fn scratch_to_come(files: [File], living: [JobId]) -> List<Scratch> {
+// Adds up the space that's still to come free, for each job and set of others that it waits for.
+pub fn scratch_to_come(files: [File], living: [JobId]) -> List<JobScratch> {
   // Whichever jobs finish, it promises just what their files give back, and each file's only once.
-  claim every done: [JobId] {
-    result.sum(scratch => planner.freed(scratch, done))
-      == files.sum(file => given_back(file, living, done))
+  claim every job: JobId {
+    every done: [Bool] {
+      result.sum(each => if each.job == job { planner.freed(each.scratch, done) } else { 0 })
+        == files.sum(file => given_back(file, job, living, done))
+    }
   }
 
-  var by_holders = Map<List<JobId>, Space>()
+  var by_holders = Map<(JobId, List<JobId>), Space>()
   for at, file in files {
-    invariant every done: [JobId] {
-      by_holders.entry_list().sum(entry => promised(entry, done))
-        == files[..at].sum(each => given_back(each, living, done))
+    invariant every job: JobId {
+      every done: [Bool] {
+        by_holders.entry_list().sum(entry => promised(entry, job, done))
+          == files[..at].sum(each => given_back(each, job, living, done))
+      }
     }
 
-    if file.fate != :freed or not living.has(file.charge.job) { continue }
-    by_holders.get_or_insert(file.holders.filter(job => living.has(job)), 0) += file.charge.bytes
+    owner = file.charge.job
+    if file.fate != :freed or not living.has(owner) { continue }
+    sharers = file.holders.filter(job => job != owner and living.has(job))
+    by_holders.get_or_insert((owner, sharers), 0) += file.charge.bytes
   }
 
-  by_holders.map((holders, bytes) => Scratch { bytes, holders })
+  by_holders.map(((job, sharers), bytes) => JobScratch { job, scratch: Scratch { bytes, sharers } })
 }

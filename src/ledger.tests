@@ -12,7 +12,7 @@ fn accounts(sightings: [Sighting], living: [JobId] = everyone) -> (Int, Int) {
   (held_by(files, 0), held_by(files, 1))
 }
 
-fn to_come(sightings: [Sighting], finished: [JobId] = []) -> List<Scratch> {
+fn to_come(sightings: [Sighting], finished: [JobId] = []) -> List<JobScratch> {
   living = everyone.filter(job => not finished.has(job))
   scratch_to_come(attribute(sightings, Set(), living), living)
 }
@@ -32,10 +32,14 @@ test "a finished job passes a file on to a living writer, unless it's in its fol
 
 test "an input is nobody's" { expect accounts([named(0, :reads, "/s/mesh")]) == (0, 0) }
 
+fn scratch_of(job: JobId, sharers: [JobId] = []) -> JobScratch {
+  JobScratch { job, scratch: Scratch { bytes: 100, sharers } }
+}
+
 test "scratch waits for every job that holds it" {
   sightings = [named(1, :writes, "/s/a"), named(0, :reads, "/s/a")]
-  expect to_come(sightings) == [Scratch { bytes: 100, holders: [0, 1] }]
-  expect to_come(sightings, finished: [0]) == [Scratch { bytes: 100, holders: [1] }]
+  expect to_come(sightings) == [scratch_of(1, sharers: [0])]
+  expect to_come(sightings, finished: [0]) == [scratch_of(1)]
 }
 
 test "results and leftovers don't come free" {
@@ -46,8 +50,7 @@ test "results and leftovers don't come free" {
 test "a hard-linked file comes free only if all its names are scratch" {
   first = named(0, :in_folder, "/s/a", links: 2)
   expect to_come([first, named(0, :writes, "/s/a", links: 2)]) == []
-  expect to_come([first, named(0, :in_folder, "/s/b", links: 2)])
-    == [Scratch { bytes: 100, holders: [0] }]
+  expect to_come([first, named(0, :in_folder, "/s/b", links: 2)]) == [scratch_of(0)]
 }
 
 test "a file that an outsider holds doesn't come free" {
@@ -77,5 +80,5 @@ test "the jobs' accounts add up to the space of the distinct files" (holds: List
   files = attribute(sightings, Set(), everyone)
   expect total(files) == expected
   expect everyone.sum(job => held_by(files, job)) == expected
-  expect to_come(sightings).sum(scratch => scratch.bytes) == expected
+  expect to_come(sightings).sum(each => each.scratch.bytes) == expected
 }

@@ -13,13 +13,15 @@ pub data Job {
   wants_turn: Bool = true,
   need: Space,  // how much more it may write
   is_paused: Bool = false,
+  scratch: List<Scratch> = [],
+  results_to_come: Space = 0,  // what it keeps, beyond its files outside the scratch folder
 }
 
-// Scratch space that comes free once all of its holders have finished.
-pub data Scratch { bytes: Space, holders: List<JobId> } where not holders.is_empty()
+// Space that comes free once its job has finished, and so have the others that share it.
+pub data Scratch { bytes: Space, sharers: List<JobId> = [] }
 
 // `room` is negative if the allowance is overdrawn.
-pub data Outlook { room: Int, jobs: List<Job>, scratch: List<Scratch> }
+pub data Outlook { room: Int, jobs: List<Job> }
 
 pub data Plan {
   order: List<JobId>,    // the jobs that can finish, one after another
@@ -27,12 +29,30 @@ pub data Plan {
   runners: List<JobId>,  // the jobs that may run now
 }
 
-pub spec fn freed(scratch: Scratch, finished: [JobId]) -> Int {
-  if every holder in scratch.holders { finished.has(holder) } { scratch.bytes } else { 0 }
+// Says for each job whether it's one of these.
+pub spec fn marks_of(outlook: Outlook, ids: [JobId]) -> [Bool] {
+  range_list(0, outlook.jobs.size).map(id => ids.has(id))
+}
+
+// Here and below, `done` says for each job whether it's supposed to have finished.
+pub spec fn freed(scratch: Scratch, done: [Bool]) -> Int {
+  if every sharer in scratch.sharers { done.get(sharer) == true } { scratch.bytes } else { 0 }
+}
+
+pub spec fn gain_of(job: Job, done: [Bool]) -> Int {
+  max(job.scratch.sum(scratch => freed(scratch, done)) - job.results_to_come, -job.need)
+}
+
+pub spec fn gain_if_done(jobs: [Job], id: JobId, done: [Bool]) -> Int {
+  if done.get(id) == true and jobs.get(id) is some(job) { gain_of(job, done) } else { 0 }
+}
+
+pub spec fn gains_of(jobs: [Job], done: [Bool]) -> Int {
+  range_list(0, jobs.size).sum(id => gain_if_done(jobs, id, done))
 }
 
 pub spec fn room_once(outlook: Outlook, finished: [JobId]) -> Int {
-  max(outlook.room + outlook.scratch.sum(scratch => freed(scratch, finished)), 0)
+  max(outlook.room + gains_of(outlook.jobs, marks_of(outlook, finished)), 0)
 }
 
 // Each job can reach its maximum in the room that there is once those before it have finished.
@@ -55,16 +75,44 @@ spec fn nobody_else_fits(outlook: Outlook, order: [JobId]) -> Bool {
   }
 }
 
+// How much more room there is once the job has finished. That's negative if it keeps more than it
+// frees, but it never leaves more than its maximum.
+pub fn Job.gain(self, done: [Bool]) -> Int {
+  claim result == gain_of(self, done)
+
+  var total = 0
+  for scratch in @scratch {
+    if scratch.sharers.all(sharer => done[sharer]) { total += scratch.bytes }
+  }
+
+  max(total - @results_to_come, -@need)
+}
+
+// Stated sizes can add up to more than an Int holds.
+pub fn gains(jobs: [Job], done: [Bool]) -> i128 {
+  claim result == gains_of(jobs, done)
+
+  var total: i128 = 0
+  for id, job in jobs {
+    if done[id] { total += job.gain(done) }
+  }
+
+  total
+}
+
+pub fn Outlook.marks(self, ids: [JobId]) -> List<Bool> {
+  claim result == marks_of(self, ids)
+
+  var marks = List.filled(@jobs.size, false)
+  for id in ids { marks[id] = true }
+  marks
+}
+
 // An overdrawn allowance counts as no room, so that a job with nothing left to write can finish.
 pub fn Outlook.room_after(self, finished: [JobId]) -> Space {
   claim result == room_once(self, finished)
 
-  var room = @room
-  for scratch in @scratch {
-    if scratch.holders.all(holder => finished.has(holder)) { room += scratch.bytes }
-  }
-
-  max(room, 0)
+  Int(max(@room + gains(@jobs, @marks(finished)), 0))
 }
 
 // Running jobs go first, so that a plan isn't overturned while it works. Then the one that's
@@ -166,10 +214,5 @@ proof fn reaches_as_far(outlook: Outlook, found: [JobId], other: [JobId], turns:
   require 0 <= turns <= other.size
   claim every id in other[..turns] { found.has(id) }
 
-  if turns > 0 {
-    reaches_as_far(outlook, found, other, turns - 1)
-
-    // `found` has freed at least as much, so the other order's next job would fit after it too.
-    sum_le(outlook.scratch, each => freed(each, other[..turns - 1]), each => freed(each, found))
-  }
+  if turns > 0 { reaches_as_far(outlook, found, other, turns - 1) }
 }

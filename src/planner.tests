@@ -1,33 +1,39 @@
-fn own(job: JobId, bytes: Space) -> Scratch { Scratch { bytes, holders: [job] } }
+fn own(bytes: Space) -> List<Scratch> { [Scratch { bytes }] }
 
 test "the job that fits goes first, and its scratch lets the next one finish" {
-  jobs: List<Job> = [Job { need: 50 }, Job { need: 10 }, Job { need: 30 }]
-  expect decide(Outlook { room: 10, jobs, scratch: [own(1, 20), own(2, 20)] })
+  jobs: List<Job> = [
+    Job { need: 50 },
+    Job { need: 10, scratch: own(20) },
+    Job { need: 30, scratch: own(20) },
+  ]
+  expect decide(Outlook { room: 10, jobs })
     == Plan { order: [1, 2, 0], is_workable: true, runners: [1] }
 }
 
 test "a running job isn't paused for one that needs less" {
   jobs: List<Job> = [Job { need: 5, is_paused: true }, Job { need: 8 }]
-  expect decide(Outlook { room: 10, jobs, scratch: [] }).runners == [1]
-  expect decide(Outlook { room: 13, jobs, scratch: [] }).runners == [1, 0]
+  expect decide(Outlook { room: 10, jobs }).runners == [1]
+  expect decide(Outlook { room: 13, jobs }).runners == [1, 0]
 }
 
 test "a shared file isn't free until both of its holders have finished" {
-  jobs: List<Job> = [Job { need: 5 }, Job { need: 20 }]
-  expect decide(Outlook { room: 10, jobs, scratch: [Scratch { bytes: 90, holders: [0, 1] }] })
-    == Plan { order: [0], is_workable: false, runners: [0] }
+  jobs: List<Job> = [
+    Job { need: 5, scratch: [Scratch { bytes: 90, sharers: [1] }] },
+    Job { need: 20 },
+  ]
+  expect decide(Outlook { room: 10, jobs }) == Plan { order: [0], is_workable: false, runners: [0] }
 }
 
 test "with no order, a paused job stays paused though it would fit" {
   jobs: List<Job> = [Job { need: 5, is_paused: true }, Job { need: 20 }]
-  expect decide(Outlook { room: 10, jobs, scratch: [] }).runners == []
+  expect decide(Outlook { room: 10, jobs }).runners == []
 }
 
 test "an overdraft is paid off before the next job gets any room" {
-  jobs: List<Job> = [Job { need: 0 }, Job { need: 6 }]
-  expect decide(Outlook { room: -4, jobs, scratch: [own(0, 10)] })
+  jobs: List<Job> = [Job { need: 0, scratch: own(10) }, Job { need: 6 }]
+  expect decide(Outlook { room: -4, jobs })
     == Plan { order: [0, 1], is_workable: true, runners: [0] }
-  expect not decide(Outlook { room: -5, jobs, scratch: [own(0, 10)] }).is_workable
+  expect not decide(Outlook { room: -5, jobs }).is_workable
 }
 
 type Small = Int where 0 <= it <= 12
@@ -48,10 +54,13 @@ fn some_order_works(free: Int, jobs: [Sample]) -> Bool {
 }
 
 test "agrees with trying every order" (room: Small, samples: Samples) {
-  var outlook = Outlook { room, jobs: [], scratch: [] }
-  for id, sample in samples {
-    outlook.jobs.push(Job { need: sample.need, is_paused: sample.is_paused })
-    outlook.scratch.push(own(id, sample.held))
+  var outlook = Outlook { room, jobs: [] }
+  for sample in samples {
+    outlook.jobs.push(Job {
+      need: sample.need,
+      is_paused: sample.is_paused,
+      scratch: own(sample.held),
+    })
   }
 
   expect decide(outlook).is_workable == some_order_works(room, samples)
