@@ -2,6 +2,7 @@
 //
 // The order is the banker's algorithm. But a job doesn't ask before it writes, so it only runs once
 // all that it may still write has been set aside for it. How fast it writes then doesn't matter.
+import ./lookahead { Lookahead }
 
 // A job's position on the command line.
 pub type JobId = Int
@@ -82,7 +83,7 @@ pub fn Job.gain(self, done: [Bool]) -> Int {
 
   var total = 0
   for scratch in @scratch {
-    if scratch.sharers.all(sharer => done[sharer]) { total += scratch.bytes }
+    if scratch.sharers.all(sharer => done.get(sharer) == true) { total += scratch.bytes }
   }
 
   max(total - @results_to_come, -@need)
@@ -116,40 +117,30 @@ pub fn Outlook.room_after(self, finished: [JobId]) -> Space {
 }
 
 // Running jobs go first, so that a plan isn't overturned while it works. Then the one that's
-// closest to its maximum does.
-fn Job.goes_before(self, other: Job) -> Bool {
-  if @is_paused == other.is_paused { @need < other.need } else { other.is_paused }
+// closest to its maximum does, and then the first listed.
+fn by_preference(jobs: [Job]) -> List<JobId> {
+  List.filled_by(jobs.size, id => id).sorted_by(id => (jobs[id].is_paused, jobs[id].need))
 }
 
-fn next_to_finish(outlook: Outlook, order: [JobId]) -> JobId? {
-  claim if result is some(id) {
-    0 <= id < outlook.jobs.size
-      and outlook.jobs[id].wants_turn
-      and not order.has(id)
-      and outlook.jobs[id].need <= room_once(outlook, order)
-  } else {
-    nobody_else_fits(outlook, order)
-  }
-
+fn fitting_after(outlook: Outlook, order: [JobId], ids: [JobId]) -> List<JobId> {
+  done = outlook.marks(order)
   room = outlook.room_after(order)
-  var best: JobId? = none
-  for id, job in outlook.jobs {
-    if not job.wants_turn or job.need > room or order.has(id) { continue }
-    if best is some(rival) and not job.goes_before(outlook.jobs[rival]) { continue }
-    best = id
-  }
-
-  best
+  ids.filter(id => outlook.jobs[id].wants_turn and not done[id] and outlook.jobs[id].need <= room)
 }
 
-// A job that finishes never takes room away, so no choice here has to be undone.
-fn finishing_order(outlook: Outlook) -> List<JobId> {
+fn finishing_order(outlook: Outlook, edit ahead: Lookahead) -> List<JobId> {
   claim can_finish_in(outlook, result) and nobody_else_fits(outlook, result)
 
+  preferred = by_preference(outlook.jobs)
+  has_order = ahead.finds_order_after(outlook.marks([]))
   var order = List<JobId>()
   loop {
-    id = next_to_finish(outlook, order) else return order
-    order.push(id)
+    fitting = fitting_after(outlook, order, preferred)
+    first = fitting.first() else return order
+
+    // With no order, the preferences alone decide which of the running jobs go on.
+    safe = if has_order { ahead.first_to_leave_order(outlook.marks(order), fitting) } else { none }
+    order.push(safe else first)
   }
 }
 
@@ -182,7 +173,8 @@ pub fn decide(outlook: Outlook) -> Plan {
   // The order is followed: its first job runs.
   claim if result.is_workable and result.order.first() is some(first) { result.runners.has(first) }
 
-  order = finishing_order(outlook)
+  var ahead = Lookahead(outlook.jobs, outlook.room)
+  order = finishing_order(outlook, edit ahead)
   is_workable = includes_everyone(outlook, order)
   var runners = List<JobId>(), spare = max(outlook.room, 0)
   for turn, id in order {

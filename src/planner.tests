@@ -65,3 +65,29 @@ test "agrees with trying every order" (room: Small, samples: Samples) {
 
   expect decide(outlook).is_workable == some_order_works(room, samples)
 }
+
+fn keeper(need: Space, keeps: Space) -> Job { Job { need, results_to_come: keeps } }
+
+test "each place goes to the preferred job after which the rest can still finish" {
+  jobs: List<Job> = [keeper(50, 10), keeper(30, 20), keeper(40, 5)]
+  expect decide(Outlook { room: 55, jobs })
+    == Plan { order: [2, 0, 1], is_workable: true, runners: [2] }
+  expect decide(Outlook { room: each(54, 50), jobs })
+    == Plan { order: [0, 2, 1], is_workable: true, runners: [0] }
+  expect decide(Outlook { room: 49, jobs }) == Plan { order: [1], is_workable: false, runners: [1] }
+}
+
+// Job 2 gives back the most, but the first two have to free their file before it goes.
+fn sharing_jobs(small_ones: Int) -> List<Job> {
+  first = Job { ..keeper(20, 20), scratch: [Scratch { bytes: 900, sharers: [1] }] }
+  var jobs: List<Job> = [first, keeper(20, 20), keeper(10, 5)]
+  jobs.grow_by(small_ones, keeper(1, 1))
+  jobs
+}
+
+test "an order that needs a shared file is found among ten jobs that keep results" {
+  jobs = sharing_jobs(small_ones: 7) + List.filled(5, Job { need: 500 })
+  plan = decide(Outlook { room: 40, jobs })
+  expect plan.is_workable and plan.order[..2] == [0, 1]
+  expect not decide(Outlook { room: 39, jobs }).is_workable
+}

@@ -27,7 +27,7 @@ def test_refusals():
         expect(not is_stopped(tower.pid) and not is_stopped(school.pid), "a job was paused")
 
     expect_in(plan(*options, "--keeps", "tower", "52M", code=1), "It keeps up to 52.0 MiB.\n")
-    expect_in(plan(*options, "--keeps", "tower", "0", code=1), "It keeps up to 0 B.\n")
+    expect_in(plan(*options, "--keeps", "tower", "0"), "It keeps up to 0 B.\n")
 
 
 test_refusals()
