@@ -63,6 +63,28 @@ fn Model.order(self) -> List<Int> {
   }
 }
 
+fn Model.runners(self, order: [Int]) -> List<Int> {
+  var chosen = List<Int>()
+  for id in order {
+    with_it = chosen + [id]
+    fits = with_it.sum(each => Int(@jobs[each].need)) <= @room_after([])
+    if fits and @has_order_after(with_it) { chosen.push(id) }
+  }
+
+  chosen
+}
+
+// With no order, a running job goes on if it's sure to fit, whatever it keeps.
+fn Model.runners_without_order(self) -> List<Int> {
+  var chosen = List<Int>()
+  for id in @preferred() {
+    fits = (chosen + [id]).sum(each => Int(@jobs[each].need)) <= @room_after([])
+    if fits and not @jobs[id].is_paused { chosen.push(id) }
+  }
+
+  chosen
+}
+
 fn Model.assessed(self) -> assessment.Assessment {
   var snapshot = Snapshot { free: @room + 5 }
   for job, drawn in @jobs {
@@ -98,7 +120,13 @@ test "the plan is the model's, whatever the room" (jobs: FewJobs) {
     model = Model { room, jobs }
     found = model.assessed()
     expect found.plan.is_workable == model.has_order_after([])
-    if found.plan.is_workable { expect found.plan.order == model.order() }
+    if found.plan.is_workable {
+      expect found.plan.order == model.order()
+      expect found.plan.runners == model.runners(found.plan.order)
+    } else {
+      expect found.plan.runners == model.runners_without_order()
+    }
+
     for turn in 0..=found.plan.order.size {
       ahead = found.plan.order[..turn]
       expect found.outlook.room_after(ahead) == model.room_after(ahead)

@@ -156,6 +156,37 @@ fn includes_everyone(outlook: Outlook, order: [JobId]) -> Bool {
 
 spec fn need_of(outlook: Outlook, id: JobId) -> Int { outlook.jobs.get(id)?.need else 0 }
 
+fn choose_runners(
+  outlook: Outlook,
+  order: [JobId],
+  is_workable: Bool,
+  edit ahead: Lookahead,
+) -> List<JobId> {
+  var runners = List<JobId>(), spare = max(outlook.room, 0)
+  for turn, id in order {
+    invariant spare >= 0
+      and spare + runners.sum(each => need_of(outlook, each)) == max(outlook.room, 0)
+    invariant if turn == 0 { runners.is_empty() } else { not is_workable or runners.has(order[0]) }
+
+    job = outlook.jobs[id]
+    if job.need > spare { continue }
+
+    // Until a job has been passed over, the order itself shows that the rest can finish.
+    may_run = if is_workable {
+      runners.size == turn or ahead.may_go_next(outlook.marks(runners), id)
+    } else {
+      not job.is_paused
+    }
+
+    if may_run {
+      runners.push(id)
+      spare -= job.need
+    }
+  }
+
+  runners
+}
+
 pub fn decide(outlook: Outlook) -> Plan {
   claim can_finish_in(outlook, result.order) and nobody_else_fits(outlook, result.order)
   claim result.is_workable == has_everyone(outlook, result.order)
@@ -176,19 +207,7 @@ pub fn decide(outlook: Outlook) -> Plan {
   var ahead = Lookahead(outlook.jobs, outlook.room)
   order = finishing_order(outlook, edit ahead)
   is_workable = includes_everyone(outlook, order)
-  var runners = List<JobId>(), spare = max(outlook.room, 0)
-  for turn, id in order {
-    invariant spare >= 0
-      and spare + runners.sum(each => need_of(outlook, each)) == max(outlook.room, 0)
-    invariant if turn == 0 { runners.is_empty() } else { not is_workable or runners.has(order[0]) }
-
-    job = outlook.jobs[id]
-    if job.need <= spare and (is_workable or not job.is_paused) {
-      runners.push(id)
-      spare -= job.need
-    }
-  }
-
+  runners = choose_runners(outlook, order, is_workable, edit ahead)
   Plan { order, is_workable, runners }
 }
 

@@ -72,6 +72,10 @@ fn prospects(terms: Terms, found: Assessment, job: JobId) -> Text {
   }
 
   spare = found.outlook.room_after([]) - plan.runners.sum(id => found.outlook.jobs[id].need)
+  if found.outlook.jobs[job].need <= spare {
+    return "but what it keeps would leave the others no finishing order."
+  }
+
   ahead = plan.order[..turn]
   "but only {size(spare)} is spare."
     + " After {names(terms, ahead)} there will be {size(found.outlook.room_after(ahead))}."

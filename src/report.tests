@@ -43,6 +43,19 @@ test "a living job's line ends with what it keeps" {
   ]
 }
 
+test "a job that would fit in what's left spare is told that it keeps too much" {
+  jobs = [
+    SampleJob { name: "bridge", held: 0, maximum: 10 },
+    SampleJob { name: "tower", held: 0, maximum: 52 },
+    SampleJob { name: "school", held: 0, maximum: 22, keeps: 12 },
+  ]
+
+  expect explained(60, jobs)[3..] == [
+    "  tower: pause. It holds 0 B and may write 52 B more, but only 50 B is spare. After bridge there will be 60 B.",
+    "  school: pause. It holds 0 B and may write 22 B more, but what it keeps would leave the others no finishing order. It keeps up to 12 B.",
+  ]
+}
+
 test "a finished job's line says if it left more than was stated" {
   expect explained(15, [SampleJob { ..tower, keeps: 12, stage: :gone }])[2]
     == "  tower: finished. It left 0 B behind."

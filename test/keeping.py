@@ -2,6 +2,7 @@
 """Plans for and watches real jobs that keep results."""
 import os
 from harness import Job, empty_scratch, expect, expect_in, is_stopped, plan, watch
+from harness import await_looks, log_of, wait_until
 
 
 def start(name, code="checkpoint()"):
@@ -13,6 +14,92 @@ def stated(job, maximum, keeps=None):
     name = job.option[1]
     options = ["--job", name, str(job.pid), maximum, "--folder", name, f"scratch/{name}"]
     return options + (["--keeps", name, keeps] if keeps else [])
+
+
+def test_a_night(left, ending):
+    empty_scratch()
+    tower = start("tower", """
+checkpoint()
+write("scratch/tower/wave", 51).close()
+os.unlink("scratch/tower/wave")
+""")
+    school = start("school", f"""
+checkpoint()
+write("scratch/school/wave", 7).close()
+write("scratch/school/result", {left}).close()
+os.unlink("scratch/school/wave")
+checkpoint()
+""")
+    options = [*stated(tower, "52M"), *stated(school, "22M", "12M"), "--allowance", "60M"]
+    expect_in(
+        plan(*options),
+        "\nFinishing order: tower, school.\n",
+        "school: pause. It holds 0 B and may write 22.0 MiB more, but only 8.0 MiB is spare."
+        " After tower there will be 60.0 MiB. It keeps up to 12.0 MiB.\n",
+    )
+
+    watcher = watch(*options)
+    wait_until("school is paused", lambda: is_stopped(school.pid))
+    school.go_on()
+    tower.go_on()
+    wait_until("school resumes", lambda: not is_stopped(school.pid))
+    school.await_checkpoint()
+    await_looks(watcher)
+    school.go_on()
+    log = log_of(watcher, 0)
+    expect_in(log, f"school: finished. It left {left}.0 MiB behind{ending}\n")
+    expect(log.count(": pause.") == 1 and "NO FINISHING ORDER" not in log, log)
+    expect(tower.process.wait() == school.process.wait() == 0, "a job failed")
+
+
+def test_a_job_that_fits_but_keeps_too_much():
+    empty_scratch()
+    bridge, tower, school = start("bridge"), start("tower"), start("school")
+    options = [*stated(bridge, "10M"), *stated(tower, "52M"), "--allowance", "60M"]
+    expect_in(
+        plan(*options, *stated(school, "22M", "12M")),
+        "Finishing order: bridge, tower, school.",
+        "bridge: keep running.",
+        "tower: pause.",
+        "school: pause. It holds 0 B and may write 22.0 MiB more, but what it keeps would leave"
+        " the others no finishing order. It keeps up to 12.0 MiB.\n",
+    )
+    expect_in(
+        plan(*options, *stated(school, "22M", "8M")),
+        "Finishing order: bridge, school, tower.",
+        "bridge: keep running.",
+        "school: keep running.",
+        "tower: pause.",
+        "After bridge, school there will be 52.0 MiB.\n",
+    )
+
+
+def test_results_that_are_already_written(folder, room_if_it_keeps_4):
+    empty_scratch()
+    os.makedirs("results", exist_ok=True)
+    tower = start("tower")
+    school = start("school", f"write('{folder}/result', 12).close()\ncheckpoint()")
+    options = [*stated(tower, "48M"), "--folder", "school", "results", "--allowance", "60M"]
+    for keeps, room in ("12M", 48), ("4M", room_if_it_keeps_4):
+        expect_in(
+            plan(*options, *stated(school, "22M", keeps)),
+            "Finishing order: school, tower.",
+            f"After school there will be {room}.0 MiB.\n",
+            "school: keep running.",
+        )
+
+
+def test_a_file_that_an_outsider_holds():
+    empty_scratch()
+    a, b = start("a", "write('scratch/a/wave', 10).close()\ncheckpoint()"), start("b")
+    with open("scratch/a/wave"):
+        expect_in(
+            plan(*stated(a, "20M", "4M"), *stated(b, "20M"), "--allowance", "34M"),
+            "Finishing order: a, b.",
+            "but only 14.0 MiB is spare. After a there will be 20.0 MiB.\n",
+        )
+        report = plan(*stated(a, "12M", "12M"), *stated(b, "20M"), "--allowance", "32M")
+        expect_in(report, "Finishing order: a, b.", "a: keep running.", "b: keep running.")
 
 
 def test_refusals():
@@ -30,4 +117,10 @@ def test_refusals():
     expect_in(plan(*options, "--keeps", "tower", "0"), "It keeps up to 0 B.\n")
 
 
+test_a_night(12, ".")
+test_a_night(14, ", 2.0 MiB MORE THAN STATED.")
+test_a_job_that_fits_but_keeps_too_much()
+test_results_that_are_already_written("scratch/school", 56)
+test_results_that_are_already_written("results", 48)
+test_a_file_that_an_outsider_holds()
 test_refusals()

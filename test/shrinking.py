@@ -69,3 +69,19 @@ expect_in(log, "NO FINISHING ORDER", "tower: resume.", "bridge: resume.", "Every
 for job in tower, bridge:
     expect(int(job.process.stdout.read()) >= reserve, f"a job took from the reserve:\n{log}")
     expect(job.process.wait() == 0, "a job failed")
+
+# With room for 60 MiB, tower could never finish if school went first and kept its 12.
+tower = simulation("tower", 0, 51)
+school = Job("school", "22M", """
+file = write("scratch/result", 0)
+checkpoint()
+write("scratch/result", 12)
+""")
+reserve = shutil.disk_usage("scratch").free - 60 * MIB
+watcher = watch(*tower.option, *school.option, "--keeps", "school", "12M", reserve=reserve)
+wait_until("school is paused", lambda: is_stopped(school.pid))
+school.go_on()
+tower.go_on()
+log = log_of(watcher, 0)
+expect_in(log, "Finishing order: tower, school.", "school: finished. It left 12.0 MiB behind.\n")
+expect(tower.process.wait() == school.process.wait() == 0, "a job failed")
