@@ -99,3 +99,18 @@ pub fn Lookahead.first_to_leave_order(edit self, done: [Bool], fitting: [JobId])
 
   none
 }
+
+// The least extra room with which an order is found.
+pub fn shortage(jobs: [Job], room: Int) -> i128 {
+  nobody = List.filled(jobs.size, false)
+  var too_little: i128 = -1, enough = max(-i128(room), 0)
+  for job in jobs { enough += job.need }
+
+  while enough - too_little > 1 {
+    extra = (too_little + enough) / 2
+    var ahead = Lookahead(jobs, room + extra)
+    if ahead.finds_order_after(nobody) { enough = extra } else { too_little = extra }
+  }
+
+  enough
+}

@@ -2,6 +2,7 @@
 import ./assessment { JobTerms, Terms }
 import ./host { Member, Snapshot }
 import ./ledger { Sighting }
+import ./lookahead
 import ./procfs { ProcessId }
 
 type Small = Int where 0 <= it <= 12
@@ -125,11 +126,36 @@ test "the plan is the model's, whatever the room" (jobs: FewJobs) {
       expect found.plan.runners == model.runners(found.plan.order)
     } else {
       expect found.plan.runners == model.runners_without_order()
+      enough = room + Int(lookahead.shortage(found.outlook.jobs, room))
+      expect Model { room: enough, jobs }.has_order_after([])
+      expect not Model { room: enough - 1, jobs }.has_order_after([])
     }
 
     for turn in 0..=found.plan.order.size {
       ahead = found.plan.order[..turn]
       expect found.outlook.room_after(ahead) == model.room_after(ahead)
     }
+  }
+}
+
+// Each of the eleven keeps more than it frees alone, and shares a file, so an order may be missed.
+test "with too many to try, no order is made up, and more room never loses one" (
+  others: FewJobs,
+  keepers: [(Small, Small, Small, Small); 11],
+) {
+  jobs = others + keepers.map(((bytes, sharer, need, keeps)) => DrawnJob {
+    files: [DrawnFile { bytes, place: :shared_with(sharer) }],
+    need: max(need, 1),
+    keeps: (keeps, 1),
+    is_paused: false,
+  })
+
+  enough = Int(lookahead.shortage(Model { room: 0, jobs }.assessed().outlook.jobs, 0))
+  for room in 0..enough + 20 {
+    model = Model { room, jobs }
+    plan = model.assessed().plan
+    expect plan.is_workable or room < enough
+    if plan.is_workable { expect plan.order.sorted() == model.ids() }
+    for turn, id in plan.order { expect jobs[id].need <= model.room_after(plan.order[..turn]) }
   }
 }

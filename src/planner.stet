@@ -116,6 +116,14 @@ pub fn Outlook.room_after(self, finished: [JobId]) -> Space {
   Int(max(@room + gains(@jobs, @marks(finished)), 0))
 }
 
+// The most room that there is at any turn of `order`, or if only the harmless jobs finish.
+pub fn Outlook.most_room_in_sight(self, order: [JobId]) -> Space {
+  harmless = lookahead.after_harmless(@jobs, @room, @marks([]))
+  var most = Int(max(@room + gains(@jobs, harmless), 0))
+  for turn in 0..=order.size { most = max(most, @room_after(order[..turn])) }
+  most
+}
+
 // Running jobs go first, so that a plan isn't overturned while it works. Then the one that's
 // closest to its maximum does, and then the first listed.
 fn by_preference(jobs: [Job]) -> List<JobId> {

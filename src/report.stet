@@ -3,11 +3,25 @@ import printf
 import ./assessment { Action, Assessment, JobTerms, Terms }
 import ./host { Snapshot }
 import ./ledger
+import ./lookahead
 import ./planner { JobId, Space }
 
 const files_listed = 10
 
 fn size(bytes: Int) -> Text { printf.format_size(bytes, :binary) }
+
+const units: List<Text> = ["KiB", "MiB", "GiB", "TiB", "PiB", "EiB"]
+
+fn size_rounded_up(bytes: i128) -> Text {
+  if bytes < 1024 { return "{bytes} B" }
+  var unit = 0, tenths = (bytes * 10 + 1023) / 1024
+  while tenths >= 10240 and unit < units.size - 1 {
+    tenths = (tenths + 1023) / 1024
+    unit += 1
+  }
+
+  "{tenths / 10}.{tenths % 10} {units[unit]}"
+}
 
 fn names(terms: Terms, jobs: [JobId]) -> Text { jobs.map(job => terms.jobs[job].name).join(", ") }
 
@@ -59,15 +73,21 @@ fn order_line(terms: Terms, plan: planner.Plan) -> Text {
   }
 }
 
+fn shortage_line(outlook: planner.Outlook) -> Text {
+  short = lookahead.shortage(outlook.jobs, outlook.room)
+  "Short by {size_rounded_up(short)}: with that much more room there would be an order."
+}
+
 // Says why a job that's within its maximum may or may not write the rest of it.
-fn prospects(terms: Terms, found: Assessment, job: JobId) -> Text {
+fn prospects(terms: Terms, found: Assessment, job: JobId, most_room: Space) -> Text {
   plan = found.plan
   if plan.runners.has(job) { return "which is set aside for it." }
 
-  turn = plan.order.find(job)
-    else return "but the most room in sight is {size(found.outlook.room_after(plan.order))}."
-
   if not plan.is_workable {
+    if found.outlook.jobs[job].need > most_room {
+      return "but the most room in sight is {size(most_room)}."
+    }
+
     return "but there's no order in which all the jobs can finish."
   }
 
@@ -76,6 +96,7 @@ fn prospects(terms: Terms, found: Assessment, job: JobId) -> Text {
     return "but what it keeps would leave the others no finishing order."
   }
 
+  turn = plan.order.find(job) else panic("a workable order has every job that's within its maximum")
   ahead = plan.order[..turn]
   "but only {size(spare)} is spare."
     + " After {names(terms, ahead)} there will be {size(found.outlook.room_after(ahead))}."
@@ -89,7 +110,7 @@ fn leavings(left: Space, keeps: Space?) -> Text {
   }
 }
 
-fn reason(terms: Terms, found: Assessment, job: JobId) -> Text {
+fn reason(terms: Terms, found: Assessment, job: JobId, most_room: Space) -> Text {
   held = ledger.held_by(found.files, job)
   JobTerms { maximum, keeps, .. } = terms.jobs[job]
   if found.actions[job] is :finished { return leavings(held, keeps) }
@@ -98,7 +119,7 @@ fn reason(terms: Terms, found: Assessment, job: JobId) -> Text {
     "It is {size(held - maximum)} OVER ITS MAXIMUM of {size(maximum)}, and needs a new one."
   } else {
     "It holds {size(held)} and may write {size(maximum - held)} more, "
-      + prospects(terms, found, job)
+      + prospects(terms, found, job, most_room)
   }
 
   if keeps is some(stated) { "{standing} It keeps up to {size(stated)}." } else { standing }
@@ -108,8 +129,11 @@ pub fn explanation(terms: Terms, snapshot: Snapshot, found: Assessment) -> Text 
   var lines: List<Text> = [room_line(terms, snapshot, found)]
   if nobodys_line(found.nobodys) is some(line) { lines.push(line) }
   lines.push(order_line(terms, found.plan))
+  if not found.plan.is_workable { lines.push(shortage_line(found.outlook)) }
+
+  most_room = found.outlook.most_room_in_sight(found.plan.order)
   for job, action in found.actions {
-    lines.push("  {terms.jobs[job].name}: {verb(action)}. {reason(terms, found, job)}")
+    lines.push("  {terms.jobs[job].name}: {verb(action)}. {reason(terms, found, job, most_room)}")
   }
 
   for spot in snapshot.blind_spots { lines.push("Not counted: {spot}") }

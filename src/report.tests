@@ -21,9 +21,42 @@ test "says so when there's no order" {
   jobs = [SampleJob { ..bridge, maximum: 99 }, SampleJob { ..tower, stage: :paused }]
   expect explained(15, jobs)[1..] == [
     "NO FINISHING ORDER: no paused job resumes until there's more room or the maximums are lower.",
+    "Short by 44 B: with that much more room there would be an order.",
     "  bridge: pause. It holds 10 B and may write 89 B more, but the most room in sight is 45 B.",
     "  tower: keep paused. It holds 30 B and may write 10 B more, but there's no order in which all the jobs can finish.",
   ]
+}
+
+test "with no order, each job that fits in the present room is told so" {
+  job = SampleJob { held: 0, maximum: 40, keeps: 30, stage: :paused }
+  lines = explained(60, [job, job])
+  expect lines[2].starts_with("Short by 10 B:")
+  expect lines[each(3, 4)]
+    == "  job: keep paused. It holds 0 B and may write 40 B more, but there's no order in which all the jobs can finish. It keeps up to 30 B."
+}
+
+test "the most room in sight isn't lessened by a job that keeps more than it frees" {
+  jobs = [
+    SampleJob { held: 0, maximum: 10, keeps: 10 },
+    SampleJob { held: 30, maximum: 45, keeps: 2 },
+    SampleJob { held: 0, maximum: 99 },
+  ]
+
+  expect explained(20, jobs)[5].ends_with("but the most room in sight is 48 B.")
+}
+
+test "a shortage is rounded up in its last digit" {
+  expect size_rounded_up(1023) == "1023 B" and size_rounded_up(1024) == "1.0 KiB"
+  expect size_rounded_up(1025) == "1.1 KiB"
+  expect size_rounded_up((1 << 20) - 103) == "1023.9 KiB"
+  expect size_rounded_up((1 << 20) - each(102, 0)) == "1.0 MiB"
+  expect size_rounded_up((1 << 20) + 1) == "1.1 MiB"
+  expect size_rounded_up(3 << 29) == "1.5 GiB" and size_rounded_up((3 << 29) + 1) == "1.6 GiB"
+}
+
+test "a shortage can be more than any size that can be stated" {
+  job = SampleJob { held: 0, maximum: Int.max_value(), keeps: Int.max_value() }
+  expect explained(0, [job, job, job])[2].starts_with("Short by 24.0 EiB:")
 }
 
 test "explains the jobs that have no place in the order" {

@@ -108,6 +108,19 @@ test "if something else takes the room, all wait until it's given back" {
   expect have_all_finished()
 }
 
+test "a change in the shortage alone isn't explained" {
+  Host.free = 8  // Each job writes a byte before the first look, and tower then needs 9.
+  _ = tasks.all(
+    () => watch_for(10s),
+    () => {
+      _ = tasks.sleep(2.5s)
+      Host.free -= 3
+    },
+  )
+
+  expect log().count("Short by ") == 1 and log().contains("Short by 3 B:")
+}
+
 test "a lost order is reported, even if no job's turn changes" {
   Host.jobs[0].maximum = 53  // Bridge will need nearly all that tower gives back.
   _ = tasks.all(

@@ -1,6 +1,8 @@
 #!/usr/bin/env python3
 """Plans for and watches real jobs that keep results."""
 import os
+import signal
+import time
 from harness import Job, empty_scratch, expect, expect_in, is_stopped, plan, watch
 from harness import await_looks, log_of, wait_until
 
@@ -102,6 +104,62 @@ def test_a_file_that_an_outsider_holds():
         expect_in(report, "Finishing order: a, b.", "a: keep running.", "b: keep running.")
 
 
+def short_by(size):
+    return f"are lower.\nShort by {size}: with that much more room there would be an order.\n"
+
+
+def test_three_that_keep_results():
+    empty_scratch()
+    options = stated(start("a"), "50M", "10M") + stated(start("b"), "30M", "20M")
+    options += stated(start("c"), "40M", "5M")
+    for allowance, code, line, runner in [
+        ("55M", 0, "Finishing order: c, a, b.", "c"),
+        ("54M", 0, "Finishing order: a, c, b.", "a"),
+        ("50M", 0, "Finishing order: a, c, b.", "a"),
+        ("49M", 1, short_by("1.0 MiB"), "b"),
+    ]:
+        report = plan(*options, "--allowance", allowance, code=code)
+        expect_in(report, line, f"{runner}: keep running.")
+        expect(report.count(": pause.") == 2, report)
+
+
+def test_shortages():
+    empty_scratch()
+    a, b = start("a"), start("b")
+    expect_in(plan(*stated(a, "10244K"), "--allowance", "9M", code=1), short_by("1.1 MiB"))
+
+    for job in a, b:
+        job.process.send_signal(signal.SIGSTOP)
+        wait_until("the job is paused", lambda: is_stopped(job.pid))
+    report = plan(*stated(a, "40M", "30M"), *stated(b, "40M", "30M"), "--allowance", "60M", code=1)
+    expect_in(report, short_by("10.0 MiB"), "a: keep paused.", "b: keep paused.")
+    expect(report.count("but there's no order in which all the jobs can finish.") == 2, report)
+
+    with open("scratch/mesh", "wb") as file:
+        file.write(os.urandom(12 << 20))
+    expect_in(plan(*stated(a, "5M"), "--allowance", "10M", code=1), short_by("7.0 MiB"))
+
+
+def test_44_jobs():
+    empty_scratch()
+    options = []
+    for number in range(1, 45):
+        options += stated(start(f"j{number}"), f"{20 + number}M", "10M")
+
+    def time_to_plan(allowance, code, line):
+        began = time.monotonic()
+        expect_in(plan(*options, "--allowance", allowance, code=code), line)
+        return time.monotonic() - began
+
+    last = [41, 31, 21, 11, 1]
+    order = [number for number in range(1, 45) if number not in last] + last
+    order_line = f"Finishing order: {', '.join(f'j{number}' for number in order)}."
+    for case in ("451M", 0, order_line), ("450M", 1, short_by("1.0 MiB")):
+        # The best of three leaves out a moment when the machine was busy.
+        seconds = min(time_to_plan(*case) for _ in range(3))
+        expect(seconds < 1, seconds)
+
+
 def test_refusals():
     empty_scratch()
     tower, school = start("tower"), start("school")
@@ -123,4 +181,7 @@ test_a_job_that_fits_but_keeps_too_much()
 test_results_that_are_already_written("scratch/school", 56)
 test_results_that_are_already_written("results", 48)
 test_a_file_that_an_outsider_holds()
+test_three_that_keep_results()
+test_shortages()
+test_44_jobs()
 test_refusals()
