@@ -23,8 +23,7 @@ None.
 7. No process outside the listed jobs is paused or resumed.
 8. No paused job resumes into allowance that a file in the scratch folder has already taken, whoever wrote it.
    The exception is a file that's moved more than once in a look, which that look can miss.
-9. While there's an order, no job runs if what it's expected to leave would cost the others theirs. As in rule 1,
-   for up to 10 seconds the room may include blocks that were just deleted.
+9. While there's an order, no job runs if what it's expected to leave would cost the others theirs.
 10. Once there's an order, every job finishes, whichever of the running ones ends first, provided that each keeps
     to what was stated, its files are its own and are seen, and nothing else takes room.
 11. With as much more room as "Short by" asks for, there's an order.
@@ -98,7 +97,8 @@ None.
 - The watcher has charge of the listed jobs, and undoes a pause or a resume that's made by hand.
 - When a job's files have just shrunk, their blocks get up to 10 seconds to come free before that job is
   paused or the order is declared lost, whatever the interval. There's no wait unless the running jobs
-  would all fit with those blocks. The job is paused sooner if it grows again.
+  would all fit with those blocks. Nor is there one if what they keep would cost the others their order, or with
+  no order, the one that the blocks would give. The job is paused sooner if it grows again.
 - What can't be examined, of a job's files or of the scratch folder, is reported as "Not counted", and is
   missing from the allowance's total. Unless the watcher is root, that includes a deleted file that's held only
   by a mapping. It counts again once it can be examined.

@@ -1,6 +1,7 @@
 // Sets what was measured against what the operator stated, and says what to do with each job.
 import ./host { Snapshot }
 import ./ledger
+import ./lookahead
 import ./planner { JobId, Outlook, Plan, Space }
 
 pub data JobTerms {
@@ -338,4 +339,23 @@ pub fn would_running_jobs_fit(
   }
 
   true
+}
+
+// Whether what the running jobs leave would cost the others an order. If there's none now, this
+// asks about the one that there may be once `coming` bytes are free.
+pub fn would_running_jobs_cost_order(
+  terms: Terms,
+  snapshot: Snapshot,
+  found: Assessment,
+  coming: Space,
+) -> Bool {
+  jobs = found.outlook.jobs
+  running = List.filled_by(jobs.size, id => has_running_process(snapshot, id))
+  if found.plan.is_workable {
+    return not lookahead.finds_order(jobs, found.outlook.room, running)
+  }
+
+  room = terms.room(snapshot.free + coming, found.files, found.nobodys)
+  lookahead.finds_order(jobs, room, found.outlook.marks([]))
+    and not lookahead.finds_order(jobs, room, running)
 }

@@ -100,6 +100,11 @@ pub fn Lookahead.first_to_leave_order(edit self, done: [Bool], fitting: [JobId])
   none
 }
 
+pub fn finds_order(jobs: [Job], room: i128, done: [Bool]) -> Bool {
+  var ahead = Lookahead(jobs, room)
+  ahead.finds_order_after(done)
+}
+
 // The least extra room with which an order is found.
 pub fn shortage(jobs: [Job], room: Int) -> i128 {
   nobody = List.filled(jobs.size, false)
@@ -108,8 +113,7 @@ pub fn shortage(jobs: [Job], room: Int) -> i128 {
 
   while enough - too_little > 1 {
     extra = (too_little + enough) / 2
-    var ahead = Lookahead(jobs, room + extra)
-    if ahead.finds_order_after(nobody) { enough = extra } else { too_little = extra }
+    if finds_order(jobs, room + extra, nobody) { enough = extra } else { too_little = extra }
   }
 
   enough

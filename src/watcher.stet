@@ -132,6 +132,7 @@ fn Watcher.may_be_false_alarm(self, snapshot: Snapshot, found: Assessment, held:
       found.nobodys,
       coming: gone,
     )
+    and not assessment.would_running_jobs_cost_order(@terms, snapshot, found, coming: gone)
 }
 
 // The wait ends as soon as a job that's due to be paused writes again, since its room isn't there

@@ -181,6 +181,37 @@ test "a shortage that the removed scratch can't make up isn't waited out" {
   expect Host.jobs[1].stage == :paused
 }
 
+// Has school remove scratch that doesn't come free yet, as something else takes room.
+fn is_school_paused_at_once(removed: Int, free: Int) -> Bool {
+  Host.free = 30
+  Host.speeds = [0, 0]
+  Host.jobs = [
+    SampleJob { name: "tower", held: 0, maximum: 25, stage: :paused },
+    SampleJob { name: "school", held: 20, maximum: 22, keeps: 12 },
+  ]
+
+  _ = tasks.all(
+    () => watch_for(3.5s),
+    () => {
+      _ = tasks.sleep(2.5s)
+      expect Host.jobs[1].stage == :running
+      Host.jobs[0].stage = :paused
+      Host.jobs[1].held -= removed
+      Host.free = free
+    },
+  )
+
+  Host.jobs[1].stage is :paused
+}
+
+test "a job that has shrunk isn't waited for if it would cost the others their order" {
+  expect is_school_paused_at_once(removed: 10, free: 26)
+
+  // In these there's only an order once the blocks have come free.
+  expect is_school_paused_at_once(removed: 20, free: 16)
+  expect not is_school_paused_at_once(removed: 20, free: 17)
+}
+
 test "the wait for scratch ends after 10 seconds, however long the interval is" {
   _ = tasks.all(
     () => watch_for(71s, interval: 1m),
