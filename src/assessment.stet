@@ -352,10 +352,9 @@ pub fn would_running_jobs_cost_order(
   jobs = found.outlook.jobs
   running = List.filled_by(jobs.size, id => has_running_process(snapshot, id))
   if found.plan.is_workable {
-    return not lookahead.finds_order(jobs, found.outlook.room, running)
+    return not lookahead.spares_order(jobs, found.outlook.room, running)
   }
 
   room = terms.room(snapshot.free + coming, found.files, found.nobodys)
-  lookahead.finds_order(jobs, room, found.outlook.marks([]))
-    and not lookahead.finds_order(jobs, room, running)
+  lookahead.finds_order(jobs, room) and not lookahead.spares_order(jobs, room, running)
 }

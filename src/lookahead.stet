@@ -100,20 +100,31 @@ pub fn Lookahead.first_to_leave_order(edit self, done: [Bool], fitting: [JobId])
   none
 }
 
-pub fn finds_order(jobs: [Job], room: i128, done: [Bool]) -> Bool {
+pub fn finds_order(jobs: [Job], room: i128) -> Bool {
   var ahead = Lookahead(jobs, room)
-  ahead.finds_order_after(done)
+  ahead.finds_order_after(List.filled(jobs.size, false))
+}
+
+// Given that there's an order, says whether there still is once any one of the running jobs has
+// finished, and once they all have.
+pub fn spares_order(jobs: [Job], room: Int, running: [Bool]) -> Bool {
+  nobody = List.filled(jobs.size, false)
+  var ahead = Lookahead(jobs, room)
+  for id, is_running in running {
+    if is_running and not ahead.may_go_next(nobody, id) { return false }
+  }
+
+  ahead.finds_order_after(running)
 }
 
 // The least extra room with which an order is found.
 pub fn shortage(jobs: [Job], room: Int) -> i128 {
-  nobody = List.filled(jobs.size, false)
   var too_little: i128 = -1, enough = max(-i128(room), 0)
   for job in jobs { enough += job.need }
 
   while enough - too_little > 1 {
     extra = (too_little + enough) / 2
-    if finds_order(jobs, room + extra, nobody) { enough = extra } else { too_little = extra }
+    if finds_order(jobs, room + extra) { enough = extra } else { too_little = extra }
   }
 
   enough

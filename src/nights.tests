@@ -1,5 +1,5 @@
-// Runs drawn nights on a made-up machine, which checks rules 1 to 4 against its own books after
-// every round. It shares no code with the ledger or the planner, and finds an order by trying all.
+// Runs drawn nights on a made-up machine, which checks rules 1 to 4 and 9 against its own books
+// after every round. It shares no code with the ledger or the planner, and tries every order.
 import sim
 import system { FakeStdout }
 import tasks
@@ -26,6 +26,7 @@ data DrawnJob {
   held: Small,
   need: Small,
   steps: Steps,
+  keeps: Small? = none,  // but no more than its maximum
   starts_paused: Bool = false,
   has_helper: Bool = false,   // a second process
   shares_mesh: Bool = false,  // whether it holds the one deleted file that jobs may share
@@ -70,6 +71,7 @@ data Night {
 
 data Job {
   maximum: Int,
+  keeps: Int?,
   scratch: Int,
   results: Int = 0,
   unseen: Int = 0,
@@ -109,10 +111,12 @@ fn Books.may_write(self, id: Int) -> Int {
 fn Books.used(self) -> Int { @ids().sum(id => @held(id)) + @nobodys.sum() }
 
 // `coming` is space that's counted as though the disk already had it back.
-fn Books.room(self, coming: Int = 0) -> Int {
+fn Books.balance(self, coming: Int = 0) -> Int {
   on_disk = @free + coming - @terms.reserve
-  max(if @terms.allowance is some(limit) { min(on_disk, limit - @used()) } else { on_disk }, 0)
+  if @terms.allowance is some(limit) { min(on_disk, limit - @used()) } else { on_disk }
 }
+
+fn Books.room(self, coming: Int) -> Int { max(@balance(coming), 0) }
 
 fn Books.waiting(self) -> List<Int> {
   @ids().filter(id => @jobs[id].is_living() and @need(id) >= 0)
@@ -126,20 +130,26 @@ fn Books.finish(edit self, id: Int) -> Int {
   before - @used()
 }
 
-// Whether these (job, need) pairs can finish in some order.
-fn Books.can_finish(self, left: [(Int, Int)]) -> Bool {
-  for at, (id, need) in left {
-    if need > @room() { continue }
-    var after = copy self
-    freed = after.finish(id)
-    after.free += freed
-    if after.can_finish(left[..at] + left[at + 1..]) { return true }
-  }
+// The room once these jobs have finished too, if each leaves all that it's expected to.
+fn Books.room_after(self, done: [Int]) -> Int {
+  does_mesh_stay =
+    @ids().any(id => @jobs[id].is_living() and @jobs[id].shares_mesh and not done.has(id))
+  change = done.sum(id => {
+    job = @jobs[id]
+    mesh = if does_mesh_stay { @held(id) - job.scratch - job.results } else { 0 }
+    @held(id) - min(max(job.keeps else 0, job.results) + mesh, job.maximum)
+  })
 
-  left.is_empty()
+  max(@balance() + change, 0)
 }
 
-fn Books.has_order(self) -> Bool { @can_finish(@waiting().map(id => (id, @need(id)))) }
+fn Books.can_finish_after(self, done: [Int]) -> Bool {
+  left = @waiting().filter(id => not done.has(id))
+  left.is_empty()
+    or left.any(id => @need(id) <= @room_after(done) and @can_finish_after(done + [id]))
+}
+
+fn Books.has_order(self) -> Bool { @can_finish_after([]) }
 
 fn Books.do_runners_fit(self, coming: Int) -> Bool {
   running = @ids().filter(id => @jobs[id].is_running())
@@ -211,6 +221,11 @@ fn Machine.audit(edit self, signals: [Bool]) {
 
   is_owed_a_runner = has_order and not @books.waiting().is_empty() and not signals.has(true)
   @check("4: some job runs", not is_owed_a_runner or @books.jobs.any(job => job.is_running()))
+
+  running = @books.ids().filter(id => @books.jobs[id].is_running())
+  is_order_kept =
+    @books.can_finish_after(running) and running.all(id => @books.can_finish_after([id]))
+  @check("9: no running job costs the others their order", not has_order or is_order_kept)
 }
 
 type Target = scratch | results | unseen
@@ -317,6 +332,7 @@ with Stdout = FakeStdout.new(), Host = Machine {}
 fn books_of(night: Night) -> Books {
   jobs = night.jobs.map(job => Job {
     maximum: job.held + job.need + if job.shares_mesh { night.mesh } else { 0 },
+    keeps: job.keeps.map(keeps => min(Int(keeps), job.held + job.need)),
     scratch: job.held,
     shares_mesh: job.shares_mesh,
     steps: job.steps,
@@ -326,7 +342,7 @@ fn books_of(night: Night) -> Books {
   free = night.room_on_disk + night.reserve
   var books = Books { jobs, mesh: night.mesh, nobodys: [night.input], free }
   books.terms = Terms {
-    jobs: jobs.map(job => JobTerms { name: "job", maximum: job.maximum }),
+    jobs: jobs.map(job => JobTerms { name: "job", maximum: job.maximum, keeps: job.keeps }),
     allowance: night.room_in_allowance.map(room => room + books.used()),
     reserve: night.reserve,
   }
@@ -334,9 +350,11 @@ fn books_of(night: Night) -> Books {
   books
 }
 
-fn run(night: Night, events: [Event]) {
+fn run(night: Night, events: [Event]) { run_from(books_of(night), night, events) }
+
+fn run_from(books: Books, night: Night, events: [Event]) {
   sim.set_max_delay(0ms)  // The 10 seconds are checked exactly.
-  Host.books = books_of(night)
+  Host.books = books
   Host.lag = night.lag.time
   Host.events = events
   interval = night.pace.interval
@@ -377,4 +395,49 @@ test "jobs that keep to their maximums never take the reserve or pass the allowa
 test "jobs that write only scratch all finish, if there was an order at the start" (night: Night) {
   run(night.without(step => step is :overshoot | :write_result(_) | :write_unseen(_)), [])
   if books_of(night).has_order() { expect Host.books.jobs.all(job => not job.is_living()) }
+}
+
+// It shares nothing, and ends by clearing its scratch and writing the last of what it may keep.
+fn DrawnJob.as_stated(self) -> DrawnJob {
+  var steps = List<Step>(), left: Small = @keeps else 0
+  for step in @steps.first_items(5) {
+    match step {
+      :write_result(wanted) => {
+        bytes = min(wanted, left)
+        steps.push(:write_result(bytes))
+        left -= bytes
+      }
+      :overshoot | :write_unseen(_) => {}
+      else => steps.push(step)
+    }
+  }
+
+  steps.extend([:remove(20), :remove(20), :write_result(left)])
+  DrawnJob { ..self, steps, shares_mesh: false }
+}
+
+test "jobs that keep to what was stated all finish, in the least room that has an order" (
+  drawn: Night,
+) {
+  night = Night { ..drawn, jobs: drawn.jobs.map(job => job.as_stated()), room_on_disk: 0 }
+  var books = books_of(night)
+  while not books.has_order() {
+    books.free += 1
+    books.terms.allowance = books.terms.allowance.map(limit => limit + 1)
+  }
+
+  run_from(books, night, [])
+  expect Host.overdraft == 0 and Host.books.jobs.all(job => not job.is_living())
+}
+
+// A drawn night found this. The second job shrinks while it runs beside the first.
+test "there's no wait for blocks if one running job alone would cost the others their order" {
+  steps: Steps = [:remove(1), :think, :think]
+  jobs: DrawnJobs = [
+    DrawnJob { held: 0, need: 3, steps },
+    DrawnJob { held: 1, need: 1, steps, keeps: 2 },
+    DrawnJob { held: 1, need: 1, steps, keeps: 1 },
+  ]
+
+  run(Night { jobs, room_on_disk: 3, lag: :short, pace: :rare, restart_after: 0 }, [])
 }
