@@ -81,7 +81,7 @@ pub fn Lookahead.finds_order_after(edit self, start: [Bool]) -> Bool {
     }
   }
 
-  @dead_ends.add(done)
+  if @tries_each { @dead_ends.add(done) }
   false
 }
 

@@ -22,3 +22,11 @@ with open("scratch/old49/999", "wb") as file:
     file.write(os.urandom(1 << 20))
 
 expect_in(plan(*options, "--allowance", "2M"), "job1: pause", "Nobody's: 1.0 MiB", "(10 of 50000)")
+
+# The longest search: ten jobs that keep results share a file, and only the last of them won't fit.
+open("scratch/mesh", "w").close()
+for number in range(10):
+    job = Job(f"keeper{number}", "1G", 'file = open("scratch/mesh", "a")\ncheckpoint()')
+    options += [*job.option, "--keeps", f"keeper{number}", "1G"]
+
+expect_in(plan(*options, "--allowance", "2M", code=1), "Short by 10.0 GiB:")
