@@ -4,6 +4,8 @@ import ./ledger
 import ./lookahead
 import ./planner { JobId, Outlook, Plan, Space }
 
+part proofs/assessment
+
 pub data JobTerms {
   name: Text,
   maximum: Space,
@@ -128,6 +130,44 @@ spec fn is_workable(
   }
 }
 
+// Over 10 living jobs have --keeps, and jobs share a scratch file.
+spec fn may_miss_order(terms: Terms, snapshot: Snapshot, files: [ledger.File]) -> Bool {
+  living = snapshot.members.map(member => member.job)
+  keepers = range_list(0, terms.jobs.size)
+    .count(job => living.has(job) and terms.jobs.get(job)?.keeps is not none)
+  keepers > 10 and files.any(file => ledger.is_shared_scratch(file, living))
+}
+
+fn scratch_of(job: JobId, to_come: [ledger.JobScratch]) -> List<planner.Scratch> {
+  claim every scratch in result { to_come.any(each => each.scratch == scratch) }
+  claim every done: [Bool] {
+    result.sum(scratch => planner.freed(scratch, done))
+      == to_come.sum(each => if each.job == job { planner.freed(each.scratch, done) } else { 0 })
+  }
+
+  to_come.filter(each => each.job == job).map(each => each.scratch)
+}
+
+spec fn describes(
+  job: planner.Job,
+  id: JobId,
+  terms: Terms,
+  snapshot: Snapshot,
+  files: [ledger.File],
+) -> Bool {
+  living = snapshot.members.map(member => member.job)
+  keeps = terms.jobs.get(id)?.keeps else 0
+  job.wants_turn == is_owed_a_turn(id, terms, snapshot, files)
+    and job.is_paused == snapshot.members.any(member => member.job == id and member.is_paused)
+    and (not job.wants_turn or job.need == left_to_write(id, terms, files))
+    and job.results_to_come == max(keeps - ledger.named_elsewhere_by(id, files), 0)
+    and (lookahead.shares_nothing(job) or files.any(file => ledger.is_shared_scratch(file, living)))
+    and every done: [Bool] {
+      job.scratch.sum(scratch => planner.freed(scratch, done))
+        == files.sum(file => ledger.given_back(file, id, living, done))
+    }
+}
+
 fn outlook_of(
   terms: Terms,
   snapshot: Snapshot,
@@ -141,6 +181,7 @@ fn outlook_of(
     }
   }
 
+  claim may_miss_order(terms, snapshot, files) or lookahead.is_search_exact(result.jobs)
   claim result.jobs.size == terms.jobs.size
   claim every id, job in result.jobs {
     job.is_paused == has_paused_process(snapshot, id)
@@ -150,23 +191,39 @@ fn outlook_of(
 
   to_come = ledger.scratch_to_come(files, snapshot.members.map(member => member.job))
   var jobs = List<planner.Job>()
-  for id, job in terms.jobs {
-    need = job.maximum - ledger.held_by(files, id)
+  for id, stated in terms.jobs {
+    invariant jobs.size == id
+    invariant every at, each in jobs { describes(each, at, terms, snapshot, files) }
+
+    need = stated.maximum - ledger.held_by(files, id)
     wants_turn = need >= 0 and not has_finished(snapshot, id)
-    jobs.push(planner.Job {
+    job = planner.Job {
       wants_turn,
       need: if wants_turn { need } else { 0 },
       is_paused: has_paused_process(snapshot, id),
-      scratch: to_come.filter(each => each.job == id).map(each => each.scratch),
-      results_to_come: if job.keeps is some(keeps) {
+      scratch: scratch_of(id, to_come),
+      results_to_come: if stated.keeps is some(keeps) {
         max(keeps - ledger.results_of(files, id), 0)
       } else {
         0
       },
-    })
+    }
+
+    prove describes(job, id, terms, snapshot, files)
+    jobs.push(job)
   }
 
-  Outlook { room: terms.room(snapshot.free, files, nobodys), jobs }
+  outlook = Outlook { room: terms.room(snapshot.free, files, nobodys), jobs }
+  proof search_is_exact(outlook.jobs, terms, snapshot, files)
+  prove every done: [JobId] {
+    if done.all(job => is_owed_a_turn(job, terms, snapshot, files)) {
+      planner.room_once(outlook, done) == room_after(done, terms, snapshot, files, nobodys)
+    }
+  } by {
+    rooms_agree(outlook, done, terms, snapshot, files, nobodys)
+  }
+
+  outlook
 }
 
 fn action_for(job: JobId, snapshot: Snapshot, runners: [JobId]) -> Action {
@@ -193,15 +250,18 @@ pub fn assess(terms: Terms, snapshot: Snapshot) -> Assessment {
     snapshot.members.map(member => member.job),
   )
   claim result.nobodys == ledger.nobodys(snapshot.listed, result.files)
+  claim result.outlook == outlook_of(terms, snapshot, result.files, result.nobodys)
   claim result.plan == planner.decide(result.outlook)
 
-  // An order is found exactly when the measured files and the stated maximums leave one.
+  // An order is found exactly when what was measured and stated leaves one, with one exception.
   claim if result.plan.is_workable {
     is_workable(result.plan.order, terms, snapshot, result.files, result.nobodys)
   }
 
   claim every order: [JobId] {
-    if is_workable(order, terms, snapshot, result.files, result.nobodys) { result.plan.is_workable }
+    if is_workable(order, terms, snapshot, result.files, result.nobodys) {
+      result.plan.is_workable or may_miss_order(terms, snapshot, result.files)
+    }
   }
 
   // What a living job writes comes out of a living job's maximum, unless it's in another's folder.
@@ -285,12 +345,13 @@ pub fn assess(terms: Terms, snapshot: Snapshot) -> Assessment {
   nobodys = ledger.nobodys(snapshot.listed, files)
   outlook = outlook_of(terms, snapshot, files, nobodys)
   plan = planner.decide(outlook)
+  proof orders_agree(outlook, plan.order, terms, snapshot, files, nobodys)
   prove every order: [JobId] {
-    if is_workable(order, terms, snapshot, files, nobodys) { plan.is_workable }
-  } by {
     if is_workable(order, terms, snapshot, files, nobodys) {
-      planner.no_order_is_missed(outlook, order)
+      planner.can_finish_in(outlook, order) and planner.has_everyone(outlook, order)
     }
+  } by {
+    orders_agree(outlook, order, terms, snapshot, files, nobodys)
   }
 
   actions = List.filled_by(terms.jobs.size, job => action_for(job, snapshot, plan.runners))
@@ -341,6 +402,14 @@ pub fn would_running_jobs_fit(
   true
 }
 
+// Whichever running job finishes first, the rest have an order.
+pub spec fn do_running_jobs_spare_order(snapshot: Snapshot, outlook: Outlook) -> Bool {
+  every id, job in outlook.jobs {
+    is_running = snapshot.members.any(member => member.job == id and not member.is_paused)
+    not (job.wants_turn and is_running) or planner.has_order_after(outlook, [id])
+  }
+}
+
 // Whether what the running jobs leave would cost the others an order. If there's none now, this
 // asks about the one that there may be once `coming` bytes are free.
 pub fn would_running_jobs_cost_order(
@@ -349,7 +418,16 @@ pub fn would_running_jobs_cost_order(
   found: Assessment,
   coming: Space,
 ) -> Bool {
+  claim if not result and found.plan.is_workable and planner.has_order_after(found.outlook, []) {
+    do_running_jobs_spare_order(snapshot, found.outlook)
+  }
+
   jobs = found.outlook.jobs
+  prove planner.marks_of(found.outlook, []) == lookahead.none_done(jobs)
+  prove every id in 0..jobs.size {
+    planner.marks_of(found.outlook, [id]) == lookahead.none_done(jobs).with_item_at(id, true)
+  }
+
   running = List.filled_by(jobs.size, id => has_running_process(snapshot, id))
   if found.plan.is_workable {
     return not lookahead.spares_order(jobs, found.outlook.room, running)

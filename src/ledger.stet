@@ -253,6 +253,13 @@ pub spec fn given_back(file: File, job: JobId, living: [JobId], done: [Bool]) ->
   if comes_free { file.charge.bytes } else { 0 }
 }
 
+// The file is expected to come free, but not until a second living job has finished too.
+pub spec fn is_shared_scratch(file: File, living: [JobId]) -> Bool {
+  file.fate == :freed
+    and living.has(file.charge.job)
+    and any holder in file.holders { holder != file.charge.job and living.has(holder) }
+}
+
 pub data JobScratch { job: JobId, scratch: Scratch }
 
 spec fn promised(entry: MapEntry<(JobId, List<JobId>), Space>, job: JobId, done: [Bool]) -> Int {
@@ -274,6 +281,10 @@ pub fn scratch_to_come(files: [File], living: [JobId]) -> List<JobScratch> {
     }
   }
 
+  claim every each in result {
+    each.scratch.sharers.is_empty() or files.any(file => is_shared_scratch(file, living))
+  }
+
   var by_holders = Map<(JobId, List<JobId>), Space>()
   for at, file in files {
     invariant every job: JobId {
@@ -281,6 +292,10 @@ pub fn scratch_to_come(files: [File], living: [JobId]) -> List<JobScratch> {
         by_holders.entry_list().sum(entry => promised(entry, job, done))
           == files[..at].sum(each => given_back(each, job, living, done))
       }
+    }
+
+    invariant every key, _ in by_holders {
+      key.1.is_empty() or files.any(each => is_shared_scratch(each, living))
     }
 
     owner = file.charge.job

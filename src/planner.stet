@@ -4,6 +4,8 @@
 // all that it may still write has been set aside for it. How fast it writes then doesn't matter.
 import ./lookahead { Lookahead }
 
+part proofs/planner
+
 // A job's position on the command line.
 pub type JobId = Int
 
@@ -70,6 +72,11 @@ pub spec fn has_everyone(outlook: Outlook, order: [JobId]) -> Bool {
   every id, job in outlook.jobs { not job.wants_turn or order.has(id) }
 }
 
+// Once these jobs have finished, all the rest can.
+pub spec fn has_order_after(outlook: Outlook, finished: [JobId]) -> Bool {
+  lookahead.has_order(outlook.jobs, outlook.room, marks_of(outlook, finished))
+}
+
 spec fn nobody_else_fits(outlook: Outlook, order: [JobId]) -> Bool {
   every id, job in outlook.jobs {
     not job.wants_turn or order.has(id) or job.need > room_once(outlook, order)
@@ -127,28 +134,46 @@ pub fn Outlook.most_room_in_sight(self, order: [JobId]) -> Space {
 // Running jobs go first, so that a plan isn't overturned while it works. Then the one that's
 // closest to its maximum does, and then the first listed.
 fn by_preference(jobs: [Job]) -> List<JobId> {
+  claim every id: JobId { result.has(id) == (0 <= id < jobs.size) }
+
   List.filled_by(jobs.size, id => id).sorted_by(id => (jobs[id].is_paused, jobs[id].need))
 }
 
 fn fitting_after(outlook: Outlook, order: [JobId], ids: [JobId]) -> List<JobId> {
+  claim every id: JobId {
+    result.has(id)
+      == (ids.has(id) and lookahead.fits(outlook.jobs, outlook.room, marks_of(outlook, order), id))
+  }
+
   done = outlook.marks(order)
   room = outlook.room_after(order)
   ids.filter(id => outlook.jobs[id].wants_turn and not done[id] and outlook.jobs[id].need <= room)
 }
 
 fn finishing_order(outlook: Outlook, edit ahead: Lookahead) -> List<JobId> {
+  proved require ahead.jobs == outlook.jobs and ahead.room == outlook.room
+  claim ahead.jobs == outlook.jobs and ahead.room == outlook.room
   claim can_finish_in(outlook, result) and nobody_else_fits(outlook, result)
+
+  spec is_sure = lookahead.is_search_exact(outlook.jobs) and has_order_after(outlook, [])
+  claim if is_sure { has_everyone(outlook, result) }
 
   preferred = by_preference(outlook.jobs)
   has_order = ahead.finds_order_after(outlook.marks([]))
   var order = List<JobId>()
   loop {
+    invariant ahead.jobs == outlook.jobs and ahead.room == outlook.room
+    invariant can_finish_in(outlook, order)
+    invariant if is_sure { has_order_after(outlook, order) }
+
     fitting = fitting_after(outlook, order, preferred)
     first = fitting.first() else return order
 
     // With no order, the preferences alone decide which of the running jobs go on.
     safe = if has_order { ahead.first_to_leave_order(outlook.marks(order), fitting) } else { none }
-    order.push(safe else first)
+    next = safe else first
+    proof one_more_is_marked(outlook, order, next)
+    order.push(next)
   }
 }
 
@@ -170,11 +195,35 @@ fn choose_runners(
   is_workable: Bool,
   edit ahead: Lookahead,
 ) -> List<JobId> {
+  proved require ahead.jobs == outlook.jobs and ahead.room == outlook.room
+  proved require can_finish_in(outlook, order) and is_workable == has_everyone(outlook, order)
+  claim result.sum(id => need_of(outlook, id)) <= max(outlook.room, 0)
+  claim every id in result {
+    order.has(id) and (is_workable or not outlook.jobs[id].is_paused)
+  }
+
+  claim if is_workable and order.first() is some(first) { result.has(first) }
+  claim if is_workable { has_order_after(outlook, result) }
+
+  proof nobody_is_marked(outlook)
+  prove every turn in 0..=order.size {
+    if is_workable { has_order_after(outlook, order[..turn]) }
+  } by {
+    order_shows_the_way(outlook, order, turn)
+  }
+
   var runners = List<JobId>(), spare = max(outlook.room, 0)
   for turn, id in order {
     invariant spare >= 0
       and spare + runners.sum(each => need_of(outlook, each)) == max(outlook.room, 0)
     invariant if turn == 0 { runners.is_empty() } else { not is_workable or runners.has(order[0]) }
+    invariant ahead.jobs == outlook.jobs and ahead.room == outlook.room
+    invariant runners.size < turn or runners == order[..turn]
+    invariant every each in runners {
+      order[..turn].has(each) and (is_workable or not outlook.jobs[each].is_paused)
+    }
+
+    invariant if is_workable { has_order_after(outlook, runners) }
 
     job = outlook.jobs[id]
     if job.need > spare { continue }
@@ -187,6 +236,8 @@ fn choose_runners(
     }
 
     if may_run {
+      proof one_more_is_marked(outlook, runners, id)
+      prove order[..turn + 1] == order[..turn] + [id]
       runners.push(id)
       spare -= job.need
     }
@@ -212,26 +263,39 @@ pub fn decide(outlook: Outlook) -> Plan {
   // The order is followed: its first job runs.
   claim if result.is_workable and result.order.first() is some(first) { result.runners.has(first) }
 
+  // If the jobs can finish in any order at all, then the plan is workable.
+  spec is_exact = lookahead.is_search_exact(outlook.jobs)
+  claim if is_exact and has_order_after(outlook, []) { result.is_workable }
+  claim every other: [JobId] {
+    if is_exact and can_finish_in(outlook, other) and has_everyone(outlook, other) {
+      result.is_workable
+    }
+  }
+
+  // Whichever of the runners finish first, the rest still have an order.
+  claim every first: [JobId] {
+    if result.is_workable and first.all(id => result.runners.has(id)) {
+      has_order_after(outlook, first)
+    }
+  }
+
   var ahead = Lookahead(outlook.jobs, outlook.room)
   order = finishing_order(outlook, edit ahead)
   is_workable = includes_everyone(outlook, order)
   runners = choose_runners(outlook, order, is_workable, edit ahead)
+  prove every first: [JobId] {
+    if is_workable and first.all(id => runners.has(id)) { has_order_after(outlook, first) }
+  } by {
+    any_may_end_first(outlook, runners, first)
+  }
+
+  prove every other: [JobId] {
+    if can_finish_in(outlook, other) and has_everyone(outlook, other) {
+      has_order_after(outlook, [])
+    }
+  } by {
+    order_shows_the_way(outlook, other, 0)
+  }
+
   Plan { order, is_workable, runners }
-}
-
-// If the jobs can finish in any order at all, then the plan is workable.
-pub proof fn no_order_is_missed(outlook: Outlook, order: [JobId]) {
-  require can_finish_in(outlook, order) and has_everyone(outlook, order)
-  claim decide(outlook).is_workable
-
-  reaches_as_far(outlook, decide(outlook).order, order, order.size)
-}
-
-// An order that can't be extended has every job that any other order reaches.
-proof fn reaches_as_far(outlook: Outlook, found: [JobId], other: [JobId], turns: Int) {
-  require nobody_else_fits(outlook, found) and can_finish_in(outlook, other)
-  require 0 <= turns <= other.size
-  claim every id in other[..turns] { found.has(id) }
-
-  if turns > 0 { reaches_as_far(outlook, found, other, turns - 1) }
 }

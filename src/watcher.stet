@@ -214,6 +214,11 @@ fn Watcher.act_on(edit self, snapshot: Snapshot, now: MonotonicTime) {
     )
   }
 
+  // While there's an order, no wait lets a job run whose results would cost the others theirs.
+  claim if @freeing is not none and chosen.plan.is_workable {
+    assessment.do_running_jobs_spare_order(snapshot, chosen.outlook)
+  }
+
   // Each job whose pause is held back has shrunk, and hasn't grown again since the round before.
   claim if @freeing is not none {
     every job, action in chosen.actions {
