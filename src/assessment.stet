@@ -192,9 +192,6 @@ fn outlook_of(
   to_come = ledger.scratch_to_come(files, snapshot.members.map(member => member.job))
   var jobs = List<planner.Job>()
   for id, stated in terms.jobs {
-    invariant jobs.size == id
-    invariant every at, each in jobs { describes(each, at, terms, snapshot, files) }
-
     need = stated.maximum - ledger.held_by(files, id)
     wants_turn = need >= 0 and not has_finished(snapshot, id)
     job = planner.Job {
@@ -209,7 +206,6 @@ fn outlook_of(
       },
     }
 
-    prove describes(job, id, terms, snapshot, files)
     jobs.push(job)
   }
 

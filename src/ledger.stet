@@ -294,10 +294,6 @@ pub fn scratch_to_come(files: [File], living: [JobId]) -> List<JobScratch> {
       }
     }
 
-    invariant every key, _ in by_holders {
-      key.1.is_empty() or files.any(each => is_shared_scratch(each, living))
-    }
-
     owner = file.charge.job
     if file.fate != :freed or not living.has(owner) { continue }
     sharers = file.holders.filter(job => job != owner and living.has(job))

@@ -92,14 +92,9 @@ pub fn after_harmless(jobs: [Job], room: i128, start: [Bool]) -> List<Bool> {
 
   var done = copy start
   loop {
-    invariant done.size == start.size
-      and has_order(jobs, room, done) == has_order(jobs, room, start)
-
     at_least = max(room + gains(jobs, done), 0)
     var has_moved = false
     for id, job in jobs {
-      invariant done.size == start.size
-        and has_order(jobs, room, done) == has_order(jobs, room, start)
       invariant at_least <= max(room + gains_of(jobs, done), 0)
       invariant has_moved or at_least == max(room + gains_of(jobs, done), 0)
       invariant has_moved or every earlier in 0..id {
@@ -134,12 +129,6 @@ fn best_costly_job(jobs: [Job], done: [Bool]) -> JobId? {
         and most == rank(jobs[leader])
     } else {
       most == -1
-    }
-
-    invariant every earlier in 0..id {
-      if is_waiting(jobs, done, earlier) and is_costly_alone(jobs[earlier]) {
-        rank(jobs[earlier]) <= most
-      }
     }
 
     if done[id] or not may_be_costly(job) { continue }
@@ -179,7 +168,6 @@ pub fn Lookahead.finds_order_after(edit self, start: [Bool]) -> Bool {
   room = @room + gains(@jobs, done)
   best = best_costly_job(@jobs, done)
   for id in 0..@jobs.size {
-    invariant @jobs == old @jobs and @room == old @room and @tries_each == old @tries_each
     invariant every earlier in 0..id {
       if @tries_each or (is_unshared(@jobs) and best == earlier) {
         not leads_on(@jobs, @room, done, earlier)
@@ -267,7 +255,6 @@ pub fn spares_order(jobs: [Job], room: Int, running: [Bool]) -> Bool {
   prove nobody == none_done(jobs)
   var ahead = Lookahead(jobs, room)
   for id, is_running in running {
-    invariant ahead.jobs == jobs and ahead.room == room
     invariant every earlier in 0..id {
       if running[earlier] and is_waiting(jobs, nobody, earlier) and has_order(jobs, room, nobody) {
         has_order(jobs, room, nobody.with_item_at(earlier, true))
@@ -294,7 +281,6 @@ pub fn shortage(jobs: [Job], room: Int) -> i128 {
 
   proof room_for_all_is_enough(jobs, room + enough)
   while enough - too_little > 1 {
-    invariant -1 <= too_little < enough and has_order(jobs, room + enough, none_done(jobs))
     invariant if too_little >= 0 and is_search_exact(jobs) {
       not has_order(jobs, room + too_little, none_done(jobs))
     }

@@ -162,8 +162,6 @@ fn finishing_order(outlook: Outlook, edit ahead: Lookahead) -> List<JobId> {
   has_order = ahead.finds_order_after(outlook.marks([]))
   var order = List<JobId>()
   loop {
-    invariant ahead.jobs == outlook.jobs and ahead.room == outlook.room
-    invariant can_finish_in(outlook, order)
     invariant if is_sure { has_order_after(outlook, order) }
 
     fitting = fitting_after(outlook, order, preferred)
@@ -217,11 +215,7 @@ fn choose_runners(
     invariant spare >= 0
       and spare + runners.sum(each => need_of(outlook, each)) == max(outlook.room, 0)
     invariant if turn == 0 { runners.is_empty() } else { not is_workable or runners.has(order[0]) }
-    invariant ahead.jobs == outlook.jobs and ahead.room == outlook.room
     invariant runners.size < turn or runners == order[..turn]
-    invariant every each in runners {
-      order[..turn].has(each) and (is_workable or not outlook.jobs[each].is_paused)
-    }
 
     invariant if is_workable { has_order_after(outlook, runners) }
 

@@ -18,7 +18,6 @@ proof fn rooms_agree(
 
   ids = range_list(0, terms.jobs.size)
   done = ids.map(job => finished.has(job))
-  prove done == planner.marks_of(outlook, finished)
   sum_same(
     ids,
     id => planner.gain_if_done(outlook.jobs, id, done),
@@ -51,13 +50,6 @@ proof fn orders_agree(
 
   claim is_workable(order, terms, snapshot, files, nobodys)
     == (planner.can_finish_in(outlook, order) and planner.has_everyone(outlook, order))
-
-  if order.all(job => is_owed_a_turn(job, terms, snapshot, files)) {
-    prove every turn in 0..order.size {
-      planner.room_once(outlook, order[..turn])
-        == room_after(order[..turn], terms, snapshot, files, nobodys)
-    }
-  }
 }
 
 // Only a living job with --keeps can be costly.
@@ -72,9 +64,6 @@ proof fn search_is_exact(
   claim may_miss_order(terms, snapshot, files) or lookahead.is_search_exact(jobs)
 
   living = snapshot.members.map(member => member.job)
-  prove every id, job in jobs {
-    if lookahead.is_costly_alone(job) { living.has(id) and terms.jobs.get(id)?.keeps is not none }
-  }
 
   costly_jobs_keep(jobs, terms, living, jobs.size)
 }

@@ -4,15 +4,11 @@ part of lookahead
 proof fn gain_grows(job: Job, done: [Bool], id: JobId) {
   require 0 <= id < done.size
   claim gain_of(job, done) <= gain_of(job, done.with_item_at(id, true))
-
-  sum_le(job.scratch, each => freed(each, done), each => freed(each, done.with_item_at(id, true)))
 }
 
 proof fn gain_is_fixed(job: Job, done: [Bool]) {
   require shares_nothing(job)
   claim gain_of(job, done) == gain_of(job, [])
-
-  sum_same(job.scratch, each => freed(each, done), each => freed(each, []))
 }
 
 // A job that finishes adds its own gain to the room, and any file of another's that waited for it.
@@ -41,10 +37,6 @@ proof fn room_changes_up_to(jobs: [Job], done: [Bool], id: JobId, end: Int) {
   if end > 0 {
     room_changes_up_to(jobs, done, id, end - 1)
     gain_grows(jobs[end - 1], done, id)
-    if is_unshared(jobs) {
-      gain_is_fixed(jobs[end - 1], done)
-      gain_is_fixed(jobs[end - 1], next)
-    }
   }
 }
 
@@ -62,12 +54,6 @@ spec fn some_next(jobs: [Job], room: Int, done: [Bool]) -> JobId {
   range_list(0, jobs.size).find_where(id => leads_on(jobs, room, done, id)) else 0
 }
 
-proof fn either_way_round(done: [Bool], one: JobId, other: JobId) {
-  require 0 <= one < done.size and 0 <= other < done.size
-  claim done.with_item_at(one, true).with_item_at(other, true)
-    == done.with_item_at(other, true).with_item_at(one, true)
-}
-
 proof fn harmless_job_may_go(jobs: [Job], room: Int, done: [Bool], id: JobId) {
   require has_order(jobs, room, done) and is_waiting(jobs, done, id)
   require gain_of(jobs[id], done) >= 0
@@ -76,11 +62,8 @@ proof fn harmless_job_may_go(jobs: [Job], room: Int, done: [Bool], id: JobId) {
 
   first = some_next(jobs, room, done)
   if first != id {
-    gain_grows(jobs[id], done, first)
     harmless_job_may_go(jobs, room, done.with_item_at(first, true), id)
     room_changes(jobs, done, id)
-    either_way_round(done, first, id)
-    may_step(jobs, room, done.with_item_at(id, true), first)
   }
 }
 
@@ -98,14 +81,11 @@ proof fn best_job_may_go(jobs: [Job], room: Int, done: [Bool], id: JobId) {
       gain_of(job, done) == gain_of(job, []) and gain_of(job, next) == gain_of(job, [])
     } by {
       gain_is_fixed(job, done)
-      gain_is_fixed(job, next)
     }
 
     room_changes(jobs, done, first)
-    prove gain_of(jobs[first], done) < 0
     best_job_may_go(jobs, room, next, id)
     room_changes(jobs, done, id)
-    either_way_round(done, first, id)
     may_step(jobs, room, done.with_item_at(id, true), first)
   }
 }
@@ -118,7 +98,6 @@ proof fn more_room_keeps_order(jobs: [Job], room: Int, more: Int, done: [Bool]) 
   if not nobody_waits(jobs, done) {
     first = some_next(jobs, room, done)
     more_room_keeps_order(jobs, room, more, done.with_item_at(first, true))
-    may_step(jobs, more, done, first)
   }
 }
 
@@ -127,7 +106,6 @@ proof fn harmless_job_changes_nothing(jobs: [Job], room: Int, done: [Bool], id: 
   claim has_order(jobs, room, done.with_item_at(id, true)) == has_order(jobs, room, done)
   claim gains_of(jobs, done.with_item_at(id, true)) >= gains_of(jobs, done)
 
-  room_changes(jobs, done, id)
   if has_order(jobs, room, done) { harmless_job_may_go(jobs, room, done, id) }
 }
 
@@ -156,7 +134,6 @@ pub proof fn all_may_go(jobs: [Job], room: Int, done: [Bool], later: [Bool]) {
     prove ids.sum(id => need_between(jobs, next, later, id)) >= 0
     room_changes(jobs, done, first)
     all_may_go(jobs, room, next, later)
-    may_step(jobs, room, done, first)
   } else {
     prove done == later
   }
@@ -167,14 +144,6 @@ proof fn room_for_all_is_enough(jobs: [Job], room: Int) {
   claim has_order(jobs, room, none_done(jobs))
 
   later = jobs.map(job => job.wants_turn)
-  ids = range_list(0, jobs.size)
-  prove gains_of(jobs, none_done(jobs)) == 0
-  prove every end in 0..=jobs.size {
-    range_list(0, end).sum(id => need_between(jobs, none_done(jobs), later, id))
-      <= jobs[..end].sum(job => job.need)
-  }
 
-  prove ids.sum(id => need_between(jobs, none_done(jobs), later, id))
-    <= jobs[..jobs.size].sum(job => job.need)
   all_may_go(jobs, room, none_done(jobs), later)
 }

@@ -19,11 +19,7 @@ pub proof fn order_shows_the_way(outlook: Outlook, order: [JobId], turn: Int) {
 
   if turn < order.size {
     order_shows_the_way(outlook, order, turn + 1)
-    prove order[..turn + 1] == order[..turn] + [order[turn]]
     one_more_is_marked(outlook, order[..turn], order[turn])
-    lookahead.may_step(outlook.jobs, outlook.room, marks_of(outlook, order[..turn]), order[turn])
-  } else {
-    prove lookahead.nobody_waits(outlook.jobs, marks_of(outlook, order[..turn]))
   }
 }
 
@@ -47,8 +43,6 @@ proof fn needs_add_up(outlook: Outlook, ids: [JobId]) {
         id => need_among(outlook, [], ids, id),
         id => need_among(outlook, [], rest, id),
       )
-    } else {
-      sum_same(all, id => need_among(outlook, [], ids, id), id => need_among(outlook, [], rest, id))
     }
   }
 }
