@@ -196,8 +196,8 @@ pub fn Lookahead.finds_order_after(edit self, start: [Bool]) -> Bool {
 pub fn Lookahead.may_go_next(edit self, take done: List<Bool>, id: JobId) -> Bool {
   claim @jobs == old @jobs and @room == old @room
   claim if is_waiting(@jobs, old done, id) and has_order(@jobs, @room, old done) {
-    is_true = has_order(@jobs, @room, (old done).with_item_at(id, true))
-    if result { is_true } else { not is_true or not is_search_exact(@jobs) }
+    leaves_order = has_order(@jobs, @room, (old done).with_item_at(id, true))
+    if result { leaves_order } else { not leaves_order or not is_search_exact(@jobs) }
   }
 
   if @jobs[id].gain(done) >= 0 {

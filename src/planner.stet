@@ -1,7 +1,8 @@
 // Finds an order in which the jobs can finish, and chooses the ones that may run now.
 //
-// The order is the banker's algorithm. But a job doesn't ask before it writes, so it only runs once
-// all that it may still write has been set aside for it. How fast it writes then doesn't matter.
+// The order is the banker's algorithm, with a look ahead for jobs that keep results. But a job
+// doesn't ask before it writes, so it only runs once all that it may still write has been set aside
+// for it. How fast it writes then doesn't matter.
 import ./lookahead { Lookahead }
 
 part proofs/planner
@@ -216,7 +217,6 @@ fn choose_runners(
       and spare + runners.sum(each => need_of(outlook, each)) == max(outlook.room, 0)
     invariant if turn == 0 { runners.is_empty() } else { not is_workable or runners.has(order[0]) }
     invariant runners.size < turn or runners == order[..turn]
-
     invariant if is_workable { has_order_after(outlook, runners) }
 
     job = outlook.jobs[id]
