@@ -1,7 +1,9 @@
 # Notes
 
 ## Open questions
-None.
+- **Should a job's temporary files outside the scratch folder count as results?** They do, even beyond its
+  `--keeps`, so the order can vanish until it removes them. It runs on meanwhile. But if it's paused just then, as
+  by hand or for blocks that are slow to come free, rule 2 keeps it paused, though rule 10 would have it finish.
 
 ## Rules that must always hold
 1. The jobs that are left running can all reach their maximums at once without using up the room. There are

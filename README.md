@@ -36,11 +36,24 @@ Finishing order: tower, bridge.
 | `SCRATCH` | The folder whose files the jobs remove as they finish. Its file system is the one that's watched. Files elsewhere on it count, but aren't expected to come free. |
 | `--job NAME PID MAXIMUM` | A job, its top process, and the most that its files take at once, including logs, results and files that it shares with another job. Leave some slack: a job that passes it is paused. `1G` is 1024 `M`. |
 | `--folder NAME FOLDER` | Every file in it is that job's. Give one if you can. Without it, a file is only charged to the job if it has it open at some look. |
+| `--keeps NAME SIZE` | The most that the job's files, anywhere on the disk, still take once it has finished. It's part of the maximum, and includes results that are already written. Without it, an order takes it for 0. |
 | `--allowance SIZE` | The most that the jobs' files and the rest of the scratch folder's may take together, as under a quota. The disk's free space is always a limit too. |
 | `--reserve SIZE` | How much of the disk to keep free. The default is `100M`. |
 | `--interval TIME` | The wait between looks. The default is `1s`. |
 
 It exits with 0 if all went well, 1 if `plan` finds that not every job can finish, and 2 for trouble.
+
+**An order allows for what each job leaves.** That's its `--keeps`, or its files with a name outside the scratch
+folder if those take more, plus its other files that won't have come free by then, up to its maximum in all. A job
+that would fit is held back if what it keeps would leave the others no order. When there's no order, the next line
+says how much to clear:
+
+```text
+Short by 10.0 MiB: with that much more room there would be an order.
+```
+
+**When over 10 living jobs have `--keeps` and jobs share a scratch file, an order may be missed,** but is never
+made up. "Short by" may then ask for more than the least, and is still enough.
 
 **A file in the scratch folder that's charged to no job is nobody's.** That includes inputs, and files from
 before the watch. Nobody's files count against the allowance, lessen no job's need, and aren't expected to come
@@ -96,10 +109,15 @@ For any such report:
 **Choosing.**
 - The jobs that are chosen to run can all reach their maximums at once, in what the disk and the allowance
   have left.
-- An order is found exactly when those files and the stated maximums leave one, for all the living jobs that
-  are within their maximums. Its first job is chosen to run. The order assumes that what a job has yet to
-  write is scratch, and that a shared file stays charged to the job that it's charged to now. So it can miss
-  an order that only works once that charge has passed on.
+- An order that's found works, for all the living jobs that are within their maximums, if each leaves what it's
+  expected to. Its first job is chosen to run.
+- An order is found whenever there is one, unless over 10 living jobs have `--keeps` and jobs share a scratch
+  file. This assumes that a shared file stays charged to the job that it's charged to now. So it can miss an
+  order that only works once that charge has passed on.
+- While there's an order, the rest still have one whichever of the chosen jobs finish first, if those leave what
+  they're expected to. That every job then finishes, over a night of looks, is only tested.
+- The number of bytes behind "Short by" gives an order, and with the same two exceptions, no fewer would.
+  Rounding it up and printing it are only tested.
 
 **Acting.**
 - Each look is acted on before the next. Every running process of a job that wasn't chosen is sent a pause,
@@ -108,7 +126,8 @@ For any such report:
 - Only a listed job that wasn't chosen is paused. Only a chosen one is resumed, and only when there's an order.
 - The one exception is the wait for deleted blocks, which holds those signals back. A round only waits if
   all the running jobs would fit once the space that the jobs have let go of is free, if each job that's due
-  a pause has shrunk and hasn't grown again, and if the wait began under 10 seconds ago.
+  a pause has shrunk and hasn't grown again, and if the wait began under 10 seconds ago. While there's an
+  order, it doesn't wait if any one running job would cost the others theirs by finishing first.
 - When an order is lost or found, the next round that acts tries to print an explanation.
 - Given the list of living processes, a job gains only those that are tied to it by a parent, a group or a
   session, and loses none that's on the list.
@@ -128,10 +147,13 @@ And the program never deletes or changes a file, and sends no signal but stop an
   simulated.
 - **Over drawn nights,** against separate books that try every order: that the running jobs fit after each
   round, that jobs which keep to their maximums don't overdraw the room, that all finish if they can, that the
-  log says so when there's no order, and that the watcher wakes in time to end a wait. The nights have jobs
-  that shrink and grow again, pass their maximums, share a file or leave results or unseen files, and an
-  allowance, inputs, an outside writer, signals by hand and slow freeing. Slow freeing is tested only in
-  simulation.
+  log says so when there's no order, that no running job costs the others theirs, and that the watcher wakes in
+  time to end a wait. The nights have jobs that shrink and grow again, pass their maximums, share a file or leave
+  results or unseen files, with or without `--keeps`, and an allowance, inputs, an outside writer, signals by
+  hand and slow freeing. Slow freeing is tested only in simulation.
+- **Against a model that tries every order,** for up to five jobs: which job gets each place, and that no job is
+  held back without cause. For 11 to 16 jobs that share files, it's tested that an order is found with the room
+  that "Short by" asks for, or more.
 - The wording of the explanations.
 
 Sums and indexes are checked as the program runs. If one failed, the watcher would exit and leave the jobs
