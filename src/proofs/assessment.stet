@@ -50,6 +50,14 @@ proof fn orders_agree(
 
   claim is_workable(order, terms, snapshot, files, nobodys)
     == (planner.can_finish_in(outlook, order) and planner.has_everyone(outlook, order))
+
+  // Either side rules out a job that isn't owed a turn, and without one the rooms are the same.
+  if order.all(job => is_owed_a_turn(job, terms, snapshot, files)) {
+    prove every turn in 0..order.size {
+      planner.room_once(outlook, order[..turn])
+        == room_after(order[..turn], terms, snapshot, files, nobodys)
+    }
+  }
 }
 
 // Only a living job with --keeps can be costly.
