@@ -1,18 +1,23 @@
 # Notes
 
 ## Open questions
-- **Should a job's temporary files outside the scratch folder count as results?** They do, even beyond its
-  `--keeps`, so the order can vanish until it removes them. It runs on meanwhile. But if it's paused just then, as
-  by hand or for blocks that are slow to come free, rule 2 keeps it paused, though rule 10 would have it finish.
+- **What should a raised job do when there's no room for its raise?** The ticket says that it carries on, but
+  rules 1, 2 and 9 outrank that. So its maximum is raised, and it takes its turn like any other job. It may be
+  paused or stay paused, or another job may be paused for it.
+- **Should a raise be withheld if it leaves no order?** It isn't, as the ticket raises without condition. So a
+  grace that's too large for the room keeps the other paused jobs paused, where without `--grace` they'd go on
+  without that job. The watcher says that there's no order, and how much room is missing.
 
 ## Rules that must always hold
+Here and below, a job's maximum is the stated one, or the raised one once `--grace` has raised it.
+
 1. The jobs that are left running can all reach their maximums at once without using up the room. There are
    two exceptions, in which a job can overdraw the room before the next look:
    - For up to 10 seconds the room may include blocks that were just deleted. They may never come free, as
      when a snapshot keeps them.
    - Room isn't set aside twice for a file that something else holds too. A job may delete that file, which
      frees nothing, and write a new one.
-2. A paused job resumes only when the stated maximums, and what the jobs keep, leave a workable finishing order.
+2. A paused job resumes only when the maximums, and what the jobs keep, leave a workable finishing order.
 3. The watcher says that there's no order exactly when there is none. It never makes one up, but there are two
    exceptions in which it may miss one, and leave the jobs paused:
    - A shared file whose charge hasn't yet passed on lessens only the charged job's need, though an order might
@@ -27,8 +32,13 @@
    The exception is a file that's moved more than once in a look, which that look can miss.
 9. While there's an order, no job runs if what it's expected to leave would cost the others theirs.
 10. Once there's an order, every job finishes, whichever of the running ones ends first, provided that each keeps
-    to what was stated, its files are its own and are seen, and nothing else takes room.
+    to what was stated, its files are its own and are seen, and nothing else takes room. The limit is that a job's
+    temporary files outside the scratch folder count as results, even beyond its `--keeps`, so the order can
+    vanish until it removes them. It runs on meanwhile, but if it's paused just then, rule 2 keeps it paused.
 11. With as much more room as "Short by" asks for, there's an order.
+12. Until a job has been seen over its stated maximum, the grace changes nothing that's set aside for it: when
+    it runs, that's what it may write up to its stated maximum. Another job's raise can still make it wait.
+13. A job that's seen over its stated maximum plus the grace is paused.
 
 ## Other rules
 - A job is the named process, its descendants, and any process group or session that one of them
@@ -69,21 +79,26 @@
   outside the scratch folder, or a process outside the jobs is seen to have it open.
 - What a finished job leaves behind counts against the allowance for the rest of that watch.
 - `--keeps` is refused, with exit code 2 and before any signal, for an unknown job, for a job that already has
-  one, or above the job's maximum.
+  one, or above the job's stated maximum. It's never raised.
 - An order expects a job to leave its `--keeps`, which is 0 if it has none, or its files with a name outside the
   scratch folder if those take more. To that it adds the job's other files that aren't expected to come free by
   that turn, up to its maximum in all. A file with a name that wasn't seen with any job is taken to have one outside.
 - Once a job has finished, only what it left counts. If that's more than was expected, an order can vanish, and
   the watcher then says so. If it's more than its `--keeps`, its line says by how much. Passing `--keeps` is no
   reason in itself for a pause, and doesn't change the exit code.
-- A job that passes its maximum is paused, and left out of the order until the watcher is restarted with a larger
-  one. Its files still take room, and the other jobs go on if they have an order without it.
+- When a look finds a living job over its stated maximum, that maximum is raised by `--grace`, unless that's 0.
+  It's raised once, even if the job is already past the raised figure, and stays raised for the rest of that
+  watch. A `plan` or a new watch starts from the stated one. No raise goes beyond the largest size, 8 EiB.
+- A raise prints a new explanation in the same round. It's no reason in itself for a different exit code.
+- A job that's over its maximum after any raise is paused, and left out of the order until the watcher is restarted
+  with a larger one. Its files still take room, and the other jobs go on if they have an order without it.
 - Each place in the order is filled from the jobs that fit there and after which all the rest can still finish.
   Running jobs go first, then those with the least left to write, then the first listed.
 - Going down the order, a job runs if what it may still write is spare, and the rest would still have an order
   once it and those already chosen had finished. One that's held back is told that it's for what it keeps if it
   would fit in what all the chosen jobs leave spare.
-- The line of a living job with `--keeps` ends with it, even if it's 0 or the job is over its maximum.
+- The line of a living job with `--keeps` ends with it, even if it's 0 or the job is over its maximum. A raise
+  is told just before that, or else last. A finished job's line tells of none.
 - "Short by" is the least extra room that gives an order, including any overdraft, rounded up in its last printed
   digit. Under rule 3's exceptions it may be more. A change in that line alone prints no new explanation.
 - With no order, a waiting job is told "the most room in sight" only if it needs more than that, which is never
@@ -100,7 +115,8 @@
 - When a job's files have just shrunk, their blocks get up to 10 seconds to come free before that job is
   paused or the order is declared lost, whatever the interval. There's no wait unless the running jobs
   would all fit with those blocks. Nor is there one if what they keep would cost the others their order, or with
-  no order, the one that the blocks would give. The job is paused sooner if it grows again.
+  no order, the one that the blocks would give. The job is paused sooner if it grows again, or if any job
+  is newly seen over its stated maximum and raised.
 - What can't be examined, of a job's files or of the scratch folder, is reported as "Not counted", and is
   missing from the allowance's total. Unless the watcher is root, that includes a deleted file that's held only
   by a mapping. It counts again once it can be examined.
