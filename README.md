@@ -52,6 +52,9 @@ says how much to clear:
 Short by 10.0 MiB: with that much more room there would be an order.
 ```
 
+**Put a job's temporary files in the scratch folder.** Elsewhere they count as results, even beyond its `--keeps`,
+so the order can vanish until it removes them. If the job is paused just then, it stays paused until there's more room.
+
 **When over 10 living jobs have `--keeps` and jobs share a scratch file, an order may be missed,** but is never
 made up. "Short by" may then ask for more than the least, and is still enough.
 
