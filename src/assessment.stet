@@ -11,12 +11,14 @@ pub data JobTerms {
   maximum: Space,
   keeps: Space? = none,  // the most that its files take once it has finished
   has_folder: Bool = false,
+  raised_from: Space? = none,  // the stated maximum, once the grace has been added to `maximum`
 }
 
 pub data Terms {
   jobs: List<JobTerms>,
   allowance: Space? = none,  // the most that the jobs' files and nobody's may take together
   reserve: Space = 0,        // how much of the disk to keep free
+  grace: Space = 0,          // how much to raise a maximum by, when its job is seen over it
 }
 
 pub type Action =

@@ -112,17 +112,22 @@ fn leavings(left: Space, keeps: Space?) -> Text {
 
 fn reason(terms: Terms, found: Assessment, job: JobId, most_room: Space) -> Text {
   held = ledger.held_by(found.files, job)
-  JobTerms { maximum, keeps, .. } = terms.jobs[job]
+  JobTerms { maximum, keeps, raised_from, .. } = terms.jobs[job]
   if found.actions[job] is :finished { return leavings(held, keeps) }
 
-  standing = if held > maximum {
+  var line = if held > maximum {
     "It is {size(held - maximum)} OVER ITS MAXIMUM of {size(maximum)}, and needs a new one."
   } else {
     "It holds {size(held)} and may write {size(maximum - held)} more, "
       + prospects(terms, found, job, most_room)
   }
 
-  if keeps is some(stated) { "{standing} It keeps up to {size(stated)}." } else { standing }
+  if raised_from is some(stated) {
+    line += " Its maximum was raised from {size(stated)} to {size(maximum)}."
+  }
+
+  if keeps is some(stated) { line += " It keeps up to {size(stated)}." }
+  line
 }
 
 pub fn explanation(terms: Terms, snapshot: Snapshot, found: Assessment) -> Text {

@@ -76,6 +76,18 @@ test "a living job's line ends with what it keeps" {
   ]
 }
 
+test "a living job's line tells of a raise, just before what it keeps" {
+  jobs = [tower, SampleJob { ..bridge, held: 47, keeps: 5 }, SampleJob { ..tower, stage: :gone }]
+  var terms = terms_of(jobs)
+  for edit job in terms.jobs { job.raised_from = job.maximum - 12 }
+  snapshot = snapshot_of(15, jobs)
+  expect explanation(terms, snapshot, assessment.assess(terms, snapshot)).lines()[2..] == [
+    "  tower: keep running. It holds 30 B and may write 10 B more, which is set aside for it. Its maximum was raised from 28 B to 40 B.",
+    "  bridge: pause. It is 2 B OVER ITS MAXIMUM of 45 B, and needs a new one. Its maximum was raised from 33 B to 45 B. It keeps up to 5 B.",
+    "  tower: finished. It left 0 B behind.",
+  ]
+}
+
 test "a job that would fit in what's left spare is told that it keeps too much" {
   jobs = [
     SampleJob { name: "bridge", held: 0, maximum: 10 },
