@@ -1,8 +1,9 @@
-// The loop that looks, decides, signals and explains. Each round decides afresh from what it sees,
-// so a new watcher takes up the jobs that an earlier one left paused.
+// The loop that looks, decides, signals and explains. Each round decides afresh from what it sees
+// and the maximums so far, so a new watcher takes up the jobs that an earlier one left paused.
 import io
 import tasks
 import ./assessment { Action, Assessment, Terms }
+import ./grace
 import ./host { Host, Member, Snapshot }
 import ./ledger
 import ./planner { Space }
@@ -233,9 +234,14 @@ fn Watcher.act_on(edit self, snapshot: Snapshot, now: MonotonicTime) {
   claim are_holdings(@freeing?.held else @held, @terms, chosen.files)
   claim @terms == old @terms
 
+  has_raised = grace.raise_maximums(edit @terms, snapshot)
   found = assessment.assess(@terms, snapshot)
   held = List.filled_by(@terms.jobs.size, job => ledger.held_by(found.files, job))
-  if @waits_for_freeing(snapshot, found, held, now) { return }
+  if has_raised {
+    @freeing = none  // A wait explains nothing, and the job may have finished by its end.
+  } else if @waits_for_freeing(snapshot, found, held, now) {
+    return
+  }
 
   round = Round {
     actions: found.actions,
@@ -244,7 +250,8 @@ fn Watcher.act_on(edit self, snapshot: Snapshot, now: MonotonicTime) {
     failures: carry_out(snapshot.members, found.actions),
   }
 
-  if round != @latest and round != (Round { ..@latest, actions: @latest.actions.map(settled) }) {
+  expected = Round { ..@latest, actions: @latest.actions.map(settled) }
+  if has_raised or (round != @latest and round != expected) {
     is_first = @latest.actions.is_empty()
     warning: Text = if is_first { report.folder_warning(@terms) } else { "" }
     @say(report.explanation(@terms, snapshot, found) + warning + round.failures.join(""))

@@ -227,6 +227,75 @@ test "the wait for scratch ends after 10 seconds, however long the interval is" 
   expect Host.jobs[1].stage == :paused
 }
 
+// Has a watcher with a grace of 10 act on a look. Returns the jobs' lines, if it explains itself.
+fn Watcher.shown(edit self, free: Space, jobs: [SampleJob]) -> List<Text> {
+  Host.jobs = jobs
+  Stdout.out.clear()
+  @act_on(snapshot_of(free, jobs), Clock.monotonic())
+  log().lines().filter_map(line => line.strip_prefix("  ").map(rest => "{rest}"))
+}
+
+fn with_grace(jobs: [SampleJob]) -> Watcher { Watcher(Terms { ..terms_of(jobs), grace: 10 }) }
+
+fn tower(held: Space, stage: samples.Stage = :running) -> SampleJob {
+  SampleJob { name: "tower", held, maximum: 38, stage }
+}
+
+fn school(held: Space, stage: samples.Stage = :running) -> SampleJob {
+  SampleJob { name: "school", held, maximum: 22, stage }
+}
+
+test "a raise is explained once, and the job runs on until it passes the raised maximum" {
+  var watcher = with_grace([tower(0)])
+  _ = watcher.shown(99, [tower(0)])
+  expect watcher.shown(99, [tower(38)]) == []
+  expect watcher.shown(99, [tower(40)]) == [
+    "tower: keep running. It holds 40 B and may write 8 B more, which is set aside for it. Its maximum was raised from 38 B to 48 B.",
+  ]
+
+  for held in [40, 10, 48] { expect watcher.shown(99, [tower(held)]) == [] }
+  expect Host.pause never called
+  expect watcher.shown(99, [tower(49)]) == [
+    "tower: pause. It is 1 B OVER ITS MAXIMUM of 48 B, and needs a new one. Its maximum was raised from 38 B to 48 B.",
+  ]
+
+  expect Host.jobs[0].stage == :paused
+}
+
+test "a raised job runs on, or resumes, exactly if there's room for its raise" {
+  free = each(7, 8)
+  stage = each<samples.Stage>(:running, :paused)
+  var watcher = with_grace([tower(0)])
+  _ = watcher.shown(free, [tower(40, stage)])
+  expect (Host.jobs[0].stage is :running) == (free == 8)
+  expect log().contains("Short by 1 B:") == (free == 7)
+  expect log().contains("Its maximum was raised from 38 B to 48 B.")
+}
+
+test "a raised job takes its turn by what it has left to write" {
+  var watcher = with_grace([tower(0), school(0)])
+  _ = watcher.shown(25, [tower(40), school(0)])
+  expect Host.jobs.map(job => job.stage) == [:running, :paused]
+  _ = watcher.shown(10, [tower(40), school(17)])
+  expect Host.jobs.map(job => job.stage) == [:paused, :running]
+}
+
+test "a raise isn't kept waiting for another job's deleted blocks" {
+  var watcher = with_grace([tower(0), school(0)])
+  _ = watcher.shown(12, [tower(38), school(20)])
+  expect watcher.shown(12, [tower(38), school(0)]) == [] and watcher.freeing is not none
+  lines = watcher.shown(10, [tower(40), school(0)])
+  expect lines[0].starts_with("tower: keep running.") and lines[0].ends_with("to 48 B.")
+  expect lines[1].starts_with("school: pause.") and watcher.freeing is none
+}
+
+test "a job that was raised earlier still gets time for its own blocks to come free" {
+  var watcher = with_grace([tower(0)])
+  _ = watcher.shown(8, [tower(40)])
+  expect watcher.shown(8, [tower(0)]) == []
+  expect Host.pause never called
+}
+
 test "parents are paused first, and resumed last" {
   members = snapshot_of(0, two_jobs).members
   _ = carry_out(members, [:pause, :pause])
