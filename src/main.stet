@@ -4,6 +4,7 @@ import io
 import sockets
 import system
 import ./assessment
+import ./grace
 import ./host { Host }
 import ./linux { Linux }
 import ./options { Command, Options, Refusal }
@@ -30,9 +31,10 @@ table Ending         | exit_code: u8 {
 fn plan(given: Options) -> Ending {
   claim never uses programs
 
-  terms = given.terms()
+  var terms = given.terms()
   var machine = Linux.attach(given)
   snapshot = machine.snapshot()
+  _ = grace.raise_maximums(edit terms, snapshot)
   found = assessment.assess(terms, snapshot)
   explanation = report.explanation(terms, snapshot, found) + report.folder_warning(terms)
   io.write_stdout(explanation + report.largest_files(terms, found))

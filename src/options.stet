@@ -16,6 +16,7 @@ pub data Options {
   jobs: List<(Text, Pid, Amount)>,  // a job, its top process, and the most that its files will take
   folders: List<(Text, cli.File)>,  // a folder in which every file is that job's
   keeps: List<(Text, Amount)>,  // the most that a job's files still take once it has finished
+  grace: Amount = Amount { bytes: 0 },  // how much to raise a job's maximum, once, if it passes it
   allowance: Amount?,  // the most that the jobs' files and the scratch folder's may take
   reserve: Amount = Amount { bytes: 100 << 20 },  // how much of the disk to keep free
   interval: Duration = 1s,  // how long a watch waits between looks
@@ -28,6 +29,7 @@ pub Options is cli.Cli {
   jobs as "--job NAME PID MAXIMUM",
   folders as "--folder NAME FOLDER",
   keeps as "--keeps NAME SIZE",
+  grace as "--grace SIZE",
   allowance as "--allowance SIZE",
   reserve as "--reserve SIZE"
 }
@@ -78,5 +80,5 @@ pub fn Options.terms(self) -> Terms {
     has_folder: @folders.any(folder => folder.0 == name),
   })
 
-  Terms { jobs, allowance: @allowance?.bytes, reserve: @reserve.bytes }
+  Terms { jobs, allowance: @allowance?.bytes, reserve: @reserve.bytes, grace: @grace.bytes }
 }

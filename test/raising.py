@@ -1,0 +1,188 @@
+#!/usr/bin/env python3
+"""Plans for and watches real jobs that pass their maximums, with --grace."""
+import os
+import select
+import signal
+from harness import Job, empty_scratch, expect, expect_in, is_stopped, plan, watch
+from harness import await_looks, between_looks, log_of, wait_until
+
+GRACE = ["--grace", "10M"]
+RAISED = " Its maximum was raised from 38.0 MiB to 48.0 MiB."
+
+
+def start(name, maximum, *sizes):
+    """A job that holds each size in turn, in MiB, and then removes its files and ends."""
+    os.mkdir(f"scratch/{name}")
+    job = Job(name, maximum, f"""
+held = 0
+def hold(size):
+    global held
+    for number in range(held, size):
+        write(f"scratch/{name}/{{number}}", 1).close()
+    for number in range(size, held):
+        os.unlink(f"scratch/{name}/{{number}}")
+    held = size
+for size in {sizes}:
+    hold(size)
+    checkpoint()
+hold(0)
+""")
+    job.option += ["--folder", name, f"scratch/{name}"]
+    return job
+
+
+def start_tower(*sizes):
+    empty_scratch()
+    return start("tower", "38M", *sizes)
+
+
+def step(job, watcher):
+    with between_looks(watcher):
+        job.go_on()
+        job.await_checkpoint()
+    await_looks(watcher)
+
+
+def running(name, held, more):
+    return f"  {name}: keep running. It holds {held} and may write {more} more," \
+        " which is set aside for it."
+
+
+def explanations(log):
+    return [entry + "\n" for entry in log.split("\n\n") if "\nRoom: " in entry]
+
+
+def test_a_job_a_little_over():
+    tower = start_tower(40)
+    line = running("tower", "40.0 MiB", "8.0 MiB") + RAISED
+    expect_in(plan(*tower.option, *GRACE), f"\nFinishing order: tower.\n{line}\n")
+    report = plan(*tower.option, *GRACE, "--keeps", "tower", "4M")
+    expect_in(report, f"{line} It keeps up to 4.0 MiB.\n")
+    for grace in [], ["--grace", "0"]:
+        expect_in(
+            plan(*tower.option, *grace, code=1),
+            "  tower: pause. It is 2.0 MiB OVER ITS MAXIMUM of 38.0 MiB, and needs a new one.\n",
+        )
+
+
+def test_the_limits():
+    expect_in(plan(*start_tower(38).option, *GRACE), running("tower", "38.0 MiB", "0 B") + "\n")
+    report = plan(*start_tower(48).option, *GRACE)
+    expect_in(report, running("tower", "48.0 MiB", "0 B") + RAISED + "\n")
+    expect_in(
+        plan(*start_tower(50).option, *GRACE, code=1),
+        f"tower: pause. It is 2.0 MiB OVER ITS MAXIMUM of 48.0 MiB, and needs a new one.{RAISED}\n",
+    )
+
+
+def test_the_grace_isnt_set_aside_beforehand():
+    options = [*start_tower(0).option, *start("school", "22M", 0).option, "--allowance", "60M"]
+    lines = [running("tower", "0 B", "38.0 MiB"), running("school", "0 B", "22.0 MiB"), ""]
+    for grace in GRACE, []:
+        expect_in(plan(*options, *grace), "\nFinishing order: school, tower.\n" + "\n".join(lines))
+
+
+def test_only_the_job_thats_over_is_raised():
+    options = [*start_tower(40).option, *start("school", "22M", 0).option, "--allowance", "100M"]
+    expect_in(
+        plan(*options, *GRACE),
+        "\nFinishing order: tower, school.\n",
+        running("tower", "40.0 MiB", "8.0 MiB") + RAISED + "\n",
+        running("school", "0 B", "22.0 MiB") + "\n",
+    )
+
+
+def test_a_raise_that_doesnt_fit():
+    expect_in(
+        plan(*start_tower(40).option, *GRACE, "--allowance", "45M", code=1),
+        "\nShort by 3.0 MiB:",
+        "tower: pause. It holds 40.0 MiB and may write 8.0 MiB more,"
+        f" but the most room in sight is 5.0 MiB.{RAISED}\n",
+    )
+
+
+def test_the_largest_grace():
+    report = plan(*start_tower(40).option, "--grace", str(2**63 - 1), code=1)
+    expect_in(report, "tower: pause.", "Its maximum was raised from 38.0 MiB to 8.0 EiB.\n")
+
+
+def watch_from_the_start(*options):
+    watcher = watch(*options)
+    expect(select.select([watcher.stdout], [], [], 30)[0], "there's no first explanation")
+    return watcher
+
+
+def test_a_night_within_the_grace():
+    tower = start_tower(0, 40, 46)
+    watcher = watch_from_the_start(*tower.option, *GRACE)
+    step(tower, watcher)
+    step(tower, watcher)
+    tower.go_on()
+    log = log_of(watcher, 0)
+    first, raised, last = explanations(log)
+    expect_in(first, running("tower", "0 B", "38.0 MiB") + "\n")
+    expect_in(raised, running("tower", "40.0 MiB", "8.0 MiB") + RAISED + "\n")
+    expect_in(last, "  tower: finished. It left 0 B behind.\n")
+    expect(tower.process.wait() == 0, "tower failed")
+
+
+def test_a_night_past_the_grace():
+    tower = start_tower(0, 40, 50)
+    watcher = watch_from_the_start(*tower.option, *GRACE)
+    step(tower, watcher)
+    expect(not is_stopped(tower.pid), "tower was paused within its grace")
+    step(tower, watcher)
+    wait_until("tower is paused", lambda: is_stopped(tower.pid))
+    await_looks(watcher)
+    watcher.terminate()
+    _, _, last = explanations(log_of(watcher, -signal.SIGTERM))
+    expect_in(last, "tower: pause. It is 2.0 MiB OVER ITS MAXIMUM of 48.0 MiB,", RAISED + "\n")
+    expect(is_stopped(tower.pid), "tower was resumed")
+
+
+def test_a_raise_outlasts_shrinking():
+    tower, school = start_tower(0, 40, 10), start("school", "22M", 0)
+    watcher = watch_from_the_start(*tower.option, *school.option, *GRACE)
+    step(tower, watcher)
+    step(tower, watcher)
+    school.go_on()
+    school.process.wait(30)
+    await_looks(watcher)
+    expect_in(plan(*tower.option, *GRACE), running("tower", "10.0 MiB", "28.0 MiB") + "\n")
+    tower.go_on()
+    _, _, ended, _ = explanations(log_of(watcher, 0))
+    expect_in(ended, "school: finished.", running("tower", "10.0 MiB", "38.0 MiB") + RAISED + "\n")
+
+
+def test_a_new_watch_with_a_grace_resumes_the_job():
+    tower = start_tower(40)
+    watcher = watch(*tower.option)
+    wait_until("tower is paused", lambda: is_stopped(tower.pid))
+    watcher.terminate()
+    log_of(watcher, -signal.SIGTERM)
+    tower.go_on()
+    expect_in(log_of(watch(*tower.option, *GRACE), 0), "tower: resume.", RAISED)
+    expect(tower.process.wait() == 0, "tower failed")
+
+
+def test_refusals():
+    tower = start_tower(40)
+    for wrong in ["--grace", "lots"], ["--keeps", "tower", "40M", *GRACE]:
+        expect_in(plan(*tower.option, *wrong, code=2), wrong[0])
+        watcher = watch(*tower.option, *wrong)
+        expect(watcher.wait(30) == 2, watcher)
+        expect_in(watcher.stderr.read(), wrong[0])
+        expect(not is_stopped(tower.pid), "tower was paused")
+
+
+test_a_job_a_little_over()
+test_the_limits()
+test_the_grace_isnt_set_aside_beforehand()
+test_only_the_job_thats_over_is_raised()
+test_a_raise_that_doesnt_fit()
+test_the_largest_grace()
+test_a_night_within_the_grace()
+test_a_night_past_the_grace()
+test_a_raise_outlasts_shrinking()
+test_a_new_watch_with_a_grace_resumes_the_job()
+test_refusals()
