@@ -1,4 +1,4 @@
-// Runs drawn nights on a made-up machine, which checks rules 1 to 4 and 9 against its own books
+// Runs drawn nights on a made-up machine, which checks rules 1 to 4, 9 and 13 against its own books
 // after every round. It shares no code with the ledger or the planner, and tries every order.
 import sim
 import system { FakeStdout }
@@ -17,6 +17,7 @@ type Step =
   | write_result(Small)  // the same, to a file that it leaves behind
   | write_unseen(Small)  // the same, to one in the scratch folder that no look finds with it
   | overshoot            // to one byte past its maximum
+  | overshoot_grace      // to one byte past its stated maximum plus the grace
   | remove(Small)
   | think
 
@@ -62,6 +63,7 @@ data Night {
   room_on_disk: Small,
   reserve: Small = 0,
   room_in_allowance: Small? = none,
+  grace: Small = 0,
   mesh: Small = 0,
   input: Small = 0,  // a file that's in the scratch folder from the start
   lag: Lag = :at_once,
@@ -70,7 +72,8 @@ data Night {
 }
 
 data Job {
-  maximum: Int,
+  stated: Int,
+  raise: Int = 0,  // by this watch
   keeps: Int?,
   scratch: Int,
   results: Int = 0,
@@ -79,6 +82,8 @@ data Job {
   steps: List<Step>,
   are_paused: List<Bool>,  // one for each living process
 }
+
+fn Job.maximum(self) -> Int { @stated + @raise }
 
 fn Job.is_living(self) -> Bool { not @are_paused.is_empty() }
 
@@ -100,12 +105,22 @@ fn Books.held(self, id: Int) -> Int {
   @jobs[id].scratch + @jobs[id].results + if first_sharer == id { @mesh } else { 0 }
 }
 
-fn Books.need(self, id: Int) -> Int { @jobs[id].maximum - @held(id) }
+fn Books.need(self, id: Int) -> Int { @jobs[id].maximum() - @held(id) }
+
+fn Books.left_of_grace(self, id: Int) -> Int { @jobs[id].stated + @terms.grace - @held(id) }
+
+// Returns whether any maximum has changed.
+fn Books.raise_maximums(edit self) -> Bool {
+  over = @ids().filter(id => @jobs[id].is_living() and @held(id) > @jobs[id].stated)
+  is_news = over.any(id => @jobs[id].raise != @terms.grace)
+  for id in over { @jobs[id].raise = @terms.grace }
+  is_news
+}
 
 // What a job may add and keep to its maximum, which covers the mesh even while another is charged.
 fn Books.may_write(self, id: Int) -> Int {
   job = @jobs[id]
-  job.maximum - job.scratch - job.results - job.unseen - if job.shares_mesh { @mesh } else { 0 }
+  job.maximum() - job.scratch - job.results - job.unseen - if job.shares_mesh { @mesh } else { 0 }
 }
 
 fn Books.used(self) -> Int { @ids().sum(id => @held(id)) + @nobodys.sum() }
@@ -137,7 +152,7 @@ fn Books.room_after(self, done: [Int]) -> Int {
   change = done.sum(id => {
     job = @jobs[id]
     mesh = if does_mesh_stay { @held(id) - job.scratch - job.results } else { 0 }
-    @held(id) - min(max(job.keeps else 0, job.results) + mesh, job.maximum)
+    @held(id) - min(max(job.keeps else 0, job.results) + mesh, job.maximum())
   })
 
   max(@balance() + change, 0)
@@ -196,7 +211,8 @@ shared type Machine {
   // Each is true for a pause. It's none before a watch's first look.
   round_signals: List<Bool>? = none,
   says_no_order: Bool = false,
-  overdraft: Int = 0,  // what the jobs have written without room for it
+  has_raised: Bool = false,  // at the latest look
+  overdraft: Int = 0,        // what the jobs have written without room for it
   broken_rules: List<Text> = [],
 }
 
@@ -226,6 +242,8 @@ fn Machine.audit(edit self, signals: [Bool]) {
   is_order_kept =
     @books.can_finish_after(running) and running.all(id => @books.can_finish_after([id]))
   @check("9: no running job costs the others their order", not has_order or is_order_kept)
+  @check("13: no job runs past its grace", running.all(id => @books.left_of_grace(id) >= 0))
+  @check("a raise is explained", not @has_raised or said.contains("Its maximum was raised"))
 }
 
 type Target = scratch | results | unseen
@@ -264,6 +282,7 @@ fn Machine.advance(edit self, id: Int) {
       :write_result(bytes) => @grow(id, min(bytes, @books.may_write(id)), :results)
       :write_unseen(bytes) => @grow(id, min(bytes, @books.may_write(id)), :unseen)
       :overshoot => @grow(id, @books.need(id) + 1)
+      :overshoot_grace => @grow(id, @books.left_of_grace(id) + 1)
       :remove(most) => {
         bytes = min(most, @books.jobs[id].scratch)
         @books.jobs[id].scratch -= bytes
@@ -318,6 +337,7 @@ Machine is Host {
       @free_blocks(older_than: @lag)
     }
 
+    @has_raised = @books.raise_maximums()
     @round_signals = []
     :ok(@books.snapshot())
   }
@@ -331,7 +351,7 @@ with Stdout = FakeStdout.new(), Host = Machine {}
 
 fn books_of(night: Night) -> Books {
   jobs = night.jobs.map(job => Job {
-    maximum: job.held + job.need + if job.shares_mesh { night.mesh } else { 0 },
+    stated: job.held + job.need + if job.shares_mesh { night.mesh } else { 0 },
     keeps: job.keeps.map(keeps => min(Int(keeps), job.held + job.need)),
     scratch: job.held,
     shares_mesh: job.shares_mesh,
@@ -342,9 +362,10 @@ fn books_of(night: Night) -> Books {
   free = night.room_on_disk + night.reserve
   var books = Books { jobs, mesh: night.mesh, nobodys: [night.input], free }
   books.terms = Terms {
-    jobs: jobs.map(job => JobTerms { name: "job", maximum: job.maximum, keeps: job.keeps }),
+    jobs: jobs.map(job => JobTerms { name: "job", maximum: job.stated, keeps: job.keeps }),
     allowance: night.room_in_allowance.map(room => room + books.used()),
     reserve: night.reserve,
+    grace: night.grace,
   }
 
   books
@@ -360,6 +381,7 @@ fn run_from(books: Books, night: Night, events: [Event]) {
   interval = night.pace.interval
   for time in [interval * night.restart_after + 10ms, interval * 50 + 1m] {
     Host.round_signals = none
+    for edit job in Host.books.jobs { job.raise = 0 }
     Stdout.out.clear()
     var watching = Watcher(Host.books.terms)
     tasks.limit_waits(time, () => watching.watch(interval))
@@ -378,6 +400,8 @@ test "the rules hold, whatever the jobs and the rest of the machine do" (
   run(night, events)
 }
 
+fn Step.is_too_far(self) -> Bool { self is :overshoot | :overshoot_grace }
+
 // Leaves out some kinds of step, which the test above keeps.
 fn Night.without(self, is_left_out: fn(Step) -> Bool) -> Night {
   jobs =
@@ -388,12 +412,12 @@ fn Night.without(self, is_left_out: fn(Step) -> Bool) -> Night {
 test "jobs that keep to their maximums never take the reserve or pass the allowance" (
   night: Night,
 ) {
-  run(night.without(step => step is :overshoot), [])
+  run(night.without(step => step.is_too_far()), [])
   expect Host.overdraft == 0
 }
 
 test "jobs that write only scratch all finish, if there was an order at the start" (night: Night) {
-  run(night.without(step => step is :overshoot | :write_result(_) | :write_unseen(_)), [])
+  run(night.without(step => step.is_too_far() or step is :write_result(_) | :write_unseen(_)), [])
   if books_of(night).has_order() { expect Host.books.jobs.all(job => not job.is_living()) }
 }
 
@@ -407,7 +431,7 @@ fn DrawnJob.as_stated(self) -> DrawnJob {
         steps.push(:write_result(bytes))
         left -= bytes
       }
-      :overshoot | :write_unseen(_) => {}
+      :overshoot | :overshoot_grace | :write_unseen(_) => {}
       else => steps.push(step)
     }
   }
@@ -428,6 +452,21 @@ test "jobs that keep to what was stated all finish, in the least room that has a
 
   run_from(books, night, [])
   expect Host.overdraft == 0 and Host.books.jobs.all(job => not job.is_living())
+}
+
+test "with room to spare, jobs that stay within the grace all finish, and none is paused" (
+  drawn: Night,
+) {
+  jobs = drawn.without(step => step.is_too_far()).jobs.map(job => {
+    DrawnJob { ..job, steps: [:overshoot] + job.steps.first_items(7), shares_mesh: false }
+  })
+
+  night = Night { ..drawn, jobs, grace: max(drawn.grace, 1), room_in_allowance: none }
+  var books = books_of(night)
+  books.free += 1000
+  run_from(books, night, [])
+  expect Host.books.jobs.all(job => not job.is_living())
+  expect Host.pause never called
 }
 
 // A drawn night found this. The second job shrinks while it runs beside the first.
