@@ -4,22 +4,19 @@ import ./host { Snapshot }
 import ./ledger
 
 // Raises the maximum of each living job that's seen over its stated one for the first time.
-// Returns whether there was any.
-pub fn raise_maximums(edit terms: Terms, snapshot: Snapshot) -> Bool {
-  if terms.grace == 0 { return false }
+pub fn with_raises(take terms: Terms, snapshot: Snapshot) -> Terms {
+  if terms.grace == 0 { return terms }
 
   living = snapshot.members.map(member => member.job)
   files = ledger.attribute(snapshot.sightings, snapshot.held_by_outsiders, living)
-  var has_raised = false
   for id, edit job in terms.jobs {
     if job.raised_from is none and living.has(id) and ledger.held_by(files, id) > job.maximum {
       job.raised_from = job.maximum
 
       // The grace may itself be the largest size, which is more than any job can hold.
       job.maximum = job.maximum.saturating_add(terms.grace)
-      has_raised = true
     }
   }
 
-  has_raised
+  terms
 }

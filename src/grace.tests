@@ -7,9 +7,7 @@ const tower = SampleJob { held: 40, maximum: 38 }
 fn maximums(grace: Space, sizes: [Space]) -> List<Space> {
   var terms = Terms { ..terms_of([tower]), grace }
   sizes.map(held => {
-    before = terms.jobs[0].maximum
-    has_raised = raise_maximums(edit terms, snapshot_of(100, [SampleJob { ..tower, held }]))
-    expect has_raised == (terms.jobs[0].maximum != before)
+    terms = with_raises(terms, snapshot_of(100, [SampleJob { ..tower, held }]))
     terms.jobs[0].maximum
   })
 }
@@ -30,10 +28,10 @@ test "the largest grace gives the largest maximum" {
 
 test "only the living jobs that are over are raised, and not what they keep" {
   jobs = [SampleJob { ..tower, keeps: 4 }, SampleJob { ..tower, held: 0 }, tower, tower]
-  var terms = Terms { ..terms_of(jobs), grace: 10 }, snapshot = snapshot_of(100, jobs)
+  var snapshot = snapshot_of(100, jobs)
   snapshot.members[3].is_paused = true
   snapshot.members.retain(member => member.job != 2)
-  expect raise_maximums(edit terms, snapshot)
+  terms = with_raises(Terms { ..terms_of(jobs), grace: 10 }, snapshot)
   expect terms.jobs.map(job => job.maximum) == [48, 38, 38, 48]
   expect terms.jobs.map(job => job.raised_from) == [38, none, none, 38]
   expect terms.jobs[0].keeps == 4

@@ -31,10 +31,10 @@ table Ending         | exit_code: u8 {
 fn plan(given: Options) -> Ending {
   claim never uses programs
 
-  var terms = given.terms()
+  stated = given.terms()
   var machine = Linux.attach(given)
   snapshot = machine.snapshot()
-  _ = grace.raise_maximums(edit terms, snapshot)
+  terms = grace.with_raises(stated, snapshot)
   found = assessment.assess(terms, snapshot)
   explanation = report.explanation(terms, snapshot, found) + report.folder_warning(terms)
   io.write_stdout(explanation + report.largest_files(terms, found))

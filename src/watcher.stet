@@ -234,7 +234,9 @@ fn Watcher.act_on(edit self, snapshot: Snapshot, now: MonotonicTime) {
   claim are_holdings(@freeing?.held else @held, @terms, chosen.files)
   claim @terms == old @terms
 
-  has_raised = grace.raise_maximums(edit @terms, snapshot)
+  raised = grace.with_raises(@terms, snapshot)
+  has_raised = raised != @terms
+  @terms = raised
   found = assessment.assess(@terms, snapshot)
   held = List.filled_by(@terms.jobs.size, job => ledger.held_by(found.files, job))
   if has_raised {
