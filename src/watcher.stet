@@ -82,8 +82,13 @@ pub type Watcher {
   pub readonly has_lost_output: Bool = false,
 }
   claim @held.is_empty() or @held.size == @terms.jobs.size
+  claim every job in @terms.jobs { job.maximum <= grace.stated_maximum(job) + @terms.grace }
 
-pub fn Watcher.new(take terms: Terms) -> Watcher { Watcher { terms } }
+pub fn Watcher.new(take terms: Terms) -> Watcher {
+  require terms.jobs.all(job => job.raised_from is none)
+
+  Watcher { terms }
+}
 
 // The log may be on the very disk that's filling up, and the jobs matter more than it does.
 fn Watcher.say(edit self, text: Str) {
@@ -150,6 +155,20 @@ fn Watcher.waits_for_freeing(
     every job, action in found.actions { action != :pause or held[job] <= earlier.held[job] }
   }
 
+  claim if result {
+    assessment.do_running_jobs_fit(
+      @terms,
+      snapshot,
+      found.files,
+      found.nobodys,
+      shrinkage(@held, found.files),
+    )
+  }
+
+  claim if result and found.plan.is_workable and planner.has_order_after(found.outlook, []) {
+    assessment.do_running_jobs_spare_order(snapshot, found.outlook)
+  }
+
   wait = @freeing.take() else Freeing { since: now, held }
   if now - wait.since >= freeing_time or not @may_be_false_alarm(snapshot, found, held) {
     return false
@@ -164,7 +183,8 @@ fn Watcher.waits_for_freeing(
 }
 
 fn Watcher.act_on(edit self, snapshot: Snapshot, now: MonotonicTime) {
-  spec chosen = assessment.assess(old @terms, snapshot)
+  spec terms = grace.with_raises(old @terms, snapshot)
+  spec chosen = assessment.assess(terms, snapshot)
   spec runners = chosen.plan.runners
 
   // Only the jobs' own processes are signaled. A runner is never paused, and only a runner is
@@ -207,7 +227,7 @@ fn Watcher.act_on(edit self, snapshot: Snapshot, now: MonotonicTime) {
   // A round only waits if the running jobs would all fit, given the blocks that they've let go of.
   claim if @freeing is not none {
     assessment.do_running_jobs_fit(
-      old @terms,
+      terms,
       snapshot,
       chosen.files,
       chosen.nobodys,
@@ -232,16 +252,71 @@ fn Watcher.act_on(edit self, snapshot: Snapshot, now: MonotonicTime) {
   // The next round measures shrinking from the last one that acted, and growth from this one.
   claim if @freeing is not none { @held == old @held }
   claim are_holdings(@freeing?.held else @held, @terms, chosen.files)
-  claim @terms == old @terms
+
+  // The maximums change only by the grace, and a round that raises one explains itself.
+  claim @terms == terms
+  claim @terms == old @terms or Watcher.say called
+
+  // Until a job has been seen over its stated maximum, just the rest of that is set aside for it.
+  claim every job in runners {
+    earlier = (old @terms).jobs[job]
+    holds = ledger.charged_to(job, chosen.files)
+    if earlier.raised_from is none and holds <= earlier.maximum {
+      chosen.outlook.jobs[job].need == earlier.maximum - holds
+    }
+  }
+
+  // A job that's over its stated maximum plus the grace is paused, even during a wait for blocks.
+  claim every member in snapshot.members {
+    if (old @terms).jobs.get(member.job) is some(job)
+        and ledger.charged_to(member.job, chosen.files) > grace.stated_maximum(job) + terms.grace {
+      not runners.has(member.job) and (member.is_paused or Host.pause(member.id) called)
+    }
+  }
 
   raised = grace.with_raises(@terms, snapshot)
   has_raised = raised != @terms
   @terms = raised
   found = assessment.assess(@terms, snapshot)
+  prove identical(@terms, terms) and identical(found, chosen)
   held = List.filled_by(@terms.jobs.size, job => ledger.held_by(found.files, job))
   if has_raised {
     @freeing = none  // A wait explains nothing, and the job may have finished by its end.
   } else if @waits_for_freeing(snapshot, found, held, now) {
+    prove identical(@terms, terms)
+    prove @held == old @held
+    prove if found.plan.is_workable { planner.has_order_after(found.outlook, []) }
+    prove if found.plan.is_workable {
+      assessment.do_running_jobs_spare_order(snapshot, found.outlook)
+    }
+
+    proof assessment.no_running_job_is_over(
+      terms,
+      snapshot,
+      found.files,
+      found.nobodys,
+      shrinkage(@held, found.files),
+    )
+    prove every member in snapshot.members {
+      if not member.is_paused and terms.jobs.get(member.job) is some(job) {
+        ledger.charged_to(member.job, found.files) <= job.maximum
+      }
+    }
+
+    prove assessment.do_running_jobs_fit(
+      @terms,
+      snapshot,
+      found.files,
+      found.nobodys,
+      shrinkage(@held, found.files),
+    )
+    prove assessment.do_running_jobs_fit(
+      terms,
+      snapshot,
+      chosen.files,
+      chosen.nobodys,
+      shrinkage(old @held, chosen.files),
+    )
     return
   }
 

@@ -87,3 +87,22 @@ proof fn costly_jobs_keep(jobs: [planner.Job], terms: Terms, living: [JobId], en
 
   if end > 0 { costly_jobs_keep(jobs, terms, living, end - 1) }
 }
+
+pub proof fn no_running_job_is_over(
+  terms: Terms,
+  snapshot: Snapshot,
+  files: [ledger.File],
+  nobodys: [ledger.Listed],
+  coming: Int,
+) {
+  require do_running_jobs_fit(terms, snapshot, files, nobodys, coming)
+  claim every member in snapshot.members {
+    if not member.is_paused and terms.jobs.get(member.job) is some(job) {
+      ledger.charged_to(member.job, files) <= job.maximum
+    }
+  }
+
+  prove every id in 0..terms.jobs.size {
+    range_list(0, terms.jobs.size)[id] == id and running_need(id, terms, snapshot, files) >= 0
+  }
+}
