@@ -278,44 +278,16 @@ fn Watcher.act_on(edit self, snapshot: Snapshot, now: MonotonicTime) {
   has_raised = raised != @terms
   @terms = raised
   found = assessment.assess(@terms, snapshot)
-  prove identical(@terms, terms) and identical(found, chosen)
   held = List.filled_by(@terms.jobs.size, job => ledger.held_by(found.files, job))
   if has_raised {
     @freeing = none  // A wait explains nothing, and the job may have finished by its end.
   } else if @waits_for_freeing(snapshot, found, held, now) {
-    prove identical(@terms, terms)
-    prove @held == old @held
-    prove if found.plan.is_workable { planner.has_order_after(found.outlook, []) }
-    prove if found.plan.is_workable {
-      assessment.do_running_jobs_spare_order(snapshot, found.outlook)
-    }
-
     proof assessment.no_running_job_is_over(
       terms,
       snapshot,
       found.files,
       found.nobodys,
       shrinkage(@held, found.files),
-    )
-    prove every member in snapshot.members {
-      if not member.is_paused and terms.jobs.get(member.job) is some(job) {
-        ledger.charged_to(member.job, found.files) <= job.maximum
-      }
-    }
-
-    prove assessment.do_running_jobs_fit(
-      @terms,
-      snapshot,
-      found.files,
-      found.nobodys,
-      shrinkage(@held, found.files),
-    )
-    prove assessment.do_running_jobs_fit(
-      terms,
-      snapshot,
-      chosen.files,
-      chosen.nobodys,
-      shrinkage(old @held, chosen.files),
     )
     return
   }

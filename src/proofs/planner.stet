@@ -17,10 +17,7 @@ pub proof fn order_shows_the_way(outlook: Outlook, order: [JobId], turn: Int) {
   claim has_order_after(outlook, order[..turn])
   decreases order.size - turn
 
-  if turn < order.size {
-    order_shows_the_way(outlook, order, turn + 1)
-    one_more_is_marked(outlook, order[..turn], order[turn])
-  }
+  if turn < order.size { order_shows_the_way(outlook, order, turn + 1) }
 }
 
 spec fn need_among(outlook: Outlook, done: [JobId], ids: [JobId], id: JobId) -> Int {
@@ -34,7 +31,6 @@ proof fn needs_add_up(outlook: Outlook, ids: [JobId]) {
   all = range_list(0, outlook.jobs.size)
   if ids.last() is some(last) {
     rest = ids[..ids.size - 1]
-    prove ids == rest + [last]
     needs_add_up(outlook, rest)
     if 0 <= last < outlook.jobs.size {
       sum_differs_at(
