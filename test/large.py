@@ -23,6 +23,14 @@ with open("scratch/old49/999", "wb") as file:
 
 expect_in(plan(*options, "--allowance", "2M"), "job1: pause", "Nobody's: 1.0 MiB", "(10 of 50000)")
 
+# A job that's far down the list passes its maximum.
+with open("scratch/49/999", "wb") as file:
+    file.write(os.urandom(2 << 20))
+
+report = plan(*options, "--grace", "2M")
+expect_in(report, "job49: keep running", "Its maximum was raised from 1.0 MiB to 3.0 MiB.")
+os.truncate("scratch/49/999", 0)
+
 # The longest search: ten jobs that keep results share a file, and only the last of them won't fit.
 open("scratch/mesh", "w").close()
 for number in range(10):
