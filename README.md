@@ -21,7 +21,7 @@ out/lastgig watch scratch --allowance 60M \
   --job bridge $bridge 40M --folder bridge scratch/bridge
 ```
 
-It explains itself whenever a choice changes:
+It explains itself whenever a choice changes or a maximum is raised:
 
 ```text
 Finishing order: tower, bridge.
@@ -34,14 +34,26 @@ Finishing order: tower, bridge.
 | Argument | Meaning |
 |-|-|
 | `SCRATCH` | The folder whose files the jobs remove as they finish. Its file system is the one that's watched. Files elsewhere on it count, but aren't expected to come free. |
-| `--job NAME PID MAXIMUM` | A job, its top process, and the most that its files take at once, including logs, results and files that it shares with another job. Leave some slack: a job that passes it is paused. `1G` is 1024 `M`. |
+| `--job NAME PID MAXIMUM` | A job, its top process, and the most that its files take at once, including logs, results and files that it shares with another job. Leave some slack, or give a `--grace`: otherwise a job that passes it is paused. `1G` is 1024 `M`. |
 | `--folder NAME FOLDER` | Every file in it is that job's. Give one if you can. Without it, a file is only charged to the job if it has it open at some look. |
-| `--keeps NAME SIZE` | The most that the job's files, anywhere on the disk, still take once it has finished. It's part of the maximum, and includes results that are already written. Without it, an order takes it for 0. |
+| `--keeps NAME SIZE` | The most that the job's files, anywhere on the disk, still take once it has finished. It's part of the stated maximum, and includes results that are already written. Without it, an order takes it for 0. |
+| `--grace SIZE` | How much to raise a job's maximum by, once, when it's seen over it. One size serves all the jobs. The default is `0`, which raises nothing. |
 | `--allowance SIZE` | The most that the jobs' files and the rest of the scratch folder's may take together, as under a quota. The disk's free space is always a limit too. |
 | `--reserve SIZE` | How much of the disk to keep free. The default is `100M`. |
 | `--interval TIME` | The wait between looks. The default is `1s`. |
 
 It exits with 0 if all went well, 1 if `plan` finds that not every job can finish, and 2 for trouble.
+
+**With `--grace`, a job may run a little past its maximum.** No room is set aside for that until a look finds the
+job over its stated maximum. Then its maximum is raised for the rest of that watch, and if it passes that too it's
+paused. Its `--keeps` isn't raised.
+
+```text
+  tower: keep running. It holds 40.0 MiB and may write 8.0 MiB more, which is set aside for it. Its maximum was raised from 38.0 MiB to 48.0 MiB.
+```
+
+A raised job needs room for its whole raise, and takes its turn like any other. If there's no order with it, no
+paused job resumes, so keep the grace small beside the room. Below, a job's maximum includes any raise.
 
 **An order allows for what each job leaves.** That's its `--keeps`, or its files with a name outside the scratch
 folder if those take more, plus its other files that won't have come free by then, up to its maximum in all. A job
@@ -72,9 +84,9 @@ Removing files that aren't needed also makes room, at the next look. **A file th
 folder still isn't counted** against the allowance, though the disk's free space shows it.
 
 **If you stop the watcher, paused jobs stay paused.** It prints the commands that resume them, or you can
-start it again, with new maximums if you like. The new watch doesn't know whose the closed files outside the
-`--folder`s are, so take those off the maximums. In the scratch folder they count as nobody's, as does what
-finished jobs left. Take any that are elsewhere off the allowance.
+start it again, with new maximums if you like. The new watch knows of no earlier raise. Nor does it know whose the
+closed files outside the `--folder`s are, so take those off the maximums. In the scratch folder they count as
+nobody's, as does what finished jobs left. Take any that are elsewhere off the allowance.
 Start the jobs with `setsid`, as above. Otherwise Linux may hang up a paused job when you log out.
 
 **A file that's renamed or moved stays its job's, if the watcher can follow it.** It follows renames
@@ -108,6 +120,14 @@ For any such report:
 - An order counts on a file's space exactly if it has no more names than were seen in the scratch folder, no
   outsider was seen holding it, and its job is still alive. It does so once, and only after every living job
   that was seen with the file.
+
+**Raising.** This is proved of a watch. That `plan` raises in the same way is only tested.
+- A maximum is raised exactly when there's a grace and its living job is first seen over the stated one. It's raised
+  by the grace, though not beyond 8 EiB, and stays so. Nothing else that was stated changes.
+- Until then, what's set aside for a job that's chosen to run takes it just to its stated maximum.
+- A job that's seen over its stated maximum plus the grace isn't chosen, and each of its running processes is sent
+  a pause in that round, even during a wait for deleted blocks.
+- A round that raises a maximum tries to print an explanation.
 
 **Choosing.**
 - The jobs that are chosen to run can all reach their maximums at once, in what the disk and the allowance
@@ -150,10 +170,11 @@ And the program never deletes or changes a file, and sends no signal but stop an
   simulated.
 - **Over drawn nights,** against separate books that try every order: that the running jobs fit after each
   round, that jobs which keep to their maximums don't overdraw the room, that all finish if they can, that the
-  log says so when there's no order, that no running job costs the others theirs, and that the watcher wakes in
-  time to end a wait. The nights have jobs that shrink and grow again, pass their maximums, share a file or leave
-  results or unseen files, with or without `--keeps`, and an allowance, inputs, an outside writer, signals by
-  hand and slow freeing. Slow freeing is tested only in simulation.
+  log says so when there's no order, that no running job costs the others theirs, that with room to spare no job
+  is paused within its grace, and that the watcher wakes in time to end a wait. The nights have jobs that shrink
+  and grow again, pass their maximums or the grace, share a file or leave results or unseen files, with or without
+  `--keeps`, and an allowance, inputs, an outside writer, signals by hand and slow freeing. Slow freeing is tested
+  only in simulation.
 - **Against a model that tries every order,** for up to five jobs: which job gets each place, and that no job is
   held back without cause. For 11 to 16 jobs that share files, it's tested that an order is found with the room
   that "Short by" asks for, or more.
