@@ -106,54 +106,62 @@ Run one watcher for each disk. It can't hold back a job's processes on other mac
 blocks and the device that `stat` reports, which mislead with snapshots, clones and Btrfs subvolumes.
 
 ## What's proved
-The proofs start from what a look reports: the processes, the files and the free space. They end at the
-signals that the kernel is asked to send. Of the look itself, it's only proved that it reads the processes
-before it measures any file, and that it reports no more free space than it read before them or after.
-For any such report:
+A watch goes in rounds. Each takes a look, chooses the jobs that may run, and signals them. The proofs start from
+what the look reports: the processes, the files and the free space. They end at the signals that the kernel is asked
+to send. What's printed, and that `plan` decides as a watch does, are only tested.
+
+**It isn't proved that a look is right.** A look takes time, so it can miss a file that's moved meanwhile, or report
+both a removed file and the one that was written after it. It can also take a new file for an old one of the same
+name. So a job can be "seen over" a maximum that it kept to, or resumed into room that's taken. REVIEWS.md has the
+cases. It's only proved that a look reads the processes before it measures any file, and that it reports no more
+free space than it read at its start or at its end.
+
+Going by what the look reports:
 
 **Counting.**
 - Each file that a job was seen to own is counted exactly once. It's charged to its folder's job, or else a
   writer. What a living job writes is charged to a living job, unless it's in a finished job's folder.
-- Each other file that was listed in the scratch folder is counted exactly once, as nobody's, and no file is
-  counted as both. Nobody's files come off the allowance alone, and no order counts on their space. Listing them
-  is only tested.
-- An order counts on a file's space exactly if it has no more names than were seen in the scratch folder, no
-  outsider was seen holding it, and its job is still alive. It does so once, and only after every living job
-  that was seen with the file.
+- Each other file that was found in the scratch folder is counted exactly once, as nobody's, and no file is
+  counted as both. Nobody's files come off the allowance alone, and no order counts on their space.
+- An order expects a living job's file to come free, unless a process outside the jobs has it open, or it has a
+  name outside the scratch folder. A hard link that wasn't seen with any job is taken to be outside. The space is
+  counted on once, and only after every living job that was seen with the file has finished.
 
-**Raising.** This is proved of a watch. That `plan` raises in the same way is only tested.
+**Raising.**
 - A maximum is raised exactly when there's a grace and its living job is first seen over the stated one. It's raised
-  by the grace, though not beyond 8 EiB, and stays so. Nothing else that was stated changes.
-- Until then, what's set aside for a job that's chosen to run takes it just to its stated maximum.
+  by the grace, though not beyond 8 EiB, and no later round changes it. Nothing else that was stated changes.
+- Until then, a job that's chosen to run has just enough set aside to reach its stated maximum.
 - A job that's seen over its stated maximum plus the grace isn't chosen, and each of its running processes is sent
   a pause in that round, even during a wait for deleted blocks.
-- A round that raises a maximum tries to print an explanation.
 
 **Choosing.**
 - The jobs that are chosen to run can all reach their maximums at once, in what the disk and the allowance
-  have left.
+  have left, provided that what they delete comes free.
 - An order that's found works, for all the living jobs that are within their maximums, if each leaves what it's
   expected to. Its first job is chosen to run.
-- An order is found whenever there is one, unless over 10 living jobs have `--keeps` and jobs share a scratch
-  file. This assumes that a shared file stays charged to the job that it's charged to now. So it can miss an
-  order that only works once that charge has passed on.
+- An order is found whenever the maximums, and what the jobs are expected to leave, allow one. There are two
+  exceptions: when over 10 living jobs have `--keeps` and jobs share a scratch file, and when the order only works
+  once a shared file is charged to a different job.
 - While there's an order, the rest still have one whichever of the chosen jobs finish first, if those leave what
-  they're expected to. That every job then finishes, over a night of looks, is only tested.
-- The number of bytes behind "Short by" gives an order, and with the same two exceptions, no fewer would.
-  Rounding it up and printing it are only tested.
+  they're expected to. That every job then finishes, and that the watch goes on until they have, are only tested.
+- With as much more room as "Short by" asks for, there's an order. Apart from those two exceptions, no less would
+  do. That's proved of the exact number of bytes, before it's rounded up for printing.
 
 **Acting.**
-- Each look is acted on before the next. Every running process of a job that wasn't chosen is sent a pause,
-  even if another's fails. Once none of those is running, every paused process of a chosen job is sent a
-  resume. A signal that the kernel refuses counts as a failure, unless its process has gone.
 - Only a listed job that wasn't chosen is paused. Only a chosen one is resumed, and only when there's an order.
-- The one exception is the wait for deleted blocks, which holds those signals back. A round only waits if
-  all the running jobs would fit once the space that the jobs have let go of is free, if each job that's due
-  a pause has shrunk and hasn't grown again, and if the wait began under 10 seconds ago. While there's an
-  order, it doesn't wait if any one running job would cost the others theirs by finishing first.
-- When an order is lost or found, the next round that acts tries to print an explanation.
-- Given the list of living processes, a job gains only those that are tied to it by a parent, a group or a
-  session, and loses none that's on the list.
+- Each look is acted on before the next. Unless the round waits for deleted blocks, every running process of a job
+  that wasn't chosen is sent a pause, even if another's fails. Once none of those is running, every paused process
+  of a chosen job is sent a resume. A signal that the kernel refuses counts as a failure, unless its process has gone.
+- A round only waits for deleted blocks if all of these hold:
+  - All the running jobs would fit once the space that the jobs have let go of is free.
+  - Each job that's due a pause has shrunk, and hasn't grown again.
+  - The wait began under 10 seconds ago.
+  - If there's an order, no one running job would cost the others theirs by finishing first.
+- The watcher tries to print an explanation when it raises a maximum. It does so too when an order is lost or found,
+  once any wait is over. That it explains each pause and resume is only tested.
+- From one look to the next, a job loses none of its living processes, and gains only those that are tied to it by
+  a parent, a group or a session. That doesn't cover a restart: a new watch can miss a worker whose parent has
+  exited, and leave it paused. The `kill -CONT` that the old watch printed does include it.
 
 And the program never deletes or changes a file, and sends no signal but stop and continue. `plan` sends none.
 
