@@ -1,6 +1,7 @@
 """Starts real jobs for the scripts beside this file. They run in an empty folder."""
 import atexit
 import contextlib
+import glob
 import os
 import shutil
 import signal
@@ -150,4 +151,20 @@ def between_looks(watcher):
     """Holds the watcher still, so that it sees only the outcome of what's done meanwhile."""
     wait_until("the look ends", lambda: hold_at_rest(watcher))
     yield
+    watcher.send_signal(signal.SIGCONT)
+
+
+def is_inside(watcher, folder):
+    with contextlib.suppress(FileNotFoundError):
+        return os.path.realpath(folder) in map(os.readlink, glob.glob(f"/proc/{watcher.pid}/fd/*"))
+
+
+def hold_inside(watcher, folder):
+    """Tries to stop the watcher as it's walking a folder."""
+    if not is_inside(watcher, folder):
+        return False
+    watcher.send_signal(signal.SIGSTOP)
+    wait_until("the watcher is still", lambda: is_stopped(watcher.pid))
+    if is_inside(watcher, folder):
+        return True
     watcher.send_signal(signal.SIGCONT)

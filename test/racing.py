@@ -1,28 +1,10 @@
 #!/usr/bin/env python3
 """Has jobs change while the watcher is in the middle of a look."""
-import contextlib
-import glob
 import itertools
 import os
 import signal
 from harness import Job, await_looks, empty_scratch, expect, expect_in
-from harness import is_stopped, log_of, wait_until, watch
-
-
-def is_inside(watcher, folder):
-    with contextlib.suppress(FileNotFoundError):
-        return os.path.realpath(folder) in map(os.readlink, glob.glob(f"/proc/{watcher.pid}/fd/*"))
-
-
-def hold_inside(watcher, folder):
-    """Tries to stop the watcher as it's walking a folder."""
-    if not is_inside(watcher, folder):
-        return False
-    watcher.send_signal(signal.SIGSTOP)
-    wait_until("the watcher is still", lambda: is_stopped(watcher.pid))
-    if is_inside(watcher, folder):
-        return True
-    watcher.send_signal(signal.SIGCONT)
+from harness import hold_inside, is_stopped, log_of, wait_until, watch
 
 
 def test_a_job_that_writes_its_results_and_ends_during_a_look():

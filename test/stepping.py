@@ -1,7 +1,12 @@
 #!/usr/bin/env python3
 """Checks that a job is only over its maximum for what it holds at one time."""
+import itertools
 import os
-from harness import Job, expect, is_stopped, log_of, wait_until, watch
+import select
+import signal
+import subprocess
+from harness import PROGRAM, Job, expect, expect_in, hold_inside
+from harness import is_stopped, log_of, plan, wait_until, watch
 
 FOLDERS = ["--folder", "tower", "scratch/tower", "--folder", "school", "scratch/school"]
 GRACE = ["--grace", "10M"]
@@ -30,10 +35,109 @@ for step in range(15):
     expect(tower.process.wait() == school.process.wait() == 0, "a job failed")
 
 
-os.mkdir("scratch/tower")
-os.mkdir("scratch/school")
+# What tower does with its first file, and whether it still holds that space afterwards.
+PARTINGS = {
+    "os.unlink(first)": False,
+    "os.truncate(first, 0)": False,
+    "os.rename(write(first + '.new', 0).name, first)": False,
+    "os.rename(first, 'scratch/school/-gift')": False,
+    "os.rename(first, first + '.old'); os.truncate(first + '.old', 0)": False,
+    "os.rename(first, first + '.old')": True,
+    "os.rename(first, 'results/first')": True,
+    "pass": True,
+}
+
+# The ways in which the rest of a look can find its second.
+SEQUELS = [
+    "write('scratch/late/second', 3).close()",
+    "file = write('results/second', 3)",
+    "file = write('results/second', 3); os.unlink(file.name)",
+]
+
+
+def remove_towers_files():
+    subprocess.run("rm -rf scratch/tower/* scratch/late/* scratch/school/-* results/*", shell=True)
+
+
+def held_in_its_first_look(command, options):
+    """It has measured tower's first folder, and has yet to measure the rest of tower's files."""
+    looker = subprocess.Popen([PROGRAM, command, "scratch", *options], stdout=subprocess.PIPE, text=True)
+    wait_until("the look is halfway", lambda: looker.poll() is not None or hold_inside(looker, "scratch/school"))
+    if not select.select([looker.stdout], [], [], 0)[0]:
+        return looker
+    looker.kill()
+    return held_in_its_first_look(command, options)
+
+
+def test_a_second_file_during_a_look(command, parting, sequel):
+    tower = Job("tower", "4M", f"""
+first = write("scratch/tower/first", 3).name
+for folder in "scratch/late", "results":
+    write(folder + "/second", 0)  # so that it can't get the first one's inode
+checkpoint()
+{parting}
+{sequel}
+checkpoint()
+""")
+    school = Job("school", "4M", "checkpoint()")
+    options = [*tower.option, *school.option, *FOLDERS, "--folder", "tower", "scratch/late", *GRACE]
+    with held_in_its_first_look(command, options) as looker:
+        tower.go_on()
+        tower.await_checkpoint()
+        looker.send_signal(signal.SIGCONT)
+        line = next(line for line in looker.stdout if "  tower: " in line)
+        looker.kill()
+    tower.kill()
+    school.kill()
+    remove_towers_files()
+    has_both = PARTINGS[parting]
+    is_right = f"It holds {6 if has_both else 3}.0 MiB" in line and ("raised" in line) == has_both
+    expect(is_right, (command, parting, sequel, line))
+
+
+def test_two_files_that_take_turns(are_deleted):
+    """They do so many times in a look, so measuring each twice can find both full both times."""
+    tower = Job("tower", "4M", f"""
+first = write("scratch/tower/first", 0)
+between = [open("/dev/null") for _ in range(900)]
+second = write("scratch/tower/second", 0)
+for file in [first, second] * {are_deleted}:
+    os.unlink(file.name)
+print(flush=True)
+end = time.monotonic() + 3
+while time.monotonic() < end:
+    for file in first, second:
+        os.posix_fallocate(file.fileno(), 0, 3 << 20)
+        time.sleep(0.001)
+        file.truncate(0)
+""")
+    log = log_of(watch(*tower.option, *GRACE, interval="1ms", scratch="scratch/tower"), 0)
+    expect("raise" not in log, log)
+    remove_towers_files()
+
+
+def test_a_file_whose_path_is_too_long_to_measure_again():
+    tower = Job("tower", "2M", """
+os.chdir("scratch/tower")
+for _ in range(21):
+    os.mkdir("d" * 200)
+    os.chdir("d" * 200)
+write("deep", 3).close()
+checkpoint()
+""")
+    expect_in(plan(*tower.option, *FOLDERS[:3], code=1), "It is 1.0 MiB OVER ITS MAXIMUM")
+    remove_towers_files()
+
+
+for folder in "scratch/tower", "scratch/school", "scratch/late", "results":
+    os.mkdir(folder)
 for number in range(20_000):
     open(f"scratch/school/{number}", "w").close()
 
+for case in itertools.product(["plan", "watch"], PARTINGS, SEQUELS):
+    test_a_second_file_during_a_look(*case)
+for are_deleted in False, True:
+    test_two_files_that_take_turns(are_deleted)
+test_a_file_whose_path_is_too_long_to_measure_again()
 test_a_night_of_steps([], "50ms")
 test_a_night_of_steps(GRACE, "1ms")
