@@ -39,6 +39,10 @@ Here and below, a job's maximum is the stated one, or the raised one once `--gra
 12. Until a job has been seen over its stated maximum, the grace changes nothing that's set aside for it: when
     it runs, that's what it may write up to its stated maximum. Another job's raise can still make it wait.
 13. A job that's seen over its stated maximum plus the grace is paused.
+14. A job whose files never pass its stated maximum at one time isn't raised or called over it for files that it
+    held one after another, by `watch` or by `plan`. Nor is one called over a raised maximum that it kept to. Linux
+    can't measure two files at one instant, so this could fail for files that are emptied and filled in turn, in
+    step with five measurements. It doesn't cover a closed file whose path can't be looked up.
 
 ## Other rules
 - A job is the named process, its descendants, and any process group or session that one of them
@@ -86,6 +90,8 @@ Here and below, a job's maximum is the stated one, or the raised one once `--gra
 - Once a job has finished, only what it left counts. If that's more than was expected, an order can vanish, and
   the watcher then says so. If it's more than its `--keeps`, its line says by how much. Passing `--keeps` is no
   reason in itself for a pause, and doesn't change the exit code.
+- A living job that seems to be over its maximum has its files measured again, and each counts at its least. One
+  that has gone meanwhile, and isn't among the 50,000 nearest names, is left out of that look.
 - When a look finds a living job over its stated maximum, that maximum is raised by `--grace`, unless that's 0.
   It's raised once, even if the job is already past the raised figure, and stays raised for the rest of that
   watch. A `plan` or a new watch starts from the stated one. No raise goes beyond the largest size, 8 EiB.

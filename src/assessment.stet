@@ -21,6 +21,8 @@ pub data Terms {
   grace: Space = 0,          // how much to raise a maximum by, when its job is seen over it
 }
 
+pub fn Terms.maximums(self) -> List<Space> { @jobs.map(job => job.maximum) }
+
 pub type Action =
   | keep_running
   | pause

@@ -16,9 +16,10 @@ pub data Snapshot {
   blind_spots: List<Text> = [],  // what couldn't be measured, and why
 }
 
+// A look takes extra care over a job that seems to hold more than its entry in `maximums`.
 // Pausing or resuming a process that has exited succeeds.
 pub port Host {
-  look() within forever -> ok(Snapshot) | failed(io.Error)
+  look(maximums: [Space]) within forever -> ok(Snapshot) | failed(io.Error)
   pause(process: ProcessId) fails FsError
   resume(process: ProcessId) fails FsError
 }

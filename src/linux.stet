@@ -6,8 +6,9 @@ import ./family { Family }
 import ./host { Host, Member, Snapshot }
 import ./listing
 import ./options { Options, Refusal }
-import ./planner { JobId }
+import ./planner { JobId, Space }
 import ./procfs { ProcessId }
+import ./recount
 import ./stalls { Stalls }
 import ./survey { JobFolder, Survey, Volume }
 import ./trail { Trail }
@@ -124,7 +125,7 @@ fn Linux.call_roll(edit self) -> Roll {
   roll
 }
 
-pub fn Linux.snapshot(edit self) -> Snapshot {
+pub fn Linux.snapshot(edit self, maximums: [Space]) -> Snapshot {
   // No file is measured until it's settled who has finished and who has stopped, so those jobs'
   // sizes are final. Their room is what the others are given.
   claim before procfs.living() {
@@ -152,10 +153,12 @@ pub fn Linux.snapshot(edit self) -> Snapshot {
   // files come after it, so that one which a job has just opened isn't taken for nobody's.
   begun = listing.list_scratch(@volume, @folders)
   for folder in @folders { found.add_folder(folder.job, folder.real_path) }
-  scratch = begun.rechecked(@volume, @folders)
+  var scratch = begun.rechecked(@volume, @folders)
   for (job, thread) in roll.threads { found.add_member(job, thread) }
   for pid in roll.outsiders { found.add_outsider(pid) }
   if edit @trail is some(trail) { trail.follow(edit found) }
+  of_living = Map.of(roll.members, member => (member.job, maximums[member.job]))
+  recount.confirm_excess(edit found, edit scratch.files, of_living)
 
   Snapshot {
     // The jobs write and delete while they're measured, and the lower reading is the safe one.
@@ -191,9 +194,9 @@ fn await_stop(pid: Int) {
 }
 
 pub Linux is Host {
-  fn look(edit self) -> Host.look {
+  fn look(edit self, maximums: [Space]) -> Host.look {
     if @trail is none { @trail = Trail.new() }
-    snapshot = @snapshot() catch e { return :failed(e) }
+    snapshot = @snapshot(maximums) catch e { return :failed(e) }
     :ok(snapshot)
   }
 

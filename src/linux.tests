@@ -21,6 +21,6 @@ test "the room goes by the lower reading, if the free space changes during a loo
     FileInfo.disk_space.answer_next(:ok(space))
   }
 
-  found = assessment.assess(Terms { jobs: [], reserve }, machine.snapshot())
+  found = assessment.assess(Terms { jobs: [], reserve }, machine.snapshot([]))
   expect found.outlook.room == 30 * mib
 }

@@ -33,7 +33,7 @@ fn plan(given: Options) -> Ending {
 
   stated = given.terms()
   var machine = Linux.attach(given)
-  snapshot = machine.snapshot()
+  snapshot = machine.snapshot(stated.maximums())
   terms = grace.with_raises(stated, snapshot)
   found = assessment.assess(terms, snapshot)
   explanation = report.explanation(terms, snapshot, found) + report.folder_warning(terms)

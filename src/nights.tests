@@ -6,6 +6,7 @@ import tasks
 import ./assessment { JobTerms, Terms }
 import ./host { Host, Member, Snapshot }
 import ./ledger { Listed, Sighting }
+import ./planner { Space }
 import ./procfs { ProcessId }
 import ./watcher { Watcher }
 
@@ -326,7 +327,7 @@ fn Machine.signal(edit self, process: ProcessId, is_pause: Bool) {
 }
 
 Machine is Host {
-  fn look(edit self) -> Host.look {
+  fn look(edit self, _maximums: [Space]) -> Host.look {
     if @round_signals.take() is some(signals) { @audit(signals) }
     if replace(edit @has_started, true) {
       for id in @books.ids() {

@@ -2,7 +2,7 @@
 import file_details
 import file_trees { WalkAction, WalkEntry }
 import io
-import system
+import system { FileTime }
 import unix { FileInfo, Metadata }
 import ./ledger { Inode, Sighting, Tie }
 import ./places
@@ -89,20 +89,25 @@ pub data JobFolder { job: JobId, real_path: Text }
 // A deleted file that a process outside the jobs has open.
 data KeptFile { link: Path, details: Metadata }
 
+// What it takes to measure a file again. `sighting` is a position among the survey's, `changed` is
+// when the file had last changed, and `link` is any in /proc through which it was measured.
+pub data Reading { sighting: Int, changed: FileTime, link: Path? }
+
 pub data Survey {
   volume: Volume,
   began: Moment,
   job_folders: List<JobFolder> = [],
   folders_walked: List<Text> = [],  // those, and the ones below them
   sightings: List<Sighting> = [],
+  readings: List<Reading> = [],  // of those that can add to a job's total
   held_by_outsiders: Set<Inode> = Set(),
   kept_by_outsiders: Map<Inode, KeptFile> = Map(),
   blind_spots: List<Text> = [],
   unreachable: List<OwnedFile> = [],  // written files that couldn't be looked up this time
 }
 
-fn Survey.record(edit self, job: JobId, tie: Tie, path: Str, file: Metadata) {
-  @sightings.push(Sighting {
+fn Survey.record(edit self, job: JobId, tie: Tie, path: Str, file: Metadata, link: Path? = none) {
+  seen = Sighting {
     job,
     tie,
     inode: file.inode,
@@ -110,7 +115,32 @@ fn Survey.record(edit self, job: JobId, tie: Tie, path: Str, file: Metadata) {
     links: file.links,
     path,
     is_in_scratch: @volume.is_scratch(path),
-  })
+  }
+
+  if seen.bytes > 0 and seen.is_chargeable() {
+    @readings.push(Reading { sighting: @sightings.size, changed: file.changed, link })
+  }
+
+  @sightings.push(seen)
+}
+
+// Returns none if neither its link nor its name leads to the file any more.
+pub fn Survey.file_now(self, reading: Reading) -> Metadata? {
+  seen = @sightings[reading.sighting]
+  if reading.link is some(link) {
+    held = @volume.file_at(link) catch _ { none }  // A process that's exiting denies access.
+    if held?.inode == seen.inode { return held }
+    if seen.links == 0 { return none }
+  }
+
+  named = @volume.file_at(system.any_path(seen.path))
+  if named?.inode == seen.inode { named } else { none }
+}
+
+// A file that has gone to another job's folder is now that job's.
+pub fn Survey.move_sighting(edit self, at: Int, path: Str) {
+  job = @job_with_folder(path) else @sightings[at].job
+  @sightings[at] = Sighting { ..@sightings[at], job, path, is_in_scratch: @volume.is_scratch(path) }
 }
 
 pub fn Survey.add_folder(edit self, job: JobId, real_path: Str) {
@@ -187,7 +217,7 @@ fn Survey.add_held_file(edit self, job: JobId, link: Path) {
 
   // The descriptor may have been reused for another file meanwhile.
   if @volume.file_at(link) is some(file) and file.is_same_file(first) {
-    @record(job, tie, path, file)
+    @record(job, tie, path, file, link)
   }
 }
 
@@ -245,7 +275,7 @@ pub fn Survey.add_outsider(edit self, pid: Int) {
     file = found else continue
     @held_by_outsiders.add(file.inode)
     if file.links == 0 {
-      @kept_by_outsiders[file.inode] = KeptFile { link, details: file }
+      @kept_by_outsiders[file.inode] = KeptFile { link: link.any_links(), details: file }
     }
   }
 }
@@ -261,7 +291,9 @@ pub fn is_known_to_be_newer(file: io.File, time: Moment) -> Bool {
 pub fn Survey.add_kept_files(edit self, earlier: [OwnedFile], time: Moment) {
   for owned in earlier {
     kept = @kept_by_outsiders.get(owned.inode) else continue
-    is_another = is_known_to_be_newer(io.open(kept.link.any_links()), time) catch _ { false }
-    if not is_another { @record(owned.job, :writes, owned.path, kept.details) }
+    is_another = is_known_to_be_newer(io.open(kept.link), time) catch _ { false }
+    if not is_another {
+      @record(owned.job, :writes, owned.path, kept.details, kept.link)
+    }
   }
 }

@@ -332,7 +332,7 @@ fn Watcher.keep_watching(edit self, interval: Duration) -> Bool {
   claim before Host.look { Watcher.act_on.calls.size == Host.look.calls.size }
 
   loop {
-    match Host.look() {
+    match Host.look(@terms.maximums()) {
       :ok(snapshot) if not tasks.is_canceled() => @act_on(snapshot, Clock.monotonic())
       :failed(failure) if not tasks.is_canceled() => fail failure
       :malformed => panic("the host is part of this program")

@@ -12,7 +12,7 @@ shared type Night {
 }
 
 Night is Host {
-  fn look(edit self) -> Host.look {
+  fn look(edit self, _maximums: [Space]) -> Host.look {
     for id, edit job in @jobs {
       if job.stage != :running { continue }
       if job.held == job.maximum { job.stage = :gone }
