@@ -1,0 +1,111 @@
+#!/usr/bin/env python3
+"""Watches jobs that something else resumes."""
+import atexit
+import os
+import shutil
+import subprocess
+import threading
+from harness import await_looks, empty_scratch, expect, expect_in, wait_until, watch
+
+SIMULATION = """
+until [ -e go ]; do sleep 0.5; done
+for i in $(seq 38); do head -c 1M /dev/zero >> $1/wave; sleep 0.02; done
+rm $1/wave
+"""
+
+
+class Watch:
+    """A watch with an allowance of 60M, whose log can be read as it goes."""
+
+    def __init__(self, *options, interval="50ms"):
+        self.process, self.log = watch(*options, "--allowance", "60M", interval=interval), ""
+        self.reader = threading.Thread(target=self.read, daemon=True)
+        self.reader.start()
+
+    def read(self):
+        for line in self.process.stdout:
+            self.log += line
+
+    def await_words(self, words):
+        wait_until(f"the log says {words!r}", lambda: words in self.log)
+
+    def expect_end(self, code):
+        self.reader.join(30)
+        expect(self.process.wait(30) == code, (self.process.returncode, self.log))
+        expect_in(self.log, "Every job has finished.")
+
+
+def failure(pid):
+    return f"\nCOULDN'T PAUSE process {pid}: something else keeps resuming it.\n"
+
+
+def tmux(*words):
+    command = ["tmux", "-S", "socket", "-f", "tmux.conf", *words]
+    return subprocess.run(command, stdout=subprocess.PIPE, text=True, check=True).stdout
+
+
+def kill_group(pid):
+    subprocess.run(["sh", "-c", f"kill -KILL -{pid}"], stderr=subprocess.DEVNULL)
+
+
+def start_panes(names, prefix):
+    """Returns the pids of the panes, and those of the simulations."""
+    empty_scratch()
+    subprocess.run("rm -f go *.pid", shell=True)
+    panes, simulations = {}, {}
+    for name in names:
+        os.mkdir(f"scratch/{name}")
+        panes[name] = int(tmux("new", "-d", "-P", "-F", "#{pane_pid}", f"{prefix} sh sim.sh scratch/{name}"))
+        wait_until("the simulation starts", lambda: os.path.islink(f"{name}.pid"))
+        simulations[name] = int(os.readlink(f"{name}.pid"))
+        atexit.register(kill_group, simulations[name])
+    return panes, simulations
+
+
+def watch_panes(pids):
+    return Watch(*(
+        word for name, pid in pids.items()
+        for word in ["--job", name, str(pid), "40M", "--folder", name, f"scratch/{name}"]
+    ))
+
+
+def test_panes():
+    panes, _ = start_panes(["tower", "school"], "exec")
+    night = watch_panes(panes)
+    night.await_words(failure(panes["school"]))
+    for _ in range(5):
+        await_looks(night.process)
+    expect(night.log.count("Room: ") == night.log.count(failure(panes["school"])) == 1, night.log)
+    open("go", "w").close()
+    night.expect_end(2)
+
+
+def test_panes_that_start_sessions():
+    panes, simulations = start_panes(["tower", "school", "bridge"], "exec setsid -w")
+    night = watch_panes(panes)
+    night.await_words(failure(panes["school"]))
+    night.await_words(failure(panes["bridge"]))
+    for pid in simulations.values():
+        kill_group(pid)
+    night.expect_end(2)
+
+
+def test_sessions_inside_panes():
+    _, simulations = start_panes(["tower", "school", "bridge"], "exec setsid -w")
+    night = watch_panes(simulations)
+    night.await_words("bridge: pause.")
+    open("go", "w").close()
+    night.expect_end(0)
+    expect_in(night.log, "school: resume.", "bridge: resume.")
+    expect("COULDN'T" not in night.log, night.log)
+
+
+if shutil.which("tmux"):
+    with open("sim.sh", "w") as script, open("tmux.conf", "w") as settings:
+        script.write("ln -s $$ ${1#*/}.pid" + SIMULATION)
+        settings.write("set -s exit-empty off\nset -g default-shell /bin/sh\n")
+    atexit.register(tmux, "kill-server")
+    test_panes()
+    test_panes_that_start_sessions()
+    test_sessions_inside_panes()
+    atexit.unregister(kill_group)
