@@ -3,9 +3,12 @@
 import atexit
 import os
 import shutil
+import signal
 import subprocess
 import threading
-from harness import await_looks, empty_scratch, expect, expect_in, wait_until, watch
+import time
+from harness import Job, await_looks, empty_scratch, expect, expect_in
+from harness import is_stopped, wait_until, watch
 
 SIMULATION = """
 until [ -e go ]; do sleep 0.5; done
@@ -37,6 +40,44 @@ class Watch:
 
 def failure(pid):
     return f"\nCOULDN'T PAUSE process {pid}: something else keeps resuming it.\n"
+
+
+def start_jobs():
+    jobs = [Job(name, "40M", "checkpoint()") for name in ["tower", "school"]]
+    return *jobs, jobs[0].option + jobs[1].option
+
+
+def test_a_script_that_keeps_resuming(period, interval):
+    """Some looks find school stopped, if they come faster than the resumes."""
+    tower, school, options = start_jobs()
+    script = Job("script", "0", f"print(flush=True)\nwhile True: os.kill({school.pid}, {signal.SIGCONT:d}); time.sleep({period})")
+    night = Watch(*options, interval=interval)
+    night.await_words(failure(school.pid))
+    told = night.log
+    time.sleep(1)
+    expect(night.log == told, night.log)
+
+    script.kill()
+    script.process.wait()
+    wait_until("the watcher tries again", lambda: is_stopped(school.pid))
+    tower.go_on()
+    school.go_on()
+    night.expect_end(2)
+
+
+def test_resumes_by_hand():
+    tower, school, options = start_jobs()
+    night = Watch(*options)
+    for _ in range(4):
+        wait_until("school is paused", lambda: is_stopped(school.pid))
+        await_looks(night.process)
+        await_looks(night.process)
+        os.kill(school.pid, signal.SIGCONT)
+    wait_until("school is paused again", lambda: is_stopped(school.pid))
+    tower.go_on()
+    school.go_on()
+    night.expect_end(0)
+    expect("COULDN'T" not in night.log, night.log)
 
 
 def tmux(*words):
@@ -99,6 +140,10 @@ def test_sessions_inside_panes():
     expect_in(night.log, "school: resume.", "bridge: resume.")
     expect("COULDN'T" not in night.log, night.log)
 
+
+test_resumes_by_hand()
+for period, interval in (0, "1ms"), (0.01, "1ms"), (0.01, "50ms"), (0.01, "1s"), (0.2, "500ms"):
+    test_a_script_that_keeps_resuming(period, interval)
 
 if shutil.which("tmux"):
     with open("sim.sh", "w") as script, open("tmux.conf", "w") as settings:

@@ -57,6 +57,9 @@ print(flush=True)
 os.posix_spawn("/bin/true", ["true"], {}, file_actions=[(os.POSIX_SPAWN_OPEN, 0, "gate", os.O_RDONLY, 0)])
 """
 
+# One thread takes the signal and stops at once, while another is still in the kernel.
+IN_A_THREAD = f"threading.Thread(target=exec, args=[{LONG_WRITE!r}, globals()]).start()\n"
+
 ASLEEP = "print(flush=True)\n"
 
 
@@ -108,10 +111,13 @@ def test_a_job_is_paused_and_resumed(name, code, is_restarted):
 
     with open("gate", "r+b", buffering=0):
         bridge.go_on()
-        expect_in(log_of(watcher, 0), "bridge: resume.", "Every job has finished.")
+        log = log_of(watcher, 0)
+    expect_in(log, "bridge: resume.", "Every job has finished.")
+    expect("COULDN'T" not in log, f"{name}: a slow stop was taken for a failure:\n{log}")
 
 
 os.mkfifo("gate")
 for name, code in [("asleep", ASLEEP), ("in vfork", IN_VFORK), ("traced", TRACED), ("writing", LONG_WRITE)]:
     for is_restarted in False, True:
         test_a_job_is_paused_and_resumed(name, code, is_restarted)
+test_a_job_is_paused_and_resumed("writing in a thread", IN_A_THREAD, is_restarted=False)
