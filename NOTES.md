@@ -43,6 +43,9 @@ Here and below, a job's maximum is the stated one, or the raised one once `--gra
     held one after another, by `watch` or by `plan`. Nor is one called over a raised maximum that it kept to. Linux
     can't measure two files at one instant, so this could fail for files that are emptied and filled in turn, in
     step with five measurements. It doesn't cover a closed file whose path can't be looked up.
+15. A job that keeps running out of turn is reported, if its pauses are refused or are undone again and again. That
+    leaves out a process that's slow to stop, one that stays stopped for two looks between resumes, and a job whose
+    every process has handed over to another before it's sent its pause.
 
 ## Other rules
 - A job is the named process, its descendants, and any process group or session that one of them
@@ -114,6 +117,12 @@ Here and below, a job's maximum is the stated one, or the raised one once `--gra
   waited that long for a tracer, though `plan` looks only once and takes it for running.
 - If a job can't be paused, as when one of its processes has become another user's, the failure is reported. No
   other job resumes while that process runs out of turn, even if that takes all night.
+- A process can't be paused once it has been found running again after three pauses, with none between that held.
+  A pause has held when two looks, 50 ms or more apart, find the process stopped. Until one does, that process
+  counts as running, and is sent a pause in each round in which it isn't its turn.
+- Its `COULDN'T PAUSE` line is printed at once, with no new explanation. While the failure lasts, any explanation
+  that pauses its job repeats the line.
+- A watch that has reported any failed pause exits with 2 once every job has finished.
 - Parents are paused first and resumed last. A shell with job control gets up to 200 ms to stop before its
   children are paused, so that it doesn't take their stop for a failure.
 - The watch goes on if the scratch folder or a job's folder is removed.

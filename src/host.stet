@@ -5,7 +5,12 @@ import ./ledger { Inode, Listed, Sighting }
 import ./planner { JobId, Space }
 import ./procfs { ProcessId }
 
-pub data Member { job: JobId, id: ProcessId, is_paused: Bool }
+pub data Member {
+  job: JobId,
+  id: ProcessId,
+  is_paused: Bool,
+  keeps_resuming: Bool = false,  // Something else undoes its pauses, so it counts as running.
+}
 
 pub data Snapshot {
   free: Space,

@@ -9,6 +9,7 @@ import ./options { Options, Refusal }
 import ./planner { JobId, Space }
 import ./procfs { ProcessId }
 import ./recount
+import ./relapses { Motion, Relapses }
 import ./stalls { Stalls }
 import ./survey { JobFolder, Survey, Volume }
 import ./trail { Trail }
@@ -20,6 +21,7 @@ pub type Linux {
   told_to_stop: Set<ProcessId> = Set(),
   shells: Set<Int> = Set(),  // the pids of the processes that have a child in another group
   stalls: Stalls = Stalls.new(),
+  relapses: Relapses = Relapses.new(),
   trail: Trail? = none,  // which only a watch keeps
 }
 
@@ -85,6 +87,19 @@ table is_paused(state: procfs.State, has_stalled: Bool, was_told_to_stop: Bool) 
   _        | _    | _    => false
 }
 
+// This is for a process that wasn't found stopped. A resume wakes every thread, so if one has
+// stopped, the rest are on their way. A traced one may be waiting to be passed the signal.
+fn motion_of(pid: Int) -> Motion {
+  // This is read first, since the signal may be taken meanwhile.
+  if procfs.has_stop_pending(pid) != false { return :stopping }
+  states = procfs.living_threads(pid).map(thread => thread.state)
+  if states.is_empty() or states.has(:stopped) or states.has(:traced) {
+    :stopping
+  } else {
+    :running
+  }
+}
+
 data Roll {
   members: List<Member> = [],
   threads: List<(JobId, Int)> = [],  // a living one of each member's, by which to find its files
@@ -101,16 +116,21 @@ fn Linux.call_roll(edit self) -> Roll {
 
   var roll = Roll {}
   @stalls.begin_look()
+  @relapses.begin_look()
   for job, each in @families {
     for id in each.members {
       // One that has exited just now counts as running, since it may have handed over to another.
       threads = procfs.living_threads(id.pid)
       are_paused =
         threads.map(one => is_paused(one.state, @stalls.observe(one), @told_to_stop.has(id)))
+      is_stopped = are_paused.has(true) and not are_paused.has(false)
+      keeps_resuming =
+        @relapses.observe(id, () => if is_stopped { :stopped } else { motion_of(id.pid) })
       roll.members.push(Member {
         job,
         id,
-        is_paused: are_paused.has(true) and not are_paused.has(false),
+        is_paused: is_stopped and not keeps_resuming,
+        keeps_resuming,
       })
 
       if threads.first() is some(thread) { roll.threads.push((job, thread.id)) }
@@ -209,6 +229,7 @@ pub Linux is Host {
 
     send(process, :stop)
     @told_to_stop.add(process)
+    @relapses.note_pause(process)
     if @shells.has(process.pid) { await_stop(process.pid) }
   }
 
@@ -221,5 +242,6 @@ pub Linux is Host {
 
     send(process, :cont)
     _ = @told_to_stop.swap_remove(process)
+    @relapses.note_resume(process)
   }
 }

@@ -50,9 +50,11 @@ fn watch(given: Options) -> Ending {
     if received is some(signal) { Signals.exit_with_signal(signal) }
   }
 
-  if not watching.has_lost_output { return :success }
-  Log.line("lastgig: some of the explanations couldn't be written")
-  :trouble
+  if watching.has_lost_output {
+    Log.line("lastgig: some of the explanations couldn't be written")
+  }
+
+  if watching.has_lost_output or watching.has_failed_to_pause { :trouble } else { :success }
 }
 
 fn run(command: Command) -> Ending {

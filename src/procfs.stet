@@ -3,6 +3,7 @@ import io
 import system
 
 const exiting_flag = 0x4  // the kernel's PF_EXITING
+const stop_bit = 1 << 18  // SIGSTOP, in a set of signals
 
 // On a busy machine, every listing of /proc may have a process that exits before it's read.
 const most_listings = 20
@@ -100,11 +101,22 @@ pub fn living_threads(pid: Int) -> List<Thread> {
   })
 }
 
-// How many times a thread has gone to sleep. Returns none if it can't be read, as when it has gone.
-pub fn sleeps_of(thread: Int) -> Int? {
+// Returns none if it can't be read, as when the thread has gone.
+fn status_field(thread: Int, name: Str) -> Text? {
   status = io.read("/proc/{thread}/status") catch _ { return none }
-  rest = try status.cut_bytes("\nvoluntary_ctxt_switches:").1
-  rest.cut('\n').0.trim().to_int()
+  rest = try status.cut_bytes("\n{name}:").1
+  rest.cut('\n').0.trim().utf8_lossy()
+}
+
+// How many times a thread has gone to sleep.
+pub fn sleeps_of(thread: Int) -> Int? {
+  (try status_field(thread, "voluntary_ctxt_switches")).to_int()
+}
+
+// Whether the process has yet to take a SIGSTOP. A SIGCONT discards one that's waiting.
+pub fn has_stop_pending(pid: Int) -> Bool? {
+  pending = try (try status_field(pid, "ShdPnd")).last_bytes(8).parse_digits(16)
+  (pending & stop_bit) != 0
 }
 
 pub fn is_living(thread: Int) -> Bool {

@@ -7,6 +7,7 @@ import ./grace
 import ./host { Host, Member, Snapshot }
 import ./ledger
 import ./planner { Space }
+import ./procfs { ProcessId }
 import ./report
 
 // The wait after a pause, which catches a child that was forked just as its parent was stopped.
@@ -16,12 +17,15 @@ const output_patience = 2s
 // How long the file system gets to free the blocks of a file that has gone.
 const freeing_time = 10s
 
+// A line for each signal that couldn't be sent.
+data Failures { pauses: List<Text> = [], resumes: List<Text> = [] }
+
 // What a round did. It's explained if that isn't what the round before led one to expect.
 data Round {
   actions: List<Action> = [],
   is_workable: Bool = false,
   blind_spots: Int = 0,
-  failures: List<Text> = [],
+  failures: Failures = Failures {},
 }
 
 table settled(action: Action) -> Action {
@@ -30,8 +34,7 @@ table settled(action: Action) -> Action {
   else    => action
 }
 
-// Returns a line for each signal that couldn't be sent.
-fn carry_out(members: [Member], actions: [Action]) -> List<Text> {
+fn carry_out(members: [Member], actions: [Action]) -> Failures {
   claim before Host.pause(id) {
     any member in members { member.id == id and actions.get(member.job) == :pause }
   }
@@ -49,25 +52,32 @@ fn carry_out(members: [Member], actions: [Action]) -> List<Text> {
     actions.get(member.job) != :resume or Host.resume(member.id) called
   }
 
-  claim result.is_empty() == (Host.pause never failed _ and Host.resume never failed _)
+  claim result.pauses.is_empty() == (Host.pause never failed _)
+  claim result.resumes.is_empty() == (Host.resume never failed _)
 
   // Parents stop first and continue last, so that a shell never sees its child stopped.
-  var failures = List<Text>()
+  var failures = Failures {}
   for member in members {
     if actions[member.job] != :pause or member.is_paused { continue }
     Host.pause(member.id) catch e {
-      failures.push("COULDN'T PAUSE process {member.id.pid}: {e}\n")
+      failures.pauses.push("COULDN'T PAUSE process {member.id.pid}: {e}\n")
     }
   }
 
   for _, member in reverse members {
     if actions[member.job] != :resume { continue }
     Host.resume(member.id) catch e {
-      failures.push("COULDN'T RESUME process {member.id.pid}: {e}\n")
+      failures.resumes.push("COULDN'T RESUME process {member.id.pid}: {e}\n")
     }
   }
 
   failures
+}
+
+fn unpausable_lines(processes: [ProcessId]) -> Text {
+  processes
+    .map(id => "COULDN'T PAUSE process {id.pid}: something else keeps resuming it.\n")
+    .join("")
 }
 
 // A wait for deleted files' blocks, with what each job held at the latest look.
@@ -79,7 +89,9 @@ pub type Watcher {
   paused: List<Member> = [],
   held: List<Space> = [],  // by each job, in the latest round
   freeing: Freeing? = none,
+  unpausable: Set<ProcessId> = Set(),  // those that keep resuming, and have been reported for it
   pub readonly has_lost_output: Bool = false,
+  pub readonly has_failed_to_pause: Bool = false,
 }
   claim @held.is_empty() or @held.size == @terms.jobs.size
   claim every job in @terms.jobs { job.maximum <= grace.stated_maximum(job) + @terms.grace }
@@ -211,6 +223,9 @@ fn Watcher.act_on(edit self, snapshot: Snapshot, now: MonotonicTime) {
     }
   }
 
+  // A pause that's refused is remembered.
+  claim @has_failed_to_pause == (old @has_failed_to_pause or Host.pause failed _)
+
   // An order that has been lost or found since the last round that acted is explained.
   claim if @freeing is none {
     @latest.is_workable == chosen.plan.is_workable
@@ -303,9 +318,16 @@ fn Watcher.act_on(edit self, snapshot: Snapshot, now: MonotonicTime) {
   if has_raised or (round != @latest and round != expected) {
     is_first = @latest.actions.is_empty()
     warning: Text = if is_first { report.folder_warning(@terms) } else { "" }
-    @say(report.explanation(@terms, snapshot, found) + warning + round.failures.join(""))
+    still_unpausable = snapshot.members.filter(member => {
+      member.keeps_resuming and @unpausable.has(member.id) and found.actions[member.job] is :pause
+    })
+
+    failures = (round.failures.pauses + round.failures.resumes).join("")
+      + unpausable_lines(still_unpausable.map(member => member.id))
+    @say(report.explanation(@terms, snapshot, found) + warning + failures)
   }
 
+  if not round.failures.pauses.is_empty() { @has_failed_to_pause = true }
   @paused = snapshot.members.filter(
     member => found.actions[member.job] is :pause | :keep_paused | :resume_soon
   )
@@ -313,11 +335,26 @@ fn Watcher.act_on(edit self, snapshot: Snapshot, now: MonotonicTime) {
   @held = held
 }
 
+// This needs no new explanation, and doesn't wait for deleted blocks.
+fn Watcher.report_unpausable(edit self, members: [Member]) {
+  spec is_news = members.any(each => each.keeps_resuming and not (old @unpausable).has(each.id))
+  claim is_news == (Watcher.say called)
+  claim @has_failed_to_pause == (old @has_failed_to_pause or is_news)
+
+  unpausable = members.filter(member => member.keeps_resuming).map(member => member.id)
+  unreported = unpausable.filter(id => not @unpausable.has(id))
+  @unpausable = Set.of(unpausable)
+  if unreported.is_empty() { return }
+  @has_failed_to_pause = true
+  @say(unpausable_lines(unreported))
+}
+
 fn Watcher.time_to_next_look(self, interval: Duration, now: MonotonicTime) -> Duration {
   claim result <= interval
   claim if @freeing is some(wait) { result <= 0s or now - wait.since + result <= 10s }
 
-  is_settling = @latest.actions.has(:pause) and @latest.failures.is_empty()
+  is_settling =
+    @latest.actions.has(:pause) and @latest.failures == Failures {} and @unpausable.is_empty()
   usual = if is_settling { min(interval, settling_time) } else { interval }
   wait = @freeing else return usual
   min(usual, max(freeing_time - (now - wait.since), 0s))
@@ -333,7 +370,10 @@ fn Watcher.keep_watching(edit self, interval: Duration) -> Bool {
 
   loop {
     match Host.look(@terms.maximums()) {
-      :ok(snapshot) if not tasks.is_canceled() => @act_on(snapshot, Clock.monotonic())
+      :ok(snapshot) if not tasks.is_canceled() => {
+        @act_on(snapshot, Clock.monotonic())
+        @report_unpausable(snapshot.members)
+      }
       :failed(failure) if not tasks.is_canceled() => fail failure
       :malformed => panic("the host is part of this program")
       else => return false  // A look that was interrupted may have missed some files.

@@ -307,9 +307,37 @@ test "parents are paused first, and resumed last" {
 test "nobody resumes beside a job that can't be paused" {
   Host.may_signal = false
   Host.jobs = [two_jobs[0], SampleJob { ..two_jobs[1], stage: :paused }]
-  _ = watch_for(3s)
+  expect watch_for(3s).has_failed_to_pause
   expect Host.resume never called
   expect log().count("COULDN'T PAUSE process 100") == 1
+}
+
+test "a refused pause is remembered once every job has finished" {
+  Host.may_signal = false
+  (watcher, _) = tasks.all(
+    () => watch_for(1h),
+    () => {
+      _ = tasks.sleep(0.5s)
+      Host.may_signal = true
+    },
+  )
+
+  expect have_all_finished() and watcher.has_failed_to_pause
+}
+
+test "a process that keeps resuming is reported once, and then in each new explanation" {
+  var watcher = Watcher(terms_of(two_jobs))
+  for (free, explanations) in [(15, 1), (15, 1), (0, 2), (0, 2)] {
+    var snapshot = snapshot_of(free, two_jobs)
+    snapshot.members[0].keeps_resuming = true
+    watcher.act_on(snapshot, Clock.monotonic())
+    watcher.report_unpausable(snapshot.members)
+    expect log().count("Room: ") == explanations
+    expect log().count("COULDN'T PAUSE process 100: something else") == explanations
+  }
+
+  expect watcher.has_failed_to_pause
+  expect watcher.time_to_next_look(1s, Clock.monotonic()) == 1s
 }
 
 test "a full log doesn't strand the jobs" {
