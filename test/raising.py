@@ -165,6 +165,48 @@ def test_a_new_watch_with_a_grace_resumes_the_job():
     expect(tower.process.wait() == 0, "tower failed")
 
 
+def start_paused_school(maximum):
+    school = start("school", maximum, 0)
+    school.process.send_signal(signal.SIGSTOP)
+    wait_until("school is paused", lambda: is_stopped(school.pid))
+    return school
+
+
+def test_a_raise_that_would_leave_no_order_is_withheld():
+    tower, school = start_tower(40), start_paused_school("5M")
+    with open("scratch/mesh", "wb") as file:
+        file.write(os.urandom(2 << 20))
+    options = [*tower.option, *school.option, *GRACE, "--allowance", "49M"]
+    expect_in(
+        plan(*options, code=1),
+        "\nFinishing order: school.\n",
+        "  tower: pause. It is 2.0 MiB OVER ITS MAXIMUM of 38.0 MiB, and needs a new one."
+        " Its raise to 48.0 MiB is withheld, as it would leave no order.\n",
+    )
+
+    watcher = watch(*options)
+    school.go_on()
+    expect(school.process.wait(30) == 0, "school failed")
+    tower.go_on()
+    await_looks(watcher)
+    expect(is_stopped(tower.pid), "tower resumed without room")
+    os.unlink("scratch/mesh")
+    *earlier, raised, _ = explanations(log_of(watcher, 0))
+    expect(all("is withheld" in entry and "NO FINISHING" not in entry for entry in earlier), earlier)
+    expect_in(raised, "tower: resume.", RAISED + "\n")
+    expect(tower.process.wait() == 0, "tower failed")
+
+
+def test_raises_that_cost_no_order_are_made():
+    options = [*start_tower(40).option, *start("school", "38M", 46).option, *GRACE]
+    report = plan(*options, "--allowance", "89M")
+    expect("\nFinishing order: school, tower.\n" in report and report.count(RAISED) == 2, report)
+
+    options = [*start_tower(40).option, *start_paused_school("70M").option, *GRACE]
+    report = plan(*options, "--allowance", "60M", code=1)
+    expect_in(report, "NO FINISHING ORDER", running("tower", "40.0 MiB", "8.0 MiB") + RAISED + "\n")
+
+
 def test_refusals():
     tower = start_tower(40)
     for wrong in ["--grace", "lots"], ["--keeps", "tower", "40M", *GRACE]:
@@ -185,4 +227,6 @@ test_a_night_within_the_grace()
 test_a_night_past_the_grace()
 test_a_raise_outlasts_shrinking()
 test_a_new_watch_with_a_grace_resumes_the_job()
+test_raises_that_cost_no_order_are_made()
+test_a_raise_that_would_leave_no_order_is_withheld()
 test_refusals()
