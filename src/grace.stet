@@ -29,6 +29,11 @@ pub fn with_raises(take terms: Terms, snapshot: Snapshot) -> Terms {
     }
   }
 
+  // No raise turns an order into none.
+  claim if assessment.assess(earlier, snapshot).plan.is_workable {
+    assessment.assess(result, snapshot).plan.is_workable
+  }
+
   if terms.grace == 0 { return terms }
 
   living = snapshot.members.map(member => member.job)

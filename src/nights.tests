@@ -1,5 +1,5 @@
-// Runs drawn nights on a made-up machine, which checks rules 1 to 4, 9 and 13 against its own books
-// after every round. It shares no code with the ledger or the planner, and tries every order.
+// Runs drawn nights on a made-up machine, which checks rules 1 to 4, 9, 13 and 16 against its own
+// books after every round. It shares no code with the ledger or the planner, and tries every order.
 import sim
 import system { FakeStdout }
 import tasks
@@ -213,6 +213,7 @@ shared type Machine {
   round_signals: List<Bool>? = none,
   says_no_order: Bool = false,
   has_raised: Bool = false,  // at the latest look
+  had_order: Bool = false,   // then, before any raise
   overdraft: Int = 0,        // what the jobs have written without room for it
   broken_rules: List<Text> = [],
 }
@@ -244,6 +245,7 @@ fn Machine.audit(edit self, signals: [Bool]) {
     @books.can_finish_after(running) and running.all(id => @books.can_finish_after([id]))
   @check("9: no running job costs the others their order", not has_order or is_order_kept)
   @check("13: no job runs past its grace", running.all(id => @books.left_of_grace(id) >= 0))
+  @check("16: no raise turns an order into none", not (@had_order and @says_no_order))
   @check("a raise is explained", not @has_raised or said.contains("Its maximum was raised"))
 }
 
@@ -338,6 +340,7 @@ Machine is Host {
       @free_blocks(older_than: @lag)
     }
 
+    @had_order = @books.has_order()
     @has_raised = @books.raise_maximums()
     @round_signals = []
     :ok(@books.snapshot())
@@ -468,6 +471,21 @@ test "with room to spare, jobs that stay within the grace all finish, and none i
   run_from(books, night, [])
   expect Host.books.jobs.all(job => not job.is_living())
   expect Host.pause never called
+}
+
+test "the rules hold when jobs are already past their maximums, and room is scarce" (
+  night: Night,
+  excesses: [Small; 4],
+  events: Events,
+) {
+  var books = books_of(night)
+  for id, edit job in books.jobs {
+    if excesses[id] == 0 { continue }
+    job.scratch += night.jobs[id].need + min(excesses[id], night.grace)
+  }
+
+  books.terms.allowance = night.room_in_allowance.map(room => room + books.used())
+  run_from(books, night, events)
 }
 
 // A drawn night found this. The second job shrinks while it runs beside the first.
