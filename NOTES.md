@@ -1,12 +1,8 @@
 # Notes
 
 ## Open questions
-- **What should a raised job do when there's no room for its raise?** The ticket says that it carries on, but
-  rules 1, 2 and 9 outrank that. So its maximum is raised, and it takes its turn like any other job. It may be
-  paused or stay paused, or another job may be paused for it.
-- **Should a raise be withheld if it leaves no order?** It isn't, as the ticket raises without condition. So a
-  grace that's too large for the room keeps the other paused jobs paused, where without `--grace` they'd go on
-  without that job. The watcher says that there's no order, and how much room is missing.
+- **Should a raise that doesn't fit be withheld when no other job is waiting?** It is, as having no job to place
+  counts as an order. The job is paused either way, but there's then no "Short by" line.
 
 ## Rules that must always hold
 Here and below, a job's maximum is the stated one, or the raised one once `--grace` has raised it.
@@ -46,6 +42,7 @@ Here and below, a job's maximum is the stated one, or the raised one once `--gra
 15. A job that keeps running out of turn is reported, if its pauses are refused or are undone again and again. That
     leaves out a process that's slow to stop, one that stays stopped for two looks between resumes, and a job whose
     every process has handed over to another before it's sent its pause.
+16. No raise turns an order into none.
 
 ## Other rules
 - A job is the named process, its descendants, and any process group or session that one of them
@@ -98,16 +95,23 @@ Here and below, a job's maximum is the stated one, or the raised one once `--gra
 - When a look finds a living job over its stated maximum, that maximum is raised by `--grace`, unless that's 0.
   It's raised once, even if the job is already past the raised figure, and stays raised for the rest of that
   watch. A `plan` or a new watch starts from the stated one. No raise goes beyond the largest size, 8 EiB.
-- A raise prints a new explanation in the same round. It's no reason in itself for a different exit code.
-- A job that's over its maximum after any raise is paused, and left out of the order until the watcher is restarted
-  with a larger one. Its files still take room, and the other jobs go on if they have an order without it.
+- A raise is withheld if there's an order without that job, and would be none with it raised. The job is then over
+  its stated maximum, as with no grace, and each look that finds it so decides afresh.
+- When several raises are due, they're all made if that leaves an order. Otherwise the jobs are taken as listed,
+  each judged with the raises already made.
+- A raised job takes its turn like any other. It may be paused or stay paused, or another may be paused for it.
+- A raise prints a new explanation in the same round. So does a change in which are withheld, once any wait for
+  deleted blocks is over. A raise is no reason in itself for a different exit code.
+- A job that's over its maximum after any raise is paused, and left out of the order until it holds less, is raised,
+  or is given a larger one in a new watch. Its files still take room, and the other jobs go on if they have an
+  order without it.
 - Each place in the order is filled from the jobs that fit there and after which all the rest can still finish.
   Running jobs go first, then those with the least left to write, then the first listed.
 - Going down the order, a job runs if what it may still write is spare, and the rest would still have an order
   once it and those already chosen had finished. One that's held back is told that it's for what it keeps if it
   would fit in what all the chosen jobs leave spare.
-- The line of a living job with `--keeps` ends with it, even if it's 0 or the job is over its maximum. A raise
-  is told just before that, or else last. A finished job's line tells of none.
+- The line of a living job with `--keeps` ends with it, even if it's 0 or the job is over its maximum. A raise,
+  made or withheld, is told just before that, or else last. A finished job's line tells of none.
 - "Short by" is the least extra room that gives an order, including any overdraft, rounded up in its last printed
   digit. Under rule 3's exceptions it may be more. A change in that line alone prints no new explanation.
 - With no order, a waiting job is told "the most room in sight" only if it needs more than that, which is never

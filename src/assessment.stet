@@ -226,6 +226,16 @@ fn outlook_of(
   outlook
 }
 
+// What `assess` would say, for a caller that tries several terms on the same files.
+pub fn finds_order(
+  terms: Terms,
+  snapshot: Snapshot,
+  files: [ledger.File],
+  nobodys: [ledger.Listed],
+) -> Bool {
+  planner.decide(outlook_of(terms, snapshot, files, nobodys)).is_workable
+}
+
 fn action_for(job: JobId, snapshot: Snapshot, runners: [JobId]) -> Action {
   if has_finished(snapshot, job) { return :finished }
   if not runners.has(job) {
@@ -252,6 +262,7 @@ pub fn assess(terms: Terms, snapshot: Snapshot) -> Assessment {
   claim result.nobodys == ledger.nobodys(snapshot.listed, result.files)
   claim result.outlook == outlook_of(terms, snapshot, result.files, result.nobodys)
   claim result.plan == planner.decide(result.outlook)
+  claim result.plan.is_workable == finds_order(terms, snapshot, result.files, result.nobodys)
 
   // An order is found exactly when what was measured and stated leaves one, with one exception.
   claim if result.plan.is_workable {

@@ -110,12 +110,26 @@ fn Books.need(self, id: Int) -> Int { @jobs[id].maximum() - @held(id) }
 
 fn Books.left_of_grace(self, id: Int) -> Int { @jobs[id].stated + @terms.grace - @held(id) }
 
+fn Books.raises_due(self) -> List<Int> {
+  over = @ids().filter(id => @jobs[id].is_living() and @held(id) > @jobs[id].stated)
+  over.filter(id => @jobs[id].raise != @terms.grace)
+}
+
+fn Books.with_raises(take self, ids: [Int]) -> Books {
+  for id in ids { @jobs[id].raise = @terms.grace }
+  self
+}
+
 // Returns whether any maximum has changed.
 fn Books.raise_maximums(edit self) -> Bool {
-  over = @ids().filter(id => @jobs[id].is_living() and @held(id) > @jobs[id].stated)
-  is_news = over.any(id => @jobs[id].raise != @terms.grace)
-  for id in over { @jobs[id].raise = @terms.grace }
-  is_news
+  due = @raises_due()
+  is_room_for_all = @with_raises(due).has_order()
+  for id in due {
+    is_withheld = @has_order() and not @with_raises([id]).has_order()
+    if is_room_for_all or not is_withheld { @jobs[id].raise = @terms.grace }
+  }
+
+  @raises_due() != due
 }
 
 // What a job may add and keep to its maximum, which covers the mesh even while another is charged.

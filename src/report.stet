@@ -1,6 +1,7 @@
 // Explains an assessment in words.
 import printf
 import ./assessment { Action, Assessment, JobTerms, Terms }
+import ./grace
 import ./host { Snapshot }
 import ./ledger
 import ./lookahead
@@ -110,7 +111,13 @@ fn leavings(left: Space, keeps: Space?) -> Text {
   }
 }
 
-fn reason(terms: Terms, found: Assessment, job: JobId, most_room: Space) -> Text {
+fn reason(
+  terms: Terms,
+  found: Assessment,
+  job: JobId,
+  most_room: Space,
+  withheld: [JobId],
+) -> Text {
   held = ledger.held_by(found.files, job)
   JobTerms { maximum, keeps, raised_from, .. } = terms.jobs[job]
   if found.actions[job] is :finished { return leavings(held, keeps) }
@@ -124,6 +131,9 @@ fn reason(terms: Terms, found: Assessment, job: JobId, most_room: Space) -> Text
 
   if raised_from is some(stated) {
     line += " Its maximum was raised from {size(stated)} to {size(maximum)}."
+  } else if withheld.has(job) {
+    wanted = grace.raised(terms.jobs[job], terms.grace).maximum
+    line += " Its raise to {size(wanted)} is withheld, as it would leave no order."
   }
 
   if keeps is some(stated) { line += " It keeps up to {size(stated)}." }
@@ -137,8 +147,10 @@ pub fn explanation(terms: Terms, snapshot: Snapshot, found: Assessment) -> Text 
   if not found.plan.is_workable { lines.push(shortage_line(found.outlook)) }
 
   most_room = found.outlook.most_room_in_sight(found.plan.order)
+  withheld = grace.jobs_due(terms, snapshot, found.files)
   for job, action in found.actions {
-    lines.push("  {terms.jobs[job].name}: {verb(action)}. {reason(terms, found, job, most_room)}")
+    why = reason(terms, found, job, most_room, withheld)
+    lines.push("  {terms.jobs[job].name}: {verb(action)}. {why}")
   }
 
   for spot in snapshot.blind_spots { lines.push("Not counted: {spot}") }

@@ -6,7 +6,7 @@ import ./assessment { Action, Assessment, Terms }
 import ./grace
 import ./host { Host, Member, Snapshot }
 import ./ledger
-import ./planner { Space }
+import ./planner { JobId, Space }
 import ./procfs { ProcessId }
 import ./report
 
@@ -24,6 +24,7 @@ data Failures { pauses: List<Text> = [], resumes: List<Text> = [] }
 data Round {
   actions: List<Action> = [],
   is_workable: Bool = false,
+  withheld_raises: List<JobId> = [],
   blind_spots: Int = 0,
   failures: Failures = Failures {},
 }
@@ -272,6 +273,11 @@ fn Watcher.act_on(edit self, snapshot: Snapshot, now: MonotonicTime) {
   claim @terms == terms
   claim @terms == old @terms or Watcher.say called
 
+  // No raise turns an order into none.
+  claim if assessment.finds_order(old @terms, snapshot, chosen.files, chosen.nobodys) {
+    chosen.plan.is_workable
+  }
+
   // Until a job has been seen over its stated maximum, just the rest of that is set aside for it.
   claim every job in runners {
     earlier = (old @terms).jobs[job]
@@ -310,6 +316,7 @@ fn Watcher.act_on(edit self, snapshot: Snapshot, now: MonotonicTime) {
   round = Round {
     actions: found.actions,
     is_workable: found.plan.is_workable,
+    withheld_raises: grace.jobs_due(@terms, snapshot, found.files),
     blind_spots: snapshot.blind_spots.size,
     failures: carry_out(snapshot.members, found.actions),
   }

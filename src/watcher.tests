@@ -262,14 +262,29 @@ test "a raise is explained once, and the job runs on until it passes the raised 
   expect Host.jobs[0].stage == :paused
 }
 
-test "a raised job runs on, or resumes, exactly if there's room for its raise" {
+test "a job that's over runs on, or resumes, exactly if there's room for its raise" {
   free = each(7, 8)
   stage = each<samples.Stage>(:running, :paused)
   var watcher = with_grace([tower(0)])
   _ = watcher.shown(free, [tower(40, stage)])
   expect (Host.jobs[0].stage is :running) == (free == 8)
-  expect log().contains("Short by 1 B:") == (free == 7)
-  expect log().contains("Its maximum was raised from 38 B to 48 B.")
+  expect log().contains("Its raise to 48 B is withheld, as it would leave no order.") == (free == 7)
+  expect log().contains("Its maximum was raised from 38 B to 48 B.") == (free == 8)
+  expect not log().contains("NO FINISHING ORDER")
+}
+
+test "a withheld raise is explained once, is made when there's room, and then stays" {
+  small = SampleJob { ..school(0), maximum: 5 }
+  jobs = [SampleJob { ..tower(40, :paused), keeps: 4 }, small]
+  var watcher = with_grace(jobs)
+  _ = watcher.shown(5, [tower(37, :paused), small])
+  expect watcher.shown(5, jobs)[0]
+    == "tower: keep paused. It is 2 B OVER ITS MAXIMUM of 38 B, and needs a new one. Its raise to 48 B is withheld, as it would leave no order. It keeps up to 4 B."
+
+  expect watcher.shown(7, jobs) == []
+  expect watcher.shown(8, jobs)[0].contains("Its maximum was raised")
+  expect watcher.shown(7, jobs)[0].contains("Its maximum was raised")
+  expect log().contains("Short by 1 B:")
 }
 
 test "a raised job takes its turn by what it has left to write" {

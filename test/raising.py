@@ -93,8 +93,12 @@ def test_only_the_job_thats_over_is_raised():
 
 
 def test_a_raise_that_doesnt_fit():
+    options = [*start_tower(40).option, *GRACE, "--allowance", "45M"]
+    expect_in(plan(*options, code=1), "No job is waiting for room.", "Its raise to 48.0 MiB is withheld")
+
+    # With school there's no order to keep.
     expect_in(
-        plan(*start_tower(40).option, *GRACE, "--allowance", "45M", code=1),
+        plan(*options, *start("school", "22M", 0).option, code=1),
         "\nShort by 3.0 MiB:",
         "tower: pause. It holds 40.0 MiB and may write 8.0 MiB more,"
         f" but the most room in sight is 5.0 MiB.{RAISED}\n",
@@ -102,7 +106,9 @@ def test_a_raise_that_doesnt_fit():
 
 
 def test_the_largest_grace():
-    report = plan(*start_tower(40).option, "--grace", str(2**63 - 1), code=1)
+    options = [*start_tower(40).option, "--grace", str(2**63 - 1)]
+    expect_in(plan(*options, code=1), "tower: pause.", "Its raise to 8.0 EiB is withheld")
+    report = plan(*options, *start("school", str(2**62), 0).option, code=1)
     expect_in(report, "tower: pause.", "Its maximum was raised from 38.0 MiB to 8.0 EiB.\n")
 
 
