@@ -1,7 +1,15 @@
 #!/usr/bin/env python3
-"""Checks that a file which leaves a job's folder stays that job's, or else is reported."""
+"""Checks that a file which leaves a job's folder stays that job's, or else is reported.
+
+To draw more nights, give their number as the argument.
+"""
+import ctypes
+import glob
 import os
+import random
+import re
 import shutil
+import sys
 from harness import Job, await_looks, between_looks, empty_scratch, expect, expect_in
 from harness import is_stopped, log_of, wait_until, watch
 
@@ -80,8 +88,98 @@ def test_a_new_subfolder_is_no_excuse(step):
     expect_in(night("pass", step), "Not counted: ", "tower/wave: lost from sight")
 
 
+def is_within(path, folder):
+    return f"{path}/".startswith(f"{folder}/")
+
+
+class Tree:
+    """Draws changes to a job's folder and to `results`, and knows which files are the job's."""
+
+    def __init__(self, seed):
+        self.draw, self.story, self.pins = random.Random(seed), [], []
+        self.owned, self.new_folders = set(), set()  # by inode
+        for folder in "scratch/job/a/a", "results":
+            os.makedirs(folder)
+        for path in "scratch/job/b", "scratch/job/a/b", "results/b":
+            self.write(path)
+
+    def write(self, path):
+        with open(path, "xb") as file:
+            file.write(os.urandom(4096))
+        self.owned.discard(os.stat(path).st_ino)
+        self.owned |= self.files_in("scratch/job")
+
+    def files_in(self, top):
+        return {os.stat(path).st_ino for path in glob.glob(f"{top}/**", recursive=True) if os.path.isfile(path)}
+
+    def make_folder(self, path):
+        os.mkdir(path)
+        self.new_folders.add(os.stat(path).st_ino)
+
+    def make_again(self, path):
+        self.pins.append(os.open(path, os.O_PATH))  # The kernel then doesn't end its reports.
+        shutil.rmtree(path)
+        self.make_folder(path)
+
+    def exchange(self, one, other):
+        expect(ctypes.CDLL(None).renameat2(-100, one.encode(), -100, other.encode(), 2) == 0, self.story)
+
+    def may_move(self, source, target):
+        """README.md gives the limit for a folder that isn't reported on yet."""
+        is_unreported = os.stat(os.path.dirname(source)).st_ino in self.new_folders
+        return not is_within(target, source) and (is_within(target, "scratch/job") or not is_unreported)
+
+    def change(self):
+        paths = sorted(glob.glob("scratch/job/**/*", recursive=True) * 3 + glob.glob("results/**/*", recursive=True))
+        folders = ["scratch/job", "results"] * 4 + list(filter(os.path.isdir, paths))
+        names = [f"{folder}/{name}" for folder in folders for name in "abc"]
+        free, files = [name for name in names if name not in paths], list(filter(os.path.isfile, paths))
+        moves = [(path, name) for path in paths for name in free] + [(a, b) for a in files for b in files]
+        choices = {
+            self.write: [(name,) for name in free],
+            self.make_folder: [(name,) for name in free],
+            self.make_again: [(folder,) for folder in folders],
+            os.unlink: [(file,) for file in files],
+            os.rename: [move for move in moves if self.may_move(*move)],
+            self.exchange: [(a, b) for a in paths for b in paths if self.may_move(a, b) and self.may_move(b, a)],
+        }
+        [action] = self.draw.choices(list(choices), [5, 2, 1, 1, 6, 2])
+        if choices[action]:
+            arguments = self.draw.choice(choices[action])
+            self.story.append((action.__name__, *arguments))
+            action(*arguments)
+            self.owned |= self.files_in("scratch/job")
+
+
+def test_a_drawn_night(seed):
+    empty_scratch()
+    shutil.rmtree("results", ignore_errors=True)
+    tree = Tree(seed)
+    job = Job("job", "9M", "log = write('results/.log', 0)\n" * (seed % 2) + "checkpoint()")
+    watcher = watch(*job.option, "--folder", "job", "scratch/job", interval="30ms")
+    for is_last in False, True:
+        await_looks(watcher)
+        with between_looks(watcher):
+            tree.new_folders.clear()
+            tree.story.append("looks")
+            for _ in range(tree.draw.randrange(9 if is_last else 4)):
+                tree.change()
+            if is_last:
+                job.go_on()
+                job.process.wait(30)
+
+    last = log_of(watcher, 0).rpartition("Room: ")[2]
+    counted = int(re.search(r"It left (\d+)", last)[1]) // 4
+    left = len(tree.owned & (tree.files_in("scratch") | tree.files_in("results")))
+    expect(counted == left or (counted < left and "Not counted" in last), (seed, tree.story, left, last))
+    for pin in tree.pins:
+        os.close(pin)
+
+
 test_a_subfolder_with_a_file_that_no_look_saw()
 test_a_folder_that_was_made_again()
 test_an_exchange("'wave', results + '/wave'")
 test_an_exchange("results + '/wave', 'wave'")
 test_a_new_subfolder_is_no_excuse(f"{WAVE}; {PUBLISH}; os.mkdir('next')")
+for seed in range(int((sys.argv[1:] or [80])[0])):
+    test_a_drawn_night(seed)
