@@ -3,6 +3,11 @@
 ## Open questions
 - **Should a raise that doesn't fit be withheld when no other job is waiting?** It is, as having no job to place
   counts as an order. The job is paused either way, but there's then no "Short by" line.
+- **Should a move into a job's own new subfolder be reported as "Not counted"?** Linux reports it just like a move
+  to an unfamiliar folder outside. It isn't reported if the subfolder was made first, and changed after the last
+  of its files was made. So a file that no look saw can still leave unreported, if between the same two looks the
+  job makes a subfolder, fills it, and last of all renames, links or removes something there. Reporting every such
+  move would close that gap, with a false alarm for each job that files its output in new subfolders.
 
 ## Rules that must always hold
 Here and below, a job's maximum is the stated one, or the raised one once `--grace` has raised it.
@@ -43,6 +48,8 @@ Here and below, a job's maximum is the stated one, or the raised one once `--gra
     leaves out a process that's slow to stop, one that stays stopped for two looks between resumes, and a job whose
     every process has handed over to another before it's sent its pause.
 16. No raise turns an order into none.
+17. A file that's moved out of a job's folder, alone or in a subfolder, stays that job's, or else is reported as
+    "Not counted". The exceptions are the limits that README.md gives for moves.
 
 ## Other rules
 - A job is the named process, its descendants, and any process group or session that one of them
@@ -67,12 +74,16 @@ Here and below, a job's maximum is the stated one, or the raised one once `--gra
   on (those with the jobs' files, and those above them, up to 4,096), or else turns up among the 50,000
   names nearest to where it was last seen. That search doesn't pass through `/`, unless the scratch folder
   is directly in it.
+- A subfolder that's moved out of a job's folder is followed in the same way, and all the files that are in it when
+  it's found are the job's. So is the job's folder itself, if it still has a file that a look had seen.
+- Linux reports an exchange of two names just like a move there and back, so if either was a job's, both may be
+  taken for that job's.
 - A file outside the job's folders whose path can't be looked up, as when it's over 4,096 bytes long, counts
   only while it's open, and isn't expected to come free until it's deleted.
 - A job's deleted file stays its own while a process outside the jobs is seen to have it open, even after the
   job has finished, provided that this watch saw it with the job. Another user's process can't be seen,
   unless the watcher is root, and an outsider's mappings aren't examined.
-- A file that's known to have been renamed and isn't found again is reported as "Not counted". After
+- A file or folder that's known to have been renamed and isn't found again is reported as "Not counted". After
   three looks the watcher stops searching, and the report stays. It may be a false alarm, as when the file
   was deleted after the rename. It's left out of its job's total, and counts as nobody's if it's in the scratch
   folder.

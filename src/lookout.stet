@@ -2,8 +2,8 @@
 import system
 import tasks
 import unix { Change, Watch }
-import ./moves { Move }
-import ./places { child_of, is_within, parent_of }
+import ./moves { Event, Move }
+import ./places { child_of, enclosing, parent_of }
 
 // Watches are shared with the user's other programs, and some systems allow only 8,192.
 const most_folders = 4096
@@ -29,8 +29,10 @@ pub fn Lookout.new() -> Lookout {
 pub fn Lookout.add(edit self, folder: Str) {
   var next: Str? = folder
   while next is some(path) and not @ids.has(path) and @ids.size < most_folders {
-    if @handle is some(handle) and Watch.add(handle, system.any_path(path)) is :ok(id) {
-      if @folders.get(id) is some(former) { _ = @ids.swap_remove(former) }
+    // A folder that has been renamed keeps its former name until the news of that is taken.
+    if @handle is some(handle)
+        and Watch.add(handle, system.any_path(path)) is :ok(id)
+        and not @folders.has(id) {
       @ids[path] = id
       @folders[id] = path
     }
@@ -39,9 +41,10 @@ pub fn Lookout.add(edit self, folder: Str) {
   }
 }
 
-fn Lookout.drop_within(edit self, top: Str) {
+fn Lookout.drop_within(edit self, tops: Set<Text>) {
+  if tops.is_empty() { return }
   for folder in @ids.keys() {
-    if is_within(folder, top) { @drop(folder) }
+    if enclosing(folder, tops) is not none { @drop(folder) }
   }
 }
 
@@ -66,31 +69,46 @@ fn Lookout.changes(self) -> List<Change> {
   changes
 }
 
-// `covered` has the folders that no file has left since the last news, except as `moves` says.
-pub data News { moves: List<Move> = [], covered: Set<Text> }
+// `covered` has the folders that no file has left since the last news, except as `events` says.
+pub data News { events: List<Event> = [], covered: Set<Text> }
 
 pub fn Lookout.take_news(edit self) -> News {
   var news = News { covered: replace(edit @covered, Set()) }, begun = Map<Int, Int>()
+
+  // The names that no longer lead to the folders that are watched under them. What leaves such a
+  // folder is still told, under the name by which it was known.
+  var outdated = Set<Text>()
   for change in @changes() {
     if change.kind is :events_lost {
       news.covered.clear()
-      @drop_within("/")  // Any of them may have been renamed.
+      @drop_within(Set.of(["/"]))  // Any of them may have been renamed.
     }
 
-    folder = copy (@folders.get(change.id) else continue)
+    folder = @folders.get(change.id) else continue
     path = child_of(folder, system.decode_file_name(change.name))
     match change.kind {
+      :created => news.events.push(:made(path))
       :moved_away => {
-        begun[change.move_id] = news.moves.size
-        news.moves.push(Move { from: path, to: none, is_folder: change.is_folder })
-        if change.is_folder { @drop_within(path) }
+        begun[change.move_id] = news.events.size
+        news.events.push(:moved(Move { from: path, to: none, is_folder: change.is_folder }))
       }
-      :moved_here => if begun.get(change.move_id) is some(at) { news.moves[at].to = path }
-      :watch_ended => @drop(folder)
+      :moved_here => if begun.get(change.move_id) is some(at)
+          and enclosing(folder, outdated) is none {
+        if edit news.events[at] is :moved(move) { move.to = path }
+      } else {
+        news.events.push(:brought_in(path))
+      }
+      :watch_ended => _ = outdated.add(folder)
       else => {}
+    }
+
+    // A removed folder's own watch doesn't end while a file that was in it is open.
+    if change.is_folder and change.kind is :removed | :moved_away | :moved_here {
+      outdated.add(path)
     }
   }
 
+  @drop_within(outdated)
   @covered = Set.of(@ids.keys())
   news
 }

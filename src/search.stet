@@ -34,11 +34,6 @@ fn Search.climb_from(edit self, folder: Str) {
 
 fn Search.is_over(self) -> Bool { @missing.is_empty() or @names_left <= 0 }
 
-fn is_known_to_be_newer(entry: WalkEntry, time: Moment) -> Bool {
-  file = (file_trees.open_entry(entry) catch _ { none }) else return false
-  survey.is_known_to_be_newer(file, time)
-}
-
 fn Search.visit(edit self, folder: Str, entry: WalkEntry) -> WalkAction {
   if @is_over() { return :stop }
   if entry.event is not :found(_) { return :skip }
@@ -52,12 +47,15 @@ fn Search.visit(edit self, folder: Str, entry: WalkEntry) -> WalkAction {
   @names_left -= 1
   path = child_of(folder, system.decode_file_name(entry.name))
   if details.kind is :folder { @enqueue(path) }
-  if details.kind is not :file { return :skip }
+  if details.kind is not :file | :folder { return :skip }
   Missing { file, seen_by } = @missing.get(details.inode) else return :skip
 
   // A file that has fewer names than before wasn't renamed. The job removed its link to it.
-  if details.links >= file.links and not is_known_to_be_newer(entry, seen_by) {
-    @found.push(OwnedFile { ..file, path })
+  moved = OwnedFile { ..file, path }
+  if (details.kind is :folder) == file.is_folder
+      and details.links >= file.links
+      and not survey.is_known_to_be_newer(moved.birth(), seen_by) {
+    @found.push(moved)
   }
 
   _ = @missing.swap_remove(details.inode)

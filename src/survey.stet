@@ -97,7 +97,7 @@ pub data Survey {
   volume: Volume,
   began: Moment,
   job_folders: List<JobFolder> = [],
-  folders_walked: List<Text> = [],  // those, and the ones below them
+  folders_walked: List<OwnedFile> = [],  // those, the ones below them, and any that have just left
   sightings: List<Sighting> = [],
   readings: List<Reading> = [],  // of those that can add to a job's total
   held_by_outsiders: Set<Inode> = Set(),
@@ -145,10 +145,17 @@ pub fn Survey.move_sighting(edit self, at: Int, path: Str) {
 
 pub fn Survey.add_folder(edit self, job: JobId, real_path: Str) {
   @job_folders.push(JobFolder { job, real_path })
+  @add_tree(job, :in_folder, real_path)
+}
+
+pub fn Survey.add_tree(edit self, job: JobId, tie: Tie, top: Str) {
   volume = copy @volume
-  blind_spots = volume.walk(real_path, (path, details) => {
-    if details.kind is :file { @record(job, :in_folder, path, details) }
-    if details.kind is :folder { @folders_walked.push(path) }
+  blind_spots = volume.walk(top, (path, details) => {
+    if details.kind is :file { @record(job, tie, path, details) }
+    if details.kind is :folder {
+      @folders_walked.push(OwnedFile { job, inode: details.inode, links: 0, path, is_folder: true })
+    }
+
     :enter
   })
 
@@ -163,8 +170,8 @@ fn Survey.add_blind_spot(edit self, failure: io.Error) {
   if failure.reason != :missing { @blind_spots.push(failure.unquoted()) }
 }
 
-// A job's file, as it was at some look.
-pub data OwnedFile { job: JobId, inode: Inode, links: Int, path: Text }
+// A job's file or folder, as it was at some look. A folder's links aren't counted.
+pub data OwnedFile { job: JobId, inode: Inode, links: Int, path: Text, is_folder: Bool = false }
 
 pub fn OwnedFile.of(seen: Sighting) -> OwnedFile {
   OwnedFile { job: seen.job, inode: seen.inode, links: seen.links, path: seen.path }
@@ -183,7 +190,15 @@ pub fn Survey.deleted_files(self) -> List<OwnedFile> {
 }
 
 pub fn Survey.has_lost_name(self, owned: OwnedFile) -> Bool {
-  found = @volume.file_at(system.any_path(owned.path)) catch _ { return false }
+  path = system.any_path(owned.path)
+  found = (if owned.is_folder {
+    file_details.metadata(path, false)
+  } else {
+    @volume.file_at(path)
+  }) catch _ {
+    return false
+  }
+
   found?.inode != owned.inode
 }
 
@@ -280,10 +295,25 @@ pub fn Survey.add_outsider(edit self, pid: Int) {
   }
 }
 
-// A deleted file's inode is soon given to another. Not every file system says when a file was made.
-pub fn is_known_to_be_newer(file: io.File, time: Moment) -> Bool {
-  :ok(identity) = FileInfo.id_of(file.handle) else return false
-  identity.created is some(nanos) and nanos / 1000 > time.micros()
+// In nanoseconds. Not every file system says when a file was made.
+fn birth_of(handle: system.OpenFile) -> Int? {
+  :ok(identity) = FileInfo.id_of(handle) else return none
+  identity.created
+}
+
+// That of whatever has its name now.
+pub fn OwnedFile.birth(self) -> Int? {
+  path = system.any_path(@path)
+  if @is_folder {
+    return birth_of(io.Folder.open_to_read(path).handle) catch _ { none }
+  }
+
+  birth_of(io.open(path).handle) catch _ { none }
+}
+
+// A deleted file's inode is soon given to another.
+pub fn is_known_to_be_newer(birth: Int?, time: Moment) -> Bool {
+  birth is some(nanos) and nanos / 1000 > time.micros()
 }
 
 // Counts those of the jobs' files, as they were at the look that began at `time`, that have been
@@ -291,8 +321,8 @@ pub fn is_known_to_be_newer(file: io.File, time: Moment) -> Bool {
 pub fn Survey.add_kept_files(edit self, earlier: [OwnedFile], time: Moment) {
   for owned in earlier {
     kept = @kept_by_outsiders.get(owned.inode) else continue
-    is_another = is_known_to_be_newer(io.open(kept.link), time) catch _ { false }
-    if not is_another {
+    birth = birth_of(io.open(kept.link).handle) catch _ { none }
+    if not is_known_to_be_newer(birth, time) {
       @record(owned.job, :writes, owned.path, kept.details, kept.link)
     }
   }

@@ -1,6 +1,7 @@
 // Keeps a job's files its own from one look to the next, when they're closed, renamed or deleted.
+import ./landings
 import ./lookout { Lookout }
-import ./moves { Move, Outcome }
+import ./moves { Departure, Event, Outcome }
 import ./places { parent_of }
 import ./planner { JobId }
 import ./search { Missing }
@@ -20,9 +21,11 @@ fn Losses.describe(self) -> Text {
 
 pub type Trail {
   lookout: Lookout,
-  owned: List<OwnedFile> = [],    // the named files that the jobs had at the last look
-  written: List<OwnedFile> = [],  // those of them that have to be looked up by name
-  deleted: List<OwnedFile> = [],  // the deleted files that they had written
+  owned: List<OwnedFile> = [],        // the named files that the jobs had at the last look
+  written: List<OwnedFile> = [],      // those of them that have to be looked up by name
+  deleted: List<OwnedFile> = [],      // the deleted files that they had written
+  folders: List<OwnedFile> = [],      // and the folders that they had
+  arrived: Map<Text, JobId> = Map(),  // the names that the last news said their files had gone to
   last_look_began: Moment = Moment.epoch(),
   last_look_ended: Moment = Moment.epoch(),
   strays: List<Stray> = [],  // files that left, and that the next look searches for again
@@ -42,21 +45,81 @@ fn Trail.watch_folders_of(edit self, files: [OwnedFile]) {
   }
 }
 
+fn Trail.watch_all(edit self, found: Survey) {
+  for folder in found.folders_walked { @lookout.add(folder.path) }
+  @watch_folders_of(found.named_files(:writes))
+}
+
+// The jobs' files whose names come up in a move, by name.
+fn Trail.files_named_in(self, events: [Event], found: Survey) -> Map<Text, OwnedFile> {
+  var names = Set<Text>()
+  for event in events {
+    if event is :moved(move) { names.extend([move.from, move.to else move.from]) }
+  }
+
+  if names.is_empty() { return Map() }
+  candidates = @owned.filter(file => names.has(file.path)) + found.named_files(:writes)
+  Map.of(candidates, file => (file.path, file))
+}
+
+// A file may have moved on before the last look could find it under its new name.
+fn Trail.owners(self, events: [Event], known: Map<Text, OwnedFile>) -> Map<Text, JobId> {
+  var owners = copy @arrived
+  for event in events {
+    if event is :made(name) { _ = owners.swap_remove(name) }
+  }
+
+  for path, file in known { owners[path] = file.job }
+  owners
+}
+
+fn is_a_jobs_own_folder(path: Str, found: Survey) -> Bool {
+  found.job_folders.any(folder => folder.real_path == path)
+}
+
 // This needs no search, and even counts a file that came and went between two looks. Returns the
 // known files under their new names, which they may have left again by now.
-fn Trail.add_renamed(self, edit found: Survey, outcome: Outcome) -> List<OwnedFile> {
+fn add_renamed(
+  edit found: Survey,
+  outcome: Outcome,
+  known: Map<Text, OwnedFile>,
+) -> List<OwnedFile> {
   var renamed = List<OwnedFile>()
-  if outcome.first_names.is_empty() { return renamed }
-  firsts = Set.of(outcome.first_names.values())
-  candidates = @owned.filter(file => firsts.has(file.path)) + found.named_files(:writes)
-  known = Map.of(candidates, file => (file.path, file))
-  for name, first in outcome.first_names {
-    job = found.job_with_folder(first) else known.get(first)?.job else continue
-    if found.job_with_folder(name) is none { found.add_named_file(job, name) }
-    if known.get(first) is some(file) { renamed.push(OwnedFile { ..file, path: name }) }
+  for path, traveler in outcome.arrivals {
+    job = traveler.job else continue
+    if is_a_jobs_own_folder(traveler.first, found) and not traveler.is_new { continue }
+    if found.job_with_folder(path) is none {
+      if traveler.is_folder {
+        found.add_tree(job, :writes, path)
+      } else {
+        found.add_named_file(job, path)
+      }
+    }
+
+    if known.get(traveler.first) is some(file) { renamed.push(OwnedFile { ..file, path }) }
   }
 
   renamed
+}
+
+// Adds what a search has found. All that's in a folder is its job's.
+fn add_recovered(edit found: Survey, recovered: [OwnedFile], missing: [Missing]) {
+  files = recovered.filter(each => not each.is_folder)
+  for file in files { found.add_written_file(file) }
+
+  // A job's own folder stops being its own when it's renamed, unless its files go with it.
+  own = missing.filter(each => is_a_jobs_own_folder(each.file.path, found))
+  var walked = Set<Text>()
+  for folder in recovered {
+    if not folder.is_folder or places.enclosing(folder.path, walked) is not none { continue }
+    if own.any(each => each.file.inode == folder.inode)
+        and not files.any(file => places.is_within(file.path, folder.path)) {
+      continue
+    }
+
+    found.add_tree(folder.job, :writes, folder.path)
+    walked.add(folder.path)
+  }
 }
 
 // Where a file may have gone from unseen. Anywhere else, one that's gone was deleted or followed.
@@ -78,6 +141,15 @@ fn Trail.gone_files(self, found: Survey, doubts: Doubts) -> Map<OwnedFile, Momen
     if found.has_lost_name(file) { gone[file] = now }
   }
 
+  // A folder is only searched for if it's known to have moved, since it gives its job every file.
+  for (folders, seen_by) in [(found.folders_walked[..], now), (@folders[..], @last_look_ended)] {
+    for folder in folders {
+      if doubts.departure_of(folder.path) is not none and found.has_lost_name(folder) {
+        gone[folder] = seen_by
+      }
+    }
+  }
+
   for file in @owned {
     if doubts.include(file.path) and found.has_lost_name(file) { gone[file] = @last_look_ended }
   }
@@ -92,9 +164,13 @@ fn Trail.gone_files(self, found: Survey, doubts: Doubts) -> Map<OwnedFile, Momen
 // Leaves out the files that this look has found under other names.
 fn still_missing(gone: Map<OwnedFile, Moment>, found: Survey) -> List<Missing> {
   if gone.is_empty() { return [] }
-  placed = Set.of(found.sightings.filter_map(seen => {
+  var placed = Set.of(found.sightings.filter_map(seen => {
     if seen.is_chargeable() and not gone.has(OwnedFile.of(seen)) { seen.inode } else { none }
   }))
+
+  for folder in found.folders_walked {
+    if not gone.has(folder) { placed.add(folder.inode) }
+  }
 
   gone.filter_map((file, seen_by) => if placed.has(file.inode) {
     none
@@ -117,30 +193,56 @@ fn Trail.note_strays(edit self, unfound: [Missing], doubts: Doubts) {
   }
 }
 
-// No look saw these files before they left a job's folder, so there's no inode to search for.
+// No look saw these before they left, so there's no inode to search for.
+fn Trail.unseen_departures(
+  self,
+  outcome: Outcome,
+  gone: Map<OwnedFile, Moment>,
+) -> List<Departure> {
+  if outcome.departures.is_empty() { return [] }
+
+  // Each name that something was seen under, and whether that was only at this look.
+  var seen = Set.of(gone.map((file, seen_by) => (file.path, seen_by > @last_look_ended)))
+  seen.extend(@written.map(file => (file.path, false)))
+
+  var unseen = List<Departure>()
+  for departure in outcome.departures {
+    traveler = departure.traveler
+    was_seen = seen.swap_remove((traveler.first, traveler.is_new))
+    if traveler.job is not none and not was_seen { unseen.push(departure) }
+  }
+
+  unseen
+}
+
+// What this look is the first to see, in the jobs' subfolders that weren't watched.
+fn Trail.newcomers(self, found: Survey, gone: [OwnedFile], doubts: Doubts) -> List<OwnedFile> {
+  familiar = Set.of((@owned + @folders).filter(file => doubts.include(file.path)))
+  moved = Set.of(gone.map(file => file.inode))
+  unwatched = Set.of(found.folders_walked.filter_map(folder => {
+    was_watched = doubts.covered.has(folder.path) or moved.has(folder.inode)
+    if was_watched { none } else { folder.path }
+  }))
+
+  (found.named_files(:in_folder) + found.folders_walked).filter(file => {
+    unwatched.has(parent_of(file.path) else "")
+      and not familiar.has(file)
+      and not moved.has(file.inode)
+  })
+}
+
 fn Trail.note_unseen_losses(
   edit self,
   found: Survey,
-  departures: [Move],
-  gone: [OwnedFile],
+  outcome: Outcome,
+  gone: Map<OwnedFile, Moment>,
   doubts: Doubts,
 ) {
-  if departures.is_empty() { return }
-  var explained = Set.of(gone.filter_map(file => doubts.departure_of(file.path)))
-
-  // What's moved into a subfolder that's too new to be watched only seems to leave.
-  new_folders = found.folders_walked.filter(folder => not doubts.covered.has(folder))
-  with_new_folders = Set.of(new_folders.filter_map(folder => found.job_with_folder(folder)))
-  for move in departures {
-    job = found.job_with_folder(move.from) else continue
-    if explained.swap_remove(move.from) { continue }
-    has_left = if move.to is some(to) {
-      found.job_with_folder(to) is none
-    } else {
-      not with_new_folders.has(job)
-    }
-
-    if has_left { note_loss(edit @losses, job, move.from) }
+  unseen = @unseen_departures(outcome, gone)
+  if unseen.is_empty() { return }
+  newcomers = @newcomers(found, gone.keys(), doubts)
+  for lost in landings.unaccounted(unseen, newcomers, outcome.appeared) {
+    if lost.traveler.job is some(job) { note_loss(edit @losses, job, lost.traveler.first) }
   }
 }
 
@@ -162,29 +264,28 @@ fn Trail.describe_losses(self) -> List<Text> {
 pub fn Trail.follow(edit self, edit found: Survey) {
   found.add_kept_files(@owned, @last_look_began)
   found.add_kept_files(@deleted, @last_look_began)
-  for folder in found.folders_walked { @lookout.add(folder) }
-  @watch_folders_of(found.named_files(:writes))
+  @watch_all(found)
   news = @lookout.take_news()
-  outcome = moves.outcome_of(news.moves)
-  renamed = @add_renamed(edit found, outcome)
+  known = @files_named_in(news.events, found)
+  owners = @owners(news.events, known)
+  outcome = moves.outcome_of(news.events, owners, path => found.job_with_folder(path))
+  renamed = add_renamed(edit found, outcome, known)
 
-  doubts = Doubts {
-    departed: Set.of(outcome.departures.map(move => move.from)),
-    covered: news.covered,
-  }
-
+  doubts = Doubts { departed: outcome.departed, covered: news.covered }
   gone = @gone_files(found, doubts)
-  recovered = search.find_nearby(found.volume, still_missing(gone, found))
-  for file in recovered { found.add_written_file(file) }
-  @watch_folders_of(recovered)
+  missing = still_missing(gone, found)
+  add_recovered(edit found, search.find_nearby(found.volume, missing), missing)
+  @watch_all(found)  // Some folders have been found since, and the news may have outdated others.
 
   @note_strays(still_missing(gone, found), doubts)
-  @note_unseen_losses(found, outcome.departures, gone.keys(), doubts)
+  @note_unseen_losses(found, outcome, gone, doubts)
   found.blind_spots.append(@describe_losses())
 
   @written = Set.of(found.named_files(:writes) + found.unreachable).keys()
   @owned = found.named_files(:in_folder) + renamed + @written
   @deleted = Set.of(found.deleted_files()).keys()
+  @folders = found.folders_walked
+  @arrived = Map.of_pairs(outcome.arrivals.filter_map((name, each) => (name, try each.job)))
   @last_look_began = found.began
   @last_look_ended = Clock.now()
 }

@@ -65,11 +65,15 @@ def expect_counted(log):
     expect("school: resume" not in log and "Not counted" not in log, log)
 
 
-def test_a_subfolder_with_a_file_that_no_look_saw():
+def test_a_subfolder_with_a_file_that_no_look_saw(before, after="pass"):
     expect_counted(night(
-        "os.mkdir('out'); note('out/log')",
-        "write('out/wave', 30).close(); os.rename('out', results + '/out')",
+        f"os.mkdir('out'); {before}",
+        f"write('out/wave', 30).close(); os.rename('out', results + '/out'); {after}",
     ))
+
+
+def test_the_whole_folder_with_a_file_that_no_look_saw():
+    expect_counted(night("note('log')", f"{WAVE}; os.rename(home, results + '/tower')"))
 
 
 def test_a_folder_that_was_made_again():
@@ -97,7 +101,8 @@ class Tree:
 
     def __init__(self, seed):
         self.draw, self.story, self.pins = random.Random(seed), [], []
-        self.owned, self.new_folders = set(), set()  # by inode
+        self.owned, self.own_folders, self.new_folders = set(), set(), set()  # by inode
+        self.exchanged = set()  # As NOTES.md says, either of a pair may be taken for the job's.
         for folder in "scratch/job/a/a", "results":
             os.makedirs(folder)
         for path in "scratch/job/b", "scratch/job/a/b", "results/b":
@@ -107,13 +112,26 @@ class Tree:
         with open(path, "xb") as file:
             file.write(os.urandom(4096))
         self.owned.discard(os.stat(path).st_ino)
+
+    def take_stock(self):
         self.owned |= self.files_in("scratch/job")
+        self.own_folders |= {os.stat(path).st_ino for path in glob.glob("scratch/job/**/", recursive=True)}
+
+    def look(self):
+        """All that's now in a subfolder which has left since the last look is the job's too."""
+        for folder in glob.glob("results/**/", recursive=True):
+            if os.stat(folder).st_ino in self.own_folders:
+                self.owned |= self.files_in(folder)
+        self.own_folders, self.new_folders = set(), set()
+        self.take_stock()
+        self.story.append("looks")
 
     def files_in(self, top):
         return {os.stat(path).st_ino for path in glob.glob(f"{top}/**", recursive=True) if os.path.isfile(path)}
 
     def make_folder(self, path):
         os.mkdir(path)
+        self.own_folders.discard(os.stat(path).st_ino)
         self.new_folders.add(os.stat(path).st_ino)
 
     def make_again(self, path):
@@ -122,6 +140,7 @@ class Tree:
         self.make_folder(path)
 
     def exchange(self, one, other):
+        self.exchanged |= {os.stat(one).st_ino, os.stat(other).st_ino} | self.files_in(one) | self.files_in(other)
         expect(ctypes.CDLL(None).renameat2(-100, one.encode(), -100, other.encode(), 2) == 0, self.story)
 
     def may_move(self, source, target):
@@ -148,7 +167,7 @@ class Tree:
             arguments = self.draw.choice(choices[action])
             self.story.append((action.__name__, *arguments))
             action(*arguments)
-            self.owned |= self.files_in("scratch/job")
+            self.take_stock()
 
 
 def test_a_drawn_night(seed):
@@ -160,26 +179,39 @@ def test_a_drawn_night(seed):
     for is_last in False, True:
         await_looks(watcher)
         with between_looks(watcher):
-            tree.new_folders.clear()
-            tree.story.append("looks")
+            tree.look()
             for _ in range(tree.draw.randrange(9 if is_last else 4)):
                 tree.change()
             if is_last:
                 job.go_on()
                 job.process.wait(30)
 
+    tree.look()
     last = log_of(watcher, 0).rpartition("Room: ")[2]
     counted = int(re.search(r"It left (\d+)", last)[1]) // 4
-    left = len(tree.owned & (tree.files_in("scratch") | tree.files_in("results")))
-    expect(counted == left or (counted < left and "Not counted" in last), (seed, tree.story, left, last))
+    existing = tree.files_in("scratch") | tree.files_in("results")
+    left, most = len(existing & tree.owned), len(existing & (tree.owned | tree.exchanged))
+    expect(left <= counted <= most or (counted < left and "Not counted" in last), (seed, tree.story, left, last))
     for pin in tree.pins:
         os.close(pin)
 
 
-test_a_subfolder_with_a_file_that_no_look_saw()
+def test_a_move_into_a_new_subfolder_is_no_loss():
+    expect_counted(night("pass", f"os.mkdir('next'); note('next/log'); {WAVE}; os.rename('wave', 'next/wave')"))
+
+
+for before in "note('out/log')", "pass", "log = write('out/log', 0)", "log = write(results + '/log', 0)":
+    test_a_subfolder_with_a_file_that_no_look_saw(before)
+test_a_subfolder_with_a_file_that_no_look_saw("note('out/log')", "os.symlink(results + '/out', 'out')")
+test_the_whole_folder_with_a_file_that_no_look_saw()
 test_a_folder_that_was_made_again()
 test_an_exchange("'wave', results + '/wave'")
 test_an_exchange("results + '/wave', 'wave'")
 test_a_new_subfolder_is_no_excuse(f"{WAVE}; {PUBLISH}; os.mkdir('next')")
-for seed in range(int((sys.argv[1:] or [80])[0])):
+test_a_new_subfolder_is_no_excuse(f"os.mkdir('next'); note('next/a'); note('next/b'); {WAVE}; {PUBLISH}")
+test_a_new_subfolder_is_no_excuse(f"{WAVE}; {PUBLISH}; os.mkdir('next'); os.rename(write('next/a', 2).name, 'next/b')")
+test_a_move_into_a_new_subfolder_is_no_loss()
+
+# In the first two, a renamed subfolder was once taken for a new one that the file had gone to.
+for seed in [555, 1140, *range(int((sys.argv[1:] or [80])[0]))]:
     test_a_drawn_night(seed)
