@@ -85,3 +85,28 @@ tower.go_on()
 log = log_of(watcher, 0)
 expect_in(log, "Finishing order: tower, school.", "school: finished. It left 12.0 MiB behind.\n")
 expect(tower.process.wait() == school.process.wait() == 0, "a job failed")
+
+
+def test_school_goes_first_only_if_its_file_is_its_result(school, order):
+    tower = simulation("tower", 0, 51)
+    options = [*tower.option, *school.option, "--folder", "school", "scratch/school", "--keeps", "school", "12M"]
+    watcher = watch(*options, reserve=shutil.disk_usage("scratch").free - 60 * MIB)
+    wait_until("a job is paused", lambda: is_stopped(school.pid) or is_stopped(tower.pid))
+    expect(is_stopped(school.pid) == order.startswith("tower"), f"the order should be {order}")
+    school.go_on()
+    tower.go_on()
+    expect_in(log_of(watcher, 0).split("\n\n")[0], f"Finishing order: {order}.")
+    expect(tower.process.wait() == school.process.wait() == 0, "a job failed")
+    os.unlink("results/school")
+
+
+os.unlink("first")
+os.unlink("scratch/result")
+os.mkdir("scratch/school")
+os.mkdir("results")
+outsider_writes("mesh", 12)
+os.link("mesh", "scratch/school/mesh")
+school = Job("school", "34M", 'checkpoint(); write("results/school", 12); os.unlink("scratch/school/mesh")')
+test_school_goes_first_only_if_its_file_is_its_result(school, "tower, school")
+school = Job("school", "34M", 'file = write("results/school", 12); checkpoint()')
+test_school_goes_first_only_if_its_file_is_its_result(school, "school, tower")
