@@ -77,7 +77,7 @@ spec fn left_behind(
 ) -> Int {
   stated = terms.jobs.get(job) else return 0
   living = snapshot.members.map(member => member.job)
-  results = ledger.named_elsewhere_by(job, files)
+  results = ledger.only_named_elsewhere_by(job, files)
   others = ledger.charged_to(job, files)
     - results
     - files.sum(file => ledger.given_back(file, job, living, done))
@@ -164,7 +164,7 @@ spec fn describes(
   job.wants_turn == is_owed_a_turn(id, terms, snapshot, files)
     and job.is_paused == snapshot.members.any(member => member.job == id and member.is_paused)
     and (not job.wants_turn or job.need == left_to_write(id, terms, files))
-    and job.results_to_come == max(keeps - ledger.named_elsewhere_by(id, files), 0)
+    and job.results_to_come == max(keeps - ledger.only_named_elsewhere_by(id, files), 0)
     and (lookahead.shares_nothing(job) or files.any(file => ledger.is_shared_scratch(file, living)))
     and every done: [Bool] {
       job.scratch.sum(scratch => planner.freed(scratch, done))

@@ -220,17 +220,20 @@ pub fn held_by(files: [File], job: JobId) -> Space {
   files.sum(file => if file.charge.job == job { file.charge.bytes } else { 0 })
 }
 
-pub spec fn named_elsewhere_by(job: JobId, files: [File]) -> Int {
-  files.sum(file => if file.charge.job == job and file.fate == :named_elsewhere {
-    file.charge.bytes
-  } else {
-    0
-  })
+// Only a file whose one name is outside the scratch folder is surely a result.
+pub spec fn only_named_elsewhere_by(job: JobId, files: [File]) -> Int {
+  files.sum(
+    file => if file.charge.job == job and file.fate == :named_elsewhere and file.charge.links == 1 {
+      file.charge.bytes
+    } else {
+      0
+    }
+  )
 }
 
 // The space of the job's files that have a name outside the scratch folder.
 pub fn results_of(files: [File], job: JobId) -> Space {
-  claim result == named_elsewhere_by(job, files)
+  claim result == only_named_elsewhere_by(job, files)
 
   var bytes: Space = 0
   for file in files {

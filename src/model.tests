@@ -6,7 +6,13 @@ import ./lookahead
 import ./procfs { ProcessId }
 
 type Small = Int where 0 <= it <= 12
-type Place = scratch | outside | with_outsider | shared_with(Small)
+
+type Place =
+  | scratch
+  | outside
+  | linked(is_seen_in_scratch: Bool)
+  | with_outsider
+  | shared_with(Small)
 
 data DrawnFile { bytes: Small, place: Place }
 type DrawnFiles = List<DrawnFile> where it.size <= 2
@@ -31,7 +37,7 @@ fn Model.leaves(self, id: Int, done: [Int]) -> Int {
     match file.place {
       :scratch => {}
       :outside => outside += file.bytes
-      :with_outsider => others += file.bytes
+      :linked(_) | :with_outsider => others += file.bytes
       :shared_with(other) => if not done.has(other % @jobs.size) { others += file.bytes }
     }
   }
@@ -93,13 +99,13 @@ fn Model.assessed(self) -> assessment.Assessment {
     snapshot.members.push(Member { job, id, is_paused: drawn.is_paused })
     for file in drawn.files {
       inode = snapshot.sightings.size
-      is_in_scratch = file.place != :outside
+      is_in_scratch = file.place is not :outside | :linked(false)
       seen = Sighting {
         job,
         tie: :writes,
         inode,
         bytes: file.bytes,
-        links: 1,
+        links: if file.place is :linked(_) { 2 } else { 1 },
         path: "",
         is_in_scratch,
       }
