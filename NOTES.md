@@ -33,9 +33,10 @@ Here and below, a job's maximum is the stated one, or the raised one once `--gra
    The exception is a file that's moved more than once in a look, which that look can miss.
 9. While there's an order, no job runs if what it's expected to leave would cost the others theirs.
 10. Once there's an order, every job finishes, whichever of the running ones ends first, provided that each keeps
-    to what was stated, its files are its own and are seen, and nothing else takes room. The limit is that a job's
-    temporary files outside the scratch folder count as results, even beyond its `--keeps`, so the order can
-    vanish until it removes them. It runs on meanwhile, but if it's paused just then, rule 2 keeps it paused.
+    to what was stated, its files are its own and are seen, and nothing else takes room. Two things can make the order
+    vanish for a while. A job that fits runs on meanwhile, but if it's paused just then, rule 2 keeps it paused:
+    - A job's temporary files outside the scratch folder count as results, even beyond its `--keeps`.
+    - A result counts twice in the order while it's hard-linked, once as `--keeps` and once on top of that.
 11. With as much more room as "Short by" asks for, there's an order.
 12. Until a job has been seen over its stated maximum, the grace changes nothing that's set aside for it: when
     it runs, that's what it may write up to its stated maximum. Another job's raise can still make it wait.
@@ -95,9 +96,10 @@ Here and below, a job's maximum is the stated one, or the raised one once `--gra
 - What a finished job leaves behind counts against the allowance for the rest of that watch.
 - `--keeps` is refused, with exit code 2 and before any signal, for an unknown job, for a job that already has
   one, or above the job's stated maximum. It's never raised.
-- An order expects a job to leave its `--keeps`, which is 0 if it has none, or its files with a name outside the
+- An order expects a job to leave its `--keeps`, which is 0 if it has none, or its files whose only name is outside the
   scratch folder if those take more. To that it adds the job's other files that aren't expected to come free by
   that turn, up to its maximum in all. A file with a name that wasn't seen with any job is taken to have one outside.
+  So in an order, a file with several names never uses up `--keeps`. It's still part of what a finished job left.
 - Once a job has finished, only what it left counts. If that's more than was expected, an order can vanish, and
   the watcher then says so. If it's more than its `--keeps`, its line says by how much. Passing `--keeps` is no
   reason in itself for a pause, and doesn't change the exit code.

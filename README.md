@@ -55,14 +55,18 @@ paused. Its `--keeps` isn't raised.
 A raised job needs room for its whole raise, and takes its turn like any other. If there's no order with it, no
 paused job resumes, so keep the grace small beside the room. Below, a job's maximum includes any raise.
 
-**An order allows for what each job leaves.** That's its `--keeps`, or its files with a name outside the scratch
-folder if those take more, plus its other files that won't have come free by then, up to its maximum in all. A job
-that would fit is held back if what it keeps would leave the others no order. When there's no order, the next line
-says how much to clear:
+**An order allows for what each job leaves.** That's its `--keeps`, or its files whose only name is outside the
+scratch folder if those take more, plus its other files that won't have come free by then, up to its maximum in all.
+A job that would fit is held back if what it keeps would leave the others no order. When there's no order, the next
+line says how much to clear:
 
 ```text
 Short by 10.0 MiB: with that much more room there would be an order.
 ```
+
+**A file with several names, any of them outside the scratch folder, never uses up `--keeps`.** A look can't tell a
+linked input from a linked result, so it's expected to stay on top of that. A result therefore counts twice in the
+order while it's linked. To avoid that, move it out in place of linking it.
 
 **Put a job's temporary files in the scratch folder.** Elsewhere they count as results, even beyond its `--keeps`,
 so the order can vanish until it removes them. If the job is paused just then, it stays paused until there's more room.

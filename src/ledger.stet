@@ -231,13 +231,15 @@ pub spec fn only_named_elsewhere_by(job: JobId, files: [File]) -> Int {
   )
 }
 
-// The space of the job's files that have a name outside the scratch folder.
+// The space of the job's files that use up its --keeps. One with several names may be an input.
 pub fn results_of(files: [File], job: JobId) -> Space {
   claim result == only_named_elsewhere_by(job, files)
 
   var bytes: Space = 0
   for file in files {
-    if file.charge.job == job and file.fate is :named_elsewhere { bytes += file.charge.bytes }
+    if file.charge.job == job and file.fate is :named_elsewhere and file.charge.links == 1 {
+      bytes += file.charge.bytes
+    }
   }
 
   bytes

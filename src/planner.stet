@@ -18,7 +18,7 @@ pub data Job {
   need: Space,  // how much more it may write
   is_paused: Bool = false,
   scratch: List<Scratch> = [],
-  results_to_come: Space = 0,  // what it keeps, beyond its files outside the scratch folder
+  results_to_come: Space = 0,  // what it keeps, beyond the results that it has written
 }
 
 // Space that comes free once its job has finished, and so have the others that share it.
