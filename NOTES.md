@@ -12,8 +12,12 @@
 ## Rules that must always hold
 Here and below, a job's maximum is the stated one, or the raised one once `--grace` has raised it.
 
+The rules go by the processes, files and free space that a look finds, and by which files it expects to come free.
+README.md's limits say where a look is wrong, and they're exceptions to every rule here.
+
 1. The jobs that are left running can all reach their maximums at once without using up the room. There are
-   two exceptions, in which a job can overdraw the room before the next look:
+   three exceptions, in which a job can overdraw the room:
+   - A job that can't be paused runs on, out of turn.
    - For up to 10 seconds the room may include blocks that were just deleted. They may never come free, as
      when a snapshot keeps them.
    - Room isn't set aside twice for a file that something else holds too. A job may delete that file, which
@@ -24,23 +28,25 @@ Here and below, a job's maximum is the stated one, or the raised one once `--gra
    - A shared file whose charge hasn't yet passed on lessens only the charged job's need, though an order might
      work once the next holder was charged.
    - Over 10 living jobs have `--keeps`, and jobs share a scratch file.
-4. While there's an order, some job is running.
-5. Each file is counted once, by allocated space, however many processes hold it. It's a job's or nobody's,
-   and never both.
+4. While there's an order, some job is running. It may be one that can't be paused, or be waiting for a lock.
+5. Each regular file that's found is counted once, by allocated space, however many processes hold it. It's a job's
+   or nobody's, and never both.
 6. The watcher never deletes or changes a file, and does nothing to a process but pause and resume it.
 7. No process outside the listed jobs is paused or resumed.
 8. No paused job resumes into allowance that a file in the scratch folder has already taken, whoever wrote it.
-   The exception is a file that's moved more than once in a look, which that look can miss.
+   The exceptions are a file that can't be examined, and one that's moved during a look, which that look can miss.
+   Within or between the jobs' folders one move is enough for that, and elsewhere it takes more.
 9. While there's an order, no job runs if what it's expected to leave would cost the others theirs.
 10. Once there's an order, every job finishes, whichever of the running ones ends first, provided that each keeps
-    to what was stated, its files are its own and are seen, and nothing else takes room. Two things can make the order
-    vanish for a while. A job that fits runs on meanwhile, but if it's paused just then, rule 2 keeps it paused:
+    to what was stated, its files are its own and are seen, and nothing else takes room. Each also has to stay
+    paused when it's told to, and never wait for a paused job, as for a lock. Two things can make the order vanish
+    for a while. A job that fits runs on meanwhile, but if it's paused just then, rule 2 keeps it paused:
     - A job's temporary files outside the scratch folder count as results, even beyond its `--keeps`.
     - A result counts twice in the order while it's hard-linked, once as `--keeps` and once on top of that.
 11. With as much more room as "Short by" asks for, there's an order.
 12. Until a job has been seen over its stated maximum, the grace changes nothing that's set aside for it: when
     it runs, that's what it may write up to its stated maximum. Another job's raise can still make it wait.
-13. A job that's seen over its stated maximum plus the grace is paused.
+13. A job that's seen over its stated maximum plus the grace is sent a pause.
 14. A job whose files never pass its stated maximum at one time isn't raised or called over it for files that it
     held one after another, by `watch` or by `plan`. Nor is one called over a raised maximum that it kept to. Linux
     can't measure two files at one instant, so this could fail for files that are emptied and filled in turn, in
@@ -82,8 +88,9 @@ Here and below, a job's maximum is the stated one, or the raised one once `--gra
 - A file outside the job's folders whose path can't be looked up, as when it's over 4,096 bytes long, counts
   only while it's open, and isn't expected to come free until it's deleted.
 - A job's deleted file stays its own while a process outside the jobs is seen to have it open, even after the
-  job has finished, provided that this watch saw it with the job. Another user's process can't be seen,
-  unless the watcher is root, and an outsider's mappings aren't examined.
+  job has finished, provided that this watch saw it in the job's folder or open for writing. Another user's
+  process can't be seen, unless the watcher is root. Nor can one whose first thread has exited, and an outsider's
+  mappings aren't examined.
 - A file or folder that's known to have been renamed and isn't found again is reported as "Not counted". After
   three looks the watcher stops searching, and the report stays. It may be a false alarm, as when the file
   was deleted after the rename. It's left out of its job's total, and counts as nobody's if it's in the scratch
@@ -93,7 +100,8 @@ Here and below, a job's maximum is the stated one, or the raised one once `--gra
   so each one's maximum has to cover it.
 - A file is expected to come free when every job that holds it has finished, unless it has a name
   outside the scratch folder, or a process outside the jobs is seen to have it open.
-- What a finished job leaves behind counts against the allowance for the rest of that watch.
+- What a finished job leaves behind counts against the allowance for the rest of that watch. But while a living job
+  has a hard link to it, it's that job's, and may be expected to come free.
 - `--keeps` is refused, with exit code 2 and before any signal, for an unknown job, for a job that already has
   one, or above the job's stated maximum. It's never raised.
 - An order expects a job to leave its `--keeps`, which is 0 if it has none, or its files whose only name is outside the
@@ -105,9 +113,9 @@ Here and below, a job's maximum is the stated one, or the raised one once `--gra
   reason in itself for a pause, and doesn't change the exit code.
 - A living job that seems to be over its maximum has its files measured again, and each counts at its least. One
   that has gone meanwhile, and isn't among the 50,000 nearest names, is left out of that look.
-- When a look finds a living job over its stated maximum, that maximum is raised by `--grace`, unless that's 0.
-  It's raised once, even if the job is already past the raised figure, and stays raised for the rest of that
-  watch. A `plan` or a new watch starts from the stated one. No raise goes beyond the largest size, 8 EiB.
+- When a look finds a living job over its stated maximum, that maximum is raised by `--grace`, unless that's 0 or
+  the raise is withheld. It's raised once, even if the job is already past the raised figure, and stays raised for
+  the rest of that watch. A `plan` or a new watch starts from the stated one. No raise goes beyond 8 EiB.
 - A raise is withheld if there's an order without that job, and would be none with it raised. The job is then over
   its stated maximum, as with no grace, and each look that finds it so decides afresh.
 - When several raises are due, they're all made if that leaves an order. Otherwise the jobs are taken as listed,
@@ -155,5 +163,5 @@ Here and below, a job's maximum is the stated one, or the raised one once `--gra
 - With no order for all the jobs, a running job goes on if it's sure to fit, and a paused one stays paused even
   if it would. The watcher keeps looking, and goes on if room appears.
 - When the watcher is stopped, paused jobs stay paused. It prints the command that resumes each, and a new
-  watcher takes them up.
+  watcher takes up those processes that are still tied to a listed one by a parent, a group or a session.
 - If its output can't be written, it keeps watching, and exits with 2 at the end.

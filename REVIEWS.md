@@ -1,4 +1,5 @@
 # Reviews
+Each is of the program as it was at that commit. README.md's limits give the findings that remain.
 
 ## 2027-01-08, at 11d20e1
 Five bugs were found, all with the built program and real jobs, as root on ext4. The watches had `--reserve 0`
