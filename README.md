@@ -144,6 +144,7 @@ cases of what follows.
 | An input that's replaced or removed while a job has it open is charged to that job. | Leave inputs alone during a watch, or add them to the maximum. |
 | A second hard link in the scratch folder, but in no job's folder, is taken to be outside it. | Keep the links in the job's `--folder`. |
 | When the disk is the limit and the room is tight, a job that writes during a look can bring a false "NO FINISHING ORDER". A watch takes it back at the next look. | Run `plan` again, or leave more slack. |
+| A withheld raise is made, and stays, at any look that finds no order even without that job. | Make room, or start a new watch. |
 
 **These can let a job run into room that's taken, or resume with no order.**
 
