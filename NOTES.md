@@ -52,7 +52,7 @@ README.md's limits say where a look is wrong, and they're exceptions to every ru
     can't measure two files at one instant, so this could fail for files that are emptied and filled in turn, in
     step with five measurements. It doesn't cover a closed file whose path can't be looked up.
 15. A job that keeps running out of turn is reported, if its pauses are refused or are undone again and again. That
-    leaves out a process that's slow to stop, one that stays stopped for two looks between resumes, and a job whose
+    leaves out a process that's slow to stop, one whose pauses each hold for a while (see below), and a job whose
     every process has handed over to another before it's sent its pause.
 16. No raise turns an order into none.
 17. A file that's moved out of a job's folder, alone or in a subfolder, stays that job's, or else is reported as
@@ -143,8 +143,8 @@ README.md's limits say where a look is wrong, and they're exceptions to every ru
 - If a job can't be paused, as when one of its processes has become another user's, the failure is reported. No
   other job resumes while that process runs out of turn, even if that takes all night.
 - A process can't be paused once it has been found running again after three pauses, with none between that held.
-  A pause has held when two looks, 50 ms or more apart, find the process stopped. Until one does, that process
-  counts as running, and is sent a pause in each round in which it isn't its turn.
+  A pause has held when two looks, 50 ms or more apart, find the process stopped. After a failure they have to be
+  a second apart. Until then the process counts as running, and is sent a pause whenever it isn't its turn.
 - Its `COULDN'T PAUSE` line is printed at once, with no new explanation. While the failure lasts, any explanation
   that pauses its job repeats the line.
 - A watch that has reported any failed pause exits with 2 once every job has finished.

@@ -7,6 +7,9 @@ const relapses_to_fail = 3
 // looks that are this far apart have found the process stopped.
 const holding_time = 50ms
 
+// The same for one that's known to keep resuming, since whatever resumes it may just be late.
+const holding_time_after_failure = 1s
+
 // A process is `stopping` if a pause has yet to take its full effect.
 pub type Motion = running | stopping | stopped
 
@@ -49,7 +52,8 @@ pub fn Relapses.observe<E>(edit self, process: ProcessId, motion: fn() -> Motion
     :stopped => {
       now = Clock.monotonic()
       since = history.stopped_since else now
-      if now - since >= holding_time { return false }
+      enough = if history.keeps_resuming { holding_time_after_failure } else { holding_time }
+      if now - since >= enough { return false }
       history.stopped_since = since
     }
   }

@@ -35,7 +35,12 @@ test "the third pause in a row that's undone is a failure, until the process has
 }
 
 test "one look that finds it stopped doesn't clear a process, but two do" {
-  expect verdicts("PsrPsrPsrPsPrPsPsrPr") == "PsrPsrPs!P!P!P!PsrPr"
+  expect verdicts("PsrPsrPsr") == "PsrPsrPs!"
+  expect verdicts("PsrPsrPssrPr") == "PsrPsrPssrPr"
+}
+
+test "after a failure it has to stay stopped for a second" {
+  expect verdicts("PrPrPrPsPr{"Ps".repeat(21)}rPr") == "PrPrP!P!P!{"P!".repeat(20)}PsrPr"
 }
 
 test "slow stops, resumes by hand and the watcher's own resumes aren't failures" {
