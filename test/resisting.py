@@ -116,7 +116,8 @@ def test_panes():
     night.await_words(failure(panes["school"]))
     for _ in range(5):
         await_looks(night.process)
-    expect(night.log.count("Room: ") == night.log.count(failure(panes["school"])) == 1, night.log)
+    _, *later = night.log.split(failure(panes["school"]))
+    expect(len(later) == 1 and "Room: " not in later[0], night.log)
     open("go", "w").close()
     night.expect_end(2)
 
