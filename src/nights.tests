@@ -1,4 +1,4 @@
-// Runs drawn nights on a made-up machine, which checks rules 1 to 4, 9, 13 and 16 against its own
+// Runs drawn nights on a made-up machine, which checks rules 1 to 4, 8 and 10 against its own
 // books after every round. It shares no code with the ledger or the planner, and tries every order.
 import sim
 import system { FakeStdout }
@@ -257,9 +257,9 @@ fn Machine.audit(edit self, signals: [Bool]) {
   running = @books.ids().filter(id => @books.jobs[id].is_running())
   is_order_kept =
     @books.can_finish_after(running) and running.all(id => @books.can_finish_after([id]))
-  @check("9: no running job costs the others their order", not has_order or is_order_kept)
-  @check("13: no job runs past its grace", running.all(id => @books.left_of_grace(id) >= 0))
-  @check("16: no raise turns an order into none", not (@had_order and @says_no_order))
+  @check("8: no running job costs the others their order", not has_order or is_order_kept)
+  @check("10: no job runs past its grace", running.all(id => @books.left_of_grace(id) >= 0))
+  @check("10: no raise turns an order into none", not (@had_order and @says_no_order))
   @check("a raise is explained", not @has_raised or said.contains("Its maximum was raised"))
 }
 
