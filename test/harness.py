@@ -55,6 +55,7 @@ class Job:
             start_new_session=True,
         )
         self.pid = self.process.pid
+        self.pids = [self.pid]  # A script may add those of the job's children.
         self.option = ["--job", name, str(self.pid), maximum]
         atexit.register(self.kill)
         self.await_checkpoint()
@@ -65,6 +66,13 @@ class Job:
 
     def go_on(self):
         self.process.stdin.write(b"\n")
+
+    def await_pause(self):
+        await_stop(*self.pids)
+
+    def pause(self):
+        os.killpg(self.pid, signal.SIGSTOP)
+        self.await_pause()
 
     def kill(self):
         with contextlib.suppress(ProcessLookupError):
@@ -113,6 +121,10 @@ def wait_until(what, condition):
         time.sleep(0.01)
 
 
+def await_stop(*pids):
+    wait_until(f"{pids} have stopped", lambda: all(map(is_stopped, pids)))
+
+
 def reads_of(process):
     with open(f"/proc/{process.pid}/io") as counts:
         return next(line for line in counts if line.startswith("syscr"))
@@ -140,7 +152,7 @@ def hold_at_rest(watcher):
     if not is_resting(watcher):
         return False
     watcher.send_signal(signal.SIGSTOP)
-    wait_until("the watcher is still", lambda: is_stopped(watcher.pid))
+    await_stop(watcher.pid)
     if reads_of(watcher) == reads:
         return True
     watcher.send_signal(signal.SIGCONT)
@@ -164,7 +176,7 @@ def hold_inside(watcher, folder):
     if not is_inside(watcher, folder):
         return False
     watcher.send_signal(signal.SIGSTOP)
-    wait_until("the watcher is still", lambda: is_stopped(watcher.pid))
+    await_stop(watcher.pid)
     if is_inside(watcher, folder):
         return True
     watcher.send_signal(signal.SIGCONT)

@@ -1,7 +1,6 @@
 #!/usr/bin/env python3
 """Plans for and watches real jobs that keep results."""
 import os
-import signal
 import time
 from harness import Job, empty_scratch, expect, expect_in, is_stopped, plan, watch
 from harness import await_looks, log_of, wait_until
@@ -41,7 +40,7 @@ checkpoint()
     )
 
     watcher = watch(*options)
-    wait_until("school is paused", lambda: is_stopped(school.pid))
+    school.await_pause()
     school.go_on()
     tower.go_on()
     wait_until("school resumes", lambda: not is_stopped(school.pid))
@@ -128,9 +127,8 @@ def test_shortages():
     a, b = start("a"), start("b")
     expect_in(plan(*stated(a, "10244K"), "--allowance", "9M", code=1), short_by("1.1 MiB"))
 
-    for job in a, b:
-        job.process.send_signal(signal.SIGSTOP)
-        wait_until("the job is paused", lambda: is_stopped(job.pid))
+    a.pause()
+    b.pause()
     report = plan(*stated(a, "40M", "30M"), *stated(b, "40M", "30M"), "--allowance", "60M", code=1)
     expect_in(report, short_by("10.0 MiB"), "a: keep paused.", "b: keep paused.")
     expect(report.count("but there's no order in which all the jobs can finish.") == 2, report)

@@ -10,8 +10,7 @@ import random
 import re
 import shutil
 import sys
-from harness import Job, await_looks, between_looks, empty_scratch, expect, expect_in
-from harness import is_stopped, log_of, wait_until, watch
+from harness import Job, await_looks, between_looks, empty_scratch, expect, expect_in, log_of, watch
 
 # Tower works in its own folder, and runs each line that it's sent.
 TOWER = """
@@ -47,7 +46,7 @@ def night(setup, *steps):
     take(setup)
     folders = ["--folder", "tower", "scratch/tower", "--folder", "school", "scratch/school"]
     watcher = watch(*tower.option, *school.option, *folders, "--allowance", "60M")
-    wait_until("school is paused", lambda: is_stopped(school.pid))
+    school.await_pause()
     for left, step in zip(reversed(range(len(steps))), steps):
         await_looks(watcher)
         with between_looks(watcher):

@@ -30,7 +30,7 @@ def test_a_night_of_files_that_no_look_finds_with_their_job(step, has_folders):
         options += ["--folder", name, f"scratch/{name}"]
 
     watcher = watch(*options)
-    wait_until("b is paused", lambda: is_stopped(b.pid))
+    b.await_pause()
     await_looks(watcher)
     with between_looks(watcher):
         a.go_on()

@@ -3,8 +3,7 @@
 import os
 import random
 import tempfile
-from harness import Job, await_looks, between_looks, expect, expect_in
-from harness import is_stopped, log_of, wait_until, watch
+from harness import Job, await_looks, between_looks, expect, expect_in, is_stopped, log_of, watch
 
 
 def test_nobody_resumes_into_the_space_of_a_file_that_is_being_tailed():
@@ -16,7 +15,7 @@ os.unlink("scratch/wave")
     bridge = Job("bridge", "9M", "checkpoint()")
     with open("scratch/wave"):
         watcher = watch(*tower.option, *bridge.option, "--allowance", "10M")
-        wait_until("bridge is paused", lambda: is_stopped(bridge.pid))
+        bridge.await_pause()
         tower.go_on()
         tower.process.wait(30)
         await_looks(watcher)

@@ -3,8 +3,8 @@
 import itertools
 import os
 import signal
-from harness import Job, await_looks, empty_scratch, expect, expect_in
-from harness import hold_inside, is_stopped, log_of, wait_until, watch
+from harness import Job, await_looks, empty_scratch, expect, expect_in, hold_inside, log_of
+from harness import wait_until, watch
 
 
 def test_a_job_that_writes_its_results_and_ends_during_a_look():
@@ -16,7 +16,7 @@ def test_a_job_that_writes_its_results_and_ends_during_a_look():
     bridge = Job("bridge", "9M", "checkpoint()")
     folders = ["--folder", "tower", "scratch/tower", "--folder", "bridge", "scratch/bridge"]
     watcher = watch(*tower.option, *bridge.option, *folders, "--allowance", "10M")
-    wait_until("bridge is paused", lambda: is_stopped(bridge.pid))
+    bridge.await_pause()
 
     wait_until("the look has passed tower's folder", lambda: hold_inside(watcher, "scratch/bridge"))
     tower.go_on()
@@ -56,7 +56,7 @@ def test_a_file_that_is_moved_during_a_look(move):
     bridge = Job("bridge", "9M", "checkpoint()")
     options = [*tower.option, *bridge.option, "--folder", "tower", "scratch/tower"]
     watcher = watch(*options, "--allowance", "10M")
-    wait_until("bridge is paused", lambda: is_stopped(bridge.pid))
+    bridge.await_pause()
 
     for source, target in itertools.pairwise(places[at] for at in [0, 2, 0, 1, 2, 1, 0]):
         await_looks(watcher)

@@ -3,8 +3,8 @@
 import os
 import select
 import signal
-from harness import Job, empty_scratch, expect, expect_in, is_stopped, plan, watch
-from harness import await_looks, between_looks, log_of, wait_until
+from harness import Job, await_looks, between_looks, empty_scratch, expect, expect_in, is_stopped
+from harness import log_of, plan, watch
 
 GRACE = ["--grace", "10M"]
 RAISED = " Its maximum was raised from 38.0 MiB to 48.0 MiB."
@@ -138,7 +138,7 @@ def test_a_night_past_the_grace():
     step(tower, watcher)
     expect(not is_stopped(tower.pid), "tower was paused within its grace")
     step(tower, watcher)
-    wait_until("tower is paused", lambda: is_stopped(tower.pid))
+    tower.await_pause()
     await_looks(watcher)
     watcher.terminate()
     _, _, last = explanations(log_of(watcher, -signal.SIGTERM))
@@ -163,7 +163,7 @@ def test_a_raise_outlasts_shrinking():
 def test_a_new_watch_with_a_grace_resumes_the_job():
     tower = start_tower(40)
     watcher = watch(*tower.option)
-    wait_until("tower is paused", lambda: is_stopped(tower.pid))
+    tower.await_pause()
     watcher.terminate()
     log_of(watcher, -signal.SIGTERM)
     tower.go_on()
@@ -173,8 +173,7 @@ def test_a_new_watch_with_a_grace_resumes_the_job():
 
 def start_paused_school(maximum):
     school = start("school", maximum, 0)
-    school.process.send_signal(signal.SIGSTOP)
-    wait_until("school is paused", lambda: is_stopped(school.pid))
+    school.pause()
     return school
 
 

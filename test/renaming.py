@@ -1,8 +1,8 @@
 #!/usr/bin/env python3
 """Checks that a watch keeps counting a job's files when they're renamed."""
 import os
-from harness import Job, await_looks, between_looks, empty_scratch, expect, expect_in
-from harness import is_stopped, log_of, wait_until, watch
+from harness import Job, await_looks, between_looks, empty_scratch, expect, expect_in, is_stopped
+from harness import log_of, watch
 
 
 def publisher(name, written, published):
@@ -35,7 +35,7 @@ def test_renamed_files_count(written, published, has_folders):
         await_looks(watcher)
         expect(not is_stopped(job.pid), "a job was paused within its maximum")
         job.go_on()
-        wait_until("the job is paused", lambda: is_stopped(job.pid))
+        job.await_pause()
 
     for job in jobs:
         job.kill()

@@ -7,8 +7,7 @@ import signal
 import subprocess
 import threading
 import time
-from harness import Job, await_looks, empty_scratch, expect, expect_in
-from harness import is_stopped, wait_until, watch
+from harness import Job, await_looks, empty_scratch, expect, expect_in, wait_until, watch
 
 SIMULATION = """
 until [ -e go ]; do sleep 0.5; done
@@ -59,7 +58,7 @@ def test_a_script_that_keeps_resuming(period, interval):
 
     script.kill()
     script.process.wait()
-    wait_until("the watcher tries again", lambda: is_stopped(school.pid))
+    school.await_pause()  # The watcher is still trying.
     tower.go_on()
     school.go_on()
     night.expect_end(2)
@@ -69,11 +68,11 @@ def test_resumes_by_hand():
     tower, school, options = start_jobs()
     night = Watch(*options)
     for _ in range(4):
-        wait_until("school is paused", lambda: is_stopped(school.pid))
+        school.await_pause()
         await_looks(night.process)
         await_looks(night.process)
         os.kill(school.pid, signal.SIGCONT)
-    wait_until("school is paused again", lambda: is_stopped(school.pid))
+    school.await_pause()
     tower.go_on()
     school.go_on()
     night.expect_end(0)

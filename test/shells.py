@@ -7,7 +7,7 @@ import re
 import shlex
 import signal
 import subprocess
-from harness import await_looks, expect, is_stopped, log_of, wait_until, watch
+from harness import await_looks, await_stop, expect, log_of, watch
 
 # The innermost command says its pid, and then waits for a line.
 SOLVER = "sh -c 'echo $$; read line'"
@@ -32,7 +32,7 @@ def test_shells_wait_for_their_paused_command(depth, is_resumed_by_hand):
     atexit.register(kill_session, shell.pid)
     job = ["--job", "job", str(shell.pid), "9M"]
     watcher = watch(*job, "--allowance", "1M")
-    wait_until("the job is paused", lambda: is_stopped(solver))
+    await_stop(solver)
     await_looks(watcher)
     watcher.terminate()
     log = log_of(watcher, -signal.SIGTERM)

@@ -79,7 +79,7 @@ write("scratch/result", 12)
 """)
 reserve = shutil.disk_usage("scratch").free - 60 * MIB
 watcher = watch(*tower.option, *school.option, "--keeps", "school", "12M", reserve=reserve)
-wait_until("school is paused", lambda: is_stopped(school.pid))
+school.await_pause()
 school.go_on()
 tower.go_on()
 log = log_of(watcher, 0)

@@ -5,8 +5,7 @@ import os
 import select
 import signal
 import subprocess
-from harness import PROGRAM, Job, expect, expect_in, hold_inside
-from harness import is_stopped, log_of, plan, wait_until, watch
+from harness import Job, PROGRAM, expect, expect_in, hold_inside, log_of, plan, wait_until, watch
 
 FOLDERS = ["--folder", "tower", "scratch/tower", "--folder", "school", "scratch/school"]
 GRACE = ["--grace", "10M"]
@@ -26,7 +25,7 @@ for step in range(15):
     school = Job("school", "40M", "checkpoint()")
     options = [*tower.option, *school.option, *FOLDERS, *grace, "--allowance", "45M"]
     watcher = watch(*options, interval=interval)
-    wait_until("school is paused", lambda: is_stopped(school.pid))
+    school.await_pause()
     tower.go_on()
     school.go_on()
     log = log_of(watcher, 0)

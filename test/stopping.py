@@ -83,8 +83,7 @@ file = write("scratch/tower", 20)
 os.unlink("scratch/tower")
 checkpoint()
 """)
-    os.kill(tower.pid, signal.SIGSTOP)
-    wait_until("tower is paused", lambda: is_stopped(tower.pid))
+    tower.pause()
     return tower
 
 

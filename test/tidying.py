@@ -2,7 +2,7 @@
 """Whatever becomes of the folders that a watch was given, it sees the jobs through."""
 import os
 import shutil
-from harness import Job, await_looks, expect, expect_in, is_stopped, log_of, wait_until, watch
+from harness import Job, await_looks, expect, expect_in, is_stopped, log_of, watch
 
 
 def leave_it_gone(_path):
@@ -26,7 +26,7 @@ def test_a_folder_is_replaced(top, folder, replace):
     tower, bridge = Job("tower", "8M", "checkpoint()"), Job("bridge", "9M", "checkpoint()")
     options = [*tower.option, *bridge.option, "--folder", "tower", f"{top}/night/scratch/tower"]
     watcher = watch(*options, "--allowance", "10M", scratch=f"{top}/night/scratch")
-    wait_until("bridge is paused", lambda: is_stopped(bridge.pid))
+    bridge.await_pause()
     await_looks(watcher)
 
     shutil.rmtree(f"{top}/{folder}")

@@ -24,8 +24,7 @@ if has_capabilities():
         sys.exit()
     os.execv(sys.executable, [sys.executable, __file__, "again"])
 
-from harness import Job, await_looks, empty_scratch, expect, expect_in
-from harness import is_stopped, log_of, plan, wait_until, watch
+from harness import Job, await_looks, empty_scratch, expect, expect_in, log_of, plan, watch
 
 
 def test_the_other_scripts():
@@ -120,7 +119,7 @@ time.sleep(120)
     job.await_checkpoint()
     await_looks(watcher)
     job.go_on()
-    wait_until("the job is paused", lambda: is_stopped(job.pid))
+    job.await_pause()
     job.kill()
     expect_in(log_of(watcher, 0), f"Not counted: /proc/{job.pid}/", "OVER ITS MAXIMUM")
 

@@ -24,7 +24,7 @@ file.write(os.urandom({more} << 20))
 os.kill(helper, 9)
 """)
     with open(f"{name}.helper") as note:
-        job.pids = [job.pid, int(note.read())]
+        job.pids.append(int(note.read()))
     return job
 
 
@@ -35,10 +35,6 @@ def contenders():
     return tower, bridge, [*bridge.option, *tower.option, "--allowance", "16M"]
 
 
-def wait_until_paused(job):
-    wait_until("the job is paused", lambda: all(map(is_stopped, job.pids)))
-
-
 def test_a_night_with_restarts():
     bystander = simulation("bystander", 1, 1)
     tower, bridge, options = contenders()
@@ -46,9 +42,9 @@ def test_a_night_with_restarts():
     expect(not is_stopped(bridge.pid), "plan paused a job")
 
     watcher = watch(*options)
-    wait_until_paused(bridge)
+    bridge.await_pause()
     os.kill(bridge.pid, signal.SIGCONT)
-    wait_until_paused(bridge)
+    bridge.await_pause()
     expect(not any(map(is_stopped, tower.pids + bystander.pids)), "the wrong process was paused")
 
     watcher.terminate()
@@ -75,7 +71,7 @@ with write("scratch/second", 2):
     watcher = watch(*job.option)
     watcher.stdout.readline()
     job.go_on()
-    wait_until("the job is paused", lambda: is_stopped(job.pid))
+    job.await_pause()
     job.kill()
     expect_in(log_of(watcher, 0), "OVER ITS MAXIMUM of 3.0 MiB", "It left 4.0 MiB behind.")
     expect(os.path.getsize("scratch/first") == 2 << 20, "a leftover was touched")
@@ -91,8 +87,7 @@ os.posix_spawn(sys.executable, ["child"], {}, file_actions=[blocks])
 """)
     wait_until("the job is in vfork", lambda: state_of(spawner.pid) == "D")
     tower = simulation("tower", 6, 2)
-    os.killpg(tower.pid, signal.SIGSTOP)
-    wait_until_paused(tower)
+    tower.pause()
     tower.go_on()
     watcher = watch(*spawner.option, *tower.option, "--allowance", "9.5M")
     expect(tower.process.wait(30) == 0, "tower failed")
@@ -103,7 +98,7 @@ os.posix_spawn(sys.executable, ["child"], {}, file_actions=[blocks])
 def test_a_lost_log(log):
     tower, bridge, options = contenders()
     watcher = watch(*options, stdout=log)
-    wait_until_paused(bridge)
+    bridge.await_pause()
     bridge.go_on()
     tower.go_on()
     log_of(watcher, 2)
@@ -113,7 +108,7 @@ def test_a_lost_log(log):
 def test_a_job_that_removes_the_scratch_folder():
     tower, bridge, options = contenders()
     watcher = watch(*options)
-    wait_until_paused(bridge)
+    bridge.await_pause()
     shutil.rmtree("scratch")
     bridge.go_on()
     tower.go_on()
