@@ -26,6 +26,11 @@ def map_file(file, access, sharing):
 def checkpoint():
     print(flush=True)
     sys.stdin.readline()
+def run_lines():
+    print(flush=True)
+    for line in sys.stdin:
+        exec(line, globals())
+        print(flush=True)
 """
 
 os.mkdir("scratch")
@@ -42,10 +47,25 @@ def expect(condition, evidence):
         raise AssertionError(evidence)
 
 
-class Job:
-    """Runs Python code in a session of its own, as far as its first checkpoint()."""
+def job_options(name, pid, maximum, has_folder=False, keeps=None):
+    options = ["--job", name, str(pid), maximum]
+    if has_folder:
+        options += ["--folder", name, f"scratch/{name}"]
+    if keeps:
+        options += ["--keeps", name, keeps]
+    return options
 
-    def __init__(self, name, maximum, code):
+
+class Job:
+    """Runs Python code in a session of its own, as far as its first checkpoint() or run_lines().
+
+    With `has_folder`, scratch/NAME is made for it, and is listed as its --folder.
+    """
+
+    def __init__(self, name, maximum, code="checkpoint()", has_folder=False):
+        self.name, self.maximum, self.has_folder = name, maximum, has_folder
+        if has_folder:
+            os.makedirs(f"scratch/{name}", exist_ok=True)
         self.process = subprocess.Popen(
             [sys.executable, "-c", PRELUDE + code],
             stdin=subprocess.PIPE,
@@ -56,9 +76,13 @@ class Job:
         )
         self.pid = self.process.pid
         self.pids = [self.pid]  # A script may add those of the job's children.
-        self.option = ["--job", name, str(self.pid), maximum]
+        self.option = self.stated()
         atexit.register(self.kill)
         self.await_checkpoint()
+
+    def stated(self, maximum=None, keeps=None):
+        """Returns the options that list the job with another maximum, or with --keeps."""
+        return job_options(self.name, self.pid, maximum or self.maximum, self.has_folder, keeps)
 
     def await_checkpoint(self):
         line = self.process.stdout.readline()
@@ -66,6 +90,16 @@ class Job:
 
     def go_on(self):
         self.process.stdin.write(b"\n")
+
+    def run(self, line):
+        """Has a job that's in run_lines() run a line of code."""
+        self.process.stdin.write(f"{line}\n".encode())
+        self.await_checkpoint()
+
+    def finish(self):
+        """Lets it run to its end, with no more checkpoints or lines."""
+        self.process.stdin.close()
+        self.process.wait(30)
 
     def await_pause(self):
         await_stop(*self.pids)
@@ -77,6 +111,11 @@ class Job:
     def kill(self):
         with contextlib.suppress(ProcessLookupError):
             os.killpg(self.pid, signal.SIGKILL)
+
+
+def idle_jobs(**maximums):
+    """Starts a job for each name. It has an empty folder, and ends at its first go_on()."""
+    return [Job(name, maximum, has_folder=True) for name, maximum in maximums.items()]
 
 
 def plan(*options, code=0, reserve=("--reserve", "0")):

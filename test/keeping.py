@@ -2,36 +2,25 @@
 """Plans for and watches real jobs that keep results."""
 import os
 import time
-from harness import Job, empty_scratch, expect, expect_in, is_stopped, plan, watch
-from harness import await_looks, log_of, wait_until
-
-
-def start(name, code="checkpoint()"):
-    os.makedirs(f"scratch/{name}")
-    return Job(name, "0", code)
-
-
-def stated(job, maximum, keeps=None):
-    name = job.option[1]
-    options = ["--job", name, str(job.pid), maximum, "--folder", name, f"scratch/{name}"]
-    return options + (["--keeps", name, keeps] if keeps else [])
+from harness import Job, await_looks, empty_scratch, expect, expect_in, idle_jobs, is_stopped
+from harness import log_of, plan, wait_until, watch
 
 
 def test_a_night(left, ending):
     empty_scratch()
-    tower = start("tower", """
+    tower = Job("tower", "52M", has_folder=True, code="""
 checkpoint()
 write("scratch/tower/wave", 51).close()
 os.unlink("scratch/tower/wave")
 """)
-    school = start("school", f"""
+    school = Job("school", "22M", has_folder=True, code=f"""
 checkpoint()
 write("scratch/school/wave", 7).close()
 write("scratch/school/result", {left}).close()
 os.unlink("scratch/school/wave")
 checkpoint()
 """)
-    options = [*stated(tower, "52M"), *stated(school, "22M", "12M"), "--allowance", "60M"]
+    options = [*tower.option, *school.stated(keeps="12M"), "--allowance", "60M"]
     expect_in(
         plan(*options),
         "\nFinishing order: tower, school.\n",
@@ -55,10 +44,10 @@ checkpoint()
 
 def test_a_job_that_fits_but_keeps_too_much():
     empty_scratch()
-    bridge, tower, school = start("bridge"), start("tower"), start("school")
-    options = [*stated(bridge, "10M"), *stated(tower, "52M"), "--allowance", "60M"]
+    bridge, tower, school = idle_jobs(bridge="10M", tower="52M", school="22M")
+    options = [*bridge.option, *tower.option, "--allowance", "60M"]
     expect_in(
-        plan(*options, *stated(school, "22M", "12M")),
+        plan(*options, *school.stated(keeps="12M")),
         "Finishing order: bridge, tower, school.",
         "bridge: keep running.",
         "tower: pause.",
@@ -66,7 +55,7 @@ def test_a_job_that_fits_but_keeps_too_much():
         " the others no finishing order. It keeps up to 12.0 MiB.\n",
     )
     expect_in(
-        plan(*options, *stated(school, "22M", "8M")),
+        plan(*options, *school.stated(keeps="8M")),
         "Finishing order: bridge, school, tower.",
         "bridge: keep running.",
         "school: keep running.",
@@ -78,12 +67,12 @@ def test_a_job_that_fits_but_keeps_too_much():
 def test_results_that_are_already_written(folder, room_if_it_keeps_4):
     empty_scratch()
     os.makedirs("results", exist_ok=True)
-    tower = start("tower")
-    school = start("school", f"write('{folder}/result', 12).close()\ncheckpoint()")
-    options = [*stated(tower, "48M"), "--folder", "school", "results", "--allowance", "60M"]
+    tower = Job("tower", "48M", has_folder=True)
+    school = Job("school", "22M", f"write('{folder}/result', 12).close()\ncheckpoint()", has_folder=True)
+    options = [*tower.option, "--folder", "school", "results", "--allowance", "60M"]
     for keeps, room in ("12M", 48), ("4M", room_if_it_keeps_4):
         expect_in(
-            plan(*options, *stated(school, "22M", keeps)),
+            plan(*options, *school.stated(keeps=keeps)),
             "Finishing order: school, tower.",
             f"After school there will be {room}.0 MiB.\n",
             "school: keep running.",
@@ -92,14 +81,15 @@ def test_results_that_are_already_written(folder, room_if_it_keeps_4):
 
 def test_a_file_that_an_outsider_holds():
     empty_scratch()
-    a, b = start("a", "write('scratch/a/wave', 10).close()\ncheckpoint()"), start("b")
+    a = Job("a", "20M", "write('scratch/a/wave', 10).close()\ncheckpoint()", has_folder=True)
+    b = Job("b", "20M", has_folder=True)
     with open("scratch/a/wave"):
         expect_in(
-            plan(*stated(a, "20M", "4M"), *stated(b, "20M"), "--allowance", "34M"),
+            plan(*a.stated(keeps="4M"), *b.option, "--allowance", "34M"),
             "Finishing order: a, b.",
             "but only 14.0 MiB is spare. After a there will be 20.0 MiB.\n",
         )
-        report = plan(*stated(a, "12M", "12M"), *stated(b, "20M"), "--allowance", "32M")
+        report = plan(*a.stated("12M", keeps="12M"), *b.option, "--allowance", "32M")
         expect_in(report, "Finishing order: a, b.", "a: keep running.", "b: keep running.")
 
 
@@ -109,8 +99,8 @@ def short_by(size):
 
 def test_three_that_keep_results():
     empty_scratch()
-    options = stated(start("a"), "50M", "10M") + stated(start("b"), "30M", "20M")
-    options += stated(start("c"), "40M", "5M")
+    a, b, c = idle_jobs(a="50M", b="30M", c="40M")
+    options = a.stated(keeps="10M") + b.stated(keeps="20M") + c.stated(keeps="5M")
     for allowance, code, line, runner in [
         ("55M", 0, "Finishing order: c, a, b.", "c"),
         ("54M", 0, "Finishing order: a, c, b.", "a"),
@@ -124,25 +114,25 @@ def test_three_that_keep_results():
 
 def test_shortages():
     empty_scratch()
-    a, b = start("a"), start("b")
-    expect_in(plan(*stated(a, "10244K"), "--allowance", "9M", code=1), short_by("1.1 MiB"))
+    a, b = idle_jobs(a="40M", b="40M")
+    expect_in(plan(*a.stated("10244K"), "--allowance", "9M", code=1), short_by("1.1 MiB"))
 
     a.pause()
     b.pause()
-    report = plan(*stated(a, "40M", "30M"), *stated(b, "40M", "30M"), "--allowance", "60M", code=1)
+    report = plan(*a.stated(keeps="30M"), *b.stated(keeps="30M"), "--allowance", "60M", code=1)
     expect_in(report, short_by("10.0 MiB"), "a: keep paused.", "b: keep paused.")
     expect(report.count("but there's no order in which all the jobs can finish.") == 2, report)
 
     with open("scratch/mesh", "wb") as file:
         file.write(os.urandom(12 << 20))
-    expect_in(plan(*stated(a, "5M"), "--allowance", "10M", code=1), short_by("7.0 MiB"))
+    expect_in(plan(*a.stated("5M"), "--allowance", "10M", code=1), short_by("7.0 MiB"))
 
 
 def test_44_jobs():
     empty_scratch()
     options = []
     for number in range(1, 45):
-        options += stated(start(f"j{number}"), f"{20 + number}M", "10M")
+        options += Job(f"j{number}", f"{20 + number}M", has_folder=True).stated(keeps="10M")
 
     def time_to_plan(allowance, code, line):
         began = time.monotonic()
@@ -160,8 +150,8 @@ def test_44_jobs():
 
 def test_refusals():
     empty_scratch()
-    tower, school = start("tower"), start("school")
-    options = [*stated(tower, "52M"), *stated(school, "22M", "12M"), "--allowance", "60M"]
+    tower, school = idle_jobs(tower="52M", school="22M")
+    options = [*tower.option, *school.stated(keeps="12M"), "--allowance", "60M"]
     for name, size in ("tower", "53M"), ("clinic", "1M"), ("school", "12M"):
         expect_in(plan(*options, "--keeps", name, size, code=2), "--keeps", name)
         watcher = watch(*options, "--keeps", name, size)

@@ -9,7 +9,7 @@ for number in range(50):
     os.mkdir(folder)
     for file in range(1000):
         open(f"{folder}/{file}", "w").close()
-    options += [*Job(name, "1M", "checkpoint()").option, "--folder", name, folder]
+    options += [*Job(name, "1M").option, "--folder", name, folder]
 
 expect_in(plan(*options, "--allowance", "2M"), "job1: keep running", "job2: pause", "(10 of 50000)")
 

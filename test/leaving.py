@@ -22,10 +22,7 @@ def exchange(one, other):
 def note(path):
     with open(path, "w") as file:
         file.write("step 1")
-print(flush=True)
-for line in sys.stdin:
-    exec(line)
-    print(flush=True)
+run_lines()
 """
 WAVE = "write('wave', 30).close()"
 PUBLISH = "os.rename('wave', results + '/wave')"
@@ -35,25 +32,18 @@ def night(setup, *steps):
     """Tower takes each step between two looks, and ends with the last. Returns the log."""
     empty_scratch()
     shutil.rmtree("results", ignore_errors=True)
-    for folder in "results", "scratch/tower", "scratch/school":
-        os.mkdir(folder)
-    tower, school = Job("tower", "40M", TOWER), Job("school", "40M", "checkpoint()")
-
-    def take(step):
-        tower.process.stdin.write(f"{step}\n".encode())
-        tower.await_checkpoint()
-
-    take(setup)
-    folders = ["--folder", "tower", "scratch/tower", "--folder", "school", "scratch/school"]
-    watcher = watch(*tower.option, *school.option, *folders, "--allowance", "60M")
+    os.mkdir("results")
+    tower = Job("tower", "40M", TOWER, has_folder=True)
+    school = Job("school", "40M", has_folder=True)
+    tower.run(setup)
+    watcher = watch(*tower.option, *school.option, "--allowance", "60M")
     school.await_pause()
     for left, step in zip(reversed(range(len(steps))), steps):
         await_looks(watcher)
         with between_looks(watcher):
-            take(step)
+            tower.run(step)
             if left == 0:
-                tower.process.stdin.close()
-                tower.process.wait(30)
+                tower.finish()
     await_looks(watcher)
     school.kill()
     return log_of(watcher, 0)
@@ -173,8 +163,8 @@ def test_a_drawn_night(seed):
     empty_scratch()
     shutil.rmtree("results", ignore_errors=True)
     tree = Tree(seed)
-    job = Job("job", "9M", "log = write('results/.log', 0)\n" * (seed % 2) + "checkpoint()")
-    watcher = watch(*job.option, "--folder", "job", "scratch/job", interval="30ms")
+    job = Job("job", "9M", "log = write('results/.log', 0)\n" * (seed % 2) + "checkpoint()", has_folder=True)
+    watcher = watch(*job.option, interval="30ms")
     for is_last in False, True:
         await_looks(watcher)
         with between_looks(watcher):

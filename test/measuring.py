@@ -125,7 +125,7 @@ expect_in(plan(*threaded.option), "threaded: keep running. It holds 2.0 MiB")
 expect_in(plan("--job", "huge", str(tower.pid), str(2**63 - 1), code=1), "NO FINISHING ORDER")
 
 # The reserve is 100M unless it's given. This job has no more to write, so it fits on any disk.
-idle = Job("idle", "0", "checkpoint()")
+idle = Job("idle", "0")
 expect_in(plan(*idle.option, reserve=()), "less a reserve of 100.0 MiB")
 expect_in(plan(*idle.option, reserve=("--reserve", "7M")), "less a reserve of 7.0 MiB")
 

@@ -2,8 +2,8 @@
 """Checks that the files in the scratch folder count, even those that are charged to no job."""
 import os
 import random
-from harness import Job, await_looks, between_looks, empty_scratch, expect, expect_in
-from harness import is_stopped, log_of, plan, wait_until, watch
+from harness import Job, await_looks, between_looks, empty_scratch, expect, expect_in, is_stopped
+from harness import job_options, log_of, plan, wait_until, watch
 
 CLOSED = 'write(f"scratch/{name}.{part}", 1).close()'
 MOVED = """
@@ -23,12 +23,8 @@ def nobodys_line(total, largest):
 def test_a_night_of_files_that_no_look_finds_with_their_job(step, has_folders):
     empty_scratch()
     code = f"checkpoint()\nfor part in range(30): {step}"
-    a, b = [Job(name, "32M", f"name = {name!r}\n{code}") for name in "ab"]
+    a, b = [Job(name, "32M", f"name = {name!r}\n{code}", has_folders) for name in "ab"]
     options = [*a.option, *b.option, "--allowance", "40M"]
-    for name in "ab" if has_folders else "":
-        os.mkdir(f"scratch/{name}")
-        options += ["--folder", name, f"scratch/{name}"]
-
     watcher = watch(*options)
     b.await_pause()
     await_looks(watcher)
@@ -56,8 +52,7 @@ def test_a_night_of_files_that_no_look_finds_with_their_job(step, has_folders):
 
 def test_an_input():
     empty_scratch()
-    os.mkdir("scratch/a")
-    a = Job("a", "32M", """
+    a = Job("a", "32M", has_folder=True, code="""
 write("scratch/mesh", 8).close()
 os.link("scratch/mesh", "scratch/mesh2")
 write("scratch/sparse", 0).truncate(1 << 30)
@@ -68,13 +63,12 @@ checkpoint()
 """)
 
     def plan_with(maximum, code):
-        folder = ["--folder", "a", "scratch/a"]
-        return plan("--job", "a", str(a.pid), maximum, *folder, "--allowance", "40M", code=code)
+        return plan(*a.stated(maximum), "--allowance", "40M", code=code)
 
     line = nobodys_line("8.0 MiB", "scratch/mesh")
     expect_in(plan_with("32M", 0), "Room: 32.0 MiB.", "The jobs hold 0 B", line, "a: keep running.")
     expect_in(plan_with("33M", 1), "NO FINISHING ORDER")
-    expect_in(plan(*a.option), line, "\nNo --folder for a: ")
+    expect_in(plan(*job_options("a", a.pid, "32M")), line, "\nNo --folder for a: ")
 
     a.go_on()
     a.await_checkpoint()

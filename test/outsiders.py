@@ -12,7 +12,7 @@ file = write("scratch/wave", 8)
 checkpoint()
 os.unlink("scratch/wave")
 """)
-    bridge = Job("bridge", "9M", "checkpoint()")
+    bridge = Job("bridge", "9M")
     with open("scratch/wave"):
         watcher = watch(*tower.option, *bridge.option, "--allowance", "10M")
         bridge.await_pause()
@@ -26,8 +26,8 @@ os.unlink("scratch/wave")
 
 
 def test_a_strangers_deleted_file_that_reuses_an_inode_is_not_the_jobs():
-    job = Job("job", "9M", 'os.mkdir("scratch/job"); write("scratch/job/a", 1).close(); checkpoint()')
-    watcher = watch(*job.option, "--folder", "job", "scratch/job")
+    job = Job("job", "9M", 'write("scratch/job/a", 1).close(); checkpoint()', has_folder=True)
+    watcher = watch(*job.option)
     await_looks(watcher)
     with between_looks(watcher):
         os.unlink("scratch/job/a")
@@ -43,17 +43,10 @@ def test_drawn_holds(seed, has_folder):
     os.mkdir(top)
     job = Job("job", "99M", f"""
 files = [write(f"{top}/{{number}}", 1) for number in range(5)]
-print(flush=True)
-for line in sys.stdin:
-    exec(line)
-    print(flush=True)
+run_lines()
 """)
     watcher = watch(*job.option, *(["--folder", "job", top] if has_folder else []))
     names, ours, strangers = {number: f"{top}/{number}" for number in range(5)}, {}, []
-
-    def job_does(code):
-        job.process.stdin.write(f"{code}\n".encode())
-        job.await_checkpoint()
 
     for step in range(12):
         await_looks(watcher)
@@ -64,11 +57,11 @@ for line in sys.stdin:
             if draw.random() < 0.6 and number in names and number not in ours:
                 ours[number] = open(names[number])
             if draw.random() < 0.5:
-                job_does(f"files[{number}].close()")
+                job.run(f"files[{number}].close()")
             if draw.random() < 0.5 and number in names:
-                job_does(f"os.unlink({names.pop(number)!r})")
+                job.run(f"os.unlink({names.pop(number)!r})")
             elif draw.random() < 0.3 and number in names:
-                job_does(f"os.rename({names[number]!r}, '{top}/renamed{step}')")
+                job.run(f"os.rename({names[number]!r}, '{top}/renamed{step}')")
                 names[number] = f"{top}/renamed{step}"
 
             # This deleted file is nobody's, even if it gets an inode that was just the job's.
@@ -76,7 +69,7 @@ for line in sys.stdin:
             strangers[-1].write(os.urandom(1 << 18))
 
     await_looks(watcher)
-    job.process.stdin.close()
+    job.finish()
     left = len(names.keys() | ours.keys())
     expect_in(log_of(watcher, 0), f"It left {left}.0 MiB behind." if left else "It left 0 B behind.")
     for file in [*ours.values(), *strangers]:

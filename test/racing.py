@@ -8,14 +8,11 @@ from harness import wait_until, watch
 
 
 def test_a_job_that_writes_its_results_and_ends_during_a_look():
-    os.mkdir("scratch/tower")
-    os.mkdir("scratch/bridge")
+    tower = Job("tower", "8.5M", 'checkpoint(); write("scratch/tower/results", 8)', has_folder=True)
+    bridge = Job("bridge", "9M", has_folder=True)
     for number in range(10_000):
         open(f"scratch/bridge/{number}", "w").close()
-    tower = Job("tower", "8.5M", 'checkpoint(); write("scratch/tower/results", 8)')
-    bridge = Job("bridge", "9M", "checkpoint()")
-    folders = ["--folder", "tower", "scratch/tower", "--folder", "bridge", "scratch/bridge"]
-    watcher = watch(*tower.option, *bridge.option, *folders, "--allowance", "10M")
+    watcher = watch(*tower.option, *bridge.option, "--allowance", "10M")
     bridge.await_pause()
 
     wait_until("the look has passed tower's folder", lambda: hold_inside(watcher, "scratch/bridge"))
@@ -53,7 +50,7 @@ def test_a_file_that_is_moved_during_a_look(move):
     for number in range(5_000):
         open(f"scratch/middle/{number}", "w").close()
     tower = Job("tower", "0", 'write("scratch/early/run/mesh", 8).close(); checkpoint()')
-    bridge = Job("bridge", "9M", "checkpoint()")
+    bridge = Job("bridge", "9M")
     options = [*tower.option, *bridge.option, "--folder", "tower", "scratch/tower"]
     watcher = watch(*options, "--allowance", "10M")
     bridge.await_pause()

@@ -10,10 +10,9 @@ GRACE = ["--grace", "10M"]
 RAISED = " Its maximum was raised from 38.0 MiB to 48.0 MiB."
 
 
-def start(name, maximum, *sizes):
+def holder(name, maximum, *sizes):
     """A job that holds each size in turn, in MiB, and then removes its files and ends."""
-    os.mkdir(f"scratch/{name}")
-    job = Job(name, maximum, f"""
+    return Job(name, maximum, has_folder=True, code=f"""
 held = 0
 def hold(size):
     global held
@@ -27,13 +26,11 @@ for size in {sizes}:
     checkpoint()
 hold(0)
 """)
-    job.option += ["--folder", name, f"scratch/{name}"]
-    return job
 
 
 def start_tower(*sizes):
     empty_scratch()
-    return start("tower", "38M", *sizes)
+    return holder("tower", "38M", *sizes)
 
 
 def step(job, watcher):
@@ -76,14 +73,14 @@ def test_the_limits():
 
 
 def test_the_grace_isnt_set_aside_beforehand():
-    options = [*start_tower(0).option, *start("school", "22M", 0).option, "--allowance", "60M"]
+    options = [*start_tower(0).option, *holder("school", "22M", 0).option, "--allowance", "60M"]
     lines = [running("tower", "0 B", "38.0 MiB"), running("school", "0 B", "22.0 MiB"), ""]
     for grace in GRACE, []:
         expect_in(plan(*options, *grace), "\nFinishing order: school, tower.\n" + "\n".join(lines))
 
 
 def test_only_the_job_thats_over_is_raised():
-    options = [*start_tower(40).option, *start("school", "22M", 0).option, "--allowance", "100M"]
+    options = [*start_tower(40).option, *holder("school", "22M", 0).option, "--allowance", "100M"]
     expect_in(
         plan(*options, *GRACE),
         "\nFinishing order: tower, school.\n",
@@ -98,7 +95,7 @@ def test_a_raise_that_doesnt_fit():
 
     # With school there's no order to keep.
     expect_in(
-        plan(*options, *start("school", "22M", 0).option, code=1),
+        plan(*options, *holder("school", "22M", 0).option, code=1),
         "\nShort by 3.0 MiB:",
         "tower: pause. It holds 40.0 MiB and may write 8.0 MiB more,"
         f" but the most room in sight is 5.0 MiB.{RAISED}\n",
@@ -108,7 +105,7 @@ def test_a_raise_that_doesnt_fit():
 def test_the_largest_grace():
     options = [*start_tower(40).option, "--grace", str(2**63 - 1)]
     expect_in(plan(*options, code=1), "tower: pause.", "Its raise to 8.0 EiB is withheld")
-    report = plan(*options, *start("school", str(2**62), 0).option, code=1)
+    report = plan(*options, *holder("school", str(2**62), 0).option, code=1)
     expect_in(report, "tower: pause.", "Its maximum was raised from 38.0 MiB to 8.0 EiB.\n")
 
 
@@ -147,7 +144,7 @@ def test_a_night_past_the_grace():
 
 
 def test_a_raise_outlasts_shrinking():
-    tower, school = start_tower(0, 40, 10), start("school", "22M", 0)
+    tower, school = start_tower(0, 40, 10), holder("school", "22M", 0)
     watcher = watch_from_the_start(*tower.option, *school.option, *GRACE)
     step(tower, watcher)
     step(tower, watcher)
@@ -172,7 +169,7 @@ def test_a_new_watch_with_a_grace_resumes_the_job():
 
 
 def start_paused_school(maximum):
-    school = start("school", maximum, 0)
+    school = holder("school", maximum, 0)
     school.pause()
     return school
 
@@ -203,7 +200,7 @@ def test_a_raise_that_would_leave_no_order_is_withheld():
 
 
 def test_raises_that_cost_no_order_are_made():
-    options = [*start_tower(40).option, *start("school", "38M", 46).option, *GRACE]
+    options = [*start_tower(40).option, *holder("school", "38M", 46).option, *GRACE]
     report = plan(*options, "--allowance", "89M")
     expect("\nFinishing order: school, tower.\n" in report and report.count(RAISED) == 2, report)
 

@@ -7,7 +7,8 @@ import signal
 import subprocess
 import threading
 import time
-from harness import Job, await_looks, empty_scratch, expect, expect_in, wait_until, watch
+from harness import Job, await_looks, empty_scratch, expect, expect_in, job_options, wait_until
+from harness import watch
 
 SIMULATION = """
 until [ -e go ]; do sleep 0.5; done
@@ -42,7 +43,7 @@ def failure(pid):
 
 
 def start_jobs():
-    jobs = [Job(name, "40M", "checkpoint()") for name in ["tower", "school"]]
+    jobs = [Job(name, "40M") for name in ["tower", "school"]]
     return *jobs, jobs[0].option + jobs[1].option
 
 
@@ -103,10 +104,7 @@ def start_panes(names, prefix):
 
 
 def watch_panes(pids):
-    return Watch(*(
-        word for name, pid in pids.items()
-        for word in ["--job", name, str(pid), "40M", "--folder", name, f"scratch/{name}"]
-    ))
+    return Watch(*(word for name, pid in pids.items() for word in job_options(name, pid, "40M", has_folder=True)))
 
 
 def test_panes():

@@ -22,7 +22,7 @@ for step in range(15):
     os.unlink(file.name)
     open(file.name + ".done", "w").close()
 """)
-    school = Job("school", "40M", "checkpoint()")
+    school = Job("school", "40M")
     options = [*tower.option, *school.option, *FOLDERS, *grace, "--allowance", "45M"]
     watcher = watch(*options, interval=interval)
     school.await_pause()
@@ -78,7 +78,7 @@ checkpoint()
 {sequel}
 checkpoint()
 """)
-    school = Job("school", "4M", "checkpoint()")
+    school = Job("school", "4M")
     options = [*tower.option, *school.option, *FOLDERS, "--folder", "tower", "scratch/late", *GRACE]
     with held_in_its_first_look(command, options) as looker:
         tower.go_on()

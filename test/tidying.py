@@ -23,7 +23,7 @@ def put_a_link_to_itself(path):
 
 def test_a_folder_is_replaced(top, folder, replace):
     os.makedirs(f"{top}/night/scratch/tower")
-    tower, bridge = Job("tower", "8M", "checkpoint()"), Job("bridge", "9M", "checkpoint()")
+    tower, bridge = Job("tower", "8M"), Job("bridge", "9M")
     options = [*tower.option, *bridge.option, "--folder", "tower", f"{top}/night/scratch/tower"]
     watcher = watch(*options, "--allowance", "10M", scratch=f"{top}/night/scratch")
     bridge.await_pause()
