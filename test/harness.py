@@ -3,6 +3,7 @@ import atexit
 import contextlib
 import glob
 import os
+import select
 import shutil
 import signal
 import subprocess
@@ -130,18 +131,45 @@ def expect_in(text, *parts):
         expect(part in text, f"expected {part!r} in:\n{text}")
 
 
+class Run(subprocess.Popen):
+    """A run of the program, whose log can be read as it goes."""
+
+    def __init__(self, *arguments, stdout=subprocess.PIPE):
+        super().__init__([PROGRAM, *arguments], stdout=stdout, stderr=subprocess.PIPE, bufsize=0)
+        self.printed = b""
+        atexit.register(self.kill)
+
+    def log_so_far(self):
+        while select.select([self.stdout], [], [], 0)[0] and (more := self.stdout.read(1 << 16)):
+            self.printed += more
+        return self.printed.decode(errors="replace")
+
+    def await_words(self, words):
+        wait_until(f"the log says {words!r}", lambda: words in self.log_so_far())
+
+    def await_first_round(self):
+        self.await_words("Room: ")
+
+
 def watch(*options, stdout=subprocess.PIPE, reserve=0, interval="50ms", scratch="scratch"):
-    command = [PROGRAM, "watch", scratch, "--reserve", str(reserve), "--interval", interval]
-    command += options
-    watcher = subprocess.Popen(command, stdout=stdout, stderr=subprocess.PIPE, text=True)
-    atexit.register(watcher.kill)
-    return watcher
+    return Run("watch", scratch, "--reserve", str(reserve), "--interval", interval, *options, stdout=stdout)
 
 
 def log_of(watcher, code):
-    log, errors = watcher.communicate(timeout=30)
+    """Waits for it to exit with `code`, and returns its whole log."""
+    rest, errors = watcher.communicate(timeout=30)
+    log = (watcher.printed + (rest or b"")).decode()
     expect(watcher.returncode == code, (watcher.returncode, log, errors))
     return log
+
+
+def expect_refusal(options, words, jobs, scratch="scratch"):
+    """Both commands refuse with each of `words`, print nothing else and pause none of the jobs."""
+    for command in "plan", "watch":
+        done = subprocess.run([PROGRAM, command, scratch, *options], capture_output=True, text=True, timeout=30)
+        expect(done.returncode == 2 and done.stdout == "", done)
+        expect_in(done.stderr, *words)
+        expect(not any(is_stopped(job.pid) for job in jobs), "a job was paused")
 
 
 def state_of(pid):

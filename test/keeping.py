@@ -2,8 +2,8 @@
 """Plans for and watches real jobs that keep results."""
 import os
 import time
-from harness import Job, await_looks, empty_scratch, expect, expect_in, idle_jobs, is_stopped
-from harness import log_of, plan, wait_until, watch
+from harness import Job, await_looks, empty_scratch, expect, expect_in, expect_refusal, idle_jobs
+from harness import is_stopped, log_of, plan, wait_until, watch
 
 
 def test_a_night(left, ending):
@@ -153,11 +153,7 @@ def test_refusals():
     tower, school = idle_jobs(tower="52M", school="22M")
     options = [*tower.option, *school.stated(keeps="12M"), "--allowance", "60M"]
     for name, size in ("tower", "53M"), ("clinic", "1M"), ("school", "12M"):
-        expect_in(plan(*options, "--keeps", name, size, code=2), "--keeps", name)
-        watcher = watch(*options, "--keeps", name, size)
-        expect(watcher.wait(30) == 2, watcher)
-        expect_in(watcher.stderr.read(), "--keeps", name)
-        expect(not is_stopped(tower.pid) and not is_stopped(school.pid), "a job was paused")
+        expect_refusal([*options, "--keeps", name, size], ["--keeps", name], [tower, school])
 
     expect_in(plan(*options, "--keeps", "tower", "52M", code=1), "It keeps up to 52.0 MiB.\n")
     expect_in(plan(*options, "--keeps", "tower", "0"), "It keeps up to 0 B.\n")

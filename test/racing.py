@@ -89,7 +89,7 @@ checkpoint()
 step(200)
 """)
     watcher = watch(*job.option, interval="1ms")
-    watcher.stdout.readline()
+    watcher.await_first_round()
     job.go_on()
     log = log_of(watcher, 0)
     expect(os.path.exists(f"scratch/{name}"), f"{name}: the watch ended before its job:\n{log}")

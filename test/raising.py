@@ -1,10 +1,9 @@
 #!/usr/bin/env python3
 """Plans for and watches real jobs that pass their maximums, with --grace."""
 import os
-import select
 import signal
-from harness import Job, await_looks, between_looks, empty_scratch, expect, expect_in, is_stopped
-from harness import log_of, plan, watch
+from harness import Job, await_looks, between_looks, empty_scratch, expect, expect_in
+from harness import expect_refusal, is_stopped, log_of, plan, watch
 
 GRACE = ["--grace", "10M"]
 RAISED = " Its maximum was raised from 38.0 MiB to 48.0 MiB."
@@ -109,15 +108,10 @@ def test_the_largest_grace():
     expect_in(report, "tower: pause.", "Its maximum was raised from 38.0 MiB to 8.0 EiB.\n")
 
 
-def watch_from_the_start(*options):
-    watcher = watch(*options)
-    expect(select.select([watcher.stdout], [], [], 30)[0], "there's no first explanation")
-    return watcher
-
-
 def test_a_night_within_the_grace():
     tower = start_tower(0, 40, 46)
-    watcher = watch_from_the_start(*tower.option, *GRACE)
+    watcher = watch(*tower.option, *GRACE)
+    watcher.await_first_round()
     step(tower, watcher)
     step(tower, watcher)
     tower.go_on()
@@ -131,7 +125,8 @@ def test_a_night_within_the_grace():
 
 def test_a_night_past_the_grace():
     tower = start_tower(0, 40, 50)
-    watcher = watch_from_the_start(*tower.option, *GRACE)
+    watcher = watch(*tower.option, *GRACE)
+    watcher.await_first_round()
     step(tower, watcher)
     expect(not is_stopped(tower.pid), "tower was paused within its grace")
     step(tower, watcher)
@@ -145,7 +140,8 @@ def test_a_night_past_the_grace():
 
 def test_a_raise_outlasts_shrinking():
     tower, school = start_tower(0, 40, 10), holder("school", "22M", 0)
-    watcher = watch_from_the_start(*tower.option, *school.option, *GRACE)
+    watcher = watch(*tower.option, *school.option, *GRACE)
+    watcher.await_first_round()
     step(tower, watcher)
     step(tower, watcher)
     school.go_on()
@@ -212,11 +208,7 @@ def test_raises_that_cost_no_order_are_made():
 def test_refusals():
     tower = start_tower(40)
     for wrong in ["--grace", "lots"], ["--keeps", "tower", "40M", *GRACE]:
-        expect_in(plan(*tower.option, *wrong, code=2), wrong[0])
-        watcher = watch(*tower.option, *wrong)
-        expect(watcher.wait(30) == 2, watcher)
-        expect_in(watcher.stderr.read(), wrong[0])
-        expect(not is_stopped(tower.pid), "tower was paused")
+        expect_refusal([*tower.option, *wrong], wrong[:1], [tower])
 
 
 test_a_job_a_little_over()

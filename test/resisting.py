@@ -5,11 +5,11 @@ import os
 import shutil
 import signal
 import subprocess
-import threading
 import time
-from harness import Job, await_looks, empty_scratch, expect, expect_in, job_options, wait_until
-from harness import watch
+from harness import Job, await_looks, empty_scratch, expect, expect_in, job_options, log_of
+from harness import wait_until, watch
 
+ALLOWANCE = ["--allowance", "60M"]
 SIMULATION = """
 until [ -e go ]; do sleep 0.5; done
 for i in $(seq 38); do head -c 1M /dev/zero >> $1/wave; sleep 0.02; done
@@ -17,25 +17,10 @@ rm $1/wave
 """
 
 
-class Watch:
-    """A watch with an allowance of 60M, whose log can be read as it goes."""
-
-    def __init__(self, *options, interval="50ms"):
-        self.process, self.log = watch(*options, "--allowance", "60M", interval=interval), ""
-        self.reader = threading.Thread(target=self.read, daemon=True)
-        self.reader.start()
-
-    def read(self):
-        for line in self.process.stdout:
-            self.log += line
-
-    def await_words(self, words):
-        wait_until(f"the log says {words!r}", lambda: words in self.log)
-
-    def expect_end(self, code):
-        self.reader.join(30)
-        expect(self.process.wait(30) == code, (self.process.returncode, self.log))
-        expect_in(self.log, "Every job has finished.")
+def log_of_whole_night(watcher, code):
+    log = log_of(watcher, code)
+    expect_in(log, "Every job has finished.")
+    return log
 
 
 def failure(pid):
@@ -44,40 +29,40 @@ def failure(pid):
 
 def start_jobs():
     jobs = [Job(name, "40M") for name in ["tower", "school"]]
-    return *jobs, jobs[0].option + jobs[1].option
+    return *jobs, jobs[0].option + jobs[1].option + ALLOWANCE
 
 
 def test_a_script_that_keeps_resuming(period, interval):
     """Some looks find school stopped, if they come faster than the resumes."""
     tower, school, options = start_jobs()
     script = Job("script", "0", f"print(flush=True)\nwhile True: os.kill({school.pid}, {signal.SIGCONT:d}); time.sleep({period})")
-    night = Watch(*options, interval=interval)
-    night.await_words(failure(school.pid))
-    told = night.log
+    watcher = watch(*options, interval=interval)
+    watcher.await_words(failure(school.pid))
+    told = watcher.log_so_far()
     time.sleep(1)
-    expect(night.log == told, night.log)
+    expect(watcher.log_so_far() == told, watcher.log_so_far())
 
     script.kill()
     script.process.wait()
     school.await_pause()  # The watcher is still trying.
     tower.go_on()
     school.go_on()
-    night.expect_end(2)
+    log_of_whole_night(watcher, 2)
 
 
 def test_resumes_by_hand():
     tower, school, options = start_jobs()
-    night = Watch(*options)
+    watcher = watch(*options)
     for _ in range(4):
         school.await_pause()
-        await_looks(night.process)
-        await_looks(night.process)
+        await_looks(watcher)
+        await_looks(watcher)
         os.kill(school.pid, signal.SIGCONT)
     school.await_pause()
     tower.go_on()
     school.go_on()
-    night.expect_end(0)
-    expect("COULDN'T" not in night.log, night.log)
+    log = log_of_whole_night(watcher, 0)
+    expect("COULDN'T" not in log, log)
 
 
 def tmux(*words):
@@ -104,39 +89,40 @@ def start_panes(names, prefix):
 
 
 def watch_panes(pids):
-    return Watch(*(word for name, pid in pids.items() for word in job_options(name, pid, "40M", has_folder=True)))
+    options = [word for name, pid in pids.items() for word in job_options(name, pid, "40M", has_folder=True)]
+    return watch(*options, *ALLOWANCE)
 
 
 def test_panes():
     panes, _ = start_panes(["tower", "school"], "exec")
-    night = watch_panes(panes)
-    night.await_words(failure(panes["school"]))
+    watcher = watch_panes(panes)
+    watcher.await_words(failure(panes["school"]))
     for _ in range(5):
-        await_looks(night.process)
-    _, *later = night.log.split(failure(panes["school"]))
-    expect(len(later) == 1 and "Room: " not in later[0], night.log)
+        await_looks(watcher)
+    _, *later = watcher.log_so_far().split(failure(panes["school"]))
+    expect(len(later) == 1 and "Room: " not in later[0], watcher.log_so_far())
     open("go", "w").close()
-    night.expect_end(2)
+    log_of_whole_night(watcher, 2)
 
 
 def test_panes_that_start_sessions():
     panes, simulations = start_panes(["tower", "school", "bridge"], "exec setsid -w")
-    night = watch_panes(panes)
-    night.await_words(failure(panes["school"]))
-    night.await_words(failure(panes["bridge"]))
+    watcher = watch_panes(panes)
+    watcher.await_words(failure(panes["school"]))
+    watcher.await_words(failure(panes["bridge"]))
     for pid in simulations.values():
         kill_group(pid)
-    night.expect_end(2)
+    log_of_whole_night(watcher, 2)
 
 
 def test_sessions_inside_panes():
     _, simulations = start_panes(["tower", "school", "bridge"], "exec setsid -w")
-    night = watch_panes(simulations)
-    night.await_words("bridge: pause.")
+    watcher = watch_panes(simulations)
+    watcher.await_words("bridge: pause.")
     open("go", "w").close()
-    night.expect_end(0)
-    expect_in(night.log, "school: resume.", "bridge: resume.")
-    expect("COULDN'T" not in night.log, night.log)
+    log = log_of_whole_night(watcher, 0)
+    expect_in(log, "school: resume.", "bridge: resume.")
+    expect("COULDN'T" not in log, log)
 
 
 test_resumes_by_hand()

@@ -2,10 +2,9 @@
 """Checks that a job is only over its maximum for what it holds at one time."""
 import itertools
 import os
-import select
 import signal
 import subprocess
-from harness import Job, PROGRAM, expect, expect_in, hold_inside, log_of, plan, wait_until, watch
+from harness import Job, Run, expect, expect_in, hold_inside, log_of, plan, wait_until, watch
 
 FOLDERS = ["--folder", "tower", "scratch/tower", "--folder", "school", "scratch/school"]
 GRACE = ["--grace", "10M"]
@@ -60,9 +59,9 @@ def remove_towers_files():
 
 def held_in_its_first_look(command, options):
     """It has measured tower's first folder, and has yet to measure the rest of tower's files."""
-    looker = subprocess.Popen([PROGRAM, command, "scratch", *options], stdout=subprocess.PIPE, text=True)
+    looker = Run(command, "scratch", *options)
     wait_until("the look is halfway", lambda: looker.poll() is not None or hold_inside(looker, "scratch/school"))
-    if not select.select([looker.stdout], [], [], 0)[0]:
+    if not looker.log_so_far():
         return looker
     looker.kill()
     return held_in_its_first_look(command, options)
@@ -84,7 +83,8 @@ checkpoint()
         tower.go_on()
         tower.await_checkpoint()
         looker.send_signal(signal.SIGCONT)
-        line = next(line for line in looker.stdout if "  tower: " in line)
+        looker.await_words("  school: ")
+        line = next(line for line in looker.log_so_far().splitlines() if "  tower: " in line)
         looker.kill()
     tower.kill()
     school.kill()

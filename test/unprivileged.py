@@ -92,16 +92,14 @@ checkpoint()
 os.chmod("scratch/shut", 0o700)
 """)
     watcher = watch(*job.option, interval="2s")
-    watcher.stdout.readline()
+    watcher.await_first_round()
     job.go_on()
     job.await_checkpoint()
-    while "lost from sight" not in (line := watcher.stdout.readline()):
-        expect(line, "the watcher ended early")
-    expect_in(watcher.stdout.readline(), "Not counted: ", "scratch/shut: access is denied")
+    watcher.await_words("lost from sight")
     job.go_on()
-    expect(watcher.wait(30) == 0, "the watcher failed")
-    log = watcher.stdout.read()
-    expect("It left 2.0 MiB behind." in log and "Not counted" not in log, log)
+    _, next_line, rest = log_of(watcher, 0).partition("lost from sight")[2].split("\n", 2)
+    expect_in(next_line, "Not counted: ", "scratch/shut: access is denied")
+    expect("It left 2.0 MiB behind." in rest and "Not counted" not in rest, rest)
 
 
 def test_a_process_that_cannot_be_examined_is_reported_and_paused():

@@ -52,7 +52,7 @@ def test_a_night_with_restarts():
     expect_in(log_of(watcher, -signal.SIGTERM), "Finishing order: tower, bridge.", command)
 
     watcher = watch(*options)
-    watcher.stdout.readline()
+    watcher.await_first_round()
     time.sleep(0.3)
     expect(is_stopped(bridge.pid), "bridge resumed before there was room")
     bridge.go_on()
@@ -69,7 +69,7 @@ with write("scratch/second", 2):
     time.sleep(120)
 """)
     watcher = watch(*job.option)
-    watcher.stdout.readline()
+    watcher.await_first_round()
     job.go_on()
     job.await_pause()
     job.kill()
