@@ -34,13 +34,22 @@ def run_lines():
         print(flush=True)
 """
 
-os.mkdir("scratch")
+TOP = os.getcwd()
+cleanups = contextlib.ExitStack()
+atexit.register(cleanups.close)
 
 
-def empty_scratch():
-    """What an earlier case left there would count against the next one's allowance."""
-    shutil.rmtree("scratch")
-    os.mkdir("scratch")
+def after_this_case(function, *arguments):
+    cleanups.callback(function, *arguments)
+
+
+def start_afresh():
+    """Ends the last case's processes, removes its files, and moves to a folder with an empty scratch/."""
+    cleanups.close()
+    os.makedirs("case/scratch")
+    after_this_case(shutil.rmtree, "case")
+    os.chdir("case")
+    after_this_case(os.chdir, TOP)
 
 
 def expect(condition, evidence):
@@ -78,7 +87,8 @@ class Job:
         self.pid = self.process.pid
         self.pids = [self.pid]  # A script may add those of the job's children.
         self.option = self.stated()
-        atexit.register(self.kill)
+        after_this_case(self.process.wait)
+        after_this_case(self.kill)
         self.await_checkpoint()
 
     def stated(self, maximum=None, keeps=None):
@@ -137,7 +147,8 @@ class Run(subprocess.Popen):
     def __init__(self, *arguments, stdout=subprocess.PIPE):
         super().__init__([PROGRAM, *arguments], stdout=stdout, stderr=subprocess.PIPE, bufsize=0)
         self.printed = b""
-        atexit.register(self.kill)
+        after_this_case(self.wait)
+        after_this_case(self.kill)
 
     def log_so_far(self):
         while select.select([self.stdout], [], [], 0)[0] and (more := self.stdout.read(1 << 16)):

@@ -2,7 +2,7 @@
 """Has a job hold a file in every pair of ways, and checks what it's charged against the rule."""
 import itertools
 import os
-from harness import Job, expect, plan
+from harness import Job, expect, plan, start_afresh
 
 # Each way of holding `path`, and whether it can write to the file.
 WAYS = {
@@ -18,9 +18,10 @@ PATHS = ["plain", "odd\n name (deleted)", "n" * 255, "/".join(["d" * 200] * 21)]
 may_follow_mappings = os.path.exists(next(os.scandir("/proc/self/map_files")))
 
 
-def test_a_file(folder, ways, path, is_deleted):
+def test_a_file(ways, path, is_deleted):
+    start_afresh()
     job = Job("job", "9M", f"""
-*folders, path = ["scratch", "{folder}", *{path!r}.split("/")]
+*folders, path = ["scratch", *{path!r}.split("/")]
 for folder in folders:
     os.makedirs(folder, exist_ok=True)
     os.chdir(folder)
@@ -44,5 +45,5 @@ checkpoint()
 
 
 pairs = itertools.combinations_with_replacement(WAYS, 2)
-for number, case in enumerate(itertools.product(pairs, PATHS, [False, True])):
-    test_a_file(number, *case)
+for case in itertools.product(pairs, PATHS, [False, True]):
+    test_a_file(*case)

@@ -2,12 +2,12 @@
 """Plans for and watches real jobs that keep results."""
 import os
 import time
-from harness import Job, await_looks, empty_scratch, expect, expect_in, expect_refusal, idle_jobs
-from harness import is_stopped, log_of, plan, wait_until, watch
+from harness import Job, await_looks, expect, expect_in, expect_refusal, idle_jobs, is_stopped
+from harness import log_of, plan, start_afresh, wait_until, watch
 
 
 def test_a_night(left, ending):
-    empty_scratch()
+    start_afresh()
     tower = Job("tower", "52M", has_folder=True, code="""
 checkpoint()
 write("scratch/tower/wave", 51).close()
@@ -43,7 +43,7 @@ checkpoint()
 
 
 def test_a_job_that_fits_but_keeps_too_much():
-    empty_scratch()
+    start_afresh()
     bridge, tower, school = idle_jobs(bridge="10M", tower="52M", school="22M")
     options = [*bridge.option, *tower.option, "--allowance", "60M"]
     expect_in(
@@ -65,7 +65,7 @@ def test_a_job_that_fits_but_keeps_too_much():
 
 
 def test_results_that_are_already_written(folder, room_if_it_keeps_4):
-    empty_scratch()
+    start_afresh()
     os.makedirs("results", exist_ok=True)
     tower = Job("tower", "48M", has_folder=True)
     school = Job("school", "22M", f"write('{folder}/result', 12).close()\ncheckpoint()", has_folder=True)
@@ -80,7 +80,7 @@ def test_results_that_are_already_written(folder, room_if_it_keeps_4):
 
 
 def test_a_file_that_an_outsider_holds():
-    empty_scratch()
+    start_afresh()
     a = Job("a", "20M", "write('scratch/a/wave', 10).close()\ncheckpoint()", has_folder=True)
     b = Job("b", "20M", has_folder=True)
     with open("scratch/a/wave"):
@@ -98,7 +98,7 @@ def short_by(size):
 
 
 def test_three_that_keep_results():
-    empty_scratch()
+    start_afresh()
     a, b, c = idle_jobs(a="50M", b="30M", c="40M")
     options = a.stated(keeps="10M") + b.stated(keeps="20M") + c.stated(keeps="5M")
     for allowance, code, line, runner in [
@@ -113,7 +113,7 @@ def test_three_that_keep_results():
 
 
 def test_shortages():
-    empty_scratch()
+    start_afresh()
     a, b = idle_jobs(a="40M", b="40M")
     expect_in(plan(*a.stated("10244K"), "--allowance", "9M", code=1), short_by("1.1 MiB"))
 
@@ -129,7 +129,7 @@ def test_shortages():
 
 
 def test_44_jobs():
-    empty_scratch()
+    start_afresh()
     options = []
     for number in range(1, 45):
         options += Job(f"j{number}", f"{20 + number}M", has_folder=True).stated(keeps="10M")
@@ -149,7 +149,7 @@ def test_44_jobs():
 
 
 def test_refusals():
-    empty_scratch()
+    start_afresh()
     tower, school = idle_jobs(tower="52M", school="22M")
     options = [*tower.option, *school.stated(keeps="12M"), "--allowance", "60M"]
     for name, size in ("tower", "53M"), ("clinic", "1M"), ("school", "12M"):

@@ -1,8 +1,9 @@
 #!/usr/bin/env python3
 """Plans for far more jobs and files than one machine's night should have."""
 import os
-from harness import Job, expect_in, plan
+from harness import Job, expect_in, plan, start_afresh
 
+start_afresh()
 options = []
 for number in range(50):
     name, folder = f"job{number}", f"scratch/{number}"

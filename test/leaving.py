@@ -10,7 +10,7 @@ import random
 import re
 import shutil
 import sys
-from harness import Job, await_looks, between_looks, empty_scratch, expect, expect_in, log_of, watch
+from harness import Job, await_looks, between_looks, expect, expect_in, log_of, start_afresh, watch
 
 # Tower works in its own folder, and runs each line that it's sent.
 TOWER = """
@@ -30,8 +30,7 @@ PUBLISH = "os.rename('wave', results + '/wave')"
 
 def night(setup, *steps):
     """Tower takes each step between two looks, and ends with the last. Returns the log."""
-    empty_scratch()
-    shutil.rmtree("results", ignore_errors=True)
+    start_afresh()
     os.mkdir("results")
     tower = Job("tower", "40M", TOWER, has_folder=True)
     school = Job("school", "40M", has_folder=True)
@@ -160,8 +159,7 @@ class Tree:
 
 
 def test_a_drawn_night(seed):
-    empty_scratch()
-    shutil.rmtree("results", ignore_errors=True)
+    start_afresh()
     tree = Tree(seed)
     job = Job("job", "9M", "log = write('results/.log', 0)\n" * (seed % 2) + "checkpoint()", has_folder=True)
     watcher = watch(*job.option, interval="30ms")

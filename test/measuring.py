@@ -1,7 +1,9 @@
 #!/usr/bin/env python3
 """Checks what the built program finds in real processes."""
 import os
-from harness import Job, expect_in, plan
+from harness import Job, expect_in, plan, start_afresh
+
+start_afresh()
 
 # A deleted file that two processes each hold twice counts once, and a hole doesn't count.
 tower = Job("tower", "5M", """

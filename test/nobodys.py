@@ -2,8 +2,8 @@
 """Checks that the files in the scratch folder count, even those that are charged to no job."""
 import os
 import random
-from harness import Job, await_looks, between_looks, empty_scratch, expect, expect_in, is_stopped
-from harness import job_options, log_of, plan, wait_until, watch
+from harness import Job, await_looks, between_looks, expect, expect_in, is_stopped, job_options
+from harness import log_of, plan, start_afresh, wait_until, watch
 
 CLOSED = 'write(f"scratch/{name}.{part}", 1).close()'
 MOVED = """
@@ -21,7 +21,7 @@ def nobodys_line(total, largest):
 
 
 def test_a_night_of_files_that_no_look_finds_with_their_job(step, has_folders):
-    empty_scratch()
+    start_afresh()
     code = f"checkpoint()\nfor part in range(30): {step}"
     a, b = [Job(name, "32M", f"name = {name!r}\n{code}", has_folders) for name in "ab"]
     options = [*a.option, *b.option, "--allowance", "40M"]
@@ -51,7 +51,7 @@ def test_a_night_of_files_that_no_look_finds_with_their_job(step, has_folders):
 
 
 def test_an_input():
-    empty_scratch()
+    start_afresh()
     a = Job("a", "32M", has_folder=True, code="""
 write("scratch/mesh", 8).close()
 os.link("scratch/mesh", "scratch/mesh2")
@@ -114,8 +114,7 @@ def size(space):
 
 def test_a_drawn_tree(seed):
     """The room is what's left by the jobs' files and the scratch folder's, each counted once."""
-    os.mkdir(f"drawn{seed}")
-    os.chdir(f"drawn{seed}")
+    start_afresh()
     draw = random.Random(seed)
     folders = draw.choice([[], ["scratch/a"], ["scratch/a", "outside/a"], ["scratch"], ["."]])
     names = draw_tree(draw, folders)
@@ -140,7 +139,6 @@ checkpoint()
         expect_in(report, nobodys_line(size(space_of(nobodys)), largest))
     else:
         expect("Nobody's" not in report, report)
-    os.chdir("..")
 
 
 test_a_night_of_files_that_no_look_finds_with_their_job(CLOSED, has_folders=False)

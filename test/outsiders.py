@@ -3,10 +3,12 @@
 import os
 import random
 import tempfile
-from harness import Job, await_looks, between_looks, expect, expect_in, is_stopped, log_of, watch
+from harness import Job, await_looks, between_looks, expect, expect_in, is_stopped, log_of
+from harness import start_afresh, watch
 
 
 def test_nobody_resumes_into_the_space_of_a_file_that_is_being_tailed():
+    start_afresh()
     tower = Job("tower", "9M", """
 file = write("scratch/wave", 8)
 checkpoint()
@@ -26,6 +28,7 @@ os.unlink("scratch/wave")
 
 
 def test_a_strangers_deleted_file_that_reuses_an_inode_is_not_the_jobs():
+    start_afresh()
     job = Job("job", "9M", 'write("scratch/job/a", 1).close(); checkpoint()', has_folder=True)
     watcher = watch(*job.option)
     await_looks(watcher)
@@ -39,13 +42,14 @@ def test_a_strangers_deleted_file_that_reuses_an_inode_is_not_the_jobs():
 
 def test_drawn_holds(seed, has_folder):
     """What a job leaves behind is all that it wrote and that the disk hasn't got back."""
-    draw, top = random.Random(seed), f"scratch/drawn{seed}"
+    start_afresh()
+    draw, top = random.Random(seed), "scratch/job"
     os.mkdir(top)
     job = Job("job", "99M", f"""
 files = [write(f"{top}/{{number}}", 1) for number in range(5)]
 run_lines()
-""")
-    watcher = watch(*job.option, *(["--folder", "job", top] if has_folder else []))
+""", has_folder)
+    watcher = watch(*job.option)
     names, ours, strangers = {number: f"{top}/{number}" for number in range(5)}, {}, []
 
     for step in range(12):

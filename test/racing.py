@@ -3,11 +3,12 @@
 import itertools
 import os
 import signal
-from harness import Job, await_looks, empty_scratch, expect, expect_in, hold_inside, log_of
+from harness import Job, await_looks, expect, expect_in, hold_inside, log_of, start_afresh
 from harness import wait_until, watch
 
 
 def test_a_job_that_writes_its_results_and_ends_during_a_look():
+    start_afresh()
     tower = Job("tower", "8.5M", 'checkpoint(); write("scratch/tower/results", 8)', has_folder=True)
     bridge = Job("bridge", "9M", has_folder=True)
     for number in range(10_000):
@@ -42,7 +43,7 @@ def link_and_remove(source, target):
 
 def test_a_file_that_is_moved_during_a_look(move):
     """It goes each way between a folder that the look has passed, one that it hasn't, and a job's."""
-    empty_scratch()
+    start_afresh()
     places = ["scratch/early", "scratch/tower", "scratch/very-late"]
     for place in places:
         os.makedirs(f"{place}/run")
@@ -77,6 +78,7 @@ HANDOVERS = {
 
 
 def test_a_job_is_watched_until_its_last_step(name, handover):
+    start_afresh()
     job = Job("job", "9M", f"""
 def step(left):
     time.sleep(0.01)
@@ -98,6 +100,5 @@ step(200)
 test_a_job_that_writes_its_results_and_ends_during_a_look()
 for move in rename_file, rename_folder, link_and_remove:
     test_a_file_that_is_moved_during_a_look(move)
-empty_scratch()
 for name, handover in HANDOVERS.items():
     test_a_job_is_watched_until_its_last_step(name, handover)

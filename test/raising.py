@@ -2,8 +2,8 @@
 """Plans for and watches real jobs that pass their maximums, with --grace."""
 import os
 import signal
-from harness import Job, await_looks, between_looks, empty_scratch, expect, expect_in
-from harness import expect_refusal, is_stopped, log_of, plan, watch
+from harness import Job, await_looks, between_looks, expect, expect_in, expect_refusal, is_stopped
+from harness import log_of, plan, start_afresh, watch
 
 GRACE = ["--grace", "10M"]
 RAISED = " Its maximum was raised from 38.0 MiB to 48.0 MiB."
@@ -28,7 +28,7 @@ hold(0)
 
 
 def start_tower(*sizes):
-    empty_scratch()
+    start_afresh()
     return holder("tower", "38M", *sizes)
 
 

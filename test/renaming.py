@@ -1,8 +1,8 @@
 #!/usr/bin/env python3
 """Checks that a watch keeps counting a job's files when they're renamed."""
 import os
-from harness import Job, await_looks, between_looks, empty_scratch, expect, expect_in, is_stopped
-from harness import log_of, watch
+from harness import Job, await_looks, between_looks, expect, expect_in, is_stopped, log_of
+from harness import start_afresh, watch
 
 
 def publisher(name, written, published):
@@ -16,7 +16,7 @@ for part in range(5):
 
 
 def test_renamed_files_count(written, published, has_folders):
-    empty_scratch()
+    start_afresh()
     os.makedirs(published, exist_ok=True)
     jobs, options = [], []
     for name in ["tower", "bridge"]:
@@ -44,6 +44,7 @@ def test_renamed_files_count(written, published, has_folders):
 
 def left_behind(code, *options):
     """Has the watcher see a job at its checkpoint and then after its end. Returns the log."""
+    start_afresh()
     job = Job("job", "20M", code)
     watcher = watch(*job.option, *options)
     await_looks(watcher)
@@ -157,6 +158,7 @@ os.rename("scratch/linked", "scratch/unlinked")
 
 
 def test_a_stranger_that_reuses_an_inode_is_not_the_jobs():
+    start_afresh()
     job = Job("job", "20M", """
 os.mkdir("scratch/reused")
 write("scratch/reused/mine", 1).close()
@@ -175,6 +177,7 @@ checkpoint()
 
 def test_drawn_renames(seed):
     """Files and folders that the watcher has seen are moved about, several times between looks."""
+    start_afresh()
     top = f"drawn{seed}"
     job = Job("job", "50M", f"""
 import glob, random

@@ -1,13 +1,12 @@
 #!/usr/bin/env python3
 """Watches jobs that something else resumes."""
-import atexit
 import os
 import shutil
 import signal
 import subprocess
 import time
-from harness import Job, await_looks, empty_scratch, expect, expect_in, job_options, log_of
-from harness import wait_until, watch
+from harness import Job, after_this_case, await_looks, expect, expect_in, job_options, log_of
+from harness import start_afresh, wait_until, watch
 
 ALLOWANCE = ["--allowance", "60M"]
 SIMULATION = """
@@ -28,6 +27,7 @@ def failure(pid):
 
 
 def start_jobs():
+    start_afresh()
     jobs = [Job(name, "40M") for name in ["tower", "school"]]
     return *jobs, jobs[0].option + jobs[1].option + ALLOWANCE
 
@@ -76,15 +76,18 @@ def kill_group(pid):
 
 def start_panes(names, prefix):
     """Returns the pids of the panes, and those of the simulations."""
-    empty_scratch()
-    subprocess.run("rm -f go *.pid", shell=True)
+    start_afresh()
+    with open("sim.sh", "w") as script, open("tmux.conf", "w") as settings:
+        script.write("ln -s $$ ${1#*/}.pid" + SIMULATION)
+        settings.write("set -s exit-empty off\nset -g default-shell /bin/sh\n")
+    after_this_case(tmux, "kill-server")
     panes, simulations = {}, {}
     for name in names:
         os.mkdir(f"scratch/{name}")
         panes[name] = int(tmux("new", "-d", "-P", "-F", "#{pane_pid}", f"{prefix} sh sim.sh scratch/{name}"))
         wait_until("the simulation starts", lambda: os.path.islink(f"{name}.pid"))
         simulations[name] = int(os.readlink(f"{name}.pid"))
-        atexit.register(kill_group, simulations[name])
+        after_this_case(kill_group, simulations[name])
     return panes, simulations
 
 
@@ -130,11 +133,6 @@ for period, interval in (0, "1ms"), (0.01, "1ms"), (0.01, "50ms"), (0.01, "1s"),
     test_a_script_that_keeps_resuming(period, interval)
 
 if shutil.which("tmux"):
-    with open("sim.sh", "w") as script, open("tmux.conf", "w") as settings:
-        script.write("ln -s $$ ${1#*/}.pid" + SIMULATION)
-        settings.write("set -s exit-empty off\nset -g default-shell /bin/sh\n")
-    atexit.register(tmux, "kill-server")
     test_panes()
     test_panes_that_start_sessions()
     test_sessions_inside_panes()
-    atexit.unregister(kill_group)

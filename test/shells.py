@@ -1,13 +1,12 @@
 #!/usr/bin/env python3
 """Checks that a shell with job control can't tell that its job was paused."""
-import atexit
 import contextlib
 import os
 import re
 import shlex
 import signal
 import subprocess
-from harness import await_looks, await_stop, expect, log_of, watch
+from harness import after_this_case, await_looks, await_stop, expect, log_of, start_afresh, watch
 
 # The innermost command says its pid, and then waits for a line.
 SOLVER = "sh -c 'echo $$; read line'"
@@ -21,6 +20,7 @@ def kill_session(session):
 
 
 def test_shells_wait_for_their_paused_command(depth, is_resumed_by_hand):
+    start_afresh()
     command = SOLVER
     for _ in range(depth):
         command = "bash -c " + shlex.quote(f"set -m; {command}; exit $?")
@@ -29,7 +29,7 @@ def test_shells_wait_for_their_paused_command(depth, is_resumed_by_hand):
         stdin=subprocess.PIPE, stdout=subprocess.PIPE, bufsize=0, start_new_session=True,
     )
     solver = int(shell.stdout.readline())
-    atexit.register(kill_session, shell.pid)
+    after_this_case(kill_session, shell.pid)
     job = ["--job", "job", str(shell.pid), "9M"]
     watcher = watch(*job, "--allowance", "1M")
     await_stop(solver)
@@ -43,7 +43,6 @@ def test_shells_wait_for_their_paused_command(depth, is_resumed_by_hand):
     else:
         log_of(watch(*job), 0)
     expect(shell.wait(30) == 0, "a shell gave up on its command and went on to the next")
-    atexit.unregister(kill_session)
 
 
 for attempt in range(30):

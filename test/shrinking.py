@@ -20,7 +20,8 @@ if not os.access(place, os.W_OK) or shutil.disk_usage(place).free < 60 * MIB:
 os.chdir(tempfile.mkdtemp(dir=place))
 atexit.register(shutil.rmtree, os.getcwd())
 
-from harness import Job, await_looks, expect, expect_in, is_stopped, log_of, wait_until, watch
+from harness import Job, await_looks, expect, expect_in, is_stopped, log_of, start_afresh
+from harness import wait_until, watch
 
 
 def simulation(name, held, more):
@@ -48,6 +49,8 @@ def expect_paused(*expected):
     await_looks(watcher)
     expect(paused() == expected, "a choice was overturned")
 
+
+start_afresh()
 
 # They may write 9 and 17 MiB more, and there's room for 30.
 tower, bridge = simulation("tower", 12, 8), simulation("bridge", 4, 16)

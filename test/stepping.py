@@ -4,7 +4,8 @@ import itertools
 import os
 import signal
 import subprocess
-from harness import Job, Run, expect, expect_in, hold_inside, log_of, plan, wait_until, watch
+from harness import Job, Run, expect, expect_in, hold_inside, log_of, plan, start_afresh, wait_until
+from harness import watch
 
 FOLDERS = ["--folder", "tower", "scratch/tower", "--folder", "school", "scratch/school"]
 GRACE = ["--grace", "10M"]
@@ -128,6 +129,8 @@ checkpoint()
     remove_towers_files()
 
 
+# The cases share school's files, which make each look slow.
+start_afresh()
 for folder in "scratch/tower", "scratch/school", "scratch/late", "results":
     os.mkdir(folder)
 for number in range(20_000):

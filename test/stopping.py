@@ -6,7 +6,7 @@ import platform
 import signal
 import sys
 import time
-from harness import Job, empty_scratch, expect, expect_in, is_stopped, log_of, wait_until, watch
+from harness import Job, expect, expect_in, is_stopped, log_of, start_afresh, wait_until, watch
 
 SYSTEM_CALLS = {"x86_64": (206, 209), "aarch64": (0, 2)}  # io_setup and io_submit
 if platform.machine() not in SYSTEM_CALLS:
@@ -89,7 +89,8 @@ checkpoint()
 
 def test_a_job_is_paused_and_resumed(name, code, is_restarted):
     """Bridge writes nothing once tower has its room, and neither of them is left waiting."""
-    empty_scratch()
+    start_afresh()
+    os.mkfifo("gate")
     tower = paused_tower()
     bridge = Job("bridge", "60M", code + "sys.stdin.readline()")
     pid = child_of(bridge.pid) if code is TRACED else bridge.pid
@@ -115,7 +116,6 @@ def test_a_job_is_paused_and_resumed(name, code, is_restarted):
     expect("COULDN'T" not in log, f"{name}: a slow stop was taken for a failure:\n{log}")
 
 
-os.mkfifo("gate")
 for name, code in [("asleep", ASLEEP), ("in vfork", IN_VFORK), ("traced", TRACED), ("writing", LONG_WRITE)]:
     for is_restarted in False, True:
         test_a_job_is_paused_and_resumed(name, code, is_restarted)

@@ -24,7 +24,7 @@ if has_capabilities():
         sys.exit()
     os.execv(sys.executable, [sys.executable, __file__, "again"])
 
-from harness import Job, await_looks, empty_scratch, expect, expect_in, log_of, plan, watch
+from harness import Job, await_looks, expect, expect_in, log_of, plan, start_afresh, watch
 
 
 def test_the_other_scripts():
@@ -35,6 +35,7 @@ def test_the_other_scripts():
 
 
 def test_a_folder_that_cannot_be_read_is_reported():
+    start_afresh()
     job = Job("job", "9M", """
 os.makedirs("scratch/job/locked")
 write("scratch/job/open", 1).close()
@@ -49,7 +50,7 @@ checkpoint()
 
 
 def test_a_part_of_the_scratch_folder_that_cannot_be_read_is_reported():
-    empty_scratch()
+    start_afresh()
     job = Job("job", "9M", """
 os.mkdir("scratch/locked")
 write("scratch/locked/hidden", 2).close()
@@ -63,6 +64,7 @@ checkpoint()
 
 
 def test_a_closed_file_counts_again_once_it_can_be_reached():
+    start_afresh()
     job = Job("job", "9M", """
 os.mkdir("scratch/private")
 with write("scratch/private/a", 2):
@@ -81,6 +83,7 @@ os.chmod("scratch/private", 0o700)
 
 
 def test_a_file_that_one_search_misses_is_found_by_the_next():
+    start_afresh()
     job = Job("job", "9M", """
 os.mkdir("scratch/shut")
 file = write("scratch/moved", 2)
@@ -103,6 +106,7 @@ os.chmod("scratch/shut", 0o700)
 
 
 def test_a_process_that_cannot_be_examined_is_reported_and_paused():
+    start_afresh()
     job = Job("job", "9M", f"""
 file = write("scratch/secret", 2)
 checkpoint()
@@ -123,6 +127,7 @@ time.sleep(120)
 
 
 def test_a_job_that_cannot_be_examined_is_refused():
+    start_afresh()
     job = Job("job", "9M", f"ctypes.CDLL(None).prctl({PR_SET_DUMPABLE}, 0, 0, 0, 0); checkpoint()")
     expect_in(plan(*job.option, code=2), f"/proc/{job.pid}/", "access is denied")
 

@@ -4,8 +4,8 @@ import os
 import shutil
 import signal
 import time
-from harness import Job, empty_scratch, expect, expect_in
-from harness import is_stopped, log_of, plan, state_of, wait_until, watch
+from harness import Job, expect, expect_in, is_stopped, log_of, plan, start_afresh, state_of
+from harness import wait_until, watch
 
 
 def simulation(name, held, more):
@@ -30,14 +30,14 @@ os.kill(helper, 9)
 
 def contenders():
     """There's room for either job to finish, but not for both at once."""
-    empty_scratch()
+    start_afresh()
     tower, bridge = simulation("tower", 6, 2), simulation("bridge", 2, 6)
     return tower, bridge, [*bridge.option, *tower.option, "--allowance", "16M"]
 
 
 def test_a_night_with_restarts():
-    bystander = simulation("bystander", 1, 1)
     tower, bridge, options = contenders()
+    bystander = simulation("bystander", 1, 1)
     expect_in(plan(*options), "bridge: pause.")
     expect(not is_stopped(bridge.pid), "plan paused a job")
 
@@ -62,6 +62,7 @@ def test_a_night_with_restarts():
 
 
 def test_closed_files_count_towards_the_maximum():
+    start_afresh()
     job = Job("school", "3M", """
 with write("scratch/first", 2):
     checkpoint()
@@ -78,7 +79,7 @@ with write("scratch/second", 2):
 
 
 def test_a_job_paused_in_vfork_holds_nobody_up():
-    empty_scratch()
+    start_afresh()
     spawner = Job("spawner", "4M", """
 os.mkfifo("never-written")
 print(flush=True)
@@ -113,7 +114,6 @@ def test_a_job_that_removes_the_scratch_folder():
     bridge.go_on()
     tower.go_on()
     expect_in(log_of(watcher, 0), "bridge: resume.", "Every job has finished.")
-    os.mkdir("scratch")
 
 
 def closed_pipe():
