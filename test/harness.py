@@ -183,6 +183,11 @@ def expect_refusal(options, words, jobs, scratch="scratch"):
         expect(not any(is_stopped(job.pid) for job in jobs), "a job was paused")
 
 
+def may_follow_mappings():
+    """Only root may, and so measure a deleted file that's held by a mapping alone."""
+    return os.path.exists(next(os.scandir("/proc/self/map_files")))
+
+
 def state_of(pid):
     with open(f"/proc/{pid}/stat") as stat:
         return stat.read().rpartition(") ")[2][0]

@@ -1,8 +1,7 @@
 #!/usr/bin/env python3
 """Has a job hold a file in every pair of ways, and checks what it's charged against the rule."""
 import itertools
-import os
-from harness import Job, expect, plan, start_afresh
+from harness import Job, expect, may_follow_mappings, plan, start_afresh
 
 # Each way of holding `path`, and whether it can write to the file.
 WAYS = {
@@ -14,8 +13,6 @@ WAYS = {
     "map_file(open(path), mmap.PROT_WRITE, mmap.MAP_PRIVATE)": False,
 }
 PATHS = ["plain", "odd\n name (deleted)", "n" * 255, "/".join(["d" * 200] * 21)]
-
-may_follow_mappings = os.path.exists(next(os.scandir("/proc/self/map_files")))
 
 
 def test_a_file(ways, path, is_deleted):
@@ -38,7 +35,7 @@ checkpoint()
     is_owned = is_deleted or any(WAYS[way] for way in ways)
     is_reported = "Not counted: " in report
     is_mapped_without_a_name = any("map_file" in way for way in ways) and (is_deleted or path != "plain")
-    if is_reported and is_mapped_without_a_name and not may_follow_mappings:
+    if is_reported and is_mapped_without_a_name and not may_follow_mappings():
         return  # Only root can measure it.
     held = "It holds 4.0 KiB" if is_owned else "It holds 0 B"
     expect(held in report and not is_reported, (ways, path[:20], is_deleted, report))

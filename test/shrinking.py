@@ -41,75 +41,85 @@ def outsider_writes(name, megabytes):
         os.posix_fallocate(file.fileno(), 0, megabytes * MIB)
 
 
-def expect_paused(*expected):
+def reserve_that_leaves(megabytes):
+    return shutil.disk_usage("scratch").free - megabytes * MIB
+
+
+def test_an_outsider_takes_the_room_and_gives_it_back():
+    """The jobs may write 9 and 17 MiB more, and there's room for 30."""
+    start_afresh()
+    tower, bridge = simulation("tower", 12, 8), simulation("bridge", 4, 16)
+    reserve = reserve_that_leaves(30)
+    watcher = watch(*tower.option, *bridge.option, reserve=reserve)
+
     def paused():
         return tuple(job for job in (tower, bridge) if is_stopped(job.pid))
 
-    wait_until("the right jobs are paused", lambda: paused() == expected)
-    await_looks(watcher)
-    expect(paused() == expected, "a choice was overturned")
+    def expect_paused(*expected):
+        wait_until("the right jobs are paused", lambda: paused() == expected)
+        await_looks(watcher)
+        expect(paused() == expected, "a choice was overturned")
+
+    expect_paused()
+    outsider_writes("first", 16)
+    expect_paused(bridge)
+    outsider_writes("second", 10)
+    expect_paused(tower, bridge)
+    os.unlink("second")
+    expect_paused(bridge)
+
+    bridge.go_on()
+    tower.go_on()
+    log = log_of(watcher, 0)
+    expect_in(log, "NO FINISHING ORDER", "tower: resume.", "bridge: resume.", "Every job has finished.")
+    for job in tower, bridge:
+        expect(int(job.process.stdout.read()) >= reserve, f"a job took from the reserve:\n{log}")
+        expect(job.process.wait() == 0, "a job failed")
 
 
-start_afresh()
+def night_beside_tower(school, order):
+    """With room for 60 MiB, tower could never finish if school went first and added 12 to keep."""
+    tower = simulation("tower", 0, 51)
+    watcher = watch(*tower.option, *school.stated(keeps="12M"), reserve=reserve_that_leaves(60))
+    first, second = (tower, school) if order.startswith("tower") else (school, tower)
+    second.await_pause()
+    expect(not is_stopped(first.pid), f"the order should be {order}")
+    school.go_on()
+    tower.go_on()
+    log = log_of(watcher, 0)
+    expect_in(log.split("\n\n")[0], f"Finishing order: {order}.")
+    expect(tower.process.wait() == school.process.wait() == 0, "a job failed")
+    return log
 
-# They may write 9 and 17 MiB more, and there's room for 30.
-tower, bridge = simulation("tower", 12, 8), simulation("bridge", 4, 16)
-reserve = shutil.disk_usage("scratch").free - 30 * MIB
-watcher = watch(*tower.option, *bridge.option, reserve=reserve)
-expect_paused()
 
-outsider_writes("first", 16)
-expect_paused(bridge)
-outsider_writes("second", 10)
-expect_paused(tower, bridge)
-os.unlink("second")
-expect_paused(bridge)
-
-bridge.go_on()
-tower.go_on()
-log = log_of(watcher, 0)
-expect_in(log, "NO FINISHING ORDER", "tower: resume.", "bridge: resume.", "Every job has finished.")
-for job in tower, bridge:
-    expect(int(job.process.stdout.read()) >= reserve, f"a job took from the reserve:\n{log}")
-    expect(job.process.wait() == 0, "a job failed")
-
-# With room for 60 MiB, tower could never finish if school went first and kept its 12.
-tower = simulation("tower", 0, 51)
-school = Job("school", "22M", """
+def test_a_job_waits_if_it_has_yet_to_write_what_it_keeps():
+    start_afresh()
+    school = Job("school", "22M", """
 file = write("scratch/result", 0)
 checkpoint()
 write("scratch/result", 12)
 """)
-reserve = shutil.disk_usage("scratch").free - 60 * MIB
-watcher = watch(*tower.option, *school.option, "--keeps", "school", "12M", reserve=reserve)
-school.await_pause()
-school.go_on()
-tower.go_on()
-log = log_of(watcher, 0)
-expect_in(log, "Finishing order: tower, school.", "school: finished. It left 12.0 MiB behind.\n")
-expect(tower.process.wait() == school.process.wait() == 0, "a job failed")
+    expect_in(night_beside_tower(school, "tower, school"), "school: finished. It left 12.0 MiB behind.\n")
 
 
-def test_school_goes_first_only_if_its_file_is_its_result(school, order):
-    tower = simulation("tower", 0, 51)
-    options = [*tower.option, *school.option, "--folder", "school", "scratch/school", "--keeps", "school", "12M"]
-    watcher = watch(*options, reserve=shutil.disk_usage("scratch").free - 60 * MIB)
-    wait_until("a job is paused", lambda: is_stopped(school.pid) or is_stopped(tower.pid))
-    expect(is_stopped(school.pid) == order.startswith("tower"), f"the order should be {order}")
-    school.go_on()
-    tower.go_on()
-    expect_in(log_of(watcher, 0).split("\n\n")[0], f"Finishing order: {order}.")
-    expect(tower.process.wait() == school.process.wait() == 0, "a job failed")
-    os.unlink("results/school")
+def test_a_job_waits_if_its_file_is_a_linked_input():
+    start_afresh()
+    os.mkdir("results")
+    code = 'checkpoint(); write("results/school", 12); os.unlink("scratch/school/mesh")'
+    school = Job("school", "34M", code, has_folder=True)
+    outsider_writes("mesh", 12)
+    os.link("mesh", "scratch/school/mesh")
+    night_beside_tower(school, "tower, school")
 
 
-os.unlink("first")
-os.unlink("scratch/result")
-os.mkdir("scratch/school")
-os.mkdir("results")
-outsider_writes("mesh", 12)
-os.link("mesh", "scratch/school/mesh")
-school = Job("school", "34M", 'checkpoint(); write("results/school", 12); os.unlink("scratch/school/mesh")')
-test_school_goes_first_only_if_its_file_is_its_result(school, "tower, school")
-school = Job("school", "34M", 'file = write("results/school", 12); checkpoint()')
-test_school_goes_first_only_if_its_file_is_its_result(school, "school, tower")
+def test_a_job_goes_first_if_its_file_is_its_result():
+    start_afresh()
+    os.mkdir("results")
+    school = Job("school", "34M", 'file = write("results/school", 12); checkpoint()', has_folder=True)
+    night_beside_tower(school, "school, tower")
+
+
+test_an_outsider_takes_the_room_and_gives_it_back()
+test_a_job_waits_if_it_has_yet_to_write_what_it_keeps()
+test_a_job_waits_if_its_file_is_a_linked_input()
+test_a_job_goes_first_if_its_file_is_its_result()
