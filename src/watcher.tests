@@ -3,7 +3,8 @@ import system { FakeStdout }
 import ./procfs { ProcessId }
 import ./samples { SampleJob, snapshot_of, terms_of }
 
-shared type Night {
+// Each running job writes its entry in `speeds` before every look, and ends at its maximum.
+shared type SteadyMachine {
   free: Int,
   jobs: List<SampleJob>,
   speeds: List<Int>,
@@ -11,7 +12,7 @@ shared type Night {
   listed: List<ledger.Listed> = [],
 }
 
-Night is Host {
+SteadyMachine is Host {
   fn look(edit self, _maximums: [Space]) -> Host.look {
     for id, edit job in @jobs {
       if job.stage != :running { continue }
@@ -43,7 +44,7 @@ const two_jobs: List<SampleJob> = [
   SampleJob { name: "tower", held: 30, maximum: 40 },
 ]
 
-with Host = Night { free: 15, jobs: two_jobs, speeds: [1, 1] }, Stdout = FakeStdout.new()
+with Host = SteadyMachine { free: 15, jobs: two_jobs, speeds: [1, 1] }, Stdout = FakeStdout.new()
 
 fn watch_for(time: Duration, interval: Duration = 1s) -> Watcher {
   var watcher = Watcher(terms_of(Host.jobs))
@@ -227,7 +228,7 @@ test "the wait for scratch ends after 10 seconds, however long the interval is" 
   expect Host.jobs[1].stage == :paused
 }
 
-// Has a watcher with a grace of 10 act on a look. Returns the jobs' lines, if it explains itself.
+// Has the watcher act on a look at these jobs. Returns their lines, if it explains itself.
 fn Watcher.shown(edit self, free: Space, jobs: [SampleJob]) -> List<Text> {
   Host.jobs = jobs
   Stdout.out.clear()
