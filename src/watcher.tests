@@ -8,7 +8,8 @@ shared type SteadyMachine {
   free: Int,
   jobs: List<SampleJob>,
   speeds: List<Int>,
-  may_signal: Bool = true,
+  may_pause: Bool = true,
+  resumes_to_refuse: Int = 0,
   listed: List<ledger.Listed> = [],
 }
 
@@ -32,11 +33,18 @@ SteadyMachine is Host {
   }
 
   fn pause(edit self, process: ProcessId) fails system.FsError {
-    if not @may_signal { fail system.FsError.denied }
+    if not @may_pause { fail system.FsError.denied }
     @jobs[process.pid - 100].stage = :paused
   }
 
-  fn resume(edit self, process: ProcessId) { @jobs[process.pid - 100].stage = :running }
+  fn resume(edit self, process: ProcessId) fails system.FsError {
+    if @resumes_to_refuse > 0 {
+      @resumes_to_refuse -= 1
+      fail system.FsError.denied
+    }
+
+    @jobs[process.pid - 100].stage = :running
+  }
 }
 
 const two_jobs: List<SampleJob> = [
@@ -321,7 +329,7 @@ test "parents are paused first, and resumed last" {
 }
 
 test "nobody resumes beside a job that can't be paused" {
-  Host.may_signal = false
+  Host.may_pause = false
   Host.jobs = [two_jobs[0], SampleJob { ..two_jobs[1], stage: :paused }]
   expect watch_for(3s).has_failed_to_pause
   expect Host.resume never called
@@ -329,16 +337,26 @@ test "nobody resumes beside a job that can't be paused" {
 }
 
 test "a refused pause is remembered once every job has finished" {
-  Host.may_signal = false
+  Host.may_pause = false
   (watcher, _) = tasks.all(
     () => watch_for(1h),
     () => {
       _ = tasks.sleep(0.5s)
-      Host.may_signal = true
+      Host.may_pause = true
     },
   )
 
   expect have_all_finished() and watcher.has_failed_to_pause
+}
+
+test "a refused resume is reported once, is tried until it's taken, and is no trouble" {
+  Host.jobs = [SampleJob { ..two_jobs[1], stage: :paused }]
+  Host.resumes_to_refuse = 3
+  watcher = watch_for(1h)
+  expect Host.resume.calls.size == 4
+  expect log().count("COULDN'T") == 1
+  expect log().contains("\nCOULDN'T RESUME process 100: access is denied\n")
+  expect have_all_finished() and not watcher.has_failed_to_pause and not watcher.has_lost_output
 }
 
 test "a process that keeps resuming is reported once, and then in each new explanation" {

@@ -79,6 +79,23 @@ def test_results_that_are_already_written(folder, room_if_it_keeps_4):
         )
 
 
+def test_a_result_only_uses_up_what_its_job_keeps_once_it_has_one_name():
+    start_afresh()
+    os.mkdir("results")
+    tower = Job("tower", "48M", has_folder=True)
+    school = Job("school", "34M", "write('results/wave', 12).close(); checkpoint()", has_folder=True)
+    os.link("results/wave", "scratch/school/wave")
+    options = [*tower.option, *school.stated(keeps="12M"), "--folder", "school", "results", "--allowance", "60M"]
+    expect_in(plan(*options), "Finishing order: tower, school.", "school: pause.")
+
+    os.unlink("scratch/school/wave")
+    expect_in(
+        plan(*options),
+        "Finishing order: school, tower.",
+        "but only 26.0 MiB is spare. After school there will be 48.0 MiB.\n",
+    )
+
+
 def test_a_file_that_an_outsider_holds():
     start_afresh()
     a = Job("a", "20M", "write('scratch/a/wave', 10).close()\ncheckpoint()", has_folder=True)
@@ -164,6 +181,7 @@ test_a_night(14, ", 2.0 MiB MORE THAN STATED.")
 test_a_job_that_fits_but_keeps_too_much()
 test_results_that_are_already_written("scratch/school", 56)
 test_results_that_are_already_written("results", 48)
+test_a_result_only_uses_up_what_its_job_keeps_once_it_has_one_name()
 test_a_file_that_an_outsider_holds()
 test_three_that_keep_results()
 test_shortages()

@@ -1,7 +1,8 @@
 #!/usr/bin/env python3
 """Checks what the built program finds in real processes."""
 import os
-from harness import Job, expect_in, may_follow_mappings, plan, start_afresh
+from harness import Job, expect, expect_in, expect_refusal, idle_jobs, may_follow_mappings, plan
+from harness import start_afresh
 
 
 def test_a_deleted_file_that_two_processes_each_hold_twice_counts_once_and_a_hole_doesnt():
@@ -139,6 +140,56 @@ ctypes.CDLL(None).pthread_exit(None)
     expect_in(plan(*job.option), "threaded: keep running. It holds 2.0 MiB")
 
 
+def test_a_job_at_its_maximum_runs_on_though_the_allowance_is_overdrawn():
+    start_afresh()
+    tower = Job("tower", "12M", has_folder=True, code="""
+for number in range(12):
+    write(f"scratch/tower/{number}", 1).close()
+checkpoint()
+""")
+    report = plan(*tower.option, "--allowance", "10M")
+    expect(report.startswith("Room: none, and 2.0 MiB overdrawn."), report)
+    expect_in(
+        report,
+        "Finishing order: tower.",
+        "tower: keep running. It holds 12.0 MiB and may write 0 B more, which is set aside for it.",
+        "Largest files (10 of 12):",
+    )
+
+
+def test_space_past_a_files_end_counts_and_another_file_systems_doesnt():
+    start_afresh()
+
+    # A file in /dev/shm would change the free space that shrinking.py goes by.
+    tower = Job("tower", "40M", has_folder=True, code="""
+file = write(os.memfd_create("elsewhere"), 5)
+write("scratch/tower/wave", 0).close()
+assert os.system("fallocate --keep-size --length 8M scratch/tower/wave") == 0
+checkpoint()
+""")
+    expect_in(
+        plan(*tower.option, "--allowance", "60M"),
+        "Room: 52.0 MiB.",
+        "It holds 8.0 MiB and may write 32.0 MiB more",
+        "Largest files (1 of 1):",
+    )
+
+
+def test_a_file_in_nested_folders_counts_once_and_waits_for_its_reader():
+    start_afresh()
+    os.makedirs("scratch/tower/out")
+    tower = Job("tower", "40M", 'write("scratch/tower/out/mesh", 6).close(); checkpoint()', has_folder=True)
+    school = Job("school", "40M", 'file = open("scratch/tower/out/mesh"); checkpoint()', has_folder=True)
+    expect_in(
+        plan(*tower.option, "--folder", "tower", "scratch/tower/out", *school.option, "--allowance", "60M"),
+        "tower: keep running. It holds 6.0 MiB",
+        "Finishing order: tower, school.",
+        "but only 20.0 MiB is spare. After tower there will be 54.0 MiB.\n",
+        "Largest files (1 of 1):",
+        "out/mesh: freed after tower, school\n",
+    )
+
+
 def test_with_no_allowance_the_disk_is_the_limit():
     start_afresh()
     job = Job("huge", str(2**63 - 1), 'file = write("scratch/wave", 4); checkpoint()')
@@ -150,6 +201,16 @@ def test_the_reserve_is_100m_unless_its_given():
     job = Job("job", "0")  # It has no more to write, so it fits on any disk.
     expect_in(plan(*job.option, reserve=()), "less a reserve of 100.0 MiB")
     expect_in(plan(*job.option, reserve=("--reserve", "7M")), "less a reserve of 7.0 MiB")
+
+
+def test_intervals_and_scratch_folders_that_are_refused():
+    start_afresh()
+    jobs = tower, school = idle_jobs(tower="40M", school="40M")
+    options = [*tower.option, *school.option, "--allowance", "60M"]
+    open("plain", "w").close()
+    expect_refusal([*options, "--interval", "0s"], ["--interval has to be more than 0s"], jobs)
+    expect_refusal(options, ["gone: no such file or folder"], jobs, scratch="gone")
+    expect_refusal(options, ["plain: it isn't a folder"], jobs, scratch="plain")
 
 
 def test_folders_that_are_refused():
@@ -186,7 +247,11 @@ test_a_job_isnt_charged_for_a_library_that_an_upgrade_has_deleted()
 test_a_file_thats_written_through_a_mapping_is_no_input_though_its_open_for_reading()
 test_an_open_file_counts_even_if_its_path_is_too_long_to_look_up()
 test_a_process_lives_on_after_its_first_thread_has_exited()
+test_a_job_at_its_maximum_runs_on_though_the_allowance_is_overdrawn()
+test_space_past_a_files_end_counts_and_another_file_systems_doesnt()
+test_a_file_in_nested_folders_counts_once_and_waits_for_its_reader()
 test_with_no_allowance_the_disk_is_the_limit()
 test_the_reserve_is_100m_unless_its_given()
+test_intervals_and_scratch_folders_that_are_refused()
 test_folders_that_are_refused()
 test_jobs_that_are_refused()

@@ -4,8 +4,8 @@ import os
 import shutil
 import signal
 import time
-from harness import Job, expect, expect_in, is_stopped, log_of, plan, start_afresh, state_of
-from harness import wait_until, watch
+from harness import Job, expect, expect_in, idle_jobs, is_stopped, log_of, plan, start_afresh
+from harness import state_of, wait_until, watch
 
 
 def simulation(name, held, more):
@@ -59,6 +59,21 @@ def test_a_night_with_restarts():
     tower.go_on()
     expect_in(log_of(watcher, 0), "bridge: resume.", "Every job has finished.")
     expect(tower.process.wait() == 0 and bridge.process.wait() == 0, "a job failed")
+
+
+def test_a_signal_ends_the_watch_and_resumes_nothing(ending):
+    start_afresh()
+    signal.signal(ending, signal.SIG_DFL)  # If this script ignored it, so would the watcher.
+    tower, school = idle_jobs(tower="40M", school="40M")
+    watcher = watch(*tower.option, *school.option, "--allowance", "60M")
+    school.await_pause()
+    watcher.send_signal(ending)
+    expect_in(
+        log_of(watcher, -ending),
+        f"\nNo longer watching.\n  school stays paused. Watch it again, or run: kill -CONT {school.pid}\n",
+    )
+    expect(is_stopped(school.pid), "school was resumed")
+    expect(tower.process.poll() is None and not is_stopped(tower.pid), "tower isn't running")
 
 
 def test_closed_files_count_towards_the_maximum():
@@ -123,6 +138,8 @@ def closed_pipe():
 
 
 test_a_night_with_restarts()
+test_a_signal_ends_the_watch_and_resumes_nothing(signal.SIGINT)
+test_a_signal_ends_the_watch_and_resumes_nothing(signal.SIGHUP)
 test_closed_files_count_towards_the_maximum()
 test_a_job_paused_in_vfork_holds_nobody_up()
 test_a_lost_log(os.open("/dev/full", os.O_WRONLY))
