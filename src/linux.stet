@@ -11,12 +11,12 @@ import ./procfs { ProcessId }
 import ./recount
 import ./relapses { Motion, Relapses }
 import ./stalls { Stalls }
-import ./survey { JobFolder, Survey, Volume }
+import ./survey { Survey }
 import ./trail { Trail }
+import ./volume { JobFolder, Volume }
 
 pub type Linux {
   volume: Volume,
-  folders: List<JobFolder>,
   families: List<Family>,
   told_to_stop: Set<ProcessId> = Set(),
   shells: Set<Int> = Set(),  // the pids of the processes that have a child in another group
@@ -26,8 +26,9 @@ pub type Linux {
 }
 
 pub fn Linux.attach(given: Options) -> Linux {
-  volume = Volume.of(given.scratch.path())
-  Linux { volume, folders: find_folders(given, volume), families: find_families(given) }
+  var volume = Volume.of(given.scratch.path())
+  volume.job_folders = find_folders(given, volume)
+  Linux { volume, families: find_families(given) }
 }
 
 fn find_folders(given: Options, volume: Volume) -> List<JobFolder> {
@@ -171,9 +172,9 @@ pub fn Linux.snapshot(edit self, maximums: [Space]) -> Snapshot {
 
   // The listing spans the jobs' folders, since a file may be moving into one or out of it. The open
   // files come after it, so that one which a job has just opened isn't taken for nobody's.
-  begun = listing.list_scratch(@volume, @folders)
-  for folder in @folders { found.add_folder(folder.job, folder.real_path) }
-  var scratch = begun.rechecked(@volume, @folders)
+  begun = listing.list_scratch(@volume)
+  for folder in @volume.job_folders { found.add_tree(folder.job, :in_folder, folder.real_path) }
+  var scratch = begun.rechecked(@volume)
   for (job, thread) in roll.threads { found.add_member(job, thread) }
   for pid in roll.outsiders { found.add_outsider(pid) }
   if edit @trail is some(trail) { trail.follow(edit found) }

@@ -14,7 +14,7 @@ fn empty_machine() -> FakeDisk {
 with Fs, Disk, FileInfo = empty_machine()
 
 test "the room goes by the lower reading, if the free space changes during a look" {
-  var machine = Linux { volume: Volume.of("/scratch"), folders: [], families: [] }
+  var machine = Linux { volume: Volume.of("/scratch"), families: [] }
   for spare in each([50, 30], [30, 50]) {
     available = reserve + spare * mib
     space = DiskSpace { total: 1 << 30, free: available, available, files: 0, files_free: 0 }

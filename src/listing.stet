@@ -2,8 +2,7 @@
 import file_details
 import system { FileTime }
 import ./ledger { Listed }
-import ./places
-import ./survey { JobFolder, Volume }
+import ./volume { Volume, allocated }
 
 pub data Listing {
   files: List<Listed>,
@@ -12,13 +11,13 @@ pub data Listing {
 }
 
 // Leaves out the jobs' folders. A file that has just appeared there would seem to be nobody's.
-pub fn list_scratch(volume: Volume, job_folders: [JobFolder]) -> Listing {
+pub fn list_scratch(volume: Volume) -> Listing {
   var files = List<Listed>(), folders = List<(Text, FileTime)>()
   blind_spots = volume.walk(volume.scratch, (path, details) => {
     if details.kind is :file {
-      files.push(Listed { inode: details.inode, bytes: survey.allocated(details), path })
+      files.push(Listed { inode: details.inode, bytes: allocated(details), path })
     } else if details.kind is :folder {
-      if job_folders.any(folder => places.is_within(path, folder.real_path)) { return :skip }
+      if volume.job_with_folder(path) is not none { return :skip }
       folders.push((path, details.changed))
     }
 
@@ -37,9 +36,9 @@ fn Listing.is_current(self) -> Bool {
 
 // A walk misses a file that moves to a folder which it has already read. So if any has changed,
 // this adds a second walk. One move can't hide a file from both.
-pub fn Listing.rechecked(take self, volume: Volume, job_folders: [JobFolder]) -> Listing {
+pub fn Listing.rechecked(take self, volume: Volume) -> Listing {
   if @is_current() { return self }
-  var later = list_scratch(volume, job_folders)
+  var later = list_scratch(volume)
   later.files.append(take @files)
   later
 }

@@ -5,6 +5,7 @@ import ./ledger { Inode, Listed }
 import ./planner { JobId, Space }
 import ./search { Missing }
 import ./survey { OwnedFile, Reading, Survey }
+import ./volume { allocated }
 
 // Files that are emptied and filled in turn can all be found full twice, so those that are changing
 // are measured this many times, in quick succession.
@@ -36,7 +37,7 @@ fn measure_again(edit found: Survey, maximums: Map<JobId, Space>) -> List<Int> {
       }
 
       edit bytes = found.sightings[reading.sighting].bytes
-      bytes = min(bytes, survey.allocated(file))
+      bytes = min(bytes, allocated(file))
       if file.changed != reading.changed {
         changing.push(Reading { ..reading, changed: file.changed })
       }

@@ -4,7 +4,8 @@ import file_trees { WalkAction, WalkEntry }
 import system
 import ./ledger { Inode }
 import ./places { child_of, parent_of }
-import ./survey { OwnedFile, Volume }
+import ./survey { OwnedFile }
+import ./volume { Volume }
 
 // How many names a search reads besides those that it's after, which takes a fraction of a second.
 const most_names = 50_000

@@ -1,90 +1,14 @@
 // Finds the files that the jobs have on the watched file system. It never keeps one of them open.
 import file_details
-import file_trees { WalkAction, WalkEntry }
 import io
 import system { FileTime }
 import unix { FileInfo, Metadata }
 import ./ledger { Inode, Sighting, Tie }
-import ./places
-import ./planner { JobId, Space }
+import ./planner { JobId }
 import ./procfs
+import ./volume { Volume, allocated }
 
-const block_bytes = 512  // the unit of st_blocks, whatever the file system's own block size
 const owner_may_write = 0o200
-
-pub fn allocated(file: Metadata) -> Space { file.blocks * block_bytes }
-
-// `scratch` is the scratch folder's real path.
-pub data Volume { scratch: Text, device: Int }
-
-pub fn Volume.of(scratch: Path) -> Volume {
-  details = file_details.metadata(scratch, true) else fail io.error(scratch, :missing)
-  if details.kind != :folder { fail io.error(scratch, :not_folder) }
-  Volume { scratch: io.real_path(scratch), device: details.device }
-}
-
-// A job may remove the scratch folder as it tidies up. Any folder above it will do instead, as long
-// as it's on the same file system.
-pub fn Volume.free_space(self) -> Space {
-  var place = @scratch[..]
-  loop {
-    path = system.any_path(place)
-    found = file_details.metadata(path, true) catch _ { none }
-    if found?.device == @device {
-      match FileInfo.disk_space(path) {
-        :ok(space) => return space.available
-        :failed(:missing) => {}  // It went just now.
-        :failed(reason) => fail io.error(path, reason)
-      }
-    }
-
-    place = places.parent_of(place) else fail io.error(system.any_path(@scratch), :missing)
-  }
-}
-
-fn Volume.is_scratch(self, path: Str) -> Bool { path.starts_with("{@scratch.trim_suffix("/")}/") }
-
-fn Volume.holds(self, details: Metadata) -> Bool {
-  details.kind is :file and details.device == @device
-}
-
-// Returns none unless the path leads to a regular file on this volume.
-fn Volume.file_at(self, path: Path) -> Metadata? {
-  details = try file_details.metadata(path, true)
-  if @holds(details) { details } else { none }
-}
-
-// Visits `top` and all that's below it on this volume, and returns what couldn't be examined. A job
-// may have removed the folder, which then has no files.
-pub fn Volume.walk(self, top: Str, visit: fn(Str, Metadata) -> WalkAction) -> List<Text> {
-  var failures = List<io.Error>()
-  file_trees.walk(system.any_path(top), entry => {
-    found = details_of(entry) catch e {
-      failures.push(e)
-      none
-    }
-
-    details = found else return :skip
-    if details.device != @device { return :skip }
-    below = system.decode_file_name(entry.relative_path)
-    visit(if entry.name.is_empty() { top } else { places.child_of(top, below) }, details)
-  }) catch e {
-    failures.push(e)
-  }
-
-  failures.filter(failure => failure.reason != :missing).map(failure => failure.unquoted())
-}
-
-// Returns none if the entry has gone, or is a folder that the walk is done with.
-fn details_of(entry: WalkEntry) -> Metadata? {
-  match entry.event {
-    :found(_) => file_trees.metadata_of(entry)
-    :leaving(..) => none
-    :failed(reason) => fail file_trees.error_at(entry, reason)
-  }
-}
-
-pub data JobFolder { job: JobId, real_path: Text }
 
 // A deleted file that a process outside the jobs has open.
 data KeptFile { link: Path, details: Metadata }
@@ -96,8 +20,7 @@ pub data Reading { sighting: Int, changed: FileTime, link: Path? }
 pub data Survey {
   volume: Volume,
   began: Moment,
-  job_folders: List<JobFolder> = [],
-  folders_walked: List<OwnedFile> = [],  // those, the ones below them, and any that have just left
+  folders_walked: List<OwnedFile> = [],  // the jobs', those below them, and any that just left
   sightings: List<Sighting> = [],
   readings: List<Reading> = [],  // of those that can add to a job's total
   held_by_outsiders: Set<Inode> = Set(),
@@ -139,18 +62,13 @@ pub fn Survey.file_now(self, reading: Reading) -> Metadata? {
 
 // A file that has gone to another job's folder is now that job's.
 pub fn Survey.move_sighting(edit self, at: Int, path: Str) {
-  job = @job_with_folder(path) else @sightings[at].job
+  job = @volume.job_with_folder(path) else @sightings[at].job
   @sightings[at] = Sighting { ..@sightings[at], job, path, is_in_scratch: @volume.is_scratch(path) }
 }
 
-pub fn Survey.add_folder(edit self, job: JobId, real_path: Str) {
-  @job_folders.push(JobFolder { job, real_path })
-  @add_tree(job, :in_folder, real_path)
-}
-
 pub fn Survey.add_tree(edit self, job: JobId, tie: Tie, top: Str) {
-  volume = copy @volume
-  blind_spots = volume.walk(top, (path, details) => {
+  walked = copy @volume
+  blind_spots = walked.walk(top, (path, details) => {
     if details.kind is :file { @record(job, tie, path, details) }
     if details.kind is :folder {
       @folders_walked.push(OwnedFile { job, inode: details.inode, links: 0, path, is_folder: true })
@@ -160,10 +78,6 @@ pub fn Survey.add_tree(edit self, job: JobId, tie: Tie, top: Str) {
   })
 
   @blind_spots.append(blind_spots)
-}
-
-pub fn Survey.job_with_folder(self, path: Str) -> JobId? {
-  @job_folders.first_where(folder => places.is_within(path, folder.real_path))?.job
 }
 
 fn Survey.add_blind_spot(edit self, failure: io.Error) {
@@ -262,7 +176,7 @@ fn Survey.may_be_data(self, mapping: procfs.Mapping) -> Bool {
   mapping.device == @volume.device
     and (mapping.is_shared
       or @volume.is_scratch(mapping.path)
-      or @job_with_folder(mapping.path) is not none)
+      or @volume.job_with_folder(mapping.path) is not none)
 }
 
 // Only root may follow the links in map_files, so the file's own name is tried first.

@@ -74,7 +74,7 @@ fn Trail.owners(self, events: [Event], known: Map<Text, OwnedFile>) -> Map<Text,
 }
 
 fn is_a_jobs_own_folder(path: Str, found: Survey) -> Bool {
-  found.job_folders.any(folder => folder.real_path == path)
+  found.volume.job_folders.any(folder => folder.real_path == path)
 }
 
 // This needs no search, and even counts a file that came and went between two looks. Returns the
@@ -88,7 +88,7 @@ fn add_renamed(
   for path, traveler in outcome.arrivals {
     job = traveler.job else continue
     if is_a_jobs_own_folder(traveler.first, found) and not traveler.is_new { continue }
-    if found.job_with_folder(path) is none {
+    if found.volume.job_with_folder(path) is none {
       if traveler.is_folder {
         found.add_tree(job, :writes, path)
       } else {
@@ -268,7 +268,7 @@ pub fn Trail.follow(edit self, edit found: Survey) {
   news = @lookout.take_news()
   known = @files_named_in(news.events, found)
   owners = @owners(news.events, known)
-  outcome = moves.outcome_of(news.events, owners, path => found.job_with_folder(path))
+  outcome = moves.outcome_of(news.events, owners, path => found.volume.job_with_folder(path))
   renamed = add_renamed(edit found, outcome, known)
 
   doubts = Doubts { departed: outcome.departed, covered: news.covered }
