@@ -3,6 +3,7 @@ import io
 import system { FsError }
 import unix { Process, ProcessControl, SignalKind }
 import ./family { Family }
+import ./held_files
 import ./host { Host, Member, Snapshot }
 import ./listing
 import ./options { Options, Refusal }
@@ -175,8 +176,8 @@ pub fn Linux.snapshot(edit self, maximums: [Space]) -> Snapshot {
   begun = listing.list_scratch(@volume)
   for folder in @volume.job_folders { found.add_tree(folder.job, :in_folder, folder.real_path) }
   var scratch = begun.rechecked(@volume)
-  for (job, thread) in roll.threads { found.add_member(job, thread) }
-  for pid in roll.outsiders { found.add_outsider(pid) }
+  for (job, thread) in roll.threads { held_files.add_member(edit found, job, thread) }
+  for pid in roll.outsiders { held_files.add_outsider(edit found, pid) }
   if edit @trail is some(trail) { trail.follow(edit found) }
   of_living = Map.of(roll.members, member => (member.job, maximums[member.job]))
   recount.confirm_excess(edit found, edit scratch.files, of_living)

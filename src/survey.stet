@@ -5,13 +5,10 @@ import system { FileTime }
 import unix { FileInfo, Metadata }
 import ./ledger { Inode, Sighting, Tie }
 import ./planner { JobId }
-import ./procfs
 import ./volume { Volume, allocated }
 
-const owner_may_write = 0o200
-
 // A deleted file that a process outside the jobs has open.
-data KeptFile { link: Path, details: Metadata }
+pub data KeptFile { link: Path, details: Metadata }
 
 // What it takes to measure a file again. `sighting` is a position among the survey's, `changed` is
 // when the file had last changed, and `link` is any in /proc through which it was measured.
@@ -29,7 +26,14 @@ pub data Survey {
   unreachable: List<OwnedFile> = [],  // written files that couldn't be looked up this time
 }
 
-fn Survey.record(edit self, job: JobId, tie: Tie, path: Str, file: Metadata, link: Path? = none) {
+pub fn Survey.record(
+  edit self,
+  job: JobId,
+  tie: Tie,
+  path: Str,
+  file: Metadata,
+  link: Path? = none,
+) {
   seen = Sighting {
     job,
     tie,
@@ -80,7 +84,7 @@ pub fn Survey.add_tree(edit self, job: JobId, tie: Tie, top: Str) {
   @blind_spots.append(blind_spots)
 }
 
-fn Survey.add_blind_spot(edit self, failure: io.Error) {
+pub fn Survey.add_blind_spot(edit self, failure: io.Error) {
   if failure.reason != :missing { @blind_spots.push(failure.unquoted()) }
 }
 
@@ -130,82 +134,6 @@ pub fn Survey.add_written_file(edit self, written: OwnedFile) {
 
   if found is some(file) and file.inode == written.inode {
     @record(written.job, :writes, written.path, file)
-  }
-}
-
-// `link` is one of /proc's, which lead to a file even after it has been deleted.
-fn Survey.add_held_file(edit self, job: JobId, link: Path) {
-  first = @volume.file_at(link) else return
-
-  // The link's own mode says how the file was opened.
-  access = file_details.metadata(link, false) else return
-  tie: Tie = if (access.mode & owner_may_write) != 0 { :writes } else { :reads }
-
-  // Its space counts even if it has no name that can be looked up.
-  path = io.real_path(link) catch _ { link.display() }
-
-  // The descriptor may have been reused for another file meanwhile.
-  if @volume.file_at(link) is some(file) and file.is_same_file(first) {
-    @record(job, tie, path, file, link)
-  }
-}
-
-// `thread` is any living thread of the process. Its first shows no files once it has exited.
-pub fn Survey.add_member(edit self, job: JobId, thread: Int) {
-  first_new = @sightings.size
-  descriptors = procfs.numbers_in("/proc/{thread}/fd") catch e { return @add_failure(thread, e) }
-  for descriptor in descriptors {
-    link: Path = "/proc/{thread}/fd/{descriptor}"
-    @add_held_file(job, link.any_links()) catch e { @add_failure(thread, e) }
-  }
-
-  owned = Set.of(@sightings[first_new..].filter_map(seen => {
-    if seen.is_chargeable() { seen.inode } else { none }
-  }))
-
-  mappings = procfs.mappings(thread) catch e { return @add_failure(thread, e) }
-  for mapping in mappings {
-    if not @may_be_data(mapping) or owned.has(mapping.inode) { continue }
-    @add_mapped_file(job, thread, mapping) catch e { @add_failure(thread, e) }
-  }
-}
-
-// The private mappings elsewhere are libraries and the like, which an upgrade may delete at any
-// time.
-fn Survey.may_be_data(self, mapping: procfs.Mapping) -> Bool {
-  mapping.device == @volume.device
-    and (mapping.is_shared
-      or @volume.is_scratch(mapping.path)
-      or @volume.job_with_folder(mapping.path) is not none)
-}
-
-// Only root may follow the links in map_files, so the file's own name is tried first.
-fn Survey.add_mapped_file(edit self, job: JobId, thread: Int, mapping: procfs.Mapping) {
-  named = @volume.file_at(system.any_path(mapping.path)) catch _ { none }
-  if named is some(file) and file.inode == mapping.inode {
-    @record(job, if mapping.is_writable { :writes } else { :reads }, mapping.path, file)
-  } else {
-    link: Path = "/proc/{thread}/map_files/{mapping.range}"
-    @add_held_file(job, link.any_links())
-  }
-}
-
-// A thread that's exiting denies access to its files, but is about to have none.
-fn Survey.add_failure(edit self, thread: Int, failure: io.Error) {
-  if procfs.is_living(thread) catch _ { true } { @add_blind_spot(failure) }
-}
-
-// Other users' processes can't be examined, as a rule, and are passed over.
-pub fn Survey.add_outsider(edit self, pid: Int) {
-  descriptors = procfs.numbers_in("/proc/{pid}/fd") catch _ { return }
-  for descriptor in descriptors {
-    link: Path = "/proc/{pid}/fd/{descriptor}"
-    found = @volume.file_at(link.any_links()) catch _ { continue }
-    file = found else continue
-    @held_by_outsiders.add(file.inode)
-    if file.links == 0 {
-      @kept_by_outsiders[file.inode] = KeptFile { link: link.any_links(), details: file }
-    }
   }
 }
 
