@@ -29,7 +29,7 @@ fn add_held_file(edit found: Survey, job: JobId, link: Path) {
 
 // `thread` is any living thread of the process. Its first shows no files once it has exited.
 pub fn add_member(edit found: Survey, job: JobId, thread: Int) {
-  first_new = found.sightings.size
+  first_new = found.readings.size
   descriptors = procfs.numbers_in("/proc/{thread}/fd") catch e {
     return add_failure(edit found, thread, e)
   }
@@ -39,8 +39,8 @@ pub fn add_member(edit found: Survey, job: JobId, thread: Int) {
     add_held_file(edit found, job, link.any_links()) catch e { add_failure(edit found, thread, e) }
   }
 
-  owned = Set.of(found.sightings[first_new..].filter_map(seen => {
-    if seen.is_chargeable() { seen.inode } else { none }
+  owned = Set.of(found.readings[first_new..].filter_map(each => {
+    if each.seen.is_chargeable() { each.seen.inode } else { none }
   }))
 
   mappings = procfs.mappings(thread) catch e { return add_failure(edit found, thread, e) }

@@ -9,7 +9,7 @@ import ./listing
 import ./options { Options, Refusal }
 import ./planner { JobId, Space }
 import ./procfs { ProcessId }
-import ./recount
+import ./recount { Recount }
 import ./relapses { Motion, Relapses }
 import ./stalls { Stalls }
 import ./survey { Survey }
@@ -179,14 +179,22 @@ pub fn Linux.snapshot(edit self, maximums: [Space]) -> Snapshot {
   for (job, thread) in roll.threads { held_files.add_member(edit found, job, thread) }
   for pid in roll.outsiders { held_files.add_outsider(edit found, pid) }
   if edit @trail is some(trail) { trail.follow(edit found) }
-  of_living = Map.of(roll.members, member => (member.job, maximums[member.job]))
-  recount.confirm_excess(edit found, edit scratch.files, of_living)
+
+  confirmed = Recount {
+    volume: take found.volume,
+    began: found.began,
+    readings: take found.readings,
+    maximums: Map.of(roll.members, member => (member.job, maximums[member.job])),
+  }.confirm()
+
+  // In the listing, a file that was dropped would seem to be nobody's.
+  scratch.files.retain(name => confirmed.dropped.get(name.path) != name.inode)
 
   Snapshot {
     // The jobs write and delete while they're measured, and the lower reading is the safe one.
     free: min(free_before, @volume.free_space()),
     members: roll.members,
-    sightings: take found.sightings,
+    sightings: take confirmed.sightings,
     listed: take scratch.files,
     held_by_outsiders: take found.held_by_outsiders,
     blind_spots: found.blind_spots + scratch.blind_spots,

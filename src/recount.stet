@@ -1,75 +1,117 @@
 // Makes sure of a job that seems to be over its maximum. A look takes time, so it can add up files
 // that the job held one after another. But a file that's as large again after all the others were
 // first measured was there together with them.
-import ./ledger { Inode, Listed }
+import system
+import unix { Metadata }
+import ./ledger { Inode, Sighting }
 import ./planner { JobId, Space }
 import ./search { Missing }
-import ./survey { OwnedFile, Reading, Survey }
-import ./volume { allocated }
+import ./survey { OwnedFile, Reading }
+import ./volume { Volume, allocated }
 
 // Files that are emptied and filled in turn can all be found full twice, so those that are changing
 // are measured this many times, in quick succession.
 const most_passes = 4
 
-fn readings_of_jobs_over(maximums: Map<JobId, Space>, found: Survey) -> List<Reading> {
+fn adds_to_total(seen: Sighting) -> Bool { seen.bytes > 0 and seen.is_chargeable() }
+
+// Returns none if neither its link nor its name leads to the file any more.
+fn file_now(reading: Reading, volume: Volume) -> Metadata? {
+  seen = reading.seen
+  if reading.link is some(link) {
+    held = volume.file_at(link) catch _ { none }  // A process that's exiting denies access.
+    if held?.inode == seen.inode { return held }
+    if seen.links == 0 { return none }
+  }
+
+  named = volume.file_at(system.any_path(seen.path))
+  if named?.inode == seen.inode { named } else { none }
+}
+
+// Takes over the readings of a finished survey.
+pub data Recount {
+  volume: Volume,
+  began: Moment,  // when the survey did
+  readings: List<Reading>,
+  maximums: Map<JobId, Space>,  // of the living jobs
+}
+
+fn Recount.jobs_over(self) -> Set<JobId> {
   var largest = Map<(JobId, Inode), Space>(), totals = Map<JobId, Space>()
-  for reading in found.readings {
-    seen = found.sightings[reading.sighting]
+  for reading in @readings {
+    seen = reading.seen
+    if not adds_to_total(seen) { continue }
     edit counted = largest.get_or_insert((seen.job, seen.inode), 0)
     totals.get_or_insert(seen.job, 0) += max(seen.bytes - counted, 0)
     counted = max(counted, seen.bytes)
   }
 
-  totals.retain((job, total) => maximums.get(job) is some(maximum) and total > maximum)
-  found.readings.filter(reading => totals.has(found.sightings[reading.sighting].job))
+  totals.retain((job, total) => @maximums.get(job) is some(maximum) and total > maximum)
+  Set.of(totals.keys())
 }
 
 // Lowers each file of the jobs that seem to be over to the least that it's measured at. Returns the
-// positions of the sightings whose files are no longer where they were.
-fn measure_again(edit found: Survey, maximums: Map<JobId, Space>) -> List<Int> {
-  var changing = readings_of_jobs_over(maximums, found), gone = List<Int>()
+// positions of the readings whose files are no longer where they were.
+fn Recount.measure_again(edit self) -> List<Int> {
+  over = @jobs_over()
+  var changing = List<Int>(), missing = List<Int>()
+  for at, reading in @readings {
+    if adds_to_total(reading.seen) and over.has(reading.seen.job) { changing.push(at) }
+  }
+
   for _ in 0..most_passes {
-    for reading in replace(edit changing, []) {
+    for at in replace(edit changing, []) {
+      edit reading = @readings[at]
+
       // One that can't be looked up, as when its path is too long, counts as it was measured.
-      file = (found.file_now(reading) catch _ { continue }) else {
-        gone.push(reading.sighting)
+      file = (file_now(reading, @volume) catch _ { continue }) else {
+        missing.push(at)
         continue
       }
 
-      edit bytes = found.sightings[reading.sighting].bytes
-      bytes = min(bytes, allocated(file))
-      if file.changed != reading.changed {
-        changing.push(Reading { ..reading, changed: file.changed })
-      }
+      reading.seen.bytes = min(reading.seen.bytes, allocated(file))
+      if file.changed != reading.changed { changing.push(at) }
+      reading.changed = file.changed
     }
   }
 
-  gone
+  missing
 }
 
-// `maximums` has those of the living jobs. A file that has gone is taken out of `listed` too, where
-// it would seem to be nobody's.
-pub fn confirm_excess(edit found: Survey, edit listed: List<Listed>, maximums: Map<JobId, Space>) {
-  var gone = measure_again(edit found, maximums)
+// Gives the readings at `positions` their files' new names. Returns whether it found any.
+fn Recount.search_for(edit self, positions: [Int]) -> Bool {
+  named = positions.map(at => OwnedFile.of(@readings[at].seen)).filter(file => file.links > 0)
+  missing = named.map(file => Missing { file, seen_by: @began })
+  new_paths = Map.of(search.find_nearby(@volume, missing), file => (file.inode, file.path))
+  for at in positions {
+    edit seen = @readings[at].seen
+    path = new_paths.get(seen.inode) else continue
+
+    // A file that has gone to another job's folder is now that job's.
+    seen.job = @volume.job_with_folder(path) else seen.job
+    seen.is_in_scratch = @volume.is_scratch(path)
+    seen.path = path
+  }
+
+  not new_paths.is_empty()
+}
+
+// `dropped` has the files that weren't found again, by the names that they were seen under.
+pub data Confirmed { sightings: List<Sighting> = [], dropped: Map<Text, Inode> = Map() }
+
+pub fn Recount.confirm(take self) -> Confirmed {
+  var missing = @measure_again()
 
   // A file that has only been moved still takes its room.
-  named = gone.map(at => OwnedFile.of(found.sightings[at])).filter(file => file.links > 0)
-  missing = named.map(file => Missing { file, seen_by: found.began })
-  new_paths = Map.of(search.find_nearby(found.volume, missing), file => (file.inode, file.path))
-  if not new_paths.is_empty() {
-    for at in gone {
-      if new_paths.get(found.sightings[at].inode) is some(path) { found.move_sighting(at, path) }
-    }
+  if @search_for(missing) { missing = @measure_again() }
 
-    gone = measure_again(edit found, maximums)
+  var confirmed = Confirmed {}
+  for _, at in reverse missing.sorted() {
+    seen = @readings.swap_remove(at).seen
+    confirmed.dropped[seen.path] = seen.inode
   }
 
-  var dropped = Map<Text, Inode>()
-  for _, at in reverse gone.sorted() {
-    seen = found.sightings.swap_remove(at)
-    dropped[seen.path] = seen.inode
-  }
-
-  found.readings.clear()  // Their positions no longer hold.
-  listed.retain(name => dropped.get(name.path) != name.inode)
+  confirmed.sightings.reserve(@readings.size)
+  for reading in take @readings { confirmed.sightings.push(take reading.seen) }
+  confirmed
 }

@@ -10,16 +10,15 @@ import ./volume { Volume, allocated }
 // A deleted file that a process outside the jobs has open.
 pub data KeptFile { link: Path, details: Metadata }
 
-// What it takes to measure a file again. `sighting` is a position among the survey's, `changed` is
-// when the file had last changed, and `link` is any in /proc through which it was measured.
-pub data Reading { sighting: Int, changed: FileTime, link: Path? }
+// A sighting, with what it takes to measure its file again. `changed` is when the file had last
+// changed, and `link` is any in /proc through which it was measured.
+pub data Reading { seen: Sighting, changed: FileTime, link: Path? }
 
 pub data Survey {
   volume: Volume,
   began: Moment,
   folders_walked: List<OwnedFile> = [],  // the jobs', those below them, and any that just left
-  sightings: List<Sighting> = [],
-  readings: List<Reading> = [],  // of those that can add to a job's total
+  readings: List<Reading> = [],
   held_by_outsiders: Set<Inode> = Set(),
   kept_by_outsiders: Map<Inode, KeptFile> = Map(),
   blind_spots: List<Text> = [],
@@ -44,30 +43,7 @@ pub fn Survey.record(
     is_in_scratch: @volume.is_scratch(path),
   }
 
-  if seen.bytes > 0 and seen.is_chargeable() {
-    @readings.push(Reading { sighting: @sightings.size, changed: file.changed, link })
-  }
-
-  @sightings.push(seen)
-}
-
-// Returns none if neither its link nor its name leads to the file any more.
-pub fn Survey.file_now(self, reading: Reading) -> Metadata? {
-  seen = @sightings[reading.sighting]
-  if reading.link is some(link) {
-    held = @volume.file_at(link) catch _ { none }  // A process that's exiting denies access.
-    if held?.inode == seen.inode { return held }
-    if seen.links == 0 { return none }
-  }
-
-  named = @volume.file_at(system.any_path(seen.path))
-  if named?.inode == seen.inode { named } else { none }
-}
-
-// A file that has gone to another job's folder is now that job's.
-pub fn Survey.move_sighting(edit self, at: Int, path: Str) {
-  job = @volume.job_with_folder(path) else @sightings[at].job
-  @sightings[at] = Sighting { ..@sightings[at], job, path, is_in_scratch: @volume.is_scratch(path) }
+  @readings.push(Reading { seen, changed: file.changed, link })
 }
 
 pub fn Survey.add_tree(edit self, job: JobId, tie: Tie, top: Str) {
@@ -96,15 +72,16 @@ pub fn OwnedFile.of(seen: Sighting) -> OwnedFile {
 }
 
 pub fn Survey.named_files(self, tie: Tie) -> List<OwnedFile> {
-  @sightings.filter_map(seen => if seen.tie == tie and seen.links > 0 {
-    OwnedFile.of(seen)
+  @readings.filter_map(each => if each.seen.tie == tie and each.seen.links > 0 {
+    OwnedFile.of(each.seen)
   } else {
     none
   })
 }
 
 pub fn Survey.deleted_files(self) -> List<OwnedFile> {
-  @sightings.filter(seen => seen.tie == :writes and seen.links == 0).map(OwnedFile.of)
+  deleted = @readings.filter(each => each.seen.tie == :writes and each.seen.links == 0)
+  deleted.map(each => OwnedFile.of(each.seen))
 }
 
 pub fn Survey.has_lost_name(self, owned: OwnedFile) -> Bool {

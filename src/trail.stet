@@ -135,7 +135,8 @@ fn Doubts.include(self, path: Str) -> Bool {
 fn Trail.gone_files(self, found: Survey, doubts: Doubts) -> Map<OwnedFile, Moment> {
   var gone = Map<OwnedFile, Moment>()
   now = Clock.now()
-  for seen in found.sightings {
+  for reading in found.readings {
+    seen = reading.seen
     if not seen.is_chargeable() or seen.links == 0 or not doubts.include(seen.path) { continue }
     file = OwnedFile.of(seen)
     if found.has_lost_name(file) { gone[file] = now }
@@ -164,7 +165,8 @@ fn Trail.gone_files(self, found: Survey, doubts: Doubts) -> Map<OwnedFile, Momen
 // Leaves out the files that this look has found under other names.
 fn still_missing(gone: Map<OwnedFile, Moment>, found: Survey) -> List<Missing> {
   if gone.is_empty() { return [] }
-  var placed = Set.of(found.sightings.filter_map(seen => {
+  var placed = Set.of(found.readings.filter_map(reading => {
+    seen = reading.seen
     if seen.is_chargeable() and not gone.has(OwnedFile.of(seen)) { seen.inode } else { none }
   }))
 
