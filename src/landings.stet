@@ -2,14 +2,14 @@
 // that's a subfolder which is too new to be watched, so this goes by the times that the disk keeps.
 import file_details
 import system
+import ./belongings { Belonging }
 import ./moves { Departure }
 import ./places { parent_of }
 import ./planner { JobId }
-import ./survey { OwnedFile }
 
 // Making a file stamps its folder with the same time. So one that has changed since the last of its
 // files was made wasn't just filled with new ones.
-fn shows_a_move(folder: Str, files: [OwnedFile]) -> Bool {
+fn shows_a_move(folder: Str, files: [Belonging]) -> Bool {
   details = file_details.metadata(system.any_path(folder), false) catch _ { none }
   changed = details?.modified.to_nanos() else return false
   files.all(file => file.birth() is some(birth) and birth < changed)
@@ -19,7 +19,7 @@ fn shows_a_move(folder: Str, files: [OwnedFile]) -> Bool {
 // that were first seen just now, in the jobs' unwatched subfolders.
 pub fn unaccounted(
   departures: [Departure],
-  newcomers: [OwnedFile],
+  newcomers: [Belonging],
   appeared: Map<Text, Int>,
 ) -> List<Departure> {
   // For each job and kind, the earliest event at which each can have landed, latest first.
@@ -29,7 +29,7 @@ pub fn unaccounted(
     if not shows_a_move(folder, files) { continue }
     since = places.enclosing(folder, new_names).map(name => appeared[name]) else 0
     for file in files {
-      landings.get_or_insert((file.job, file.is_folder), []).push(since)
+      landings.get_or_insert((file.job, file.is_folder()), []).push(since)
     }
   }
 

@@ -3,10 +3,11 @@
 // first measured was there together with them.
 import system
 import unix { Metadata }
+import ./belongings { Belonging }
 import ./ledger { Inode, Sighting }
 import ./planner { JobId, Space }
 import ./search { Missing }
-import ./survey { OwnedFile, Reading }
+import ./survey { Reading }
 import ./volume { Volume, allocated }
 
 // Files that are emptied and filled in turn can all be found full twice, so those that are changing
@@ -80,8 +81,8 @@ fn Recount.measure_again(edit self) -> List<Int> {
 
 // Gives the readings at `positions` their files' new names. Returns whether it found any.
 fn Recount.search_for(edit self, positions: [Int]) -> Bool {
-  named = positions.map(at => OwnedFile.of(@readings[at].seen)).filter(file => file.links > 0)
-  missing = named.map(file => Missing { file, seen_by: @began })
+  named = positions.map(at => @readings[at].seen).filter(seen => seen.links > 0)
+  missing = named.map(seen => Missing { belonging: Belonging.of(seen), seen_by: @began })
   new_paths = Map.of(search.find_nearby(@volume, missing), file => (file.inode, file.path))
   for at in positions {
     edit seen = @readings[at].seen

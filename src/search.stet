@@ -2,16 +2,30 @@
 // file open to follow it would keep its blocks from coming free once it's deleted.
 import file_trees { WalkAction, WalkEntry }
 import system
+import unix { Metadata }
+import ./belongings { Belonging }
+import ./births
 import ./ledger { Inode }
 import ./places { child_of, parent_of }
-import ./survey { OwnedFile }
 import ./volume { Volume }
 
 // How many names a search reads besides those that it's after, which takes a fraction of a second.
 const most_names = 50_000
 
-// `seen_by` is a time by which the file was known to exist.
-pub data Missing { file: OwnedFile, seen_by: Moment }
+// A belonging whose name no longer leads to it. `seen_by` is a time by which it was known to exist.
+pub data Missing { belonging: Belonging, seen_by: Moment }
+
+// Returns it under its new name, unless what has its inode at `path` is something else.
+fn Missing.recognized_at(self, path: Str, details: Metadata) -> Belonging? {
+  is_alike = match @belonging.kind {
+    // A file that has fewer names than before wasn't renamed. The job removed its link to it.
+    :file(links) => details.kind is :file and details.links >= links
+    :folder => details.kind is :folder
+  }
+
+  moved = Belonging { ..@belonging, path }
+  if is_alike and not births.is_known_to_be_after(moved.birth(), @seen_by) { moved } else { none }
+}
 
 type Search {
   volume: Volume,
@@ -19,7 +33,7 @@ type Search {
   names_left: Int,
   queue: Deque<Text> = Deque(),
   queued: Set<Text> = Set(),
-  found: List<OwnedFile> = [],
+  found: List<Belonging> = [],
 }
 
 fn Search.enqueue(edit self, folder: Str) {
@@ -49,17 +63,8 @@ fn Search.visit(edit self, folder: Str, entry: WalkEntry) -> WalkAction {
   path = child_of(folder, system.decode_file_name(entry.name))
   if details.kind is :folder { @enqueue(path) }
   if details.kind is not :file | :folder { return :skip }
-  Missing { file, seen_by } = @missing.get(details.inode) else return :skip
-
-  // A file that has fewer names than before wasn't renamed. The job removed its link to it.
-  moved = OwnedFile { ..file, path }
-  if (details.kind is :folder) == file.is_folder
-      and details.links >= file.links
-      and not survey.is_known_to_be_newer(moved.birth(), seen_by) {
-    @found.push(moved)
-  }
-
-  _ = @missing.swap_remove(details.inode)
+  missing = @missing.swap_remove(details.inode) else return :skip
+  if missing.recognized_at(path, details) is some(moved) { @found.push(moved) }
   :skip
 }
 
@@ -69,15 +74,15 @@ pub fn find_nearby(
   volume: Volume,
   missing: [Missing],
   name_limit: Int = most_names,
-) -> List<OwnedFile> {
+) -> List<Belonging> {
   var search = Search {
     volume,
-    missing: Map.of(missing, each => (each.file.inode, each)),
+    missing: Map.of(missing, each => (each.belonging.inode, each)),
     names_left: name_limit + missing.size,
   }
 
   for each in missing {
-    if parent_of(each.file.path) is some(folder) { search.enqueue(folder) }
+    if parent_of(each.belonging.path) is some(folder) { search.enqueue(folder) }
   }
 
   while not search.is_over() {

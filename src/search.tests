@@ -12,8 +12,8 @@ with Fs, Disk, FileInfo = disk_with(["/s/job/a", "/s/job/b", "/s/done/c", "/far/
 // Says where a search finds the file at `path`, if it was last seen in /s/job.
 fn found_at(path: Str, name_limit: Int, links: Int = 1, scratch: Str = "/s") -> List<Text> {
   details = file_details.metadata(system.any_path(path), true) else panic("it's on the disk")
-  file = OwnedFile { job: 0, inode: details.inode, links, path: "/s/job/tmp" }
-  missing = Missing { file, seen_by: Clock.now() }
+  belonging = Belonging { job: 0, inode: details.inode, path: "/s/job/tmp", kind: :file(links) }
+  missing = Missing { belonging, seen_by: Clock.now() }
   find_nearby(Volume { scratch, device: details.device }, [missing], name_limit)
     .map(each => each.path)
 }

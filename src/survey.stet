@@ -2,7 +2,9 @@
 import file_details
 import io
 import system { FileTime }
-import unix { FileInfo, Metadata }
+import unix { Metadata }
+import ./belongings { Belonging }
+import ./births
 import ./ledger { Inode, Sighting, Tie }
 import ./planner { JobId }
 import ./volume { Volume, allocated }
@@ -17,12 +19,12 @@ pub data Reading { seen: Sighting, changed: FileTime, link: Path? }
 pub data Survey {
   volume: Volume,
   began: Moment,
-  folders_walked: List<OwnedFile> = [],  // the jobs', those below them, and any that just left
+  folders_walked: List<Belonging> = [],  // the jobs', those below them, and any that just left
   readings: List<Reading> = [],
   held_by_outsiders: Set<Inode> = Set(),
   kept_by_outsiders: Map<Inode, KeptFile> = Map(),
   blind_spots: List<Text> = [],
-  unreachable: List<OwnedFile> = [],  // written files that couldn't be looked up this time
+  unreachable: List<Belonging> = [],  // written files that couldn't be looked up this time
 }
 
 pub fn Survey.record(
@@ -51,7 +53,7 @@ pub fn Survey.add_tree(edit self, job: JobId, tie: Tie, top: Str) {
   blind_spots = walked.walk(top, (path, details) => {
     if details.kind is :file { @record(job, tie, path, details) }
     if details.kind is :folder {
-      @folders_walked.push(OwnedFile { job, inode: details.inode, links: 0, path, is_folder: true })
+      @folders_walked.push(Belonging { job, inode: details.inode, path, kind: :folder })
     }
 
     :enter
@@ -64,37 +66,17 @@ pub fn Survey.add_blind_spot(edit self, failure: io.Error) {
   if failure.reason != :missing { @blind_spots.push(failure.unquoted()) }
 }
 
-// A job's file or folder, as it was at some look. A folder's links aren't counted.
-pub data OwnedFile { job: JobId, inode: Inode, links: Int, path: Text, is_folder: Bool = false }
-
-pub fn OwnedFile.of(seen: Sighting) -> OwnedFile {
-  OwnedFile { job: seen.job, inode: seen.inode, links: seen.links, path: seen.path }
-}
-
-pub fn Survey.named_files(self, tie: Tie) -> List<OwnedFile> {
+pub fn Survey.named_files(self, tie: Tie) -> List<Belonging> {
   @readings.filter_map(each => if each.seen.tie == tie and each.seen.links > 0 {
-    OwnedFile.of(each.seen)
+    Belonging.of(each.seen)
   } else {
     none
   })
 }
 
-pub fn Survey.deleted_files(self) -> List<OwnedFile> {
+pub fn Survey.deleted_files(self) -> List<Belonging> {
   deleted = @readings.filter(each => each.seen.tie == :writes and each.seen.links == 0)
-  deleted.map(each => OwnedFile.of(each.seen))
-}
-
-pub fn Survey.has_lost_name(self, owned: OwnedFile) -> Bool {
-  path = system.any_path(owned.path)
-  found = (if owned.is_folder {
-    file_details.metadata(path, false)
-  } else {
-    @volume.file_at(path)
-  }) catch _ {
-    return false
-  }
-
-  found?.inode != owned.inode
+  deleted.map(each => Belonging.of(each.seen))
 }
 
 pub fn Survey.add_named_file(edit self, job: JobId, path: Str) {
@@ -103,7 +85,7 @@ pub fn Survey.add_named_file(edit self, job: JobId, path: Str) {
   if found is some(file) and @volume.holds(file) { @record(job, :writes, path, file) }
 }
 
-pub fn Survey.add_written_file(edit self, written: OwnedFile) {
+pub fn Survey.add_written_file(edit self, written: Belonging) {
   found = @volume.file_at(system.any_path(written.path)) catch e {
     @unreachable.push(written)
     return @add_blind_spot(e)
@@ -114,34 +96,12 @@ pub fn Survey.add_written_file(edit self, written: OwnedFile) {
   }
 }
 
-// In nanoseconds. Not every file system says when a file was made.
-fn birth_of(handle: system.OpenFile) -> Int? {
-  :ok(identity) = FileInfo.id_of(handle) else return none
-  identity.created
-}
-
-// That of whatever has its name now.
-pub fn OwnedFile.birth(self) -> Int? {
-  path = system.any_path(@path)
-  if @is_folder {
-    return birth_of(io.Folder.open_to_read(path).handle) catch _ { none }
-  }
-
-  birth_of(io.open(path).handle) catch _ { none }
-}
-
-// A deleted file's inode is soon given to another.
-pub fn is_known_to_be_newer(birth: Int?, time: Moment) -> Bool {
-  birth is some(nanos) and nanos / 1000 > time.micros()
-}
-
 // Counts those of the jobs' files, as they were at the look that began at `time`, that have been
 // deleted and that an outsider keeps from coming free.
-pub fn Survey.add_kept_files(edit self, earlier: [OwnedFile], time: Moment) {
+pub fn Survey.add_kept_files(edit self, earlier: [Belonging], time: Moment) {
   for owned in earlier {
     kept = @kept_by_outsiders.get(owned.inode) else continue
-    birth = birth_of(io.open(kept.link).handle) catch _ { none }
-    if not is_known_to_be_newer(birth, time) {
+    if not births.is_known_to_be_after(births.of_file(kept.link), time) {
       @record(owned.job, :writes, owned.path, kept.details, kept.link)
     }
   }

@@ -1,11 +1,12 @@
 // Keeps a job's files its own from one look to the next, when they're closed, renamed or deleted.
+import ./belongings { Belonging }
 import ./landings
 import ./lookout { Lookout }
 import ./moves { Departure, Event, Outcome }
 import ./places { parent_of }
 import ./planner { JobId }
 import ./search { Missing }
-import ./survey { OwnedFile, Survey }
+import ./survey { Survey }
 
 // A file can be moved again while it's being searched for.
 const most_searches = 3
@@ -21,10 +22,10 @@ fn Losses.describe(self) -> Text {
 
 pub type Trail {
   lookout: Lookout,
-  owned: List<OwnedFile> = [],        // the named files that the jobs had at the last look
-  written: List<OwnedFile> = [],      // those of them that have to be looked up by name
-  deleted: List<OwnedFile> = [],      // the deleted files that they had written
-  folders: List<OwnedFile> = [],      // and the folders that they had
+  owned: List<Belonging> = [],        // the named files that the jobs had at the last look
+  written: List<Belonging> = [],      // those of them that have to be looked up by name
+  deleted: List<Belonging> = [],      // the deleted files that they had written
+  folders: List<Belonging> = [],      // and the folders that they had
   arrived: Map<Text, JobId> = Map(),  // the names that the last news said their files had gone to
   last_look_began: Moment = Moment.epoch(),
   last_look_ended: Moment = Moment.epoch(),
@@ -39,7 +40,7 @@ pub fn Trail.recall(self, edit found: Survey) {
   for file in @written { found.add_written_file(file) }
 }
 
-fn Trail.watch_folders_of(edit self, files: [OwnedFile]) {
+fn Trail.watch_folders_of(edit self, files: [Belonging]) {
   for file in files {
     if parent_of(file.path) is some(folder) { @lookout.add(folder) }
   }
@@ -51,7 +52,7 @@ fn Trail.watch_all(edit self, found: Survey) {
 }
 
 // The jobs' files whose names come up in a move, by name.
-fn Trail.files_named_in(self, events: [Event], found: Survey) -> Map<Text, OwnedFile> {
+fn Trail.files_named_in(self, events: [Event], found: Survey) -> Map<Text, Belonging> {
   var names = Set<Text>()
   for event in events {
     if event is :moved(move) { names.extend([move.from, move.to else move.from]) }
@@ -63,7 +64,7 @@ fn Trail.files_named_in(self, events: [Event], found: Survey) -> Map<Text, Owned
 }
 
 // A file may have moved on before the last look could find it under its new name.
-fn Trail.owners(self, events: [Event], known: Map<Text, OwnedFile>) -> Map<Text, JobId> {
+fn Trail.owners(self, events: [Event], known: Map<Text, Belonging>) -> Map<Text, JobId> {
   var owners = copy @arrived
   for event in events {
     if event is :made(name) { _ = owners.swap_remove(name) }
@@ -82,9 +83,9 @@ fn is_a_jobs_own_folder(path: Str, found: Survey) -> Bool {
 fn add_renamed(
   edit found: Survey,
   outcome: Outcome,
-  known: Map<Text, OwnedFile>,
-) -> List<OwnedFile> {
-  var renamed = List<OwnedFile>()
+  known: Map<Text, Belonging>,
+) -> List<Belonging> {
+  var renamed = List<Belonging>()
   for path, traveler in outcome.arrivals {
     job = traveler.job else continue
     if is_a_jobs_own_folder(traveler.first, found) and not traveler.is_new { continue }
@@ -96,23 +97,23 @@ fn add_renamed(
       }
     }
 
-    if known.get(traveler.first) is some(file) { renamed.push(OwnedFile { ..file, path }) }
+    if known.get(traveler.first) is some(file) { renamed.push(Belonging { ..file, path }) }
   }
 
   renamed
 }
 
 // Adds what a search has found. All that's in a folder is its job's.
-fn add_recovered(edit found: Survey, recovered: [OwnedFile], missing: [Missing]) {
-  files = recovered.filter(each => not each.is_folder)
+fn add_recovered(edit found: Survey, recovered: [Belonging], missing: [Missing]) {
+  files = recovered.filter(each => not each.is_folder())
   for file in files { found.add_written_file(file) }
 
   // A job's own folder stops being its own when it's renamed, unless its files go with it.
-  own = missing.filter(each => is_a_jobs_own_folder(each.file.path, found))
+  own = missing.filter(each => is_a_jobs_own_folder(each.belonging.path, found))
   var walked = Set<Text>()
   for folder in recovered {
-    if not folder.is_folder or places.enclosing(folder.path, walked) is not none { continue }
-    if own.any(each => each.file.inode == folder.inode)
+    if not folder.is_folder() or places.enclosing(folder.path, walked) is not none { continue }
+    if own.any(each => each.belonging.inode == folder.inode)
         and not files.any(file => places.is_within(file.path, folder.path)) {
       continue
     }
@@ -132,42 +133,46 @@ fn Doubts.include(self, path: Str) -> Bool {
 }
 
 // Returns the files that have lost their names, each with a time by which it was known to exist.
-fn Trail.gone_files(self, found: Survey, doubts: Doubts) -> Map<OwnedFile, Moment> {
-  var gone = Map<OwnedFile, Moment>()
+fn Trail.gone_files(self, found: Survey, doubts: Doubts) -> Map<Belonging, Moment> {
+  var gone = Map<Belonging, Moment>()
   now = Clock.now()
   for reading in found.readings {
     seen = reading.seen
     if not seen.is_chargeable() or seen.links == 0 or not doubts.include(seen.path) { continue }
-    file = OwnedFile.of(seen)
-    if found.has_lost_name(file) { gone[file] = now }
+    file = Belonging.of(seen)
+    if file.has_lost_name(found.volume) { gone[file] = now }
   }
 
   // A folder is only searched for if it's known to have moved, since it gives its job every file.
   for (folders, seen_by) in [(found.folders_walked[..], now), (@folders[..], @last_look_ended)] {
     for folder in folders {
-      if doubts.departure_of(folder.path) is not none and found.has_lost_name(folder) {
+      if doubts.departure_of(folder.path) is not none and folder.has_lost_name(found.volume) {
         gone[folder] = seen_by
       }
     }
   }
 
   for file in @owned {
-    if doubts.include(file.path) and found.has_lost_name(file) { gone[file] = @last_look_ended }
+    if doubts.include(file.path) and file.has_lost_name(found.volume) {
+      gone[file] = @last_look_ended
+    }
   }
 
   for stray in @strays {
-    if found.has_lost_name(stray.missing.file) { gone[stray.missing.file] = stray.missing.seen_by }
+    if stray.missing.belonging.has_lost_name(found.volume) {
+      gone[stray.missing.belonging] = stray.missing.seen_by
+    }
   }
 
   gone
 }
 
 // Leaves out the files that this look has found under other names.
-fn still_missing(gone: Map<OwnedFile, Moment>, found: Survey) -> List<Missing> {
+fn still_missing(gone: Map<Belonging, Moment>, found: Survey) -> List<Missing> {
   if gone.is_empty() { return [] }
   var placed = Set.of(found.readings.filter_map(reading => {
     seen = reading.seen
-    if seen.is_chargeable() and not gone.has(OwnedFile.of(seen)) { seen.inode } else { none }
+    if seen.is_chargeable() and not gone.has(Belonging.of(seen)) { seen.inode } else { none }
   }))
 
   for folder in found.folders_walked {
@@ -177,20 +182,23 @@ fn still_missing(gone: Map<OwnedFile, Moment>, found: Survey) -> List<Missing> {
   gone.filter_map((file, seen_by) => if placed.has(file.inode) {
     none
   } else {
-    Missing { file, seen_by }
+    Missing { belonging: file, seen_by }
   })
 }
 
 // Keeps each file that left, as far as the kernel said, and that the search didn't find.
 fn Trail.note_strays(edit self, unfound: [Missing], doubts: Doubts) {
-  earlier = Map.of(replace(edit @strays, []), stray => (stray.missing.file, stray.searches))
+  earlier = Map.of(replace(edit @strays, []), stray => (stray.missing.belonging, stray.searches))
   for missing in unfound {
-    if not earlier.has(missing.file) and doubts.departure_of(missing.file.path) is none { continue }
-    searches = (earlier.get(missing.file) else 0) + 1
+    if not earlier.has(missing.belonging) and doubts.departure_of(missing.belonging.path) is none {
+      continue
+    }
+
+    searches = (earlier.get(missing.belonging) else 0) + 1
     if searches < most_searches {
       @strays.push(Stray { missing, searches })
     } else {
-      note_loss(edit @losses, missing.file.job, missing.file.path)
+      note_loss(edit @losses, missing.belonging.job, missing.belonging.path)
     }
   }
 }
@@ -199,7 +207,7 @@ fn Trail.note_strays(edit self, unfound: [Missing], doubts: Doubts) {
 fn Trail.unseen_departures(
   self,
   outcome: Outcome,
-  gone: Map<OwnedFile, Moment>,
+  gone: Map<Belonging, Moment>,
 ) -> List<Departure> {
   if outcome.departures.is_empty() { return [] }
 
@@ -218,7 +226,7 @@ fn Trail.unseen_departures(
 }
 
 // What this look is the first to see, in the jobs' subfolders that weren't watched.
-fn Trail.newcomers(self, found: Survey, gone: [OwnedFile], doubts: Doubts) -> List<OwnedFile> {
+fn Trail.newcomers(self, found: Survey, gone: [Belonging], doubts: Doubts) -> List<Belonging> {
   familiar = Set.of((@owned + @folders).filter(file => doubts.include(file.path)))
   moved = Set.of(gone.map(file => file.inode))
   unwatched = Set.of(found.folders_walked.filter_map(folder => {
@@ -237,7 +245,7 @@ fn Trail.note_unseen_losses(
   edit self,
   found: Survey,
   outcome: Outcome,
-  gone: Map<OwnedFile, Moment>,
+  gone: Map<Belonging, Moment>,
   doubts: Doubts,
 ) {
   unseen = @unseen_departures(outcome, gone)
@@ -256,7 +264,7 @@ fn note_loss(edit losses: Map<JobId, Losses>, job: JobId, path: Str) {
 fn Trail.describe_losses(self) -> List<Text> {
   var losses = copy @losses
   for stray in @strays {
-    note_loss(edit losses, stray.missing.file.job, stray.missing.file.path)
+    note_loss(edit losses, stray.missing.belonging.job, stray.missing.belonging.path)
   }
 
   losses.values().map(each => each.describe())
