@@ -1,8 +1,8 @@
 // Keeps a job's files its own from one look to the next, when they're closed, renamed or deleted.
 import ./belongings { Belonging }
-import ./landings
-import ./lookout { Lookout }
-import ./moves { Departure, Event, Outcome }
+import ./trail/landings
+import ./trail/lookout { Lookout }
+import ./trail/moves { Departure, Event, Outcome }
 import ./places { parent_of }
 import ./planner { JobId }
 import ./search { Missing }

@@ -1,6 +1,6 @@
 // Works out from a series of renames what has become of each file and folder, and whose it is.
-import ./places { is_within }
-import ./planner { JobId }
+import ../places { is_within }
+import ../planner { JobId }
 
 // `to` is none if the new name is in a folder that isn't watched.
 pub data Move { from: Text, to: Text?, is_folder: Bool = false }

@@ -3,7 +3,7 @@ import system
 import tasks
 import unix { Change, Watch }
 import ./moves { Event, Move }
-import ./places { child_of, enclosing, parent_of }
+import ../places { child_of, enclosing, parent_of }
 
 // Watches are shared with the user's other programs, and some systems allow only 8,192.
 const most_folders = 4096

@@ -2,10 +2,10 @@
 // that's a subfolder which is too new to be watched, so this goes by the times that the disk keeps.
 import file_details
 import system
-import ./belongings { Belonging }
+import ../belongings { Belonging }
 import ./moves { Departure }
-import ./places { parent_of }
-import ./planner { JobId }
+import ../places { parent_of }
+import ../planner { JobId }
 
 // Making a file stamps its folder with the same time. So one that has changed since the last of its
 // files was made wasn't just filled with new ones.
