@@ -4,7 +4,6 @@ import io
 import system { FileTime }
 import unix { Metadata }
 import ./belongings { Belonging }
-import ./births
 import ./ledger { Inode, Sighting, Tie }
 import ./planner { JobId }
 import ./volume { Volume, allocated }
@@ -74,35 +73,8 @@ pub fn Survey.named_files(self, tie: Tie) -> List<Belonging> {
   })
 }
 
-pub fn Survey.deleted_files(self) -> List<Belonging> {
-  deleted = @readings.filter(each => each.seen.tie == :writes and each.seen.links == 0)
-  deleted.map(each => Belonging.of(each.seen))
-}
-
 pub fn Survey.add_named_file(edit self, job: JobId, path: Str) {
   // The name is new, so it may be a link to somebody else's file.
   found = file_details.metadata(system.any_path(path), false) catch e { return @add_blind_spot(e) }
   if found is some(file) and @volume.holds(file) { @record(job, :writes, path, file) }
-}
-
-pub fn Survey.add_written_file(edit self, written: Belonging) {
-  found = @volume.file_at(system.any_path(written.path)) catch e {
-    @unreachable.push(written)
-    return @add_blind_spot(e)
-  }
-
-  if found is some(file) and file.inode == written.inode {
-    @record(written.job, :writes, written.path, file)
-  }
-}
-
-// Counts those of the jobs' files, as they were at the look that began at `time`, that have been
-// deleted and that an outsider keeps from coming free.
-pub fn Survey.add_kept_files(edit self, earlier: [Belonging], time: Moment) {
-  for owned in earlier {
-    kept = @kept_by_outsiders.get(owned.inode) else continue
-    if not births.is_known_to_be_after(births.of_file(kept.link), time) {
-      @record(owned.job, :writes, owned.path, kept.details, kept.link)
-    }
-  }
 }

@@ -2,6 +2,7 @@
 import ./belongings { Belonging }
 import ./trail/landings
 import ./trail/lookout { Lookout }
+import ./trail/memory { Memory }
 import ./trail/moves { Departure, Event, Outcome }
 import ./places { parent_of }
 import ./planner { JobId }
@@ -22,13 +23,7 @@ fn Losses.describe(self) -> Text {
 
 pub type Trail {
   lookout: Lookout,
-  owned: List<Belonging> = [],        // the named files that the jobs had at the last look
-  written: List<Belonging> = [],      // those of them that have to be looked up by name
-  deleted: List<Belonging> = [],      // the deleted files that they had written
-  folders: List<Belonging> = [],      // and the folders that they had
-  arrived: Map<Text, JobId> = Map(),  // the names that the last news said their files had gone to
-  last_look_began: Moment = Moment.epoch(),
-  last_look_ended: Moment = Moment.epoch(),
+  last_look: Memory = Memory.new(),
   strays: List<Stray> = [],  // files that left, and that the next look searches for again
   losses: Map<JobId, Losses> = Map(),
 }
@@ -36,9 +31,7 @@ pub type Trail {
 pub fn Trail.new() -> Trail { Trail { lookout: Lookout.new() } }
 
 // This comes before any other file is measured.
-pub fn Trail.recall(self, edit found: Survey) {
-  for file in @written { found.add_written_file(file) }
-}
+pub fn Trail.recall(self, edit found: Survey) { @last_look.add_written_files(edit found) }
 
 fn Trail.watch_folders_of(edit self, files: [Belonging]) {
   for file in files {
@@ -59,13 +52,14 @@ fn Trail.files_named_in(self, events: [Event], found: Survey) -> Map<Text, Belon
   }
 
   if names.is_empty() { return Map() }
-  candidates = @owned.filter(file => names.has(file.path)) + found.named_files(:writes)
+  candidates = @last_look.named_where(file => not file.is_folder() and names.has(file.path))
+    + found.named_files(:writes)
   Map.of(candidates, file => (file.path, file))
 }
 
 // A file may have moved on before the last look could find it under its new name.
 fn Trail.owners(self, events: [Event], known: Map<Text, Belonging>) -> Map<Text, JobId> {
-  var owners = copy @arrived
+  var owners = copy @last_look.arrivals
   for event in events {
     if event is :made(name) { _ = owners.swap_remove(name) }
   }
@@ -106,7 +100,7 @@ fn add_renamed(
 // Adds what a search has found. All that's in a folder is its job's.
 fn add_recovered(edit found: Survey, recovered: [Belonging], missing: [Missing]) {
   files = recovered.filter(each => not each.is_folder())
-  for file in files { found.add_written_file(file) }
+  for file in files { memory.add_by_name(edit found, file) }
 
   // A job's own folder stops being its own when it's renamed, unless its files go with it.
   own = missing.filter(each => is_a_jobs_own_folder(each.belonging.path, found))
@@ -132,6 +126,16 @@ fn Doubts.include(self, path: Str) -> Bool {
   not @covered.has(parent_of(path) else "") or @departure_of(path) is not none
 }
 
+// A folder is only searched for if it's known to have moved, since it gives its job every file.
+fn Doubts.is_gone(self, belonging: Belonging, found: Survey) -> Bool {
+  may_have_moved = match belonging.kind {
+    :file(_) => @include(belonging.path)
+    :folder => @departure_of(belonging.path) is not none
+  }
+
+  may_have_moved and belonging.has_lost_name(found.volume)
+}
+
 // Returns the files that have lost their names, each with a time by which it was known to exist.
 fn Trail.gone_files(self, found: Survey, doubts: Doubts) -> Map<Belonging, Moment> {
   var gone = Map<Belonging, Moment>()
@@ -143,19 +147,12 @@ fn Trail.gone_files(self, found: Survey, doubts: Doubts) -> Map<Belonging, Momen
     if file.has_lost_name(found.volume) { gone[file] = now }
   }
 
-  // A folder is only searched for if it's known to have moved, since it gives its job every file.
-  for (folders, seen_by) in [(found.folders_walked[..], now), (@folders[..], @last_look_ended)] {
-    for folder in folders {
-      if doubts.departure_of(folder.path) is not none and folder.has_lost_name(found.volume) {
-        gone[folder] = seen_by
-      }
-    }
+  for folder in found.folders_walked {
+    if doubts.is_gone(folder, found) { gone[folder] = now }
   }
 
-  for file in @owned {
-    if doubts.include(file.path) and file.has_lost_name(found.volume) {
-      gone[file] = @last_look_ended
-    }
+  for each in @last_look.named_where(one => doubts.is_gone(one, found)) {
+    gone[each] = @last_look.ended
   }
 
   for stray in @strays {
@@ -212,8 +209,8 @@ fn Trail.unseen_departures(
   if outcome.departures.is_empty() { return [] }
 
   // Each name that something was seen under, and whether that was only at this look.
-  var seen = Set.of(gone.map((file, seen_by) => (file.path, seen_by > @last_look_ended)))
-  seen.extend(@written.map(file => (file.path, false)))
+  var seen = Set.of(gone.map((file, seen_by) => (file.path, seen_by > @last_look.ended)))
+  seen.extend(@last_look.written_paths().map(path => (path, false)))
 
   var unseen = List<Departure>()
   for departure in outcome.departures {
@@ -227,7 +224,7 @@ fn Trail.unseen_departures(
 
 // What this look is the first to see, in the jobs' subfolders that weren't watched.
 fn Trail.newcomers(self, found: Survey, gone: [Belonging], doubts: Doubts) -> List<Belonging> {
-  familiar = Set.of((@owned + @folders).filter(file => doubts.include(file.path)))
+  familiar = Set.of(@last_look.named_where(file => doubts.include(file.path)))
   moved = Set.of(gone.map(file => file.inode))
   unwatched = Set.of(found.folders_walked.filter_map(folder => {
     was_watched = doubts.covered.has(folder.path) or moved.has(folder.inode)
@@ -272,8 +269,7 @@ fn Trail.describe_losses(self) -> List<Text> {
 
 // This comes last, and adds the files that have been renamed, or that an outsider has kept.
 pub fn Trail.follow(edit self, edit found: Survey) {
-  found.add_kept_files(@owned, @last_look_began)
-  found.add_kept_files(@deleted, @last_look_began)
+  @last_look.add_kept_files(edit found)
   @watch_all(found)
   news = @lookout.take_news()
   known = @files_named_in(news.events, found)
@@ -291,11 +287,6 @@ pub fn Trail.follow(edit self, edit found: Survey) {
   @note_unseen_losses(found, outcome, gone, doubts)
   found.blind_spots.append(@describe_losses())
 
-  @written = Set.of(found.named_files(:writes) + found.unreachable).keys()
-  @owned = found.named_files(:in_folder) + renamed + @written
-  @deleted = Set.of(found.deleted_files()).keys()
-  @folders = found.folders_walked
-  @arrived = Map.of_pairs(outcome.arrivals.filter_map((name, each) => (name, try each.job)))
-  @last_look_began = found.began
-  @last_look_ended = Clock.now()
+  arrivals = Map.of_pairs(outcome.arrivals.filter_map((name, each) => (name, try each.job)))
+  @last_look = Memory.of(found, renamed, arrivals)
 }
