@@ -13,7 +13,7 @@ import ./volume { Volume }
 const most_names = 50_000
 
 // A belonging whose name no longer leads to it. `seen_by` is a time by which it was known to exist.
-pub data Missing { belonging: Belonging, seen_by: Moment }
+pub data Missing { belonging: Belonging, seen_by: Moment, failed_searches: Int = 0 }
 
 // Returns it under its new name, unless what has its inode at `path` is something else.
 fn Missing.recognized_at(self, path: Str, details: Metadata) -> Belonging? {

@@ -1,5 +1,4 @@
-// Finds the files that the jobs have on the watched file system. It never keeps one of them open.
-import file_details
+// What one look has found of the jobs' files so far. It never keeps one of them open.
 import io
 import system { FileTime }
 import unix { Metadata }
@@ -71,10 +70,4 @@ pub fn Survey.named_files(self, tie: Tie) -> List<Belonging> {
   } else {
     none
   })
-}
-
-pub fn Survey.add_named_file(edit self, job: JobId, path: Str) {
-  // The name is new, so it may be a link to somebody else's file.
-  found = file_details.metadata(system.any_path(path), false) catch e { return @add_blind_spot(e) }
-  if found is some(file) and @volume.holds(file) { @record(job, :writes, path, file) }
 }

@@ -50,6 +50,10 @@ pub fn Volume.job_with_folder(self, path: Str) -> JobId? {
   @job_folders.first_where(folder => places.is_within(path, folder.real_path))?.job
 }
 
+pub fn Volume.is_a_jobs_own_folder(self, path: Str) -> Bool {
+  @job_folders.any(folder => folder.real_path == path)
+}
+
 pub fn Volume.holds(self, details: Metadata) -> Bool {
   details.kind is :file and details.device == @device
 }

@@ -2,8 +2,8 @@
 import system
 import tasks
 import unix { Change, Watch }
-import ./moves { Event, Move }
 import ../places { child_of, enclosing, parent_of }
+import ./moves { Event, Move }
 
 // Watches are shared with the user's other programs, and some systems allow only 8,192.
 const most_folders = 4096
