@@ -1,27 +1,26 @@
 // Lets a job run a little past its stated maximum, by raising that maximum once.
+import ./accounts { Accounts }
 import ./assessment { JobTerms, Terms }
-import ./host { Snapshot }
 import ./ledger
 import ./planner { JobId, Space }
 
 pub spec fn stated_maximum(job: JobTerms) -> Int { job.raised_from else job.maximum }
 
-// The jobs that are due a raise. Once the raises have been made, those left are the withheld ones.
-pub fn jobs_due(terms: Terms, snapshot: Snapshot, files: [ledger.File]) -> List<JobId> {
+fn raises_due(terms: Terms, accounts: Accounts) -> List<JobId> {
   claim every id: JobId {
     result.has(id)
       == (terms.grace > 0
         and terms.jobs.get(id) is some(job)
         and job.raised_from is none
-        and snapshot.members.any(member => member.job == id)
-        and ledger.charged_to(id, files) > stated_maximum(job))
+        and accounts.living.has(id)
+        and ledger.charged_to(id, accounts.files) > stated_maximum(job))
   }
 
   if terms.grace == 0 { return [] }
   List.filled_by(terms.jobs.size, id => id).filter(id => {
     terms.jobs[id].raised_from is none
-      and snapshot.members.any(member => member.job == id)
-      and ledger.held_by(files, id) > terms.jobs[id].maximum
+      and accounts.living.has(id)
+      and ledger.held_by(accounts.files, id) > terms.jobs[id].maximum
   })
 }
 
@@ -41,61 +40,65 @@ fn with_all_raised(terms: Terms, due: [JobId]) -> Terms {
   Terms { ..terms, jobs }
 }
 
+// `terms` has the raises that were made, and `withheld` the jobs that were due one and got none.
+pub data Raises { terms: Terms, withheld: List<JobId> = [] }
+
 // Makes the raises that are due, apart from any that would cost the jobs their order.
-pub fn with_raises(take terms: Terms, snapshot: Snapshot) -> Terms {
+pub fn make_raises(take terms: Terms, accounts: Accounts) -> Raises {
   spec earlier = old terms
-  spec seen = ledger.attribute(
-    snapshot.sightings,
-    snapshot.held_by_outsiders,
-    snapshot.members.map(member => member.job),
-  )
-  spec rest = ledger.nobodys(snapshot.listed, seen)
-  spec owed = jobs_due(earlier, snapshot, seen)
+  spec owed = raises_due(earlier, accounts)
 
   // Only a job that's due a raise gets one. Nothing else changes.
-  claim result == (Terms { ..earlier, jobs: result.jobs }) and result.jobs.size == earlier.jobs.size
+  claim result.terms == (Terms { ..earlier, jobs: result.terms.jobs })
+  claim result.terms.jobs.size == earlier.jobs.size
   claim every id, job in earlier.jobs {
-    result.jobs[id] == job or (owed.has(id) and result.jobs[id] == raised(job, earlier.grace))
+    result.terms.jobs[id] == job
+      or (owed.has(id) and result.terms.jobs[id] == raised(job, earlier.grace))
   }
 
   // They're all made if that leaves an order.
-  claim if assessment.finds_order(with_all_raised(earlier, owed), snapshot, seen, rest) {
-    every id in owed { result.jobs[id] == raised(earlier.jobs[id], earlier.grace) }
+  claim if assessment.finds_order(with_all_raised(earlier, owed), accounts) {
+    every id in owed {
+      result.terms.jobs[id] == raised(earlier.jobs[id], earlier.grace)
+    }
   }
 
   // No raise turns an order into none.
-  claim if assessment.finds_order(earlier, snapshot, seen, rest) {
-    assessment.finds_order(result, snapshot, seen, rest)
+  claim if assessment.finds_order(earlier, accounts) {
+    assessment.finds_order(result.terms, accounts)
   }
 
   // And none is withheld unless there's an order to keep.
   claim every id in owed {
-    result.jobs[id] == raised(earlier.jobs[id], earlier.grace)
-      or assessment.finds_order(result, snapshot, seen, rest)
+    result.terms.jobs[id] == raised(earlier.jobs[id], earlier.grace)
+      or assessment.finds_order(result.terms, accounts)
   }
 
-  if terms.grace == 0 { return terms }
+  // The withheld ones are just those that are still due.
+  claim every id: JobId {
+    result.withheld.has(id) == (owed.has(id) and result.terms.jobs[id].raised_from is none)
+  }
 
-  living = snapshot.members.map(member => member.job)
-  files = ledger.attribute(snapshot.sightings, snapshot.held_by_outsiders, living)
-  due = jobs_due(terms, snapshot, files)
-  if due.is_empty() { return terms }
+  due = raises_due(terms, accounts)
+  if due.is_empty() { return Raises { terms } }
 
-  nobodys = ledger.nobodys(snapshot.listed, files)
   with_all = with_all_raised(terms, due)
-  if assessment.finds_order(with_all, snapshot, files, nobodys) { return with_all }
+  if assessment.finds_order(with_all, accounts) { return Raises { terms: with_all } }
 
-  var has_order = assessment.finds_order(terms, snapshot, files, nobodys)
+  var has_order = assessment.finds_order(terms, accounts), withheld = List<JobId>()
   for id in due {
-    invariant has_order == assessment.finds_order(terms, snapshot, files, nobodys)
+    invariant has_order == assessment.finds_order(terms, accounts)
 
     var next = copy terms
     next.jobs[id] = with_all.jobs[id]
-    leaves_order = assessment.finds_order(next, snapshot, files, nobodys)
-    if has_order and not leaves_order { continue }
-    terms = next
-    has_order = leaves_order
+    leaves_order = assessment.finds_order(next, accounts)
+    if has_order and not leaves_order {
+      withheld.push(id)
+    } else {
+      terms = next
+      has_order = leaves_order
+    }
   }
 
-  terms
+  Raises { terms, withheld }
 }

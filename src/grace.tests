@@ -1,7 +1,12 @@
+import ./host { Snapshot }
 import ./planner { Space }
 import ./samples { SampleJob, snapshot_of, terms_of }
 
 const tower = SampleJob { held: 40, maximum: 38 }
+
+fn with_raises(terms: Terms, snapshot: Snapshot) -> Terms {
+  make_raises(terms, Accounts.of(snapshot)).terms
+}
 
 // Takes a look at tower for each size that it holds, and returns its maximum after each.
 fn maximums(grace: Space, sizes: [Space]) -> List<Space> {

@@ -4,7 +4,6 @@ import io
 import sockets
 import system
 import ./assessment
-import ./grace
 import ./host { Host }
 import ./linux { Linux }
 import ./options { Command, Options, Refusal }
@@ -33,11 +32,9 @@ fn plan(given: Options) -> Ending {
 
   stated = given.terms()
   var machine = Linux.attach(given)
-  snapshot = machine.snapshot(stated.maximums())
-  terms = grace.with_raises(stated, snapshot)
-  found = assessment.assess(terms, snapshot)
-  explanation = report.explanation(terms, snapshot, found) + report.folder_warning(terms)
-  io.write_stdout(explanation + report.largest_files(terms, found))
+  found = assessment.assess(stated, machine.snapshot(stated.maximums()))
+  explanation = report.explanation(found) + report.folder_warning(stated)
+  io.write_stdout(explanation + report.largest_files(found))
   unfinished = found.actions.count(action => action != :finished)
   if found.plan.order.size == unfinished { :success } else { :not_all_can_finish }
 }

@@ -1,8 +1,9 @@
 // Explains an assessment in words.
 import printf
+import ./accounts { Accounts }
 import ./assessment { Action, Assessment, JobTerms, Terms }
 import ./grace
-import ./host { Snapshot }
+import ./host
 import ./ledger
 import ./lookahead
 import ./planner { JobId, Space }
@@ -40,17 +41,16 @@ table verb(action: Action) -> Str {
   :finished     => "finished"
 }
 
-fn room_line(terms: Terms, snapshot: Snapshot, found: Assessment) -> Text {
-  room = found.outlook.room
+fn room_line(terms: Terms, accounts: Accounts, room: Int) -> Text {
   var line = if room < 0 {
     "Room: none, and {size(-room)} overdrawn."
   } else {
     "Room: {size(room)}."
   }
 
-  line += " The disk has {size(snapshot.free)} free, less a reserve of {size(terms.reserve)}."
+  line += " The disk has {size(accounts.free)} free, less a reserve of {size(terms.reserve)}."
   if terms.allowance is some(allowance) {
-    line += " The jobs hold {size(ledger.total(found.files))} of their {size(allowance)} allowance."
+    line += " The jobs hold {size(ledger.total(accounts.files))} of their {size(allowance)} allowance."
   }
 
   line
@@ -80,7 +80,7 @@ fn shortage_line(outlook: planner.Outlook) -> Text {
 }
 
 // Says why a job that's within its maximum may or may not write the rest of it.
-fn prospects(terms: Terms, found: Assessment, job: JobId, most_room: Space) -> Text {
+fn prospects(found: Assessment, job: JobId, most_room: Space) -> Text {
   plan = found.plan
   if plan.runners.has(job) { return "which is set aside for it." }
 
@@ -100,7 +100,7 @@ fn prospects(terms: Terms, found: Assessment, job: JobId, most_room: Space) -> T
   turn = plan.order.find(job) else panic("a workable order has every job that's within its maximum")
   ahead = plan.order[..turn]
   "but only {size(spare)} is spare."
-    + " After {names(terms, ahead)} there will be {size(found.outlook.room_after(ahead))}."
+    + " After {names(found.terms, ahead)} there will be {size(found.outlook.room_after(ahead))}."
 }
 
 fn leavings(left: Space, keeps: Space?) -> Text {
@@ -111,28 +111,22 @@ fn leavings(left: Space, keeps: Space?) -> Text {
   }
 }
 
-fn reason(
-  terms: Terms,
-  found: Assessment,
-  job: JobId,
-  most_room: Space,
-  withheld: [JobId],
-) -> Text {
-  held = ledger.held_by(found.files, job)
-  JobTerms { maximum, keeps, raised_from, .. } = terms.jobs[job]
+fn reason(found: Assessment, job: JobId, most_room: Space) -> Text {
+  held = ledger.held_by(found.accounts.files, job)
+  JobTerms { maximum, keeps, raised_from, .. } = found.terms.jobs[job]
   if found.actions[job] is :finished { return leavings(held, keeps) }
 
   var line = if held > maximum {
     "It is {size(held - maximum)} OVER ITS MAXIMUM of {size(maximum)}, and needs a new one."
   } else {
     "It holds {size(held)} and may write {size(maximum - held)} more, "
-      + prospects(terms, found, job, most_room)
+      + prospects(found, job, most_room)
   }
 
   if raised_from is some(stated) {
     line += " Its maximum was raised from {size(stated)} to {size(maximum)}."
-  } else if withheld.has(job) {
-    wanted = grace.raised(terms.jobs[job], terms.grace).maximum
+  } else if found.withheld_raises.has(job) {
+    wanted = grace.raised(found.terms.jobs[job], found.terms.grace).maximum
     line += " Its raise to {size(wanted)} is withheld, as it would leave no order."
   }
 
@@ -140,20 +134,19 @@ fn reason(
   line
 }
 
-pub fn explanation(terms: Terms, snapshot: Snapshot, found: Assessment) -> Text {
-  var lines: List<Text> = [room_line(terms, snapshot, found)]
-  if nobodys_line(found.nobodys) is some(line) { lines.push(line) }
-  lines.push(order_line(terms, found.plan))
+pub fn explanation(found: Assessment) -> Text {
+  var lines: List<Text> = [room_line(found.terms, found.accounts, found.outlook.room)]
+  if nobodys_line(found.accounts.nobodys) is some(line) { lines.push(line) }
+  lines.push(order_line(found.terms, found.plan))
   if not found.plan.is_workable { lines.push(shortage_line(found.outlook)) }
 
   most_room = found.outlook.most_room_in_sight(found.plan.order)
-  withheld = grace.jobs_due(terms, snapshot, found.files)
   for job, action in found.actions {
-    why = reason(terms, found, job, most_room, withheld)
-    lines.push("  {terms.jobs[job].name}: {verb(action)}. {why}")
+    why = reason(found, job, most_room)
+    lines.push("  {found.terms.jobs[job].name}: {verb(action)}. {why}")
   }
 
-  for spot in snapshot.blind_spots { lines.push("Not counted: {spot}") }
+  for spot in found.accounts.blind_spots { lines.push("Not counted: {spot}") }
   joined(lines)
 }
 
@@ -167,23 +160,23 @@ pub fn folder_warning(terms: Terms) -> Text {
   ])
 }
 
-fn file_line(terms: Terms, found: Assessment, file: ledger.File) -> Text {
+fn file_line(found: Assessment, file: ledger.File) -> Text {
   charge = file.charge
   fate: Text = match file.fate {
     :named_elsewhere => "stays, as it has a name outside the scratch folder"
     :held_by_outsider => "stays, as a process outside the jobs has it open"
     :freed if found.actions[charge.job] is :finished => "left behind"
-    :freed => "freed after {names(terms, file.holders)}"
+    :freed => "freed after {names(found.terms, file.holders)}"
   }
 
   place = if charge.links == 0 { "{charge.path} (deleted)" } else { charge.path }
-  "{size(charge.bytes).pad_start(12)}  {terms.jobs[charge.job].name}  {place}: {fate}"
+  "{size(charge.bytes).pad_start(12)}  {found.terms.jobs[charge.job].name}  {place}: {fate}"
 }
 
-pub fn largest_files(terms: Terms, found: Assessment) -> Text {
-  by_size = found.files.sorted_by(file => -file.charge.bytes)
-  lines = by_size.first_items(files_listed).map(file => file_line(terms, found, file))
-  "Largest files ({lines.size} of {found.files.size}):\n{joined(lines)}"
+pub fn largest_files(found: Assessment) -> Text {
+  by_size = found.accounts.files.sorted_by(file => -file.charge.bytes)
+  lines = by_size.first_items(files_listed).map(file => file_line(found, file))
+  "Largest files ({lines.size} of {found.accounts.files.size}):\n{joined(lines)}"
 }
 
 // Says how to take up the jobs that a watcher leaves paused when it stops.

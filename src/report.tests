@@ -4,8 +4,8 @@ const tower = SampleJob { name: "tower", held: 30, maximum: 40 }
 const bridge = SampleJob { name: "bridge", held: 10, maximum: 45 }
 
 fn explained(free: planner.Space, jobs: [SampleJob], listed: [ledger.Listed] = []) -> List<Text> {
-  (terms, snapshot) = (terms_of(jobs), Snapshot { ..snapshot_of(free, jobs), listed })
-  explanation(terms, snapshot, assessment.assess(terms, snapshot)).lines().map(line => "{line}")
+  (terms, snapshot) = (terms_of(jobs), host.Snapshot { ..snapshot_of(free, jobs), listed })
+  explanation(assessment.assess(terms, snapshot)).lines().map(line => "{line}")
 }
 
 test "explains who runs and who waits" {
@@ -81,7 +81,7 @@ test "a living job's line tells of a raise, just before what it keeps" {
   var terms = terms_of(jobs)
   for edit job in terms.jobs { job.raised_from = job.maximum - 12 }
   snapshot = snapshot_of(15, jobs)
-  expect explanation(terms, snapshot, assessment.assess(terms, snapshot)).lines()[2..] == [
+  expect explanation(assessment.assess(terms, snapshot)).lines()[2..] == [
     "  tower: keep running. It holds 30 B and may write 10 B more, which is set aside for it. Its maximum was raised from 28 B to 40 B.",
     "  bridge: pause. It is 2 B OVER ITS MAXIMUM of 45 B, and needs a new one. Its maximum was raised from 33 B to 45 B. It keeps up to 5 B.",
     "  tower: finished. It left 0 B behind.",
@@ -147,7 +147,7 @@ test "lists the largest files first, and a name can't start a line" {
   var snapshot = snapshot_of(15, [bridge, tower])
   snapshot.sightings[0].path = "/results/a\nb"
   snapshot.sightings[0].links = 1
-  listing = largest_files(terms, assessment.assess(terms, snapshot))
+  listing = largest_files(assessment.assess(terms, snapshot))
   expect listing.lines().size == 3
   expect listing.lines()[1] == "        30 B  tower  /proc/101/fd/3 (deleted): freed after tower"
   expect listing.ends_with("b: stays, as it has a name outside the scratch folder\n")

@@ -124,8 +124,8 @@ spec fn shrinkage(earlier: [Space], files: [ledger.File]) -> Int {
 // A large file goes some seconds before its blocks are free. Meanwhile its job seems to need all
 // that room again, and the disk seems not to have it. A shortage that those blocks can't make up is
 // real.
-fn Watcher.may_be_false_alarm(self, snapshot: Snapshot, found: Assessment, held: [Space]) -> Bool {
-  proved require are_holdings(held, @terms, found.files)
+fn Watcher.may_be_false_alarm(self, found: Assessment, held: [Space]) -> Bool {
+  proved require are_holdings(held, @terms, found.accounts.files)
   claim if result {
     @held.size == held.size
       and every job, earlier in @held { found.actions.get(job) != :pause or held[job] < earlier }
@@ -133,7 +133,7 @@ fn Watcher.may_be_false_alarm(self, snapshot: Snapshot, found: Assessment, held:
 
   var gone: Space = 0
   for job, earlier in @held {
-    invariant gone == shrinkage(@held[..job], found.files)
+    invariant gone == shrinkage(@held[..job], found.accounts.files)
 
     if held[job] < earlier {
       gone += earlier - held[job]
@@ -144,48 +144,33 @@ fn Watcher.may_be_false_alarm(self, snapshot: Snapshot, found: Assessment, held:
 
   gone > 0
     and (found.actions.has(:pause) or (@latest.is_workable and not found.plan.is_workable))
-    and assessment.would_running_jobs_fit(
-      @terms,
-      snapshot,
-      found.files,
-      found.nobodys,
-      coming: gone,
-    )
-    and not assessment.would_running_jobs_cost_order(@terms, snapshot, found, coming: gone)
+    and assessment.would_running_jobs_fit(@terms, found.accounts, coming: gone)
+    and not assessment.would_running_jobs_cost_order(found, coming: gone)
 }
 
 // The wait ends as soon as a job that's due to be paused writes again, since its room isn't there
 // yet.
 fn Watcher.waits_for_freeing(
   edit self,
-  snapshot: Snapshot,
   found: Assessment,
   held: [Space],
   now: MonotonicTime,
 ) -> Bool {
-  proved require are_holdings(held, @terms, found.files)
+  proved require are_holdings(held, @terms, found.accounts.files)
   claim if result and old @freeing is some(earlier) {
     every job, action in found.actions { action != :pause or held[job] <= earlier.held[job] }
   }
 
   claim if result {
-    assessment.do_running_jobs_fit(
-      @terms,
-      snapshot,
-      found.files,
-      found.nobodys,
-      shrinkage(@held, found.files),
-    )
+    assessment.do_running_jobs_fit(@terms, found.accounts, shrinkage(@held, found.accounts.files))
   }
 
   claim if result and found.plan.is_workable and planner.has_order_after(found.outlook, []) {
-    assessment.do_running_jobs_spare_order(snapshot, found.outlook)
+    assessment.do_running_jobs_spare_order(found.accounts, found.outlook)
   }
 
   wait = @freeing.take() else Freeing { since: now, held }
-  if now - wait.since >= freeing_time or not @may_be_false_alarm(snapshot, found, held) {
-    return false
-  }
+  if now - wait.since >= freeing_time or not @may_be_false_alarm(found, held) { return false }
 
   for job, action in found.actions {
     if action is :pause and held[job] > wait.held[job] { return false }
@@ -196,8 +181,8 @@ fn Watcher.waits_for_freeing(
 }
 
 fn Watcher.act_on(edit self, snapshot: Snapshot, now: MonotonicTime) {
-  spec terms = grace.with_raises(old @terms, snapshot)
-  spec chosen = assessment.assess(terms, snapshot)
+  spec chosen = assessment.assess(old @terms, snapshot)
+  spec terms = chosen.terms
   spec runners = chosen.plan.runners
 
   // Only the jobs' own processes are signaled. A runner is never paused, and only a runner is
@@ -244,22 +229,20 @@ fn Watcher.act_on(edit self, snapshot: Snapshot, now: MonotonicTime) {
   claim if @freeing is not none {
     assessment.do_running_jobs_fit(
       terms,
-      snapshot,
-      chosen.files,
-      chosen.nobodys,
-      shrinkage(old @held, chosen.files),
+      chosen.accounts,
+      shrinkage(old @held, chosen.accounts.files),
     )
   }
 
   // While there's an order, no wait lets a job run whose results would cost the others theirs.
   claim if @freeing is not none and chosen.plan.is_workable {
-    assessment.do_running_jobs_spare_order(snapshot, chosen.outlook)
+    assessment.do_running_jobs_spare_order(chosen.accounts, chosen.outlook)
   }
 
   // Each job whose pause is held back has shrunk, and hasn't grown again since the round before.
   claim if @freeing is not none {
     every job, action in chosen.actions {
-      holds = ledger.charged_to(job, chosen.files)
+      holds = ledger.charged_to(job, chosen.accounts.files)
       action != :pause
         or (holds < (old @held)[job] and holds <= ((old @freeing)?.held[job] else holds))
     }
@@ -267,21 +250,19 @@ fn Watcher.act_on(edit self, snapshot: Snapshot, now: MonotonicTime) {
 
   // The next round measures shrinking from the last one that acted, and growth from this one.
   claim if @freeing is not none { @held == old @held }
-  claim are_holdings(@freeing?.held else @held, @terms, chosen.files)
+  claim are_holdings(@freeing?.held else @held, @terms, chosen.accounts.files)
 
   // The maximums change only by the grace, and a round that raises one explains itself.
   claim @terms == terms
   claim @terms == old @terms or Watcher.say called
 
   // No raise turns an order into none.
-  claim if assessment.finds_order(old @terms, snapshot, chosen.files, chosen.nobodys) {
-    chosen.plan.is_workable
-  }
+  claim if assessment.finds_order(old @terms, chosen.accounts) { chosen.plan.is_workable }
 
   // Until a job has been seen over its stated maximum, just the rest of that is set aside for it.
   claim every job in runners {
     earlier = (old @terms).jobs[job]
-    holds = ledger.charged_to(job, chosen.files)
+    holds = ledger.charged_to(job, chosen.accounts.files)
     if earlier.raised_from is none and holds <= earlier.maximum {
       chosen.outlook.jobs[job].need == earlier.maximum - holds
     }
@@ -290,25 +271,23 @@ fn Watcher.act_on(edit self, snapshot: Snapshot, now: MonotonicTime) {
   // A job that's over its stated maximum plus the grace is paused, even during a wait for blocks.
   claim every member in snapshot.members {
     if (old @terms).jobs.get(member.job) is some(job)
-        and ledger.charged_to(member.job, chosen.files) > grace.stated_maximum(job) + terms.grace {
+        and ledger.charged_to(member.job, chosen.accounts.files)
+          > grace.stated_maximum(job) + terms.grace {
       not runners.has(member.job) and (member.is_paused or Host.pause(member.id) called)
     }
   }
 
-  raised = grace.with_raises(@terms, snapshot)
-  has_raised = raised != @terms
-  @terms = raised
   found = assessment.assess(@terms, snapshot)
-  held = List.filled_by(@terms.jobs.size, job => ledger.held_by(found.files, job))
+  has_raised = found.terms != @terms
+  @terms = found.terms
+  held = List.filled_by(@terms.jobs.size, job => ledger.held_by(found.accounts.files, job))
   if has_raised {
     @freeing = none  // A wait explains nothing, and the job may have finished by its end.
-  } else if @waits_for_freeing(snapshot, found, held, now) {
+  } else if @waits_for_freeing(found, held, now) {
     proof assessment.no_running_job_is_over(
       terms,
-      snapshot,
-      found.files,
-      found.nobodys,
-      shrinkage(@held, found.files),
+      found.accounts,
+      shrinkage(@held, found.accounts.files),
     )
     return
   }
@@ -316,7 +295,7 @@ fn Watcher.act_on(edit self, snapshot: Snapshot, now: MonotonicTime) {
   round = Round {
     actions: found.actions,
     is_workable: found.plan.is_workable,
-    withheld_raises: grace.jobs_due(@terms, snapshot, found.files),
+    withheld_raises: found.withheld_raises,
     blind_spots: snapshot.blind_spots.size,
     failures: carry_out(snapshot.members, found.actions),
   }
@@ -331,7 +310,7 @@ fn Watcher.act_on(edit self, snapshot: Snapshot, now: MonotonicTime) {
 
     failures = (round.failures.pauses + round.failures.resumes).join("")
       + unpausable_lines(still_unpausable.map(member => member.id))
-    @say(report.explanation(@terms, snapshot, found) + warning + failures)
+    @say(report.explanation(found) + warning + failures)
   }
 
   if not round.failures.pauses.is_empty() { @has_failed_to_pause = true }
