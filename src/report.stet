@@ -7,6 +7,7 @@ import ./host
 import ./ledger
 import ./lookahead
 import ./planner { JobId, Space }
+import ./signaling { Failure }
 
 const files_listed = 10
 
@@ -159,6 +160,16 @@ pub fn folder_warning(terms: Terms) -> Text {
       + " a file that's closed between looks can't be charged to its job.",
   ])
 }
+
+fn failure_line(failure: Failure) -> Text {
+  match failure {
+    :pause_refused(id, cause) => "COULDN'T PAUSE process {id.pid}: {cause}"
+    :pause_undone(id) => "COULDN'T PAUSE process {id.pid}: something else keeps resuming it."
+    :resume_refused(id, cause) => "COULDN'T RESUME process {id.pid}: {cause}"
+  }
+}
+
+pub fn failure_lines(failures: [Failure]) -> Text { joined(failures.map(failure_line)) }
 
 fn file_line(found: Assessment, file: ledger.File) -> Text {
   charge = file.charge

@@ -7,8 +7,8 @@ import ./grace
 import ./host { Host, Member, Snapshot }
 import ./ledger
 import ./planner { JobId, Space }
-import ./procfs { ProcessId }
 import ./report
+import ./signaling { Failure }
 
 // The wait after a pause, which catches a child that was forked just as its parent was stopped.
 const settling_time = 50ms
@@ -17,16 +17,13 @@ const output_patience = 2s
 // How long the file system gets to free the blocks of a file that has gone.
 const freeing_time = 10s
 
-// A line for each signal that couldn't be sent.
-data Failures { pauses: List<Text> = [], resumes: List<Text> = [] }
-
 // What a round did. It's explained if that isn't what the round before led one to expect.
 data Round {
   actions: List<Action> = [],
   is_workable: Bool = false,
   withheld_raises: List<JobId> = [],
   blind_spots: Int = 0,
-  failures: Failures = Failures {},
+  refusals: List<Failure> = [],
 }
 
 table settled(action: Action) -> Action {
@@ -35,50 +32,8 @@ table settled(action: Action) -> Action {
   else    => action
 }
 
-fn carry_out(members: [Member], actions: [Action]) -> Failures {
-  claim before Host.pause(id) {
-    any member in members { member.id == id and actions.get(member.job) == :pause }
-  }
-
-  claim before Host.resume(id) {
-    any member in members { member.id == id and actions.get(member.job) == :resume }
-  }
-
-  // None is left out, even after one has failed, and every failure is reported.
-  claim every member in members {
-    member.is_paused or actions.get(member.job) != :pause or Host.pause(member.id) called
-  }
-
-  claim every member in members {
-    actions.get(member.job) != :resume or Host.resume(member.id) called
-  }
-
-  claim result.pauses.is_empty() == (Host.pause never failed _)
-  claim result.resumes.is_empty() == (Host.resume never failed _)
-
-  // Parents stop first and continue last, so that a shell never sees its child stopped.
-  var failures = Failures {}
-  for member in members {
-    if actions[member.job] != :pause or member.is_paused { continue }
-    Host.pause(member.id) catch e {
-      failures.pauses.push("COULDN'T PAUSE process {member.id.pid}: {e}\n")
-    }
-  }
-
-  for _, member in reverse members {
-    if actions[member.job] != :resume { continue }
-    Host.resume(member.id) catch e {
-      failures.resumes.push("COULDN'T RESUME process {member.id.pid}: {e}\n")
-    }
-  }
-
-  failures
-}
-
-fn unpausable_lines(processes: [ProcessId]) -> Text {
-  processes
-    .map(id => "COULDN'T PAUSE process {id.pid}: something else keeps resuming it.\n")
-    .join("")
+fn Round.is_news_after(self, earlier: Round) -> Bool {
+  self != earlier and self != Round { ..earlier, actions: earlier.actions.map(settled) }
 }
 
 // A wait for deleted files' blocks, with what each job held at the latest look.
@@ -90,12 +45,14 @@ pub type Watcher {
   paused: List<Member> = [],
   held: List<Space> = [],  // by each job, in the latest round
   freeing: Freeing? = none,
-  unpausable: Set<ProcessId> = Set(),  // those that keep resuming, and have been reported for it
+  undone_pauses: Set<Failure> = Set(),  // at the latest look, all of which have been reported
   pub readonly has_lost_output: Bool = false,
   pub readonly has_failed_to_pause: Bool = false,
 }
   claim @held.is_empty() or @held.size == @terms.jobs.size
   claim every job in @terms.jobs { job.maximum <= grace.stated_maximum(job) + @terms.grace }
+  claim @has_failed_to_pause or not @latest.refusals.any(each => each.is_of_pause())
+  claim @has_failed_to_pause or @undone_pauses.is_empty()
 
 pub fn Watcher.new(take terms: Terms) -> Watcher {
   require terms.jobs.all(job => job.raised_from is none)
@@ -109,6 +66,21 @@ fn Watcher.say(edit self, text: Str) {
   tasks.uncanceled(output_patience, () => io.write_stdout(entry)) catch _ {
     @has_lost_output = true
   }
+}
+
+// Every failure is reported here, below `text`.
+fn Watcher.say_with_failures(edit self, text: Str, failures: [Failure]) {
+  if failures.any(each => each.is_of_pause()) { @has_failed_to_pause = true }
+  @say(text + report.failure_lines(failures))
+}
+
+// An undone pause is repeated in each explanation that pauses its job.
+fn Watcher.explain(edit self, found: Assessment, refusals: [Failure]) {
+  is_first = @latest.actions.is_empty()
+  warning: Text = if is_first { report.folder_warning(@terms) } else { "" }
+  out_of_turn = found.accounts.members.filter(member => found.actions[member.job] is :pause)
+  repeated = signaling.undone_pauses(out_of_turn).filter(each => @undone_pauses.has(each))
+  @say_with_failures(report.explanation(found) + warning, refusals + repeated)
 }
 
 spec fn are_holdings(held: [Space], terms: Terms, files: [ledger.File]) -> Bool {
@@ -297,23 +269,10 @@ fn Watcher.act_on(edit self, snapshot: Snapshot, now: MonotonicTime) {
     is_workable: found.plan.is_workable,
     withheld_raises: found.withheld_raises,
     blind_spots: snapshot.blind_spots.size,
-    failures: carry_out(snapshot.members, found.actions),
+    refusals: signaling.carry_out(snapshot.members, found.actions),
   }
 
-  expected = Round { ..@latest, actions: @latest.actions.map(settled) }
-  if has_raised or (round != @latest and round != expected) {
-    is_first = @latest.actions.is_empty()
-    warning: Text = if is_first { report.folder_warning(@terms) } else { "" }
-    still_unpausable = snapshot.members.filter(member => {
-      member.keeps_resuming and @unpausable.has(member.id) and found.actions[member.job] is :pause
-    })
-
-    failures = (round.failures.pauses + round.failures.resumes).join("")
-      + unpausable_lines(still_unpausable.map(member => member.id))
-    @say(report.explanation(found) + warning + failures)
-  }
-
-  if not round.failures.pauses.is_empty() { @has_failed_to_pause = true }
+  if has_raised or round.is_news_after(@latest) { @explain(found, round.refusals) }
   @paused = snapshot.members.filter(
     member => found.actions[member.job] is :pause | :keep_paused | :resume_soon
   )
@@ -322,17 +281,17 @@ fn Watcher.act_on(edit self, snapshot: Snapshot, now: MonotonicTime) {
 }
 
 // This needs no new explanation, and doesn't wait for deleted blocks.
-fn Watcher.report_unpausable(edit self, members: [Member]) {
-  spec is_news = members.any(each => each.keeps_resuming and not (old @unpausable).has(each.id))
+fn Watcher.report_undone_pauses(edit self, members: [Member]) {
+  spec is_news = members.any(
+    each => each.keeps_resuming and not (old @undone_pauses).has(:pause_undone(each.id))
+  )
   claim is_news == (Watcher.say called)
   claim @has_failed_to_pause == (old @has_failed_to_pause or is_news)
 
-  unpausable = members.filter(member => member.keeps_resuming).map(member => member.id)
-  unreported = unpausable.filter(id => not @unpausable.has(id))
-  @unpausable = Set.of(unpausable)
-  if unreported.is_empty() { return }
-  @has_failed_to_pause = true
-  @say(unpausable_lines(unreported))
+  undone = signaling.undone_pauses(members)
+  unreported = undone.filter(each => not @undone_pauses.has(each))
+  if not unreported.is_empty() { @say_with_failures("", unreported) }
+  @undone_pauses = Set.of(undone)
 }
 
 fn Watcher.time_to_next_look(self, interval: Duration, now: MonotonicTime) -> Duration {
@@ -340,7 +299,7 @@ fn Watcher.time_to_next_look(self, interval: Duration, now: MonotonicTime) -> Du
   claim if @freeing is some(wait) { result <= 0s or now - wait.since + result <= 10s }
 
   is_settling =
-    @latest.actions.has(:pause) and @latest.failures == Failures {} and @unpausable.is_empty()
+    @latest.actions.has(:pause) and @latest.refusals.is_empty() and @undone_pauses.is_empty()
   usual = if is_settling { min(interval, settling_time) } else { interval }
   wait = @freeing else return usual
   min(usual, max(freeing_time - (now - wait.since), 0s))
@@ -358,7 +317,7 @@ fn Watcher.keep_watching(edit self, interval: Duration) -> Bool {
     match Host.look(@terms.maximums()) {
       :ok(snapshot) if not tasks.is_canceled() => {
         @act_on(snapshot, Clock.monotonic())
-        @report_unpausable(snapshot.members)
+        @report_undone_pauses(snapshot.members)
       }
       :failed(failure) if not tasks.is_canceled() => fail failure
       :malformed => panic("the host is part of this program")

@@ -322,8 +322,8 @@ test "a job that was raised earlier still gets time for its own blocks to come f
 
 test "parents are paused first, and resumed last" {
   members = snapshot_of(0, two_jobs).members
-  _ = carry_out(members, [:pause, :pause])
-  _ = carry_out(members, [:resume, :resume])
+  _ = signaling.carry_out(members, [:pause, :pause])
+  _ = signaling.carry_out(members, [:resume, :resume])
   expect Host.pause.calls.map(call => call.args.process.pid) == [100, 101]
   expect Host.resume.calls.map(call => call.args.process.pid) == [101, 100]
 }
@@ -365,7 +365,7 @@ test "a process that keeps resuming is reported once, and then in each new expla
     var snapshot = snapshot_of(free, two_jobs)
     snapshot.members[0].keeps_resuming = true
     watcher.act_on(snapshot, Clock.monotonic())
-    watcher.report_unpausable(snapshot.members)
+    watcher.report_undone_pauses(snapshot.members)
     expect log().count("Room: ") == explanations
     expect log().count("COULDN'T PAUSE process 100: something else") == explanations
   }
