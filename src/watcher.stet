@@ -3,19 +3,17 @@
 import io
 import tasks
 import ./assessment { Action, Assessment, Terms }
+import ./freeing { Freeing }
 import ./grace
 import ./host { Host, Member, Snapshot }
 import ./ledger
-import ./planner { JobId, Space }
+import ./planner { JobId }
 import ./report
 import ./signaling { Failure }
 
 // The wait after a pause, which catches a child that was forked just as its parent was stopped.
 const settling_time = 50ms
 const output_patience = 2s
-
-// How long the file system gets to free the blocks of a file that has gone.
-const freeing_time = 10s
 
 // What a round did. It's explained if that isn't what the round before led one to expect.
 data Round {
@@ -24,6 +22,16 @@ data Round {
   withheld_raises: List<JobId> = [],
   blind_spots: Int = 0,
   refusals: List<Failure> = [],
+}
+
+fn Round.of(found: Assessment, take refusals: List<Failure>) -> Round {
+  Round {
+    actions: found.actions,
+    is_workable: found.plan.is_workable,
+    withheld_raises: found.withheld_raises,
+    blind_spots: found.accounts.blind_spots.size,
+    refusals,
+  }
 }
 
 table settled(action: Action) -> Action {
@@ -36,20 +44,16 @@ fn Round.is_news_after(self, earlier: Round) -> Bool {
   self != earlier and self != Round { ..earlier, actions: earlier.actions.map(settled) }
 }
 
-// A wait for deleted files' blocks, with what each job held at the latest look.
-data Freeing { since: MonotonicTime, held: List<Space> }
-
 pub type Watcher {
   terms: Terms,
   latest: Round = Round {},
   paused: List<Member> = [],
-  held: List<Space> = [],  // by each job, in the latest round
-  freeing: Freeing? = none,
+  freeing: Freeing = Freeing {},
   undone_pauses: Set<Failure> = Set(),  // at the latest look, all of which have been reported
   pub readonly has_lost_output: Bool = false,
   pub readonly has_failed_to_pause: Bool = false,
 }
-  claim @held.is_empty() or @held.size == @terms.jobs.size
+  claim @freeing.held.is_empty() or @freeing.held.size == @terms.jobs.size
   claim every job in @terms.jobs { job.maximum <= grace.stated_maximum(job) + @terms.grace }
   claim @has_failed_to_pause or not @latest.refusals.any(each => each.is_of_pause())
   claim @has_failed_to_pause or @undone_pauses.is_empty()
@@ -83,78 +87,10 @@ fn Watcher.explain(edit self, found: Assessment, refusals: [Failure]) {
   @say_with_failures(report.explanation(found) + warning, refusals + repeated)
 }
 
-spec fn are_holdings(held: [Space], terms: Terms, files: [ledger.File]) -> Bool {
-  held.size == terms.jobs.size
-    and every job, holds in held { holds == ledger.charged_to(job, files) }
-}
-
-// How much less the jobs hold than they did, leaving out those that have grown.
-spec fn shrinkage(earlier: [Space], files: [ledger.File]) -> Int {
-  range_list(0, earlier.size).sum(job => max(earlier[job] - ledger.charged_to(job, files), 0))
-}
-
-// A large file goes some seconds before its blocks are free. Meanwhile its job seems to need all
-// that room again, and the disk seems not to have it. A shortage that those blocks can't make up is
-// real.
-fn Watcher.may_be_false_alarm(self, found: Assessment, held: [Space]) -> Bool {
-  proved require are_holdings(held, @terms, found.accounts.files)
-  claim if result {
-    @held.size == held.size
-      and every job, earlier in @held { found.actions.get(job) != :pause or held[job] < earlier }
-  }
-
-  var gone: Space = 0
-  for job, earlier in @held {
-    invariant gone == shrinkage(@held[..job], found.accounts.files)
-
-    if held[job] < earlier {
-      gone += earlier - held[job]
-    } else if found.actions[job] is :pause {
-      return false
-    }
-  }
-
-  gone > 0
-    and (found.actions.has(:pause) or (@latest.is_workable and not found.plan.is_workable))
-    and assessment.would_running_jobs_fit(@terms, found.accounts, coming: gone)
-    and not assessment.would_running_jobs_cost_order(found, coming: gone)
-}
-
-// The wait ends as soon as a job that's due to be paused writes again, since its room isn't there
-// yet.
-fn Watcher.waits_for_freeing(
-  edit self,
-  found: Assessment,
-  held: [Space],
-  now: MonotonicTime,
-) -> Bool {
-  proved require are_holdings(held, @terms, found.accounts.files)
-  claim if result and old @freeing is some(earlier) {
-    every job, action in found.actions { action != :pause or held[job] <= earlier.held[job] }
-  }
-
-  claim if result {
-    assessment.do_running_jobs_fit(@terms, found.accounts, shrinkage(@held, found.accounts.files))
-  }
-
-  claim if result and found.plan.is_workable and planner.has_order_after(found.outlook, []) {
-    assessment.do_running_jobs_spare_order(found.accounts, found.outlook)
-  }
-
-  wait = @freeing.take() else Freeing { since: now, held }
-  if now - wait.since >= freeing_time or not @may_be_false_alarm(found, held) { return false }
-
-  for job, action in found.actions {
-    if action is :pause and held[job] > wait.held[job] { return false }
-  }
-
-  @freeing = Freeing { since: wait.since, held }
-  true
-}
-
 fn Watcher.act_on(edit self, snapshot: Snapshot, now: MonotonicTime) {
   spec chosen = assessment.assess(old @terms, snapshot)
   spec terms = chosen.terms
+  spec files = chosen.accounts.files
   spec runners = chosen.plan.runners
 
   // Only the jobs' own processes are signaled. A runner is never paused, and only a runner is
@@ -169,12 +105,12 @@ fn Watcher.act_on(edit self, snapshot: Snapshot, now: MonotonicTime) {
   }
 
   // Unless the round waits for blocks, each process that's running out of turn is sent its pause.
-  claim @freeing is not none or every member in snapshot.members {
+  claim @freeing.wait is not none or every member in snapshot.members {
     member.is_paused or runners.has(member.job) or Host.pause(member.id) called
   }
 
   // And once there's none of those, each paused process of a runner is sent its resume.
-  claim if @freeing is none
+  claim if @freeing.wait is none
       and snapshot.members.all(each => each.is_paused or runners.has(each.job)) {
     every member in snapshot.members {
       not member.is_paused or not runners.has(member.job) or Host.resume(member.id) called
@@ -185,44 +121,45 @@ fn Watcher.act_on(edit self, snapshot: Snapshot, now: MonotonicTime) {
   claim @has_failed_to_pause == (old @has_failed_to_pause or Host.pause failed _)
 
   // An order that has been lost or found since the last round that acted is explained.
-  claim if @freeing is none {
+  claim if @freeing.wait is none {
     @latest.is_workable == chosen.plan.is_workable
       and (chosen.plan.is_workable == (old @latest).is_workable or Watcher.say called)
   }
 
-  claim if @freeing is not none { @latest == old @latest }
+  claim if @freeing.wait is not none { @latest == old @latest }
 
   // No round waits once 10 seconds have passed since the first of them did.
-  claim if @freeing is some(wait) {
-    wait.since == ((old @freeing)?.since else now) and now - wait.since < 10s
+  claim if @freeing.wait is some(wait) {
+    wait.since == ((old @freeing.wait)?.since else now) and now - wait.since < 10s
   }
 
   // A round only waits if the running jobs would all fit, given the blocks that they've let go of.
-  claim if @freeing is not none {
+  claim if @freeing.wait is not none {
     assessment.do_running_jobs_fit(
       terms,
       chosen.accounts,
-      shrinkage(old @held, chosen.accounts.files),
+      freeing.shrinkage(old @freeing.held, files),
     )
   }
 
   // While there's an order, no wait lets a job run whose results would cost the others theirs.
-  claim if @freeing is not none and chosen.plan.is_workable {
+  claim if @freeing.wait is not none and chosen.plan.is_workable {
     assessment.do_running_jobs_spare_order(chosen.accounts, chosen.outlook)
   }
 
   // Each job whose pause is held back has shrunk, and hasn't grown again since the round before.
-  claim if @freeing is not none {
+  claim if @freeing.wait is not none {
     every job, action in chosen.actions {
-      holds = ledger.charged_to(job, chosen.accounts.files)
+      holds = ledger.charged_to(job, files)
       action != :pause
-        or (holds < (old @held)[job] and holds <= ((old @freeing)?.held[job] else holds))
+        or (holds < (old @freeing.held)[job]
+          and holds <= ((old @freeing.wait)?.held[job] else holds))
     }
   }
 
   // The next round measures shrinking from the last one that acted, and growth from this one.
-  claim if @freeing is not none { @held == old @held }
-  claim are_holdings(@freeing?.held else @held, @terms, chosen.accounts.files)
+  claim if @freeing.wait is not none { @freeing.held == old @freeing.held }
+  claim freeing.are_holdings(@freeing.wait?.held else @freeing.held, chosen)
 
   // The maximums change only by the grace, and a round that raises one explains itself.
   claim @terms == terms
@@ -234,7 +171,7 @@ fn Watcher.act_on(edit self, snapshot: Snapshot, now: MonotonicTime) {
   // Until a job has been seen over its stated maximum, just the rest of that is set aside for it.
   claim every job in runners {
     earlier = (old @terms).jobs[job]
-    holds = ledger.charged_to(job, chosen.accounts.files)
+    holds = ledger.charged_to(job, files)
     if earlier.raised_from is none and holds <= earlier.maximum {
       chosen.outlook.jobs[job].need == earlier.maximum - holds
     }
@@ -243,8 +180,7 @@ fn Watcher.act_on(edit self, snapshot: Snapshot, now: MonotonicTime) {
   // A job that's over its stated maximum plus the grace is paused, even during a wait for blocks.
   claim every member in snapshot.members {
     if (old @terms).jobs.get(member.job) is some(job)
-        and ledger.charged_to(member.job, chosen.accounts.files)
-          > grace.stated_maximum(job) + terms.grace {
+        and ledger.charged_to(member.job, files) > grace.stated_maximum(job) + terms.grace {
       not runners.has(member.job) and (member.is_paused or Host.pause(member.id) called)
     }
   }
@@ -252,32 +188,33 @@ fn Watcher.act_on(edit self, snapshot: Snapshot, now: MonotonicTime) {
   found = assessment.assess(@terms, snapshot)
   has_raised = found.terms != @terms
   @terms = found.terms
-  held = List.filled_by(@terms.jobs.size, job => ledger.held_by(found.accounts.files, job))
-  if has_raised {
-    @freeing = none  // A wait explains nothing, and the job may have finished by its end.
-  } else if @waits_for_freeing(found, held, now) {
+
+  // A raise can't wait, since a wait explains nothing, and the job may have finished by its end.
+  if not has_raised
+      and @freeing.next_wait(found, had_order: @latest.is_workable, now) is some(wait) {
     proof assessment.no_running_job_is_over(
       terms,
       found.accounts,
-      shrinkage(@held, found.accounts.files),
+      freeing.shrinkage(@freeing.held, files),
     )
+    @freeing.wait = wait
     return
   }
 
-  round = Round {
-    actions: found.actions,
-    is_workable: found.plan.is_workable,
-    withheld_raises: found.withheld_raises,
-    blind_spots: snapshot.blind_spots.size,
-    refusals: signaling.carry_out(snapshot.members, found.actions),
-  }
-
+  round = Round.of(found, signaling.carry_out(snapshot.members, found.actions))
   if has_raised or round.is_news_after(@latest) { @explain(found, round.refusals) }
-  @paused = snapshot.members.filter(
+  @remember(round, found)
+}
+
+fn Watcher.remember(edit self, take round: Round, found: Assessment) {
+  proved require found.terms == @terms
+  proved require @has_failed_to_pause or not round.refusals.any(each => each.is_of_pause())
+
+  @latest = round
+  @freeing = Freeing.since(found)
+  @paused = found.accounts.members.filter(
     member => found.actions[member.job] is :pause | :keep_paused | :resume_soon
   )
-  @latest = round
-  @held = held
 }
 
 // This needs no new explanation, and doesn't wait for deleted blocks.
@@ -296,13 +233,13 @@ fn Watcher.report_undone_pauses(edit self, members: [Member]) {
 
 fn Watcher.time_to_next_look(self, interval: Duration, now: MonotonicTime) -> Duration {
   claim result <= interval
-  claim if @freeing is some(wait) { result <= 0s or now - wait.since + result <= 10s }
+  claim if @freeing.wait is some(wait) { result <= 0s or now - wait.since + result <= 10s }
 
   is_settling =
     @latest.actions.has(:pause) and @latest.refusals.is_empty() and @undone_pauses.is_empty()
   usual = if is_settling { min(interval, settling_time) } else { interval }
-  wait = @freeing else return usual
-  min(usual, max(freeing_time - (now - wait.since), 0s))
+  wait = @freeing.wait else return usual
+  min(usual, wait.time_left(now))
 }
 
 fn Watcher.keep_watching(edit self, interval: Duration) -> Bool {

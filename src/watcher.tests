@@ -1,5 +1,6 @@
 // Runs whole nights on a made-up machine, whose jobs write between one look and the next.
 import system { FakeStdout }
+import ./planner { Space }
 import ./procfs { ProcessId }
 import ./samples { SampleJob, snapshot_of, terms_of }
 
@@ -307,10 +308,10 @@ test "a raised job takes its turn by what it has left to write" {
 test "a raise isn't kept waiting for another job's deleted blocks" {
   var watcher = with_grace([tower(0), school(0)])
   _ = watcher.shown(12, [tower(38), school(20)])
-  expect watcher.shown(12, [tower(38), school(0)]) == [] and watcher.freeing is not none
+  expect watcher.shown(12, [tower(38), school(0)]) == [] and watcher.freeing.wait is not none
   lines = watcher.shown(10, [tower(40), school(0)])
   expect lines[0].starts_with("tower: keep running.") and lines[0].ends_with("to 48 B.")
-  expect lines[1].starts_with("school: pause.") and watcher.freeing is none
+  expect lines[1].starts_with("school: pause.") and watcher.freeing.wait is none
 }
 
 test "a job that was raised earlier still gets time for its own blocks to come free" {
