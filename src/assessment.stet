@@ -210,67 +210,51 @@ fn action_for(job: JobId, accounts: Accounts, runners: [JobId]) -> Action {
   }
 }
 
-// `earlier` has the terms with any raises from before this look.
-pub fn assess(earlier: Terms, snapshot: Snapshot) -> Assessment {
-  spec counted = Accounts.of(snapshot)
-  spec terms = grace.make_raises(earlier, counted).terms
-
+fn Assessment.of(
+  take terms: Terms,
+  take withheld_raises: List<JobId>,
+  take accounts: Accounts,
+) -> Assessment {
   claim result.actions.size == terms.jobs.size
-  claim result.terms == terms and result.accounts == counted
-  claim result.outlook == outlook_of(terms, counted)
+  claim result.terms == terms and result.accounts == accounts
+  claim result.outlook == outlook_of(terms, accounts)
   claim result.plan == planner.decide(result.outlook)
-  claim result.plan.is_workable == finds_order(terms, counted)
+  claim result.plan.is_workable == finds_order(terms, accounts)
 
   // An order is found exactly when what was measured and stated leaves one, with one exception.
-  claim if result.plan.is_workable { is_workable(result.plan.order, terms, counted) }
+  claim if result.plan.is_workable { is_workable(result.plan.order, terms, accounts) }
   claim every order: [JobId] {
-    if is_workable(order, terms, counted) {
-      result.plan.is_workable or may_miss_order(terms, counted)
-    }
-  }
-
-  // What a living job writes comes out of a living job's maximum, unless it's in another's folder.
-  claim every file in counted.files {
-    every seen in snapshot.sightings {
-      if seen.inode == file.charge.inode and seen.tie == :writes and counted.living.has(seen.job) {
-        file.charge.tie == :in_folder or counted.living.has(file.charge.job)
-      }
+    if is_workable(order, terms, accounts) {
+      result.plan.is_workable or may_miss_order(terms, accounts)
     }
   }
 
   // The runners can all reach their stated maximums at once.
-  claim result.plan.runners.sum(job => left_to_write(job, terms, counted))
-    <= max(room_with(snapshot.free, terms, counted), 0)
+  claim result.plan.runners.sum(job => left_to_write(job, terms, accounts))
+    <= max(room_with(accounts.free, terms, accounts), 0)
 
   // The room is never more than the disk or the allowance has left.
-  claim result.outlook.room + terms.reserve <= snapshot.free
+  claim result.outlook.room + terms.reserve <= accounts.free
   claim if terms.allowance is some(allowance) {
-    result.outlook.room + ledger.total(counted.files) + ledger.total_listed(counted.nobodys)
+    result.outlook.room + ledger.total(accounts.files) + ledger.total_listed(accounts.nobodys)
       <= allowance
-  }
-
-  // No job is given allowance that a file in the scratch folder has taken, whoever wrote it.
-  claim if terms.allowance is some(allowance) {
-    every name in snapshot.listed {
-      counted.files.any(file => file.charge.inode == name.inode)
-        or result.plan.runners.sum(job => left_to_write(job, terms, counted))
-          <= max(allowance - ledger.total(counted.files) - name.bytes, 0)
-    }
   }
 
   // An order has to include every living job that's within its maximum, and no other.
   claim every id, job in result.outlook.jobs {
     job.wants_turn
-      == (counted.living.has(id) and ledger.charged_to(id, counted.files) <= terms.jobs[id].maximum)
+      == (accounts.living.has(id)
+        and ledger.charged_to(id, accounts.files) <= terms.jobs[id].maximum)
   }
 
   // What's set aside for a runner takes it all the way to its stated maximum.
   claim every job in result.plan.runners {
-    result.outlook.jobs[job].need + ledger.charged_to(job, counted.files) == terms.jobs[job].maximum
+    result.outlook.jobs[job].need + ledger.charged_to(job, accounts.files)
+      == terms.jobs[job].maximum
   }
 
   // Every running process is paused unless room has been set aside for its job.
-  claim every member in snapshot.members {
+  claim every member in accounts.members {
     if not member.is_paused and result.actions.get(member.job) is some(action) {
       action == :pause or result.plan.runners.has(member.job)
     }
@@ -285,12 +269,12 @@ pub fn assess(earlier: Terms, snapshot: Snapshot) -> Assessment {
 
   // No runner is paused. One that has a paused process resumes, unless another job is to stop
   // first.
-  claim every member in snapshot.members {
+  claim every member in accounts.members {
     if result.plan.runners.has(member.job) {
       action = result.actions[member.job]
       action == :resume
         or (action == :keep_running and not member.is_paused)
-        or (action == :resume_soon and any other in snapshot.members {
+        or (action == :resume_soon and any other in accounts.members {
           not other.is_paused and not result.plan.runners.has(other.job)
         })
     }
@@ -298,31 +282,57 @@ pub fn assess(earlier: Terms, snapshot: Snapshot) -> Assessment {
 
   // While there's an order with a job in it, some living process belongs to a runner.
   claim if result.plan.is_workable and not result.plan.order.is_empty() {
-    any member in snapshot.members { result.plan.runners.has(member.job) }
+    any member in accounts.members { result.plan.runners.has(member.job) }
   }
 
-  accounts = Accounts.of(snapshot)
-  raises = grace.make_raises(earlier, accounts)
-  outlook = outlook_of(raises.terms, accounts)
+  outlook = outlook_of(terms, accounts)
   plan = planner.decide(outlook)
-  proof orders_agree(outlook, plan.order, raises.terms, accounts)
+  proof orders_agree(outlook, plan.order, terms, accounts)
   prove every order: [JobId] {
-    if is_workable(order, raises.terms, accounts) {
+    if is_workable(order, terms, accounts) {
       planner.can_finish_in(outlook, order) and planner.has_everyone(outlook, order)
     }
   } by {
-    orders_agree(outlook, order, raises.terms, accounts)
+    orders_agree(outlook, order, terms, accounts)
   }
 
-  actions = List.filled_by(raises.terms.jobs.size, job => action_for(job, accounts, plan.runners))
-  Assessment {
-    terms: raises.terms,
-    withheld_raises: raises.withheld,
-    accounts,
-    outlook,
-    plan,
-    actions,
+  actions = List.filled_by(terms.jobs.size, job => action_for(job, accounts, plan.runners))
+  Assessment { terms, withheld_raises, accounts, outlook, plan, actions }
+}
+
+// Counts a look's files, makes the raises that are due, and chooses each job's action. `earlier`
+// has the terms with any raises from before this look.
+pub fn assess(earlier: Terms, snapshot: Snapshot) -> Assessment {
+  spec counted = Accounts.of(snapshot)
+  spec terms = grace.make_raises(earlier, counted).terms
+  claim result.accounts == counted and result.terms == terms
+
+  // What a living job writes comes out of a living job's maximum, unless it's in another's folder.
+  claim every file in counted.files {
+    every seen in snapshot.sightings {
+      if seen.inode == file.charge.inode and seen.tie == :writes and counted.living.has(seen.job) {
+        file.charge.tie == :in_folder or counted.living.has(file.charge.job)
+      }
+    }
   }
+
+  // No job is given allowance that a file in the scratch folder has taken, whoever wrote it.
+  claim if terms.allowance is some(allowance) {
+    every name in snapshot.listed {
+      counted.files.any(file => file.charge.inode == name.inode)
+        or result.plan.runners.sum(job => left_to_write(job, terms, counted))
+          <= max(allowance - ledger.total(counted.files) - name.bytes, 0)
+    }
+  }
+
+  accounts = Accounts.of(snapshot)
+  prove every name in snapshot.listed {
+    accounts.files.any(file => file.charge.inode == name.inode)
+      or name.bytes <= accounts.nobodys.sum(file => file.bytes)
+  }
+
+  raises = grace.make_raises(earlier, accounts)
+  Assessment.of(raises.terms, raises.withheld, accounts)
 }
 
 spec fn running_need(job: JobId, terms: Terms, accounts: Accounts) -> Int {

@@ -30,6 +30,17 @@ pub spec fn shrinkage(earlier: [Space], files: [ledger.File]) -> Int {
   range_list(0, earlier.size).sum(job => max(earlier[job] - ledger.charged_to(job, files), 0))
 }
 
+// Each job that's due a pause has shrunk, and hasn't grown again since the round before.
+pub spec fn have_all_shrunk(earlier: Freeing, found: Assessment) -> Bool {
+  every job, action in found.actions {
+    holds = ledger.charged_to(job, found.accounts.files)
+    if action == :pause {
+      (earlier.held.get(job) is some(before) and holds < before)
+        and if earlier.wait is some(wait) { wait.held.get(job) is some(latest) and holds <= latest }
+    }
+  }
+}
+
 fn holdings(found: Assessment) -> List<Space> {
   claim are_holdings(result, found)
 
@@ -75,10 +86,7 @@ pub fn Freeing.next_wait(self, found: Assessment, had_order: Bool, now: Monotoni
       and are_holdings(next.held, found)
   }
 
-  claim if result is some(next) and @wait is some(earlier) {
-    every job, action in found.actions { action != :pause or next.held[job] <= earlier.held[job] }
-  }
-
+  claim if result is not none { have_all_shrunk(self, found) }
   claim if result is not none {
     assessment.do_running_jobs_fit(
       found.terms,

@@ -85,20 +85,18 @@ pub fn make_raises(take terms: Terms, accounts: Accounts) -> Raises {
   with_all = with_all_raised(terms, due)
   if assessment.finds_order(with_all, accounts) { return Raises { terms: with_all } }
 
-  var has_order = assessment.finds_order(terms, accounts), withheld = List<JobId>()
+  var has_order = assessment.finds_order(terms, accounts)
   for id in due {
     invariant has_order == assessment.finds_order(terms, accounts)
 
     var next = copy terms
     next.jobs[id] = with_all.jobs[id]
     leaves_order = assessment.finds_order(next, accounts)
-    if has_order and not leaves_order {
-      withheld.push(id)
-    } else {
-      terms = next
-      has_order = leaves_order
-    }
+    if has_order and not leaves_order { continue }
+    terms = next
+    has_order = leaves_order
   }
 
+  withheld = due.filter(id => terms.jobs[id].raised_from is none)
   Raises { terms, withheld }
 }

@@ -74,12 +74,18 @@ fn Watcher.say(edit self, text: Str) {
 
 // Every failure is reported here, below `text`.
 fn Watcher.say_with_failures(edit self, text: Str, failures: [Failure]) {
+  claim @has_failed_to_pause
+    == (old @has_failed_to_pause or failures.any(each => each.is_of_pause()))
+
   if failures.any(each => each.is_of_pause()) { @has_failed_to_pause = true }
   @say(text + report.failure_lines(failures))
 }
 
 // An undone pause is repeated in each explanation that pauses its job.
 fn Watcher.explain(edit self, found: Assessment, refusals: [Failure]) {
+  claim @has_failed_to_pause
+    == (old @has_failed_to_pause or refusals.any(each => each.is_of_pause()))
+
   is_first = @latest.actions.is_empty()
   warning: Text = if is_first { report.folder_warning(@terms) } else { "" }
   out_of_turn = found.accounts.members.filter(member => found.actions[member.job] is :pause)
@@ -148,14 +154,7 @@ fn Watcher.act_on(edit self, snapshot: Snapshot, now: MonotonicTime) {
   }
 
   // Each job whose pause is held back has shrunk, and hasn't grown again since the round before.
-  claim if @freeing.wait is not none {
-    every job, action in chosen.actions {
-      holds = ledger.charged_to(job, files)
-      action != :pause
-        or (holds < (old @freeing.held)[job]
-          and holds <= ((old @freeing.wait)?.held[job] else holds))
-    }
-  }
+  claim if @freeing.wait is not none { freeing.have_all_shrunk(old @freeing, chosen) }
 
   // The next round measures shrinking from the last one that acted, and growth from this one.
   claim if @freeing.wait is not none { @freeing.held == old @freeing.held }

@@ -60,8 +60,10 @@ proof fn costly_jobs_keep(jobs: [planner.Job], terms: Terms, accounts: Accounts,
       or (accounts.living.has(id) and terms.jobs.get(id)?.keeps is not none)
   }
 
-  claim jobs[..end].count(job => lookahead.is_costly_alone(job)) <= range_list(0, end)
-    .count(job => accounts.living.has(job) and terms.jobs.get(job)?.keeps is not none)
+  claim jobs[..end].count(job => lookahead.is_costly_alone(job))
+    <= range_list(0, end).count(job => {
+      accounts.living.has(job) and terms.jobs.get(job)?.keeps is not none
+    })
 
   if end > 0 { costly_jobs_keep(jobs, terms, accounts, end - 1) }
 }
