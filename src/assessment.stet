@@ -288,6 +288,8 @@ fn Assessment.of(
   outlook = outlook_of(terms, accounts)
   plan = planner.decide(outlook)
   proof orders_agree(outlook, plan.order, terms, accounts)
+
+  // The converse: any order that works by the accounts is one that the planner would accept.
   prove every order: [JobId] {
     if is_workable(order, terms, accounts) {
       planner.can_finish_in(outlook, order) and planner.has_everyone(outlook, order)
