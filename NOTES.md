@@ -82,7 +82,8 @@ README.md's limits say where a look is wrong, and those are exceptions to every 
 - A living job that's seen over its stated maximum is due its one raise, even if it's already past the raised
   figure, which is at most 8 EiB. The raises that are due are all made if that leaves an order. Otherwise the jobs
   are taken as listed, and a raise is withheld if, with those already made, there's an order without that job and
-  would be none with it raised. Each look decides a withheld raise afresh.
+  would be none with it raised. Having no job to place counts as an order, so a lone job's raise that doesn't fit
+  is withheld, with no "Short by" line. Each look decides a withheld raise afresh.
 
 ### Pausing and resuming
 - The watcher has charge of the listed jobs, and undoes a pause or a resume that's made by hand.
