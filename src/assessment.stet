@@ -54,12 +54,8 @@ fn Terms.room(self, free: Space, accounts: Accounts) -> Int {
 spec fn room_with(free: Int, terms: Terms, accounts: Accounts) -> Int {
   on_disk = free - terms.reserve
   allowance = terms.allowance else return on_disk
-  min(
-    on_disk,
-    allowance
-      - accounts.files.sum(file => file.charge.bytes)
-      - accounts.nobodys.sum(file => file.bytes),
-  )
+  of_jobs = accounts.files.sum(file => file.charge.bytes)
+  min(on_disk, allowance - of_jobs - accounts.nobodys.sum(file => file.bytes))
 }
 
 // What a job is expected to leave, once it has finished along with those that `done` marks.
@@ -306,8 +302,9 @@ fn Assessment.of(
 // has the terms with any raises from before this look.
 pub fn assess(earlier: Terms, snapshot: Snapshot) -> Assessment {
   spec counted = Accounts.of(snapshot)
-  spec terms = grace.make_raises(earlier, counted).terms
-  claim result.accounts == counted and result.terms == terms
+  spec decided = grace.make_raises(earlier, counted)
+  spec terms = decided.terms
+  claim result == Assessment.of(terms, decided.withheld, counted)
 
   // What a living job writes comes out of a living job's maximum, unless it's in another's folder.
   claim every file in counted.files {
