@@ -55,6 +55,8 @@ fn Recount.jobs_over(self) -> Set<JobId> {
 // positions of the readings whose files are no longer where they were.
 fn Recount.measure_again(edit self) -> List<Int> {
   over = @jobs_over()
+  if over.is_empty() { return [] }
+
   var changing = List<Int>(), missing = List<Int>()
   for at, reading in @readings {
     if adds_to_total(reading.seen) and over.has(reading.seen.job) { changing.push(at) }

@@ -42,6 +42,7 @@ pub fn Memory.of(
 }
 
 fn Memory.add(edit self, source: Source, take all: List<Belonging>) {
+  @traces.reserve(all.size)
   for belonging in take all { @traces.push(Trace { belonging, source }) }
 }
 
@@ -77,6 +78,7 @@ pub fn Memory.add_written_files(self, edit found: Survey) {
 
 // Adds the files that have been deleted, and that an outsider keeps from coming free.
 pub fn Memory.add_kept_files(self, edit found: Survey) {
+  if found.kept_by_outsiders.is_empty() { return }
   for each in @traces {
     if each.belonging.is_folder() { continue }
     kept = found.kept_by_outsiders.get(each.belonging.inode) else continue
